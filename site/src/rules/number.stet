@@ -1,0 +1,51 @@
+// Times, in seconds, and readings are kept as exact decimals. A reading that's right on its
+// tolerance is then inside it, which binary fractions can't promise.
+pub type Number = Decimal(6)
+
+// Nothing larger is read, so that sums and differences are far from overflowing. It leaves room for
+// a clock that counts seconds since 1970.
+const largest = 4_000_000_000.0
+
+// Reads a number from a file or a field, to the nearest millionth.
+pub fn read(text: Str) -> Number? {
+  float = try text.trim().replace("−", "-").to_float()
+  if not (float.abs() <= largest) { return none }
+  Number.from_float(float, :half_even)
+}
+
+// Writes a number in full, with no zeros at the end, as in "-1.5".
+pub fn plain(number: Number) -> Text {
+  var text = number.text()
+  while text.ends_with("0") { text.truncate(text.size - 1) }
+  if text.ends_with(".") { text.truncate(text.size - 1) }
+  text
+}
+
+// Writes a number in full, with its sign and its unit, as in "+1.5 kt".
+pub fn signed(number: Number, unit: Str) -> Text {
+  sign = if number > 0 { "+" } else if number < 0 { "−" } else { "" }
+  with_unit("{sign}{plain(number.abs())}", unit)
+}
+
+// Writes a tolerance or a limit, as in "±1.5 kt".
+pub fn either_way(number: Number, unit: Str) -> Text { with_unit("±{plain(number)}", unit) }
+
+pub fn with_unit(figure: Str, unit: Str) -> Text {
+  if unit.is_empty() { figure } else { "{figure} {unit}" }
+}
+
+// Writes a measured value to so many places, and never as "−0.0".
+pub fn fixed(value: F64, places: Int) -> Text {
+  digits = value.abs().to_fixed(places)
+  if value < 0.0 and digits.to_float() != 0.0 { "−{digits}" } else { digits }
+}
+
+// The number of places that shows `size` to so many significant digits.
+pub fn places_for(size: F64, digits: Int) -> Int {
+  if size == 0.0 { return 0 }
+  (digits - 1 - size.abs().log10().floor().to_int_clamped(-20, 20)).clamp(0, 6)
+}
+
+pub fn rounded(value: F64, places: Int) -> Number {
+  Number.from_float(value.round_to(places), :half_even) else panic("no measurement is this large")
+}

@@ -1,0 +1,125 @@
+// One channel of one recording, and what it does and doesn't say about each moment.
+import ./number { Number }
+
+// However slowly a recorder runs, no longer silence than this is bridged.
+pub const longest_bridge: Number = 1.5
+
+// The value is none where the recorder wrote a row and had no reading to put in it.
+pub data Sample { time: Number, value: Number? }
+
+// Two neighboring readings. Between them, the channel is taken to move in a straight line.
+pub data Line { from: Number, to: Number, first: Number, last: Number }
+  where from < to and to - from <= longest_bridge
+
+pub fn Line.value_at(self, time: Number) -> Number {
+  require @from <= time <= @to
+  claim if time == @from { result == @first }
+  claim if time == @to { result == @last }
+
+  if time == @to { return @last }
+  (rise, run, elapsed) = ((@last - @first).units, (@to - @from).units, (time - @from).units)
+
+  // This is rise * elapsed / run, worked out in two parts that can't overflow.
+  @first + Number.units(rise / run * elapsed + rise % run * elapsed / run)
+}
+
+pub spec fn is_in_order(samples: [Sample]) -> Bool {
+  every later in 0..samples.size {
+    every earlier in 0..later { samples[earlier].time < samples[later].time }
+  }
+}
+
+// Samples that are further apart than `longest_step` have rows missing between them.
+pub type Trace { pub readonly samples: List<Sample>, pub readonly longest_step: Number }
+  claim is_in_order(@samples)
+  claim @longest_step <= longest_bridge
+
+pub fn Trace.empty() -> Trace { Trace { samples: [], longest_step: 0 } }
+
+// Returns none unless each sample is later than the one before.
+pub fn Trace.of(take samples: List<Sample>) -> Trace? {
+  claim (result is not none) == is_in_order(samples)
+  claim if result is some(trace) { trace.samples == samples }
+
+  for i in 1..samples.size {
+    invariant is_in_order(samples[..min(i, samples.size)])
+
+    if samples[i - 1].time >= samples[i].time { return none }
+  }
+
+  // A step and a half allows for a clock's jitter, and still notices one missing row.
+  usual = usual_step(samples)
+  Trace { samples, longest_step: min(usual + usual.div(2, :down), longest_bridge) }
+}
+
+// The median time from one sample to the next.
+pub fn usual_step(samples: [Sample]) -> Number {
+  if samples.size < 2 { return 0 }
+  steps = List.filled_by(samples.size - 1, i => samples[i + 1].time - samples[i].time)
+  steps.sorted()[(steps.size - 1) / 2]
+}
+
+// A moment is on record if it's between two neighboring rows that both have a reading, with no row
+// missing between them. Every other moment is in a gap, including all those before the first row
+// and from the last one on.
+pub spec fn Trace.has_record_of(self, time: Number) -> Bool {
+  any i in 1..@samples.size {
+    @samples[i - 1].time <= time < @samples[i].time
+      and @samples[i - 1].value is not none
+      and @samples[i].value is not none
+      and @samples[i].time - @samples[i - 1].time <= @longest_step
+  }
+}
+
+// What a trace does from some moment until its next sample, if it has one. It has no line in a gap.
+pub data Step { until: Number?, line: Line? }
+
+pub fn Trace.step_at(self, time: Number) -> Step {
+  claim if result.until is some(until) { time < until }
+  claim if result.line is some(line) { line.from <= time and result.until == line.to }
+  claim every moment: Number {
+    if time <= moment and (result.until is none or result.until is some(until) and moment < until) {
+      @has_record_of(moment) == (result.line is not none)
+    }
+  }
+
+  next = @samples.partition_point(sample => sample.time <= time)
+  after = @samples.get(next) else return Step { until: none, line: none }
+  if next > 0
+      and @samples[next - 1].value is some(first)
+      and after.value is some(last)
+      and after.time - @samples[next - 1].time <= @longest_step {
+    line = Line { from: @samples[next - 1].time, to: after.time, first, last }
+    return Step { until: after.time, line }
+  }
+
+  Step { until: after.time, line: none }
+}
+
+// The reading at a moment, or none in a gap.
+pub fn Trace.value_at(self, time: Number) -> Number? {
+  claim (result is not none) == @has_record_of(time)
+
+  (try @step_at(time).line).value_at(time)
+}
+
+// Whether this is `original` slid along both axes as one rigid piece. Every sample has moved by the
+// same time, so none is stretched, and no gap has been filled.
+pub spec fn Trace.is_moved_from(self, original: Trace, shift: Number, offset: Number) -> Bool {
+  @longest_step == original.longest_step
+    and @samples.size == original.samples.size
+    and every i, sample in original.samples {
+      @samples[i].time == sample.time + shift and match sample.value {
+        some(value) => @samples[i].value is some(moved) and moved == value + offset
+        none => @samples[i].value is none
+      }
+    }
+}
+
+pub fn Trace.moved(self, shift: Number, offset: Number) -> Trace {
+  claim result.is_moved_from(self, shift, offset)
+
+  samples =
+    @samples.map(it => Sample { time: it.time + shift, value: it.value.map(v => v + offset) })
+  Trace { samples, longest_step: @longest_step }
+}
