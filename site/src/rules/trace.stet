@@ -59,6 +59,9 @@ pub fn usual_step(samples: [Sample]) -> Number {
   steps.sorted()[(steps.size - 1) / 2]
 }
 
+pub fn Trace.start(self) -> Number { @samples.first()?.time else 0 }
+pub fn Trace.end(self) -> Number { @samples.last()?.time else 0 }
+
 // A moment is on record if it's between two neighboring rows that both have a reading, with no row
 // missing between them. Every other moment is in a gap, including all those before the first row
 // and from the last one on.
@@ -76,6 +79,10 @@ pub data Step { until: Number?, line: Line? }
 
 pub fn Trace.step_at(self, time: Number) -> Step {
   claim if result.until is some(until) { time < until }
+  claim every sample in @samples {
+    sample.time <= time or result.until is some(until) and until <= sample.time
+  }
+
   claim if result.line is some(line) { line.from <= time and result.until == line.to }
   claim every moment: Number {
     if time <= moment and (result.until is none or result.until is some(until) and moment < until) {

@@ -1,0 +1,184 @@
+// Compares one channel of the flight with the simulator's, over the whole of the flight recording.
+import ./number { Number }
+import ./trace { Trace }
+
+// The cases are in order, from best to worst.
+pub type Status = agrees | gap | departs
+
+// The simulator's reading less the flight's, at each end of a piece.
+pub data Errors { first: Number, last: Number }
+
+// The time from one sample of either trace to the next sample of either. Both traces are straight
+// there, so the error is greatest at one of the ends. A piece has no errors if it's in a gap.
+pub data Piece { from: Number, to: Number, errors: Errors? } where from < to
+
+pub fn Piece.status(self, tolerance: Number) -> Status {
+  errors = @errors else return :gap
+  if errors.first.abs() <= tolerance and errors.last.abs() <= tolerance {
+    :agrees
+  } else {
+    :departs
+  }
+}
+
+spec fn Piece.is_true_to(self, flight: Trace, simulator: Trace) -> Bool {
+  is_gap_exactly = every moment: Number {
+    if @from <= moment < @to {
+      (@errors is not none) == (flight.has_record_of(moment) and simulator.has_record_of(moment))
+    }
+  }
+
+  skips_no_sample = (every sample in flight.samples { not (@from < sample.time < @to) })
+    and (every sample in simulator.samples { not (@from < sample.time < @to) })
+
+  is_gap_exactly and skips_no_sample and @errors?.first == error_at(flight, simulator, @from)
+}
+
+pub spec fn error_at(flight: Trace, simulator: Trace, moment: Number) -> Number? {
+  (try simulator.value_at(moment)) - (try flight.value_at(moment))
+}
+
+fn piece_from(from: Number, flight: Trace, simulator: Trace) -> Piece {
+  proved require from < flight.end()
+  claim result.from == from and result.to <= flight.end() and result.is_true_to(flight, simulator)
+
+  (flown, simulated) = (flight.step_at(from), simulator.step_at(from))
+  to = min(flown.until else flight.end(), simulated.until else flight.end())
+  (some(actual), some(model)) = (flown.line, simulated.line)
+    else return Piece { from, to, errors: none }
+
+  errors = Errors {
+    first: model.value_at(from) - actual.value_at(from),
+    last: model.value_at(to) - actual.value_at(to),
+  }
+
+  Piece { from, to, errors }
+}
+
+// Whether the pieces run from `start` to `end`, with no time left out or counted twice.
+spec fn fill(pieces: [Piece], start: Number, end: Number) -> Bool {
+  pieces.sum(piece => piece.to - piece.from) == end - start
+    and (every piece in pieces { start <= piece.from and piece.to <= end })
+    and every moment: Number {
+      if start <= moment < end {
+        any piece in pieces { piece.from <= moment < piece.to }
+      }
+    }
+}
+
+pub type Comparison {
+  pub readonly flight: Trace,
+  pub readonly simulator: Trace,
+  pub readonly tolerance: Number,
+  pub readonly pieces: List<Piece>,
+}
+  claim fill(@pieces, @flight.start(), @flight.end())
+  claim every piece in @pieces { piece.is_true_to(@flight, @simulator) }
+
+pub fn compare(take flight: Trace, take simulator: Trace, tolerance: Number) -> Comparison {
+  claim result.flight == flight and result.simulator == simulator and result.tolerance == tolerance
+
+  var pieces = List<Piece>(), now = flight.start()
+  while now < flight.end() {
+    invariant now <= flight.end() and fill(pieces, flight.start(), now)
+    invariant every piece in pieces { piece.is_true_to(flight, simulator) }
+
+    piece = piece_from(now, flight, simulator)
+    now = piece.to
+    pieces.push(piece)
+  }
+
+  Comparison { flight, simulator, tolerance, pieces }
+}
+
+// What agreement has to mean to whoever relies on it. Both recordings cover every moment of the
+// flight, and wherever either took a sample, the two are within tolerance.
+pub spec fn Comparison.is_faithful(self) -> Bool {
+  @flight.start() < @flight.end()
+    and (every moment: Number {
+      if @flight.start() <= moment < @flight.end() {
+        @flight.has_record_of(moment) and @simulator.has_record_of(moment)
+      }
+    })
+    and (every sample in @flight.samples { @is_close_at(sample.time) })
+    and (every sample in @simulator.samples { @is_close_at(sample.time) })
+}
+
+spec fn Comparison.is_close_at(self, moment: Number) -> Bool {
+  if @flight.start() <= moment < @flight.end() {
+    error_at(@flight, @simulator, moment) is some(error) and -@tolerance <= error <= @tolerance
+  } else {
+    true
+  }
+}
+
+// A departure outranks a gap, since more data couldn't undo it.
+pub fn Comparison.status(self) -> Status {
+  claim if result == :agrees { @is_faithful() }
+  claim (result == :departs) == @pieces.any(piece => piece.status(@tolerance) == :departs)
+  claim if not @pieces.is_empty() and @pieces.all(piece => piece.status(@tolerance) == :agrees) {
+    result == :agrees
+  }
+
+  if @has(:departs) { return :departs }
+  if @has(:gap) or @pieces.is_empty() { return :gap }
+
+  // A piece skips no sample, so each sample is at the start of one, where the error was checked.
+  prove every piece in @pieces { @is_close_at(piece.from) }
+  prove every sample in @flight.samples {
+    if sample.time < @flight.end() {
+      any piece in @pieces { piece.from == sample.time }
+    }
+  }
+
+  prove every sample in @simulator.samples {
+    if @flight.start() <= sample.time < @flight.end() {
+      any piece in @pieces { piece.from == sample.time }
+    }
+  }
+
+  :agrees
+}
+
+pub fn Comparison.has(self, status: Status) -> Bool {
+  @pieces.any(piece => piece.status(@tolerance) == status)
+}
+
+pub fn Comparison.time_that(self, status: Status) -> Number {
+  @pieces.sum(piece => if piece.status(@tolerance) == status { piece.to - piece.from } else { 0 })
+}
+
+// The error that's furthest from zero, or none if nothing could be compared.
+pub fn Comparison.worst_error(self) -> Number? {
+  @pieces.filter_map(piece => piece.worst_error()).max_by(error => error.abs())
+}
+
+fn Piece.worst_error(self) -> Number? {
+  @errors.map(errors => further_from_zero(errors.first, errors.last))
+}
+
+fn further_from_zero(a: Number, b: Number) -> Number {
+  if b.abs() > a.abs() { b } else { a }
+}
+
+// A run of pieces that all depart, or that are all in a gap.
+pub data Stretch { from: Number, to: Number, status: Status, worst_error: Number? }
+
+// Everything that doesn't agree, in order of time.
+pub fn Comparison.stretches(self) -> List<Stretch> {
+  var stretches = List<Stretch>()
+  for piece in @pieces {
+    (status, worst_error) = (piece.status(@tolerance), piece.worst_error())
+    if status == :agrees { continue }
+    if edit stretches.last() is some(last) and last.to == piece.from and last.status == status {
+      last.to = piece.to
+      if worst_error is some(error) and last.worst_error is some(worst) {
+        last.worst_error = further_from_zero(worst, error)
+      }
+    } else {
+      stretches.push(Stretch { from: piece.from, to: piece.to, status, worst_error })
+    }
+  }
+
+  stretches
+}
