@@ -1,0 +1,50 @@
+import ./testing { each_second, trace_of }
+
+fn reason_for(text: Str) -> Text {
+  _ = read(text) catch problem { return problem.reason }
+  "It was read."
+}
+
+test "each column after the time is a channel, with the unit from its heading" {
+  recording = read("Time (s),Pitch (deg), Speed [kt],Mach\n0,1,140,0.2\n1,2.5,141,0.21\n")
+  expect recording.columns.map(it => "{it.name}/{it.unit}") == ["Pitch/deg", "Speed/kt", "Mach/"]
+  expect recording.trace("Speed") == each_second([140, 141])
+  expect recording.trace(each("Yaw", none)) == Trace.empty()
+  expect (recording.start, recording.end, recording.rows) == (0, 1, 2)
+}
+
+test "a blank or a NaN is a gap, and not a zero" {
+  recording = read("t,a\n0,1\n1,\n2, NaN\n3,n/a\n4,0\n")
+  expect recording.trace("a") == each_second([1, none, none, none, 0])
+}
+
+test "a spreadsheet's marks, separators and empty rows are understood" {
+  text =
+    each("\u{feff}t;a\r\n0;1,5\r\n0,5;2\r\n;\r\n", "t\ta\n0\t1.5\n\n0.5\t2", "t,a\r0,1.5\r0.5,2\r")
+  expect read(text).trace("a") == trace_of([(0, 1.5), (0.5, 2)])
+}
+
+test "a file that can't be trusted is refused, with the place and the reason" {
+  expect reason_for("") == "The file is empty."
+  expect reason_for("t\n0\n1") == "There has to be a column for the time, and at least one more."
+  expect reason_for("0,1\n1,2\n2,3") == "The first line has to name the columns."
+  expect reason_for("t (ms),a\n0,1\n1,2")
+    == "The first column has to be the time in seconds, but it's “t (ms)”."
+  expect reason_for("t,(kt)\n0,1\n1,2") == "Column 2 has no name."
+  expect reason_for("t,a b,A_b\n0,1,1\n1,2,2") == "Two columns are called “A_b”."
+  expect reason_for("t,a\n0,1") == "There have to be at least two rows of readings."
+  expect reason_for("t,a,b\n0,1,1\n1,2") == "Line 3 has 2 cells, but there are 3 columns."
+  expect reason_for("t,a\n0,1\n,2") == "Line 3 needs a time, but has “”."
+  expect reason_for("t,a\n0,1\n1,2\n1,3")
+    == "The time on line 4 isn't later than the one before it."
+  expect reason_for("t,a\n0,1\n1,high")
+    == "Line 3 has “high”, which isn't a number between ±4 billion."
+  expect reason_for("t,a\n0,1\n2,1")
+    == "Rows are 2 s apart, and there has to be at least one a second."
+  expect reason_for("t,a\n0,\"1\n").starts_with("This isn't a CSV file: ")
+}
+
+test "no text makes the reader panic" (start: Text, rest: Text) {
+  _ = reason_for(start)
+  _ = reason_for("t,a\n0,1\n{rest}")
+}
