@@ -1,0 +1,80 @@
+// Makes a first guess at a review, for the engineer to correct.
+import ./allowance { Allowance, Margin }
+import ./number { Number }
+import ./recording { Column, Recording }
+import ./review { Channel, Review, Role }
+
+const usual_shift_limit: Margin = 0.5
+
+const control_words: List<Text> = [
+  "aileron", "collective", "column", "control", "cyclic", "elevator", "input", "pedal", "rudder",
+  "stick", "throttle", "wheel", "yoke",
+]
+
+table usual_tolerance(unit: Str) -> Margin? {
+  "kt" or "kts"    => 3
+  "deg" or "°"     => 1.5
+  "deg/s" or "°/s" => 2
+  "ft"             => 20
+  "g"              => 0.1
+  else             => none
+}
+
+pub fn for_recordings(flight: Recording, simulator: Recording) -> Review {
+  var channels = flight.columns.map(column => first_channel(column, simulator))
+  if edit channels.first_where(it => it.role == :response and it.source is not none)
+      is some(first) {
+    first.role = :measured
+  }
+
+  Review { channels, shift: Allowance(usual_shift_limit) }
+}
+
+// A new simulator run keeps the tolerances and the limits. The allowances and the faults go, since
+// they were judgments about the old run.
+pub fn for_new_run(take previous: Review, simulator: Recording) -> Review {
+  claim result.shift.grant is none and result.faults.is_empty()
+  claim every channel in result.channels { channel.offset.grant is none }
+
+  for edit channel in previous.channels {
+    channel.offset.withdraw()
+    channel.source = namesake(channel.source else channel.name, channel.unit, simulator)
+      else namesake(channel.name, channel.unit, simulator)
+  }
+
+  previous.shift.withdraw()
+  Review { ..previous, faults: [] }
+}
+
+// The simulator's columns that could be compared with a channel in this unit. No unit is converted.
+pub fn candidates(unit: Str, simulator: Recording) -> List<Text> {
+  simulator.columns.filter_map(column => {
+    is_unstated = unit.is_empty() or column.unit.is_empty()
+    if is_unstated or unit.equals_no_case_ascii(column.unit) { some(column.name) } else { none }
+  })
+}
+
+fn namesake(name: Str, unit: Str, simulator: Recording) -> Text? {
+  candidates(unit, simulator).first_where(other => recording.is_same_name(name, other))
+}
+
+fn first_channel(column: Column, simulator: Recording) -> Channel {
+  is_control = control_words.any(word => column.name.lower_ascii().contains(word))
+  by_unit = if is_control { none } else { usual_tolerance(column.unit.lower_ascii()) }
+  tolerance = by_unit else tenth_of_travel(column)
+  Channel {
+    name: column.name,
+    unit: column.unit,
+    source: namesake(column.name, column.unit, simulator),
+    role: if is_control { Role.control } else { Role.response },
+    tolerance,
+    offset: Allowance(tolerance * 2),
+  }
+}
+
+// This is rounded to one digit, so that it looks like the guess that it is.
+fn tenth_of_travel(column: Column) -> Margin {
+  values = column.trace.samples.filter_map(sample => sample.value)
+  tenth = F64((values.max() else 0) - (values.min() else 0)) / 10.0
+  number.rounded(tenth, number.places_for(tenth, 1))
+}

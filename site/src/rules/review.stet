@@ -1,0 +1,113 @@
+// All that the engineer decides about one maneuver: its tolerances, its allowances and its faults.
+import json { Json }
+import ./allowance { Allowance, Margin, Reason }
+import ./number { Number }
+
+pub table Role | label: Str {
+  control      | "Control input"
+  response     | "Response"
+  measured     | "Response, with dynamics"
+  left_out     | "Left out"
+}
+
+// A channel of the flight recording. `source` names the simulator's column that it's compared with.
+pub data Channel {
+  name: Text,
+  unit: Text,
+  source: Text?,
+  role: Role,
+  tolerance: Margin,
+  offset: Allowance,
+}
+
+// How far the simulator's dynamics may be from the airplane's. The lag is in seconds, the overshoot
+// in percentage points, and the period in percent of the airplane's.
+pub data DynamicTolerances {
+  lag: Margin = 0.15,
+  overshoot: Margin = 10,
+  period: Margin = 10,
+  damping: Margin = 0.02,
+}
+
+// The times are on the flight's clock.
+pub data Fault { channel: Text, from: Number, to: Number, note: Reason } where from < to
+
+// There's one shift for the maneuver, and nowhere to keep one for a channel, or a change of rate.
+pub data Review {
+  channels: List<Channel>,
+  shift: Allowance,
+  dynamics: DynamicTolerances = DynamicTolerances {},
+  faults: List<Fault> = [],
+}
+
+pub Review is Json
+
+// What an allowance is for. A channel is known by its place in the review, which never changes.
+pub type Subject = shift | offset(channel: Size)
+
+pub fn Review.allowance(self, subject: Subject) -> edit Allowance {
+  match subject {
+    :shift => @shift
+    :offset(channel) => @channels[channel].offset
+  }
+}
+
+pub fn Review.title(self, subject: Subject) -> Text {
+  match subject {
+    :shift => "Time shift"
+    :offset(channel) => "{@channels[channel].name} offset"
+  }
+}
+
+pub fn Review.unit(self, subject: Subject) -> Text {
+  match subject {
+    :shift => "s"
+    :offset(channel) => @channels[channel].unit
+  }
+}
+
+// An offset was justified for one column, so it doesn't carry over to another.
+pub fn Channel.pair_with(edit self, source: Text?) {
+  if @source != source { @offset.withdraw() }
+  @source = source
+}
+
+// An allowance that has been granted, as the page and the report list it.
+pub data Entry { subject: Subject, amount: Number, limit: Number, reason: Text }
+
+spec fn Entry.states(self, subject: Subject, allowance: Allowance) -> Bool {
+  @subject == subject
+    and allowance.grant is some(grant)
+    and @amount == grant.amount
+    and @reason == grant.reason
+    and @limit == allowance.limit
+}
+
+pub spec fn lists(entries: [Entry], subject: Subject, allowance: Allowance) -> Bool {
+  allowance.grant is none or any entry in entries { entry.states(subject, allowance) }
+}
+
+// Every allowance that has been granted, and nothing else.
+pub fn Review.ledger(self) -> List<Entry> {
+  claim lists(result, :shift, @shift)
+  claim every i, channel in @channels { lists(result, :offset(i), channel.offset) }
+  claim result.size
+    == @channels.count(it => it.offset.grant is not none)
+      + (if @shift.grant is none { 0 } else { 1 })
+  claim every entry in result { -entry.limit <= entry.amount <= entry.limit }
+
+  var entries = List<Entry>()
+  add_entry(edit entries, :shift, @shift)
+  for i, channel in @channels { add_entry(edit entries, :offset(i), channel.offset) }
+  entries
+}
+
+fn add_entry(edit entries: List<Entry>, subject: Subject, allowance: Allowance) {
+  grant = allowance.grant else return
+  entries.push(Entry {
+    subject,
+    amount: grant.amount,
+    limit: allowance.limit,
+    reason: grant.reason,
+  })
+}
