@@ -11,3 +11,14 @@ pub fn trace_of(samples: [(Number, Number?)]) -> Trace {
 pub fn each_second(values: [Number?]) -> Trace {
   trace_of(List.filled_by(values.size, i => (Number(i), values[i])))
 }
+
+// A trace that follows a formula, from time 0.
+pub fn sampled(seconds: Int, rows_a_second: Int, formula: fn(F64) -> F64?) -> Trace {
+  trace_of(List.filled_by(seconds * rows_a_second + 1, row => {
+    time = F64(row) / F64(rows_a_second)
+    (number.rounded(time, 6), formula(time).map(value => number.rounded(value, 6)))
+  }))
+}
+
+// Rises in a straight line from 0 to 1, in the 0.4 s after `start`.
+pub fn ramp(time: F64, start: F64) -> F64 { ((time - start) / 0.4).clamp(0.0, 1.0) }

@@ -1,0 +1,30 @@
+import ./testing { ramp, sampled }
+
+fn doublet(time: F64) -> F64 { ramp(time, 3.0) - 2.0 * ramp(time, 4.0) + ramp(time, 5.0) }
+
+type Milliseconds = Int where -2000 <= it <= 2000
+
+test "a delay is found whatever the trim and the recorders' rates" (delay: Milliseconds, trim: i8) {
+  flight = sampled(10, 20, time => doublet(time))
+  simulator = sampled(10, 60, time => doublet(time - F64(delay) / 1000.0) + F64(trim))
+  shift = shift_between(flight, simulator) else panic("both controls move")
+  expect (shift + Number.units(delay * 1000)).abs() <= 0.001
+}
+
+test "clocks that are hours apart are lined up" {
+  control = sampled(10, 20, time => doublet(time))
+  expect shift_between(control.moved(43_200, 0), control) == 43_200
+}
+
+test "there's nothing to line up unless both controls move" {
+  (moving, still) = (sampled(10, 20, time => doublet(time)), sampled(10, 20, _ => 1.0))
+  expect shift_between(moving, each(still, Trace.empty())) is none
+  expect shift_between(still, moving) is none
+}
+
+test "the starting offset takes no notice of what happens after the input" {
+  flight = sampled(10, 10, _ => 140.0)
+  simulator = sampled(10, 10, time => 143.0 + 20.0 * ramp(time, 2.0))
+  expect starting_offset(flight, simulator, Input { onset: 2.0, rest: 2.0 }) == -3.0
+  expect starting_offset(flight, simulator.moved(3, 0), Input { onset: 2.0, rest: 2.0 }) is none
+}

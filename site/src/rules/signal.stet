@@ -1,0 +1,110 @@
+// The features of a noisy curve. Measurements are estimates, so they're worked out in floats.
+import ./number { Number }
+import ./trace { Trace }
+
+pub data Point { time: F64, value: F64 }
+
+// The readings from one time to another, without the blanks.
+pub fn points(trace: Trace, from: Number, to: Number) -> List<Point> {
+  trace.samples.filter_map(sample => {
+    if not (from <= sample.time <= to) { return none }
+    Point { time: F64(sample.time), value: F64(try sample.value) }
+  })
+}
+
+pub fn median(values: [F64]) -> F64? {
+  values.sorted_by(value => value.ordered_bits()).get(values.size / 2).map(value => value)
+}
+
+// The value that a curve starts from, and the one that it ends at.
+pub fn opening_level(curve: [Point]) -> F64? { level(curve.first_items(curve.size / 50 + 1)) }
+pub fn closing_level(curve: [Point]) -> F64? { level(curve.last_items(curve.size / 50 + 1)) }
+
+pub fn level(curve: [Point]) -> F64? { median(curve.map(point => point.value)) }
+
+// An estimate of the noise's standard deviation. A smooth curve has almost no third difference,
+// where noise has one whose median size is about three deviations.
+pub fn noise(curve: [Point]) -> F64 {
+  roughness = List.filled_by(max(0, curve.size - 3), i => {
+    (curve[i + 3].value - curve[i].value - 3.0 * (curve[i + 2].value - curve[i + 1].value)).abs()
+  })
+
+  (median(roughness) else 0.0) / 3.0
+}
+
+// How far a curve gets from a level, in either direction.
+pub fn reach(curve: [Point], level: F64) -> F64 {
+  var furthest = 0.0
+  for point in curve { furthest = max(furthest, (point.value - level).abs()) }
+  furthest
+}
+
+// When a curve first gets so far from a level, in either direction.
+pub fn time_to_leave(curve: [Point], level: F64, distance: F64) -> F64? {
+  i = try curve.find_where(point => (point.value - level).abs() >= distance)
+  if i == 0 { return curve[0].time }
+  (before, after) = (curve[i - 1], curve[i])
+  edge = level + distance.copysign(after.value - level)
+  before.time + (after.time - before.time) * (edge - before.value) / (after.value - before.value)
+}
+
+// The peaks and troughs in turn. One counts only if the curve comes to it and leaves it by more
+// than `ripple`, so neither end of the curve does.
+pub fn turning_points(curve: [Point], ripple: F64) -> List<Point> {
+  start = curve.first() else return []
+  first_move = curve.find_where(it => (it.value - start.value).abs() > ripple) else return []
+  var turns = List<Point>(), extreme = curve[first_move]
+  var direction = (extreme.value - start.value).sign()
+  for point in curve[first_move..] {
+    progress = (point.value - extreme.value) * direction
+    if progress < -ripple {
+      turns.push(extreme)
+      direction = -direction
+    }
+
+    if progress > 0.0 or progress < -ripple { extreme = point }
+  }
+
+  turns
+}
+
+// Each point becomes the mean of those within `radius` seconds of it.
+pub fn smoothed(curve: [Point], radius: F64) -> List<Point> {
+  var means = List<Point>(), from = 0, to = 0, total = 0.0
+  for point in curve {
+    while to < curve.size and curve[to].time <= point.time + radius {
+      total += curve[to].value
+      to += 1
+    }
+
+    while curve[from].time < point.time - radius {
+      total -= curve[from].value
+      from += 1
+    }
+
+    means.push(Point { time: point.time, value: total / F64(to - from) })
+  }
+
+  means
+}
+
+// A curve is said to begin moving when it has gone this much of the furthest that it goes.
+const onset_share = 0.25
+
+// When a curve begins to move from a level, or none if it moves no more than its noise does.
+pub fn onset(curve: [Point], level: F64) -> F64? {
+  travel = reach(curve, level)
+  if travel <= 10.0 * noise(curve) { return none }
+  time_to_leave(curve, level, travel * onset_share)
+}
+
+// When a control begins to move, and when it has come to rest.
+pub data Input { onset: F64, rest: F64 }
+
+pub fn input(control: [Point]) -> Input? {
+  (opening, closing) = (try opening_level(control), try closing_level(control))
+  began = try onset(control, opening)
+  slack = reach(control, opening) / 10.0
+  last_away = control.last_where(point => (point.value - closing).abs() > slack)
+  Input { onset: began, rest: max(began, last_away?.time else began) }
+}

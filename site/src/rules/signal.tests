@@ -1,0 +1,33 @@
+import random
+
+fn each_second(values: [F64]) -> List<Point> {
+  List.filled_by(values.size, i => Point { time: F64(i), value: values[i] })
+}
+
+test "ripples and the ends of a curve aren't turning points" {
+  curve = each_second([0.0, 3.0, 2.5, 5.0, 1.0, -2.0, -1.5, -1.8, 1.0, 2.0])
+  expect turning_points(curve, 1.0).map(it => (it.time, it.value)) == [(3.0, 5.0), (5.0, -2.0)]
+  expect turning_points([], 1.0).is_empty() and turning_points(curve, 9.0).is_empty()
+}
+
+test "the time to leave a level is found between samples, in either direction" {
+  expect time_to_leave(each_second([1.0, 1.0, 5.0]), 1.0, 1.0) == 1.25
+  expect time_to_leave(each_second([1.0, 0.0, -4.0]), 1.0, 3.0) == 1.5
+  expect time_to_leave(each_second([1.0, 2.0]), 1.0, 3.0) is none
+}
+
+test "smoothing takes the mean of a point's neighbors" {
+  expect smoothed(each_second([0.0, 6.0, 0.0, 3.0]), 1.0) == each_second([3.0, 2.0, 3.0, 1.5])
+}
+
+test "a pulse begins a quarter of the way up, and rests once it's back" {
+  pulse = each_second([2.0, 2.0, 2.0, 2.0, 2.0, 6.0, 6.0, 2.0, 2.0, 2.0, 2.0, 2.0, 2.0, 2.0, 2.0])
+  expect input(pulse) == Input { onset: 4.25, rest: 6.0 }
+}
+
+test "a control that's still, or only noisy, has no input" {
+  var dice = random.new(1)
+  hiss = each_second(List.filled_by(2000, _ => dice.float() - dice.float()))
+  expect noise(hiss).is_near(0.408, 0.04)
+  expect input(each(hiss, each_second([1.0, 1.0, 1.0]), [])) is none
+}
