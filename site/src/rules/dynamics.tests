@@ -1,0 +1,78 @@
+import random
+
+fn curve(formula: fn(F64) -> F64) -> List<Point> {
+  List.filled_by(1501, i => Point { time: F64(i) / 50.0, value: formula(F64(i) / 50.0) })
+}
+
+fn step_at(start: F64) -> List<Point> {
+  curve(time => if time > start { 1.0 } else { 0.0 })
+}
+
+// The textbook's answer of a damped spring to a step at time 0, for a natural period of 4 s.
+fn spring(time: F64, damping: F64) -> F64 {
+  if time <= 0.0 { return 0.0 }
+  (natural, root) = (pi / 2.0, (1.0 - damping * damping).sqrt())
+  1.0 - (-damping * natural * time).exp() * (natural * root * time + damping.acos()).sin() / root
+}
+
+fn alone(control: List<Point>, response: List<Point>) -> Dynamics {
+  measure(Curves { control, response }, Curves { control, response }).0
+}
+
+fn is_about(figure: F64?, expected: F64, slack: F64) -> Bool {
+  figure is some(value) and (value - expected).abs() <= slack
+}
+
+test "a spring's overshoot, period and damping are the textbook's" {
+  (damping, gain) = (each(0.03, 0.1, 0.2, 0.3), each(5.0, -0.02))
+  root = (1.0 - damping * damping).sqrt()
+  found = alone(step_at(2.0), curve(time => 70.0 + gain * spring(time - 2.0, damping)))
+  expect is_about(found.overshoot, 100.0 * (-pi * damping / root).exp(), 1.0)
+  expect is_about(found.oscillation?.period, 4.0 / root, 0.02)
+  expect is_about(found.oscillation?.damping_ratio(), damping, 0.002)
+}
+
+test "noise barely changes the period and the damping" (seed: u8) {
+  var dice = random.new(seed)
+  response = curve(time => spring(time - 2.0, 0.1) + 0.02 * (dice.float() - dice.float()))
+  found = alone(step_at(2.0), response)
+  expect is_about(found.oscillation?.period, 4.02, 0.05)
+  expect is_about(found.oscillation?.damping_ratio(), 0.1, 0.005)
+}
+
+test "swings that halve every five seconds are said to" {
+  swings = alone([], curve(time => (0.5).pow(time / 5.0) * (pi * time).sin())).oscillation
+  expect is_about(swings?.time_to_half(), 5.0, 0.05)
+}
+
+test "swings that grow have negative damping, and never halve" {
+  swings = alone(step_at(2.0), curve(time => spring(time - 2.0, -0.03))).oscillation
+  expect is_about(swings?.damping_ratio(), -0.03, 0.002)
+  expect swings?.time_to_half() is none
+}
+
+test "a late recorder doesn't change the lag, and a slow response does" {
+  rise = curve(time => (time - 2.5).clamp(0.0, 2.0))
+  late_rise = curve(time => (time - 3.5).clamp(0.0, 2.0))
+  expect is_about(alone(step_at(2.0), rise).lag, 0.995, 0.0001)
+  expect is_about(alone(step_at(3.0), late_rise).lag, 0.995, 0.0001)
+  expect is_about(alone(step_at(2.0), late_rise).lag, 1.995, 0.0001)
+}
+
+test "a response that comes back to trim overshoots by its swing to the other side" {
+  response = curve(time => {
+    4.0 * max(0.0, 1.0 - (time - 4.0).abs()) - max(0.0, 1.0 - (time - 6.0).abs())
+  })
+
+  expect is_about(alone(step_at(2.0), response).overshoot, 25.0, 0.0001)
+}
+
+test "a response that creeps up has no overshoot and no oscillation" {
+  found = alone(step_at(2.0), curve(time => 1.0 - (-max(0.0, time - 2.0)).exp()))
+  expect is_about(found.overshoot, 0.0, 0.001) and found.oscillation is none
+}
+
+test "a channel that never moves has nothing to measure" {
+  nothing = Dynamics { lag: none, overshoot: none, oscillation: none }
+  expect alone(step_at(2.0), each(curve(_ => 3.0), [])) == nothing
+}
