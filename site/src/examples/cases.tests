@@ -1,0 +1,19 @@
+// The examples, read and ready to assess.
+import ../rules/assessment { Assessment }
+import ../rules/first_review
+import ../rules/recording { Recording }
+import ../rules/review { Review }
+import ./examples { Example }
+
+pub data Case { review: Review, flight: Recording, simulator: Recording }
+
+pub fn case_from(flight_csv: Str, simulator_csv: Str) -> Case {
+  (flight, simulator) = (recording.read(flight_csv), recording.read(simulator_csv))
+  Case { review: first_review.for_recordings(flight, simulator), flight, simulator }
+}
+
+pub fn case_of(example: Example) -> Case {
+  case_from(example.flight_csv(), example.simulator_csv())
+}
+
+pub fn Case.assess(self) -> Assessment { assessment.assess(@review, @flight, @simulator) }

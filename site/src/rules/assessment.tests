@@ -1,0 +1,75 @@
+import ../examples/cases { Case, case_from, case_of }
+import ../examples/examples { Example }
+
+fn statuses(case: Case) -> List<Status> { case.assess().outcomes.map(outcome => outcome.status()) }
+
+fn twins() -> Case {
+  case_from(Example.phugoid.flight_csv(), Example.phugoid.flight_csv())
+}
+
+test "the elevator step passes once both of its differences are allowed for" {
+  var case = case_of(:elevator_step)
+  expect case.assess().verdict == :departs
+  case.review.shift.accept(-0.24, "Recorder delay")
+  expect statuses(case) == [:agrees, :agrees, :agrees, :departs]
+  case.review.channels[3].offset.accept(-4.2, "Trimmed fast")
+  expect case.assess().verdict == :allowed
+}
+
+test "a shift that suits a slow response pulls the control out of line" {
+  var case = case_of(:roll_response)
+  expect statuses(case) == [:agrees, :departs, :departs]
+  case.review.shift.accept(-0.3, "Wishful thinking")
+  outcomes = case.assess().outcomes
+  expect outcomes.map(it => it.comparison.status()) == [:departs, :agrees, :agrees]
+  expect outcomes[1].measurements[0].status == :departs
+}
+
+test "damping that's wrong is a departure, even if the traces stay within tolerance" {
+  var case = case_of(:phugoid)
+  for edit channel in case.review.channels { channel.tolerance = 1000 }
+  expect case.assess().verdict == :departs
+  measurements = case.assess().outcomes[1].measurements
+
+  // More damping lowers the first peak, which also brings the lag in by 0.16 s. The textbook gives
+  // these overshoots for damping ratios of 0.05 and 0.11.
+  expect measurements.map(it => it.status) == [:departs, :departs, :agrees, :departs, none]
+  expect (measurements[1].flight, measurements[1].simulator) == (85.4, 70.6)
+  expect (measurements[3].flight, measurements[3].simulator) == (0.05, 0.11)
+}
+
+test "a dropout keeps a maneuver from passing, and nothing is measured across it" {
+  var case = case_of(:dutch_roll)
+  expect statuses(case) == [:agrees, :agrees, :gap, :agrees]
+  expect case.assess().verdict == :incomplete
+  case.review.channels[2].role = :measured
+  expect case.assess().outcomes[2].measurements.all(it => it.status == :gap and it.flight is none)
+}
+
+test "a recording agrees with itself, until a shift leaves one end uncovered" {
+  var case = twins()
+  expect case.assess().verdict == :agrees
+  case.review.shift.accept(each(-0.001, 0.001), "Nudge")
+  expect case.assess().verdict == :incomplete
+}
+
+test "a channel that the simulator lacks is a gap, and leaving it out is owned up to" {
+  var case = twins()
+  case.review.channels[3].pair_with(none)
+  expect case.assess().verdict == :incomplete
+  case.review.channels[3].role = :left_out
+  expect case.assess().verdict == :allowed
+}
+
+test "a pass needs a control and a response" {
+  var case = twins()
+  role = each(review.Role.control, review.Role.response, review.Role.left_out)
+  for edit channel in case.review.channels { channel.role = role }
+  expect case.assess().verdict == :incomplete
+}
+
+test "a fault stands even where the traces agree" {
+  var case = twins()
+  case.review.faults.push(review.Fault { channel: "Pitch", from: 1, to: 2, note: "Feels wrong" })
+  expect case.assess().verdict == :faulty
+}
