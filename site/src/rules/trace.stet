@@ -92,15 +92,15 @@ pub fn Trace.step_at(self, time: Number) -> Step {
 
   next = @samples.partition_point(sample => sample.time <= time)
   after = @samples.get(next) else return Step { until: none, line: none }
-  if next > 0
-      and @samples[next - 1].value is some(first)
-      and after.value is some(last)
-      and after.time - @samples[next - 1].time <= @longest_step {
-    line = Line { from: @samples[next - 1].time, to: after.time, first, last }
-    return Step { until: after.time, line }
-  }
+  Step { until: after.time, line: @line_to(next) }
+}
 
-  Step { until: after.time, line: none }
+// The line to a sample from the one before it, or none if there's a gap between them.
+pub fn Trace.line_to(self, index: Size) -> Line? {
+  if index == 0 { return none }
+  (before, after) = (@samples[index - 1], @samples[index])
+  if after.time - before.time > @longest_step { return none }
+  Line { from: before.time, to: after.time, first: try before.value, last: try after.value }
 }
 
 // The reading at a moment, or none in a gap.
