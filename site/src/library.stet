@@ -1,0 +1,49 @@
+// The maneuvers, which are saved in the browser. Other files change them only through this one.
+import storage
+import ./examples/examples { Example }
+import ./maneuver { Maneuver, Source }
+import ./rules/assessment
+
+live saved = storage.records<Maneuver>("maneuvers")
+live has_visited = storage.slot("has-visited", false)
+live last_opened = storage.slot("open-maneuver", "", area: :session)
+
+pub live is_loading = @saved.is_loading
+pub live ids = @saved.all.keys().sorted_by(id => (@saved.all.get(id)?.place else 0, id[..]))
+
+pub live open_id = if @ids.has(@last_opened.value) {
+  some(@last_opened.value)
+} else {
+  @ids.first()
+}
+
+pub fn find(id: Str) -> Maneuver? { @saved.all.get(id) }
+
+pub fn open(id: Str) { @last_opened.set(id) }
+
+task greet_first_visit {
+  run while not @saved.is_loading
+
+  if @has_visited.value { return }
+  @has_visited.set(true)
+  if @ids.is_empty() { add_examples() }
+}
+
+pub fn add_examples() {
+  for example in Example.all {
+    flight = Source { file_name: "{example.file_stem}-flight.csv", text: example.flight_csv() }
+    simulator = Source { file_name: "{example.file_stem}-sim.csv", text: example.simulator_csv() }
+    @saved.set("example-{example.name}", Maneuver(example.title, Int(example), flight, simulator))
+  }
+}
+
+// What follows from a maneuver. The files are read again only if they change.
+pub helper analysis(maneuver: Maneuver) {
+  live flight_source = maneuver.flight
+  live simulator_source = maneuver.simulator
+
+  pub live review = maneuver.review
+  pub live flight = @flight_source.recording()
+  pub live simulator = @simulator_source.recording()
+  pub live assessed = assessment.assess(@review, @flight, @simulator)
+}

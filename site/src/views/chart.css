@@ -1,0 +1,44 @@
+.chart { margin: 0 }
+
+figcaption {
+  display: flex;
+  flex-wrap: wrap;
+  align-items: center;
+  gap: 0 0.75rem;
+  min-height: 2rem;
+  color: inherit;
+  font-size: 0.82rem;
+}
+
+h2 { margin: 0; font-size: 0.95rem; overflow-wrap: anywhere }
+h2 small { color: var(--muted-foreground); font-weight: 400 }
+.finding { color: var(--tone) }
+
+.area {
+  position: relative;
+  height: clamp(6.5rem, 13.5vh, 11rem);
+  margin: 0 0.6rem 1.15rem 2.9rem;
+  box-shadow: 0 0 0 1px var(--border);
+  font-size: 0.7rem;
+  font-variant-numeric: tabular-nums;
+  user-select: none;
+}
+
+.area > * { position: absolute; pointer-events: none }
+.area > svg { inset: 0; width: 100%; height: 100%; overflow: hidden }
+
+path { fill: none; stroke-linecap: round; stroke-linejoin: round; vector-effect: non-scaling-stroke }
+.band { fill: var(--band) }
+.flight { stroke: var(--flight); stroke-width: 1.5 }
+.simulator { stroke: var(--simulator); stroke-width: 2 }
+.recorded { stroke: var(--simulator); stroke-width: 1.25; stroke-dasharray: 2 4; opacity: 0.7 }
+
+.shade { inset-block: 0 }
+.shade[data-status="departs"] { border-top: 2px solid var(--departs); background: var(--departs-wash) }
+.shade[data-status="gap"] { background: var(--hatching) }
+
+.value-tick { inset-inline: 0; border-top: 1px solid var(--grid) }
+.time-tick { inset-block: 0; border-left: 1px solid var(--grid) }
+.value-tick span, .time-tick span { position: absolute; color: var(--muted-foreground); white-space: nowrap }
+.value-tick span { right: calc(100% + 0.4rem); translate: 0 -50% }
+.time-tick span { top: calc(100% + 0.1rem); translate: -50% 0 }

@@ -1,0 +1,22 @@
+.charts { display: grid; gap: 0.5rem }
+.charts > header { display: flex; flex-wrap: wrap; align-items: center; gap: 0.5rem }
+
+.legend {
+  display: flex;
+  flex: 1 1 20rem;
+  flex-wrap: wrap;
+  gap: 0.2rem 0.9rem;
+  margin: 0;
+  padding: 0;
+  color: var(--muted-foreground);
+  font-size: 0.8rem;
+  list-style: none;
+}
+
+.legend li { display: flex; align-items: center; gap: 0.35rem; margin: 0 }
+.legend i { width: 1.1rem }
+.key-flight { border-top: 2px solid var(--flight) }
+.key-simulator { border-top: 2px solid var(--simulator) }
+.key-band { height: 0.7rem; background: var(--band) }
+.key-departs { height: 0.7rem; border-top: 2px solid var(--departs); background: var(--departs-wash) }
+.key-gap { height: 0.7rem; background: var(--hatching) }

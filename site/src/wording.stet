@@ -1,0 +1,30 @@
+// Figures and findings as the page and the report both put them.
+import ./rules/assessment { Outcome }
+import ./rules/number { Number }
+
+// A short time is rounded up, so that nothing is said to last for "0 s".
+pub fn duration(seconds: Number) -> Text { "{number.plain(seconds.round(2, :up) else seconds)} s" }
+
+// An error is rounded away from zero, so that one that's out of tolerance never looks within it.
+pub fn error(amount: Number, unit: Str) -> Text {
+  number.signed(amount.round(number.places_for(F64(amount), 3), :up) else amount, unit)
+}
+
+// One channel's result, as in "Outside ±3 kt for 7 s".
+pub fn summary(outcome: Outcome) -> Text {
+  compared = outcome.comparison
+  tolerance = number.either_way(compared.tolerance, outcome.channel.unit)
+  var parts = List<Text>()
+  if compared.has(:departs) {
+    parts.push("Outside {tolerance} for {duration(compared.time_that(:departs))}")
+  }
+
+  if compared.has(:gap) {
+    parts.push("No data for {duration(compared.time_that(:gap))}")
+  }
+
+  if compared.status() == :agrees { parts.push("Within {tolerance}") }
+  if outcome.has_measurement_that(:departs) { parts.push("Dynamics differ") }
+  if outcome.has_measurement_that(:gap) { parts.push("Dynamics not measured") }
+  parts.join(" · ")
+}
