@@ -30,6 +30,8 @@ main { display: flex; flex-direction: column; gap: 0.75rem; padding: 1rem 1.5rem
   background: var(--card);
 }
 
+.panel > h2 { margin: 0 0 0.6rem; font-size: 1rem }
+
 [data-status="agrees"], [data-verdict="agrees"], [data-verdict="allowed"] { --tone: var(--agrees) }
 [data-status="gap"], [data-verdict="incomplete"] { --tone: var(--gap) }
 [data-status="departs"], [data-verdict="departs"], [data-verdict="faulty"] { --tone: var(--departs) }

@@ -1,5 +1,6 @@
 // Figures and findings as the page and the report both put them.
 import ./rules/assessment { Outcome }
+import ./rules/measurement { Metric }
 import ./rules/number { Number }
 
 // A short time is rounded up, so that nothing is said to last for "0 s".
@@ -27,4 +28,15 @@ pub fn summary(outcome: Outcome) -> Text {
   if outcome.has_measurement_that(:departs) { parts.push("Dynamics differ") }
   if outcome.has_measurement_that(:gap) { parts.push("Dynamics not measured") }
   parts.join(" · ")
+}
+
+// A measured figure, as in "2.04 s".
+pub fn figure(value: Number?, metric: Metric) -> Text {
+  number.with_unit(number.fixed(F64(value else return "none"), metric.places), metric.unit)
+}
+
+// Joins names as in "Elevator, Pitch and Airspeed".
+pub fn listed(names: [Text]) -> Text {
+  if names.size < 2 { return names.join("") }
+  "{names[..names.size - 1].join(", ")} and {names[names.size - 1]}"
 }

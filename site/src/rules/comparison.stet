@@ -144,6 +144,15 @@ pub fn Comparison.has(self, status: Status) -> Bool {
   @pieces.any(piece => piece.status(@tolerance) == status)
 }
 
+// From when both recordings have begun until the first of them ends.
+pub fn Comparison.overlap(self) -> (Number, Number) {
+  (max(@flight.start(), @simulator.start()), min(@flight.end(), @simulator.end()))
+}
+
+pub fn Comparison.has_gap_between(self, from: Number, to: Number) -> Bool {
+  @pieces.any(piece => piece.errors is none and from < piece.to and piece.from < to)
+}
+
 pub fn Comparison.time_that(self, status: Status) -> Number {
   @pieces.sum(piece => if piece.status(@tolerance) == status { piece.to - piece.from } else { 0 })
 }

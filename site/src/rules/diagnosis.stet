@@ -8,14 +8,8 @@ import ./recording { Recording }
 import ./review { Review }
 import ./signal { Input }
 
-pub table Cause   | label: Str {
-  delay           | "Delay"
-  start           | "Starting condition"
-  delay_and_start | "Delay and starting condition"
-  input           | "Different input"
-  model           | "Model"
-  undecided       | "Cause unknown"
-}
+// With `input`, the controls themselves don't match, so nothing can be said about the model.
+pub type Cause = delay | start | delay_and_start | input | model | undecided
 
 // `offset` is the one that would bring the channel into tolerance, if it needs a new one.
 pub data Finding { key index: Size, cause: Cause, offset: Number? = none }
@@ -25,10 +19,6 @@ pub data Diagnosis { shift: Number?, findings: List<Finding> }
 
 pub fn Diagnosis.finding_for(self, index: Size) -> read Finding? {
   @findings.first_where(finding => finding.index == index)
-}
-
-pub fn Diagnosis.blames_delay(self) -> Bool {
-  @findings.any(finding => finding.cause is :delay | :delay_and_start)
 }
 
 // When the pilot moved the control, and the shift that makes the simulator do so at the same time.

@@ -29,9 +29,10 @@ pub fn measure(
   response: Comparison,
   tolerances: DynamicTolerances,
 ) -> List<Measurement> {
-  from = max(response.flight.start(), response.simulator.start())
-  to = min(response.flight.end(), response.simulator.end())
-  if from >= to or has_gap(control, from, to) or has_gap(response, from, to) { return unmeasured() }
+  (from, to) = response.overlap()
+  if from >= to or control.has_gap_between(from, to) or response.has_gap_between(from, to) {
+    return unmeasured()
+  }
 
   (flown, simulated) = dynamics.measure(
     Curves {
@@ -54,10 +55,6 @@ pub fn measure(
 
 pub fn unmeasured() -> List<Measurement> {
   Metric.all.map(metric => Measurement { metric, status: :gap })
-}
-
-fn has_gap(comparison: Comparison, from: Number, to: Number) -> Bool {
-  comparison.pieces.any(piece => piece.errors is none and from < piece.to and piece.from < to)
 }
 
 fn figure(found: Dynamics, metric: Metric) -> Number? {

@@ -1,11 +1,17 @@
 // One maneuver, with its verdict and the ways to look at it.
+import ../advice
 import ../library
 import ../maneuver { Maneuver }
+import ../rules/diagnosis
 import ./charts { Charts }
+import ./findings { Findings }
 import ./verdict { VerdictBadge }
 
 pub view Workspace(id: Str, maneuver: Maneuver) {
   live analysis = library.analysis(maneuver)
+  live diagnosed =
+    diagnosis.diagnose(@analysis.assessed, @analysis.review, @analysis.flight, @analysis.simulator)
+  live points = advice.advise(@analysis.assessed, @diagnosed, @analysis.review)
 
   <header class="masthead">
     <hgroup>
@@ -14,9 +20,14 @@ pub view Workspace(id: Str, maneuver: Maneuver) {
     </hgroup>
     <div role="status"><VerdictBadge verdict={@analysis.assessed.verdict}/></div>
   </header>
-  <Charts
-    outcomes={@analysis.assessed.outcomes}
-    flight={@analysis.flight}
-    simulator={@analysis.simulator}
-  />
+  <div class="compare">
+    <aside>
+      <Findings points={@points}/>
+    </aside>
+    <Charts
+      outcomes={@analysis.assessed.outcomes}
+      flight={@analysis.flight}
+      simulator={@analysis.simulator}
+    />
+  </div>
 }

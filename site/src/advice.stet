@@ -1,0 +1,164 @@
+// Puts an assessment and its diagnosis into words, each point with what could be done about it.
+import ./rules/assessment { Assessment, Outcome }
+import ./rules/diagnosis { Cause, Diagnosis }
+import ./rules/number { Number }
+import ./rules/review { Review, Subject }
+import ./wording
+
+pub table Topic | label: Str {
+  delay         | "Delay"
+  start         | "Starting condition"
+  model         | "Aircraft model"
+  input         | "Control input"
+  unknown       | "Cause unknown"
+  gap           | "Missing data"
+  agreement     | "Agreement"
+}
+
+pub type Remedy = allow(subject: Subject, amount: Number) | mark_fault(channel: Size) | set_up
+
+pub data Point { topic: Topic, title: Text, detail: Text, remedy: Remedy? = none }
+
+pub fn advise(assessed: Assessment, diagnosed: Diagnosis, review: Review) -> List<Point> {
+  if assessed.verdict.is_pass { return [on_agreement(assessed, review)] }
+  var points = [on_setup(review), on_delay(diagnosed, review)].filter_map(point => point)
+  for outcome in assessed.outcomes {
+    finding = diagnosed.finding_for(outcome.index) else continue
+    if finding.offset is some(offset) { points.push(on_start(outcome, offset)) }
+    if finding.cause == :model { points.push(on_model(outcome, review)) }
+  }
+
+  rest = [on_input(diagnosed, review), on_unknown(diagnosed, review), on_short_run(assessed)]
+  points + rest.filter_map(point => point) + assessed.outcomes.filter_map(it => on_gaps(it))
+}
+
+fn on_agreement(assessed: Assessment, review: Review) -> Point {
+  Point {
+    topic: :agreement,
+    title: "{assessed.outcomes.size} of {review.channels.size} channels compared, and all agree",
+    detail: "Both recordings cover the whole flight, and the simulator stays within every tolerance.",
+  }
+}
+
+fn on_setup(review: Review) -> Point? {
+  if assessment.has_control_and_response(review) { return none }
+  Point {
+    topic: :input,
+    title: "Choose a control input and a response",
+    detail: "A maneuver can't pass until it compares at least one of each.",
+    remedy: :set_up,
+  }
+}
+
+fn channels_with(causes: [Cause], diagnosed: Diagnosis, review: Review) -> Text? {
+  found = diagnosed.findings.filter(finding => causes.has(finding.cause))
+  if found.is_empty() { return none }
+  wording.listed(found.map(finding => review.channels[finding.index].name))
+}
+
+fn on_delay(diagnosed: Diagnosis, review: Review) -> Point? {
+  names = try channels_with([:delay, :delay_and_start], diagnosed, review)
+  shift = try diagnosed.shift
+  behind = review.shift.amount() - shift
+  effect =
+    "A shift of {number.signed(shift, "s")} lines the controls up, and is needed for {names}."
+  Point {
+    topic: :delay,
+    title: "The simulator is {number.plain(behind.abs())} s {if behind > 0 { "late" } else { "early" }}",
+    detail: effect + warning(review.shift.limit, shift, "s"),
+    remedy: if review.shift.permits(shift) { Remedy.allow(:shift, shift) } else { Remedy.set_up },
+  }
+}
+
+fn on_start(outcome: Outcome, offset: Number) -> Point {
+  channel = outcome.channel
+  above = channel.offset.amount() - offset
+  distance = number.with_unit(number.plain(above.abs()), channel.unit)
+  effect = "It's already off before the control moves. An offset of {number.signed(offset, channel.unit)} brings it into tolerance, once the controls line up."
+  is_permitted = channel.offset.permits(offset)
+  Point {
+    topic: :start,
+    title: "{channel.name} starts {distance} {if above > 0 { "high" } else { "low" }}",
+    detail: effect + warning(channel.offset.limit, offset, channel.unit),
+    remedy: if is_permitted { Remedy.allow(:offset(outcome.index), offset) } else { Remedy.set_up },
+  }
+}
+
+fn warning(limit: Number, amount: Number, unit: Str) -> Text {
+  if amount.abs() <= limit { return "" }
+  " That's beyond the limit of {number.either_way(limit, unit)}, so it can't be accepted."
+}
+
+fn on_model(outcome: Outcome, review: Review) -> Point {
+  differences = outcome.measurements.filter(it => it.status == :departs).map(it => {
+    (simulator, flight) =
+      (wording.figure(it.simulator, it.metric), wording.figure(it.flight, it.metric))
+    "{it.metric.label} is {simulator}, against {flight} in flight."
+  })
+
+  is_marked = review.faults.any(fault => fault.channel == outcome.channel.name)
+  Point {
+    topic: :model,
+    title: "{outcome.channel.name} responds differently",
+    detail: if differences.is_empty() {
+      "It still departs with the controls lined up and the starting difference taken out."
+    } else {
+      differences.join(" ")
+    },
+    remedy: if is_marked { none } else { Remedy.mark_fault(outcome.index) },
+  }
+}
+
+fn on_input(diagnosed: Diagnosis, review: Review) -> Point? {
+  names = try channels_with([:input], diagnosed, review)
+  Point {
+    topic: :input,
+    title: "The simulator wasn't flown the same way",
+    detail: "No shift makes the controls match, so the model can't be blamed for {names}. Run it again with the flight's inputs.",
+  }
+}
+
+fn on_unknown(diagnosed: Diagnosis, review: Review) -> Point? {
+  names = try channels_with([:undecided], diagnosed, review)
+  Point {
+    topic: :unknown,
+    title: "There's a departure in {names}",
+    detail: "To tell why, both recordings have to show a steady start and then a control moving.",
+    remedy: :set_up,
+  }
+}
+
+// All the simulator's columns share their rows, so any one of them shows how long it ran.
+fn on_short_run(assessed: Assessment) -> Point? {
+  compared = (try assessed.outcomes.first_where(it => it.channel.source is not none)).comparison
+  (from, to) = compared.overlap()
+  uncovered = compared.flight.end() - compared.flight.start() - max(0, to - from)
+  if uncovered == 0 { return none }
+  Point {
+    topic: :gap,
+    title: "The simulator's run misses {wording.duration(uncovered)} of the flight",
+    detail: "It starts late or stops early, and that time can't count as agreement. Record a little extra at each end, to leave room for a shift.",
+  }
+}
+
+fn on_gaps(outcome: Outcome) -> Point? {
+  (name, compared) = (outcome.channel.name, outcome.comparison)
+  if outcome.channel.source is none {
+    detail = "No simulator column has that name and unit. Pair it with one, or leave it out."
+    return Point {
+      topic: :gap,
+      title: "{name} has nothing to compare with",
+      detail,
+      remedy: :set_up,
+    }
+  }
+
+  (from, to) = compared.overlap()
+  gap = try compared.pieces.first_where(it => it.errors is none and from < it.to and it.from < to)
+  whose = if compared.flight.value_at(gap.from) is none { "flight" } else { "simulator" }
+  Point {
+    topic: :gap,
+    title: "{name} has a gap",
+    detail: "The {whose} recording drops out at {number.plain(gap.from)} s. A gap never counts as agreement, and no allowance covers one.",
+  }
+}

@@ -1,0 +1,63 @@
+import ./examples/cases { Case, case_from, case_of }
+
+fn points_on(case: Case) -> List<Point> {
+  assessed = case.assess()
+  advise(
+    assessed,
+    diagnosis.diagnose(assessed, case.review, case.flight, case.simulator),
+    case.review,
+  )
+}
+
+fn titles(case: Case) -> List<Text> { points_on(case).map(point => point.title) }
+
+test "what's left to explain takes account of what has been allowed" {
+  var case = case_of(:elevator_step)
+  case.review.shift.accept(-0.4, "Too much")
+  case.review.channels[3].offset.accept(-1, "Too little")
+  expect titles(case) == ["The simulator is 0.16 s early", "Airspeed starts 3.2 kt high"]
+  expect points_on(case).map(it => it.remedy) == [:allow(:shift, -0.24), :allow(:offset(3), -4.2)]
+}
+
+test "an amount that's beyond its limit isn't offered" {
+  var case = case_of(:elevator_step)
+  case.review.shift.set_limit(0.2)
+  case.review.channels[3].offset.set_limit(4)
+  points = points_on(case)
+  expect points.map(it => it.remedy) == [:set_up, :set_up]
+  expect points[0].detail.ends_with("That's beyond the limit of ±0.2 s, so it can't be accepted.")
+  expect points[1].detail.ends_with("That's beyond the limit of ±4 kt, so it can't be accepted.")
+}
+
+test "each kind of missing data is named" {
+  flight = "t,Stick,Speed,Height\n0,0,1,1\n1,0,1,1\n2,0,1,1\n3,0,1,1\n4,0,1,1"
+  points = points_on(case_from(flight, "t,Stick,Speed\n0.5,0,1\n1.5,0,1\n2.5,0,\n3,0,1"))
+  expect points.map(it => it.title) == [
+    "The simulator's run misses 1.5 s of the flight",
+    "Speed has a gap",
+    "Height has nothing to compare with",
+  ]
+  expect points[1].detail.starts_with("The simulator recording drops out at 1.5 s.")
+}
+
+test "a maneuver with no control asks for one" {
+  expect titles(case_from("t,a\n0,0\n1,0", "t,a\n0,5\n1,5"))
+    == ["Choose a control input and a response", "There's a departure in a"]
+}
+
+type Reading = i8 where -3 <= it <= 3
+
+fn csv_of(rows: [(Reading?, Reading?)]) -> Text {
+  lines = List.filled_by(rows.size, i => {
+    "{i},{rows[i].0.map(n => "{n}") else ""},{rows[i].1.map(n => "{n}") else ""}"
+  })
+
+  "t,Stick,Speed\n-2,0,0\n-1,0,0\n{lines.join("\n")}"
+}
+
+test "whatever the recordings, there's something to say" (
+  flight: List<(Reading?, Reading?)>,
+  simulator: List<(Reading?, Reading?)>,
+) {
+  expect not points_on(case_from(csv_of(flight), csv_of(simulator))).is_empty()
+}
