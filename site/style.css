@@ -32,6 +32,15 @@ main { display: flex; flex-direction: column; gap: 0.75rem; padding: 1rem 1.5rem
 
 .panel > h2 { margin: 0 0 0.6rem; font-size: 1rem }
 
+.panel > p.muted { margin: 0; font-size: 0.86rem }
+
+/* An allowance or a fault, with its buttons. */
+.entry { display: flex; align-items: start; padding: 0.55rem 0; border-top: 1px solid var(--border) }
+.entry:last-child { padding-bottom: 0 }
+.entry > div { flex: 1; min-width: 0; overflow-wrap: anywhere }
+.entry h3 { margin: 0; font-size: 0.93rem }
+.entry p { margin: 0; font-size: 0.86rem }
+
 [data-status="agrees"], [data-verdict="agrees"], [data-verdict="allowed"] { --tone: var(--agrees) }
 [data-status="gap"], [data-verdict="incomplete"] { --tone: var(--gap) }
 [data-status="departs"], [data-verdict="departs"], [data-verdict="faulty"] { --tone: var(--departs) }

@@ -1,4 +1,5 @@
 // Compares recorded flight maneuvers with a simulator's responses to the same inputs.
+import widgets/tooltips
 import ./library
 import ./views/sidebar { Sidebar }
 import ./views/workspace { Workspace }
@@ -11,5 +12,6 @@ view Page() {
         <Workspace key={id} id={id} maneuver={maneuver}/>
       }
     </main>
+    <tooltips.Tooltips/>
   </div>
 }

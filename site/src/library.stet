@@ -3,6 +3,7 @@ import storage
 import ./examples/examples { Example }
 import ./maneuver { Maneuver, Source }
 import ./rules/assessment
+import ./rules/review { Review }
 
 live saved = storage.records<Maneuver>("maneuvers")
 live has_visited = storage.slot("has-visited", false)
@@ -20,6 +21,10 @@ pub live open_id = if @ids.has(@last_opened.value) {
 pub fn find(id: Str) -> Maneuver? { @saved.all.get(id) }
 
 pub fn open(id: Str) { @last_opened.set(id) }
+
+pub fn change_review<E>(id: Str, change: fn(edit Review) fails E) fails E {
+  @saved.change(id, maneuver => change(edit maneuver.review))
+}
 
 task greet_first_visit {
   run while not @saved.is_loading

@@ -13,6 +13,8 @@ figcaption {
 h2 { margin: 0; font-size: 0.95rem; overflow-wrap: anywhere }
 h2 small { color: var(--muted-foreground); font-weight: 400 }
 .finding { color: var(--tone) }
+.tools { display: flex; margin-inline-start: auto }
+.tools button { color: var(--muted-foreground) }
 
 .area {
   position: relative;

@@ -1,11 +1,12 @@
 // One channel's chart.
+import icons { Icon }
 import ../drawing/axis { Axis }
 import ../drawing/plot { Mode, Plot }
 import ../rules/assessment { Outcome }
 import ../rules/recording { Recording }
 import ../wording
 
-pub view Chart(outcome: Outcome, simulator: Recording, times: Axis, mode: Mode) {
+pub view Chart(outcome: Outcome, simulator: Recording, times: Axis, mode: Mode, on.offset) {
   live channel = outcome.channel
   live shapes = plot.draw(outcome.comparison, simulator.trace(@channel.source), times, mode)
   live status = outcome.status()
@@ -15,6 +16,11 @@ pub view Chart(outcome: Outcome, simulator: Recording, times: Axis, mode: Mode) 
     <figcaption>
       <h2>{@channel.name} " " <small>{@channel.unit}</small></h2>
       <span class="finding" data-status={@status}>{@summary}</span>
+      <div class="tools">
+        <button class="ghost small" aria-label="Offset {@channel.name}" on.click={on.offset()}>
+          <Icon name={icons.move_vertical}/>"Offset"
+        </button>
+      </div>
     </figcaption>
     <div class="area">
       <Shapes shapes={@shapes} label="{@channel.name}: {@summary}"/>

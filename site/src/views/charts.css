@@ -1,9 +1,10 @@
 .charts { display: grid; gap: 0.5rem }
 .charts > header { display: flex; flex-wrap: wrap; align-items: center; gap: 0.5rem }
+.hint { flex: 1; margin: 0; color: var(--muted-foreground); font-size: 0.8rem }
 
 .legend {
   display: flex;
-  flex: 1 1 20rem;
+  justify-content: center;
   flex-wrap: wrap;
   gap: 0.2rem 0.9rem;
   margin: 0;
@@ -17,6 +18,7 @@
 .legend i { width: 1.1rem }
 .key-flight { border-top: 2px solid var(--flight) }
 .key-simulator { border-top: 2px solid var(--simulator) }
+.key-recorded { border-top: 2px dotted var(--simulator) }
 .key-band { height: 0.7rem; background: var(--band) }
 .key-departs { height: 0.7rem; border-top: 2px solid var(--departs); background: var(--departs-wash) }
 .key-gap { height: 0.7rem; background: var(--hatching) }

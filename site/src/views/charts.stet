@@ -1,18 +1,33 @@
 // The channels' charts, one above another on the flight's clock.
+import icons { Icon }
 import ../drawing/axis { Axis }
 import ../drawing/plot { Mode }
 import ../rules/assessment { Outcome }
 import ../rules/recording { Recording }
+import ../rules/review { Subject }
 import ./chart { Chart }
 
-pub view Charts(outcomes: [Outcome], flight: Recording, simulator: Recording) {
+pub view Charts(
+  outcomes: [Outcome],
+  flight: Recording,
+  simulator: Recording,
+  is_preview: Bool,
+  on.adjust: Subject,
+) {
   var mode = Mode.traces
 
   live times = Axis { low: F64(flight.start), high: F64(flight.end) }
 
   <section class="charts panel" aria-label="Charts">
     <header>
-      <Legend/>
+      <button class="small" on.click={on.adjust(:shift)}>
+        <Icon name={icons.move_horizontal}/>"Shift time"
+      </button>
+      <p class="hint">
+        if is_preview {
+          <span class="badge primary">"Preview, not yet accepted"</span>
+        }
+      </p>
       <div class="segmented" role="group" aria-label="What to draw">
         for choice in Mode.all {
           <button class="small" aria-pressed={@mode == choice} on.click={@mode = choice}>
@@ -22,8 +37,15 @@ pub view Charts(outcomes: [Outcome], flight: Recording, simulator: Recording) {
       </div>
     </header>
     for outcome in outcomes {
-      <Chart outcome={outcome} simulator={simulator} times={@times} mode={@mode}/>
+      <Chart
+        outcome={outcome}
+        simulator={simulator}
+        times={@times}
+        mode={@mode}
+        on.offset={on.adjust(:offset(outcome.index))}
+      />
     }
+    <Legend/>
   </section>
 }
 
@@ -31,6 +53,7 @@ view Legend() {
   <ul class="legend">
     <li><i class="key-flight"></i>"Flight"</li>
     <li><i class="key-simulator"></i>"Simulator"</li>
+    <li><i class="key-recorded"></i>"Before allowances"</li>
     <li><i class="key-band"></i>"Tolerance"</li>
     <li><i class="key-departs"></i>"Departure"</li>
     <li><i class="key-gap"></i>"Gap"</li>

@@ -16,3 +16,4 @@ article[data-topic="agreement"] { --tone: var(--agrees) }
 
 h3 { margin: 0.1rem 0; font-size: 0.97rem }
 .detail { margin: 0; color: var(--muted-foreground); font-size: 0.86rem }
+article button { margin-top: 0.5rem }

@@ -1,8 +1,8 @@
 // The page's reading of why the traces differ.
 import icons { Icon }
-import ../advice { Point, Topic }
+import ../advice { Point, Remedy, Topic }
 
-pub view Findings(points: [Point]) {
+pub view Findings(points: [Point], on.choose: Remedy) {
   <section class="panel findings" aria-label="Findings">
     <h2>"Findings"</h2>
     for i, point in points key i {
@@ -10,12 +10,28 @@ pub view Findings(points: [Point]) {
         <p class="topic"><TopicIcon topic={point.topic}/>{point.topic.label}</p>
         <h3>{point.title}</h3>
         <p class="detail">{point.detail}</p>
+        if point.remedy is some(remedy) {
+          <button
+            class="small"
+            aria-label="{label_for(remedy)}: {point.title}"
+            on.click={on.choose(remedy)}
+          >
+            {label_for(remedy)}
+          </button>
+        }
       </article>
     }
     if points.is_empty() {
       <p class="detail">"The traces agree. Only the faults below stand."</p>
     }
   </section>
+}
+
+table label_for(remedy: Remedy) -> Str {
+  :allow(:shift, _) => "Try this shift"
+  :allow(_, _)      => "Try this offset"
+  :mark_fault(_)    => "Mark a fault"
+  :set_up           => "Open the setup"
 }
 
 view TopicIcon(topic: Topic) {

@@ -11,12 +11,4 @@
   font-weight: 600;
 }
 
-.compare { display: grid; gap: 0.75rem; align-items: start; grid-template-columns: minmax(0, 1fr) }
-.compare > aside { display: grid; gap: 0.75rem; grid-template-columns: minmax(0, 1fr) }
-
-@media (min-width: 1100px) {
-  .compare { grid-template-columns: minmax(0, 1fr) 22rem }
-  .compare > aside { order: 1 }
-}
-
 @media print { .masthead { display: none } }

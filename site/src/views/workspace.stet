@@ -3,8 +3,7 @@ import ../advice
 import ../library
 import ../maneuver { Maneuver }
 import ../rules/diagnosis
-import ./charts { Charts }
-import ./findings { Findings }
+import ./compare { Compare }
 import ./verdict { VerdictBadge }
 
 pub view Workspace(id: Str, maneuver: Maneuver) {
@@ -20,14 +19,5 @@ pub view Workspace(id: Str, maneuver: Maneuver) {
     </hgroup>
     <div role="status"><VerdictBadge verdict={@analysis.assessed.verdict}/></div>
   </header>
-  <div class="compare">
-    <aside>
-      <Findings points={@points}/>
-    </aside>
-    <Charts
-      outcomes={@analysis.assessed.outcomes}
-      flight={@analysis.flight}
-      simulator={@analysis.simulator}
-    />
-  </div>
+  <Compare id={id} analysis={@analysis} points={@points}/>
 }

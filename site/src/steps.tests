@@ -1,0 +1,17 @@
+// What an engineer does on the page, for the page tests to share.
+import test_tabs { BrowserTab, css }
+
+pub fn verdict(tab: BrowserTab) -> Text { tab.texts(css(".masthead .verdict")).join("") }
+
+pub fn accept(tab: BrowserTab, button: Str, amount: Str, reason: Str) {
+  tab.click(button)
+  tab.type("Amount", amount)
+  tab.type("Why it's justified", reason)
+  tab.click("Accept allowance")
+}
+
+// These are what the first example needs to pass.
+pub fn accept_both(tab: BrowserTab) {
+  accept(tab, "Shift time", "-0.24", "Recorder started late")
+  accept(tab, "Offset Airspeed", "-4.2", "Trimmed fast")
+}

@@ -1,0 +1,56 @@
+// The charts, beside what the page makes of them and what the engineer has decided.
+import ../advice { Point, Remedy }
+import ../draft { Draft }
+import ../library
+import ../rules/assessment
+import ../rules/number { Number }
+import ../rules/review { Subject }
+import ./allowance_editor { AllowanceEditor }
+import ./charts { Charts }
+import ./findings { Findings }
+import ./ledger { Ledger }
+
+pub view Compare(id: Str, analysis: library.analysis, points: [Point]) {
+  var draft: Draft? = none
+
+  live trial = @draft?.preview(analysis.review)
+  live preview = @trial.map(it => assessment.assess(it, analysis.flight, analysis.simulator))
+  live outcomes = @preview?.outcomes else analysis.assessed.outcomes
+
+  fn try_allowance(subject: Subject, suggested: Number?) {
+    if @draft is some(open) and open.subject == subject {
+      if suggested is some(amount) { @draft = Draft { ..open, amount: number.plain(amount) } }
+    } else {
+      @draft = Draft(analysis.review, subject, suggested)
+    }
+  }
+
+  fn apply(remedy: Remedy) {
+    if remedy is :allow(subject, amount) { try_allowance(subject, amount) }
+  }
+
+  <div class="compare">
+    <aside tabindex="-1">
+      if @draft is some(open) {
+        <AllowanceEditor
+          key={open.subject}
+          id={id}
+          review={analysis.review}
+          draft={edit open}
+          on.close={@draft = none}
+        />
+      }
+      <Findings points={points} on.choose={apply(value)}/>
+      <Ledger id={id} review={analysis.review} on.change_one={try_allowance(value, none)}/>
+    </aside>
+    <div class="evidence">
+      <Charts
+        outcomes={@outcomes}
+        flight={analysis.flight}
+        simulator={analysis.simulator}
+        is_preview={@preview is not none}
+        on.adjust={try_allowance(value, none)}
+      />
+    </div>
+  </div>
+}
