@@ -40,3 +40,9 @@ pub fn listed(names: [Text]) -> Text {
   if names.size < 2 { return names.join("") }
   "{names[..names.size - 1].join(", ")} and {names[names.size - 1]}"
 }
+
+// A reading, to as many places as it takes to judge it against its tolerance.
+pub fn reading(value: Number?, tolerance: Number) -> Text {
+  places = if tolerance == 0 { 6 } else { number.places_for(F64(tolerance), 3) }
+  number.fixed(F64(value else return "no data"), places)
+}

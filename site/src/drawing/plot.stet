@@ -52,7 +52,7 @@ pub fn draw(compared: Comparison, recorded: Trace, times: Axis, mode: Mode) -> P
     simulator: frame.lines(simulator),
     recorded: if before == simulator { "" } else { frame.lines(before) },
     shades: shades(compared, times),
-    ticks: frame.values.ticks(5),
+    ticks: frame.values.ticks(6),
   }
 }
 

@@ -24,6 +24,8 @@ h2 small { color: var(--muted-foreground); font-weight: 400 }
   font-size: 0.7rem;
   font-variant-numeric: tabular-nums;
   user-select: none;
+  cursor: crosshair;
+  touch-action: pan-y;
 }
 
 .area > * { position: absolute; pointer-events: none }
@@ -44,3 +46,26 @@ path { fill: none; stroke-linecap: round; stroke-linejoin: round; vector-effect:
 .value-tick span, .time-tick span { position: absolute; color: var(--muted-foreground); white-space: nowrap }
 .value-tick span { right: calc(100% + 0.4rem); translate: 0 -50% }
 .time-tick span { top: calc(100% + 0.1rem); translate: -50% 0 }
+
+.selection { inset-block: 0; background: color-mix(in srgb, var(--simulator) 18%, transparent) }
+.cursor { inset-block: 0; border-left: 1px solid var(--muted-foreground) }
+
+.readout {
+  position: absolute;
+  top: 0.35rem;
+  left: 0.5rem;
+  display: grid;
+  grid-template-columns: auto auto;
+  gap: 0 0.6rem;
+  margin: 0;
+  padding: 0.25rem 0.5rem;
+  border: 1px solid var(--border);
+  border-radius: 5px;
+  background: color-mix(in srgb, var(--card) 90%, transparent);
+  line-height: 1.35;
+  white-space: nowrap;
+}
+
+.flipped .readout { right: 0.5rem; left: auto }
+.readout dt { margin: 0; color: var(--muted-foreground); font: inherit }
+.readout dd { margin: 0; font-weight: 600; text-align: end }

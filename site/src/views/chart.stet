@@ -3,12 +3,21 @@ import icons { Icon }
 import ../drawing/axis { Axis }
 import ../drawing/plot { Mode, Plot }
 import ../rules/assessment { Outcome }
+import ../rules/comparison { Comparison }
+import ../rules/number
 import ../rules/recording { Recording }
 import ../wording
+import ./timeline
 
-pub view Chart(outcome: Outcome, simulator: Recording, times: Axis, mode: Mode, on.offset) {
+pub view Chart(
+  outcome: Outcome,
+  simulator: Recording,
+  times: timeline.timeline,
+  mode: Mode,
+  on.offset,
+) {
   live channel = outcome.channel
-  live shapes = plot.draw(outcome.comparison, simulator.trace(@channel.source), times, mode)
+  live shapes = plot.draw(outcome.comparison, simulator.trace(@channel.source), times.shown, mode)
   live status = outcome.status()
   live summary = wording.summary(outcome)
 
@@ -22,9 +31,17 @@ pub view Chart(outcome: Outcome, simulator: Recording, times: Axis, mode: Mode, 
         </button>
       </div>
     </figcaption>
-    <div class="area">
+    <div
+      class="area"
+      on.pointerdown={times.press(event)}
+      on.pointermove={times.point(event)}
+      on.pointerup={times.release()}
+      on.pointercancel={times.leave()}
+      on.pointerleave={times.leave()}
+    >
       <Shapes shapes={@shapes} label="{@channel.name}: {@summary}"/>
-      <TimeTicks times={times}/>
+      <TimeTicks times={times.shown}/>
+      <Pointer times={times} compared={outcome.comparison}/>
     </div>
   </figure>
 }
@@ -58,4 +75,35 @@ view TimeTicks(times: Axis) {
   for tick in times.ticks(8) {
     <span class="time-tick" style.left="{tick.percent}%"><span>"{tick.label} s"</span></span>
   }
+}
+
+view Pointer(times: timeline.timeline, compared: Comparison) {
+  if times.selection is some(stretch) {
+    <div
+      class="selection"
+      style.left="{100.0 * times.shown.share(stretch.low)}%"
+      style.width="{100.0 * stretch.size() / times.shown.size()}%"
+    ></div>
+  }
+  if times.cursor is some(time) and 0.0 <= times.shown.share(time) <= 1.0 {
+    share = times.shown.share(time)
+    <div class="cursor" class.flipped={share > 0.55} style.left="{100.0 * share}%">
+      <Readout compared={compared} time={time} places={number.places_for(times.shown.size(), 3)}/>
+    </div>
+  }
+}
+
+view Readout(compared: Comparison, time: F64, places: Int) {
+  live moment = number.rounded(time, places)
+  live flown = compared.flight.value_at(@moment)
+  live simulated = compared.simulator.value_at(@moment)
+
+  <dl class="readout">
+    <dt>"At"</dt><dd>"{number.fixed(time, places)} s"</dd>
+    <dt>"Flight"</dt><dd>{wording.reading(@flown, compared.tolerance)}</dd>
+    <dt>"Simulator"</dt><dd>{wording.reading(@simulated, compared.tolerance)}</dd>
+    if @flown is some(actual) and @simulated is some(model) {
+      <dt>"Difference"</dt><dd>{wording.reading(model - actual, compared.tolerance)}</dd>
+    }
+  </dl>
 }

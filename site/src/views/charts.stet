@@ -1,22 +1,20 @@
 // The channels' charts, one above another on the flight's clock.
 import icons { Icon }
-import ../drawing/axis { Axis }
 import ../drawing/plot { Mode }
 import ../rules/assessment { Outcome }
 import ../rules/recording { Recording }
 import ../rules/review { Subject }
 import ./chart { Chart }
+import ./timeline
 
 pub view Charts(
   outcomes: [Outcome],
-  flight: Recording,
+  times: timeline.timeline,
   simulator: Recording,
   is_preview: Bool,
   on.adjust: Subject,
 ) {
   var mode = Mode.traces
-
-  live times = Axis { low: F64(flight.start), high: F64(flight.end) }
 
   <section class="charts panel" aria-label="Charts">
     <header>
@@ -26,8 +24,15 @@ pub view Charts(
       <p class="hint">
         if is_preview {
           <span class="badge primary">"Preview, not yet accepted"</span>
+        } else {
+          <span class="wide-only">"Drag across a chart to zoom in."</span>
         }
       </p>
+      if times.is_zoomed {
+        <button class="small" on.click={times.show_all()}>
+          <Icon name={icons.zoom_out}/>"Show all"
+        </button>
+      }
       <div class="segmented" role="group" aria-label="What to draw">
         for choice in Mode.all {
           <button class="small" aria-pressed={@mode == choice} on.click={@mode = choice}>
@@ -40,7 +45,7 @@ pub view Charts(
       <Chart
         outcome={outcome}
         simulator={simulator}
-        times={@times}
+        times={times}
         mode={@mode}
         on.offset={on.adjust(:offset(outcome.index))}
       />

@@ -9,10 +9,12 @@ import ./allowance_editor { AllowanceEditor }
 import ./charts { Charts }
 import ./findings { Findings }
 import ./ledger { Ledger }
+import ./timeline
 
 pub view Compare(id: Str, analysis: library.analysis, points: [Point]) {
   var draft: Draft? = none
 
+  live times = timeline.timeline(analysis.flight)
   live trial = @draft?.preview(analysis.review)
   live preview = @trial.map(it => assessment.assess(it, analysis.flight, analysis.simulator))
   live outcomes = @preview?.outcomes else analysis.assessed.outcomes
@@ -46,7 +48,7 @@ pub view Compare(id: Str, analysis: library.analysis, points: [Point]) {
     <div class="evidence">
       <Charts
         outcomes={@outcomes}
-        flight={analysis.flight}
+        times={@times}
         simulator={analysis.simulator}
         is_preview={@preview is not none}
         on.adjust={try_allowance(value, none)}

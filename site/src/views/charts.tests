@@ -1,0 +1,54 @@
+import test_tabs { BrowserTab, css, open_tab }
+
+with test_tabs
+
+const first_chart = ".chart:nth-of-type(1)"
+
+fn point_at(tab: BrowserTab, share: F64) {
+  area = css("{first_chart} .area")
+  box = tab.bounding_box(area)
+  tab.point_at(area, share * box.width, 20.0)
+}
+
+fn time_labels(tab: BrowserTab) -> Text { tab.texts(css("{first_chart} .time-tick")).join(", ") }
+
+test "pointing at one chart reads out all of them, and a gap has no reading" {
+  tab = open_tab("/")
+  tab.click("Open Dutch roll")
+  point_at(tab, 0.5)
+  expect tab.count(css(".readout")) == 4
+  sideslip = tab.texts(css(".chart:nth-of-type(3) .readout dd"))
+  expect sideslip.size == 3 and sideslip[..2] == ["10.0 s", "no data"]
+
+  // The simulator's rudder is held at 5 degrees from 2.25 s to 3.5 s.
+  point_at(tab, 0.15)
+  expect tab.texts(css("{first_chart} .readout dd"))[2] == "5.00"
+}
+
+test "a drag zooms in, whichever way it goes, and Show all goes back" {
+  tab = open_tab("/")
+  point_at(tab, 2.05 / 7.0)
+  tab.pointer_down()
+  point_at(tab, 0.95 / 7.0)
+  tab.pointer_up()
+  expect time_labels(tab) == "1.0 s, 1.2 s, 1.4 s, 1.6 s, 1.8 s, 2.0 s"
+  tab.click("Show all")
+  expect time_labels(tab) == "0 s, 1 s, 2 s, 3 s, 4 s, 5 s, 6 s, 7 s"
+}
+
+test "a click doesn't zoom, and leaves no drag behind" {
+  tab = open_tab("/")
+  point_at(tab, 0.5)
+  tab.pointer_down()
+  expect tab.count(css(".selection")) == 4
+  tab.pointer_up()
+  point_at(tab, 0.8)
+  expect tab.count(css(".selection")) == 0 and not tab.is_visible("Show all")
+}
+
+test "the difference is drawn about zero" {
+  tab = open_tab("/")
+  expect tab.texts(css(".chart:nth-of-type(4) .value-tick")) == ["165", "170", "175", "180", "185"]
+  tab.click("Difference")
+  expect tab.texts(css(".chart:nth-of-type(4) .value-tick")) == ["−2", "0", "2", "4", "6"]
+}

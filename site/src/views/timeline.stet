@@ -1,0 +1,56 @@
+// The part of the flight that the charts show, and where the pointer is in it.
+import ../drawing/axis { Axis }
+import ../rules/recording { Recording }
+
+// In seconds. No recorder that's worth comparing has anything to show within less.
+const narrowest = 0.02
+
+// A drag across less of the chart than this is taken for a click.
+const shortest_drag = 0.01
+
+pub helper timeline(flight: Recording) {
+  var zoom: Axis? = none
+  var drag_start: F64? = none
+
+  // The time that the pointer is over.
+  pub var cursor: F64? = none
+
+  live whole = Axis { low: F64(flight.start), high: F64(flight.end) }
+  pub live shown = @zoom else @whole
+  pub live is_zoomed = @shown != @whole
+
+  pub live selection = if @drag_start is some(start) and @cursor is some(end) {
+    some(Axis { low: min(start, end), high: max(start, end) })
+  } else {
+    none
+  }
+
+  pub fn show_all() { @zoom = none }
+
+  // `room` is how many times the length of the stretch to show.
+  pub fn show(stretch: Axis, room: F64) {
+    @zoom = @whole.part(stretch.value_at(0.5), max(stretch.size() * room, narrowest))
+  }
+
+  pub fn point(event: PointerEvent) {
+    if event.width > 0.0 {
+      @cursor = @shown.value_at((event.x / event.width).clamp(0.0, 1.0))
+    }
+  }
+
+  pub fn press(event: PointerEvent) {
+    point(event)
+    if event.button == 0 { @drag_start = @cursor }
+  }
+
+  pub fn release() {
+    if @selection is some(stretch) and stretch.size() > @shown.size() * shortest_drag {
+      show(stretch, 1.0)
+      @cursor = none
+    }
+
+    @drag_start = none
+  }
+
+  pub fn leave() { (@cursor, @drag_start) = (none, none) }
+}
