@@ -32,7 +32,7 @@ main { display: flex; flex-direction: column; gap: 0.75rem; padding: 1rem 1.5rem
 
 .panel > h2 { margin: 0 0 0.6rem; font-size: 1rem }
 
-.panel > p.muted { margin: 0; font-size: 0.86rem }
+.panel > p.muted { margin: 0.5rem 0 0; font-size: 0.86rem }
 
 /* An allowance or a fault, with its buttons. */
 .entry { display: flex; align-items: start; padding: 0.55rem 0; border-top: 1px solid var(--border) }
@@ -45,6 +45,7 @@ main { display: flex; flex-direction: column; gap: 0.75rem; padding: 1rem 1.5rem
 [data-status="gap"], [data-verdict="incomplete"] { --tone: var(--gap) }
 [data-status="departs"], [data-verdict="departs"], [data-verdict="faulty"] { --tone: var(--departs) }
 
+.toned { color: var(--tone, var(--muted-foreground)); font-weight: 500 }
 .verdict { display: inline-flex; align-items: center; gap: 0.35rem; color: var(--tone); font-size: 0.82rem }
 
 @media screen and (max-width: 760px) {

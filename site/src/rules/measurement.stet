@@ -23,6 +23,8 @@ pub data Measurement {
   status: Status?,
 }
 
+pub fn Measurement.difference(self) -> Number? { (try @simulator) - (try @flight) }
+
 // A peak could be hiding in a gap, so nothing is measured across one.
 pub fn measure(
   control: Comparison,

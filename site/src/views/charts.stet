@@ -16,7 +16,7 @@ pub view Charts(
 ) {
   var mode = Mode.traces
 
-  <section class="charts panel" aria-label="Charts">
+  <section id="charts" class="charts panel" aria-label="Charts">
     <header>
       <button class="small" on.click={on.adjust(:shift)}>
         <Icon name={icons.move_horizontal}/>"Shift time"

@@ -1,6 +1,7 @@
 // The charts, beside what the page makes of them and what the engineer has decided.
 import ../advice { Point, Remedy }
 import ../draft { Draft }
+import ../drawing/axis { Axis }
 import ../library
 import ../rules/assessment
 import ../rules/number { Number }
@@ -9,6 +10,7 @@ import ./allowance_editor { AllowanceEditor }
 import ./charts { Charts }
 import ./findings { Findings }
 import ./ledger { Ledger }
+import ./tables { DynamicsTable, StretchTable }
 import ./timeline
 
 pub view Compare(id: Str, analysis: library.analysis, points: [Point]) {
@@ -25,6 +27,11 @@ pub view Compare(id: Str, analysis: library.analysis, points: [Point]) {
     } else {
       @draft = Draft(analysis.review, subject, suggested)
     }
+  }
+
+  fn zoom_to(stretch: Axis) {
+    @times.show(stretch, 3.0)
+    Window.scroll_into_view("charts")
   }
 
   fn apply(remedy: Remedy) {
@@ -53,6 +60,8 @@ pub view Compare(id: Str, analysis: library.analysis, points: [Point]) {
         is_preview={@preview is not none}
         on.adjust={try_allowance(value, none)}
       />
+      <DynamicsTable outcomes={@outcomes}/>
+      <StretchTable outcomes={@outcomes} on.show={zoom_to(value)}/>
     </div>
   </div>
 }
