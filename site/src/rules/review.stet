@@ -66,6 +66,10 @@ pub fn Review.unit(self, subject: Subject) -> Text {
   }
 }
 
+pub fn Review.remove_fault(edit self, fault: Fault) {
+  if @faults.find(fault) is some(index) { @faults.remove(index) }
+}
+
 // An offset was justified for one column, so it doesn't carry over to another.
 pub fn Channel.pair_with(edit self, source: Text?) {
   if @source != source { @offset.withdraw() }

@@ -47,6 +47,18 @@ path { fill: none; stroke-linecap: round; stroke-linejoin: round; vector-effect:
 .value-tick span { right: calc(100% + 0.4rem); translate: 0 -50% }
 .time-tick span { top: calc(100% + 0.1rem); translate: -50% 0 }
 
+.fault {
+  bottom: 0;
+  padding: 0 0.3rem;
+  overflow: hidden;
+  border-radius: 3px 3px 0 0;
+  background: var(--departs);
+  color: var(--card);
+  font-weight: 600;
+  text-overflow: ellipsis;
+  white-space: nowrap;
+}
+
 .selection { inset-block: 0; background: color-mix(in srgb, var(--simulator) 18%, transparent) }
 .cursor { inset-block: 0; border-left: 1px solid var(--muted-foreground) }
 

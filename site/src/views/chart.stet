@@ -6,6 +6,7 @@ import ../rules/assessment { Outcome }
 import ../rules/comparison { Comparison }
 import ../rules/number
 import ../rules/recording { Recording }
+import ../rules/review { Fault }
 import ../wording
 import ./timeline
 
@@ -14,7 +15,9 @@ pub view Chart(
   simulator: Recording,
   times: timeline.timeline,
   mode: Mode,
+  faults: [Fault],
   on.offset,
+  on.fault,
 ) {
   live channel = outcome.channel
   live shapes = plot.draw(outcome.comparison, simulator.trace(@channel.source), times.shown, mode)
@@ -29,6 +32,9 @@ pub view Chart(
         <button class="ghost small" aria-label="Offset {@channel.name}" on.click={on.offset()}>
           <Icon name={icons.move_vertical}/>"Offset"
         </button>
+        <button class="ghost small" aria-label="Fault {@channel.name}" on.click={on.fault()}>
+          <Icon name={icons.flag}/>"Fault"
+        </button>
       </div>
     </figcaption>
     <div
@@ -41,6 +47,7 @@ pub view Chart(
     >
       <Shapes shapes={@shapes} label="{@channel.name}: {@summary}"/>
       <TimeTicks times={times.shown}/>
+      for i, fault in faults key i { <FaultBar fault={fault} times={times.shown}/> }
       <Pointer times={times} compared={outcome.comparison}/>
     </div>
   </figure>
@@ -74,6 +81,17 @@ view Shapes(shapes: Plot, label: Str) {
 view TimeTicks(times: Axis) {
   for tick in times.ticks(8) {
     <span class="time-tick" style.left="{tick.percent}%"><span>"{tick.label} s"</span></span>
+  }
+}
+
+view FaultBar(fault: Fault, times: Axis) {
+  left = max(0.0, times.share(F64(fault.from)))
+  right = min(1.0, times.share(F64(fault.to)))
+
+  if left < right {
+    <div class="fault" style.left="{100.0 * left}%" style.width="{100.0 * (right - left)}%">
+      {fault.note}
+    </div>
   }
 }
 

@@ -3,7 +3,7 @@ import icons { Icon }
 import ../drawing/plot { Mode }
 import ../rules/assessment { Outcome }
 import ../rules/recording { Recording }
-import ../rules/review { Subject }
+import ../rules/review { Fault, Subject }
 import ./chart { Chart }
 import ./timeline
 
@@ -11,8 +11,10 @@ pub view Charts(
   outcomes: [Outcome],
   times: timeline.timeline,
   simulator: Recording,
+  faults: [Fault],
   is_preview: Bool,
   on.adjust: Subject,
+  on.fault: Size,
 ) {
   var mode = Mode.traces
 
@@ -47,6 +49,8 @@ pub view Charts(
         simulator={simulator}
         times={times}
         mode={@mode}
+        faults={faults.filter(fault => fault.channel == outcome.channel.name)}
+        on.fault={on.fault(outcome.index)}
         on.offset={on.adjust(:offset(outcome.index))}
       />
     }

@@ -8,6 +8,7 @@ import ../rules/number { Number }
 import ../rules/review { Subject }
 import ./allowance_editor { AllowanceEditor }
 import ./charts { Charts }
+import ./faults { FaultDialog, Faults }
 import ./findings { Findings }
 import ./ledger { Ledger }
 import ./tables { DynamicsTable, StretchTable }
@@ -15,6 +16,9 @@ import ./timeline
 
 pub view Compare(id: Str, analysis: library.analysis, points: [Point]) {
   var draft: Draft? = none
+
+  // The channel that a fault is being marked in.
+  var suspect: Size? = none
 
   live times = timeline.timeline(analysis.flight)
   live trial = @draft?.preview(analysis.review)
@@ -35,7 +39,11 @@ pub view Compare(id: Str, analysis: library.analysis, points: [Point]) {
   }
 
   fn apply(remedy: Remedy) {
-    if remedy is :allow(subject, amount) { try_allowance(subject, amount) }
+    match remedy {
+      :allow(subject, amount) => try_allowance(subject, amount)
+      :mark_fault(channel) => @suspect = channel
+      :set_up => {}
+    }
   }
 
   <div class="compare">
@@ -51,17 +59,29 @@ pub view Compare(id: Str, analysis: library.analysis, points: [Point]) {
       }
       <Findings points={points} on.choose={apply(value)}/>
       <Ledger id={id} review={analysis.review} on.change_one={try_allowance(value, none)}/>
+      <Faults id={id} faults={analysis.review.faults}/>
     </aside>
     <div class="evidence">
       <Charts
         outcomes={@outcomes}
         times={@times}
         simulator={analysis.simulator}
+        faults={analysis.review.faults}
         is_preview={@preview is not none}
         on.adjust={try_allowance(value, none)}
+        on.fault={@suspect = value}
       />
       <DynamicsTable outcomes={@outcomes}/>
       <StretchTable outcomes={@outcomes} on.show={zoom_to(value)}/>
     </div>
   </div>
+  if analysis.assessed.outcomes.first_where(it => it.index == @suspect) is some(outcome) {
+    <FaultDialog
+      key={outcome.index}
+      id={id}
+      outcome={outcome}
+      shown={@times.shown}
+      on.close={@suspect = none}
+    />
+  }
 }
