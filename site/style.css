@@ -23,6 +23,8 @@ body { background: light-dark(#f3f5f9, #0b111a) }
 main { display: flex; flex-direction: column; gap: 0.75rem; padding: 1rem 1.5rem 3rem }
 
 .panel {
+  --background: var(--card);
+
   min-width: 0;
   padding: 0.9rem 1rem;
   border: 1px solid var(--border);

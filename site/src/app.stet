@@ -1,4 +1,5 @@
 // Compares recorded flight maneuvers with a simulator's responses to the same inputs.
+import widgets/toasts
 import widgets/tooltips
 import ./library
 import ./views/sidebar { Sidebar }
@@ -12,6 +13,7 @@ view Page() {
         <Workspace key={id} id={id} maneuver={maneuver}/>
       }
     </main>
+    <toasts.ToastList/>
     <tooltips.Tooltips/>
   </div>
 }

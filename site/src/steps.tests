@@ -15,3 +15,8 @@ pub fn accept_both(tab: BrowserTab) {
   accept(tab, "Shift time", "-0.24", "Recorder started late")
   accept(tab, "Offset Airspeed", "-4.2", "Trimmed fast")
 }
+
+pub fn enter(tab: BrowserTab, field: Str, text: Str) {
+  tab.type(field, text)
+  tab.press("enter")
+}

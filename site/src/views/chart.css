@@ -33,8 +33,8 @@ h2 small { color: var(--muted-foreground); font-weight: 400 }
 
 path { fill: none; stroke-linecap: round; stroke-linejoin: round; vector-effect: non-scaling-stroke }
 .band { fill: var(--band) }
-.flight { stroke: var(--flight); stroke-width: 1.5 }
-.simulator { stroke: var(--simulator); stroke-width: 2 }
+.flight { stroke: var(--flight); stroke-width: 1.2 }
+.simulator { stroke: var(--simulator); stroke-width: 2.5 }
 .recorded { stroke: var(--simulator); stroke-width: 1.25; stroke-dasharray: 2 4; opacity: 0.7 }
 
 .shade { inset-block: 0 }

@@ -73,8 +73,8 @@ view Shapes(shapes: Plot, label: Str) {
   >
     <path class="band" d={shapes.band}/>
     <path class="recorded" d={shapes.recorded}/>
-    <path class="flight" d={shapes.flight}/>
     <path class="simulator" d={shapes.simulator}/>
+    <path class="flight" d={shapes.flight}/>
   </svg>
 }
 

@@ -14,9 +14,13 @@ import ./ledger { Ledger }
 import ./tables { DynamicsTable, StretchTable }
 import ./timeline
 
-pub view Compare(id: Str, analysis: library.analysis, points: [Point]) {
-  var draft: Draft? = none
-
+pub view Compare(
+  id: Str,
+  analysis: library.analysis,
+  points: [Point],
+  edit draft: Draft?,
+  on.set_up,
+) {
   // The channel that a fault is being marked in.
   var suspect: Size? = none
 
@@ -42,7 +46,7 @@ pub view Compare(id: Str, analysis: library.analysis, points: [Point]) {
     match remedy {
       :allow(subject, amount) => try_allowance(subject, amount)
       :mark_fault(channel) => @suspect = channel
-      :set_up => {}
+      :set_up => on.set_up()
     }
   }
 

@@ -16,12 +16,8 @@ pub view DynamicsTable(outcomes: [Outcome]) {
     column("tolerance", "Tolerance", sortable: false, numeric: true),
     column("result", "Result", sortable: false),
   ]
-  live table = data_table.table(
-    rows.dynamics(outcomes),
-    row => "{row.channel}/{row.measure}",
-    @columns,
-    is_paged: false,
-  )
+  live table =
+    data_table.table(rows.dynamics(outcomes), row => "{row.channel}/{row.measure}", @columns)
 
   <section class="panel dynamics">
     <h2>"Dynamics"</h2>
@@ -38,6 +34,7 @@ pub view DynamicsTable(outcomes: [Outcome]) {
         }
       }
     </data_table.Table>
+    if @table.page_count > 1 { <data_table.Footer table={@table}/> }
     <p class="muted">
       "Each recording is measured against its own control input and its own trim, so no allowance can hide a difference here."
     </p>

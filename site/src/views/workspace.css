@@ -11,4 +11,7 @@
   font-weight: 600;
 }
 
-@media print { .masthead { display: none } }
+.views, .view { margin: 0 }
+.view { padding: 0 }
+
+@media print { .masthead, .views { display: none } }

@@ -1,12 +1,25 @@
 // One maneuver, with its verdict and the ways to look at it.
+import widgets/tabs
 import ../advice
+import ../draft { Draft }
 import ../library
 import ../maneuver { Maneuver }
 import ../rules/diagnosis
 import ./compare { Compare }
+import ./setup { Setup }
 import ./verdict { VerdictBadge }
 
+table Tab | label: Str {
+  compare | "Compare"
+  setup   | "Setup"
+}
+
 pub view Workspace(id: Str, maneuver: Maneuver) {
+  var tab = Tab.compare
+
+  // It's kept here so that it outlasts a look at the setup.
+  var draft: Draft? = none
+
   live analysis = library.analysis(maneuver)
   live diagnosed =
     diagnosis.diagnose(@analysis.assessed, @analysis.review, @analysis.flight, @analysis.simulator)
@@ -19,5 +32,26 @@ pub view Workspace(id: Str, maneuver: Maneuver) {
     </hgroup>
     <div role="status"><VerdictBadge verdict={@analysis.assessed.verdict}/></div>
   </header>
-  <Compare id={id} analysis={@analysis} points={@points}/>
+  <tabs.Tabs
+    id="views"
+    class="views"
+    aria-label="Views"
+    items={Tab.all}
+    selected={@tab}
+    on.select={@tab = value}
+  >
+    view label(choice) { "{choice.label}" }
+  </tabs.Tabs>
+  <tabs.Panel id="views" class="view">
+    match @tab {
+      :compare => <Compare
+        id={id}
+        analysis={@analysis}
+        points={@points}
+        draft={edit @draft}
+        on.set_up={@tab = :setup}
+      />
+      :setup => <Setup id={id} review={@analysis.review} simulator={@analysis.simulator}/>
+    }
+  </tabs.Panel>
 }
