@@ -1,4 +1,5 @@
 // The maneuvers, which are saved in the browser. Other files change them only through this one.
+import page
 import storage
 import ./examples/examples { Example }
 import ./maneuver { Maneuver, Source }
@@ -21,6 +22,13 @@ pub live open_id = if @ids.has(@last_opened.value) {
 pub fn find(id: Str) -> Maneuver? { @saved.all.get(id) }
 
 pub fn open(id: Str) { @last_opened.set(id) }
+
+pub fn add(name: Str, flight: Source, simulator: Source) {
+  id = page.uuid()
+  last_place = @saved.all.map((_, maneuver) => maneuver.place).max() else 0
+  @saved.set(id, Maneuver(name, last_place + 1, flight, simulator))
+  open(id)
+}
 
 pub fn change_review<E>(id: Str, change: fn(edit Review) fails E) fails E {
   @saved.change(id, maneuver => change(edit maneuver.review))

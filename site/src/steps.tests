@@ -20,3 +20,15 @@ pub fn enter(tab: BrowserTab, field: Str, text: Str) {
   tab.type(field, text)
   tab.press("enter")
 }
+
+pub fn choose_file(tab: BrowserTab, slot: Str, name: Str, text: Str) {
+  tab.add_file(name, "text/csv", text.bytes)
+  tab.drop_files(css("[aria-label='{slot}']"), [name])
+}
+
+pub fn load(tab: BrowserTab, flight: Str, simulator: Str) {
+  tab.click("Load a maneuver")
+  choose_file(tab, "Flight recording", "climb.csv", flight)
+  choose_file(tab, "Simulator run", "run-1.csv", simulator)
+  tab.click("Compare them")
+}

@@ -2,6 +2,7 @@
 import ./rules/assessment { Outcome }
 import ./rules/measurement { Metric }
 import ./rules/number { Number }
+import ./rules/recording { Recording }
 
 pub fn time(seconds: Number) -> Text { "{number.fixed(F64(seconds), 3)} s" }
 
@@ -49,4 +50,10 @@ pub fn listed(names: [Text]) -> Text {
 pub fn reading(value: Number?, tolerance: Number) -> Text {
   places = if tolerance == 0 { 6 } else { number.places_for(F64(tolerance), 3) }
   number.fixed(F64(value else return "no data"), places)
+}
+
+// What's in a file, as in "4 channels, 176 rows, 0 to 7 s".
+pub fn contents(recording: Recording) -> Text {
+  channels = recording.columns.size.with_noun("channel", "channels")
+  "{channels}, {recording.rows.with_commas()} rows, {span(recording.start, recording.end)}"
 }

@@ -40,11 +40,15 @@ nav button {
 nav button:hover { background: #182a43 }
 nav button[aria-current="true"] { background: #20375a }
 
+.load { flex: none; margin: 0 0.6rem; background: #20375a }
+.load:hover { background: #2a4873 }
+
 footer { margin: auto 0.7rem 0; color: #a5b6cc; font-size: 0.8rem }
 
 @media screen and (max-width: 760px) {
-  .sidebar { position: static; height: auto; gap: 0.5rem; padding: 0.75rem }
-  nav { display: flex; overflow-x: auto }
+  .sidebar { position: static; flex-flow: row wrap; justify-content: space-between; height: auto; gap: 0.5rem; padding: 0.75rem }
+  .name, .load { margin: 0 }
+  nav { display: flex; order: 1; width: 100%; overflow-x: auto }
   nav button { flex: none; max-width: 14rem }
   footer { display: none }
 }

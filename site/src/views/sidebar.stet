@@ -3,7 +3,7 @@ import ../library
 import ../maneuver { Maneuver }
 import ./verdict { VerdictBadge }
 
-pub view Sidebar() {
+pub view Sidebar(on.load) {
   <aside class="sidebar dark">
     <p class="name">
       <Icon name={icons.plane}/><span>"Simulator " <small>"against flight test"</small></span>
@@ -13,6 +13,7 @@ pub view Sidebar() {
         if library.find(id) is some(maneuver) { <ManeuverButton id={id} maneuver={maneuver}/> }
       }
     </nav>
+    <button class="load" on.click={on.load()}><Icon name={icons.plus}/>"Load a maneuver"</button>
     <footer>"Your recordings stay in this browser."</footer>
   </aside>
 }
