@@ -1,4 +1,6 @@
 // Compares recorded flight maneuvers with a simulator's responses to the same inputs.
+import icons { Icon }
+import widgets/dialog
 import widgets/toasts
 import widgets/tooltips
 import ./library
@@ -14,10 +16,25 @@ view Page() {
     <main>
       if library.open_id is some(id) and library.find(id) is some(maneuver) {
         <Workspace key={id} id={id} maneuver={maneuver}/>
+      } else if not library.is_loading {
+        <Welcome on.load={@is_loading_files = true}/>
       }
     </main>
     if @is_loading_files { <LoadDialog on.close={@is_loading_files = false}/> }
+    <dialog.ConfirmDialog/>
     <toasts.ToastList/>
     <tooltips.Tooltips/>
+  </div>
+}
+
+view Welcome(on.load) {
+  <div class="empty">
+    <Icon name={icons.plane_takeoff}/>
+    <h1>"Does the simulator fly like the airplane?"</h1>
+    <p>"Load a flight recording and the simulator's run of the same maneuver, to see where they differ and why."</p>
+    <div class="row">
+      <button class="primary" on.click={on.load()}>"Load two recordings"</button>
+      <button on.click={library.add_examples()}>"Bring back the examples"</button>
+    </div>
   </div>
 }

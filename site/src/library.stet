@@ -30,6 +30,14 @@ pub fn add(name: Str, flight: Source, simulator: Source) {
   open(id)
 }
 
+pub fn remove(id: Str) { @saved.remove(id) }
+
+pub fn rename(id: Str, name: Str) { @saved.change(id, maneuver => maneuver.name = name) }
+
+pub fn replace_run(id: Str, simulator: Source) {
+  @saved.change(id, maneuver => maneuver.replace_run(simulator))
+}
+
 pub fn change_review<E>(id: Str, change: fn(edit Review) fails E) fails E {
   @saved.change(id, maneuver => change(edit maneuver.review))
 }

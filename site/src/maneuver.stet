@@ -19,3 +19,8 @@ pub fn Maneuver.new(name: Str, place: Int, flight: Source, simulator: Source) ->
   review = first_review.for_recordings(flight.recording(), simulator.recording())
   Maneuver { name, place, flight, simulator, review }
 }
+
+pub fn Maneuver.replace_run(edit self, simulator: Source) {
+  @review = first_review.for_new_run(@review, simulator.recording())
+  @simulator = simulator
+}

@@ -6,6 +6,7 @@ import ../library
 import ../maneuver { Maneuver }
 import ../rules/diagnosis
 import ./compare { Compare }
+import ./maneuver_menu { ManeuverMenu }
 import ./setup { Setup }
 import ./verdict { VerdictBadge }
 
@@ -31,6 +32,7 @@ pub view Workspace(id: Str, maneuver: Maneuver) {
       <p>"{maneuver.simulator.file_name} against {maneuver.flight.file_name}"</p>
     </hgroup>
     <div role="status"><VerdictBadge verdict={@analysis.assessed.verdict}/></div>
+    <ManeuverMenu id={id} maneuver={maneuver} on.new_run={@draft = none}/>
   </header>
   <tabs.Tabs
     id="views"
