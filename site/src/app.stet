@@ -31,7 +31,9 @@ view Welcome(on.load) {
   <div class="empty">
     <Icon name={icons.plane_takeoff}/>
     <h1>"Does the simulator fly like the airplane?"</h1>
-    <p>"Load a flight recording and the simulator's run of the same maneuver, to see where they differ and why."</p>
+    <p>
+      "Load a flight recording and the simulator's run of the same maneuver, to see where they differ and why."
+    </p>
     <div class="row">
       <button class="primary" on.click={on.load()}>"Load two recordings"</button>
       <button on.click={library.add_examples()}>"Bring back the examples"</button>

@@ -29,6 +29,10 @@ pub data Plot {
 // Points with no gap among them. A line is never drawn from one run to the next.
 type Run = List<Point>
 
+pub fn whole_flight(compared: Comparison) -> Axis {
+  Axis { low: F64(compared.flight.start()), high: F64(compared.flight.end()) }
+}
+
 pub fn draw(compared: Comparison, recorded: Trace, times: Axis, mode: Mode) -> Plot {
   var flight = runs_of(compared.flight, times)
   if mode == :difference {

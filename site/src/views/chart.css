@@ -1,4 +1,4 @@
-.chart { margin: 0 }
+.chart { margin: 0; break-inside: avoid }
 
 figcaption {
   display: flex;
@@ -28,6 +28,7 @@ h2 small { color: var(--muted-foreground); font-weight: 400 }
   touch-action: pan-y;
 }
 
+.still { height: 9rem; cursor: auto; touch-action: auto }
 .area > * { position: absolute; pointer-events: none }
 .area > svg { inset: 0; width: 100%; height: 100%; overflow: hidden }
 

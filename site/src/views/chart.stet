@@ -21,13 +21,10 @@ pub view Chart(
 ) {
   live channel = outcome.channel
   live shapes = plot.draw(outcome.comparison, simulator.trace(@channel.source), times.shown, mode)
-  live status = outcome.status()
-  live summary = wording.summary(outcome)
 
   <figure class="chart">
     <figcaption>
-      <h2>{@channel.name} " " <small>{@channel.unit}</small></h2>
-      <span class="finding" data-status={@status}>{@summary}</span>
+      <Heading outcome={outcome}/>
       <div class="tools">
         <button class="ghost small" aria-label="Offset {@channel.name}" on.click={on.offset()}>
           <Icon name={icons.move_vertical}/>"Offset"
@@ -45,12 +42,37 @@ pub view Chart(
       on.pointercancel={times.leave()}
       on.pointerleave={times.leave()}
     >
-      <Shapes shapes={@shapes} label="{@channel.name}: {@summary}"/>
-      <TimeTicks times={times.shown}/>
-      for i, fault in faults key i { <FaultBar fault={fault} times={times.shown}/> }
+      <Drawing outcome={outcome} shapes={@shapes} times={times.shown} faults={faults}/>
       <Pointer times={times} compared={outcome.comparison}/>
     </div>
   </figure>
+}
+
+// The whole flight, with nothing to press or point at.
+pub view StillChart(outcome: Outcome, simulator: Recording, faults: [Fault]) {
+  live times = plot.whole_flight(outcome.comparison)
+  live shapes =
+    plot.draw(outcome.comparison, simulator.trace(outcome.channel.source), @times, :traces)
+
+  <figure class="chart">
+    <figcaption><Heading outcome={outcome}/></figcaption>
+    <div class="area still">
+      <Drawing outcome={outcome} shapes={@shapes} times={@times} faults={faults}/>
+    </div>
+  </figure>
+}
+
+view Heading(outcome: Outcome) {
+  <h2>{outcome.channel.name} " " <small>{outcome.channel.unit}</small></h2>
+  <span class="finding" data-status={outcome.status()}>{wording.summary(outcome)}</span>
+}
+
+view Drawing(outcome: Outcome, shapes: Plot, times: Axis, faults: [Fault]) {
+  <Shapes shapes={shapes} label="Chart of {outcome.channel.name}"/>
+  <TimeTicks times={times}/>
+  for i, fault in faults key i {
+    if fault.channel == outcome.channel.name { <FaultBar fault={fault} times={times}/> }
+  }
 }
 
 view Shapes(shapes: Plot, label: Str) {

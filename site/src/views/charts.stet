@@ -49,7 +49,7 @@ pub view Charts(
         simulator={simulator}
         times={times}
         mode={@mode}
-        faults={faults.filter(fault => fault.channel == outcome.channel.name)}
+        faults={faults}
         on.fault={on.fault(outcome.index)}
         on.offset={on.adjust(:offset(outcome.index))}
       />
@@ -58,7 +58,7 @@ pub view Charts(
   </section>
 }
 
-view Legend() {
+pub view Legend() {
   <ul class="legend">
     <li><i class="key-flight"></i>"Flight"</li>
     <li><i class="key-simulator"></i>"Simulator"</li>

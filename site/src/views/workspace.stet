@@ -7,12 +7,14 @@ import ../maneuver { Maneuver }
 import ../rules/diagnosis
 import ./compare { Compare }
 import ./maneuver_menu { ManeuverMenu }
+import ./report_sheet { ReportSheet }
 import ./setup { Setup }
 import ./verdict { VerdictBadge }
 
 table Tab | label: Str {
   compare | "Compare"
   setup   | "Setup"
+  report  | "Report"
 }
 
 pub view Workspace(id: Str, maneuver: Maneuver) {
@@ -54,6 +56,7 @@ pub view Workspace(id: Str, maneuver: Maneuver) {
         on.set_up={@tab = :setup}
       />
       :setup => <Setup id={id} review={@analysis.review} simulator={@analysis.simulator}/>
+      :report => <ReportSheet maneuver={maneuver} analysis={@analysis} points={@points}/>
     }
   </tabs.Panel>
 }

@@ -1,0 +1,158 @@
+// What the comparison report says. The page and the downloaded file both just lay these tables out.
+import ../advice { Point }
+import ../maneuver { Maneuver }
+import ../rows
+import ../rules/assessment { Assessment, Outcome, Verdict }
+import ../rules/number
+import ../rules/recording { Recording }
+import ../rules/review { Entry, Review }
+import ../wording
+
+// A noisy channel can cross its tolerance thousands of times. The totals still count them all.
+const most_stretches = 100
+
+// `note` goes under the table.
+pub data Table { key title: Text, headings: List<Text>, rows: List<List<Text>>, note: Text = "" }
+
+pub data Report { name: Text, verdict: Verdict, conclusion: Text, tables: List<Table> }
+
+pub data Evidence {
+  assessed: Assessment,
+  points: List<Point>,
+  flight: Recording,
+  simulator: Recording,
+}
+
+pub fn compile(maneuver: Maneuver, evidence: Evidence) -> Report {
+  // The report opens with a row for each entry of the ledger, which has every allowance.
+  claim result.tables.first() is some(first)
+    and first.rows == maneuver.review.ledger().map(entry => allowance_row(entry, maneuver.review))
+  claim result.verdict == evidence.assessed.verdict
+
+  (review, outcomes, verdict) =
+    (maneuver.review, evidence.assessed.outcomes, evidence.assessed.verdict)
+  tables: List<Table> = [
+    allowances(review),
+    faults(review),
+    findings(evidence.points),
+    channels(review, outcomes),
+    dynamics(outcomes),
+    stretches(outcomes),
+    recordings(maneuver, evidence),
+  ]
+
+  Report { name: maneuver.name, verdict, conclusion: conclusion(verdict, review), tables }
+}
+
+fn conclusion(verdict: Verdict, review: Review) -> Text {
+  result = match verdict {
+    :agrees | :allowed => "The simulator is within every tolerance, for the whole of the flight."
+    :incomplete => "Nothing departs, but there isn't enough data to show agreement."
+    :departs => "The simulator is outside its tolerances."
+    :faulty => "An engineer has marked a fault in the simulator."
+  }
+
+  made = review.ledger().size.with_noun("allowance was", "allowances were")
+  left_out = review.channels.filter(it => it.role == :left_out).map(it => it.name)
+  omission = if left_out.is_empty() {
+    ""
+  } else {
+    " The comparison leaves out {wording.listed(left_out)}."
+  }
+
+  "{result} {made} made.{omission}"
+}
+
+fn allowances(review: Review) -> Table {
+  Table {
+    title: "Allowances",
+    headings: ["Allowance", "Amount", "Limit", "Justification"],
+    rows: review.ledger().map(entry => allowance_row(entry, review)),
+    note: "An amount is added to the simulator's clock or readings. One time shift of at most {number.either_way(review.shift.limit, "s")} may apply to all the channels, and time is never stretched.",
+  }
+}
+
+fn allowance_row(entry: Entry, review: Review) -> List<Text> {
+  unit = review.unit(entry.subject)
+  [
+    review.title(entry.subject),
+    number.signed(entry.amount, unit),
+    number.either_way(entry.limit, unit),
+    entry.reason,
+  ]
+}
+
+fn faults(review: Review) -> Table {
+  Table {
+    title: "Faults",
+    headings: ["Channel", "Time", "What's wrong"],
+    rows: review.faults.map(it => [it.channel, wording.span(it.from, it.to), it.note]),
+  }
+}
+
+fn findings(points: [Point]) -> Table {
+  Table {
+    title: "Findings",
+    headings: ["Topic", "Finding"],
+    rows: points.map(point => [point.topic.label, "{point.title}. {point.detail}"]),
+  }
+}
+
+fn channels(review: Review, outcomes: [Outcome]) -> Table {
+  Table {
+    title: "Channels",
+    headings: [
+      "Channel", "Simulator column", "Role", "Tolerance", "Offset limit", "Worst error", "Result",
+    ],
+    rows: List.filled_by(review.channels.size, index => {
+      channel = review.channels[index]
+      outcome: read Outcome? = outcomes.first_where(it => it.index == index)
+      [
+        channel.name,
+        channel.source else "None",
+        channel.role.label,
+        number.either_way(channel.tolerance, channel.unit),
+        number.either_way(channel.offset.limit, channel.unit),
+        outcome?.comparison.worst_error().map(it => wording.error(it, channel.unit)) else "–",
+        outcome.map(it => wording.summary(it)) else "Not compared",
+      ]
+    }),
+  }
+}
+
+fn dynamics(outcomes: [Outcome]) -> Table {
+  Table {
+    title: "Dynamics",
+    headings: ["Channel", "Measure", "Flight", "Simulator", "Difference", "Tolerance", "Result"],
+    rows: rows.dynamics(outcomes).map(it => {
+      [it.channel, it.measure, it.flight, it.simulator, it.difference, it.tolerance, it.result]
+    }),
+  }
+}
+
+fn stretches(outcomes: [Outcome]) -> Table {
+  found = rows.stretches(outcomes)
+  Table {
+    title: "Departures and gaps",
+    headings: ["Channel", "Kind", "From", "To", "Worst error"],
+    rows: found.first_items(most_stretches).map(it => {
+      [it.channel, it.kind, wording.time(it.from), wording.time(it.to), it.worst_error]
+    }),
+    note: if found.size > most_stretches {
+      "These are the first {most_stretches} of {found.size.with_commas()}."
+    } else {
+      ""
+    },
+  }
+}
+
+fn recordings(maneuver: Maneuver, evidence: Evidence) -> Table {
+  Table {
+    title: "Recordings",
+    headings: ["Recording", "File", "Contents"],
+    rows: [
+      ["Flight", maneuver.flight.file_name, wording.contents(evidence.flight)],
+      ["Simulator", maneuver.simulator.file_name, wording.contents(evidence.simulator)],
+    ],
+  }
+}

@@ -1,0 +1,78 @@
+// The report, as it's read on the page and as it's printed.
+import icons { Icon }
+import locale
+import ../advice { Point }
+import ../library
+import ../maneuver { Maneuver }
+import ../report/report { Evidence, Table }
+import ./chart { StillChart }
+import ./charts { Legend }
+import ./verdict { VerdictBadge }
+
+pub view ReportSheet(maneuver: Maneuver, analysis: library.analysis, points: List<Point>) {
+  var today = locale.local_date(Clock.now())
+
+  live evidence = Evidence {
+    assessed: analysis.assessed,
+    points,
+    flight: analysis.flight,
+    simulator: analysis.simulator,
+  }
+
+  live contents = report.compile(maneuver, @evidence)
+
+  <div class="actions">
+    <button class="primary" on.click={Window.print()}>
+      <Icon name={icons.printer}/>"Print or save as PDF"
+    </button>
+  </div>
+  <article class="panel report">
+    <header>
+      <p class="muted">
+        "Comparison report" if @today is some(day) { ", {day}" }
+      </p>
+      <h2>{@contents.name}</h2>
+      <VerdictBadge verdict={@contents.verdict}/>
+      <p class="conclusion">{@contents.conclusion}</p>
+    </header>
+    for table in @contents.tables { <ReportTable table={table}/> }
+    <section class="traces">
+      <h3>"Traces"</h3>
+      <Legend/>
+      for outcome in analysis.assessed.outcomes {
+        <StillChart
+          outcome={outcome}
+          simulator={analysis.simulator}
+          faults={maneuver.review.faults}
+        />
+      }
+    </section>
+  </article>
+}
+
+view ReportTable(table: Table) {
+  <section aria-label={table.title}>
+    <h3>{table.title}</h3>
+    if table.rows.is_empty() {
+      <p>"None."</p>
+    } else {
+      <div class="scroller">
+        <table>
+          <thead>
+            <tr>
+              for heading in table.headings { <th>{heading}</th> }
+            </tr>
+          </thead>
+          <tbody>
+            for i, row in table.rows key i {
+              <tr>
+                for j, cell in row key j { <td>{cell}</td> }
+              </tr>
+            }
+          </tbody>
+        </table>
+      </div>
+    }
+    if not table.note.is_empty() { <p class="muted">{table.note}</p> }
+  </section>
+}

@@ -1,0 +1,78 @@
+import test_tabs { BrowserTab, css, open_tab }
+import ../steps { accept, accept_both, load }
+
+with test_tabs
+
+fn cells(tab: BrowserTab, title: Str) -> List<Text> {
+  tab.texts(css(".report [aria-label='{title}'] td"))
+}
+
+test "the report lists every allowance, even for a channel that was then left out" {
+  tab = open_tab("/")
+  accept_both(tab)
+  accept(tab, "Offset Pitch", "0.125", "Mounted nose down")
+  tab.click("Setup")
+  tab.type("Role of Pitch", "Left out")
+  tab.click("Report")
+  expect cells(tab, "Allowances") == [
+    "Time shift", "−0.24 s", "±0.5 s", "Recorder started late",
+    "Pitch offset", "+0.125 deg", "±3 deg", "Mounted nose down",
+    "Airspeed offset", "−4.2 kt", "±6 kt", "Trimmed fast",
+  ]
+  expect tab.texts(css(".report .verdict")) == ["Agrees, with allowances"]
+  expect tab.texts(css(".conclusion"))[0]
+    .ends_with("3 allowances were made. The comparison leaves out Pitch.")
+  expect cells(tab, "Channels")[14..21]
+    == ["Pitch", "Pitch", "Left out", "±1.5 deg", "±3 deg", "–", "Not compared"]
+  expect tab.count(css(".report .chart")) == 3
+}
+
+test "an allowance that's only being previewed isn't in the report" {
+  tab = open_tab("/")
+  tab.click("Try this shift: The simulator is 0.24 s late")
+  tab.click("Report")
+  expect cells(tab, "Allowances").is_empty()
+  expect tab.texts(css(".report .finding"))[0] == "Outside ±0.3 deg for 0.44 s"
+  expect tab.texts(css(".conclusion"))
+    == ["The simulator is outside its tolerances. 0 allowances were made."]
+}
+
+test "the report gives the faults, the departures, the gaps and the files" {
+  tab = open_tab("/")
+  load(
+    tab,
+    "t,Stick (in),Speed (kt)\n0,0,100\n1,0,100\n2,0,100\n3,0,100\n4,0,100",
+    "t,Stick (in),IAS (kt),Speed (kt)\n0,0,0,100\n1,0,0,96\n2,0,0,100\n3,0,0,100",
+  )
+  tab.click("Fault Speed")
+  tab.type("What's wrong", "It sags")
+  tab.click("Mark the fault")
+  tab.click("Report")
+  expect cells(tab, "Faults") == ["Speed", "0 to 2 s", "It sags"]
+  expect cells(tab, "Channels")[7..] == [
+    "Speed",
+    "Speed",
+    "Response, with dynamics",
+    "±3 kt",
+    "±6 kt",
+    "−4 kt",
+    "Outside ±3 kt for 2 s · No data for 1 s",
+  ]
+  expect cells(tab, "Departures and gaps") == [
+    "Speed", "Departure", "0.000 s", "2.000 s", "−4 kt",
+    "Stick", "Gap", "3.000 s", "4.000 s", "–",
+    "Speed", "Gap", "3.000 s", "4.000 s", "–",
+  ]
+  expect cells(tab, "Recordings") == [
+    "Flight", "climb.csv", "2 channels, 5 rows, 0 to 4 s",
+    "Simulator", "run-1.csv", "3 channels, 4 rows, 0 to 3 s",
+  ]
+}
+
+test "the report gives the dynamics" {
+  tab = open_tab("/")
+  tab.click("Open Roll response")
+  tab.click("Report")
+  expect cells(tab, "Dynamics")[..7]
+    == ["Roll rate", "Lag", "0.21 s", "0.51 s", "+0.3 s", "±0.15 s", "Departs"]
+}
