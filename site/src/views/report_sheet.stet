@@ -1,9 +1,11 @@
 // The report, as it's read on the page and as it's printed.
+import browser
 import icons { Icon }
 import locale
 import ../advice { Point }
 import ../library
 import ../maneuver { Maneuver }
+import ../report/document
 import ../report/report { Evidence, Table }
 import ./chart { StillChart }
 import ./charts { Legend }
@@ -20,17 +22,22 @@ pub view ReportSheet(maneuver: Maneuver, analysis: library.analysis, points: Lis
   }
 
   live contents = report.compile(maneuver, @evidence)
+  live dateline = @today.map(day => "Comparison report, {day}") else "Comparison report"
+
+  fn download() {
+    html = document.write(@contents, @evidence, @dateline)
+    Files.download(File([html.text()], "{maneuver.name} report.html"))
+  }
 
   <div class="actions">
+    <button on.click={download()}><Icon name={icons.download}/>"Download as HTML"</button>
     <button class="primary" on.click={Window.print()}>
       <Icon name={icons.printer}/>"Print or save as PDF"
     </button>
   </div>
   <article class="panel report">
     <header>
-      <p class="muted">
-        "Comparison report" if @today is some(day) { ", {day}" }
-      </p>
+      <p class="muted">{@dateline}</p>
       <h2>{@contents.name}</h2>
       <VerdictBadge verdict={@contents.verdict}/>
       <p class="conclusion">{@contents.conclusion}</p>

@@ -76,3 +76,28 @@ test "the report gives the dynamics" {
   expect cells(tab, "Dynamics")[..7]
     == ["Roll rate", "Lag", "0.21 s", "0.51 s", "+0.3 s", "±0.15 s", "Departs"]
 }
+
+test "the downloaded report has every cell of the page's, and shows markup as text" {
+  tab = open_tab("/")
+  accept_both(tab)
+  accept(tab, "Offset Pitch", "3", "<script>alert(1)</script>")
+  tab.click("Report")
+  tab.click("Download as HTML")
+  [file] = tab.downloads()[..] else panic("there should be one download")
+  expect file.name == "Elevator step report.html"
+  html = file.text()
+  expect html.contains(
+    "<td>Time shift</td><td>−0.24 s</td><td>±0.5 s</td><td>Recorder started late</td>"
+  )
+  expect html.contains("<td>&lt;script&gt;alert(1)&lt;/script&gt;</td>")
+    and not html.contains("<script")
+  expect html.split_text("<td>").list().size - 1 == tab.count(css(".report td"))
+  expect html.contains(`<p class="failed">Departs</p>`)
+
+  // The offset puts Pitch out of tolerance from end to end.
+  expect html.contains("<rect class='departs' x='0.0' width='1000.0'")
+  for line in ["flight", "simulator"] {
+    path = tab.attribute(css(".chart:nth-of-type(3) .{line}"), "d") else panic("it's drawn")
+    expect html.contains("<path class=\"{line}\" d=\"{path}\"/>")
+  }
+}
