@@ -6,6 +6,9 @@
   --radius: 8px;
   --font-size: 15px;
 
+  --card: light-dark(#fff, #121b29);
+  --border: light-dark(#dde2ea, #253247);
+
   --flight: light-dark(#16233a, #e8eef6);
   --simulator: light-dark(#1673e6, #5aa9ff);
   --band: light-dark(#16233a18, #e8eef61f);
@@ -23,8 +26,6 @@ body { background: light-dark(#f3f5f9, #0b111a) }
 main { display: flex; flex-direction: column; gap: 0.75rem; padding: 1rem 1.5rem 3rem }
 
 .panel {
-  --background: var(--card);
-
   min-width: 0;
   padding: 0.9rem 1rem;
   border: 1px solid var(--border);
@@ -32,6 +33,7 @@ main { display: flex; flex-direction: column; gap: 0.75rem; padding: 1rem 1.5rem
   background: var(--card);
 }
 
+.panel tr, .panel th { --row-background: var(--card); background-color: var(--card) }
 .panel > h2 { margin: 0 0 0.6rem; font-size: 1rem }
 
 .panel > p.muted { margin: 0.5rem 0 0; font-size: 0.86rem }

@@ -1,5 +1,5 @@
 // Measures how a channel answers the control. Each recording is measured against its own control
-// input and its own trim, so neither a time shift nor an offset can improve these figures.
+// input and its own trim, so a late recorder or a different start doesn't change the figures.
 import ./signal { Input, Point }
 
 // `decay` is the size of each swing as a share of the one before, and is over 1 if they grow.

@@ -18,7 +18,7 @@ h2 small { color: var(--muted-foreground); font-weight: 400 }
 
 .area {
   position: relative;
-  height: clamp(6.5rem, 13.5vh, 11rem);
+  height: clamp(6.5rem, 11.5vh, 11rem);
   margin: 0 0.6rem 1.15rem 2.9rem;
   box-shadow: 0 0 0 1px var(--border);
   font-size: 0.7rem;

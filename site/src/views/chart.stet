@@ -27,10 +27,10 @@ pub view Chart(
       <Heading outcome={outcome}/>
       <div class="tools">
         <button class="ghost small" aria-label="Offset {@channel.name}" on.click={on.offset()}>
-          <Icon name={icons.move_vertical}/>"Offset"
+          <Icon name={icons.move_vertical}/><span class="wide-only">"Offset"</span>
         </button>
         <button class="ghost small" aria-label="Fault {@channel.name}" on.click={on.fault()}>
-          <Icon name={icons.flag}/>"Fault"
+          <Icon name={icons.flag}/><span class="wide-only">"Fault"</span>
         </button>
       </div>
     </figcaption>

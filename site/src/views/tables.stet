@@ -36,7 +36,7 @@ pub view DynamicsTable(outcomes: [Outcome]) {
     </data_table.Table>
     if @table.page_count > 1 { <data_table.Footer table={@table}/> }
     <p class="muted">
-      "Each recording is measured against its own control input and its own trim, so no allowance can hide a difference here."
+      "Each recording is measured against its own control input and its own trim, so a late recorder or a different start doesn't show up here."
     </p>
   </section>
 }

@@ -33,6 +33,7 @@ pub view Workspace(id: Str, maneuver: Maneuver) {
       <h1>{maneuver.name}</h1>
       <p>"{maneuver.simulator.file_name} against {maneuver.flight.file_name}"</p>
     </hgroup>
+    if library.is_example(id) { <span class="badge">"Example, with invented data"</span> }
     <div role="status"><VerdictBadge verdict={@analysis.assessed.verdict}/></div>
     <ManeuverMenu id={id} maneuver={maneuver} on.new_run={@draft = none}/>
   </header>
