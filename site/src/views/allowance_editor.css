@@ -3,3 +3,4 @@
 .editor p { font-size: 0.86rem }
 .slider { display: flex; align-items: center; gap: 0.5rem; color: var(--muted-foreground) }
 .slider input { flex: 1; min-width: 0 }
+.link { justify-self: start; font-size: 0.86rem }

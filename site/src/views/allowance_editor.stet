@@ -1,10 +1,11 @@
 // Tries out a time shift or an offset, and accepts it once it has a reason.
 import ../draft { Draft }
 import ../library
-import ../rules/number
+import ../rules/number { Number }
 import ../rules/review { Review }
 
-pub view AllowanceEditor(id: Str, review: Review, edit draft: Draft, on.close) {
+// `aligned` is the shift that lines the control inputs up, if they can be.
+pub view AllowanceEditor(id: Str, review: Review, aligned: Number?, edit draft: Draft, on.close) {
   var has_tried = false
 
   live subject = @draft.subject
@@ -42,6 +43,11 @@ pub view AllowanceEditor(id: Str, review: Review, edit draft: Draft, on.close) {
         "It's added to each of the simulator's readings of this channel."
       }
     </p>
+    if @subject == :shift and aligned is some(shift) {
+      <button type="button" class="link" on.click={@draft.amount = number.plain(shift)}>
+        "Line up the controls, at {number.signed(shift, "s")}"
+      </button>
+    }
     <div class="slider">
       <small>{number.signed(-@limit, "")}</small>
       <input

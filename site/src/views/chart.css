@@ -60,6 +60,20 @@ path { fill: none; stroke-linecap: round; stroke-linejoin: round; vector-effect:
   white-space: nowrap;
 }
 
+.figures {
+  display: flex;
+  flex-wrap: wrap;
+  gap: 0 0.9rem;
+  margin: 1.35rem 0 0 2.9rem;
+  padding: 0;
+  color: var(--muted-foreground);
+  font-size: 0.76rem;
+  list-style: none;
+}
+
+.figures li { margin: 0 }
+.figures b { color: var(--tone); font-weight: 600 }
+
 .selection { inset-block: 0; background: color-mix(in srgb, var(--simulator) 18%, transparent) }
 .cursor { inset-block: 0; border-left: 1px solid var(--muted-foreground) }
 

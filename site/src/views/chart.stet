@@ -45,6 +45,7 @@ pub view Chart(
       <Drawing outcome={outcome} shapes={@shapes} times={times.shown} faults={faults}/>
       <Pointer times={times} compared={outcome.comparison}/>
     </div>
+    if outcome.measurements.any(it => it.flight is not none) { <Figures outcome={outcome}/> }
   </figure>
 }
 
@@ -65,6 +66,22 @@ pub view StillChart(outcome: Outcome, simulator: Recording, faults: [Fault]) {
 view Heading(outcome: Outcome) {
   <h2>{outcome.channel.name} " " <small>{outcome.channel.unit}</small></h2>
   <span class="finding" data-status={outcome.status()}>{wording.summary(outcome)}</span>
+}
+
+view Figures(outcome: Outcome) {
+  <ul class="figures">
+    <li>"Flight / simulator:"</li>
+    for it in outcome.measurements key it.metric {
+      if it.status is not none {
+        <li data-status={it.status}>
+          "{it.metric.label} "
+          <b>
+            "{wording.figure(it.flight, it.metric)} / {wording.figure(it.simulator, it.metric)}"
+          </b>
+        </li>
+      }
+    }
+  </ul>
 }
 
 view Drawing(outcome: Outcome, shapes: Plot, times: Axis, faults: [Fault]) {

@@ -18,6 +18,7 @@ pub view Compare(
   id: Str,
   analysis: library.analysis,
   points: [Point],
+  aligned: Number?,
   edit draft: Draft?,
   on.set_up,
 ) {
@@ -57,6 +58,7 @@ pub view Compare(
           key={open.subject}
           id={id}
           review={analysis.review}
+          aligned={aligned}
           draft={edit open}
           on.close={@draft = none}
         />

@@ -88,3 +88,20 @@ test "two tabs that each have an allowance open both get theirs" {
   first.click("Accept allowance")
   expect verdict(first) == "Agrees, with allowances" and verdict(second) == verdict(first)
 }
+
+test "the shift that lines the controls up is on offer, and leaves the lag as it was" {
+  tab = open_tab("/")
+  figures = tab.texts(css(".chart .figures li"))
+  expect figures[1..] == [
+    "Lag 0.35 s / 0.35 s",
+    "Overshoot 52.0 % / 51.8 %",
+    "Period 2.04 s / 2.04 s",
+    "Damping ratio 0.201 / 0.200",
+  ]
+  tab.click("Shift time")
+  expect tab.value("Amount") == "0"
+  tab.click("Line up the controls, at −0.24 s")
+  expect tab.value("Amount") == "-0.24"
+    and tab.texts(css(".chart .finding"))[0] == "Within ±0.3 deg"
+  expect tab.texts(css(".chart .figures li"))[1] == figures[1]
+}

@@ -53,6 +53,7 @@ pub view Workspace(id: Str, maneuver: Maneuver) {
         id={id}
         analysis={@analysis}
         points={@points}
+        aligned={@diagnosed.shift}
         draft={edit @draft}
         on.set_up={@tab = :setup}
       />
