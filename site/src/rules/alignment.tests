@@ -28,3 +28,8 @@ test "the starting offset takes no notice of what happens after the input" {
   expect starting_offset(flight, simulator, Input { onset: 2.0, rest: 2.0 }) == -3.0
   expect starting_offset(flight, simulator.moved(3, 0), Input { onset: 2.0, rest: 2.0 }) is none
 }
+
+test "a step in the first second of a long recording is lined up" {
+  (flight, simulator) = (sampled(300, 20, t => ramp(t, 0.5)), sampled(300, 20, t => ramp(t, 0.9)))
+  expect shift_between(flight, simulator) == -0.4
+}

@@ -16,8 +16,12 @@ pub fn median(values: [F64]) -> F64? {
   values.sorted_by(value => value.ordered_bits()).get(values.size / 2).map(value => value)
 }
 
-// The value that a curve starts from, and the one that it ends at.
-pub fn opening_level(curve: [Point]) -> F64? { level(curve.first_items(curve.size / 50 + 1)) }
+// The value that a curve starts from, and the one that it ends at. The start is taken from only a
+// few readings, since the input may come early in a long recording.
+pub fn opening_level(curve: [Point]) -> F64? {
+  level(curve.first_items(min(curve.size / 50 + 1, 9)))
+}
+
 pub fn closing_level(curve: [Point]) -> F64? { level(curve.last_items(curve.size / 50 + 1)) }
 
 pub fn level(curve: [Point]) -> F64? { median(curve.map(point => point.value)) }
