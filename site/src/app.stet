@@ -14,6 +14,11 @@ view Page() {
   <div class="app">
     <Sidebar on.load={@is_loading_files = true}/>
     <main>
+      if library.is_damaged {
+        <p class="alert warning" role="alert">
+          "Some of what's saved in this browser couldn't be read, so a maneuver may be missing from the list."
+        </p>
+      }
       if library.open_id is some(id) and library.find(id) is some(maneuver) {
         <Workspace key={id} id={id} maneuver={maneuver}/>
       } else if not library.is_loading {

@@ -1,4 +1,7 @@
-import test_tabs { css, open_tab }
+import json
+import test_tabs { css, open_tab, role }
+import ./maneuver { Maneuver, Source }
+import ./steps { accept_both }
 
 with test_tabs
 
@@ -18,4 +21,32 @@ test "a maneuver stays open after a reload, and its dropout is shown as a gap" {
   expect tab.texts(css(".chart .finding"))
     == ["Within ±1 deg", "Within ±2 deg/s", "No data for 2.3 s", "Within ±1.5 deg"]
   expect tab.count(css(".shade[data-status=gap]")) == 1
+}
+
+test "a saved maneuver that was edited to break a limit isn't shown, and the page says so" {
+  source = Source { file_name: "a.csv", text: "t,Stick,Speed\n0,0,1\n1,0,1" }
+  var forged = Maneuver("Forged", 9, source, source)
+  forged.review.shift.accept(0.25, "Late")
+  tab = open_tab("/")
+  tab.store_file("maneuvers/forged", json.encode(forged).bytes)
+  tab.reload()
+  expect tab.is_visible("Open Forged") and tab.count(role(:alert)) == 0
+  tab.store_file("maneuvers/forged", json.encode(forged).replace("0.25", "0.75").bytes)
+  tab.reload()
+  expect not tab.is_visible("Open Forged") and tab.count(role(:alert)) == 1
+}
+
+test "each view fits a phone" {
+  tab = open_tab("/")
+  tab.resize(360, 740)
+  accept_both(tab)
+  for button in ["Shift time", "Setup", "Report", "Load a maneuver"] {
+    tab.click(button)
+    expect not tab.overflows_horizontally(css("html"))
+  }
+}
+
+test "pressing and typing at random breaks nothing" {
+  set_time_limit(120s)
+  open_tab("/").run_random_steps(80)
 }

@@ -11,6 +11,7 @@ live has_visited = storage.slot("has-visited", false)
 live last_opened = storage.slot("open-maneuver", "", area: :session)
 
 pub live is_loading = @saved.is_loading
+pub live is_damaged = @saved.is_unavailable or not @saved.unreadable.is_empty()
 pub live ids = @saved.all.keys().sorted_by(id => (@saved.all.get(id)?.place else 0, id[..]))
 
 pub live open_id = if @ids.has(@last_opened.value) {
