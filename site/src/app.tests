@@ -1,7 +1,8 @@
 import json
 import test_tabs { css, open_tab, role }
+import ./examples/toy_airplane { Mode, Move, Output, Run }
 import ./maneuver { Maneuver, Source }
-import ./steps { accept_both }
+import ./steps { accept, accept_both, load, verdict }
 
 with test_tabs
 
@@ -49,4 +50,28 @@ test "each view fits a phone" {
 test "pressing and typing at random breaks nothing" {
   set_time_limit(120s)
   open_tab("/").run_random_steps(80)
+}
+
+// Five minutes of eight channels, at 100 rows a second.
+fn long_run(delay: F64, noise: F64) -> Text {
+  responses =
+    List.filled_by(7, i => Output { heading: "Speed {i} (kt)", trim: 150.0, position: 20.0, noise })
+  Run {
+    mode: Mode { period: 40.0, damping: 0.05 },
+    moves: [Move { time: 5.0, amount: 1.0 }],
+    outputs: [Output { heading: "Elevator (deg)", control: 2.0 }] + responses,
+    start: -delay,
+    seconds: 300 + (2.0 * delay).ceil().to_int_clamped(),
+    rows_a_second: 100,
+    clock_delay: delay,
+  }.csv()
+}
+
+test "a long recording is loaded, lined up and passed" {
+  set_time_limit(120s)
+  tab = open_tab("/")
+  load(tab, long_run(0.0, 0.3), long_run(0.3, 0.0))
+  expect tab.texts(css(".findings h3")) == ["The simulator is 0.3 s late"]
+  accept(tab, "Shift time", "-0.3", "Recorder started late")
+  expect verdict(tab) == "Agrees, with allowances"
 }
