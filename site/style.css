@@ -59,6 +59,7 @@ main { display: flex; flex-direction: column; gap: 0.75rem; padding: 1rem 1.5rem
 }
 
 @media print {
+  :root, .app { color-scheme: light }
   body { background: none }
   .app, main { display: block; padding: 0 }
 }

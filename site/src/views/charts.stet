@@ -26,6 +26,8 @@ pub view Charts(
       <p class="hint">
         if is_preview {
           <span class="badge primary">"Preview, not yet accepted"</span>
+        } else if @mode == :difference {
+          <span class="wide-only">"This is the simulator's reading less the flight's."</span>
         } else {
           <span class="wide-only">"Drag across a chart to zoom in."</span>
         }
