@@ -60,11 +60,12 @@ fn on_delay(diagnosed: Diagnosis, review: Review) -> Point? {
   names = try channels_with([:delay, :delay_and_start], diagnosed, review)
   shift = try diagnosed.shift
   behind = review.shift.amount() - shift
+  subject = if review.shift.grant is none { "The simulator" } else { "As shifted, the simulator" }
   effect =
     "A shift of {number.signed(shift, "s")} lines the controls up, and is needed for {names}."
   Point {
     topic: :delay,
-    title: "The simulator is {number.plain(behind.abs())} s {if behind > 0 { "late" } else { "early" }}",
+    title: "{subject} is {number.plain(behind.abs())} s {if behind > 0 { "late" } else { "early" }}",
     detail: effect + warning(review.shift.limit, shift, "s"),
     remedy: if review.shift.permits(shift) { Remedy.allow(:shift, shift) } else { Remedy.set_up },
   }
@@ -75,10 +76,11 @@ fn on_start(outcome: Outcome, offset: Number) -> Point {
   above = channel.offset.amount() - offset
   distance = number.with_unit(number.plain(above.abs()), channel.unit)
   effect = "It's already off before the control moves. An offset of {number.signed(offset, channel.unit)} brings it into tolerance, once the controls line up."
+  subject = if channel.offset.grant is none { channel.name } else { "As offset, {channel.name}" }
   is_permitted = channel.offset.permits(offset)
   Point {
     topic: :start,
-    title: "{channel.name} starts {distance} {if above > 0 { "high" } else { "low" }}",
+    title: "{subject} starts {distance} {if above > 0 { "high" } else { "low" }}",
     detail: effect + warning(channel.offset.limit, offset, channel.unit),
     remedy: if is_permitted { Remedy.allow(:offset(outcome.index), offset) } else { Remedy.set_up },
   }

@@ -15,7 +15,8 @@ test "what's left to explain takes account of what has been allowed" {
   var case = case_of(:elevator_step)
   case.review.shift.accept(-0.4, "Too much")
   case.review.channels[3].offset.accept(-1, "Too little")
-  expect titles(case) == ["The simulator is 0.16 s early", "Airspeed starts 3.2 kt high"]
+  expect titles(case)
+    == ["As shifted, the simulator is 0.16 s early", "As offset, Airspeed starts 3.2 kt high"]
   expect points_on(case).map(it => it.remedy) == [:allow(:shift, -0.24), :allow(:offset(3), -4.2)]
 }
 
