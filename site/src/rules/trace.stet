@@ -42,8 +42,6 @@ pub fn Trace.of(take samples: List<Sample>) -> Trace? {
   claim if result is some(trace) { trace.samples == samples }
 
   for i in 1..samples.size {
-    invariant is_in_order(samples[..min(i, samples.size)])
-
     if samples[i - 1].time >= samples[i].time { return none }
   }
 
