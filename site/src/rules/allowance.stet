@@ -26,7 +26,7 @@ pub fn Allowance.new(limit: Margin) -> Allowance {
 // What's added to the simulator. It's nothing until the engineer has granted something.
 pub fn Allowance.amount(self) -> Number {
   claim -@limit <= result <= @limit
-  claim if @grant is none { result == 0 }
+  claim if @grant is some(grant) { result == grant.amount } else { result == 0 }
 
   @grant?.amount else 0
 }

@@ -104,6 +104,9 @@ pub fn Trace.line_to(self, index: Size) -> Line? {
 // The reading at a moment, or none in a gap.
 pub fn Trace.value_at(self, time: Number) -> Number? {
   claim (result is not none) == @has_record_of(time)
+  claim every sample in @samples {
+    if sample.time == time and result is not none { result == sample.value }
+  }
 
   (try @step_at(time).line).value_at(time)
 }
