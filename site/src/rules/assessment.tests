@@ -73,3 +73,16 @@ test "a fault stands even where the traces agree" {
   case.review.faults.push(review.Fault { channel: "Pitch", from: 1, to: 2, note: "Feels wrong" })
   expect case.assess().verdict == :faulty
 }
+
+test "nothing is measured against a control that has a gap" {
+  var case = case_of(:dutch_roll)
+  (case.review.channels[0].role, case.review.channels[2].role) = (:response, :control)
+  expect case.assess().outcomes[1].measurements.all(it => it.status == :gap)
+}
+
+test "the maneuver is timed by the control that moves first" {
+  rows = List.filled_by(20, t => "{t},0,{if t > 9 { 1 } else { 0 }},{if t > 4 { 1 } else { 0 }}")
+  text = "t,Rudder,Throttle,Stick\n{rows.join("\n")}"
+  case = case_from(text, text)
+  expect lead_control(case.review, case.flight)?.name == "Stick"
+}

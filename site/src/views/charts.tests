@@ -1,4 +1,5 @@
 import test_tabs { BrowserTab, css, open_tab }
+import ../steps { load }
 
 with test_tabs
 
@@ -51,4 +52,18 @@ test "the difference is drawn about zero" {
   expect tab.texts(css(".chart:nth-of-type(4) .value-tick")) == ["165", "170", "175", "180", "185"]
   tab.click("Difference")
   expect tab.texts(css(".chart:nth-of-type(4) .value-tick")) == ["−2", "0", "2", "4", "6"]
+}
+
+// With its band and its room the axis runs from −1.32 to 3.32, so 3 is 93.1% of the way up.
+test "a chart's readout, shading and scale are where its figures say" {
+  tab = open_tab("/")
+  load(tab, "t,Lift (deg/s)\n0,1\n1,1\n2,1\n3,1\n4,1", "t,Lift (deg/s)\n0,1\n1,0\n2,0\n3,\n4,1")
+  point_at(tab, 0.375)
+  expect tab.texts(css(".readout dd")) == ["1.50 s", "1.00", "0.00", "−1.00"]
+
+  (area, gap) = (tab.bounding_box(css(".area")), tab.bounding_box(css(".shade")))
+  expect (gap.x - area.x).is_near(area.width / 2.0, 1.0)
+    and gap.width.is_near(area.width / 2.0, 1.0)
+  three = tab.bounding_box(css(".value-tick", text: "3"))
+  expect (three.y - area.y).is_near(area.height * 0.069, 1.5)
 }
