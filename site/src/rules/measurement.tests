@@ -1,3 +1,5 @@
+import ../examples/springs { Spring, case_between, pitch_figure }
+
 test "a figure may be as far off as its tolerance, and no further" {
   expect judge(1, each(0.85, 1.15), 0.15) == :agrees
   expect judge(1, each(0.84, 1.16), 0.15) == :departs
@@ -9,4 +11,12 @@ test "a figure that only one side has departs, and one that neither has isn't ju
 
 test "the period's tolerance is a share of the airplane's period" {
   expect tolerance_for(:period, DynamicTolerances { period: 12.5 }, 40) == 5
+}
+
+test "five minutes at 100 rows a second are measured correctly" {
+  spring = Spring { damping: 0.2, noise: 0.05, seconds: 300, rows_a_second: 100, seed: each(0..3) }
+  case = case_between(spring, spring)
+  expect pitch_figure(case, :period).flight is some(period) and (period - 3.06).abs() <= 0.1
+  expect pitch_figure(case, :damping).flight is some(damping) and (damping - 0.2).abs() <= 0.02
+  expect case.assess().verdict == :agrees
 }
