@@ -1,4 +1,4 @@
-import ../examples/springs { Spring, case_between, pitch_figure }
+import ../examples/springs { Spring, Stroke, case_between, pitch_figure }
 
 test "a figure may be as far off as its tolerance, and no further" {
   expect judge(1, each(0.85, 1.15), 0.15) == :agrees
@@ -19,4 +19,22 @@ test "five minutes at 100 rows a second are measured correctly" {
   expect pitch_figure(case, :period).flight is some(period) and (period - 3.06).abs() <= 0.1
   expect pitch_figure(case, :damping).flight is some(damping) and (damping - 0.2).abs() <= 0.02
   expect case.assess().verdict == :agrees
+}
+
+type LightDamping = u8 where 10 <= it <= 25  // In hundredths.
+type Seconds = Int where 15 <= it <= 300
+
+test "a spring's figures are the textbook's, however long the recorder runs on" (
+  hundredths: LightDamping,
+  stroke: Stroke,
+  seconds: Seconds,
+  seed: u16,
+) {
+  set_time_limit(120s)
+  damping = F64(hundredths) / 100.0
+  spring = Spring { damping, stroke, seconds, noise: 0.05, seed }
+  case = case_between(spring, spring)
+  expect pitch_figure(case, :period).flight is some(period)
+    and F64(period).is_near(3.0 / (1.0 - damping * damping).sqrt(), 0.15)
+  expect pitch_figure(case, :damping).flight is some(ratio) and F64(ratio).is_near(damping, 0.015)
 }
