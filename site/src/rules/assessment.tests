@@ -1,5 +1,6 @@
 import ../examples/cases { Case, case_from, case_of }
 import ../examples/examples { Example }
+import ../examples/springs { Spring, Stroke, case_between }
 
 fn statuses(case: Case) -> List<Status> { case.assess().outcomes.map(outcome => outcome.status()) }
 
@@ -85,4 +86,22 @@ test "the maneuver is timed by the control that moves first" {
   text = "t,Rudder,Throttle,Stick\n{rows.join("\n")}"
   case = case_from(text, text)
   expect lead_control(case.review, case.flight)?.name == "Stick"
+}
+
+test "a well-damped model that's within its tolerance agrees" {
+  (flown, simulated) = each((0.38, 0.385), (0.385, 0.38))
+  case = case_between(Spring { damping: flown }, Spring { damping: simulated })
+  expect case.assess().verdict == :agrees
+}
+
+test "an exact model agrees with a noisy flight" {
+  set_time_limit(120s)
+  spring = Spring {
+    damping: each(0.1, 0.2, 0.3, 0.35, 0.4, 0.45, 0.5, 0.6),
+    stroke: each(Stroke.step, Stroke.doublet),
+    noise: each(0.05, 0.15),
+    seed: each(0..6),
+  }
+
+  expect case_between(spring, spring).assess().verdict == :agrees
 }
