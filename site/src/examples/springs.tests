@@ -62,3 +62,11 @@ fn Spring.after_ramp(self, time: F64) -> F64 {
   swing = lag * (damped * time).cos() + lead * (damped * time).sin()
   time - lag + (-@damping * natural * time).exp() * swing
 }
+
+// With these tolerances, only the period or the damping can depart.
+pub fn wide_case(flight: Spring, simulator: Spring) -> Case {
+  var case = case_between(flight, simulator)
+  case.review.channels[1].tolerance = 20
+  (case.review.dynamics.lag, case.review.dynamics.overshoot) = (1, 100)
+  case
+}

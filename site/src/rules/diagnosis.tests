@@ -1,4 +1,5 @@
 import ../examples/cases { Case, case_from, case_of }
+import ../examples/springs { Spring, Stroke, wide_case }
 
 fn diagnosis_of(case: Case) -> Diagnosis {
   diagnose(case.assess(), case.review, case.flight, case.simulator)
@@ -52,4 +53,72 @@ test "a wrong allowance is found out" {
   var case = case_from(run(), run())
   case.review.channels[1].offset.accept(5, "A guess")
   expect diagnosis_of(case).findings == [Finding { index: 1, cause: :start, offset: 0 }]
+}
+
+test "damping that's 0.05 out is the model's fault, though the traces are within tolerance" {
+  (flown, noise, simulated) = each((0.2, 0.05, 0.25), (0.3, 0.0, 0.35))
+  case =
+    wide_case(Spring { damping: flown, noise, seed: each(0..4) }, Spring { damping: simulated })
+  expect case.assess().verdict == :departs and causes(case) == [:model]
+  departing = case.assess().outcomes[1].measurements.filter(it => it.status == :departs)
+  expect departing.map(it => it.metric) == [:damping]
+}
+
+test "it's the model's fault if only one of the two oscillates" {
+  (flown, simulated) = each((0.2, 0.7), (0.7, 0.2))
+  flight = Spring { damping: flown, noise: 0.05, seed: each(0..4) }
+  case = wide_case(flight, Spring { damping: simulated })
+  expect case.assess().verdict == :departs and causes(case) == [:model]
+}
+
+// These are in thousandths, of a damping ratio or of a degree.
+type AnyDamping = Int where 30 <= it <= 950
+type LightDamping = Int where 30 <= it <= 300
+type SlightError = Int where -15 <= it <= 15
+type PlainError = Int where 150 <= it <= 650
+type Noise = Int where 0 <= it <= 150
+
+type Seconds = Int where 6 <= it <= 40
+type RowsARamp = Int where 2 <= it <= 10  // The control's ramp lasts a fifth of a second.
+data Flight { stroke: Stroke, noise: Noise, seed: u16 }
+
+fn Flight.with_damping(self, thousandths: Int) -> Spring {
+  Spring {
+    damping: F64(thousandths) / 1000.0,
+    stroke: @stroke,
+    noise: F64(@noise) / 1000.0,
+    seed: @seed,
+  }
+}
+
+test "a model that's within its tolerances is never blamed for its period or damping" (
+  flight: Flight,
+  damping: AnyDamping,
+  error: SlightError,
+  seconds: Seconds,
+  rows_a_ramp: RowsARamp,
+) {
+  set_time_limit(120s)
+  flown = Spring { ..flight.with_damping(damping), seconds, rows_a_second: 5 * rows_a_ramp }
+  var case = wide_case(flown, Spring { ..flight.with_damping(damping + error), seconds })
+  expect causes(case) == []
+
+  // Nor does a tolerance that's finer than the noise turn the noise into a fault.
+  case = wide_case(flown, flown)
+  case.review.dynamics.damping = 0.005
+  expect causes(case) == []
+}
+
+test "a model whose damping or period is plainly wrong is always blamed" (
+  flight: Flight,
+  damping: LightDamping,
+  error: PlainError,
+) {
+  set_time_limit(120s)
+  (light, heavy) = (flight.with_damping(damping), flight.with_damping(damping + error))
+  expect causes(wide_case(light, heavy)) == [:model]
+  expect causes(wide_case(heavy, light)) == [:model]
+  for period in [2.0, 4.2] {
+    expect causes(wide_case(light, Spring { ..light, period })) == [:model]
+  }
 }
