@@ -56,6 +56,7 @@ tested. The measurements are tested against the textbook's formulas for a damped
 - **Lag** is from the control to the response, each at a quarter of its travel. **Overshoot** is a
   share of the step, or if the response returns to trim, its swing to one side as a share of its swing
   to the other. **Period and damping** take three turning points after the control has come to rest.
+  The swings end at the first that's faint, or takes twice as long as the one before.
   Nothing is measured across a gap, and a figure that only one recording has is a departure.
 - **A pass needs a control and a response.** A flight channel that has no partner is a gap until it's
   left out, which the report says. Units are never converted.

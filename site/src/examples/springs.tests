@@ -5,7 +5,8 @@ import ./cases { Case, case_from }
 
 pub type Stroke = step | doublet
 
-// `period` is the natural one. `noise` is the standard deviation of the noise on the flight's Pitch.
+// `period` is the natural one. `noise` is the standard deviation of the noise on the flight's
+// Pitch.
 pub data Spring {
   damping: F64,
   period: F64 = 3.0,

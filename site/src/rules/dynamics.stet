@@ -1,6 +1,7 @@
 // Measures how a channel answers the control. Each recording is measured against its own control
 // input and its own trim, so a late recorder or a different start doesn't change the figures.
 import ./signal { Input, Point }
+import ./swings
 
 // `decay` is the size of each swing as a share of the one before, and is over 1 if they grow.
 pub data Oscillation { period: F64, decay: F64, turns: List<Point> }
@@ -98,17 +99,17 @@ fn find_oscillation(curve: [Point], ripple: F64) -> Oscillation? {
 
 // It takes three turns, which make two swings, to tell a period and a decay.
 fn oscillation_of(curve: [Point], ripple: F64) -> Oscillation? {
-  turns = signal.turning_points(curve, ripple)
+  turns = swings.turns_of(curve, ripple)
   if turns.size < 3 { return none }
-  swings = List.filled_by(turns.size - 1, i => (turns[i + 1].value - turns[i].value).abs())
-  last = swings.size - 1
+  sizes = List.filled_by(turns.size - 1, i => (turns[i + 1].value - turns[i].value).abs())
+  last = sizes.size - 1
 
   // A peak is flat, so its time is vague. The middle of a swing is steep, and is timed instead.
   first_middle = try middle_of_swing(curve, turns[0], turns[1])
   last_middle = try middle_of_swing(curve, turns[last], turns[last + 1])
   Oscillation {
     period: 2.0 * (last_middle - first_middle) / F64(last),
-    decay: swings[1..].sum() / swings[..last].sum(),
+    decay: sizes[1..].sum() / sizes[..last].sum(),
     turns,
   }
 }

@@ -94,7 +94,7 @@ test "the shift that lines the controls up is on offer, and leaves the lag as it
   figures = tab.texts(css(".chart .figures li"))
   expect figures[1..] == [
     "Lag 0.35 s / 0.35 s",
-    "Overshoot 52.0 % / 51.8 %",
+    "Overshoot 52.1 % / 51.8 %",
     "Period 2.04 s / 2.04 s",
     "Damping ratio 0.201 / 0.200",
   ]
