@@ -71,11 +71,16 @@ test "it's the model's fault if only one of the two oscillates" {
   expect case.assess().verdict == :departs and causes(case) == [:model]
 }
 
+test "a plain error isn't excused because noise lifts a faint swing just over the limit" {
+  flight = Spring { damping: 0.511, stroke: :doublet, noise: 0.12, seed: 25 }
+  expect causes(wide_case(flight, Spring { damping: 0.281, stroke: :doublet })) == [:model]
+}
+
 // These are in thousandths, of a damping ratio or of a degree.
 type AnyDamping = Int where 30 <= it <= 950
 type LightDamping = Int where 30 <= it <= 300
 type SlightError = Int where -15 <= it <= 15
-type PlainError = Int where 150 <= it <= 650
+type PlainError = Int where 50 <= it <= 500
 type Noise = Int where 0 <= it <= 150
 
 type Seconds = Int where 6 <= it <= 40
@@ -115,7 +120,10 @@ test "a model whose damping or period is plainly wrong is always blamed" (
   error: PlainError,
 ) {
   set_time_limit(120s)
-  (light, heavy) = (flight.with_damping(damping), flight.with_damping(damping + error))
+
+  // The more noise there is, the larger an error has to be before it's plain.
+  light = flight.with_damping(damping)
+  heavy = flight.with_damping(damping + error + flight.noise)
   expect causes(wide_case(light, heavy)) == [:model]
   expect causes(wide_case(heavy, light)) == [:model]
   for period in [2.0, 4.2] {

@@ -1,15 +1,34 @@
 // Measures how a channel answers the control. Each recording is measured against its own control
 // input and its own trim, so a late recorder or a different start doesn't change the figures.
 import ./signal { Input, Point }
-import ./swings
+import ./swings { Motion, Swings }
 
 // `decay` is the size of each swing as a share of the one before, and is over 1 if they grow.
-pub data Oscillation { period: F64, decay: F64, turns: List<Point> }
+// Noise may have moved it and the period, either way, by as much as their doubts.
+pub data Oscillation {
+  period: F64,
+  period_doubt: F64,
+  decay: F64,
+  decay_doubt: F64,
+  turns: List<Point>,
+}
 
 const pi = 3.141592653589793
 
-pub fn Oscillation.damping_ratio(self) -> F64 {
-  decrement = -@decay.ln()
+pub fn Oscillation.damping_ratio(self) -> F64 { damping_for(@decay) }
+
+// The least and the most that each could really be.
+pub fn Oscillation.period_range(self) -> (F64, F64) {
+  (@period - @period_doubt, @period + @period_doubt)
+}
+
+pub fn Oscillation.damping_range(self) -> (F64, F64) {
+  (damping_for(@decay + @decay_doubt), damping_for(@decay - @decay_doubt))
+}
+
+fn damping_for(decay: F64) -> F64 {
+  if decay <= 0.0 { return 1.0 }
+  decrement = -decay.ln()
   decrement / decrement.hypot(pi)
 }
 
@@ -32,15 +51,13 @@ pub data Curves { control: List<Point>, response: List<Point> }
 type Shape = step | pulse
 
 // The two are measured together, so that what counts as a swing or as a step is the same for both.
+// If only one has an oscillation, it plainly oscillates and the other plainly doesn't.
 pub fn measure(flight: Curves, simulator: Curves) -> (Dynamics, Dynamics) {
-  ripple = max(smallest_swing(flight.response), smallest_swing(simulator.response))
-  (flown, simulated) = (Response(flight, ripple), Response(simulator, ripple))
+  inputs = (signal.input(flight.control), signal.input(simulator.control))
+  found = swings.find(Motion(flight.response, inputs.0), Motion(simulator.response, inputs.1))
+  flown = Response(flight.response, inputs.0, found.0)
+  simulated = Response(simulator.response, inputs.1, found.1)
   (flown.dynamics(flown.shape()), simulated.dynamics(flown.shape()))
-}
-
-fn smallest_swing(curve: [Point]) -> F64 {
-  travel = signal.reach(curve, signal.opening_level(curve) else 0.0)
-  max(7.0 * signal.noise(curve), travel / 50.0)
 }
 
 type Response {
@@ -51,11 +68,9 @@ type Response {
   oscillation: Oscillation?,
 }
 
-fn Response.new(curves: Curves, ripple: F64) -> Response {
-  (curve, input) = (curves.response, signal.input(curves.control))
+fn Response.new(curve: [Point], input: Input?, found: Swings?) -> Response {
   before = curve.filter(point => input is some(moved) and point.time < moved.onset)
-  free = curve.filter(point => input is none or input is some(moved) and point.time >= moved.rest)
-  oscillation = find_oscillation(free, ripple)
+  oscillation = found.map(it => oscillation_of(it))
   trim = signal.level(before) else signal.opening_level(curve) else 0.0
   settled = oscillation?.center() else signal.closing_level(curve) else 0.0
   Response { curve, input, trim, settled, oscillation }
@@ -90,31 +105,32 @@ fn Response.overshoot(self, shape: Shape) -> F64? {
   if distance > max(above, below) / 100.0 { 100.0 * past / distance } else { none }
 }
 
-// Noise makes every peak look taller, which would understate the damping. So the turns are found
-// once to learn the period, and again on a curve that's smoothed over a tenth of it.
-fn find_oscillation(curve: [Point], ripple: F64) -> Oscillation? {
-  rough = try oscillation_of(curve, ripple)
-  oscillation_of(signal.smoothed(curve, rough.period / 20.0), ripple * 0.8) else rough
-}
-
-// It takes three turns, which make two swings, to tell a period and a decay.
-fn oscillation_of(curve: [Point], ripple: F64) -> Oscillation? {
-  turns = swings.turns_of(curve, ripple)
-  if turns.size < 3 { return none }
-  sizes = List.filled_by(turns.size - 1, i => (turns[i + 1].value - turns[i].value).abs())
+fn oscillation_of(found: Swings) -> Oscillation {
+  (curve, turns, sizes) = (found.curve, found.turns, swings.sizes(found.turns))
   last = sizes.size - 1
 
   // A peak is flat, so its time is vague. The middle of a swing is steep, and is timed instead.
-  first_middle = try middle_of_swing(curve, turns[0], turns[1])
-  last_middle = try middle_of_swing(curve, turns[last], turns[last + 1])
+  first_middle = middle_of_swing(curve, turns[0], turns[1])
+  last_middle = middle_of_swing(curve, turns[last], turns[last + 1])
+  period = 2.0 * (last_middle - first_middle) / F64(last)
+
+  // The smaller a swing, the less steep it is, and the further noise can move its middle.
+  slip = period / 4.0 * (found.blur / sizes[0]).hypot(found.blur / sizes[last])
+  decay = sizes[1..].sum() / sizes[..last].sum()
+
+  // A peak that falls between two rows is cut short, by up to this share.
+  cut = 1.0 - (pi * (curve[1].time - curve[0].time) / period).cos()
   Oscillation {
-    period: 2.0 * (last_middle - first_middle) / F64(last),
-    decay: sizes[1..].sum() / sizes[..last].sum(),
+    period,
+    period_doubt: 2.0 * slip / F64(last),
+    decay,
+    decay_doubt: found.blur / max(sizes[0], sizes[last - 1]) + decay * cut,
     turns,
   }
 }
 
-fn middle_of_swing(curve: [Point], from: Point, to: Point) -> F64? {
+fn middle_of_swing(curve: [Point], from: Point, to: Point) -> F64 {
   rest = curve[curve.partition_point(point => point.time < from.time)..]
   signal.time_to_leave(rest, from.value, (to.value - from.value).abs() / 2.0)
+    else panic("a swing passes its middle")
 }

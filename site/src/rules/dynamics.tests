@@ -76,3 +76,56 @@ test "a channel that never moves has nothing to measure" {
   nothing = Dynamics { lag: none, overshoot: none, oscillation: none }
   expect alone(step_at(2.0), each(curve(_ => 3.0), [])) == nothing
 }
+
+fn both(flight: List<Point>, simulator: List<Point>) -> (Oscillation?, Oscillation?) {
+  control = step_at(2.0)
+  (flown, simulated) =
+    measure(Curves { control, response: flight }, Curves { control, response: simulator })
+  (flown.oscillation, simulated.oscillation)
+}
+
+// Whether neither oscillates, or the flight's doubt covers its difference from the simulator's.
+fn is_alike(flight: List<Point>, simulator: List<Point>) -> Bool {
+  match both(flight, simulator) {
+    (some(flown), some(simulated)) => {
+      (least, most) = flown.damping_range()
+      least - 0.005 <= simulated.damping_ratio() <= most + 0.005
+    }
+    (flown, simulated) => flown is none and simulated is none
+  }
+}
+
+test "a sensor's filter, its rounding or a drift doesn't make like responses differ" {
+  (damping, seed) = (each(0.2, 0.3, 0.4, 0.45, 0.5, 0.6), each(0..5))
+  exact = curve(time => 10.0 * spring(time - 2.0, damping))
+  drifting = exact.map(it => Point { ..it, value: it.value - 0.05 * it.time })
+  var dice = random.new(seed), hiss = 0.0, filtered = copy exact, noisy = copy drifting
+  for i in 0..exact.size {
+    hiss = 0.8 * hiss + 0.06 * dice.normal()
+    filtered[i].value += hiss
+    noisy[i].value += 0.05 * dice.normal()
+  }
+
+  expect is_alike(filtered, exact)
+  expect is_alike(noisy, drifting)
+  expect is_alike(exact.map(it => Point { ..it, value: (it.value * 3.0).round() / 3.0 }), exact)
+}
+
+test "a recording that ends before its third turn isn't said not to oscillate" {
+  whole = curve(time => spring(time - 2.0, 0.2))
+  expect both(whole, whole).1 is not none
+  expect both(whole, whole.filter(it => it.time < 8.0)) == (none, none)
+}
+
+test "a simulator that goes on hunting after the airplane has settled is less damped" {
+  flight = curve(time => spring(time - 2.0, 0.2))
+  hunting = curve(time => spring(time - 2.0, 0.2) + 0.03 * spring(time - 2.0, 0.0))
+  (some(flown), some(simulated)) = both(flight, hunting) else panic("both oscillate")
+  expect simulated.damping_range().1 < flown.damping_range().0 - 0.02
+}
+
+test "swings that grow from nothing are an oscillation that the airplane lacks" {
+  flight = curve(time => spring(time - 2.0, 0.9))
+  unstable = curve(time => spring(time - 2.0, 0.9) + 0.002 * spring(time - 2.0, -0.1))
+  expect both(flight, unstable) is (none, some(_))
+}

@@ -38,3 +38,36 @@ test "a spring's figures are the textbook's, however long the recorder runs on" 
     and F64(period).is_near(3.0 / (1.0 - damping * damping).sqrt(), 0.15)
   expect pitch_figure(case, :damping).flight is some(ratio) and F64(ratio).is_near(damping, 0.015)
 }
+
+fn damping_result(flight: Figure, simulator: Number) -> (Number?, Status?, Faintness?) {
+  exact = Figure { value: simulator, least: simulator, most: simulator }
+  found = compare(:damping, flight, exact, 0.02)
+  (found.flight, found.status, found.faintness)
+}
+
+test "a figure isn't judged if noise could have put it outside its tolerance" {
+  sharp = Figure { value: 0.2, least: 0.19, most: 0.22 }
+  expect damping_result(sharp, each(0.18, 0.22)) == (0.2, :agrees, none)
+  expect damping_result(sharp, each(0.17, 0.24)) == (0.2, none, :in_doubt)
+  expect damping_result(sharp, each(0.169, 0.241)) == (0.2, :departs, none)
+}
+
+test "a figure that's vaguer than its tolerance isn't given, unless it plainly departs" {
+  vague = Figure { value: 0.4, least: 0.38, most: 0.421 }
+  expect damping_result(vague, 0.4) == (none, none, :in_doubt)
+  expect damping_result(vague, 0.2) == (0.4, :departs, none)
+}
+
+// The second swing is 1.4% of the travel at a damping of 0.55, and 0.9% at 0.6.
+test "without noise, a swing counts if it's over 1% of the travel" {
+  (damping, status) = each((0.55, some(Status.agrees)), (0.6, none))
+  case = case_between(Spring { damping }, Spring { damping })
+  expect pitch_figure(case, each(Metric.period, Metric.damping)).status == status
+}
+
+test "rows that are far apart don't hide a plain error, or make one up" {
+  flight = Spring { damping: 0.1, period: 2.7, rows_a_second: each(2, 3) }
+  expect pitch_figure(case_between(flight, flight), :damping).status != :departs
+  wrong = Spring { ..flight, damping: 0.25 }
+  expect pitch_figure(case_between(flight, wrong), :damping).status == :departs
+}

@@ -36,6 +36,26 @@ pub fn noise(curve: [Point]) -> F64 {
   (median(roughness) else 0.0) / 3.0
 }
 
+// The same for the noise that's left in means over so many seconds. A filtered sensor's noise is
+// smooth from row to row, and only shows here. The curve itself isn't so smooth at this spacing, so
+// it takes a sixth difference, whose median size is about twenty deviations.
+pub fn slow_noise(curve: [Point], seconds: F64) -> F64 {
+  start = curve.first() else return 0.0
+  stride = max(1, curve.count(point => start.time < point.time <= start.time + seconds))
+  var values = smoothed(curve, seconds / 2.0).map(point => point.value)
+  for _ in 0..6 {
+    values = List.filled_by(max(0, values.size - stride), i => values[i + stride] - values[i])
+  }
+
+  (median(values.map(value => value.abs())) else 0.0) / 20.0
+}
+
+// The smallest change from one reading to the next, which shows how coarsely they were rounded.
+pub fn resolution(curve: [Point]) -> F64 {
+  steps = List.filled_by(max(0, curve.size - 1), i => (curve[i + 1].value - curve[i].value).abs())
+  steps.filter(step => step > 0.0).min_by(step => step.ordered_bits()) else 0.0
+}
+
 // How far a curve gets from a level, in either direction.
 pub fn reach(curve: [Point], level: F64) -> F64 {
   var furthest = 0.0
@@ -111,4 +131,9 @@ pub fn input(control: [Point]) -> Input? {
   slack = reach(control, opening) / 10.0
   last_away = control.last_where(point => (point.value - closing).abs() > slack)
   Input { onset: began, rest: max(began, last_away?.time else began) }
+}
+
+// The first point from a time on, or the last of all if the curve has ended by then.
+pub fn point_from(curve: [Point], time: F64) -> Point? {
+  curve.first_where(point => point.time >= time) else curve.last()
 }

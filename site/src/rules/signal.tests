@@ -31,3 +31,13 @@ test "a control that's still, or only noisy, has no input" {
   expect noise(hiss).is_near(0.408, 0.04)
   expect input(each(hiss, each_second([1.0, 1.0, 1.0]), [])) is none
 }
+
+test "the noise that's left in means is found, even under a large swing" {
+  var dice = random.new(1)
+  curve = each_second(List.filled_by(5000, i => 20.0 * (F64(i) / 20.0).sin() + dice.normal()))
+  expect slow_noise(curve, 9.0).is_near(1.0 / 3.0, 0.04)
+}
+
+test "readings that were rounded show their resolution" {
+  expect resolution(each_second([1.0, 1.0, 2.5, 2.0, 2.0])) == 0.5 and resolution([]) == 0.0
+}

@@ -1,9 +1,94 @@
-// Finds the swings that follow the control's input.
-import ./signal { Point }
+// Finds the swings that follow the control's input, and leaves out those that are too faint to use.
+import ./signal { Input, Point }
+
+// A swing is too faint unless it's over this many times the noise that's left after smoothing, and
+// over this share of the response's travel.
+const least_noises = 10.0
+const least_share = 0.01
+
+// A response once the control has come to rest, which is at time 0.
+pub type Motion { curve: List<Point>, noise: F64, travel: F64 }
+
+pub fn Motion.new(response: [Point], input: Input?) -> Motion {
+  rest = input?.rest else response.first()?.time else 0.0
+  Motion {
+    curve: response.filter(it => it.time >= rest).map(it => Point { ..it, time: it.time - rest }),
+    noise: signal.noise(response),
+    travel: signal.reach(response, signal.opening_level(response) else 0.0),
+  }
+}
+
+// The turns are on the curve, which is smoothed. Noise may have changed a swing by up to `blur`,
+// which is half of the least that a swing has to be.
+pub data Swings { curve: List<Point>, blur: F64, turns: List<Point> = [] }
+
+// The size of the swing from each turn to the next.
+pub fn sizes(turns: [Point]) -> List<F64> {
+  List.filled_by(max(0, turns.size - 1), i => (turns[i + 1].value - turns[i].value).abs())
+}
+
+// Each has at least two swings, since it takes that many to tell a period and a decay. One has them
+// without the other only if the difference is plain, as a swing that's near the limit could be just
+// over it in one recording and just under it in the other.
+pub fn find(flight: Motion, simulator: Motion) -> (Swings?, Swings?) {
+  radius = (swing_time(flight, simulator) else return (none, none)) / 5.0
+  var flown = flight.smoothed(radius), simulated = simulator.smoothed(radius)
+  limit =
+    max(2.0 * max(flown.blur, simulated.blur), least_share * max(flight.travel, simulator.travel))
+  flown.turns = turns_of(flown.curve, limit)
+  simulated.turns = turns_of(simulated.curve, limit)
+  if swings_alone(flown, simulated, limit) { return (flown, none) }
+  if swings_alone(simulated, flown, limit) { return (none, simulated) }
+  shared = min(flown.turns.size, simulated.turns.size)
+  if shared < 3 { return (none, none) }
+
+  // A last swing or two may count in only one of them by chance, which would skew a drifting curve.
+  if max(flown.turns.size, simulated.turns.size) <= shared + 2 {
+    flown.turns.truncate(shared)
+    simulated.turns.truncate(shared)
+  }
+
+  (flown, simulated)
+}
+
+// Roughly how long a swing takes. It's the quicker of the two, so that neither is smoothed away,
+// unless that one only just stands out from its noise.
+fn swing_time(flight: Motion, simulator: Motion) -> F64? {
+  for margin in [2.0, 1.0] {
+    times = [flight.swing_time(margin), simulator.swing_time(margin)].filter_map(it => it)
+    if times.min_by(time => time.ordered_bits()) is some(quickest) { return quickest }
+  }
+
+  none
+}
+
+// How long the largest swing takes, if it's over `margin` times what noise alone could make.
+fn Motion.swing_time(self, margin: F64) -> F64? {
+  ripple = max(7.0 * @noise, least_share * @travel)
+  turns = signal.turning_points(@curve, ripple)
+  found = sizes(turns)
+  i = try found.find_where(size => size > margin * ripple and found.all(other => other <= size))
+  turns[i + 1].time - turns[i].time
+}
+
+// Noise makes every peak look taller, which would understate the damping. Smoothing shrinks all the
+// swings alike, except near the ends of the curve, so those are left off.
+fn Motion.smoothed(self, radius: F64) -> Swings {
+  end = @curve.last()?.time else 0.0
+  rows = max(1, 2 * @curve.count(point => point.time <= radius) - 1)
+  slow = signal.slow_noise(@curve, radius)
+
+  // Where rows are too far apart to smooth, the swings themselves would pass for noise.
+  noise = if rows == 1 { slow } else { max(@noise / F64(rows).sqrt(), slow / (2.0).sqrt()) }
+  Swings {
+    curve: signal.smoothed(@curve, radius).filter(it => radius <= it.time <= end - radius),
+    blur: max(least_noises / 2.0 * noise, signal.resolution(@curve)),
+  }
+}
 
 // The swings end at the first that's no larger than `limit`, or is late. Whatever comes after that
 // is something else, such as the noise in a long, quiet recording.
-pub fn turns_of(curve: [Point], limit: F64) -> List<Point> {
+fn turns_of(curve: [Point], limit: F64) -> List<Point> {
   var turns = signal.turning_points(curve, limit)
   turns.truncate(2)
   while turns.size >= 2 {
@@ -30,4 +115,27 @@ fn next_turn(curve: [Point], before: Point, last: Point, limit: F64) -> Point? {
     it => it.time > furthest.time and (furthest.value - it.value) * direction > limit / 10.0
   )
   if has_turned and (furthest.value - last.value).abs() > limit { furthest } else { none }
+}
+
+// Whether `one` plainly oscillates and `other` plainly doesn't. A recording can also lack swings by
+// ending too soon, but then it follows the other's as far as it goes.
+fn swings_alone(one: Swings, other: Swings, limit: F64) -> Bool {
+  turns = one.plain_turns(limit) else return false
+  beside = turns.filter_map(turn => signal.point_from(other.curve, turn.time))
+  other.plain_turns(limit) is none and beside.size == 3 and (dip(beside) / dip(turns)) < 1.0 / 3.0
+}
+
+// The first three turns in a row whose swings are well over the limit.
+fn Swings.plain_turns(self, limit: F64) -> List<Point>? {
+  for i in 3..=@turns.size {
+    if dip(@turns[i - 3..i]).abs() >= 1.5 * limit { return @turns[i - 3..i] }
+  }
+
+  none
+}
+
+// How far the middle of three points is below both of the others. It's negative if it's above both.
+fn dip(points: [Point]) -> F64 {
+  (first, middle, last) = (points[0].value, points[1].value, points[2].value)
+  middle.clamp(min(first, last), max(first, last)) - middle
 }

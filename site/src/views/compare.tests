@@ -94,9 +94,9 @@ test "the shift that lines the controls up is on offer, and leaves the lag as it
   figures = tab.texts(css(".chart .figures li"))
   expect figures[1..] == [
     "Lag 0.35 s / 0.35 s",
-    "Overshoot 52.1 % / 51.8 %",
+    "Overshoot 52.0 % / 51.9 %",
     "Period 2.04 s / 2.04 s",
-    "Damping ratio 0.201 / 0.200",
+    "Damping ratio 0.200 / 0.200",
   ]
   tab.click("Shift time")
   expect tab.value("Amount") == "0"

@@ -17,9 +17,9 @@ test "the phugoid's dynamics are those that its airplanes were built with" {
   tab.click("Open Phugoid")
   expect row(tab, "dynamics", 1)
     == "Airspeed|Overshoot|85.4 %|70.6 %|−14.8 points|±10 points|Departs"
-  expect row(tab, "dynamics", 2) == "Airspeed|Period|42.04 s|42.25 s|+0.21 s|±4.204 s|Agrees"
+  expect row(tab, "dynamics", 2) == "Airspeed|Period|42.05 s|42.25 s|+0.2 s|±4.205 s|Agrees"
   expect row(tab, "dynamics", 3) == "Airspeed|Damping ratio|0.050|0.110|+0.06|±0.02|Departs"
-  expect row(tab, "dynamics", 4) == "Airspeed|Time to half|92.3 s|42.1 s|−50.2 s|–|Not judged"
+  expect row(tab, "dynamics", 4) == "Airspeed|Time to half|92.4 s|42.1 s|−50.3 s|–|Not judged"
 }
 
 test "a response that doesn't oscillate has a lag, and no period" {
