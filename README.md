@@ -63,7 +63,7 @@ tested. The measurements are tested against the textbook's formulas for a damped
 - **A swing is too faint** unless it's over 1% of the response's travel, and ten times the noise that's
   left after smoothing. The noisier recording sets the limit for both, and a reading's rounding counts
   as noise. Without two such swings in a row, period and damping are "Not judged", which neither
-  departs nor stops a pass. Near the limit:
+  departs nor stops a pass. The page and the report say why. Near the limit:
   - Noise is taken to change a swing by up to five times itself. If that could move a figure by more
     than its tolerance, or is all that puts it outside, the figure is "Not judged" too. One that's
     further out than noise could put it departs.

@@ -36,7 +36,7 @@ fn on_agreement(assessed: Assessment, review: Review) -> Point {
   Point {
     topic: :agreement,
     title: "{assessed.outcomes.size} of {review.channels.size} channels compared, and all agree",
-    detail: "Both recordings cover the whole flight, and the simulator stays within every tolerance.",
+    detail: "Both recordings cover the whole flight, and the simulator stays within {wording.tolerances_met(assessed.outcomes)}.",
   }
 }
 

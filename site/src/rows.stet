@@ -28,12 +28,11 @@ pub fn dynamics(outcomes: [Outcome]) -> List<DynamicsRow> {
 fn dynamics_row(channel: Str, measured: Measurement) -> DynamicsRow {
   metric = measured.metric
   unit = if metric == :overshoot { "points" } else { metric.unit }
-  is_unknown = measured.status == :gap
   DynamicsRow {
     channel,
     measure: metric.label,
-    flight: if is_unknown { "–" } else { wording.figure(measured.flight, metric) },
-    simulator: if is_unknown { "–" } else { wording.figure(measured.simulator, metric) },
+    flight: figure_cell(measured.flight, measured),
+    simulator: figure_cell(measured.simulator, measured),
     difference: measured.difference().map(it => number.signed(it, unit)) else "–",
     tolerance: measured.tolerance.map(it => number.either_way(it, unit)) else "–",
     result: match measured.status {
@@ -44,6 +43,12 @@ fn dynamics_row(channel: Str, measured: Measurement) -> DynamicsRow {
     },
     status: measured.status,
   }
+}
+
+// "None" would be untrue of a figure that's there, but isn't known.
+fn figure_cell(value: Number?, measured: Measurement) -> Text {
+  is_unknown = measured.status == :gap or measured.faintness == :in_doubt
+  if is_unknown and value is none { "–" } else { wording.figure(value, measured.metric) }
 }
 
 pub data StretchRow {

@@ -1,6 +1,6 @@
 // Figures and findings as the page and the report both put them.
 import ./rules/assessment { Outcome }
-import ./rules/measurement { Metric }
+import ./rules/measurement { Faintness, Metric }
 import ./rules/number { Number }
 import ./rules/recording { Recording }
 
@@ -38,6 +38,26 @@ pub fn summary(outcome: Outcome) -> Text {
 // A measured figure, as in "2.04 s".
 pub fn figure(value: Number?, metric: Metric) -> Text {
   number.with_unit(number.fixed(F64(value else return "none"), metric.places), metric.unit)
+}
+
+table explanation(faintness: Faintness) -> Str {
+  :too_small => "Its swings are too faint or too few to measure. That takes two in a row, each over 1% of its travel and well clear of the noise."
+  :in_doubt  => "Its swings are too faint, beside the noise, to tell whether the simulator is within tolerance."
+}
+
+// A sentence or two for each channel whose period or damping isn't judged, which say why.
+pub fn too_faint(outcomes: [Outcome]) -> List<Text> {
+  outcomes.filter_map(outcome => {
+    faint = outcome.measurements.filter(it => it.faintness is not none and it.metric != :time_to_half)
+    names = listed(faint.map(it => it.metric.label.lower_ascii()))
+    why = explanation(try faint.first()?.faintness)
+    "{outcome.channel.name} is not judged on {names}. {why}"
+  })
+}
+
+// What a pass has shown the simulator to be within.
+pub fn tolerances_met(outcomes: [Outcome]) -> Text {
+  if too_faint(outcomes).is_empty() { "every tolerance" } else { "every tolerance that could be judged" }
 }
 
 // Joins names as in "Elevator, Pitch and Airspeed".

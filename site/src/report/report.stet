@@ -41,12 +41,12 @@ pub fn compile(maneuver: Maneuver, evidence: Evidence) -> Report {
     recordings(maneuver, evidence),
   ]
 
-  Report { name: maneuver.name, verdict, conclusion: conclusion(verdict, review), tables }
+  Report { name: maneuver.name, verdict, conclusion: conclusion(evidence.assessed, review), tables }
 }
 
-fn conclusion(verdict: Verdict, review: Review) -> Text {
-  result = match verdict {
-    :agrees | :allowed => "The simulator is within every tolerance, for the whole of the flight."
+fn conclusion(assessed: Assessment, review: Review) -> Text {
+  result = match assessed.verdict {
+    :agrees | :allowed => "The simulator is within {wording.tolerances_met(assessed.outcomes)}, for the whole of the flight."
     :incomplete => "Nothing departs, but there isn't enough data to show agreement."
     :departs => "The simulator is outside its tolerances."
     :faulty => "An engineer has marked a fault in the simulator."
@@ -127,6 +127,7 @@ fn dynamics(outcomes: [Outcome]) -> Table {
     rows: rows.dynamics(outcomes).map(it => {
       [it.channel, it.measure, it.flight, it.simulator, it.difference, it.tolerance, it.result]
     }),
+    note: wording.too_faint(outcomes).join(" "),
   }
 }
 

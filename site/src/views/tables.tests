@@ -1,5 +1,6 @@
 import test_tabs { BrowserTab, css, open_tab }
-import ../steps { accept_both }
+import ../examples/springs { Spring }
+import ../steps { accept_both, load, verdict }
 
 with test_tabs
 
@@ -27,6 +28,48 @@ test "a response that doesn't oscillate has a lag, and no period" {
   tab.click("Open Roll response")
   expect row(tab, "dynamics", 0) == "Roll rate|Lag|0.21 s|0.51 s|+0.3 s|±0.15 s|Departs"
   expect row(tab, "dynamics", 2) == "Roll rate|Period|none|none|–|–|Not judged"
+}
+
+test "swings that are too faint aren't judged, and the page and the reports say why" {
+  spring = Spring { damping: 0.7, noise: 0.15 }
+  tab = open_tab("/")
+  expect tab.count(css(".too-faint")) == 0
+  load(tab, spring.flight_csv(), spring.simulator_csv())
+  expect verdict(tab) == "Agrees"
+  expect row(tab, "dynamics", 2) == "Pitch|Period|none|none|–|–|Not judged"
+  expect row(tab, "dynamics", 3) == "Pitch|Damping ratio|none|none|–|±0.02|Not judged"
+  [why] = tab.texts(css(".too-faint"))[..] else panic("there should be one reason")
+  expect why.starts_with(
+    "Pitch is not judged on period and damping ratio. Its swings are too faint or too few to measure."
+  )
+  expect tab.texts(css(".findings .detail"))[0].ends_with("every tolerance that could be judged.")
+
+  tab.click("Report")
+  expect tab.texts(css(".report [aria-label='Dynamics'] p")) == [why]
+  expect tab.texts(css(".conclusion"))[0].contains("every tolerance that could be judged")
+  tab.click("Download as HTML")
+  expect tab.downloads()[0].text().contains(why)
+}
+
+test "a figure that noise leaves in doubt isn't guessed at" {
+  spring = Spring { damping: 0.3, noise: 0.15 }
+  tab = open_tab("/")
+  load(tab, spring.flight_csv(), spring.simulator_csv())
+  expect verdict(tab) == "Agrees" and row(tab, "dynamics", 2).ends_with("|Agrees")
+  expect row(tab, "dynamics", 3) == "Pitch|Damping ratio|–|0.300|–|±0.02|Not judged"
+  expect row(tab, "dynamics", 4) == "Pitch|Time to half|–|–|–|–|Not judged"
+  expect tab.texts(css(".too-faint")) == [
+    "Pitch is not judged on damping ratio. Its swings are too faint, beside the noise, to tell whether the simulator is within tolerance.",
+  ]
+}
+
+test "a blank leaves the dynamics unmeasured, which isn't the same as too faint" {
+  lines = Spring { damping: 0.38 }.flight_csv().lines()
+  flight = lines.map(line => if line.starts_with("6.000,") { "6.000,2.000," } else { line })
+  tab = open_tab("/")
+  load(tab, flight.join("\n"), Spring { damping: 0.385 }.simulator_csv())
+  expect verdict(tab) == "Incomplete" and tab.count(css(".too-faint")) == 0
+  expect tab.texts(css(".dynamics .toned")) == List.filled(5, "Not measured")
 }
 
 test "a gap is listed from the last reading before it to the first after, and can be zoomed to" {
