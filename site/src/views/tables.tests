@@ -90,3 +90,12 @@ test "departures are listed in order of time, until they're allowed for" {
   accept_both(tab)
   expect tab.is_visible("There are none.")
 }
+
+test "the first screen shows the results whole, in a window 1280 pixels wide" {
+  tab = open_tab("/")
+  tab.resize(1280, 800)
+  expect tab.texts(css(".dynamics th:last-child")) == ["Result"]
+  expect tab.texts(css(".dynamics .toned"))
+    == ["Agrees", "Agrees", "Agrees", "Agrees", "Not judged"]
+  expect not tab.overflows_horizontally(css(".dynamics .data-table"))
+}
