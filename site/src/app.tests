@@ -1,5 +1,6 @@
 import json
 import test_tabs { css, open_tab, role }
+import ./examples/springs { Spring }
 import ./examples/toy_airplane { Mode, Move, Output, Run }
 import ./maneuver { Maneuver, Source }
 import ./steps { accept, accept_both, load, verdict }
@@ -44,6 +45,30 @@ test "each view fits a phone" {
   for button in ["Shift time", "Setup", "Report", "Load a maneuver"] {
     tab.click(button)
     expect not tab.overflows_horizontally(css("html"))
+  }
+}
+
+test "no table is cut off or scrolls sideways, in a window of 1024 pixels or more" {
+  set_time_limit(120s)
+  spring = Spring { damping: 0.2 }
+  heading = "Pitch attitude from the left inertial unit"
+  tab = open_tab("/")
+  load(
+    tab,
+    spring.flight_csv().replace("Pitch", heading),
+    Spring { damping: 0.3 }.simulator_csv().replace("Pitch", heading),
+  )
+  for name in tab.texts(css("nav strong")) {
+    tab.click("Open {name}")
+    for view_name in ["Compare", "Setup", "Report"] {
+      tab.click(view_name)
+      cut_off = [1024, 1100, 1240, 1280, 1366, 1920].filter(width => {
+        tab.resize(width, 800)
+        tab.overflows_horizontally(css("html, :has(> table)"))
+      })
+
+      expect (name, view_name, cut_off) == (name, view_name, [])
+    }
   }
 }
 
