@@ -7,7 +7,7 @@
 
 aside { outline: none }
 
-@media (min-width: 1100px) {
+@media (min-width: 1240px) {
   .compare { grid-template-columns: minmax(0, 1fr) 22rem }
 
   /* It stays in sight, so that a chart far down the page can be watched while its offset is slid. */

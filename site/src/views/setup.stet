@@ -29,7 +29,7 @@ ChannelRow is fields.Fields
 
 view Channels(id: Str, review: Review, simulator: Recording) {
   live columns = [
-    column("name", "Flight channel", sortable: false),
+    column("name", "Flight channel", sortable: false, cell_class: "wrap"),
     column("source", "Simulator column", has_data: false),
     column("role", "Role", has_data: false),
     column("tolerance", "Tolerance", has_data: false),
@@ -44,7 +44,7 @@ view Channels(id: Str, review: Review, simulator: Recording) {
 
   <section class="panel channels">
     <h2>"Channels"</h2>
-    <data_table.Table table={@table} label="Channels">
+    <data_table.Table table={@table} label="Channels" class="in-pane">
       view cell(row, field) {
         <ChannelCell id={id} review={review} simulator={simulator} index={row.index} field={field}/>
       }

@@ -8,7 +8,7 @@ import ../wording
 
 pub view DynamicsTable(outcomes: [Outcome]) {
   live columns = [
-    column("channel", "Channel", sortable: false),
+    column("channel", "Channel", sortable: false, cell_class: "wrap"),
     column("measure", "Measure", sortable: false, cell_class: "card-top"),
     column("flight", "Flight", sortable: false, numeric: true),
     column("simulator", "Simulator", sortable: false, numeric: true),
@@ -44,7 +44,7 @@ pub view DynamicsTable(outcomes: [Outcome]) {
 
 pub view StretchTable(outcomes: [Outcome], on.show: Axis) {
   live columns = [
-    column("channel", "Channel"),
+    column("channel", "Channel", cell_class: "wrap"),
     column("kind", "Kind"),
     column("from", "From"),
     column("to", "To"),

@@ -1,0 +1,6 @@
+/* These have to fit beside the findings, so their words wrap. A phone has cards instead. */
+@media (min-width: 761px) {
+  section :global(:is(th, td)) { padding-inline: 0 0.75rem; font-size: 0.86rem }
+  section :global(td.card-top) { white-space: normal }
+  section :global(td.wrap) { min-width: 5rem; overflow-wrap: anywhere }
+}
