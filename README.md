@@ -34,7 +34,7 @@ and clears the allowances and the faults.
 | One time shift applies to all channels, and time is never stretched | Every sample of every compared simulator channel is moved by the maneuver's one shift and its channel's offset, and by nothing else. The flight isn't moved. | Reading the files, and finding a channel's column |
 | A gap never counts as agreement | A maneuver passes only if, in each compared channel, both recordings cover every moment of the flight. A blank is never bridged, and nor is a silence of over 1.5 s. | Noticing a shorter run of missing rows, and the times that are shown for gaps |
 | A pass means that the traces agree | It passes only with no fault marked, and with the traces within tolerance wherever either has a sample, up to the flight's last. A pass that had an allowance or left a channel out isn't called a plain "Agrees". | The flight's last sample, the reading between two samples, the dynamics' part in the verdict, and that a good maneuver does pass |
-| Noise isn't blamed on the model | A period or a damping ratio that both recordings have departs exactly when no values within their ranges for noise would be in tolerance. It agrees only if the measured figures are in tolerance. | Finding the swings, that the ranges cover the noise, and telling when only one recording oscillates |
+| Noise doesn't make a period or damping depart | Given each recording's figure and the range that noise leaves it, the two depart exactly when no values in those ranges would be within tolerance. They agree only if the figures themselves are. | Finding the swings, measuring the figures and their ranges, and telling when only one recording oscillates |
 | Every allowance stays within its limit | No code can make an allowance that's beyond its limit. One is accepted exactly when it's within the limit and has a reason, and a limit can't be lowered under it. | That saved data which breaks a limit isn't loaded |
 | Every allowance appears in the report | The report's first table has one row for each accepted allowance, made from its amount, limit and reason, and has no others. | The wording of those rows, and their layout on the page and in the file |
 
@@ -70,7 +70,8 @@ tested. The measurements are tested against the textbook's formulas for a damped
   - One recording plainly oscillates and the other plainly doesn't, which departs, if it alone has two
     swings of 1.5 times the limit, and the other follows them by less than a third.
   - Noise is what changes faster than the swings. A disturbance as slow as they are, such as
-    turbulence, is taken for the airplane's own motion. Lag and overshoot make no allowance for noise.
+    turbulence or a heavily filtered sensor's wander, can be taken for the airplane's own motion.
+    Lag and overshoot make no allowance for noise.
 - **A pass needs a control and a response.** A flight channel that has no partner is a gap until it's
   left out, which the report says. Units are never converted.
 - **Tolerances and limits can be changed at any time.** The report gives those in force, and not their

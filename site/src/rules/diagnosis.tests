@@ -71,6 +71,11 @@ test "it's the model's fault if only one of the two oscillates" {
   expect case.assess().verdict == :departs and causes(case) == [:model]
 }
 
+test "a short, clean doublet whose last swing is at the limit isn't blamed" {
+  flight = Spring { damping: 0.515, stroke: :doublet, seconds: 9, rows_a_second: 10 }
+  expect causes(wide_case(flight, Spring { ..flight, damping: 0.518 })) == []
+}
+
 test "a plain error isn't excused because noise lifts a faint swing just over the limit" {
   flight = Spring { damping: 0.511, stroke: :doublet, noise: 0.12, seed: 25 }
   expect causes(wide_case(flight, Spring { damping: 0.281, stroke: :doublet })) == [:model]

@@ -27,9 +27,9 @@ pub fn sizes(turns: [Point]) -> List<F64> {
   List.filled_by(max(0, turns.size - 1), i => (turns[i + 1].value - turns[i].value).abs())
 }
 
-// Each has at least two swings, since it takes that many to tell a period and a decay. One has them
-// without the other only if the difference is plain, as a swing that's near the limit could be just
-// over it in one recording and just under it in the other.
+// Whatever is found has at least two swings, which it takes to tell a period and a decay. One has
+// them without the other only if the difference is plain, since a swing that's near the limit could
+// be just over it in one recording and just under it in the other.
 pub fn find(flight: Motion, simulator: Motion) -> (Swings?, Swings?) {
   radius = (swing_time(flight, simulator) else return (none, none)) / 5.0
   var flown = flight.smoothed(radius), simulated = simulator.smoothed(radius)
@@ -67,7 +67,9 @@ fn Motion.swing_time(self, margin: F64) -> F64? {
   ripple = max(7.0 * @noise, least_share * @travel)
   turns = signal.turning_points(@curve, ripple)
   found = sizes(turns)
-  i = try found.find_where(size => size > margin * ripple and found.all(other => other <= size))
+  largest = try found.max_by(size => size.ordered_bits())
+  if largest <= margin * ripple { return none }
+  i = try found.find(largest)
   turns[i + 1].time - turns[i].time
 }
 
@@ -122,7 +124,7 @@ fn next_turn(curve: [Point], before: Point, last: Point, limit: F64) -> Point? {
 fn swings_alone(one: Swings, other: Swings, limit: F64) -> Bool {
   turns = one.plain_turns(limit) else return false
   beside = turns.filter_map(turn => signal.point_from(other.curve, turn.time))
-  other.plain_turns(limit) is none and beside.size == 3 and (dip(beside) / dip(turns)) < 1.0 / 3.0
+  other.plain_turns(limit) is none and beside.size == 3 and dip(beside) / dip(turns) < 1.0 / 3.0
 }
 
 // The first three turns in a row whose swings are well over the limit.
