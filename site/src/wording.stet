@@ -48,7 +48,8 @@ table explanation(faintness: Faintness) -> Str {
 // A sentence or two for each channel whose period or damping isn't judged, which say why.
 pub fn too_faint(outcomes: [Outcome]) -> List<Text> {
   outcomes.filter_map(outcome => {
-    faint = outcome.measurements.filter(it => it.faintness is not none and it.metric != :time_to_half)
+    faint =
+      outcome.measurements.filter(it => it.faintness is not none and it.metric != :time_to_half)
     names = listed(faint.map(it => it.metric.label.lower_ascii()))
     why = explanation(try faint.first()?.faintness)
     "{outcome.channel.name} is not judged on {names}. {why}"
@@ -57,7 +58,11 @@ pub fn too_faint(outcomes: [Outcome]) -> List<Text> {
 
 // What a pass has shown the simulator to be within.
 pub fn tolerances_met(outcomes: [Outcome]) -> Text {
-  if too_faint(outcomes).is_empty() { "every tolerance" } else { "every tolerance that could be judged" }
+  if too_faint(outcomes).is_empty() {
+    "every tolerance"
+  } else {
+    "every tolerance that could be judged"
+  }
 }
 
 // Joins names as in "Elevator, Pitch and Airspeed".
