@@ -11,8 +11,18 @@ pub data Sample { time: Number, value: Number? }
 pub data Line { from: Number, to: Number, first: Number, last: Number }
   where from < to and to - from <= longest_bridge
 
+// The point at `time` on the straight line from (from, first) to (to, last). A fraction of a
+// millionth is rounded toward `first`.
+spec fn between(from: Number, to: Number, first: Number, last: Number, time: Number) -> Number {
+  require from < to
+
+  first + Number.units((last - first).units * (time - from).units / (to - from).units)
+}
+
 pub fn Line.value_at(self, time: Number) -> Number {
   require @from <= time <= @to
+  claim result == between(@from, @to, @first, @last, time)
+  claim min(@first, @last) <= result <= max(@first, @last)
   claim if time == @from { result == @first }
   claim if time == @to { result == @last }
 
@@ -57,8 +67,23 @@ pub fn usual_step(samples: [Sample]) -> Number {
   steps.sorted()[(steps.size - 1) / 2]
 }
 
-pub fn Trace.start(self) -> Number { @samples.first()?.time else 0 }
-pub fn Trace.end(self) -> Number { @samples.last()?.time else 0 }
+pub fn Trace.start(self) -> Number {
+  claim every sample in @samples { result <= sample.time }
+  claim if @samples.is_empty() { result == 0 } else { @has_row_at(result) }
+
+  @samples.first()?.time else 0
+}
+
+pub fn Trace.end(self) -> Number {
+  claim every sample in @samples { sample.time <= result }
+  claim if @samples.is_empty() { result == 0 } else { @has_row_at(result) }
+
+  @samples.last()?.time else 0
+}
+
+pub spec fn Trace.has_row_at(self, time: Number) -> Bool {
+  any sample in @samples { sample.time == time }
+}
 
 // A moment is on record if it's between two neighboring rows that both have a reading, with no row
 // missing between them. Every other moment is in a gap, including all those before the first row
@@ -72,16 +97,37 @@ pub spec fn Trace.has_record_of(self, time: Number) -> Bool {
   }
 }
 
+// What a trace says of a moment. That's a row's own reading, even beside a gap or in the last row,
+// or else a point on the line between two rows that have no gap between them.
+pub spec fn Trace.reading_at(self, time: Number) -> Number? {
+  next = try @samples.find_where(sample => sample.time >= time)
+  if @samples[next].time == time { return @samples[next].value }
+  if next == 0 { return none }
+  (before, after) = (@samples[next - 1], @samples[next])
+  if after.time - before.time > @longest_step { return none }
+  between(before.time, after.time, try before.value, try after.value, time)
+}
+
+// Whether the trace reads what the line does, all along it.
+pub spec fn Trace.runs_along(self, line: Line) -> Bool {
+  every moment: Number {
+    if line.from <= moment <= line.to {
+      @reading_at(moment) == between(line.from, line.to, line.first, line.last, moment)
+    }
+  }
+}
+
 // What a trace does from some moment until its next sample, if it has one. It has no line in a gap.
 pub data Step { until: Number?, line: Line? }
 
 pub fn Trace.step_at(self, time: Number) -> Step {
-  claim if result.until is some(until) { time < until }
+  claim if result.until is some(until) { time < until and @has_row_at(until) }
   claim every sample in @samples {
     sample.time <= time or result.until is some(until) and until <= sample.time
   }
 
   claim if result.line is some(line) { line.from <= time and result.until == line.to }
+  claim if result.line is some(line) { @runs_along(line) }
   claim every moment: Number {
     if time <= moment and (result.until is none or result.until is some(until) and moment < until) {
       @has_record_of(moment) == (result.line is not none)
@@ -104,6 +150,7 @@ pub fn Trace.line_to(self, index: Size) -> Line? {
 // The reading at a moment, or none in a gap.
 pub fn Trace.value_at(self, time: Number) -> Number? {
   claim (result is not none) == @has_record_of(time)
+  claim if result is not none { result == @reading_at(time) }
   claim every sample in @samples {
     if sample.time == time and result is not none { result == sample.value }
   }
