@@ -39,10 +39,25 @@ pub spec fn is_in_order(samples: [Sample]) -> Bool {
   }
 }
 
+// The time from each sample to the next.
+pub spec fn steps_of(samples: [Sample]) -> [Number] {
+  range_list(1, samples.size).map(i => samples[i].time - samples[i - 1].time)
+}
+
+// Of two middle steps it's the shorter, so missing rows show even if they make half of the steps.
+spec fn is_median(step: Number, steps: [Number]) -> Bool {
+  2 * steps.count(it => it <= step) >= steps.size and 2 * steps.count(it => it < step) < steps.size
+}
+
 // Samples that are further apart than `longest_step` have rows missing between them.
 pub type Trace { pub readonly samples: List<Sample>, pub readonly longest_step: Number }
   claim is_in_order(@samples)
   claim @longest_step <= longest_bridge
+  // It's a step and a half of the trace's own, whatever made or moved the trace.
+  claim @samples.size < 2 or any usual in steps_of(@samples) {
+    is_median(usual, steps_of(@samples))
+      and @longest_step == min(Number.units(usual.units * 3 / 2), longest_bridge)
+  }
 
 pub fn Trace.empty() -> Trace { Trace { samples: [], longest_step: 0 } }
 
@@ -62,9 +77,33 @@ pub fn Trace.of(take samples: List<Sample>) -> Trace? {
 
 // The median time from one sample to the next.
 pub fn usual_step(samples: [Sample]) -> Number {
+  claim samples.size < 2 or steps_of(samples).has(result) and is_median(result, steps_of(samples))
+
   if samples.size < 2 { return 0 }
   steps = List.filled_by(samples.size - 1, i => samples[i + 1].time - samples[i].time)
-  steps.sorted()[(steps.size - 1) / 2]
+  sorted = steps.sorted()
+  prove steps == steps_of(samples)
+  proof middle_is_median(steps, sorted, (steps.size - 1) / 2)
+  sorted[(steps.size - 1) / 2]
+}
+
+proof fn middle_is_median(steps: [Number], sorted: [Number], middle: Int) {
+  require is_permutation(sorted, steps), steps.size > 0, middle == (steps.size - 1) / 2
+  require every i in 0..sorted.size {
+    every j in 0..i { sorted[j] <= sorted[i] }
+  }
+
+  claim is_median(sorted[middle], steps)
+
+  usual = sorted[middle]
+  prove sorted == sorted[..middle + 1] + sorted[middle + 1..]
+  prove sorted[..middle + 1].count(it => it <= usual) == middle + 1
+  prove sorted.count(it => it <= usual) > middle
+  prove sorted == sorted[..middle] + sorted[middle..]
+  prove sorted[middle..].count(it => it < usual) == 0
+  prove sorted.count(it => it < usual) <= middle
+  prove steps.count(it => it <= usual) == sorted.count(it => it <= usual)
+  prove steps.count(it => it < usual) == sorted.count(it => it < usual)
 }
 
 pub fn Trace.start(self) -> Number {
@@ -95,6 +134,26 @@ pub spec fn Trace.has_record_of(self, time: Number) -> Bool {
       and @samples[i].value is not none
       and @samples[i].time - @samples[i - 1].time <= @longest_step
   }
+}
+
+// If at least half of a recorder's steps are `step` or shorter, nothing is on record in one that's
+// over one and a half times that, as it is where even one row is missing.
+pub proof fn one_missing_row_is_a_gap(trace: Trace, step: Number, row: Size, moment: Number) {
+  require 2 * steps_of(trace.samples).count(it => it <= step) >= trace.samples.size - 1
+  require 0 < row < trace.samples.size
+  require trace.samples[row - 1].time <= moment < trace.samples[row].time
+  require (trace.samples[row].time - trace.samples[row - 1].time) * 2 > step * 3
+  claim not trace.has_record_of(moment)
+}
+
+// If most of its steps are `step` or longer, a row that's late by up to half of that leaves no gap.
+pub proof fn jitter_is_no_gap(trace: Trace, step: Number, row: Size, moment: Number) {
+  require step <= 1 and 2 * steps_of(trace.samples).count(it => it < step) < trace.samples.size - 1
+  require 0 < row < trace.samples.size
+  require trace.samples[row - 1].time <= moment < trace.samples[row].time
+  require (trace.samples[row].time - trace.samples[row - 1].time) * 2 <= step * 3
+  require trace.samples[row - 1].value is not none and trace.samples[row].value is not none
+  claim trace.has_record_of(moment)
 }
 
 // What a trace says of a moment. That's a row's own reading, even beside a gap or in the last row,

@@ -23,6 +23,16 @@ test "one missing row is a gap, but a clock's jitter isn't" {
   expect trace.value_at(0.4) is none
 }
 
+test "a row may be late by half a step, and not a millionth more" {
+  expect trace_of([(0, 1), (0.1, 1), (0.2, 1), (0.35, 1)]).value_at(0.3) == 1
+  expect trace_of([(0, 1), (0.1, 1), (0.2, 1), (0.350001, 1)]).value_at(0.3) is none
+}
+
+test "missing rows are noticed even if they make half of the steps" {
+  trace = trace_of([(0, 1), (0.1, 1), (0.3, 1), (0.4, 1), (0.6, 1)])
+  expect trace.value_at(each(0.2, 0.5)) is none
+}
+
 test "two readings that are a minute apart say nothing about the time between them" {
   expect trace_of([(0, 1), (60, 1)]).value_at(30) is none
 }
