@@ -31,15 +31,25 @@ spec fn Piece.is_true_to(self, flight: Trace, simulator: Trace) -> Bool {
   skips_no_sample = (every sample in flight.samples { not (@from < sample.time < @to) })
     and (every sample in simulator.samples { not (@from < sample.time < @to) })
 
-  is_gap_exactly and skips_no_sample and @errors?.first == error_at(flight, simulator, @from)
+  is_gap_exactly
+    and skips_no_sample
+    and (flight.has_row_at(@from) or simulator.has_row_at(@from))
+    and (flight.has_row_at(@to) or simulator.has_row_at(@to))
+    and if @errors is some(errors) {
+      errors.first == error_at(flight, simulator, @from)
+        and errors.last == error_at(flight, simulator, @to)
+    } else {
+      true
+    }
 }
 
 pub spec fn error_at(flight: Trace, simulator: Trace, moment: Number) -> Number? {
-  (try simulator.value_at(moment)) - (try flight.value_at(moment))
+  (try simulator.reading_at(moment)) - (try flight.reading_at(moment))
 }
 
 fn piece_from(from: Number, flight: Trace, simulator: Trace) -> Piece {
-  proved require from < flight.end()
+  proved require flight.start() <= from < flight.end()
+    and (flight.has_row_at(from) or simulator.has_row_at(from))
   claim result.from == from and result.to <= flight.end() and result.is_true_to(flight, simulator)
 
   (flown, simulated) = (flight.step_at(from), simulator.step_at(from))
@@ -80,8 +90,9 @@ pub fn compare(take flight: Trace, take simulator: Trace, tolerance: Number) -> 
 
   var pieces = List<Piece>(), now = flight.start()
   while now < flight.end() {
-    invariant now <= flight.end() and fill(pieces, flight.start(), now)
+    invariant flight.start() <= now <= flight.end() and fill(pieces, flight.start(), now)
     invariant every piece in pieces { piece.is_true_to(flight, simulator) }
+    invariant now == flight.end() or flight.has_row_at(now) or simulator.has_row_at(now)
 
     piece = piece_from(now, flight, simulator)
     now = piece.to
@@ -92,20 +103,33 @@ pub fn compare(take flight: Trace, take simulator: Trace, tolerance: Number) -> 
 }
 
 // What agreement has to mean to whoever relies on it. Both recordings cover every moment of the
-// flight, and wherever either took a sample, the two are within tolerance.
+// flight, and wherever either took a sample, the flight's last included, they're within tolerance.
 pub spec fn Comparison.is_faithful(self) -> Bool {
   @flight.start() < @flight.end()
-    and (every moment: Number {
-      if @flight.start() <= moment < @flight.end() {
-        @flight.has_record_of(moment) and @simulator.has_record_of(moment)
-      }
-    })
+    and @is_on_record(@flight.start(), @flight.end())
     and (every sample in @flight.samples { @is_close_at(sample.time) })
     and (every sample in @simulator.samples { @is_close_at(sample.time) })
 }
 
+// Whether both recordings cover as much of this time as the flight lasted.
+pub spec fn Comparison.is_on_record(self, from: Number, to: Number) -> Bool {
+  every moment: Number {
+    if from <= moment < to and @flight.start() <= moment < @flight.end() {
+      @flight.has_record_of(moment) and @simulator.has_record_of(moment)
+    }
+  }
+}
+
+// Whether both have a reading at this moment of the flight, and they're further apart than
+// `margin`.
+pub spec fn Comparison.is_apart_at(self, moment: Number, margin: Number) -> Bool {
+  @flight.start() <= moment <= @flight.end()
+    and error_at(@flight, @simulator, moment) is some(error)
+    and not (-margin <= error <= margin)
+}
+
 spec fn Comparison.is_close_at(self, moment: Number) -> Bool {
-  if @flight.start() <= moment < @flight.end() {
+  if @flight.start() <= moment <= @flight.end() {
     error_at(@flight, @simulator, moment) is some(error) and -@tolerance <= error <= @tolerance
   } else {
     true
@@ -114,17 +138,43 @@ spec fn Comparison.is_close_at(self, moment: Number) -> Bool {
 
 // A departure outranks a gap, since more data couldn't undo it.
 pub fn Comparison.status(self) -> Status {
-  claim if result == :agrees { @is_faithful() }
+  claim (result == :agrees) == @is_faithful()
+
+  // A gap is never blamed on the simulator.
+  claim if result == :departs {
+    any moment: Number { @is_apart_at(moment, @tolerance) }
+  }
+
   claim (result == :departs) == @pieces.any(piece => piece.status(@tolerance) == :departs)
   claim if not @pieces.is_empty() and @pieces.all(piece => piece.status(@tolerance) == :agrees) {
     result == :agrees
   }
 
+  prove every piece in @pieces {
+    if piece.status(@tolerance) == :departs {
+      @is_apart_at(piece.from, @tolerance) or @is_apart_at(piece.to, @tolerance)
+    }
+  }
+
   if @has(:departs) { return :departs }
+  prove every piece in @pieces {
+    if piece.errors is none {
+      not (@flight.has_record_of(piece.from) and @simulator.has_record_of(piece.from))
+    }
+  }
+
+  prove if @has(:gap) { not @is_on_record(@flight.start(), @flight.end()) }
+  prove if @flight.start() < @flight.end() {
+    any piece in @pieces { piece.from <= @flight.start() < piece.to }
+  }
+
   if @has(:gap) or @pieces.is_empty() { return :gap }
 
-  // A piece skips no sample, so each sample is at the start of one, where the error was checked.
-  prove every piece in @pieces { @is_close_at(piece.from) }
+  // A piece skips no sample, so each sample is at an end of one, where the error was checked.
+  prove every piece in @pieces { @is_close_at(piece.from) and @is_close_at(piece.to) }
+  spec just_before_end = @flight.end() - 0.000001
+  prove any piece in @pieces { piece.from <= just_before_end < piece.to }
+  prove @is_close_at(@flight.end())
   prove every sample in @flight.samples {
     if sample.time < @flight.end() {
       any piece in @pieces { piece.from == sample.time }
@@ -146,10 +196,25 @@ pub fn Comparison.has(self, status: Status) -> Bool {
 
 // From when both recordings have begun until the first of them ends.
 pub fn Comparison.overlap(self) -> (Number, Number) {
+  claim every moment: Number {
+    (result.0 <= moment <= result.1)
+      == (@flight.start() <= moment <= @flight.end()
+        and @simulator.start() <= moment <= @simulator.end())
+  }
+
   (max(@flight.start(), @simulator.start()), min(@flight.end(), @simulator.end()))
 }
 
 pub fn Comparison.has_gap_between(self, from: Number, to: Number) -> Bool {
+  claim if from < to { result == not @is_on_record(from, to) }
+
+  prove every piece in @pieces {
+    if piece.errors is none and from < piece.to and piece.from < to and from < to {
+      not (@flight.has_record_of(max(from, piece.from))
+        and @simulator.has_record_of(max(from, piece.from)))
+    }
+  }
+
   @pieces.any(piece => piece.errors is none and from < piece.to and piece.from < to)
 }
 

@@ -7,6 +7,15 @@ test "an error that's exactly the tolerance agrees, and a millionth more departs
   expect compare(flight, each_second([0.1, -0.200001]), 0.3).status() == :departs
 }
 
+test "the flight's last sample is judged, though no time follows it" {
+  expect compare(each_second([0, 0, 0]), each_second([0, 0, 2]), 1).status() == :departs
+
+  // The simulator has no row at the flight's end, where its line has reached 2.
+  rising = trace_of([(-0.5, 0), (0.5, 0), (1.5, 0), (2.5, 4)])
+  expect compare(each_second([0, 0, 0]), rising, 1.999999).status() == :departs
+  expect compare(each_second([0, 0, 0]), rising, 2).status() == :agrees
+}
+
 test "a spike between the other recording's samples is seen" {
   (level, spiked) = (each_second([0, 0]), trace_of([(0, 0), (0.5, 9), (1, 0)]))
   expect compare(level, spiked, 1).worst_error() == 9
