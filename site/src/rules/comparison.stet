@@ -1,6 +1,11 @@
 // Compares one channel of the flight with the simulator's, over the whole of the flight recording.
 import ./number { Number }
-import ./trace { Trace }
+import ./trace { Line, Trace }
+
+part proofs/lines
+
+// A reading between two samples is rounded, which can move an error there by this much.
+pub const rounding: Number = 0.000001
 
 // The cases are in order, from best to worst.
 pub type Status = agrees | gap | departs
@@ -38,9 +43,19 @@ spec fn Piece.is_true_to(self, flight: Trace, simulator: Trace) -> Bool {
     and if @errors is some(errors) {
       errors.first == error_at(flight, simulator, @from)
         and errors.last == error_at(flight, simulator, @to)
+        and every moment: Number {
+          if @from <= moment <= @to {
+            error_at(flight, simulator, moment) is some(error)
+              and is_between(error, errors.first, errors.last)
+          }
+        }
     } else {
       true
     }
+}
+
+spec fn is_between(error: Number, first: Number, last: Number) -> Bool {
+  min(first, last) - rounding <= error <= max(first, last) + rounding
 }
 
 pub spec fn error_at(flight: Trace, simulator: Trace, moment: Number) -> Number? {
@@ -60,6 +75,14 @@ fn piece_from(from: Number, flight: Trace, simulator: Trace) -> Piece {
   errors = Errors {
     first: model.value_at(from) - actual.value_at(from),
     last: model.value_at(to) - actual.value_at(to),
+  }
+
+  prove every moment: Number {
+    if from <= moment <= to {
+      is_between(model.reading_at(moment) - actual.reading_at(moment), errors.first, errors.last)
+    }
+  } by {
+    error_is_between_its_ends(actual, model, from, moment, to)
   }
 
   Piece { from, to, errors }
@@ -111,6 +134,16 @@ pub spec fn Comparison.is_faithful(self) -> Bool {
     and (every sample in @simulator.samples { @is_close_at(sample.time) })
 }
 
+// The same from the side of whoever trains in the simulator, who knows nothing of samples.
+pub spec fn Comparison.is_close_throughout(self) -> Bool {
+  every moment: Number {
+    if @flight.start() <= moment <= @flight.end() {
+      error_at(@flight, @simulator, moment) is some(error)
+        and -@tolerance - rounding <= error <= @tolerance + rounding
+    }
+  }
+}
+
 // Whether both recordings cover as much of this time as the flight lasted.
 pub spec fn Comparison.is_on_record(self, from: Number, to: Number) -> Bool {
   every moment: Number {
@@ -139,6 +172,18 @@ spec fn Comparison.is_close_at(self, moment: Number) -> Bool {
 // A departure outranks a gap, since more data couldn't undo it.
 pub fn Comparison.status(self) -> Status {
   claim (result == :agrees) == @is_faithful()
+
+  claim if result == :agrees { @is_close_throughout() }
+
+  // A gap hides no departure, except one that's inside it.
+  claim every moment: Number {
+    if moment < @flight.end()
+        and @flight.has_record_of(moment)
+        and @simulator.has_record_of(moment)
+        and @is_apart_at(moment, @tolerance + rounding) {
+      result == :departs
+    }
+  }
 
   // A gap is never blamed on the simulator.
   claim if result == :departs {

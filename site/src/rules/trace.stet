@@ -19,9 +19,13 @@ spec fn between(from: Number, to: Number, first: Number, last: Number, time: Num
   first + Number.units((last - first).units * (time - from).units / (to - from).units)
 }
 
+pub spec fn Line.reading_at(self, time: Number) -> Number {
+  between(@from, @to, @first, @last, time)
+}
+
 pub fn Line.value_at(self, time: Number) -> Number {
   require @from <= time <= @to
-  claim result == between(@from, @to, @first, @last, time)
+  claim result == @reading_at(time)
   claim min(@first, @last) <= result <= max(@first, @last)
   claim if time == @from { result == @first }
   claim if time == @to { result == @last }
@@ -170,9 +174,7 @@ pub spec fn Trace.reading_at(self, time: Number) -> Number? {
 // Whether the trace reads what the line does, all along it.
 pub spec fn Trace.runs_along(self, line: Line) -> Bool {
   every moment: Number {
-    if line.from <= moment <= line.to {
-      @reading_at(moment) == between(line.from, line.to, line.first, line.last, moment)
-    }
+    if line.from <= moment <= line.to { @reading_at(moment) == line.reading_at(moment) }
   }
 }
 
