@@ -1,9 +1,11 @@
 // Sets the airplane's dynamics beside the simulator's, and holds them to their tolerances.
+import ./allowance { Margin }
 import ./comparison { Comparison, Status }
 import ./dynamics { Curves, Dynamics }
 import ./number { Number }
 import ./review { DynamicTolerances }
 import ./signal
+import ./trace { Trace }
 
 pub table Metric | label: Str      | unit: Str | places: Int {
   lag            | "Lag"           | "s"       | 2
@@ -30,32 +32,103 @@ pub data Measurement {
 
 pub fn Measurement.difference(self) -> Number? { (try @simulator) - (try @flight) }
 
+// Whether these are the measurements of `response`, each held to its own tolerance. Only the
+// figures, which `dynamics.measure` and `figure` estimate, are taken on trust.
+pub spec fn are_true_to(
+  measurements: [Measurement],
+  control: Comparison,
+  response: Comparison,
+  tolerances: DynamicTolerances,
+) -> Bool {
+  opaque
+
+  (from, to) = response.overlap()
+  if not (from < to and control.is_on_record(from, to) and response.is_on_record(from, to)) {
+    return are_unmeasured(measurements)
+  }
+
+  (flown, simulated) = dynamics.measure(
+    curves(control.flight, response.flight, from, to),
+    curves(control.simulator, response.simulator, from, to),
+  )
+
+  has_each_metric(measurements) and every it in measurements {
+    it.is_fair_to(figure(flown, it.metric), figure(simulated, it.metric), tolerances)
+  }
+}
+
+pub spec fn are_unmeasured(measurements: [Measurement]) -> Bool {
+  has_each_metric(measurements) and every it in measurements {
+    it.status == :gap and it.flight is none and it.simulator is none
+  }
+}
+
+spec fn has_each_metric(measurements: [Measurement]) -> Bool {
+  measurements.size == Metric.all.size
+    and every i, it in measurements { it.metric == Metric.all[i] }
+}
+
+spec fn Measurement.is_fair_to(
+  self,
+  flight: Figure?,
+  simulator: Figure?,
+  tolerances: DynamicTolerances,
+) -> Bool {
+  opaque
+
+  if @metric == :time_to_half or flight is none and simulator is none { return @status is none }
+  if @status is not none and (@flight != flight?.value or @simulator != simulator?.value) {
+    return false
+  }
+
+  // A figure that only one recording has is a departure, whatever the tolerance.
+  (some(actual), some(model)) = (flight, simulator) else return @status == :departs
+  margin = margin_for(@metric, tolerances, actual.value)
+  is_within = -margin <= model.value - actual.value <= margin
+  @tolerance == margin
+    and if @metric is :lag | :overshoot {
+      @status == if is_within { Status.agrees } else { Status.departs }
+    } else if not could_agree(actual, model, margin) {
+      @status == :departs
+    } else if is_within and actual.is_sharp(margin) and model.is_sharp(margin) {
+      @status == :agrees
+    } else {
+      @status is none and @faintness == :in_doubt
+    }
+}
+
+spec fn margin_for(metric: Metric, tolerances: DynamicTolerances, flight: Number) -> Number {
+  match metric {
+    :lag => tolerances.lag
+    :overshoot => tolerances.overshoot
+    :damping => tolerances.damping
+    else => min(Number.units(flight.units.abs() * tolerances.period.units / 100_000_000), widest)
+  }
+}
+
+spec fn Figure.is_sharp(self, margin: Number) -> Bool {
+  @value - margin <= @least and @most <= @value + margin
+}
+
 // A peak could be hiding in a gap, so nothing is measured across one.
 pub fn measure(
   control: Comparison,
   response: Comparison,
   tolerances: DynamicTolerances,
 ) -> List<Measurement> {
+  claim are_true_to(result, control, response, tolerances)
+
   (from, to) = response.overlap()
   if from >= to or control.has_gap_between(from, to) or response.has_gap_between(from, to) {
     return unmeasured()
   }
 
   (flown, simulated) = dynamics.measure(
-    Curves {
-      control: signal.points(control.flight, from, to),
-      response: signal.points(response.flight, from, to),
-    },
-    Curves {
-      control: signal.points(control.simulator, from, to),
-      response: signal.points(response.simulator, from, to),
-    },
+    curves(control.flight, response.flight, from, to),
+    curves(control.simulator, response.simulator, from, to),
   )
 
-  var measurements = Metric.all.map(metric => {
-    (flight, simulator) = (figure(flown, metric), figure(simulated, metric))
-    compare(metric, flight, simulator, tolerance_for(metric, tolerances, flight?.value))
-  })
+  var measurements = Metric.all.map(metric => measure_one(metric, flown, simulated, tolerances))
 
   // A time to half that came from a doubtful figure would be as much of a guess.
   if measurements.any(it => it.faintness == :in_doubt) {
@@ -69,7 +142,26 @@ pub fn measure(
   measurements
 }
 
+fn measure_one(
+  metric: Metric,
+  flown: Dynamics,
+  simulated: Dynamics,
+  tolerances: DynamicTolerances,
+) -> Measurement {
+  claim result.metric == metric
+  claim result.is_fair_to(figure(flown, metric), figure(simulated, metric), tolerances)
+
+  (flight, simulator) = (figure(flown, metric), figure(simulated, metric))
+  compare(metric, flight, simulator, tolerance_for(metric, tolerances, flight?.value))
+}
+
+fn curves(control: Trace, response: Trace, from: Number, to: Number) -> Curves {
+  Curves { control: signal.points(control, from, to), response: signal.points(response, from, to) }
+}
+
 pub fn unmeasured() -> List<Measurement> {
+  claim are_unmeasured(result)
+
   Metric.all.map(metric => Measurement { metric, status: :gap })
 }
 
@@ -77,6 +169,9 @@ pub fn unmeasured() -> List<Measurement> {
 data Figure { value: Number, least: Number, most: Number } where least <= value <= most
 
 fn figure(found: Dynamics, metric: Metric) -> Figure? {
+  // Lag and overshoot make no allowance for noise.
+  claim if metric is :lag | :overshoot and result is some(it) { it.least == it.most }
+
   value = try match metric {
     :lag => found.lag
     :overshoot => found.overshoot
@@ -123,6 +218,10 @@ fn compare(metric: Metric, flight: Figure?, simulator: Figure?, tolerance: Numbe
     (result.status == :departs) == not could_agree(a, b, margin)
   }
 
+  claim if metric != :time_to_half and (flight is none) != (simulator is none) {
+    result.status == :departs
+  }
+
   claim if result.faintness is not none { result.status is none }
   claim if result.status == :agrees {
     (flight, simulator, tolerance) is (some(a), some(b), some(margin))
@@ -151,12 +250,19 @@ fn compare(metric: Metric, flight: Figure?, simulator: Figure?, tolerance: Numbe
   found
 }
 
+const widest = Number.units(Int.max_value())
+
 // The time to half follows from the period and the damping, so it has no tolerance of its own.
-fn tolerance_for(metric: Metric, tolerances: DynamicTolerances, flight: Number?) -> Number? {
+fn tolerance_for(metric: Metric, tolerances: DynamicTolerances, flight: Number?) -> Margin? {
+  claim if metric != :time_to_half and flight is some(value) {
+    result == margin_for(metric, tolerances, value)
+  }
+
   match metric {
     :lag => tolerances.lag
     :overshoot => tolerances.overshoot
-    :period => (try flight).mul_div(tolerances.period.units, Number(100).units, :down)
+    :period =>
+      (try flight).abs().mul_div(tolerances.period.units, Number(100).units, :down) else widest
     :damping => tolerances.damping
     :time_to_half => none
   }

@@ -13,6 +13,12 @@ test "the period's tolerance is a share of the airplane's period" {
   expect tolerance_for(:period, DynamicTolerances { period: 12.5 }, 40) == 5
 }
 
+test "a tolerance that's too wide to hold doesn't make equal periods depart" {
+  period = Figure { value: 300_000, least: 300_000, most: 300_000 }
+  tolerance = tolerance_for(:period, DynamicTolerances { period: 4_000_000_000 }, period.value)
+  expect compare(:period, period, period, tolerance).status == :agrees
+}
+
 test "five minutes at 100 rows a second are measured correctly" {
   spring = Spring { damping: 0.2, noise: 0.05, seconds: 300, rows_a_second: 100, seed: each(0..3) }
   case = case_between(spring, spring)
