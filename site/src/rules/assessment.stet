@@ -2,8 +2,9 @@
 import ./alignment
 import ./comparison { Comparison, Status }
 import ./measurement { Measurement }
+import ./number { Number }
 import ./recording { Recording }
-import ./review { Channel, Review }
+import ./review { Channel, Review, Role }
 
 pub table Verdict | label: Str                | is_pass: Bool {
   agrees          | "Agrees"                  | true
@@ -12,6 +13,8 @@ pub table Verdict | label: Str                | is_pass: Bool {
   departs         | "Departs"                 | false
   faulty          | "Fault marked"            | false
 }
+
+claim every verdict: Verdict { verdict.is_pass == (verdict is :agrees | :allowed) }
 
 // What was found for the channel at `index` in the review.
 pub data Outcome {
@@ -25,11 +28,26 @@ pub fn Outcome.has_measurement_that(self, status: Status) -> Bool {
   @measurements.any(measurement => measurement.status == status)
 }
 
+// Some figure departs, or at some moment both traces have a reading and they're out of tolerance.
+spec fn Outcome.shows_departure(self) -> Bool {
+  (any it in @measurements { it.status == :departs })
+    or any moment: Number { @comparison.is_apart_at(moment, @comparison.tolerance) }
+}
+
+spec fn Outcome.plainly_departs(self) -> Bool {
+  (any it in @measurements { it.status == :departs }) or @comparison.plainly_departs()
+}
+
 pub fn Outcome.status(self) -> Status {
-  claim if result == :agrees { @comparison.is_faithful() }
   claim if result == :agrees {
-    every it in @measurements { it.status is none or it.status == :agrees }
+    @comparison.is_faithful() and @comparison.is_close_throughout()
   }
+
+  claim (result == :agrees)
+    == (@comparison.is_faithful()
+      and every it in @measurements { it.status is none or it.status == :agrees })
+  claim if result == :departs { @shows_departure() }
+  claim if @plainly_departs() { result == :departs }
 
   of_trace = @comparison.status()
   if of_trace == :departs or @has_measurement_that(:departs) { return :departs }
@@ -43,6 +61,7 @@ pub data Assessment { outcomes: List<Outcome>, verdict: Verdict }
 // review's one shift and that channel's offset.
 spec fn Outcome.follows(self, review: Review, flight: Recording, simulator: Recording) -> Bool {
   review.channels.get(@index) == @channel
+    and @channel.role != :left_out
     and @comparison.tolerance == @channel.tolerance
     and @comparison.flight == flight.trace(@channel.name)
     and @comparison.simulator.is_moved_from(
@@ -52,8 +71,40 @@ spec fn Outcome.follows(self, review: Review, flight: Recording, simulator: Reco
     )
 }
 
+// Whether all the dynamics are measured against one of the maneuver's controls, if it has any.
+spec fn are_measured(outcomes: [Outcome], review: Review) -> Bool {
+  if has_role(review, :control) {
+    any lead in outcomes {
+      lead.channel.role == :control
+        and every outcome in outcomes { outcome.is_measured_against(lead.comparison, review) }
+    }
+  } else {
+    every outcome in outcomes { outcome.is_measured_against(none, review) }
+  }
+}
+
+// A channel has measurements just if its role asks for them, and they use the review's tolerances.
+spec fn Outcome.is_measured_against(self, control: Comparison?, review: Review) -> Bool {
+  if @channel.role != :measured { return @measurements.is_empty() }
+  input = control else return measurement.are_unmeasured(@measurements)
+  is_whole = input.is_faithful() and @comparison.is_faithful()
+  measurement.are_true_to(@measurements, input, @comparison, review.dynamics)
+    and (not is_whole or every it in @measurements { it.status != :gap })
+}
+
+spec fn has_role(review: Review, role: Role) -> Bool {
+  any channel in review.channels { channel.role == role }
+}
+
+spec fn could_pass(review: Review) -> Bool {
+  review.faults.is_empty()
+    and has_role(review, :control)
+    and (has_role(review, :response) or has_role(review, :measured))
+}
+
 pub fn assess(review: Review, flight: Recording, simulator: Recording) -> Assessment {
   claim every outcome in result.outcomes { outcome.follows(review, flight, simulator) }
+  claim are_measured(result.outcomes, review)
   claim every i, channel in review.channels {
     channel.role == :left_out or any outcome in result.outcomes { outcome.index == i }
   }
@@ -65,17 +116,52 @@ pub fn assess(review: Review, flight: Recording, simulator: Recording) -> Assess
       and every outcome in result.outcomes { outcome.comparison.is_faithful() }
   }
 
-  // A pass that had any help says so.
-  claim if result.verdict == :agrees {
-    review.shift.grant is none and every channel in review.channels {
-      channel.offset.grant is none and channel.role != :left_out
+  // Nor does one pass without a control and a response, or with a figure that departs or couldn't
+  // be measured, or with traces that part between their samples.
+  claim if result.verdict.is_pass {
+    could_pass(review) and every outcome in result.outcomes {
+      outcome.comparison.is_close_throughout()
+        and every it in outcome.measurements { it.status != :departs and it.status != :gap }
     }
+  }
+
+  // A good maneuver does pass.
+  claim if could_pass(review) and every outcome in result.outcomes {
+    outcome.comparison.is_faithful() and every it in outcome.measurements { it.status != :departs }
+  } {
+    result.verdict.is_pass
+  }
+
+  // A pass says that it had help exactly when it did.
+  claim if result.verdict.is_pass {
+    (result.verdict == :agrees)
+      == (review.shift.grant is none and every channel in review.channels {
+        channel.offset.grant is none and channel.role != :left_out
+      })
+  }
+
+  // The simulator isn't blamed for missing data, and missing data doesn't excuse it.
+  claim (result.verdict == :faulty) == not review.faults.is_empty()
+  claim if result.verdict == :departs {
+    any outcome in result.outcomes { outcome.shows_departure() }
+  }
+
+  claim if any outcome in result.outcomes { outcome.plainly_departs() } {
+    result.verdict is :departs | :faulty
   }
 
   var outcomes = List<Outcome>()
   control =
     lead_control(review, flight).map(it => compare_as_allowed(it, review, flight, simulator))
+  spec lead = lead_control(review, flight)
   for index, channel in review.channels {
+    invariant every outcome in outcomes { outcome.is_measured_against(control, review) }
+    invariant if lead is some(leader) and review.channels[..index].has(leader) {
+      any outcome in outcomes {
+        outcome.channel.role == :control and outcome.comparison == control
+      }
+    }
+
     if channel.role == :left_out { continue }
     compared = compare_as_allowed(channel, review, flight, simulator)
     measurements = measurements_of(channel, compared, control, review)
@@ -107,6 +193,9 @@ fn measurements_of(
 
 // The control that the maneuver is timed by. It's the first that the pilot moved.
 pub fn lead_control(review: Review, flight: Recording) -> Channel? {
+  claim (result is not none) == has_role(review, :control)
+  claim if result is some(channel) { channel.role == :control and review.channels.has(channel) }
+
   controls = review.channels.filter(channel => channel.role == :control)
   controls.min_by(it => alignment.input_of(flight.trace(it.name))?.onset else F64.infinity())
 }

@@ -161,6 +161,15 @@ pub spec fn Comparison.is_apart_at(self, moment: Number, margin: Number) -> Bool
     and not (-margin <= error <= margin)
 }
 
+// Whether they're out of tolerance, by more than rounding, at some moment that's in no gap.
+pub spec fn Comparison.plainly_departs(self) -> Bool {
+  any moment: Number {
+    @flight.has_record_of(moment)
+      and @simulator.has_record_of(moment)
+      and @is_apart_at(moment, @tolerance + rounding)
+  }
+}
+
 spec fn Comparison.is_close_at(self, moment: Number) -> Bool {
   if @flight.start() <= moment <= @flight.end() {
     error_at(@flight, @simulator, moment) is some(error) and -@tolerance <= error <= @tolerance
@@ -175,15 +184,7 @@ pub fn Comparison.status(self) -> Status {
 
   claim if result == :agrees { @is_close_throughout() }
 
-  // A gap hides no departure, except one that's inside it.
-  claim every moment: Number {
-    if moment < @flight.end()
-        and @flight.has_record_of(moment)
-        and @simulator.has_record_of(moment)
-        and @is_apart_at(moment, @tolerance + rounding) {
-      result == :departs
-    }
-  }
+  claim if @plainly_departs() { result == :departs }
 
   // A gap is never blamed on the simulator.
   claim if result == :departs {

@@ -117,8 +117,14 @@ pub fn measure(
   tolerances: DynamicTolerances,
 ) -> List<Measurement> {
   claim are_true_to(result, control, response, tolerances)
+  claim if control.is_faithful() and response.is_faithful() {
+    every it in result { it.status != :gap }
+  }
 
   (from, to) = response.overlap()
+  spec start = response.flight.start()
+  prove if response.is_faithful() { response.simulator.has_record_of(start) }
+  prove if response.is_faithful() { from <= start and start + 0.000001 <= to }
   if from >= to or control.has_gap_between(from, to) or response.has_gap_between(from, to) {
     return unmeasured()
   }
@@ -148,7 +154,7 @@ fn measure_one(
   simulated: Dynamics,
   tolerances: DynamicTolerances,
 ) -> Measurement {
-  claim result.metric == metric
+  claim result.metric == metric and result.status != :gap
   claim result.is_fair_to(figure(flown, metric), figure(simulated, metric), tolerances)
 
   (flight, simulator) = (figure(flown, metric), figure(simulated, metric))

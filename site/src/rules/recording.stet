@@ -13,6 +13,12 @@ pub fn Recording.column(self, name: Str) -> read Column? {
 
 // A column that isn't there is one long gap.
 pub fn Recording.trace(self, name: Str?) -> Trace {
+  claim if any column in @columns { column.name == name } {
+    any column in @columns { column.name == name and column.trace == result }
+  } else {
+    result.samples.is_empty()
+  }
+
   @column(name else return Trace.empty())?.trace else Trace.empty()
 }
 
