@@ -13,22 +13,66 @@ pub fn read(text: Str) -> Number? {
   Number.from_float(float, :half_even)
 }
 
+// Whether `digits` is the number to all six places, but for zeros at the end of its fraction.
+spec fn spells(digits: [u8], number: Number) -> Bool {
+  full = fixed_point_text(number.units, 6)
+  digits + ".000000" == full
+    or digits.size > full.size - 6
+      and digits.is_prefix_of(full)
+      and every i in digits.size..full.size { full[i] == '0' }
+}
+
+// Whether `text` is the mark, the number's own digits and then its unit, if it has one.
+pub spec fn states(text: [u8], mark: [u8], number: Number, unit: [u8]) -> Bool {
+  opaque
+
+  ending = if unit.is_empty() { unit } else { " ".bytes + unit }
+  mark.size + ending.size <= text.size
+    and text == mark + text[mark.size..text.size - ending.size] + ending
+    and spells(text[mark.size..text.size - ending.size], number)
+}
+
+pub spec fn states_signed(text: [u8], number: Number, unit: [u8]) -> Bool {
+  if number < 0 {
+    states(text, "−", -number, unit)
+  } else {
+    states(text, if number == 0 { "" } else { "+" }, number, unit)
+  }
+}
+
 // Writes a number in full, with no zeros at the end, as in "-1.5".
 pub fn plain(number: Number) -> Text {
+  claim spells(result, number)
+
   var text = number.text()
-  while text.ends_with("0") { text.truncate(text.size - 1) }
+  spec full = fixed_point_text(number.units, 6)
+  prove full.size >= 7 and full[full.size - 7] == '.'
+  prove every i in full.size - 6..full.size { full[i] != '.' }
+  while text.ends_with("0") {
+    invariant text.size >= full.size - 6 and text.bytes.is_prefix_of(full)
+    invariant every i in text.size..full.size { full[i] == '0' }
+
+    text.truncate(text.size - 1)
+  }
+
   if text.ends_with(".") { text.truncate(text.size - 1) }
   text
 }
 
 // Writes a number in full, with its sign and its unit, as in "+1.5 kt".
 pub fn signed(number: Number, unit: Str) -> Text {
+  claim states_signed(result, number, unit)
+
   sign = if number > 0 { "+" } else if number < 0 { "−" } else { "" }
   with_unit("{sign}{plain(number.abs())}", unit)
 }
 
 // Writes a tolerance or a limit, as in "±1.5 kt".
-pub fn either_way(number: Number, unit: Str) -> Text { with_unit("±{plain(number)}", unit) }
+pub fn either_way(number: Number, unit: Str) -> Text {
+  claim states(result, "±", number, unit)
+
+  with_unit("±{plain(number)}", unit)
+}
 
 pub fn with_unit(figure: Str, unit: Str) -> Text {
   if unit.is_empty() { figure } else { "{figure} {unit}" }

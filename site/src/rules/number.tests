@@ -15,3 +15,11 @@ test "numbers are written without needless zeros" {
   expect [fixed(-0.004, 2), fixed(-0.006, 2)] == ["0.00", "−0.01"]
   expect [places_for(0.05, 2), places_for(3.0, 2), places_for(250.0, 2)] == [3, 1, 0]
 }
+
+type Readable = Number where -4_000_000_000 <= it <= 4_000_000_000
+
+// An amount is written into its field, and read from there when it's accepted.
+test "a number that has been written is read back to the millionth" (number: Readable) {
+  expect read(plain(number)) == number
+  expect read(signed(number, "")) == number
+}
