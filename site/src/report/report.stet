@@ -2,10 +2,11 @@
 import ../advice { Point }
 import ../maneuver { Maneuver }
 import ../rows
+import ../rules/allowance { Allowance }
 import ../rules/assessment { Assessment, Outcome, Verdict }
 import ../rules/number
 import ../rules/recording { Recording }
-import ../rules/review { Entry, Review }
+import ../rules/review { Channel, Entry, Review }
 import ../wording
 
 // A noisy channel can cross its tolerance thousands of times. The totals still count them all.
@@ -23,10 +24,44 @@ pub data Evidence {
   simulator: Recording,
 }
 
+// Whether a row gives an allowance's name, and the amount, limit and reason that it was granted
+// with.
+spec fn states(row: [Text], name: [u8], unit: [u8], allowance: Allowance) -> Bool {
+  allowance.grant is some(grant)
+    and row.size == 4
+    and row[0] == name
+    and number.states_signed(row[1], grant.amount, unit)
+    and number.states(row[2], "±", allowance.limit, unit)
+    and row[3] == grant.reason
+}
+
+spec fn states_shift(row: [Text], review: Review) -> Bool {
+  states(row, "Time shift", "s", review.shift)
+}
+
+spec fn states_offset(row: [Text], channel: Channel) -> Bool {
+  states(row, channel.name.bytes + " offset", channel.unit, channel.offset)
+}
+
+// Whether a table has a row for each allowance that has been granted, and no others. It's worded
+// from the review alone, so a slip in the ledger or in `allowance_row` doesn't change it.
+spec fn Table.lists_allowances_of(self, review: Review) -> Bool {
+  @title == "Allowances"
+    and @headings == ["Allowance", "Amount", "Limit", "Justification"]
+    and (review.shift.grant is none or any row in @rows { states_shift(row, review) })
+    and (every channel in review.channels {
+      channel.offset.grant is none or any row in @rows { states_offset(row, channel) }
+    })
+    and (every row in @rows {
+      states_shift(row, review) or any channel in review.channels { states_offset(row, channel) }
+    })
+    and @rows.size
+      == review.channels.count(it => it.offset.grant is not none)
+        + Int(review.shift.grant is not none)
+}
+
 pub fn compile(maneuver: Maneuver, evidence: Evidence) -> Report {
-  // The report opens with a row for each entry of the ledger, which has every allowance.
-  claim result.tables.first() is some(first)
-    and first.rows == maneuver.review.ledger().map(entry => allowance_row(entry, maneuver.review))
+  claim result.tables.first() is some(first) and first.lists_allowances_of(maneuver.review)
   claim result.verdict == evidence.assessed.verdict
 
   (review, outcomes, verdict) =
@@ -64,6 +99,8 @@ fn conclusion(assessed: Assessment, review: Review) -> Text {
 }
 
 fn allowances(review: Review) -> Table {
+  claim result.lists_allowances_of(review)
+
   Table {
     title: "Allowances",
     headings: ["Allowance", "Amount", "Limit", "Justification"],

@@ -87,6 +87,13 @@ spec fn Entry.states(self, subject: Subject, allowance: Allowance) -> Bool {
     and @limit == allowance.limit
 }
 
+spec fn Entry.is_from(self, review: Review) -> Bool {
+  match @subject {
+    :shift => @states(:shift, review.shift)
+    :offset(i) => i < review.channels.size and @states(@subject, review.channels[i].offset)
+  }
+}
+
 pub spec fn lists(entries: [Entry], subject: Subject, allowance: Allowance) -> Bool {
   allowance.grant is none or any entry in entries { entry.states(subject, allowance) }
 }
@@ -98,6 +105,7 @@ pub fn Review.ledger(self) -> List<Entry> {
   claim result.size
     == @channels.count(it => it.offset.grant is not none)
       + (if @shift.grant is none { 0 } else { 1 })
+  claim every entry in result { entry.is_from(self) }
   claim every entry in result { -entry.limit <= entry.amount <= entry.limit }
 
   var entries = List<Entry>()
