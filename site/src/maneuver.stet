@@ -21,6 +21,11 @@ pub fn Maneuver.new(name: Str, place: Int, flight: Source, simulator: Source) ->
 }
 
 pub fn Maneuver.replace_run(edit self, simulator: Source) {
+  // No allowance or fault outlives the run that it was a judgment about.
+  claim @simulator == simulator and @flight == old @flight
+  claim @review.shift.grant is none and @review.faults.is_empty()
+  claim every channel in @review.channels { channel.offset.grant is none }
+
   @review = first_review.for_new_run(@review, simulator.recording())
   @simulator = simulator
 }

@@ -21,6 +21,16 @@ table usual_tolerance(unit: Str) -> Margin? {
 }
 
 pub fn for_recordings(flight: Recording, simulator: Recording) -> Review {
+  // No channel of the flight is dropped or left out, and nothing is allowed, unless the engineer
+  // says.
+  claim result.shift.grant is none and result.faults.is_empty()
+  claim result.channels.size == flight.columns.size and every i, channel in result.channels {
+    channel.name == flight.columns[i].name
+      and channel.unit == flight.columns[i].unit
+      and channel.role != :left_out
+      and channel.offset.grant is none
+  }
+
   var channels = flight.columns.map(column => first_channel(column, simulator))
   if edit channels.first_where(it => it.role == :response and it.source is not none)
       is some(first) {
@@ -35,6 +45,13 @@ pub fn for_recordings(flight: Recording, simulator: Recording) -> Review {
 pub fn for_new_run(take previous: Review, simulator: Recording) -> Review {
   claim result.shift.grant is none and result.faults.is_empty()
   claim every channel in result.channels { channel.offset.grant is none }
+  claim result.shift.limit == old previous.shift.limit and result.dynamics == old previous.dynamics
+  claim result.channels.size == old previous.channels.size
+    and every i, before in old previous.channels {
+      after = result.channels[i]
+      after == Channel { ..before, source: after.source, offset: after.offset }
+        and after.offset.limit == before.offset.limit
+    }
 
   for edit channel in previous.channels {
     channel.offset.withdraw()

@@ -72,6 +72,10 @@ pub fn Review.remove_fault(edit self, fault: Fault) {
 
 // An offset was justified for one column, so it doesn't carry over to another.
 pub fn Channel.pair_with(edit self, source: Text?) {
+  claim self == Channel { ..old self, source, offset: @offset }
+    and @offset.limit == old @offset.limit
+  claim @offset.grant == if source == old @source { old @offset.grant } else { none }
+
   if @source != source { @offset.withdraw() }
   @source = source
 }
