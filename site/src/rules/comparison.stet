@@ -270,6 +270,16 @@ pub fn Comparison.time_that(self, status: Status) -> Number {
 
 // The error that's furthest from zero, or none if nothing could be compared.
 pub fn Comparison.worst_error(self) -> Number? {
+  claim every piece in @pieces {
+    if piece.errors is some(errors) {
+      result is some(worst) and max(errors.first.abs(), errors.last.abs()) <= worst.abs()
+    }
+  }
+
+  claim if result is some(worst) {
+    any piece in @pieces { worst == piece.errors?.first or worst == piece.errors?.last }
+  }
+
   @pieces.filter_map(piece => piece.worst_error()).max_by(error => error.abs())
 }
 
@@ -284,10 +294,49 @@ fn further_from_zero(a: Number, b: Number) -> Number {
 // A run of pieces that all depart, or that are all in a gap.
 pub data Stretch { from: Number, to: Number, status: Status, worst_error: Number? }
 
+// Whether a stretch is a gap all through, or else is on record all through and is out of tolerance.
+spec fn Stretch.is_true_to(self, compared: Comparison) -> Bool {
+  tolerance = compared.tolerance
+  compared.flight.start() <= @from < @to <= compared.flight.end()
+    and (@status == :gap
+      or @status == :departs
+        and @worst_error is some(worst)
+        and not (-tolerance <= worst <= tolerance))
+    and every moment: Number {
+      if @from <= moment < @to {
+        (@status == :departs)
+          == (compared.flight.has_record_of(moment) and compared.simulator.has_record_of(moment))
+      }
+    }
+}
+
+spec fn shows(stretches: [Stretch], piece: Piece, tolerance: Number) -> Bool {
+  piece.status(tolerance) == :agrees or any stretch in stretches {
+    stretch.from <= piece.from
+      and piece.to <= stretch.to
+      and stretch.status == piece.status(tolerance)
+  }
+}
+
 // Everything that doesn't agree, in order of time.
 pub fn Comparison.stretches(self) -> List<Stretch> {
+  claim every stretch in result { stretch.is_true_to(self) }
+
+  // Whatever isn't in a stretch can be taken to agree.
+  claim every moment: Number {
+    if @flight.start() <= moment < @flight.end() {
+      (any stretch in result { stretch.from <= moment < stretch.to })
+        or @flight.has_record_of(moment)
+          and @simulator.has_record_of(moment)
+          and not @is_apart_at(moment, @tolerance + rounding)
+    }
+  }
+
   var stretches = List<Stretch>()
-  for piece in @pieces {
+  for at, piece in @pieces {
+    invariant every stretch in stretches { stretch.is_true_to(self) }
+    invariant every done in @pieces[..at] { shows(stretches, done, @tolerance) }
+
     (status, worst_error) = (piece.status(@tolerance), piece.worst_error())
     if status == :agrees { continue }
     if edit stretches.last() is some(last) and last.to == piece.from and last.status == status {
@@ -297,6 +346,14 @@ pub fn Comparison.stretches(self) -> List<Stretch> {
       }
     } else {
       stretches.push(Stretch { from: piece.from, to: piece.to, status, worst_error })
+    }
+  }
+
+  prove every piece in @pieces {
+    if piece.status(@tolerance) == :agrees {
+      every moment: Number {
+        if piece.from <= moment < piece.to { not @is_apart_at(moment, @tolerance + rounding) }
+      }
     }
   }
 
