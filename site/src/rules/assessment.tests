@@ -1,5 +1,6 @@
 import ../examples/cases { Case, case_from, case_of }
 import ../examples/examples { Example }
+import ../examples/oddities { Oddity }
 import ../examples/springs { Spring, Stroke, case_between }
 
 fn statuses(case: Case) -> List<Status> { case.assess().outcomes.map(outcome => outcome.status()) }
@@ -104,4 +105,20 @@ test "an exact model agrees with a noisy flight" {
   }
 
   expect case_between(spring, spring).assess().verdict == :agrees
+}
+
+type Slip = Number where -0.5 <= it <= 0.5
+
+// The proof that a good maneuver passes takes the figures on trust, and this doesn't.
+test "a copy of any flight passes, once its delay and its trim are allowed for" (
+  flight: Oddity,
+  delay: Slip,
+  trim: Slip,
+) {
+  expect case_from(flight.csv(), flight.csv()).assess().verdict == :agrees
+  var case = case_from(flight.csv(), flight.csv(delay: delay, trim: trim))
+  case.review.shift.accept(-delay, "Recorder delay")
+  case.review.channels[1].offset.set_limit(0.5)
+  case.review.channels[1].offset.accept(-trim, "Trim")
+  expect case.assess().verdict == :allowed
 }

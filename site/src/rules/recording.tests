@@ -48,3 +48,33 @@ test "no text makes the reader panic" (start: Text, rest: Text) {
   _ = reason_for(start)
   _ = reason_for("t,a\n0,1\n{rest}")
 }
+
+type Cell = Number where -4_000_000_000 <= it <= 4_000_000_000
+type Pause = Number where 0 < it <= 1
+type Start = Number where -3_000_000_000 <= it <= 3_000_000_000
+
+table Dialect | separator: Str | decimal_mark: Str {
+  commas      | ","            | "."
+  semicolons  | ";"            | ","
+  tabs        | "\t"           | "."
+}
+
+// The proofs start from a Recording, so a reading that's moved or mislaid here would get past them.
+test "every time and reading of a file is kept, in its own column" (
+  start: Start,
+  rows: List<(Pause, Cell?, Cell?)>,
+  dialect: Dialect,
+) {
+  var lines: List<Text> = [["t", "a", "b"].join(dialect.separator)], time: Number = start
+  var a = List<Sample>(), b = List<Sample>()
+  for (pause, first, second) in [(1, none, 0), (1, 0, none)] + rows {
+    time += pause
+    a.push(Sample { time, value: first })
+    b.push(Sample { time, value: second })
+    cells = [some(time), first, second].map(cell => cell?.text() else "")
+    lines.push(cells.join(dialect.separator).replace(".", dialect.decimal_mark))
+  }
+
+  recording = read(lines.join("\n"))
+  expect recording.columns.map(it => (it.name, it.trace.samples)) == [("a", a), ("b", b)]
+}
