@@ -1,9 +1,11 @@
+import ../advice
 import ../examples/cases { case_from }
+import ../examples/examples { Example }
 import ../examples/oddities { Oddity }
 import ../maneuver { Source }
-import ../advice
-import ../rules/diagnosis
 import ../rules/assessment
+import ../rules/diagnosis
+import ../rules/review { Fault }
 import ./document
 
 // The speed is off in every fourth row.
@@ -17,12 +19,18 @@ test "a long list of departures is cut short, and says so" {
   expect table.rows.size == 100 and table.note == "These are the first 100 of 120."
 }
 
-fn downloaded(maneuver: Maneuver) -> Text {
+fn evidence_for(maneuver: Maneuver) -> Evidence {
   (flight, simulator) = (maneuver.flight.recording(), maneuver.simulator.recording())
   assessed = assessment.assess(maneuver.review, flight, simulator)
   diagnosed = diagnosis.diagnose(assessed, maneuver.review, flight, simulator)
   points = advice.advise(assessed, diagnosed, maneuver.review)
-  evidence = Evidence { assessed, points, flight, simulator }
+  Evidence { assessed, points, flight, simulator }
+}
+
+fn report_on(maneuver: Maneuver) -> Report { compile(maneuver, evidence_for(maneuver)) }
+
+fn downloaded(maneuver: Maneuver) -> Text {
+  evidence = evidence_for(maneuver)
   document.write(compile(maneuver, evidence), evidence, "Today").text()
 }
 
@@ -44,4 +52,27 @@ test "any two files get a report, whose figures and charts are all numbers" (
     html = downloaded(maneuver_of(flight.csv(), run.csv()))
     expect not html.contains("NaN") and not html.contains("inf")
   }
+}
+
+fn maneuver_for(example: Example) -> Maneuver {
+  maneuver_of(example.flight_csv(), example.simulator_csv())
+}
+
+test "a gap isn't concluded to be agreement" {
+  expect report_on(maneuver_for(:dutch_roll)).conclusion
+    == "Nothing departs, but there isn't enough data to show agreement. 0 allowances were made."
+}
+
+test "every fault and every finding is reported" {
+  var maneuver = maneuver_for(:elevator_step)
+  maneuver.review.faults = [
+    Fault { channel: "Pitch", from: 1, to: 2, note: "It sags" },
+    Fault { channel: "Pitch", from: 3, to: 4.5, note: "It hunts" },
+  ]
+  found = report_on(maneuver)
+  expect found.conclusion
+    == "An engineer has marked a fault in the simulator. 0 allowances were made."
+  expect found.tables[1].rows
+    == [["Pitch", "1 to 2 s", "It sags"], ["Pitch", "3 to 4.5 s", "It hunts"]]
+  expect found.tables[2].rows.map(row => row[0]) == ["Delay", "Starting condition"]
 }

@@ -101,3 +101,42 @@ test "the downloaded report has every cell of the page's, and shows markup as te
     expect html.contains("<path class=\"{line}\" d=\"{path}\"/>")
   }
 }
+
+fn download(tab: BrowserTab) -> Text {
+  tab.click("Download as HTML")
+  tab.downloads().last()?.text() else panic("there should be a download")
+}
+
+// The words of each element that has this tag, in order.
+fn texts_in(html: Str, tag: Str) -> List<Text> {
+  html.split_text("<{tag}>").list()[1..].map(it => it.cut_text("</{tag}>").0.replace("&#39;", "'"))
+}
+
+test "the downloaded report says what the page's does, word for word" {
+  tab = open_tab("/")
+  accept_both(tab)
+  for (name, tone) in [
+    ("Elevator step", "passed"), ("Phugoid", "failed"), ("Dutch roll", "failed"),
+  ] {
+    tab.click("Open {name}")
+    tab.click("Report")
+    html = download(tab)
+    expect texts_in(html, "th") == tab.texts(css(".report th"))
+    expect texts_in(html, "td") == tab.texts(css(".report td"))
+    expect texts_in(html, "p")[0] == tab.texts(css(".conclusion"))[0]
+    expect html.contains("<p class=\"{tone}\">{tab.texts(css(".report .verdict"))[0]}</p>")
+    expect html.contains("<rect class='gap'") == (name == "Dutch roll")
+    expect html.contains("<rect class='departs'") == (name == "Phugoid")
+  }
+}
+
+test "an allowance's amount and limit are under their own headings, with the shift's limit below" {
+  tab = open_tab("/")
+  accept_both(tab)
+  tab.click("Report")
+  expect tab.texts(css(".report [aria-label=Allowances] th"))
+    == ["Allowance", "Amount", "Limit", "Justification"]
+  note = "One time shift of at most ±0.5 s may apply to all the channels"
+  expect tab.has_text(css(".report [aria-label=Allowances] .muted"), note)
+  expect download(tab).contains(note)
+}
