@@ -20,6 +20,20 @@ test "what's left to explain takes account of what has been allowed" {
   expect points_on(case).map(it => it.remedy) == [:allow(:shift, -0.24), :allow(:offset(3), -4.2)]
 }
 
+test "an offset that goes too far is said to start the channel low" {
+  var case = case_of(:elevator_step)
+  case.review.shift.accept(-0.24, "Recorder delay")
+  case.review.channels[3].offset.set_limit(9)
+  case.review.channels[3].offset.accept(-9, "Too much")
+  expect titles(case) == ["As offset, Airspeed starts 4.8 kt low"]
+}
+
+test "a fault that has been marked isn't offered again" {
+  var case = case_of(:roll_response)
+  case.review.faults.push(review.Fault { channel: "Roll rate", from: 1, to: 2, note: "Slow" })
+  expect points_on(case).map(it => it.remedy) == [none, :mark_fault(2)]
+}
+
 test "an amount that's beyond its limit isn't offered" {
   var case = case_of(:elevator_step)
   case.review.shift.set_limit(0.2)

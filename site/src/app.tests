@@ -38,6 +38,19 @@ test "a saved maneuver that was edited to break a limit isn't shown, and the pag
   expect not tab.is_visible("Open Forged") and tab.count(role(:alert)) == 1
 }
 
+test "a saved file that can no longer be read is one long gap" {
+  source = Source { file_name: "a.csv", text: "t,Stick,Speed\n0,0,1\n1,0,1" }
+  (whole, spoiled) = (Maneuver("Old", 9, source, source), Source { ..source, text: "t" })
+  saved = each(Maneuver { ..whole, flight: spoiled }, Maneuver { ..whole, simulator: spoiled })
+  tab = open_tab("/")
+  tab.store_file("maneuvers/old", json.encode(saved).bytes)
+  tab.reload()
+  tab.click("Open Old")
+  expect verdict(tab) == "Incomplete"
+  tab.click("Report")
+  expect tab.texts(css(".report .verdict")) == ["Incomplete"]
+}
+
 test "each view fits a phone" {
   tab = open_tab("/")
   tab.resize(360, 740)

@@ -49,6 +49,18 @@ test "nothing is blamed if no control moves" {
   expect causes(case_from(run(pull: 0), run(at: 7, pull: 0))) == [:undecided]
 }
 
+test "a delay doesn't explain a departure by shifting it into a gap" {
+  // The simulator has the speed for only its first second, which the shift moves out of the flight.
+  rows = List.filled_by(20, t => "{t},{if t > 7 { 10 } else { 0 }},{if t < 2 { "90" } else { "" }}")
+  expect causes(case_from(run(), "t,Stick,Speed (kt)\n{rows.join("\n")}")) == [:delay, :undecided]
+}
+
+test "with no tolerance at all, the suggested offset is exact" {
+  var case = case_from(run(gain: 0), run(gain: 0).replace(",100", ",100.000123"))
+  case.review.channels[1].tolerance = 0
+  expect diagnosis_of(case).findings == [Finding { index: 1, cause: :start, offset: -0.000123 }]
+}
+
 test "a wrong allowance is found out" {
   var case = case_from(run(), run())
   case.review.channels[1].offset.accept(5, "A guess")

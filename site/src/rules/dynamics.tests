@@ -77,6 +77,23 @@ test "a channel that never moves has nothing to measure" {
   expect alone(step_at(2.0), each(curve(_ => 3.0), [])) == nothing
 }
 
+// It rises to 1 at time 4, and comes straight back down to `level`.
+fn falls_back_to(level: F64) -> Curves {
+  response = curve(time => if time < 4.0 { max(0.0, time - 3.0) } else { max(level, 5.0 - time) })
+  Curves { control: step_at(2.0), response }
+}
+
+test "like responses have like overshoots, though one is nearer a pulse and one a step" {
+  (flown, simulated) = measure(falls_back_to(0.24), falls_back_to(0.26))
+  expect is_about(flown.overshoot, 100.0 * 0.24 / 0.76, 0.001)
+  expect is_about(simulated.overshoot, 100.0 * 0.26 / 0.74, 0.001)
+}
+
+test "a simulator that all but misses the airplane's step has no overshoot" {
+  expect is_about(measure(falls_back_to(0.5), falls_back_to(0.02)).1.overshoot, 4900.0, 0.001)
+  expect measure(falls_back_to(0.5), falls_back_to(0.005)).1.overshoot is none
+}
+
 fn both(flight: List<Point>, simulator: List<Point>) -> (Oscillation?, Oscillation?) {
   control = step_at(2.0)
   (flown, simulated) =

@@ -81,3 +81,12 @@ test "a channel with no partner is a gap, and one that's left out has no chart" 
   tab.click("Offset Airspeed")
   expect tab.value("Amount") == "-4.2"
 }
+
+test "an offset doesn't follow its channel to another column" {
+  tab = open_tab("/")
+  accept(tab, "Offset Pitch", "0.5", "Mounted nose down")
+  tab.click("Setup")
+  tab.type("Simulator column for Pitch", "Elevator")
+  tab.click("Compare")
+  expect tab.count(css(".ledger .entry")) == 0
+}
