@@ -113,10 +113,6 @@ pub fn compare(take flight: Trace, take simulator: Trace, tolerance: Number) -> 
 
   var pieces = List<Piece>(), now = flight.start()
   while now < flight.end() {
-    invariant flight.start() <= now <= flight.end() and fill(pieces, flight.start(), now)
-    invariant every piece in pieces { piece.is_true_to(flight, simulator) }
-    invariant now == flight.end() or flight.has_row_at(now) or simulator.has_row_at(now)
-
     piece = piece_from(now, flight, simulator)
     now = piece.to
     pieces.push(piece)

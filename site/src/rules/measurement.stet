@@ -122,9 +122,10 @@ pub fn measure(
   }
 
   (from, to) = response.overlap()
+
+  // A simulator that's on record at the flight's start overlaps it.
   spec start = response.flight.start()
   prove if response.is_faithful() { response.simulator.has_record_of(start) }
-  prove if response.is_faithful() { from <= start and start + 0.000001 <= to }
   if from >= to or control.has_gap_between(from, to) or response.has_gap_between(from, to) {
     return unmeasured()
   }

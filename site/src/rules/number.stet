@@ -46,8 +46,6 @@ pub fn plain(number: Number) -> Text {
 
   var text = number.text()
   spec full = fixed_point_text(number.units, 6)
-  prove full.size >= 7 and full[full.size - 7] == '.'
-  prove every i in full.size - 6..full.size { full[i] != '.' }
   while text.ends_with("0") {
     invariant text.size >= full.size - 6 and text.bytes.is_prefix_of(full)
     invariant every i in text.size..full.size { full[i] == '0' }

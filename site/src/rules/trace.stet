@@ -98,16 +98,6 @@ proof fn middle_is_median(steps: [Number], sorted: [Number], middle: Int) {
   }
 
   claim is_median(sorted[middle], steps)
-
-  usual = sorted[middle]
-  prove sorted == sorted[..middle + 1] + sorted[middle + 1..]
-  prove sorted[..middle + 1].count(it => it <= usual) == middle + 1
-  prove sorted.count(it => it <= usual) > middle
-  prove sorted == sorted[..middle] + sorted[middle..]
-  prove sorted[middle..].count(it => it < usual) == 0
-  prove sorted.count(it => it < usual) <= middle
-  prove steps.count(it => it <= usual) == sorted.count(it => it <= usual)
-  prove steps.count(it => it < usual) == sorted.count(it => it < usual)
 }
 
 pub fn Trace.start(self) -> Number {

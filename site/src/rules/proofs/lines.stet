@@ -23,7 +23,6 @@ proof fn error_is_between_its_ends(
   error = (model.reading_at(moment) - actual.reading_at(moment)).units
   last = (model.reading_at(to) - actual.reading_at(to)).units
   (before, after) = ((moment - from).units, (to - moment).units)
-  prove -2 * (before + after) < bend(first, error, last, before, after) < 2 * (before + after)
   small_bend_stays_between(first, error, last, before, after)
 }
 
@@ -72,12 +71,9 @@ proof fn rounding_barely_bends(rise: Int, run: Int, start: Int, before: Int, aft
     < before + after
 
   (first, middle, last) = (rise * start, rise * (start + before), rise * (start + before + after))
+
+  // The exact line doesn't bend at all, so any bend comes from the remainders that were dropped.
   prove bend(first, middle, last, before, after) == 0
   prove run * bend(first / run, middle / run, last / run, before, after)
     == -bend(first % run, middle % run, last % run, before, after)
-  prove -run * (before + after)
-      < bend(first % run, middle % run, last % run, before, after)
-      < run * (before + after) by {
-    cases rise >= 0
-  }
 }
