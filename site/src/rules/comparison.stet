@@ -177,9 +177,7 @@ spec fn Comparison.is_close_at(self, moment: Number) -> Bool {
 // A departure outranks a gap, since more data couldn't undo it.
 pub fn Comparison.status(self) -> Status {
   claim (result == :agrees) == @is_faithful()
-
   claim if result == :agrees { @is_close_throughout() }
-
   claim if @plainly_departs() { result == :departs }
 
   // A gap is never blamed on the simulator.
@@ -317,6 +315,8 @@ spec fn shows(stretches: [Stretch], piece: Piece, tolerance: Number) -> Bool {
 // Everything that doesn't agree, in order of time.
 pub fn Comparison.stretches(self) -> List<Stretch> {
   claim every stretch in result { stretch.is_true_to(self) }
+
+  claim every piece in @pieces { shows(result, piece, @tolerance) }
 
   // Whatever isn't in a stretch can be taken to agree.
   claim every moment: Number {
