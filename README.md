@@ -31,15 +31,26 @@ and clears the allowances and the faults.
 
 | Rule | Proved | Only tested |
 |-|-|-|
-| One time shift applies to all channels, and time is never stretched | Every sample of every compared simulator channel is moved by the maneuver's one shift and its channel's offset, and by nothing else. The flight isn't moved. | Reading the files, and finding a channel's column |
-| A gap never counts as agreement | A maneuver passes only if, in each compared channel, both recordings cover every moment of the flight. A blank is never bridged, and nor is a silence of over 1.5 s. | Noticing a shorter run of missing rows, and the times that are shown for gaps |
-| A pass means that the traces agree | It passes only with no fault marked, and with the traces within tolerance wherever either has a sample, up to the flight's last. A pass that had an allowance or left a channel out isn't called a plain "Agrees". | The flight's last sample, the reading between two samples, the dynamics' part in the verdict, and that a good maneuver does pass |
-| Noise doesn't make a period or damping depart | Given each recording's figure and the range that noise leaves it, the two depart exactly when no values in those ranges would be within tolerance. They agree only if the figures themselves are. | Finding the swings, measuring the figures and their ranges, and telling when only one recording oscillates |
-| Every allowance stays within its limit | No code can make an allowance that's beyond its limit. One is accepted exactly when it's within the limit and has a reason, and a limit can't be lowered under it. | That saved data which breaks a limit isn't loaded |
-| Every allowance appears in the report | The report's first table has one row for each accepted allowance, made from its amount, limit and reason, and has no others. | The wording of those rows, and their layout on the page and in the file |
+| One time shift applies to all channels, and time is never stretched | Each channel that isn't left out is compared with the column that it names. Every simulator sample is moved by the maneuver's one shift and its channel's offset, and by nothing else. The flight isn't moved. A new maneuver has every channel of the flight, with none left out. | Reading the files, and guessing which columns to pair |
+| A gap never counts as agreement | A maneuver passes only if, in each compared channel, both recordings cover every moment of the flight. A gap is exactly the time beside a blank, beyond a file's ends, or in a step of over 1.5 s or over 1.5 times the file's median. So one missing row is a gap, if at least half of the steps keep to the file's rate. | How long the gaps are said to last in all |
+| A pass means that the traces agree | It passes only with the traces within tolerance wherever either has a sample, the flight's last included. Between samples, a trace is read on the straight line that joins them, and the two are within tolerance there too, give or take a millionth for rounding. | Reading each number to the nearest millionth |
+| A pass means that the dynamics agree | In a channel whose role asks for them, a lag, overshoot, period or damping that departs or is "Not measured" stops a pass. Nothing is measured across a gap in the channel or its control. Each figure is held to its own tolerance, and one that only one recording has departs. One that neither has isn't judged. | Measuring the figures, which includes whether a recording has one at all, and which control they're timed by |
+| Noise doesn't make a period or damping depart | Given each recording's figure and the range that noise leaves it, the two depart exactly when no values in those ranges would be within tolerance. They agree exactly when the figures are within it, and noise couldn't move either by more than it. The verdict uses just those results. | Finding the swings, and the ranges |
+| A good maneuver passes, and no other | A maneuver passes exactly when it has a control and a response, no fault is marked, each compared channel is covered and within tolerance, and no figure departs. It's a plain "Agrees" exactly when it also had no allowance and left no channel out. | That a right model's figures come out alike |
+| A departure is shown, and a gap isn't blamed | "Departs" takes a figure that departs, or two readings that are out of tolerance. Such a figure, or readings outside any gap that are out by more than rounding, always gives "Departs", unless a fault is marked. A channel's list of departures and gaps leaves none out, and its worst error is the largest that was found. | Printing and drawing them. The report prints the first 100. |
+| Every allowance stays within its limit | No code can make an allowance that's beyond its limit. One is accepted exactly when it's within the limit and has a reason, and a limit can't be lowered under it. A new run clears the allowances and the faults, and keeps the tolerances and the limits. Pairing a channel with another column clears its offset. | That the page's controls make those calls |
+| Every allowance appears in the report | The report's first table has one row for each accepted allowance, and no others. The row gives its name and reason, and its amount and limit to the last digit, with their signs and unit. | Laying that table out on the page and in the file, and the rest of the report |
+
+The proofs start from the recordings as they've been read, and end at the verdict and the report's
+table. They take the measured figures as given, and say nothing of a call that panics. Tests cover
+those places with generated files: every reading is kept, a delayed copy of any flight passes once
+that's allowed for, and any two files get a report.
 
 The alignment, the measurements, the findings, the charts and all that the page draws are only
 tested. The measurements are tested against the textbook's formulas for a damped spring.
+
+Two things are checked as the page runs. A saved maneuver that breaks a limit isn't loaded, and each
+measured figure has to lie within its own range for noise.
 
 ## What the brief left open
 
@@ -83,8 +94,9 @@ for each change.
 ## The code
 
 site/src/rules has the rules and their claims, with no page in them. Start with trace.stet,
-comparison.stet and assessment.stet. Beside it, drawing/ works out the charts, report/ the report and
-examples/ the examples. library.stet has what's saved, and views/ has the page.
+comparison.stet and assessment.stet. Its proofs/ has the lemmas about straight lines. Beside it,
+drawing/ works out the charts, report/ the report and examples/ the examples. library.stet has what's
+saved, and views/ has the page.
 
 It uses Stet's look, data tables, dialogs, menus, tabs, toasts, tooltips, uploads and icons. These
 parts were left:
