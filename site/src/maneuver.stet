@@ -25,6 +25,7 @@ pub fn Maneuver.replace_run(edit self, simulator: Source) {
   claim @simulator == simulator and @flight == old @flight
   claim @review.shift.grant is none and @review.faults.is_empty()
   claim every channel in @review.channels { channel.offset.grant is none }
+  claim first_review.has_same_setup(@review, old @review)
 
   @review = first_review.for_new_run(@review, simulator.recording())
   @simulator = simulator

@@ -40,18 +40,23 @@ pub fn for_recordings(flight: Recording, simulator: Recording) -> Review {
   Review { channels, shift: Allowance(usual_shift_limit) }
 }
 
+pub spec fn has_same_setup(review: Review, previous: Review) -> Bool {
+  review.shift.limit == previous.shift.limit
+    and review.dynamics == previous.dynamics
+    and review.channels.size == previous.channels.size
+    and every i, before in previous.channels {
+      after = review.channels[i]
+      after == Channel { ..before, source: after.source, offset: after.offset }
+        and after.offset.limit == before.offset.limit
+    }
+}
+
 // A new simulator run keeps the tolerances and the limits. The allowances and the faults go, since
 // they were judgments about the old run.
 pub fn for_new_run(take previous: Review, simulator: Recording) -> Review {
   claim result.shift.grant is none and result.faults.is_empty()
   claim every channel in result.channels { channel.offset.grant is none }
-  claim result.shift.limit == old previous.shift.limit and result.dynamics == old previous.dynamics
-  claim result.channels.size == old previous.channels.size
-    and every i, before in old previous.channels {
-      after = result.channels[i]
-      after == Channel { ..before, source: after.source, offset: after.offset }
-        and after.offset.limit == before.offset.limit
-    }
+  claim has_same_setup(result, old previous)
 
   for edit channel in previous.channels {
     channel.offset.withdraw()
