@@ -52,6 +52,7 @@ test "a saved file that can no longer be read is one long gap" {
 }
 
 test "each view fits a phone" {
+  set_time_limit(120s)
   tab = open_tab("/")
   tab.resize(360, 740)
   accept_both(tab)

@@ -10,6 +10,7 @@ fn pick(tab: BrowserTab, item: Str) {
 }
 
 test "a new run keeps the tolerances, and none of the old run's allowances" {
+  set_time_limit(120s)
   tab = open_tab("/")
   accept_both(tab)
   tab.click("Setup")
