@@ -6,11 +6,12 @@ import ./cases { Case, case_from }
 pub type Stroke = step | doublet
 
 // `period` is the natural one. `noise` is the standard deviation of the noise on the flight's
-// Pitch.
+// Pitch. `pull` is how far the Elevator moves.
 pub data Spring {
   damping: F64,
   period: F64 = 3.0,
   stroke: Stroke = :step,
+  pull: F64 = 3.0,
   noise: F64 = 0.0,
   seed: Int = 0,
   seconds: Int = 15,
@@ -42,7 +43,7 @@ fn Spring.csv(self, extra_seconds: Int) -> Text {
       position += amount * (@after_ramp(time - start) - @after_ramp(time - start - 0.2)) / 0.2
     }
 
-    (elevator, pitch) = (3.0 * control - 1.0, 2.0 + 10.0 * position + @noise * dice.normal())
+    (elevator, pitch) = (@pull * control - 1.0, 2.0 + 10.0 * position + @noise * dice.normal())
     text.add("{time.to_fixed(3)},{elevator.to_fixed(3)},{pitch.to_fixed(3)}\n")
   }
 

@@ -2,6 +2,7 @@ import ../advice
 import ../examples/cases { case_from }
 import ../examples/examples { Example }
 import ../examples/oddities { Oddity }
+import ../examples/springs { Spring }
 import ../maneuver { Source }
 import ../rules/assessment
 import ../rules/diagnosis
@@ -75,4 +76,16 @@ test "every fault and every finding is reported" {
   expect found.tables[1].rows
     == [["Pitch", "1 to 2 s", "It sags"], ["Pitch", "3 to 4.5 s", "It hunts"]]
   expect found.tables[2].rows.map(row => row[0]) == ["Delay", "Starting condition"]
+}
+
+test "a pass says that lag and overshoot weren't judged, and why, if no control moves" {
+  spring = Spring { damping: 0.2, pull: 0.0 }
+  found = report_on(maneuver_of(spring.flight_csv(), spring.simulator_csv()))
+  expect found.tables[4].rows[..4].map(row => row[6])
+    == ["Not judged", "Not judged", "Agrees", "Agrees"]
+  expect found.conclusion.starts_with(
+    "The simulator is within every tolerance that could be judged,"
+  )
+  expect found.tables[4].note
+    == "Pitch is not judged on lag and overshoot. They take a control and a response that both move, well clear of their noise."
 }
