@@ -58,6 +58,10 @@ pub fn too_faint(outcomes: [Outcome]) -> List<Text> {
 
 // What a pass has shown the simulator to be within.
 pub fn tolerances_met(outcomes: [Outcome]) -> Text {
+  claim (result == "every tolerance") == every outcome in outcomes {
+    every it in outcome.measurements { it.metric == :time_to_half or it.status is not none }
+  }
+
   if too_faint(outcomes).is_empty() {
     "every tolerance"
   } else {

@@ -76,7 +76,8 @@ spec fn Measurement.is_fair_to(
 ) -> Bool {
   opaque
 
-  if @metric == :time_to_half or flight is none and simulator is none { return @status is none }
+  if @metric == :time_to_half { return @status is none }
+  if flight is none and simulator is none { return @status is none and @faintness == :too_small }
   if @status is not none and (@flight != flight?.value or @simulator != simulator?.value) {
     return false
   }
