@@ -40,20 +40,25 @@ pub fn figure(value: Number?, metric: Metric) -> Text {
   number.with_unit(number.fixed(F64(value else return "none"), metric.places), metric.unit)
 }
 
-table explanation(faintness: Faintness) -> Str {
-  :too_small => "Its swings are too faint or too few to measure. That takes two in a row, each over 1% of its travel and well clear of the noise."
-  :in_doubt  => "Its swings are too faint, beside the noise, to tell whether the simulator is within tolerance."
+table explanation(metric: Metric, faintness: Faintness) -> Str {
+  :lag or :overshoot | _          => "They take a control and a response that both move, well clear of their noise."
+  _                  | :too_small => "Its swings are too faint or too few to measure. That takes two in a row, each over 1% of its travel and well clear of the noise."
+  _                  | :in_doubt  => "Its swings are too faint, beside the noise, to tell whether the simulator is within tolerance."
 }
 
-// A sentence or two for each channel whose period or damping isn't judged, which say why.
+// Says which of each channel's figures aren't judged, and why.
 pub fn too_faint(outcomes: [Outcome]) -> List<Text> {
-  outcomes.filter_map(outcome => {
-    faint =
-      outcome.measurements.filter(it => it.faintness is not none and it.metric != :time_to_half)
-    names = listed(faint.map(it => it.metric.label.lower_ascii()))
-    why = explanation(try faint.first()?.faintness)
-    "{outcome.channel.name} is not judged on {names}. {why}"
+  outcomes.flat_map(outcome => {
+    [[Metric.lag, Metric.overshoot], [Metric.period, Metric.damping]]
+      .filter_map(pair => why_not_judged(outcome, pair))
   })
+}
+
+fn why_not_judged(outcome: Outcome, metrics: [Metric]) -> Text? {
+  faint = outcome.measurements.filter(it => it.faintness is not none and metrics.has(it.metric))
+  first = try faint.first()
+  names = listed(faint.map(it => it.metric.label.lower_ascii()))
+  "{outcome.channel.name} is not judged on {names}. {explanation(first.metric, try first.faintness)}"
 }
 
 // What a pass has shown the simulator to be within.
@@ -62,7 +67,9 @@ pub fn tolerances_met(outcomes: [Outcome]) -> Text {
     every it in outcome.measurements { it.metric == :time_to_half or it.status is not none }
   }
 
-  if too_faint(outcomes).is_empty() {
+  if outcomes.all(outcome => {
+    outcome.measurements.all(it => it.metric == :time_to_half or it.status is not none)
+  }) {
     "every tolerance"
   } else {
     "every tolerance that could be judged"

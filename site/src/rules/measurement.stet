@@ -15,8 +15,8 @@ pub table Metric | label: Str      | unit: Str | places: Int {
   time_to_half   | "Time to half"  | "s"       | 1
 }
 
-// How swings are too faint to judge by. There may not be two that are large enough to measure, or
-// noise may leave what was measured in doubt.
+// How a motion is too faint to judge by. There may be too little of it to measure, or noise may
+// leave what was measured in doubt.
 pub type Faintness = too_small | in_doubt
 
 // The figures are rounded before they're judged, so anyone can check a result from what's shown.
@@ -254,7 +254,7 @@ fn compare(metric: Metric, flight: Figure?, simulator: Figure?, tolerance: Numbe
   }
 
   found.status = judge(found.flight, found.simulator, tolerance)
-  if found.status is none and metric is :period | :damping { found.faintness = :too_small }
+  if found.status is none { found.faintness = :too_small }
   found
 }
 
