@@ -6,7 +6,7 @@ import ./cases { Case, case_from }
 pub type Stroke = step | doublet
 
 // `period` is the natural one. `noise` is the standard deviation of the noise on the flight's
-// Pitch. `pull` is how far the Elevator moves.
+// Pitch. `pull` is how far the Elevator moves, and `delay` is how late the recorder's clock is.
 pub data Spring {
   damping: F64,
   period: F64 = 3.0,
@@ -14,6 +14,7 @@ pub data Spring {
   pull: F64 = 3.0,
   noise: F64 = 0.0,
   seed: Int = 0,
+  delay: F64 = 0.0,
   seconds: Int = 15,
   rows_a_second: Int = 20,
 }
@@ -44,7 +45,7 @@ fn Spring.csv(self, extra_seconds: Int) -> Text {
     }
 
     (elevator, pitch) = (@pull * control - 1.0, 2.0 + 10.0 * position + @noise * dice.normal())
-    text.add("{time.to_fixed(3)},{elevator.to_fixed(3)},{pitch.to_fixed(3)}\n")
+    text.add("{(time + @delay).to_fixed(3)},{elevator.to_fixed(3)},{pitch.to_fixed(3)}\n")
   }
 
   text

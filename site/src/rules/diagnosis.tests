@@ -1,5 +1,5 @@
 import ../examples/cases { Case, case_from, case_of }
-import ../examples/springs { Spring, Stroke, wide_case }
+import ../examples/springs { Spring, Stroke, case_between, wide_case }
 
 fn diagnosis_of(case: Case) -> Diagnosis {
   diagnose(case.assess(), case.review, case.flight, case.simulator)
@@ -91,6 +91,11 @@ test "a short, clean doublet whose last swing is at the limit isn't blamed" {
 test "a plain error isn't excused because noise lifts a faint swing just over the limit" {
   flight = Spring { damping: 0.511, stroke: :doublet, noise: 0.12, seed: 25 }
   expect causes(wide_case(flight, Spring { damping: 0.281, stroke: :doublet })) == [:model]
+}
+
+test "a late recorder isn't taken for a wrong overshoot, in a flight that ends in mid-swing" {
+  flight = Spring { damping: 0.2, seconds: 5 }
+  expect causes(case_between(flight, Spring { ..flight, delay: 0.3 })) == [:delay, :delay]
 }
 
 // These are in thousandths, of a damping ratio or of a degree.
