@@ -152,3 +152,19 @@ test "a model whose damping or period is plainly wrong is always blamed" (
     expect causes(wide_case(light, Spring { ..light, period })) == [:model]
   }
 }
+
+type Delay = Int where -4000 <= it <= 4000  // In milliseconds.
+type FewSeconds = Int where 5 <= it <= 15
+
+test "a delay never changes whether the model is blamed, wherever the flight ends" (
+  stroke: Stroke,
+  damping: AnyDamping,
+  delay: Delay,
+  seconds: FewSeconds,
+) {
+  set_time_limit(120s)
+  flight = Spring { damping: F64(damping) / 1000.0, stroke, seconds }
+  late = Spring { ..flight, delay: F64(delay) / 1000.0 }
+  expect causes(case_between(flight, late)).all(cause => cause == :delay)
+  expect causes(case_between(flight, Spring { ..late, period: 6.0 })).has(:model)
+}
