@@ -1,6 +1,6 @@
 // Puts an assessment and its diagnosis into words, each point with what could be done about it.
 import ./rules/assessment { Assessment, Outcome }
-import ./rules/diagnosis { Cause, Diagnosis }
+import ./rules/diagnosis { Cause, Diagnosis, Finding }
 import ./rules/number { Number }
 import ./rules/review { Review, Subject }
 import ./wording
@@ -25,7 +25,7 @@ pub fn advise(assessed: Assessment, diagnosed: Diagnosis, review: Review) -> Lis
   for outcome in assessed.outcomes {
     finding = diagnosed.finding_for(outcome.index) else continue
     if finding.offset is some(offset) { points.push(on_start(outcome, offset)) }
-    if finding.cause == :model { points.push(on_model(outcome, review)) }
+    if finding.cause == :model { points.push(on_model(outcome, finding, review)) }
   }
 
   rest = [on_input(diagnosed, review), on_unknown(diagnosed, review), on_short_run(assessed)]
@@ -91,8 +91,8 @@ fn warning(limit: Number, amount: Number, unit: Str) -> Text {
   " That's beyond the limit of {number.either_way(limit, unit)}, so it can't be accepted."
 }
 
-fn on_model(outcome: Outcome, review: Review) -> Point {
-  differences = outcome.measurements.filter(it => it.status == :departs).map(it => {
+fn on_model(outcome: Outcome, finding: Finding, review: Review) -> Point {
+  differences = finding.differences.map(it => {
     (simulator, flight) =
       (wording.figure(it.simulator, it.metric), wording.figure(it.flight, it.metric))
     "{it.metric.label} is {simulator}, against {flight} in flight."
@@ -104,8 +104,10 @@ fn on_model(outcome: Outcome, review: Review) -> Point {
     title: "{outcome.channel.name} responds differently",
     detail: if differences.is_empty() {
       "It still departs with the controls lined up and the starting difference taken out."
-    } else {
+    } else if finding.differences.all(it => outcome.measurements.has(it)) {
       differences.join(" ")
+    } else {
+      "{differences.join(" ")} That's with the controls lined up."
     },
     remedy: if is_marked { none } else { Remedy.mark_fault(outcome.index) },
   }

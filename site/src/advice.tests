@@ -1,4 +1,5 @@
 import ./examples/cases { Case, case_from, case_of }
+import ./examples/springs { Spring, case_between }
 
 fn points_on(case: Case) -> List<Point> {
   assessed = case.assess()
@@ -75,4 +76,13 @@ test "whatever the recordings, there's something to say" (
   simulator: List<(Reading?, Reading?)>,
 ) {
   expect not points_on(case_from(csv_of(flight), csv_of(simulator))).is_empty()
+}
+
+test "a wrong model's figures are given as they are with the controls lined up" {
+  flight = Spring { damping: 0.2, seconds: 5 }
+  [on_time] = points_on(case_between(flight, Spring { ..flight, damping: 0.5 }))[..]
+    else panic("only the model is wrong")
+  late = points_on(case_between(flight, Spring { ..flight, damping: 0.5, delay: 0.3 }))
+  expect late.map(it => it.topic) == [:delay, :model]
+  expect late[1].detail == "{on_time.detail} That's with the controls lined up."
 }

@@ -2,7 +2,8 @@
 // only advises. Nothing here changes a verdict until the engineer accepts it as an allowance.
 import ./alignment
 import ./assessment { Assessment, Outcome }
-import ./comparison
+import ./comparison { Comparison }
+import ./measurement { Measurement }
 import ./number { Number }
 import ./recording { Recording }
 import ./review { Review }
@@ -12,7 +13,13 @@ import ./signal { Input }
 pub type Cause = delay | start | delay_and_start | input | model | undecided
 
 // `offset` is the one that would bring the channel into tolerance, if it needs a new one.
-pub data Finding { key index: Size, cause: Cause, offset: Number? = none }
+// `differences` are the figures that depart once the controls line up.
+pub data Finding {
+  key index: Size,
+  cause: Cause,
+  offset: Number? = none,
+  differences: List<Measurement> = [],
+}
 
 // `shift` lines the controls up. There's a finding for each channel that departs.
 pub data Diagnosis { shift: Number?, findings: List<Finding> }
@@ -22,7 +29,8 @@ pub fn Diagnosis.finding_for(self, index: Size) -> read Finding? {
 }
 
 // When the pilot moved the control, and the shift that makes the simulator do so at the same time.
-data Timing { input: Input, shift: Number }
+// `control` is how that control compares with the shift applied.
+data Timing { input: Input, shift: Number, control: Comparison }
 
 pub fn diagnose(
   assessed: Assessment,
@@ -36,7 +44,7 @@ pub fn diagnose(
   for outcome in assessed.outcomes {
     if outcome.status() != :departs { continue }
     finding = match timing {
-      some(known) => explain(outcome, known, review.shift.amount(), simulator)
+      some(known) => explain(outcome, known, review, simulator)
       none => Finding { index: outcome.index, cause: :undecided }
     }
 
@@ -54,17 +62,20 @@ pub fn diagnose(
 
 fn timing_of(review: Review, flight: Recording, simulator: Recording) -> Timing? {
   control = try assessment.lead_control(review, flight)
-  flown = flight.trace(control.name)
+  (flown, simulated) = (flight.trace(control.name), simulator.trace(control.source))
+  shift = try alignment.shift_between(flown, simulated)
   Timing {
     input: try alignment.input_of(flown),
-    shift: try alignment.shift_between(flown, simulator.trace(control.source)),
+    shift,
+    control: comparison.compare(flown, simulated.moved(shift, 0), control.tolerance),
   }
 }
 
 // The explanations are tried in order of how little they ask for.
-fn explain(outcome: Outcome, timing: Timing, shift_now: Number, simulator: Recording) -> Finding {
+fn explain(outcome: Outcome, timing: Timing, review: Review, simulator: Recording) -> Finding {
   index = outcome.index
-  if outcome.has_measurement_that(:departs) { return Finding { index, cause: :model } }
+  differences = differences_once_aligned(outcome, timing, review, simulator)
+  if not differences.is_empty() { return Finding { index, cause: :model, differences } }
   if clears(outcome, simulator, timing.shift, outcome.channel.offset.amount()) {
     return Finding { index, cause: :delay }
   }
@@ -75,13 +86,26 @@ fn explain(outcome: Outcome, timing: Timing, shift_now: Number, simulator: Recor
     return Finding { index, cause: :model }
   }
 
-  cause = if clears(outcome, simulator, shift_now, offset) {
+  cause = if clears(outcome, simulator, review.shift.amount(), offset) {
     Cause.start
   } else {
     Cause.delay_and_start
   }
 
   Finding { index, cause, offset }
+}
+
+// Until the controls line up, the flight's last moment comes at a different point of each maneuver,
+// which can make a right model's figures depart.
+fn differences_once_aligned(
+  outcome: Outcome,
+  timing: Timing,
+  review: Review,
+  simulator: Recording,
+) -> List<Measurement> {
+  if outcome.channel.role != :measured { return [] }
+  response = trial(outcome, simulator, timing.shift, 0)
+  measurement.measure(timing.control, response, review.dynamics).filter(it => it.status == :departs)
 }
 
 // It's rounded to about a thirtieth of the tolerance, since more digits would only be noise.
@@ -94,7 +118,11 @@ fn starting_offset(outcome: Outcome, timing: Timing, simulator: Recording) -> Nu
 
 // Whether this shift and offset would leave no departure, other than by leaving nothing to compare.
 fn clears(outcome: Outcome, simulator: Recording, shift: Number, offset: Number) -> Bool {
+  compared = trial(outcome, simulator, shift, offset)
+  compared.has(:agrees) and not compared.has(:departs)
+}
+
+fn trial(outcome: Outcome, simulator: Recording, shift: Number, offset: Number) -> Comparison {
   moved = simulator.trace(outcome.channel.source).moved(shift, offset)
-  trial = comparison.compare(outcome.comparison.flight, moved, outcome.channel.tolerance)
-  trial.has(:agrees) and not trial.has(:departs)
+  comparison.compare(outcome.comparison.flight, moved, outcome.channel.tolerance)
 }

@@ -37,7 +37,7 @@ pub view DynamicsTable(outcomes: [Outcome]) {
     if @table.page_count > 1 { <data_table.Footer table={@table}/> }
     for i, reason in wording.too_faint(outcomes) key i { <p class="muted too-faint">{reason}</p> }
     <p class="muted">
-      "Each recording is measured against its own control input and its own trim, so a late recorder or a different start doesn't show up here."
+      "Each recording is measured against its own control input and its own trim. A late recorder can still change a figure if the flight ends in mid-motion, so line the controls up first."
     </p>
   </section>
 }
