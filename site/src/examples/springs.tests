@@ -6,13 +6,16 @@ import ./cases { Case, case_from }
 pub type Stroke = step | doublet
 
 // `period` is the natural one. `noise` is the standard deviation of the noise on the flight's
-// Pitch. `pull` is how far the Elevator moves, and `delay` is how late the recorder's clock is.
+// Pitch. `pull` and `gain` are how far the Elevator and the Pitch move, `rounding` is the least change
+// that the flight's sensor shows, and `delay` is how late the recorder's clock is.
 pub data Spring {
   damping: F64,
   period: F64 = 3.0,
   stroke: Stroke = :step,
   pull: F64 = 3.0,
+  gain: F64 = 10.0,
   noise: F64 = 0.0,
+  rounding: F64 = 0.0,
   seed: Int = 0,
   delay: F64 = 0.0,
   seconds: Int = 15,
@@ -23,7 +26,7 @@ pub fn Spring.flight_csv(self) -> Text { @csv(0) }
 
 // The simulator has no noise, and runs for a second longer at each end.
 pub fn Spring.simulator_csv(self) -> Text {
-  Spring { ..self, noise: 0.0, rows_a_second: 25 }.csv(1)
+  Spring { ..self, noise: 0.0, rounding: 0.0, rows_a_second: 25 }.csv(1)
 }
 
 pub fn case_between(flight: Spring, simulator: Spring) -> Case {
@@ -44,7 +47,9 @@ fn Spring.csv(self, extra_seconds: Int) -> Text {
       position += amount * (@after_ramp(time - start) - @after_ramp(time - start - 0.2)) / 0.2
     }
 
-    (elevator, pitch) = (@pull * control - 1.0, 2.0 + 10.0 * position + @noise * dice.normal())
+    elevator = @pull * control - 1.0
+    var pitch = 2.0 + @gain * position + @noise * dice.normal()
+    if @rounding > 0.0 { pitch = (pitch / @rounding).round() * @rounding }
     text.add("{(time + @delay).to_fixed(3)},{elevator.to_fixed(3)},{pitch.to_fixed(3)}\n")
   }
 

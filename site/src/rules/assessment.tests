@@ -107,6 +107,21 @@ test "an exact model agrees with a noisy flight" {
   expect case_between(spring, spring).assess().verdict == :agrees
 }
 
+test "an exact model isn't blamed for the lag or overshoot of a small, noisy response" {
+  spring = Spring { damping: 0.7, gain: each(0.5, 1.0, 2.0), noise: 0.1, seed: each(0..4) }
+  expect case_between(spring, spring).assess().verdict == :agrees
+}
+
+test "nor for a sensor that flickers in a channel that hardly moves" {
+  spring = Spring { damping: 0.7, gain: 0.0, noise: 0.02, rounding: 0.1, seed: each(0..4) }
+  expect case_between(spring, spring).assess().verdict == :agrees
+}
+
+test "nor for its rate of rows, where the flight ends in mid-swing" {
+  spring = Spring { damping: 0.051, stroke: :doublet, seconds: 8 }
+  expect case_between(spring, spring).assess().verdict == :agrees
+}
+
 type Slip = Number where -0.5 <= it <= 0.5
 
 // The proof that a good maneuver passes takes the figures on trust, and this doesn't.
