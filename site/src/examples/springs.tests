@@ -11,6 +11,7 @@ pub type Stroke = step | doublet
 pub data Spring {
   damping: F64,
   period: F64 = 3.0,
+  sluggishness: F64 = 0.0,  // It starts to follow the control after so many seconds.
   stroke: Stroke = :step,
   pull: F64 = 3.0,
   gain: F64 = 10.0,
@@ -44,7 +45,8 @@ fn Spring.csv(self, extra_seconds: Int) -> Text {
     var control = 0.0, position = 0.0
     for (start, amount) in @moves() {
       control += amount * ((time - start) / 0.2).clamp(0.0, 1.0)
-      position += amount * (@after_ramp(time - start) - @after_ramp(time - start - 0.2)) / 0.2
+      since = time - start - @sluggishness
+      position += amount * (@after_ramp(since) - @after_ramp(since - 0.2)) / 0.2
     }
 
     elevator = @pull * control - 1.0

@@ -77,3 +77,69 @@ test "rows that are far apart don't hide a plain error, or make one up" {
   wrong = Spring { ..flight, damping: 0.25 }
   expect pitch_figure(case_between(flight, wrong), :damping).status == :departs
 }
+
+// These are in thousandths, of a damping ratio or of a degree.
+type AnyDamping = Int where 30 <= it <= 950
+type Gain = Int where -10_000 <= it <= 10_000
+type Noise = Int where 0 <= it <= 150
+
+table Sensor | rounding: F64 {
+  fine       | 0.0
+  rounded    | 0.1
+  coarse     | 0.25
+}
+
+data Flight { damping: AnyDamping, stroke: Stroke, noise: Noise, sensor: Sensor, seed: u16 }
+
+fn Flight.spring(self) -> Spring {
+  Spring {
+    damping: F64(@damping) / 1000.0,
+    stroke: @stroke,
+    noise: F64(@noise) / 1000.0,
+    rounding: @sensor.rounding,
+    seed: @seed,
+  }
+}
+
+fn departing(flight: Spring, simulator: Spring) -> List<Metric> {
+  found = case_between(flight, simulator).assess().outcomes[1].measurements
+  found.filter(it => it.status == :departs).map(it => it.metric)
+}
+
+type FewSeconds = Int where 5 <= it <= 30
+type RowsARamp = Int where 2 <= it <= 10  // The control's ramp lasts a fifth of a second.
+
+test "no figure of an exact model departs, however small the response is beside its noise" (
+  flight: Flight,
+  gain: Gain,
+  seconds: FewSeconds,
+  rows_a_ramp: RowsARamp,
+) {
+  set_time_limit(120s)
+  for scale in [1000.0, 10_000.0] {
+    spring = Spring {
+      ..flight.spring(),
+      gain: F64(gain) / scale,
+      seconds,
+      rows_a_second: 5 * rows_a_ramp,
+    }
+
+    // A flight that never changes shows no noise, so a simulator that moves departs from it.
+    readings = case_between(spring, spring).flight.trace("Pitch").samples.map(it => it.value)
+    if readings.all(it => it == readings[0]) { continue }
+    expect departing(spring, spring) == []
+  }
+}
+
+test "a lag or overshoot that's plainly wrong, or that one recording lacks, always departs" (
+  flight: Flight,
+) {
+  set_time_limit(120s)
+  spring = Spring { ..flight.spring(), stroke: :step }
+  for changed in [Spring { ..spring, sluggishness: 0.35 }, Spring { ..spring, gain: 0.0 }] {
+    expect departing(spring, changed).has(:lag) and departing(changed, spring).has(:lag)
+  }
+
+  (light, heavy) = (Spring { ..spring, damping: 0.3 }, Spring { ..spring, damping: 0.7 })
+  expect departing(light, heavy).has(:overshoot) and departing(heavy, light).has(:overshoot)
+}
