@@ -41,7 +41,8 @@ pub fn figure(value: Number?, metric: Metric) -> Text {
 }
 
 table explanation(metric: Metric, faintness: Faintness) -> Str {
-  :lag or :overshoot | _          => "They take a control and a response that both move, well clear of their noise."
+  :lag or :overshoot | :too_small => "They take a control and a response that both move, well clear of their noise."
+  :lag or :overshoot | :in_doubt  => "Its readings are too noisy or too coarse to tell whether the simulator is within tolerance."
   _                  | :too_small => "Its swings are too faint or too few to measure. That takes two in a row, each over 1% of its travel and well clear of the noise."
   _                  | :in_doubt  => "Its swings are too faint, beside the noise, to tell whether the simulator is within tolerance."
 }
@@ -49,8 +50,9 @@ table explanation(metric: Metric, faintness: Faintness) -> Str {
 // Says which of each channel's figures aren't judged, and why.
 pub fn too_faint(outcomes: [Outcome]) -> List<Text> {
   outcomes.flat_map(outcome => {
-    [[Metric.lag, Metric.overshoot], [Metric.period, Metric.damping]]
-      .filter_map(pair => why_not_judged(outcome, pair))
+    [[Metric.lag, Metric.overshoot], [Metric.period, Metric.damping]].filter_map(
+      pair => why_not_judged(outcome, pair)
+    )
   })
 }
 

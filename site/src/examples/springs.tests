@@ -6,8 +6,8 @@ import ./cases { Case, case_from }
 pub type Stroke = step | doublet
 
 // `period` is the natural one. `noise` is the standard deviation of the noise on the flight's
-// Pitch. `pull` and `gain` are how far the Elevator and the Pitch move, `rounding` is the least change
-// that the flight's sensor shows, and `delay` is how late the recorder's clock is.
+// Pitch. `pull` and `gain` are how far the Elevator and the Pitch move, `rounding` is the least
+// change that the flight's sensor shows, and `delay` is how late the recorder's clock is.
 pub data Spring {
   damping: F64,
   period: F64 = 3.0,

@@ -42,8 +42,13 @@ fn Oscillation.center(self) -> F64 {
   (@turns[0].value * @decay + @turns[1].value) / (1.0 + @decay)
 }
 
+// Noise may have moved the value, either way, by as much as `doubt`.
+pub data Estimate { value: F64, doubt: F64 }
+
+pub fn Estimate.range(self) -> (F64, F64) { (@value - @doubt, @value + @doubt) }
+
 // A figure is none where there's no such thing to measure. The overshoot is in percent.
-pub data Dynamics { lag: F64?, overshoot: F64?, oscillation: Oscillation? }
+pub data Dynamics { lag: Estimate?, overshoot: Estimate?, oscillation: Oscillation? }
 
 pub data Curves { control: List<Point>, response: List<Point> }
 
@@ -51,46 +56,68 @@ pub data Curves { control: List<Point>, response: List<Point> }
 type Shape = step | pulse
 
 // The two are measured together, so that what counts as a swing or as a step is the same for both.
-// If only one has an oscillation, it plainly oscillates and the other plainly doesn't.
-pub fn measure(flight: Curves, simulator: Curves) -> (Dynamics, Dynamics) {
+// If only one has a figure, it plainly has one and the other plainly doesn't. A change of more than
+// `tolerance` is never put down to a sensor's rounding.
+pub fn measure(flight: Curves, simulator: Curves, tolerance: F64) -> (Dynamics, Dynamics) {
   inputs = (signal.input(flight.control), signal.input(simulator.control))
-  found = swings.find(Motion(flight.response, inputs.0), Motion(simulator.response, inputs.1))
-  flown = Response(flight.response, inputs.0, found.0)
-  simulated = Response(simulator.response, inputs.1, found.1)
-  (flown.dynamics(flown.shape()), simulated.dynamics(flown.shape()))
+  roundings =
+    (signal.rounding(flight.response, tolerance), signal.rounding(simulator.response, tolerance))
+  found = swings.find(
+    Motion(flight.response, inputs.0, roundings.0),
+    Motion(simulator.response, inputs.1, roundings.1),
+  )
+  flown = Response(flight.response, inputs.0, found.0, roundings.0)
+  simulated = Response(simulator.response, inputs.1, found.1, roundings.1)
+
+  // As with swings, a response that's near the limit could count in just one of them by chance.
+  is_plain = max(flown.travel(), simulated.travel()) > 3.0 * max(flown.blur, simulated.blur)
+  has_inputs = inputs.0 is not none and inputs.1 is not none
+  shape = if is_plain and has_inputs { some(flown.shape()) } else { none }
+  (flown.dynamics(shape), simulated.dynamics(shape))
 }
 
 type Response {
   curve: List<Point>,
   input: Input?,
+  rounded_by: F64,
+  blur: F64,
   trim: F64,
   settled: F64,
   oscillation: Oscillation?,
 }
 
-fn Response.new(curve: [Point], input: Input?, found: Swings?) -> Response {
+fn Response.new(curve: [Point], input: Input?, found: Swings?, rounded_by: F64) -> Response {
+  blur = signal.blur(signal.noise(curve), rounded_by)
   before = curve.filter(point => input is some(moved) and point.time < moved.onset)
   oscillation = found.map(it => oscillation_of(it))
   trim = signal.level(before) else signal.opening_level(curve) else 0.0
   settled = oscillation?.center() else signal.closing_level(curve) else 0.0
-  Response { curve, input, trim, settled, oscillation }
+  Response { curve, input, rounded_by, blur, trim, settled, oscillation }
 }
+
+fn Response.travel(self) -> F64 { signal.reach(@curve, @trim) }
 
 fn Response.shape(self) -> Shape {
-  if (@settled - @trim).abs() >= signal.reach(@curve, @trim) / 4.0 { :step } else { :pulse }
+  if (@settled - @trim).abs() >= @travel() / 4.0 { :step } else { :pulse }
 }
 
-fn Response.dynamics(self, shape: Shape) -> Dynamics {
-  lag = @lag()
-  overshoot = if lag is none { none } else { @overshoot(shape) }
-  Dynamics { lag, overshoot, oscillation: @oscillation }
+// There's no shape unless both controls move, and at least one response plainly does.
+fn Response.dynamics(self, shape: Shape?) -> Dynamics {
+  if shape is some(known) and @lag() is some(lag) {
+    Dynamics { lag, overshoot: @overshoot(known), oscillation: @oscillation }
+  } else {
+    Dynamics { lag: none, overshoot: none, oscillation: @oscillation }
+  }
 }
 
-fn Response.lag(self) -> F64? { (try signal.onset(@curve, @trim)) - (try @input).onset }
+fn Response.lag(self) -> Estimate? {
+  (input, onset) = (try @input, try signal.onset(@curve, @trim, @rounded_by))
+  Estimate { value: onset.time - input.onset, doubt: onset.doubt.hypot(input.onset_doubt) }
+}
 
 // For a step, it's how far the response passes its new level, as a share of the step. For a pulse,
 // it's the furthest swing to one side as a share of the furthest to the other.
-fn Response.overshoot(self, shape: Shape) -> F64? {
+fn Response.overshoot(self, shape: Shape) -> Estimate? {
   var above = 0.0, below = 0.0
   for point in @curve {
     (above, below) = (max(above, point.value - @settled), max(below, @settled - point.value))
@@ -102,7 +129,18 @@ fn Response.overshoot(self, shape: Shape) -> F64? {
   }
 
   // A response that was meant to step, and hardly did, has no step to take a share of.
-  if distance > max(above, below) / 100.0 { 100.0 * past / distance } else { none }
+  if distance <= max(above, below) / 100.0 { return none }
+
+  // An error in the level that it settles at changes both the swing and what that's a share of.
+  share = past / distance
+  error = max(@blur * max(1.0, share), @drift() * (1.0 + share))
+  Estimate { value: 100.0 * share, doubt: 100.0 * error / distance }
+}
+
+// If it's still moving at the end, its closing level is only known to within a row's worth of that.
+fn Response.drift(self) -> F64 {
+  [before, last] = @curve.last_items(2) else return 0.0
+  if @oscillation is none { (last.value - before.value).abs() + @rounded_by } else { 0.0 }
 }
 
 fn oscillation_of(found: Swings) -> Oscillation {

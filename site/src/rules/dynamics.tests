@@ -16,7 +16,7 @@ fn spring(time: F64, damping: F64) -> F64 {
 }
 
 fn alone(control: List<Point>, response: List<Point>) -> Dynamics {
-  measure(Curves { control, response }, Curves { control, response }).0
+  measure(Curves { control, response }, Curves { control, response }, 0.0).0
 }
 
 fn is_about(figure: F64?, expected: F64, slack: F64) -> Bool {
@@ -27,7 +27,7 @@ test "a spring's overshoot, period and damping are the textbook's" {
   (damping, gain) = (each(0.03, 0.1, 0.2, 0.3), each(5.0, -0.02))
   root = (1.0 - damping * damping).sqrt()
   found = alone(step_at(2.0), curve(time => 70.0 + gain * spring(time - 2.0, damping)))
-  expect is_about(found.overshoot, 100.0 * (-pi * damping / root).exp(), 1.0)
+  expect is_about(found.overshoot?.value, 100.0 * (-pi * damping / root).exp(), 1.0)
   expect is_about(found.oscillation?.period, 4.0 / root, 0.02)
   expect is_about(found.oscillation?.damping_ratio(), damping, 0.002)
 }
@@ -54,9 +54,9 @@ test "swings that grow have negative damping, and never halve" {
 test "a late recorder doesn't change the lag, and a slow response does" {
   rise = curve(time => (time - 2.5).clamp(0.0, 2.0))
   late_rise = curve(time => (time - 3.5).clamp(0.0, 2.0))
-  expect is_about(alone(step_at(2.0), rise).lag, 0.995, 0.0001)
-  expect is_about(alone(step_at(3.0), late_rise).lag, 0.995, 0.0001)
-  expect is_about(alone(step_at(2.0), late_rise).lag, 1.995, 0.0001)
+  expect is_about(alone(step_at(2.0), rise).lag?.value, 0.995, 0.0001)
+  expect is_about(alone(step_at(3.0), late_rise).lag?.value, 0.995, 0.0001)
+  expect is_about(alone(step_at(2.0), late_rise).lag?.value, 1.995, 0.0001)
 }
 
 test "a response that comes back to trim overshoots by its swing to the other side" {
@@ -64,12 +64,12 @@ test "a response that comes back to trim overshoots by its swing to the other si
     4.0 * max(0.0, 1.0 - (time - 4.0).abs()) - max(0.0, 1.0 - (time - 6.0).abs())
   })
 
-  expect is_about(alone(step_at(2.0), response).overshoot, 25.0, 0.0001)
+  expect is_about(alone(step_at(2.0), response).overshoot?.value, 25.0, 0.0001)
 }
 
 test "a response that creeps up has no overshoot and no oscillation" {
   found = alone(step_at(2.0), curve(time => 1.0 - (-max(0.0, time - 2.0)).exp()))
-  expect is_about(found.overshoot, 0.0, 0.001) and found.oscillation is none
+  expect is_about(found.overshoot?.value, 0.0, 0.001) and found.oscillation is none
 }
 
 test "a channel that never moves has nothing to measure" {
@@ -84,20 +84,24 @@ fn falls_back_to(level: F64) -> Curves {
 }
 
 test "like responses have like overshoots, though one is nearer a pulse and one a step" {
-  (flown, simulated) = measure(falls_back_to(0.24), falls_back_to(0.26))
-  expect is_about(flown.overshoot, 100.0 * 0.24 / 0.76, 0.001)
-  expect is_about(simulated.overshoot, 100.0 * 0.26 / 0.74, 0.001)
+  (flown, simulated) = measure(falls_back_to(0.24), falls_back_to(0.26), 0.0)
+  expect is_about(flown.overshoot?.value, 100.0 * 0.24 / 0.76, 0.001)
+  expect is_about(simulated.overshoot?.value, 100.0 * 0.26 / 0.74, 0.001)
 }
 
 test "a simulator that all but misses the airplane's step has no overshoot" {
-  expect is_about(measure(falls_back_to(0.5), falls_back_to(0.02)).1.overshoot, 4900.0, 0.001)
-  expect measure(falls_back_to(0.5), falls_back_to(0.005)).1.overshoot is none
+  expect is_about(
+    measure(falls_back_to(0.5), falls_back_to(0.02), 0.0).1.overshoot?.value,
+    4900.0,
+    0.001,
+  )
+  expect measure(falls_back_to(0.5), falls_back_to(0.005), 0.0).1.overshoot is none
 }
 
 fn both(flight: List<Point>, simulator: List<Point>) -> (Oscillation?, Oscillation?) {
   control = step_at(2.0)
   (flown, simulated) =
-    measure(Curves { control, response: flight }, Curves { control, response: simulator })
+    measure(Curves { control, response: flight }, Curves { control, response: simulator }, 0.0)
   (flown.oscillation, simulated.oscillation)
 }
 

@@ -50,6 +50,7 @@ pub spec fn are_true_to(
   (flown, simulated) = dynamics.measure(
     curves(control.flight, response.flight, from, to),
     curves(control.simulator, response.simulator, from, to),
+    F64(response.tolerance),
   )
 
   has_each_metric(measurements) and every it in measurements {
@@ -87,9 +88,7 @@ spec fn Measurement.is_fair_to(
   margin = margin_for(@metric, tolerances, actual.value)
   is_within = -margin <= model.value - actual.value <= margin
   @tolerance == margin
-    and if @metric is :lag | :overshoot {
-      @status == if is_within { Status.agrees } else { Status.departs }
-    } else if not could_agree(actual, model, margin) {
+    and if not could_agree(actual, model, margin) {
       @status == :departs
     } else if is_within and actual.is_sharp(margin) and model.is_sharp(margin) {
       @status == :agrees
@@ -134,12 +133,13 @@ pub fn measure(
   (flown, simulated) = dynamics.measure(
     curves(control.flight, response.flight, from, to),
     curves(control.simulator, response.simulator, from, to),
+    F64(response.tolerance),
   )
 
   var measurements = Metric.all.map(metric => measure_one(metric, flown, simulated, tolerances))
 
   // A time to half that came from a doubtful figure would be as much of a guess.
-  if measurements.any(it => it.faintness == :in_doubt) {
+  if measurements.any(it => it.metric is :period | :damping and it.faintness == :in_doubt) {
     measurements[Int(Metric.time_to_half)] = Measurement {
       metric: :time_to_half,
       status: none,
@@ -177,21 +177,20 @@ pub fn unmeasured() -> List<Measurement> {
 data Figure { value: Number, least: Number, most: Number } where least <= value <= most
 
 fn figure(found: Dynamics, metric: Metric) -> Figure? {
-  // Lag and overshoot make no allowance for noise.
-  claim if metric is :lag | :overshoot and result is some(it) { it.least == it.most }
-
   value = try match metric {
-    :lag => found.lag
-    :overshoot => found.overshoot
+    :lag => found.lag?.value
+    :overshoot => found.overshoot?.value
     :period => found.oscillation?.period
     :damping => found.oscillation?.damping_ratio()
     :time_to_half => found.oscillation?.time_to_half()
   }
 
   (least, most) = match metric {
+    :lag => try found.lag?.range()
+    :overshoot => try found.overshoot?.range()
     :period => try found.oscillation?.period_range()
     :damping => try found.oscillation?.damping_range()
-    :lag | :overshoot | :time_to_half => (value, value)
+    :time_to_half => (value, value)
   }
 
   Figure {

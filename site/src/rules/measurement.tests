@@ -136,10 +136,32 @@ test "a lag or overshoot that's plainly wrong, or that one recording lacks, alwa
 ) {
   set_time_limit(120s)
   spring = Spring { ..flight.spring(), stroke: :step }
-  for changed in [Spring { ..spring, sluggishness: 0.35 }, Spring { ..spring, gain: 0.0 }] {
+
+  // The worse the readings are, the larger an error has to be before it's plain.
+  sluggishness = 0.2 + 2.0 * spring.noise + spring.rounding / 2.0
+  for changed in [Spring { ..spring, sluggishness }, Spring { ..spring, gain: 0.0 }] {
     expect departing(spring, changed).has(:lag) and departing(changed, spring).has(:lag)
   }
 
   (light, heavy) = (Spring { ..spring, damping: 0.3 }, Spring { ..spring, damping: 0.7 })
   expect departing(light, heavy).has(:overshoot) and departing(heavy, light).has(:overshoot)
+}
+
+test "a flicker while the control moves shows how coarse the sensor is for the swings that follow" {
+  spring = Spring {
+    damping: 0.03,
+    stroke: :doublet,
+    gain: 0.002,
+    noise: 0.031,
+    rounding: 0.25,
+    seconds: 10,
+    rows_a_second: 45,
+  }
+
+  expect departing(spring, spring) == []
+}
+
+test "a coarse sensor blurs the level that a flight ends at" {
+  spring = Spring { damping: 0.138, gain: 6.027, rounding: 0.25, seconds: 5, rows_a_second: 30 }
+  expect departing(spring, spring) == []
 }

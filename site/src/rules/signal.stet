@@ -56,6 +56,22 @@ pub fn resolution(curve: [Point]) -> F64 {
   steps.filter(step => step > 0.0).min_by(step => step.ordered_bits()) else 0.0
 }
 
+// The same, if the curve ever moves by that much and then stops or turns back, as a rounded one
+// does. A straight ramp has a smallest change too, but that says nothing of its sensor. A change
+// of over `most` is taken to be real.
+pub fn rounding(curve: [Point], most: F64) -> F64 {
+  smallest = resolution(curve)
+  if smallest > most { return 0.0 }
+  steps = List.filled_by(max(0, curve.size - 1), i => curve[i + 1].value - curve[i].value)
+  for i in 2..steps.size {
+    step = steps[i - 1]
+    is_alone = step * steps[i - 2] <= 0.0 and step * steps[i] <= 0.0
+    if is_alone and 0.0 < step.abs() < 1.5 * smallest { return smallest }
+  }
+
+  0.0
+}
+
 // How far a curve gets from a level, in either direction.
 pub fn reach(curve: [Point], level: F64) -> F64 {
   var furthest = 0.0
@@ -115,22 +131,44 @@ pub fn smoothed(curve: [Point], radius: F64) -> List<Point> {
 // A curve is said to begin moving when it has gone this much of the furthest that it goes.
 const onset_share = 0.25
 
-// When a curve begins to move from a level, or none if it moves no more than its noise does.
-pub fn onset(curve: [Point], level: F64) -> F64? {
-  travel = reach(curve, level)
-  if travel <= 10.0 * noise(curve) { return none }
-  time_to_leave(curve, level, travel * onset_share)
+// Noise may have moved the time, either way, by as much as `doubt`.
+pub data Onset { time: F64, doubt: F64 }
+
+// When a curve begins to move from a level, or none if it moves no more than its noise and the
+// rounding of its readings could make it.
+pub fn onset(curve: [Point], level: F64, rounded_by: F64) -> Onset? {
+  (travel, hiss) = (reach(curve, level), noise(curve))
+  if travel <= 2.0 * blur(hiss, rounded_by) { return none }
+  (distance, slack) = (travel * onset_share, max(3.0 * hiss, rounded_by))
+  time = try time_to_set_off(curve, level, distance, hiss)
+  earliest = try time_to_set_off(curve, level, distance - slack, hiss)
+  latest = try time_to_set_off(curve, level, distance + slack, hiss)
+  Onset { time, doubt: max(time - earliest, latest - time) }
+}
+
+// The most that noise and rounding are taken to change a reading by.
+pub fn blur(hiss: F64, rounded_by: F64) -> F64 { max(5.0 * hiss, rounded_by) }
+
+// When a curve gets so far from a level, on its way to somewhere that noise alone doesn't reach.
+fn time_to_set_off(curve: [Point], level: F64, distance: F64, hiss: F64) -> F64? {
+  clear = try curve.find_where(it => (it.value - level).abs() >= max(distance, blur(hiss, 0.0)))
+  from = curve[..clear].find_last_where(it => (it.value - level).abs() < distance) else 0
+  time_to_leave(curve[from..], level, distance)
 }
 
 // When a control begins to move, and when it has come to rest.
-pub data Input { onset: F64, rest: F64 }
+pub data Input { onset: F64, onset_doubt: F64 = 0.0, rest: F64 }
 
 pub fn input(control: [Point]) -> Input? {
   (opening, closing) = (try opening_level(control), try closing_level(control))
-  began = try onset(control, opening)
+  began = try onset(control, opening, 0.0)
   slack = reach(control, opening) / 10.0
   last_away = control.last_where(point => (point.value - closing).abs() > slack)
-  Input { onset: began, rest: max(began, last_away?.time else began) }
+  Input {
+    onset: began.time,
+    onset_doubt: began.doubt,
+    rest: max(began.time, last_away?.time else began.time),
+  }
 }
 
 // The first point from a time on, or the last of all if the curve has ended by then.

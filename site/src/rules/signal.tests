@@ -41,3 +41,17 @@ test "the noise that's left in means is found, even under a large swing" {
 test "readings that were rounded show their resolution" {
   expect resolution(each_second([1.0, 1.0, 2.5, 2.0, 2.0])) == 0.5 and resolution([]) == 0.0
 }
+
+test "a flicker or a stair shows a sensor's rounding, and a straight ramp or a large step doesn't" {
+  flicker = each_second([1.0, 1.0, 1.5, 1.0, 1.0])
+  expect rounding(each(flicker, each_second([1.0, 1.0, 1.5, 1.5, 2.5])), 1.0) == 0.5
+  expect rounding(each_second([1.0, 1.0, 1.5, 2.0, 2.5, 2.5]), 1.0) == 0.0
+  expect rounding(flicker, 0.4) == 0.0
+}
+
+test "a blip of noise isn't the onset of a move that comes later" {
+  var dice = random.new(1)
+  var curve = each_second(List.filled_by(400, i => F64(i / 300) * 12.0 + dice.normal()))
+  curve[100].value = 4.2
+  expect onset(curve, 0.0, 0.0) is some(found) and 298.0 < found.time < 300.0
+}

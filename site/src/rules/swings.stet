@@ -7,13 +7,14 @@ const least_noises = 10.0
 const least_share = 0.01
 
 // A response once the control has come to rest, which is at time 0.
-pub type Motion { curve: List<Point>, noise: F64, travel: F64 }
+pub type Motion { curve: List<Point>, noise: F64, rounded_by: F64 = 0.0, travel: F64 }
 
-pub fn Motion.new(response: [Point], input: Input?) -> Motion {
+pub fn Motion.new(response: [Point], input: Input?, rounded_by: F64) -> Motion {
   rest = input?.rest else response.first()?.time else 0.0
   Motion {
     curve: response.filter(it => it.time >= rest).map(it => Point { ..it, time: it.time - rest }),
     noise: signal.noise(response),
+    rounded_by,
     travel: signal.reach(response, signal.opening_level(response) else 0.0),
   }
 }
@@ -84,7 +85,7 @@ fn Motion.smoothed(self, radius: F64) -> Swings {
   noise = if rows == 1 { slow } else { max(@noise / F64(rows).sqrt(), slow / (2.0).sqrt()) }
   Swings {
     curve: signal.smoothed(@curve, radius).filter(it => radius <= it.time <= end - radius),
-    blur: max(least_noises / 2.0 * noise, signal.resolution(@curve)),
+    blur: max(least_noises / 2.0 * noise, max(signal.resolution(@curve), @rounded_by)),
   }
 }
 
