@@ -165,3 +165,16 @@ test "a coarse sensor blurs the level that a flight ends at" {
   spring = Spring { damping: 0.138, gain: 6.027, rounding: 0.25, seconds: 5, rows_a_second: 30 }
   expect departing(spring, spring) == []
 }
+
+test "swings that noise puts on either side of the limit aren't joined into one long one" {
+  spring = Spring {
+    damping: 0.03,
+    stroke: :doublet,
+    gain: 0.008,
+    noise: 0.012,
+    seconds: 13,
+    rows_a_second: 40,
+  }
+
+  expect departing(spring, spring) == []
+}
