@@ -94,12 +94,19 @@ fn Motion.smoothed(self, radius: F64) -> Swings {
 fn turns_of(curve: [Point], limit: F64) -> List<Point> {
   var turns = signal.turning_points(curve, limit)
   turns.truncate(2)
+  if turns[..] is [first, second] and not is_one_swing(curve, first, second) { return [] }
   while turns.size >= 2 {
     (before, last) = (turns[turns.size - 2], turns[turns.size - 1])
     turns.push(next_turn(curve, before, last, limit) else break)
   }
 
   turns
+}
+
+// It's several if the curve turns back by half as much on the way, though that's too faint to count.
+fn is_one_swing(curve: [Point], from: Point, to: Point) -> Bool {
+  way = curve.filter(point => from.time <= point.time <= to.time)
+  signal.turning_points(way, (to.value - from.value).abs() / 2.0).is_empty()
 }
 
 // The furthest that the curve swings back, given twice as long as the swing before took. The swing
