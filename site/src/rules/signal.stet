@@ -63,9 +63,9 @@ pub fn rounding(curve: [Point], most: F64) -> F64 {
   smallest = resolution(curve)
   if smallest > most { return 0.0 }
   steps = List.filled_by(max(0, curve.size - 1), i => curve[i + 1].value - curve[i].value)
-  for i in 2..steps.size {
-    step = steps[i - 1]
-    is_alone = step * steps[i - 2] <= 0.0 and step * steps[i] <= 0.0
+  for i, step in steps {
+    is_alone =
+      step * (steps.get(i - 1) else 0.0) <= 0.0 and step * (steps.get(i + 1) else 0.0) <= 0.0
     if is_alone and 0.0 < step.abs() < 1.5 * smallest { return smallest }
   }
 
