@@ -56,17 +56,15 @@ pub fn resolution(curve: [Point]) -> F64 {
   steps.filter(step => step > 0.0).min_by(step => step.ordered_bits()) else 0.0
 }
 
-// The same, if the curve ever moves by that much and then stops or turns back, as a rounded one
-// does. A straight ramp has a smallest change too, but that says nothing of its sensor. A change
-// of over `most` is taken to be real.
+// The same, if the curve ever jolts, as a rounded one does. A straight ramp has a smallest change
+// too, but that says nothing of its sensor. A change of over `most` is taken to be real.
 pub fn rounding(curve: [Point], most: F64) -> F64 {
   smallest = resolution(curve)
-  if smallest > most { return 0.0 }
   steps = List.filled_by(max(0, curve.size - 1), i => curve[i + 1].value - curve[i].value)
   for i, step in steps {
-    is_alone =
-      step * (steps.get(i - 1) else 0.0) <= 0.0 and step * (steps.get(i + 1) else 0.0) <= 0.0
-    if is_alone and 0.0 < step.abs() < 1.5 * smallest { return smallest }
+    (before, after) = (steps.get(i - 1) else 0.0, steps.get(i + 1) else 0.0)
+    jolt = (step - step.clamp(min(before, after), max(before, after))).abs()
+    if smallest <= most and jolt > smallest / 2.0 { return smallest }
   }
 
   0.0

@@ -47,6 +47,7 @@ test "a flicker or a stair shows a sensor's rounding, and a straight ramp or a l
   expect rounding(each(flicker, each_second([1.0, 1.0, 1.5, 1.5, 2.5])), 1.0) == 0.5
   expect rounding(each_second([1.0, 1.0, 1.5, 2.0, 2.5, 2.5]), 1.0) == 0.0
   expect rounding(each_second(each([1.5, 1.0, 1.0], [1.0, 1.0, 1.5])), 1.0) == 0.5
+  expect rounding(each_second([1.0, 1.5, 2.0, 3.0, 3.5, 4.0]), 1.0) == 0.5
   expect rounding(flicker, 0.4) == 0.0
 }
 
