@@ -131,9 +131,10 @@ fn Response.overshoot(self, shape: Shape) -> Estimate? {
   // A response that was meant to step, and hardly did, has no step to take a share of.
   if distance <= max(above, below) / 100.0 { return none }
 
-  // An error in the level that it settles at changes both the swing and what that's a share of.
+  // The level that it settles at is rounded too, and an error there changes both the swing and what
+  // that's a share of.
   share = past / distance
-  error = max(@blur * max(1.0, share), @drift() * (1.0 + share))
+  error = max((@blur + @rounded_by) * max(1.0, share), @drift() * (1.0 + share))
   Estimate { value: 100.0 * share, doubt: 100.0 * error / distance }
 }
 

@@ -162,7 +162,10 @@ test "a flicker while the control moves shows how coarse the sensor is for the s
 }
 
 test "a coarse sensor blurs the level that a flight ends at" {
-  spring = Spring { damping: 0.138, gain: 6.027, rounding: 0.25, seconds: 5, rows_a_second: 30 }
+  spring = each(
+    Spring { damping: 0.138, gain: 6.027, rounding: 0.25, seconds: 5, rows_a_second: 30 },
+    Spring { damping: 0.424, gain: -0.9951, noise: 0.066, rounding: 0.25, seed: 13, seconds: 9 },
+  )
   expect departing(spring, spring) == []
 }
 

@@ -136,22 +136,24 @@ pub data Onset { time: F64, doubt: F64 }
 // rounding of its readings could make it.
 pub fn onset(curve: [Point], level: F64, rounded_by: F64) -> Onset? {
   (travel, hiss) = (reach(curve, level), noise(curve))
+  clear = 1.5 * blur(hiss, rounded_by)
   if travel <= 2.0 * blur(hiss, rounded_by) { return none }
   (distance, slack) = (travel * onset_share, max(3.0 * hiss, rounded_by))
-  time = try time_to_set_off(curve, level, distance, hiss)
-  earliest = try time_to_set_off(curve, level, distance - slack, hiss)
-  latest = try time_to_set_off(curve, level, distance + slack, hiss)
+  time = time_to_set_off(curve, level, distance, clear)
+  earliest = time_to_set_off(curve, level, distance - slack, clear)
+  latest = time_to_set_off(curve, level, distance + slack, clear)
   Onset { time, doubt: max(time - earliest, latest - time) }
 }
 
 // The most that noise and rounding are taken to change a reading by.
 pub fn blur(hiss: F64, rounded_by: F64) -> F64 { max(5.0 * hiss, rounded_by) }
 
-// When a curve gets so far from a level, on its way to somewhere that noise alone doesn't reach.
-fn time_to_set_off(curve: [Point], level: F64, distance: F64, hiss: F64) -> F64? {
-  clear = try curve.find_where(it => (it.value - level).abs() >= max(distance, blur(hiss, 0.0)))
-  from = curve[..clear].find_last_where(it => (it.value - level).abs() < distance) else 0
-  time_to_leave(curve[from..], level, distance)
+// When a curve gets so far from a level, on its way to being `clear` of it, which no blip is.
+fn time_to_set_off(curve: [Point], level: F64, distance: F64, clear: F64) -> F64 {
+  away = curve.find_where(it => (it.value - level).abs() >= max(distance, clear))
+    else panic("its travel is further")
+  from = curve[..away].find_last_where(it => (it.value - level).abs() < distance) else 0
+  time_to_leave(curve[from..], level, distance) else panic("it's that far by `away`")
 }
 
 // When a control begins to move, and when it has come to rest.

@@ -56,4 +56,6 @@ test "a blip of noise isn't the onset of a move that comes later" {
   var curve = each_second(List.filled_by(400, i => F64(i / 300) * 12.0 + dice.normal()))
   curve[100].value = 4.2
   expect onset(curve, 0.0, 0.0) is some(found) and 298.0 < found.time < 300.0
+  flickering = each_second([0.0, 0.0, 1.0] + List.filled(20, 0.0) + [1.0, 2.0, 3.0, 4.0])
+  expect onset(flickering, 0.0, 1.0)?.time == 23.0
 }
