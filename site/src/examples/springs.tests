@@ -5,20 +5,23 @@ import ./cases { Case, case_from }
 
 pub type Stroke = step | doublet
 
-// `period` is the natural one. `noise` is the standard deviation of the noise on the flight's
-// Pitch. `pull` and `gain` are how far the Elevator and the Pitch move, `rounding` is the least
-// change that the flight's sensor shows, and `delay` is how late the recorder's clock is.
 pub data Spring {
   damping: F64,
-  period: F64 = 3.0,
+  period: F64 = 3.0,  // It's the natural one.
   sluggishness: F64 = 0.0,  // It starts to follow the control after so many seconds.
   stroke: Stroke = :step,
-  pull: F64 = 3.0,
-  gain: F64 = 10.0,
+  recovery: F64? = none,  // When the pilot pushes the other way, to end the maneuver.
+  pull: F64 = 3.0,  // How far the Elevator moves.
+  gain: F64 = 10.0,  // How far the Pitch moves.
+
+  // Only the flight has these. A noise is given by its standard deviation.
   noise: F64 = 0.0,
-  rounding: F64 = 0.0,
+  rounding: F64 = 0.0,  // The least change that the Pitch shows.
+  control_noise: F64 = 0.0,
+  blip: F64? = none,  // When one reading of the Elevator is 0.35 deg high.
   seed: Int = 0,
-  delay: F64 = 0.0,
+
+  delay: F64 = 0.0,  // How late the recorder's clock is.
   seconds: Int = 15,
   rows_a_second: Int = 20,
 }
@@ -27,7 +30,7 @@ pub fn Spring.flight_csv(self) -> Text { @csv(0) }
 
 // The simulator has no noise, and runs for a second longer at each end.
 pub fn Spring.simulator_csv(self) -> Text {
-  Spring { ..self, noise: 0.0, rounding: 0.0, rows_a_second: 25 }.csv(1)
+  Spring { ..self, noise: 0.0, rounding: 0.0, control_noise: 0.0, blip: none, rows_a_second: 25 }.csv(1)
 }
 
 pub fn case_between(flight: Spring, simulator: Spring) -> Case {
@@ -40,6 +43,7 @@ pub fn pitch_figure(case: Case, metric: Metric) -> Measurement {
 
 fn Spring.csv(self, extra_seconds: Int) -> Text {
   var text = "Time (s),Elevator (deg),Pitch (deg)\n", dice = random.new(@seed)
+  var control_dice = random.new(@seed + 1)
   for row in 0..=(@seconds + 2 * extra_seconds) * @rows_a_second {
     time = F64(row) / F64(@rows_a_second) - F64(extra_seconds)
     var control = 0.0, position = 0.0
@@ -49,7 +53,8 @@ fn Spring.csv(self, extra_seconds: Int) -> Text {
       position += amount * (@after_ramp(since) - @after_ramp(since - 0.2)) / 0.2
     }
 
-    elevator = @pull * control - 1.0
+    var elevator = @pull * control - 1.0 + @control_noise * control_dice.normal()
+    if @blip is some(at) and 0.0 <= time - at < 1.0 / F64(@rows_a_second) { elevator += 0.35 }
     var pitch = 2.0 + @gain * position + @noise * dice.normal()
     if @rounding > 0.0 { pitch = (pitch / @rounding).round() * @rounding }
     text.add("{(time + @delay).to_fixed(3)},{elevator.to_fixed(3)},{pitch.to_fixed(3)}\n")
@@ -60,7 +65,10 @@ fn Spring.csv(self, extra_seconds: Int) -> Text {
 
 // When the control moves, and by how much.
 fn Spring.moves(self) -> List<(F64, F64)> {
-  if @stroke == :step { [(2.0, 1.0)] } else { [(2.0, 1.0), (3.0, -2.0), (4.0, 1.0)] }
+  var moves: List<(F64, F64)> = [(2.0, 1.0)]
+  if @stroke == :doublet { moves += [(3.0, -2.0), (4.0, 1.0)] }
+  if @recovery is some(time) { moves.push((time, -1.0)) }
+  moves
 }
 
 // The textbook's answer to a control that rises by 1 each second, from time 0.

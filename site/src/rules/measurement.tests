@@ -181,3 +181,13 @@ test "swings that noise puts on either side of the limit aren't joined into one 
 
   expect departing(spring, spring) == []
 }
+
+test "a blip in the flight's control doesn't make the simulator seem to oscillate alone" {
+  spring = Spring { damping: 0.2, blip: 11.0 }
+  expect departing(spring, spring) == []
+}
+
+test "wrong damping still departs if the pilot recovers before the recording ends" {
+  spring = Spring { damping: 0.2, recovery: 14.0 }
+  expect departing(spring, Spring { ..spring, damping: 0.25 }) == [:damping]
+}
