@@ -191,3 +191,29 @@ test "wrong damping still departs if the pilot recovers before the recording end
   spring = Spring { damping: 0.2, recovery: 14.0 }
   expect departing(spring, Spring { ..spring, damping: 0.25 }) == [:damping]
 }
+
+type Tenths = Int where 0 <= it <= 300  // Of a second.
+type LateTenths = Int where 150 <= it <= 300
+
+test "whatever else the control does, damping departs just if it's wrong" (
+  hundredths: LightDamping,
+  stroke: Stroke,
+  control_noise: Noise,
+  blip: Tenths?,
+  recovery: LateTenths?,
+  seed: u16,
+) {
+  set_time_limit(120s)
+  spring = Spring {
+    damping: F64(hundredths) / 200.0,
+    stroke,
+    control_noise: F64(control_noise) / 400.0,
+    blip: blip.map(it => F64(it) / 10.0),
+    recovery: recovery.map(it => F64(it) / 10.0),
+    seed,
+    seconds: 30,
+  }
+
+  expect departing(spring, spring) == []
+  expect departing(spring, Spring { ..spring, damping: spring.damping + 0.05 }).has(:damping)
+}
