@@ -7,12 +7,12 @@ pub type Stroke = step | doublet
 
 pub data Spring {
   damping: F64,
-  period: F64 = 3.0,  // It's the natural one.
+  period: F64 = 3.0,        // It's the natural one.
   sluggishness: F64 = 0.0,  // It starts to follow the control after so many seconds.
   stroke: Stroke = :step,
   recovery: F64? = none,  // When the pilot pushes the other way, to end the maneuver.
-  pull: F64 = 3.0,  // How far the Elevator moves.
-  gain: F64 = 10.0,  // How far the Pitch moves.
+  pull: F64 = 3.0,        // How far the Elevator moves.
+  gain: F64 = 10.0,       // How far the Pitch moves.
 
   // Only the flight has these. A noise is given by its standard deviation.
   noise: F64 = 0.0,
@@ -30,7 +30,14 @@ pub fn Spring.flight_csv(self) -> Text { @csv(0) }
 
 // The simulator has no noise, and runs for a second longer at each end.
 pub fn Spring.simulator_csv(self) -> Text {
-  Spring { ..self, noise: 0.0, rounding: 0.0, control_noise: 0.0, blip: none, rows_a_second: 25 }.csv(1)
+  Spring {
+    ..self,
+    noise: 0.0,
+    rounding: 0.0,
+    control_noise: 0.0,
+    blip: none,
+    rows_a_second: 25,
+  }.csv(1)
 }
 
 pub fn case_between(flight: Spring, simulator: Spring) -> Case {

@@ -1,6 +1,6 @@
 // Measures how a channel answers the control. Each recording is measured against its own control
 // input and its own trim, so a late recorder or a different start doesn't change the figures.
-import ./signal { Input, Point }
+import ./signal { Hold, Input, Point }
 import ./swings { Motion, Swings }
 
 // `decay` is the size of each swing as a share of the one before, and is over 1 if they grow.
@@ -59,46 +59,75 @@ type Shape = step | pulse
 // If only one has a figure, it plainly has one and the other plainly doesn't. A change of more than
 // `tolerance` is never put down to a sensor's rounding.
 pub fn measure(flight: Curves, simulator: Curves, tolerance: F64) -> (Dynamics, Dynamics) {
-  inputs = (signal.input(flight.control), signal.input(simulator.control))
-  roundings =
-    (signal.rounding(flight.response, tolerance), signal.rounding(simulator.response, tolerance))
-  found = swings.find(
-    Motion(flight.response, inputs.0, roundings.0),
-    Motion(simulator.response, inputs.1, roundings.1),
-  )
-  flown = Response(flight.response, inputs.0, found.0, roundings.0)
-  simulated = Response(simulator.response, inputs.1, found.1, roundings.1)
+  var flown = Response(flight, tolerance), simulated = Response(simulator, tolerance)
+  found = find_swings(flown, simulated)
+  flown.oscillation = found.0.map(it => oscillation_of(it))
+  simulated.oscillation = found.1.map(it => oscillation_of(it))
 
   // As with swings, a response that's near the limit could count in just one of them by chance.
   is_plain = max(flown.travel(), simulated.travel()) > 3.0 * max(flown.blur, simulated.blur)
-  has_inputs = inputs.0 is not none and inputs.1 is not none
+  has_inputs = flown.input is not none and simulated.input is not none
   shape = if is_plain and has_inputs { some(flown.shape()) } else { none }
   (flown.dynamics(shape), simulated.dynamics(shape))
 }
 
+// Both are searched over the same part of the maneuver, or one could have more time to swing.
+// That's once both controls are at rest or while they're held before that, and the longer is tried
+// first.
+fn find_swings(flown: Response, simulated: Response) -> (Swings?, Swings?) {
+  lead = if flown.input is none { simulated } else { flown }
+  input = lead.input else return swings.find(flown.whole_motion(), simulated.whole_motion())
+  rest = max(flown.time_to_rest(), simulated.time_to_rest())
+  at_rest = Hold { from: rest, to: F64.infinity() }
+  held = signal.longest_hold(lead.control, input)
+  is_held_longer = lead.curve.all(point => point.time < input.onset + rest + held.seconds())
+  for hold in if is_held_longer { [held, at_rest] } else { [at_rest, held] } {
+    found = swings.find(flown.motion(hold, input), simulated.motion(hold, input))
+    if found is not (none, none) { return found }
+  }
+
+  (none, none)
+}
+
 type Response {
+  control: List<Point>,
   curve: List<Point>,
   input: Input?,
   rounded_by: F64,
   blur: F64,
   trim: F64,
-  settled: F64,
-  oscillation: Oscillation?,
+  oscillation: Oscillation? = none,
 }
 
-fn Response.new(curve: [Point], input: Input?, found: Swings?, rounded_by: F64) -> Response {
+fn Response.new(curves: Curves, tolerance: F64) -> Response {
+  (curve, input) = (curves.response, signal.input(curves.control))
+  rounded_by = signal.rounding(curve, tolerance)
   blur = signal.blur(signal.noise(curve), rounded_by)
   before = curve.filter(point => input is some(moved) and point.time < moved.onset)
-  oscillation = found.map(it => oscillation_of(it))
   trim = signal.level(before) else signal.opening_level(curve) else 0.0
-  settled = oscillation?.center() else signal.closing_level(curve) else 0.0
-  Response { curve, input, rounded_by, blur, trim, settled, oscillation }
+  Response { control: curves.control, curve, input, rounded_by, blur, trim }
+}
+
+fn Response.time_to_rest(self) -> F64 { @input.map(it => it.rest - it.onset) else 0.0 }
+
+// It's timed by `other` if its own control shows no input.
+fn Response.motion(self, hold: Hold, other: Input) -> Motion {
+  onset = (@input else other).onset
+  Motion(@curve, onset + hold.from, onset + hold.to, @rounded_by)
+}
+
+fn Response.whole_motion(self) -> Motion {
+  Motion(@curve, @curve.first()?.time else 0.0, F64.infinity(), @rounded_by)
+}
+
+fn Response.settled(self) -> F64 {
+  @oscillation?.center() else signal.closing_level(@curve) else 0.0
 }
 
 fn Response.travel(self) -> F64 { signal.reach(@curve, @trim) }
 
 fn Response.shape(self) -> Shape {
-  if (@settled - @trim).abs() >= @travel() / 4.0 { :step } else { :pulse }
+  if (@settled() - @trim).abs() >= @travel() / 4.0 { :step } else { :pulse }
 }
 
 // There's no shape unless both controls move, and at least one response plainly does.
@@ -118,13 +147,14 @@ fn Response.lag(self) -> Estimate? {
 // For a step, it's how far the response passes its new level, as a share of the step. For a pulse,
 // it's the furthest swing to one side as a share of the furthest to the other.
 fn Response.overshoot(self, shape: Shape) -> Estimate? {
+  settled = @settled()
   var above = 0.0, below = 0.0
   for point in @curve {
-    (above, below) = (max(above, point.value - @settled), max(below, @settled - point.value))
+    (above, below) = (max(above, point.value - settled), max(below, settled - point.value))
   }
 
   (past, distance) = match shape {
-    :step => (if @settled > @trim { above } else { below }, (@settled - @trim).abs())
+    :step => (if settled > @trim { above } else { below }, (settled - @trim).abs())
     :pulse => (min(above, below), max(above, below))
   }
 

@@ -162,13 +162,37 @@ pub data Input { onset: F64, onset_doubt: F64 = 0.0, rest: F64 }
 pub fn input(control: [Point]) -> Input? {
   (opening, closing) = (try opening_level(control), try closing_level(control))
   began = try onset(control, opening, 0.0)
-  slack = reach(control, opening) / 10.0
+  slack = slack_in(control)
   last_away = control.last_where(point => (point.value - closing).abs() > slack)
   Input {
     onset: began.time,
     onset_doubt: began.doubt,
     rest: max(began.time, last_away?.time else began.time),
   }
+}
+
+// How far a control may stray and still count as held.
+fn slack_in(control: [Point]) -> F64 {
+  max(reach(control, opening_level(control) else 0.0) / 10.0, blur(noise(control), 0.0))
+}
+
+// A time for which a control is held still, in seconds from its onset.
+pub data Hold { from: F64, to: F64 }
+
+pub fn Hold.seconds(self) -> F64 { @to - @from }
+
+// The longest of them between a control's onset and its coming to rest.
+pub fn longest_hold(control: [Point], input: Input) -> Hold {
+  slack = slack_in(control)
+  during = control.filter(point => input.onset <= point.time <= input.rest)
+  var longest = Hold { from: 0.0, to: 0.0 }, start = during.first() else return longest
+  for point in during {
+    if (point.value - start.value).abs() > slack { start = point }
+    hold = Hold { from: start.time - input.onset, to: point.time - input.onset }
+    if hold.seconds() > longest.seconds() { longest = hold }
+  }
+
+  longest
 }
 
 // The first point from a time on, or the last of all if the curve has ended by then.

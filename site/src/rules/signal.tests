@@ -59,3 +59,8 @@ test "a blip of noise isn't the onset of a move that comes later" {
   flickering = each_second([0.0, 0.0, 1.0] + List.filled(20, 0.0) + [1.0, 2.0, 3.0, 4.0])
   expect onset(flickering, 0.0, 1.0)?.time == 23.0
 }
+
+test "the longest hold is found between a control's moves" {
+  control = each_second([0.0, 0.0, 0.0, 4.0, 4.0] + List.filled(9, -4.0) + List.filled(20, 0.0))
+  expect longest_hold(control, Input { onset: 2.25, rest: 13.0 }) == Hold { from: 2.75, to: 10.75 }
+}

@@ -1,18 +1,19 @@
 // Finds the swings that follow the control's input, and leaves out those that are too faint to use.
-import ./signal { Input, Point }
+import ./signal { Point }
 
 // A swing is too faint unless it's over this many times the noise that's left after smoothing, and
 // over this share of the response's travel.
 const least_noises = 10.0
 const least_share = 0.01
 
-// A response once the control has come to rest, which is at time 0.
+// A response while the control is held still, which it is from time 0.
 pub type Motion { curve: List<Point>, noise: F64, rounded_by: F64 = 0.0, travel: F64 }
 
-pub fn Motion.new(response: [Point], input: Input?, rounded_by: F64) -> Motion {
-  rest = input?.rest else response.first()?.time else 0.0
+pub fn Motion.new(response: [Point], from: F64, to: F64, rounded_by: F64) -> Motion {
   Motion {
-    curve: response.filter(it => it.time >= rest).map(it => Point { ..it, time: it.time - rest }),
+    curve: response
+      .filter(it => from <= it.time <= to)
+      .map(it => Point { ..it, time: it.time - from }),
     noise: signal.noise(response),
     rounded_by,
     travel: signal.reach(response, signal.opening_level(response) else 0.0),
@@ -103,7 +104,8 @@ fn turns_of(curve: [Point], limit: F64) -> List<Point> {
   turns
 }
 
-// It's several if the curve turns back by half as much on the way, though that's too faint to count.
+// It's several if the curve turns back by half as much on the way, though that's too faint to
+// count.
 fn is_one_swing(curve: [Point], from: Point, to: Point) -> Bool {
   way = curve.filter(point => from.time <= point.time <= to.time)
   signal.turning_points(way, (to.value - from.value).abs() / 2.0).is_empty()

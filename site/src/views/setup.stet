@@ -125,7 +125,7 @@ view DynamicTolerances(id: Str, review: Review) {
           unit="%"
           on.enter={library.change_review(id, it => it.dynamics.period = value)}
         />
-        <small>"The time of one cycle, once the control is at rest."</small>
+        <small>"The time of one cycle, while the control is held still."</small>
       </label>
       <label>
         "Damping ratio"
