@@ -127,7 +127,7 @@ fn Response.settled(self) -> F64 {
 fn Response.travel(self) -> F64 { signal.reach(@curve, @trim) }
 
 fn Response.shape(self) -> Shape {
-  if (@settled() - @trim).abs() >= @travel() / 4.0 { :step } else { :pulse }
+  if (@settled() - @trim).abs() >= max(@travel() / 4.0, 2.0 * @blur) { :step } else { :pulse }
 }
 
 // There's no shape unless both controls move, and at least one response plainly does.

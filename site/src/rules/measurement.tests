@@ -217,3 +217,18 @@ test "whatever else the control does, damping departs just if it's wrong" (
   expect departing(spring, spring) == []
   expect departing(spring, Spring { ..spring, damping: spring.damping + 0.05 }).has(:damping)
 }
+
+test "a flicker at the end doesn't turn a pulse into a step" {
+  spring = Spring {
+    damping: 0.112,
+    stroke: :doublet,
+    gain: -0.0984,
+    noise: 0.023,
+    rounding: 0.1,
+    seed: 14,
+    seconds: 16,
+    rows_a_second: 10,
+  }
+
+  expect departing(spring, spring) == []
+}
