@@ -75,11 +75,11 @@ pub fn measure(flight: Curves, simulator: Curves, tolerance: F64) -> (Dynamics, 
 // That's once both controls are at rest or while they're held before that, and the longer is tried
 // first.
 fn find_swings(flown: Response, simulated: Response) -> (Swings?, Swings?) {
-  lead = if flown.input is none { simulated } else { flown }
+  lead = if flown.control_noise() <= simulated.control_noise() { flown } else { simulated }
   input = lead.input else return swings.find(flown.whole_motion(), simulated.whole_motion())
   rest = max(flown.time_to_rest(), simulated.time_to_rest())
   at_rest = Hold { from: rest, to: F64.infinity() }
-  held = signal.longest_hold(lead.control, input)
+  held = signal.longest_hold(lead.control, Input { ..input, rest: input.onset + rest })
   is_held_longer = lead.curve.all(point => point.time < input.onset + rest + held.seconds())
   for hold in if is_held_longer { [held, at_rest] } else { [at_rest, held] } {
     found = swings.find(flown.motion(hold, input), simulated.motion(hold, input))
@@ -106,6 +106,11 @@ fn Response.new(curves: Curves, tolerance: F64) -> Response {
   before = curve.filter(point => input is some(moved) and point.time < moved.onset)
   trim = signal.level(before) else signal.opening_level(curve) else 0.0
   Response { control: curves.control, curve, input, rounded_by, blur, trim }
+}
+
+// A control that shows no input is the worst to go by.
+fn Response.control_noise(self) -> F64 {
+  if @input is none { F64.infinity() } else { signal.noise(@control) }
 }
 
 fn Response.time_to_rest(self) -> F64 { @input.map(it => it.rest - it.onset) else 0.0 }

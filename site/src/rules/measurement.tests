@@ -188,7 +188,10 @@ test "a blip in the flight's control doesn't make the simulator seem to oscillat
 }
 
 test "wrong damping still departs if the pilot recovers before the recording ends" {
-  spring = Spring { damping: 0.2, recovery: 14.0 }
+  spring = each(
+    Spring { damping: 0.2, recovery: 14.0 },
+    Spring { damping: 0.2, recovery: 14.9, control_noise: 0.25 },
+  )
   expect departing(spring, Spring { ..spring, damping: 0.25 }) == [:damping]
 }
 
