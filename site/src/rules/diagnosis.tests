@@ -45,6 +45,38 @@ test "the model isn't blamed if the simulator was flown differently" {
   expect causes(case_from(run(), run(pull: 15, gain: 30))) == [:input, :input]
 }
 
+type Second = Int where 0 <= it <= 24
+type Push = Int where 0 <= it <= 2
+
+// The stick moves after `stick_at`, and the throttle by ten times `push` from one time to another.
+// The throttle's readings are lost from one time to another too.
+data Flying { stick_at: Second, throttle: (Second, Second), push: Push, lost: (Second, Second) }
+
+// The model is always the same.
+fn Flying.csv(self) -> Text {
+  rows = List.filled_by(25, t => {
+    stick = if t > @stick_at { 10 } else { 0 }
+    throttle = if @throttle.0 < t <= @throttle.1 { 10 * @push } else { 0 }
+    reading = if @lost.0 < t <= @lost.1 { "" } else { "{throttle}" }
+    "{t},{stick},{reading},{100 + 2 * stick + throttle}"
+  })
+
+  "t,Stick,Throttle,Speed (kt)\n{rows.join("\n")}"
+}
+
+const steady = Flying { stick_at: 5, throttle: (12, 15), push: 0, lost: (0, 0) }
+
+test "the model isn't blamed for what a control may have done in a gap, or with no partner" {
+  pushed = Flying { ..steady, push: 1 }
+  expect not causes(case_from(Flying { ..pushed, lost: (11, 16) }.csv(), steady.csv())).has(:model)
+  expect not causes(case_from(pushed.csv(), steady.csv().replace("Throttle", "Fuel"))).has(:model)
+}
+
+test "nor if the shift that lines one control up would pull another out of line" {
+  flight = Flying { ..steady, push: 1 }
+  expect causes(case_from(flight.csv(), Flying { ..flight, stick_at: 7 }.csv())) == [:delay, :input]
+}
+
 test "nothing is blamed if no control moves" {
   expect causes(case_from(run(pull: 0), run(at: 7, pull: 0))) == [:undecided]
 }
