@@ -77,6 +77,18 @@ test "nor if the shift that lines one control up would pull another out of line"
   expect causes(case_from(flight.csv(), Flying { ..flight, stick_at: 7 }.csv())) == [:delay, :input]
 }
 
+test "a right model is never blamed, however it was flown and whatever was lost" (
+  flight: Flying,
+  simulator: Flying,
+  is_paired: Bool,
+) {
+  for run in [simulator, Flying { ..simulator, stick_at: flight.stick_at }] {
+    var case = case_from(flight.csv(), run.csv())
+    if not is_paired { case.review.channels[1].pair_with(none) }
+    expect not causes(case).has(:model)
+  }
+}
+
 test "nothing is blamed if no control moves" {
   expect causes(case_from(run(pull: 0), run(at: 7, pull: 0))) == [:undecided]
 }
