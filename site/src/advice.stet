@@ -28,7 +28,12 @@ pub fn advise(assessed: Assessment, diagnosed: Diagnosis, review: Review) -> Lis
     if finding.cause == :model { points.push(on_model(outcome, finding, review)) }
   }
 
-  rest = [on_input(diagnosed, review), on_unknown(diagnosed, review), on_short_run(assessed)]
+  rest = [
+    on_input(diagnosed, review),
+    on_unknown_input(diagnosed, review),
+    on_unknown(diagnosed, review),
+    on_short_run(assessed),
+  ]
   points + rest.filter_map(point => point) + assessed.outcomes.filter_map(it => on_gaps(it))
 }
 
@@ -119,6 +124,15 @@ fn on_input(diagnosed: Diagnosis, review: Review) -> Point? {
     topic: :input,
     title: "The simulator wasn't flown the same way",
     detail: "No shift makes the controls match, so the model can't be blamed for {names}. Run it again with the flight's inputs.",
+  }
+}
+
+fn on_unknown_input(diagnosed: Diagnosis, review: Review) -> Point? {
+  names = try channels_with([:unknown_input], diagnosed, review)
+  Point {
+    topic: :unknown,
+    title: "There's a departure in {names}",
+    detail: "Part of a control's record is missing, so the simulator may not have been flown the same way, and the model can't be blamed.",
   }
 }
 

@@ -86,3 +86,11 @@ test "a wrong model's figures are given as they are with the controls lined up" 
   expect late.map(it => it.topic) == [:delay, :model]
   expect late[1].detail == "{on_time.detail} That's with the controls lined up."
 }
+
+test "a departure isn't offered as a fault while a control has a gap" {
+  flight = Spring { damping: 0.2 }.flight_csv().replace("\n6.000,2.000,", "\n6.000,,")
+  points = points_on(case_from(flight, Spring { damping: 0.7 }.simulator_csv()))
+  expect points.map(it => (it.title, it.remedy))
+    == [("There's a departure in Pitch", none), ("Elevator has a gap", none)]
+  expect points[0].detail.starts_with("Part of a control's record is missing")
+}

@@ -9,8 +9,9 @@ import ./recording { Recording }
 import ./review { Review }
 import ./signal { Input }
 
-// With `input`, the controls themselves don't match, so nothing can be said about the model.
-pub type Cause = delay | start | delay_and_start | input | model | undecided
+// With `input`, the controls themselves don't match, so nothing can be said about the model. With
+// `unknown_input`, too much of one is missing to tell whether they do.
+pub type Cause = delay | start | delay_and_start | input | unknown_input | model | undecided
 
 // `offset` is the one that would bring the channel into tolerance, if it needs a new one.
 // `differences` are the figures that depart once the controls line up.
@@ -38,26 +39,46 @@ pub fn diagnose(
   flight: Recording,
   simulator: Recording,
 ) -> Diagnosis {
-  timing = timing_of(review, flight, simulator)
-  var findings = List<Finding>()
-  var is_input_different = false
-  for outcome in assessed.outcomes {
-    if outcome.status() != :departs { continue }
-    finding = match timing {
-      some(known) => explain(outcome, known, review, simulator)
-      none => Finding { index: outcome.index, cause: :undecided }
-    }
-
-    if finding.cause == :model and outcome.channel.role == :control { is_input_different = true }
-    findings.push(finding)
+  departing = assessed.outcomes.filter(outcome => outcome.status() == :departs)
+  timing = timing_of(review, flight, simulator) else {
+    undecided = departing.map(outcome => Finding { index: outcome.index, cause: :undecided })
+    return Diagnosis { shift: none, findings: undecided }
   }
+
+  var findings = departing.map(outcome => explain(outcome, timing, review, simulator))
 
   // A simulator that was flown differently would respond differently, even with a perfect model.
-  for edit finding in findings {
-    if finding.cause == :model and is_input_different { finding.cause = :input }
+  if findings.any(finding => finding.cause == :model)
+      and doubt_about_controls(assessed, timing, review, simulator) is some(doubt) {
+    for edit finding in findings {
+      if finding.cause == :model { finding.cause = doubt }
+    }
   }
 
-  Diagnosis { shift: timing?.shift, findings }
+  Diagnosis { shift: timing.shift, findings }
+}
+
+// It's none if every control is shown to match with the one shift, even those that agree without
+// it.
+fn doubt_about_controls(
+  assessed: Assessment,
+  timing: Timing,
+  review: Review,
+  simulator: Recording,
+) -> Cause? {
+  var doubt: Cause? = none
+  for control in assessed.outcomes {
+    if control.channel.role != :control { continue }
+    cause = explain(control, timing, review, simulator).cause
+    if cause == :model { return :input }
+
+    // A run that's merely short leaves no doubt, since nothing is compared beyond its ends.
+    compared = trial(control, simulator, timing.shift, 0)
+    (from, to) = compared.overlap()
+    if cause == :undecided or compared.has_gap_between(from, to) { doubt = :unknown_input }
+  }
+
+  doubt
 }
 
 fn timing_of(review: Review, flight: Recording, simulator: Recording) -> Timing? {
