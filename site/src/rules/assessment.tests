@@ -91,6 +91,32 @@ test "the maneuver is timed by the control that moves first" {
   expect lead_control(case.review, case.flight)?.name == "Stick"
 }
 
+// The rudder is first in the files, and the flight's strays from zero in the rows that are given.
+fn with_idle_rudder(flight: Spring, simulator: Spring, strays: [(Int, Number)]) -> Case {
+  var case =
+    case_from(add_rudder(flight.flight_csv(), strays), add_rudder(simulator.simulator_csv(), []))
+  case.review.channels[0].tolerance = 0.5
+  case
+}
+
+fn add_rudder(csv: Str, strays: [(Int, Number)]) -> Text {
+  var text = ""
+  for row, line in csv.lines() {
+    reading = strays.first_where(it => it.0 == row)?.1 else 0
+    (time, rest) = line.cut(',')
+    text.add("{time},{if row == 0 { "Rudder" } else { reading.text() }},{rest else ""}\n")
+  }
+
+  text
+}
+
+test "a flicker in a control that's left alone doesn't time the maneuver" {
+  flight = Spring { damping: 0.2, gain: 2.0 }
+  case = with_idle_rudder(flight, Spring { ..flight, sluggishness: 0.3 }, [(10, 0.01)])
+  expect lead_control(case.review, case.flight)?.name == "Elevator"
+  expect case.assess().verdict == :departs
+}
+
 test "a well-damped model that's within its tolerance agrees" {
   (flown, simulated) = each((0.38, 0.385), (0.385, 0.38))
   case = case_between(Spring { damping: flown }, Spring { damping: simulated })
