@@ -91,15 +91,18 @@ test "the maneuver is timed by the control that moves first" {
   expect lead_control(case.review, case.flight)?.name == "Stick"
 }
 
+type Row = Int where 1 <= it <= 300
+type Stray = Number where -0.25 <= it <= 0.25
+
 // The rudder is first in the files, and the flight's strays from zero in the rows that are given.
-fn with_idle_rudder(flight: Spring, simulator: Spring, strays: [(Int, Number)]) -> Case {
+fn with_idle_rudder(flight: Spring, simulator: Spring, strays: [(Row, Stray)]) -> Case {
   var case =
     case_from(add_rudder(flight.flight_csv(), strays), add_rudder(simulator.simulator_csv(), []))
   case.review.channels[0].tolerance = 0.5
   case
 }
 
-fn add_rudder(csv: Str, strays: [(Int, Number)]) -> Text {
+fn add_rudder(csv: Str, strays: [(Row, Stray)]) -> Text {
   var text = ""
   for row, line in csv.lines() {
     reading = strays.first_where(it => it.0 == row)?.1 else 0
@@ -115,6 +118,14 @@ test "a flicker in a control that's left alone doesn't time the maneuver" {
   case = with_idle_rudder(flight, Spring { ..flight, sluggishness: 0.3 }, [(10, 0.01)])
   expect lead_control(case.review, case.flight)?.name == "Elevator"
   expect case.assess().verdict == :departs
+}
+
+test "a control that stays within its tolerance changes no measurement" (
+  strays: List<(Row, Stray)>,
+) {
+  (flight, simulator) = (Spring { damping: 0.2 }, Spring { damping: 0.25, sluggishness: 0.3 })
+  expect with_idle_rudder(flight, simulator, strays).assess().outcomes[2].measurements
+    == case_between(flight, simulator).assess().outcomes[1].measurements
 }
 
 test "a well-damped model that's within its tolerance agrees" {
