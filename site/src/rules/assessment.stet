@@ -191,13 +191,18 @@ fn measurements_of(
   measurement.measure(control else return measurement.unmeasured(), response, review.dynamics)
 }
 
-// The control that the maneuver is timed by. It's the first that the pilot moved.
+// The control that the maneuver is timed by. It's the first that the pilot moved, and a change
+// that's within a control's tolerance counts as a move only if there's no other.
 pub fn lead_control(review: Review, flight: Recording) -> Channel? {
   claim (result is not none) == has_role(review, :control)
   claim if result is some(channel) { channel.role == :control and review.channels.has(channel) }
 
   controls = review.channels.filter(channel => channel.role == :control)
-  controls.min_by(it => alignment.input_of(flight.trace(it.name))?.onset else F64.infinity())
+  controls.min_by(control => {
+    flown = flight.trace(control.name)
+    input = alignment.input_of(flown)
+    (input is none or flown.travel() <= control.tolerance, input?.onset else F64.infinity())
+  })
 }
 
 // Like responses mean nothing unless the inputs are shown to be alike, so a pass needs both.

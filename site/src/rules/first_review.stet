@@ -96,7 +96,6 @@ fn first_channel(column: Column, simulator: Recording) -> Channel {
 
 // This is rounded to one digit, so that it looks like the guess that it is.
 fn tenth_of_travel(column: Column) -> Margin {
-  values = column.trace.samples.filter_map(sample => sample.value)
-  tenth = F64((values.max() else 0) - (values.min() else 0)) / 10.0
+  tenth = F64(column.trace.travel()) / 10.0
   number.rounded(tenth, number.places_for(tenth, 1))
 }

@@ -114,6 +114,12 @@ pub fn Trace.end(self) -> Number {
   @samples.last()?.time else 0
 }
 
+// From the lowest reading to the highest.
+pub fn Trace.travel(self) -> Number {
+  values = @samples.filter_map(sample => sample.value)
+  (values.max() else 0) - (values.min() else 0)
+}
+
 pub spec fn Trace.has_row_at(self, time: Number) -> Bool {
   any sample in @samples { sample.time == time }
 }
