@@ -94,3 +94,11 @@ test "a departure isn't offered as a fault while a control has a gap" {
     == [("There's a departure in Pitch", none), ("Elevator has a gap", none)]
   expect points[0].detail.starts_with("Part of a control's record is missing")
 }
+
+test "a clock that's hours out is a delay, and not a run that's too short" {
+  flight = Spring { damping: 0.2, delay: 43_200.0 }
+  points = points_on(case_between(flight, Spring { damping: 0.2 }))
+  expect points.map(it => it.title) == ["The simulator is 43200 s early"]
+  expect points[0].detail
+    == "A shift of +43200 s lines the controls up, and is needed for the run to cover the flight. That's beyond the limit of ±0.5 s, so it can't be accepted."
+}
