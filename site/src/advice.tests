@@ -1,5 +1,5 @@
 import ./examples/cases { Case, case_from, case_of }
-import ./examples/springs { Spring, case_between }
+import ./examples/springs { Spring, Stroke, case_between }
 
 fn points_on(case: Case) -> List<Point> {
   assessed = case.assess()
@@ -101,4 +101,21 @@ test "a clock that's hours out is a delay, and not a run that's too short" {
   expect points.map(it => it.title) == ["The simulator is 43200 s early"]
   expect points[0].detail
     == "A shift of +43200 s lines the controls up, and is needed for the run to cover the flight. That's beyond the limit of ±0.5 s, so it can't be accepted."
+}
+
+type Seconds = Int where -30 <= it <= 30
+
+test "following the findings passes a right model, however far out its clock is" (
+  delay: Seconds,
+  stroke: Stroke,
+) {
+  set_time_limit(120s)
+  flight = Spring { damping: 0.2, stroke }
+  var case = case_between(flight, Spring { ..flight, delay: F64(delay) })
+  case.review.shift.set_limit(31)
+  for point in points_on(case) {
+    if point.remedy is some(:allow(:shift, amount)) { case.review.shift.accept(amount, "Clock") }
+  }
+
+  expect case.assess().verdict.is_pass
 }
