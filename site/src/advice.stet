@@ -21,7 +21,7 @@ pub data Point { topic: Topic, title: Text, detail: Text, remedy: Remedy? = none
 
 pub fn advise(assessed: Assessment, diagnosed: Diagnosis, review: Review) -> List<Point> {
   if assessed.verdict.is_pass { return [on_agreement(assessed, review)] }
-  var points = [on_setup(review), on_delay(diagnosed, review)].filter_map(point => point)
+  var points = [on_setup(review), on_delay(assessed, diagnosed, review)].filter_map(point => point)
   for outcome in assessed.outcomes {
     finding = diagnosed.finding_for(outcome.index) else continue
     if finding.offset is some(offset) { points.push(on_start(outcome, offset)) }
@@ -32,7 +32,7 @@ pub fn advise(assessed: Assessment, diagnosed: Diagnosis, review: Review) -> Lis
     on_input(diagnosed, review),
     on_unknown_input(diagnosed, review),
     on_unknown(diagnosed, review),
-    on_short_run(assessed),
+    on_short_run(assessed, diagnosed, review),
   ]
   points + rest.filter_map(point => point) + assessed.outcomes.filter_map(it => on_gaps(it))
 }
@@ -61,13 +61,14 @@ fn channels_with(causes: [Cause], diagnosed: Diagnosis, review: Review) -> Text?
   wording.listed(found.map(finding => review.channels[finding.index].name))
 }
 
-fn on_delay(diagnosed: Diagnosis, review: Review) -> Point? {
-  names = try channels_with([:delay, :delay_and_start], diagnosed, review)
+fn on_delay(assessed: Assessment, diagnosed: Diagnosis, review: Review) -> Point? {
+  names = channels_with([:delay, :delay_and_start], diagnosed, review)
+  if names is none and not is_run_misplaced(assessed, diagnosed, review) { return none }
+  need = names else "the run to cover the flight"
   shift = try diagnosed.shift
   behind = review.shift.amount() - shift
   subject = if review.shift.grant is none { "The simulator" } else { "As shifted, the simulator" }
-  effect =
-    "A shift of {number.signed(shift, "s")} lines the controls up, and is needed for {names}."
+  effect = "A shift of {number.signed(shift, "s")} lines the controls up, and is needed for {need}."
   Point {
     topic: :delay,
     title: "{subject} is {number.plain(behind.abs())} s {if behind > 0 { "late" } else { "early" }}",
@@ -146,12 +147,24 @@ fn on_unknown(diagnosed: Diagnosis, review: Review) -> Point? {
   }
 }
 
-// All the simulator's columns share their rows, so any one of them shows how long it ran.
-fn on_short_run(assessed: Assessment) -> Point? {
-  compared = (try assessed.outcomes.first_where(it => it.channel.source is not none)).comparison
-  (from, to) = compared.overlap()
-  uncovered = compared.flight.end() - compared.flight.start() - max(0, to - from)
-  if uncovered == 0 { return none }
+// How much of the flight the simulator's run would miss, if it were moved by so much more. All its
+// columns share their rows, so any one of them shows how long it ran.
+fn time_missed(assessed: Assessment, moved_by: Number) -> Number {
+  paired = assessed.outcomes.first_where(it => it.channel.source is not none) else return 0
+  (flight, run) = (paired.comparison.flight, paired.comparison.simulator)
+  covered = min(flight.end(), run.end() + moved_by) - max(flight.start(), run.start() + moved_by)
+  flight.end() - flight.start() - max(0, covered)
+}
+
+// Whether lining the controls up would make up most of what the run misses.
+fn is_run_misplaced(assessed: Assessment, diagnosed: Diagnosis, review: Review) -> Bool {
+  shift = diagnosed.shift else return false
+  time_missed(assessed, shift - review.shift.amount()) * 2 < time_missed(assessed, 0)
+}
+
+fn on_short_run(assessed: Assessment, diagnosed: Diagnosis, review: Review) -> Point? {
+  uncovered = time_missed(assessed, 0)
+  if uncovered == 0 or is_run_misplaced(assessed, diagnosed, review) { return none }
   Point {
     topic: :gap,
     title: "The simulator's run misses {wording.duration(uncovered)} of the flight",
