@@ -47,6 +47,8 @@ test "a saved file that can no longer be read is one long gap" {
   tab.reload()
   tab.click("Open Old")
   expect verdict(tab) == "Incomplete"
+  expect not tab.is_visible("The traces agree. Only the faults below stand.")
+  expect tab.texts(css(".findings .topic")) == ["Missing data"]
   tab.click("Report")
   expect tab.texts(css(".report .verdict")) == ["Incomplete"]
 }
