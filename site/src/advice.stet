@@ -32,6 +32,7 @@ pub fn advise(assessed: Assessment, diagnosed: Diagnosis, review: Review) -> Lis
     on_input(diagnosed, review),
     on_unknown_input(diagnosed, review),
     on_unknown(diagnosed, review),
+    on_lost_flight(assessed),
     on_short_run(assessed, diagnosed, review),
   ]
   points + rest.filter_map(point => point) + assessed.outcomes.filter_map(it => on_gaps(it))
@@ -144,6 +145,15 @@ fn on_unknown(diagnosed: Diagnosis, review: Review) -> Point? {
     title: "There's a departure in {names}",
     detail: "To tell why, both recordings have to show a steady start and then a control moving.",
     remedy: :set_up,
+  }
+}
+
+fn on_lost_flight(assessed: Assessment) -> Point? {
+  if not assessed.outcomes.any(outcome => outcome.comparison.pieces.is_empty()) { return none }
+  Point {
+    topic: :gap,
+    title: "The saved flight recording can't be read",
+    detail: "Nothing can be compared with it. Load the maneuver again from its files.",
   }
 }
 
