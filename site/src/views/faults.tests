@@ -43,3 +43,16 @@ test "a fault needs a note and a span within the flight, and Cancel marks nothin
   tab.click("Cancel")
   expect verdict(tab) == "Departs" and tab.is_visible("None marked.")
 }
+
+test "a double click removes one fault, and not the next as well" {
+  tab = open_tab("/")
+  for note in ["It sags", "It hunts"] {
+    tab.click("Fault Pitch")
+    tab.type("What's wrong", note)
+    tab.click("Mark the fault")
+  }
+
+  tab.resize(1280, 900)
+  tab.double_click("Remove fault 1")
+  expect tab.texts(css(".faults .entry p")) == ["It hunts"]
+}
