@@ -116,3 +116,26 @@ test "a long recording is loaded, lined up and passed" {
   accept(tab, "Shift time", "-0.3", "Recorder started late")
   expect verdict(tab) == "Agrees, with allowances"
 }
+
+test "no double click takes away more than the one entry that it was aimed at" {
+  set_time_limit(120s)
+  tab = open_tab("/")
+  tab.click("Open Dutch roll")
+  for channel in ["Yaw rate", "Sideslip", "Bank"] {
+    accept(tab, "Offset {channel}", "0.01", "Trim")
+    tab.click("Fault {channel}")
+    tab.type("What's wrong", "It sags")
+    tab.click("Mark the fault")
+  }
+
+  tab.resize(1280, 900)
+  for button in ["Withdraw Yaw rate offset", "Remove fault 1"] {
+    before = tab.count(css(".entry"))
+    tab.double_click(button)
+    expect (button, tab.count(css(".entry"))) == (button, before - 1)
+  }
+
+  // The keyboard's presses aren't clicks in a row.
+  for _ in 0..2 { tab.press_in("Remove fault 1", "enter") }
+  expect tab.is_visible("None marked.")
+}
