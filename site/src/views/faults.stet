@@ -1,5 +1,4 @@
 // The faults that the engineer has marked, and the dialog that marks one.
-import icons { Icon }
 import widgets/dialog
 import ../drawing/axis { Axis }
 import ../library
@@ -8,6 +7,7 @@ import ../rules/assessment { Outcome }
 import ../rules/number { Number }
 import ../rules/review { Fault }
 import ../wording
+import ./remove_button { RemoveButton }
 
 pub view Faults(id: Str, faults: [Fault]) {
   <section class="panel faults" aria-label="Faults">
@@ -18,14 +18,11 @@ pub view Faults(id: Str, faults: [Fault]) {
           <h3>"{fault.channel}, {wording.span(fault.from, fault.to)}"</h3>
           <p class="muted">{fault.note}</p>
         </div>
-        <button
-          class="ghost icon small"
-          aria-label="Remove fault {i + 1}"
-          data-tip="Remove"
-          on.click={library.change_review(id, it => it.remove_fault(fault))}
-        >
-          <Icon name={icons.x}/>
-        </button>
+        <RemoveButton
+          label="Remove fault {i + 1}"
+          tip="Remove"
+          on.remove={library.change_review(id, it => it.remove_fault(fault))}
+        />
       </div>
     }
     if faults.is_empty() { <p class="muted">"None marked."</p> }

@@ -3,6 +3,7 @@ import icons { Icon }
 import ../library
 import ../rules/number
 import ../rules/review { Entry, Review, Subject }
+import ./remove_button { RemoveButton }
 
 pub view Ledger(id: Str, review: Review, on.change_one: Subject) {
   live entries = review.ledger()
@@ -40,13 +41,10 @@ view LedgerEntry(id: Str, review: Review, entry: Entry, on.change_one) {
     >
       <Icon name={icons.pencil}/>
     </button>
-    <button
-      class="ghost icon small"
-      aria-label="Withdraw {@title}"
-      data-tip="Withdraw"
-      on.click={library.change_review(id, it => it.allowance(entry.subject).withdraw())}
-    >
-      <Icon name={icons.x}/>
-    </button>
+    <RemoveButton
+      label="Withdraw {@title}"
+      tip="Withdraw"
+      on.remove={library.change_review(id, it => it.allowance(entry.subject).withdraw())}
+    />
   </div>
 }
