@@ -67,3 +67,16 @@ test "a chart's readout, shading and scale are where its figures say" {
   three = tab.bounding_box(css(".value-tick", text: "3"))
   expect (three.y - area.y).is_near(area.height * 0.069, 1.5)
 }
+
+test "the flight's last row is read out, and isn't called a gap" {
+  tab = open_tab("/")
+  tab.click("Open Dutch roll")
+  point_at(tab, 0.999)
+  expect tab.texts(css("{first_chart} .readout dd")) == ["20.0 s", "0.01", "0.00", "−0.01"]
+
+  // The time under the pointer is rounded, which mustn't take it past the end.
+  csv = "t,Lift (deg/s)\n{List.filled_by(12, t => "{t}.06,1").join("\n")}"
+  load(tab, csv, csv)
+  point_at(tab, 0.9995)
+  expect tab.texts(css(".readout dd"))[1..] == ["1.00", "1.00", "0.00"]
+}
