@@ -215,6 +215,13 @@ pub fn Trace.value_at(self, time: Number) -> Number? {
   (try @step_at(time).line).value_at(time)
 }
 
+// The same, and also a row's own reading where that's the last before a gap or the end.
+pub fn Trace.reading(self, time: Number) -> Number? {
+  claim result == @reading_at(time)
+
+  @value_at(time)
+}
+
 // Whether this is `original` slid along both axes as one rigid piece. Every sample has moved by the
 // same time, so none is stretched, and no gap has been filled.
 pub spec fn Trace.is_moved_from(self, original: Trace, shift: Number, offset: Number) -> Bool {

@@ -152,8 +152,8 @@ view Pointer(times: timeline.timeline, compared: Comparison) {
 
 view Readout(compared: Comparison, time: F64, places: Int) {
   live moment = number.rounded(time, places)
-  live flown = compared.flight.value_at(@moment)
-  live simulated = compared.simulator.value_at(@moment)
+  live flown = compared.flight.reading(@moment)
+  live simulated = compared.simulator.reading(@moment)
 
   <dl class="readout">
     <dt>"At"</dt><dd>"{number.fixed(time, places)} s"</dd>
