@@ -219,7 +219,8 @@ pub fn Trace.value_at(self, time: Number) -> Number? {
 pub fn Trace.reading(self, time: Number) -> Number? {
   claim result == @reading_at(time)
 
-  @value_at(time)
+  next = @samples.partition_point(sample => sample.time < time)
+  if @samples.get(next) is some(row) and row.time == time { row.value } else { @value_at(time) }
 }
 
 // Whether this is `original` slid along both axes as one rigid piece. Every sample has moved by the

@@ -151,7 +151,7 @@ view Pointer(times: timeline.timeline, compared: Comparison) {
 }
 
 view Readout(compared: Comparison, time: F64, places: Int) {
-  live moment = number.rounded(time, places)
+  live moment = number.rounded(time, places).clamp(compared.flight.start(), compared.flight.end())
   live flown = compared.flight.reading(@moment)
   live simulated = compared.simulator.reading(@moment)
 
