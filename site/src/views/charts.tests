@@ -80,3 +80,26 @@ test "the flight's last row is read out, and isn't called a gap" {
   point_at(tab, 0.9995)
   expect tab.texts(css(".readout dd"))[1..] == ["1.00", "1.00", "0.00"]
 }
+
+test "a chart can be read and zoomed from the keyboard" {
+  tab = open_tab("/")
+  tab.click("Open Dutch roll")
+  tab.press_in(css("{first_chart} .area"), "home")
+  for key in ["shift+right", "shift+right", "left", "left", "left", "left", "left"] {
+    tab.press(key)
+  }
+
+  expect tab.texts(css("{first_chart} .readout dd"))[0] == "3.0 s"
+  expect tab.texts(css("{first_chart} .readout dd"))[2] == "5.00"
+  for _ in 0..3 { tab.press("=") }
+  expect time_labels(tab) == "2.0 s, 2.5 s, 3.0 s, 3.5 s, 4.0 s"
+
+  // The view follows the cursor.
+  tab.press("end")
+  expect tab.texts(css("{first_chart} .readout dd"))[..2] == ["20.00 s", "0.01"]
+  expect time_labels(tab) == "17.5 s, 18.0 s, 18.5 s, 19.0 s, 19.5 s, 20.0 s"
+  for _ in 0..3 { tab.press("-") }
+  expect not tab.is_visible("Show all")
+  tab.focus("Shift time")
+  expect tab.count(css(".readout")) == 0
+}
