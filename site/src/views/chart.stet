@@ -36,6 +36,11 @@ pub view Chart(
     </figcaption>
     <div
       class="area"
+      role="group"
+      tabindex="0"
+      aria-label="{@channel.name}. The arrow keys read it, and plus and minus zoom."
+      on.keydown={times.take_key(event)}
+      on.blur={times.lose_focus()}
       on.pointerdown={times.press(event)}
       on.pointermove={times.point(event)}
       on.pointerup={times.release()}

@@ -103,3 +103,13 @@ test "a chart can be read and zoomed from the keyboard" {
   tab.focus("Shift time")
   expect tab.count(css(".readout")) == 0
 }
+
+test "a drag zooms in, though another chart had the focus" {
+  tab = open_tab("/")
+  tab.press_in(css(".chart:nth-of-type(2) .area"), "home")
+  point_at(tab, 0.2)
+  tab.pointer_down()
+  point_at(tab, 0.4)
+  tab.pointer_up()
+  expect tab.is_visible("Show all")
+}

@@ -1,4 +1,4 @@
-// The part of the flight that the charts show, and where the pointer is in it.
+// The part of the flight that the charts show, and where the cursor is in it.
 import ../drawing/axis { Axis }
 import ../rules/recording { Recording }
 
@@ -12,7 +12,7 @@ pub helper timeline(flight: Recording) {
   var zoom: Axis? = none
   var drag_start: F64? = none
 
-  // The time that the pointer is over.
+  // The time that the pointer is over, or that the keys have moved to.
   pub var cursor: F64? = none
 
   live whole = Axis { low: F64(flight.start), high: F64(flight.end) }
@@ -53,4 +53,35 @@ pub helper timeline(flight: Recording) {
   }
 
   pub fn leave() { (@cursor, @drag_start) = (none, none) }
+
+  // A press in one chart takes the focus from another, and its drag has to go on.
+  pub fn lose_focus() {
+    if @drag_start is none { @cursor = none }
+  }
+
+  pub fn take_key(event: KeyEvent) {
+    if event.ctrl or event.meta or event.alt { return }
+    (now, size) = (@cursor else @shown.value_at(0.5), @shown.size())
+    stride = size * if event.shift { 0.1 } else { 0.01 }
+    match event.key {
+      "ArrowLeft" => move_to(now - stride)
+      "ArrowRight" => move_to(now + stride)
+      "Home" => move_to(@whole.low)
+      "End" => move_to(@whole.high)
+      "+" | "=" => center_on(now, size / 2.0)
+      "-" => center_on(now, size * 2.0)
+      else => return
+    }
+
+    event.prevent_default()
+  }
+
+  fn move_to(time: F64) {
+    if @shown.low <= time <= @shown.high { @cursor = time } else { center_on(time, @shown.size()) }
+  }
+
+  fn center_on(time: F64, size: F64) {
+    @zoom = @whole.part(time, max(size, narrowest))
+    @cursor = time.clamp(@shown.low, @shown.high)
+  }
 }
