@@ -29,7 +29,7 @@ pub view Charts(
         } else if @mode == :difference {
           <span class="wide-only">"This is the simulator's reading less the flight's."</span>
         } else {
-          <span class="wide-only">"Drag across a chart to zoom in, or use ← → + −."</span>
+          <span class="wide-only">"Drag to zoom, or use ← → + −."</span>
         }
       </p>
       if times.is_zoomed {
