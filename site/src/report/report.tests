@@ -89,3 +89,11 @@ test "a pass says that lag and overshoot weren't judged, and why, if no control 
   expect found.tables[4].note
     == "Pitch is not judged on lag and overshoot. They take a control and a response that both move, well clear of their noise."
 }
+
+test "a pass says so if no channel's dynamics were measured" {
+  var maneuver =
+    maneuver_of(Spring { damping: 0.2 }.flight_csv(), Spring { damping: 0.25 }.simulator_csv())
+  maneuver.review.channels[1].role = :response
+  expect report_on(maneuver).conclusion
+    .starts_with("The simulator is within its traces' tolerances, with no dynamics measured,")
+}
