@@ -65,9 +65,12 @@ fn why_not_judged(outcome: Outcome, metrics: [Metric]) -> Text? {
 
 // What a pass has shown the simulator to be within.
 pub fn tolerances_met(outcomes: [Outcome]) -> Text {
-  claim (result == "every tolerance") == every outcome in outcomes {
+  spec has_figures = any outcome in outcomes { not outcome.measurements.is_empty() }
+  spec are_judged = every outcome in outcomes {
     every it in outcome.measurements { it.metric == :time_to_half or it.status is not none }
   }
+
+  claim (result == "every tolerance") == (has_figures and are_judged)
 
   if outcomes.all(outcome => {
     outcome.measurements.all(it => it.metric == :time_to_half or it.status is not none)
