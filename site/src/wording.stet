@@ -72,13 +72,15 @@ pub fn tolerances_met(outcomes: [Outcome]) -> Text {
 
   claim (result == "every tolerance") == (has_figures and are_judged)
 
-  if outcomes.all(outcome => {
-    outcome.measurements.all(it => it.metric == :time_to_half or it.status is not none)
-  }) {
-    "every tolerance"
-  } else {
-    "every tolerance that could be judged"
+  if outcomes.all(outcome => outcome.measurements.is_empty()) {
+    return "its traces' tolerances, with no dynamics measured"
   }
+
+  is_any_unjudged = outcomes.any(outcome => {
+    outcome.measurements.any(it => it.metric != :time_to_half and it.status is none)
+  })
+
+  if is_any_unjudged { "every tolerance that could be judged" } else { "every tolerance" }
 }
 
 // Joins names as in "Elevator, Pitch and Airspeed".
