@@ -21,7 +21,8 @@ a dropout.
 2. In **Setup**, check each channel's role, and set the tolerances and the limits on allowances. The
    first values are guesses, and aren't those of any regulation.
 3. In **Compare**, read the findings. Preview a time shift or an offset and accept it with a reason,
-   or mark a fault. Point at a chart to read it, and drag across it to zoom.
+   or mark a fault. Point at a chart to read it, and drag across it to zoom. From the keyboard, the
+   arrow keys, Home and End read the chart that has the focus, and + and − zoom.
 4. In **Report**, print the result, or download it as one HTML file.
 
 Once the model has been mended, load its new run from the maneuver's menu. That keeps the tolerances,
@@ -35,9 +36,10 @@ and clears the allowances and the faults.
 | A gap never counts as agreement | A maneuver passes only if, in each compared channel, both recordings cover every moment of the flight. A gap is exactly the time beside a blank, beyond a file's ends, or in a step of over 1.5 s or over 1.5 times the file's median. So one missing row is a gap, if at least half of the steps keep to the file's rate. | How long the gaps are said to last in all |
 | A pass means that the traces agree | It passes only with the traces within tolerance wherever either has a sample, the flight's last included. Between samples, a trace is read on the straight line that joins them, and the two are within tolerance there too, give or take a millionth for rounding. | Reading each number to the nearest millionth |
 | A pass means that the dynamics agree | In a channel whose role asks for them, a lag, overshoot, period or damping that departs or is "Not measured" stops a pass. Nothing is measured across a gap in the channel or its control. Each figure is held to its own tolerance, and one that only one recording has departs. One that neither has isn't judged. | Measuring the figures, which includes whether a recording has one at all, and which control they're timed by |
-| Noise doesn't make a period or damping depart | Given each recording's figure and the range that noise leaves it, the two depart exactly when no values in those ranges would be within tolerance. They agree exactly when the figures are within it, and noise couldn't move either by more than it. The verdict uses just those results. | Finding the swings, and the ranges |
+| Noise doesn't make a lag, overshoot, period or damping depart | Given each recording's figure and the range that noise leaves it, the two depart exactly when no values in those ranges would be within tolerance. They agree exactly when the figures are within it, and noise couldn't move either by more than it. The verdict uses just those results. | Finding the figures and their ranges. A range that was too wide would leave a wrong figure "Not judged", and the proof would still hold. |
 | A good maneuver passes, and no other | A maneuver passes exactly when it has a control and a response, no fault is marked, each compared channel is covered and within tolerance, and no figure departs. It's a plain "Agrees" exactly when it also had no allowance and left no channel out. | That a right model's figures come out alike |
-| A departure is shown, and a gap isn't blamed | "Departs" takes a figure that departs, or two readings that are out of tolerance. Such a figure, or readings outside any gap that are out by more than rounding, always gives "Departs", unless a fault is marked. A channel's list of departures and gaps leaves none out, and its worst error is the largest that was found. | Printing and drawing them. The report prints the first 100. |
+| A pass doesn't overstate what was judged | Its wording is a plain "every tolerance" exactly when some channel has dynamics, and every lag, overshoot, period and damping was judged. | Putting those words in the findings and the report, and saying why a figure wasn't judged |
+| A departure is shown, and a gap isn't blamed | "Departs" takes a figure that departs, or two readings that are out of tolerance. Such a figure, or readings outside any gap that are out by more than rounding, always gives "Departs", unless a fault is marked. A channel's list of departures and gaps leaves none out, and its worst error is the largest that was found. A trace gives a chart's readout the reading that the verdict goes by. | Printing and drawing them, and which moment is read out. The report prints the first 100. |
 | Every allowance stays within its limit | No code can make an allowance that's beyond its limit. One is accepted exactly when it's within the limit and has a reason, and a limit can't be lowered under it. A new run clears the allowances and the faults, and keeps the tolerances and the limits. Pairing a channel with another column clears its offset. | That the page's controls make those calls |
 | Every allowance appears in the report | The report's first table has one row for each accepted allowance, and no others. The row gives its name and reason, and its amount and limit to the last digit, with their signs and unit. | Laying that table out on the page and in the file, and the rest of the report |
 
@@ -47,10 +49,26 @@ those places with generated files: every reading is kept, a delayed copy of any 
 that's allowed for, and any two files get a report.
 
 The alignment, the measurements, the findings, the charts and all that the page draws are only
-tested. The measurements are tested against the textbook's formulas for a damped spring.
+tested. So no proof says that a delay or a starting condition is told from a wrong model. The
+measurements are tested against the textbook's formulas for a damped spring, and on generated flights
+with delays, noise, coarse sensors and stray moves of the controls.
 
 Two things are checked as the page runs. A saved maneuver that breaks a limit isn't loaded, and each
 measured figure has to lie within its own range for noise.
+
+## Questions for the owner
+
+- **Should slow noise be able to blame the model?** Turbulence looks like the airplane's own swings.
+  A wander of 0.15 deg on a well-damped step of 10 deg can make an exact model depart. Ignoring swings
+  that are within the channel's tolerance would stop that, and would also pass a faint, real mode.
+- **Should a flight channel that never changes depart from a simulator that moves within tolerance?**
+  It does, by lag and overshoot, though its sensor may just be too coarse to show the motion.
+- **Should a pass need its dynamics judged?** It doesn't, so noise, a still control or a change of role
+  can pass a maneuver on its traces alone. The conclusion says so, but the verdict is still "Agrees".
+- **Should the engineer state each file's rate?** It's taken from the median step, so a recorder that
+  stutters through most of its steps passes for a slower one, and up to 1.5 s is bridged.
+- **Should there be an undo?** Removing a fault, withdrawing an allowance, pairing a channel with
+  another column and leaving an allowance half written each discard its words at once.
 
 ## What the brief left open
 
@@ -61,16 +79,22 @@ measured figure has to lie within its own range for noise.
   reading before it to the first after. So a file needs a steady rate, of at least one row a second,
   though the two files' rates may differ. Numbers are read to the nearest millionth.
 - **A departure** runs from the last sample that's in tolerance to the next one that is.
-- **The suggested shift** comes from the control alone, and **a suggested offset** from the time
-  before the control moves. The model is blamed only if the controls can be made to match, and the
-  response still departs with both applied, or its dynamics differ. The engineer may accept any other
-  amount that's within its limit.
+- **The maneuver is timed by** the first control that moves by more than its tolerance.
+- **The suggested shift** comes from that control alone, and **a suggested offset** from the time
+  before it moves. The model is blamed only if every control is paired, has no dropout and matches
+  with that one shift, and the response still departs with both applied, or its dynamics then differ.
+  The engineer may accept any other amount that's within its limit.
 - **Lag** is from the control to the response, each at a quarter of its travel. **Overshoot** is a
   share of the step, or if the response returns to trim, its swing to one side as a share of its swing
-  to the other. **Period and damping** take three turning points after the control has come to rest.
-  They're read from a curve that's smoothed over a fifth of a period, and the swings end at the first
-  that's too faint or takes twice as long as the one before. Nothing is measured across a gap, and a
-  lag or an overshoot that only one recording has is a departure.
+  to the other. **Period and damping** take three turning points while the control is still, over the
+  same part of the maneuver in both recordings. That's after it has come to rest, or in its longest
+  hold before that, and the longer is tried first. They're read from a curve that's smoothed over a
+  fifth of a period, and the swings end at the first that's too faint or takes twice as long as the
+  one before. Nothing is measured across a gap.
+- **Lag and overshoot are "Not judged"** unless the control moves in both recordings, and one response
+  moves by over 15 times the noise and three times the rounding of the worse recording. If only one
+  has them then, that's a departure. Noise is taken to move a crossing by up to three times itself,
+  and a peak by five, and a figure that it leaves in doubt isn't judged, as below.
 - **A swing is too faint** unless it's over 1% of the response's travel, and ten times the noise that's
   left after smoothing. The noisier recording sets the limit for both, and a reading's rounding counts
   as noise. Without two such swings in a row, period and damping are "Not judged", which neither
@@ -82,9 +106,9 @@ measured figure has to lie within its own range for noise.
     swings of 1.5 times the limit, and the other follows them by less than a third.
   - Noise is what changes faster than the swings. A disturbance as slow as they are, such as
     turbulence or a heavily filtered sensor's wander, can be taken for the airplane's own motion.
-    Lag and overshoot make no allowance for noise.
 - **A pass needs a control and a response.** A flight channel that has no partner is a gap until it's
-  left out, which the report says. Units are never converted.
+  left out, which the report says. A pass doesn't need dynamics, and says if it had none.
+  Units are never converted.
 - **Tolerances and limits can be changed at any time.** The report gives those in force, and not their
   history. If two tabs change one maneuver at the same instant, the later save wins.
 
@@ -104,4 +128,4 @@ parts were left:
 - extra/data_table, in the report alone, whose tables have to print whole and match the downloaded file.
 - extra/zoomable, which magnifies a picture. A chart zooms only in time, and redraws its axes.
 - extra/panes, since the page scrolls as one and its columns stack on a phone.
-- widgets/shortcuts, since there are no commands that are repeated enough to need keys.
+- widgets/shortcuts, since the only keys belong to the chart that has the focus.
