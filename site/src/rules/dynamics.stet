@@ -1,5 +1,5 @@
 // Measures how a channel answers the control. Each recording is measured against its own control
-// input and its own trim, so a late recorder or a different start doesn't change the figures.
+// input and its own trim, so a delay or a different start isn't counted as part of a figure.
 import ./signal { Hold, Input, Point }
 import ./swings { Motion, Swings }
 
