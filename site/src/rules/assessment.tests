@@ -1,6 +1,7 @@
 import ../examples/cases { Case, case_from, case_of }
 import ../examples/examples { Example }
 import ../examples/oddities { Oddity }
+import ../examples/ramps { speed_falling_to, still_speed }
 import ../examples/springs { Spring, Stroke, case_between }
 
 fn statuses(case: Case) -> List<Status> { case.assess().outcomes.map(outcome => outcome.status()) }
@@ -175,4 +176,15 @@ test "a copy of any flight passes, once its delay and its trim are allowed for" 
   case.review.channels[1].offset.set_limit(0.5)
   case.review.channels[1].offset.accept(-trim, "Trim")
   expect case.assess().verdict == :allowed
+}
+
+// The results for the Speed's lag, overshoot, period and damping.
+fn speed_results(case: Case) -> List<Status?> {
+  case.assess().outcomes[1].measurements[..4].map(it => it.status)
+}
+
+test "a flight channel that never changes doesn't blame a simulator that moves within tolerance" {
+  case = case_from(still_speed(), speed_falling_to(each(149.6, 147.0)))
+  expect speed_results(case) == [none, none, none, none]
+  expect case.assess().verdict.is_pass
 }

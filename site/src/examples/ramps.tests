@@ -1,0 +1,24 @@
+// Files of 20 rows a second for 10 s, in which the Elevator steps at 2 s and the Speed may follow.
+
+// It's 0 until `from`, and rises steadily to 1 at `to`.
+pub fn ramp(time: F64, from: F64, to: F64) -> F64 { ((time - from) / (to - from)).clamp(0.0, 1.0) }
+
+// The cell is blank wherever `speed` is none.
+pub fn speed_csv(speed: fn(F64) -> F64?) -> Text {
+  var text = "Time (s),Elevator (deg),Speed (kt)\n"
+  for row in 0..=200 {
+    time = F64(row) / 20.0
+    elevator = 3.0 * ramp(time, 2.0, 2.2) - 1.0
+    reading = speed(time).map(it => it.to_fixed(6)) else ""
+    text.add("{time.to_fixed(2)},{elevator.to_fixed(3)},{reading}\n")
+  }
+
+  text
+}
+
+pub fn still_speed() -> Text { speed_csv(_ => 150.0) }
+
+// It falls from 150 kt, between 2 and 6 s.
+pub fn speed_falling_to(last: F64) -> Text {
+  speed_csv(time => 150.0 + (last - 150.0) * ramp(time, 2.0, 6.0))
+}
