@@ -150,6 +150,13 @@ pub fn assess(review: Review, flight: Recording, simulator: Recording) -> Assess
     result.verdict is :departs | :faulty
   }
 
+  // Nor is it blamed, or given credit, for a small motion that a still sensor may have missed.
+  claim every outcome in result.outcomes {
+    if measurement.is_too_still(outcome.comparison) {
+      every it in outcome.measurements { it.status != :departs and it.status != :agrees }
+    }
+  }
+
   var outcomes = List<Outcome>()
   control =
     lead_control(review, flight).map(it => compare_as_allowed(it, review, flight, simulator))

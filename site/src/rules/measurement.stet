@@ -58,6 +58,14 @@ pub spec fn are_true_to(
   }
 }
 
+// Whether the flight has the same reading throughout, and no two of the simulator's readings in
+// that time differ by more than the tolerance.
+pub spec fn is_too_still(response: Comparison) -> Bool {
+  (flight, simulator) = (response.flight, response.simulator)
+  flight.stays_within(0, flight.start(), flight.end())
+    and simulator.stays_within(response.tolerance, flight.start(), flight.end())
+}
+
 pub spec fn are_unmeasured(measurements: [Measurement]) -> Bool {
   has_each_metric(measurements) and every it in measurements {
     it.status == :gap and it.flight is none and it.simulator is none

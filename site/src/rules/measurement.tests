@@ -124,9 +124,6 @@ test "no figure of an exact model departs, however small the response is beside 
       rows_a_second: 5 * rows_a_ramp,
     }
 
-    // A flight that never changes shows no noise, so a simulator that moves departs from it.
-    readings = case_between(spring, spring).flight.trace("Pitch").samples.map(it => it.value)
-    if readings.all(it => it == readings[0]) { continue }
     expect departing(spring, spring) == []
   }
 }

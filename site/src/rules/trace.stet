@@ -120,6 +120,19 @@ pub fn Trace.travel(self) -> Number {
   (values.max() else 0) - (values.min() else 0)
 }
 
+// Whether no two readings from one time to another differ by more than `margin`.
+pub spec fn Trace.stays_within(self, margin: Number, from: Number, to: Number) -> Bool {
+  margin >= 0 and every one in @samples {
+    every other in @samples {
+      if from <= one.time <= to
+          and from <= other.time <= to
+          and (one.value, other.value) is (some(high), some(low)) {
+        high - low <= margin
+      }
+    }
+  }
+}
+
 pub spec fn Trace.has_row_at(self, time: Number) -> Bool {
   any sample in @samples { sample.time == time }
 }
