@@ -61,8 +61,6 @@ measured figure has to lie within its own range for noise.
 - **Should slow noise be able to blame the model?** Turbulence looks like the airplane's own swings.
   A wander of 0.15 deg on a well-damped step of 10 deg can make an exact model depart. Ignoring swings
   that are within the channel's tolerance would stop that, and would also pass a faint, real mode.
-- **Should a flight channel that never changes depart from a simulator that moves within tolerance?**
-  It does, by lag and overshoot, though its sensor may just be too coarse to show the motion.
 - **Should a pass need its dynamics judged?** It doesn't, so noise, a still control or a change of role
   can pass a maneuver on its traces alone. The conclusion says so, but the verdict is still "Agrees".
 - **Should the engineer state each file's rate?** It's taken from the median step, so a recorder that
@@ -95,6 +93,10 @@ measured figure has to lie within its own range for noise.
   moves by over 15 times the noise and three times the rounding of the worse recording. If only one
   has them then, that's a departure. Noise is taken to move a crossing by up to three times itself,
   and a peak by five, and a figure that it leaves in doubt isn't judged, as below.
+- **A flight channel that never changes** has its lag, overshoot, period and damping "Not judged", if
+  the simulator's highest and lowest readings during the flight differ by no more than the channel's
+  tolerance. The page and the report say why. So a wrong motion that small isn't caught there. A gap
+  or a reading that's out of tolerance still counts, as does a still simulator where the flight moves.
 - **A swing is too faint** unless it's over 1% of the response's travel, and ten times the noise that's
   left after smoothing. The noisier recording sets the limit for both, and a reading's rounding counts
   as noise. Without two such swings in a row, period and damping are "Not judged", which neither

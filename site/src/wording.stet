@@ -41,18 +41,24 @@ pub fn figure(value: Number?, metric: Metric) -> Text {
 }
 
 table explanation(metric: Metric, faintness: Faintness) -> Str {
-  :lag or :overshoot | :too_small => "They take a control and a response that both move, well clear of their noise."
-  :lag or :overshoot | :in_doubt  => "Its readings are too noisy or too coarse to tell whether the simulator is within tolerance."
-  _                  | :too_small => "Its swings are too faint or too few to measure. That takes two in a row, each over 1% of its travel and well clear of the noise."
-  _                  | :in_doubt  => "Its swings are too faint, beside the noise, to tell whether the simulator is within tolerance."
+  _                  | :still_flight => "The flight's reading never changes, and its sensor may be too coarse to show a motion that's within the tolerance."
+  :lag or :overshoot | :too_small    => "They take a control and a response that both move, well clear of their noise."
+  :lag or :overshoot | :in_doubt     => "Its readings are too noisy or too coarse to tell whether the simulator is within tolerance."
+  _                  | :too_small    => "Its swings are too faint or too few to measure. That takes two in a row, each over 1% of its travel and well clear of the noise."
+  _                  | :in_doubt     => "Its swings are too faint, beside the noise, to tell whether the simulator is within tolerance."
 }
 
 // Says which of each channel's figures aren't judged, and why.
 pub fn too_faint(outcomes: [Outcome]) -> List<Text> {
   outcomes.flat_map(outcome => {
-    [[Metric.lag, Metric.overshoot], [Metric.period, Metric.damping]].filter_map(
-      pair => why_not_judged(outcome, pair)
-    )
+    is_still = outcome.measurements.any(it => it.faintness == :still_flight)
+    groups: List<List<Metric>> = if is_still {
+      [[:lag, :overshoot, :period, :damping]]
+    } else {
+      [[:lag, :overshoot], [:period, :damping]]
+    }
+
+    groups.filter_map(metrics => why_not_judged(outcome, metrics))
   })
 }
 

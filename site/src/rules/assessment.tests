@@ -1,7 +1,7 @@
 import ../examples/cases { Case, case_from, case_of }
 import ../examples/examples { Example }
 import ../examples/oddities { Oddity }
-import ../examples/ramps { speed_falling_to, still_speed }
+import ../examples/ramps { ramp, speed_csv, speed_falling_to, still_speed }
 import ../examples/springs { Spring, Stroke, case_between }
 
 fn statuses(case: Case) -> List<Status> { case.assess().outcomes.map(outcome => outcome.status()) }
@@ -187,4 +187,46 @@ test "a flight channel that never changes doesn't blame a simulator that moves w
   case = case_from(still_speed(), speed_falling_to(each(149.6, 147.0)))
   expect speed_results(case) == [none, none, none, none]
   expect case.assess().verdict.is_pass
+}
+
+// It swings so far either side of 150 kt, every 2 s.
+fn speed_swinging_by(amount: F64) -> Text {
+  speed_csv(time => 150.0 + amount * (max(0.0, time - 2.2) * (180.0).to_radians()).sin())
+}
+
+test "nor one that swings within it" {
+  expect case_from(still_speed(), speed_swinging_by(0.3)).assess().outcomes[1].measurements
+    == case_from(still_speed(), speed_falling_to(149.6)).assess().outcomes[1].measurements
+}
+
+test "a simulator that moves by more than the tolerance departs from a still flight" {
+  case = case_from(still_speed(), each(speed_falling_to(146.9), speed_swinging_by(1.6)))
+  expect speed_results(case)[0] == :departs and case.assess().verdict == :departs
+}
+
+test "a simulator that stays still departs from a flight that moves, however little" {
+  case = case_from(speed_falling_to(149.6), still_speed())
+  expect speed_results(case)[0] == :departs and case.assess().verdict == :departs
+}
+
+test "a still flight excuses no gap" {
+  flight = speed_csv(time => if time == 5.0 { none } else { some(150.0) })
+  case = case_from(flight, speed_falling_to(149.6))
+  expect speed_results(case) == [:gap, :gap, :gap, :gap] and case.assess().verdict == :incomplete
+
+  short_run = speed_falling_to(149.6).lines()[..180].join("\n")
+  expect case_from(still_speed(), short_run).assess().verdict == :incomplete
+}
+
+test "nor any reading that's out of tolerance" {
+  case = case_from(still_speed(), speed_csv(time => 147.2 - 0.4 * ramp(time, 2.0, 6.0)))
+  expect speed_results(case) == [none, none, none, none] and case.assess().verdict == :departs
+}
+
+test "stillness is judged over the whole flight, and no longer" {
+  longer_run = speed_falling_to(149.6) + "10.05,2,140\n"
+  expect case_from(still_speed(), longer_run).assess().verdict.is_pass
+
+  longer_flight = still_speed() + "10.05,2,149\n"
+  expect speed_results(case_from(longer_flight, speed_falling_to(149.6)))[0] == :departs
 }

@@ -16,8 +16,8 @@ pub table Metric | label: Str      | unit: Str | places: Int {
 }
 
 // How a motion is too faint to judge by. There may be too little of it to measure, or noise may
-// leave what was measured in doubt.
-pub type Faintness = too_small | in_doubt
+// leave what was measured in doubt, or the flight's sensor may not have shown it at all.
+pub type Faintness = too_small | in_doubt | still_flight
 
 // The figures are rounded before they're judged, so anyone can check a result from what's shown.
 // The tolerance is in the metric's own unit. There's no status where there's nothing to judge.
@@ -47,6 +47,11 @@ pub spec fn are_true_to(
     return are_unmeasured(measurements)
   }
 
+  if is_too_still(response) {
+    return has_each_metric(measurements)
+      and every it in measurements { it.status is none and it.faintness == :still_flight }
+  }
+
   (flown, simulated) = dynamics.measure(
     curves(control.flight, response.flight, from, to),
     curves(control.simulator, response.simulator, from, to),
@@ -61,6 +66,8 @@ pub spec fn are_true_to(
 // Whether the flight has the same reading throughout, and no two of the simulator's readings in
 // that time differ by more than the tolerance.
 pub spec fn is_too_still(response: Comparison) -> Bool {
+  opaque
+
   (flight, simulator) = (response.flight, response.simulator)
   flight.stays_within(0, flight.start(), flight.end())
     and simulator.stays_within(response.tolerance, flight.start(), flight.end())
@@ -129,6 +136,9 @@ pub fn measure(
     every it in result { it.status != :gap }
   }
 
+  // A flight that moves is never said to be still.
+  claim every it in result { it.faintness != :still_flight or is_too_still(response) }
+
   (from, to) = response.overlap()
 
   // A simulator that's on record at the flight's start overlaps it.
@@ -136,6 +146,15 @@ pub fn measure(
   prove if response.is_faithful() { response.simulator.has_record_of(start) }
   if from >= to or control.has_gap_between(from, to) or response.has_gap_between(from, to) {
     return unmeasured()
+  }
+
+  if may_have_missed_motion(response) {
+    return Metric.all.map(metric => Measurement {
+      metric,
+      tolerance: tolerance_for(metric, tolerances, none),
+      status: none,
+      faintness: :still_flight,
+    })
   }
 
   (flown, simulated) = dynamics.measure(
@@ -156,6 +175,15 @@ pub fn measure(
   }
 
   measurements
+}
+
+// A sensor that never changes gives no sign of how coarse it is, so the tolerance stands for that.
+fn may_have_missed_motion(response: Comparison) -> Bool {
+  claim result == is_too_still(response)
+
+  flight = response.flight
+  flight.travel() == 0
+    and response.simulator.travel_between(flight.start(), flight.end()) <= response.tolerance
 }
 
 fn measure_one(

@@ -115,8 +115,12 @@ pub fn Trace.end(self) -> Number {
 }
 
 // From the lowest reading to the highest.
-pub fn Trace.travel(self) -> Number {
-  values = @samples.filter_map(sample => sample.value)
+pub fn Trace.travel(self) -> Number { @travel_between(@start(), @end()) }
+
+pub fn Trace.travel_between(self, from: Number, to: Number) -> Number {
+  claim every margin: Number { (result <= margin) == @stays_within(margin, from, to) }
+
+  values = @samples.filter_map(it => if from <= it.time <= to { it.value } else { none })
   (values.max() else 0) - (values.min() else 0)
 }
 

@@ -1,4 +1,5 @@
 import test_tabs { BrowserTab, css, open_tab }
+import ../examples/ramps { speed_falling_to, still_speed }
 import ../examples/springs { Spring }
 import ../steps { accept_both, load, verdict }
 
@@ -61,6 +62,28 @@ test "a figure that noise leaves in doubt isn't guessed at" {
   expect tab.texts(css(".too-faint")) == [
     "Pitch is not judged on damping ratio. Its swings are too faint, beside the noise, to tell whether the simulator is within tolerance.",
   ]
+}
+
+test "a flight whose reading never changes isn't judged, and the page and the reports say why" {
+  tab = open_tab("/")
+  load(tab, still_speed(), speed_falling_to(149.6))
+  expect List.filled_by(5, number => row(tab, "dynamics", number)) == [
+    "Speed|Lag|–|–|–|±0.15 s|Not judged",
+    "Speed|Overshoot|–|–|–|±10 points|Not judged",
+    "Speed|Period|–|–|–|–|Not judged",
+    "Speed|Damping ratio|–|–|–|±0.02|Not judged",
+    "Speed|Time to half|–|–|–|–|Not judged",
+  ]
+  expect tab.texts(css(".findings .topic")) == ["Agreement"]
+  [why] = tab.texts(css(".too-faint"))[..] else panic("there should be one reason")
+  expect why.starts_with(
+    "Speed is not judged on lag, overshoot, period and damping ratio. The flight's reading never changes,"
+  )
+
+  tab.click("Report")
+  expect tab.texts(css(".report [aria-label='Dynamics'] p")) == [why]
+  tab.click("Download as HTML")
+  expect tab.downloads()[0].text().replace("&#39;", "'").contains(why)
 }
 
 test "a blank leaves the dynamics unmeasured, which isn't the same as too faint" {
