@@ -56,17 +56,20 @@ with delays, noise, coarse sensors and stray moves of the controls.
 Two things are checked as the page runs. A saved maneuver that breaks a limit isn't loaded, and each
 measured figure has to lie within its own range for noise.
 
-## Questions for the owner
+## Limits
 
-- **Should slow noise be able to blame the model?** Turbulence looks like the airplane's own swings.
-  A wander of 0.15 deg on a well-damped step of 10 deg can make an exact model depart. Ignoring swings
-  that are within the channel's tolerance would stop that, and would also pass a faint, real mode.
-- **Should a pass need its dynamics judged?** It doesn't, so noise, a still control or a change of role
-  can pass a maneuver on its traces alone. The conclusion says so, but the verdict is still "Agrees".
-- **Should the engineer state each file's rate?** It's taken from the median step, so a recorder that
-  stutters through most of its steps passes for a slower one, and up to 1.5 s is bridged.
-- **Should there be an undo?** Removing a fault, withdrawing an allowance, pairing a channel with
-  another column and leaving an allowance half written each discard its words at once.
+- **A flight channel that never changes** has its lag, overshoot, period and damping "Not judged", if
+  the simulator's highest and lowest readings during the flight differ by no more than the channel's
+  tolerance. The page and the report say why. So a wrong motion that small isn't caught there. A gap
+  or a reading that's out of tolerance still counts, as does a still simulator where the flight moves.
+- **Lag and overshoot are "Not judged" where noise could explain the difference,** even if the figures
+  are outside their tolerance.
+- **Slow noise may be taken for the airplane's motion,** since swings within the trace's tolerance are
+  still judged. A wander of 0.15 deg on a well-damped step of 10 deg can make an exact model depart.
+- **A file's rate is taken from its median step.** So a recorder that stutters through most of its
+  steps passes for a slower one, and up to 1.5 s is bridged.
+- **There's no undo.** Removing a fault, withdrawing an allowance, pairing a channel with another
+  column and leaving an allowance half written each discard its words at once.
 
 ## What the brief left open
 
@@ -93,10 +96,6 @@ measured figure has to lie within its own range for noise.
   moves by over 15 times the noise and three times the rounding of the worse recording. If only one
   has them then, that's a departure. Noise is taken to move a crossing by up to three times itself,
   and a peak by five, and a figure that it leaves in doubt isn't judged, as below.
-- **A flight channel that never changes** has its lag, overshoot, period and damping "Not judged", if
-  the simulator's highest and lowest readings during the flight differ by no more than the channel's
-  tolerance. The page and the report say why. So a wrong motion that small isn't caught there. A gap
-  or a reading that's out of tolerance still counts, as does a still simulator where the flight moves.
 - **A swing is too faint** unless it's over 1% of the response's travel, and ten times the noise that's
   left after smoothing. The noisier recording sets the limit for both, and a reading's rounding counts
   as noise. Without two such swings in a row, period and damping are "Not judged", which neither
@@ -109,8 +108,10 @@ measured figure has to lie within its own range for noise.
   - Noise is what changes faster than the swings. A disturbance as slow as they are, such as
     turbulence or a heavily filtered sensor's wander, can be taken for the airplane's own motion.
 - **A pass needs a control and a response.** A flight channel that has no partner is a gap until it's
-  left out, which the report says. A pass doesn't need dynamics, and says if it had none.
-  Units are never converted.
+  left out, which the report says. Units are never converted.
+- **A pass doesn't need dynamics.** If no lag, overshoot, period or damping was judged in any channel,
+  it's "Agrees on traces only", or "Agrees on traces only, with allowances". Noise, a still control, a
+  still flight channel or a change of role can each lead to that.
 - **Tolerances and limits can be changed at any time.** The report gives those in force, and not their
   history. If two tabs change one maneuver at the same instant, the later save wins.
 
