@@ -46,6 +46,7 @@ main { display: flex; flex-direction: column; gap: 0.75rem; padding: 1rem 1.5rem
 .entry p { margin: 0; font-size: 0.86rem }
 
 [data-status="agrees"], [data-verdict="agrees"], [data-verdict="allowed"] { --tone: var(--agrees) }
+[data-verdict="traces_agree"], [data-verdict="traces_allowed"] { --tone: var(--agrees) }
 [data-status="gap"], [data-verdict="incomplete"] { --tone: var(--gap) }
 [data-status="departs"], [data-verdict="departs"], [data-verdict="faulty"] { --tone: var(--departs) }
 

@@ -81,7 +81,7 @@ pub fn compile(maneuver: Maneuver, evidence: Evidence) -> Report {
 
 fn conclusion(assessed: Assessment, review: Review) -> Text {
   result = match assessed.verdict {
-    :agrees | :allowed => "The simulator is within {wording.tolerances_met(assessed.outcomes)}, for the whole of the flight."
+    :agrees | :allowed | :traces_agree | :traces_allowed => "The simulator is within {wording.tolerances_met(assessed.outcomes)}, for the whole of the flight."
     :incomplete => "Nothing departs, but there isn't enough data to show agreement."
     :departs => "The simulator is outside its tolerances."
     :faulty => "An engineer has marked a fault in the simulator."

@@ -6,15 +6,19 @@ import ./number { Number }
 import ./recording { Recording }
 import ./review { Channel, Review, Role }
 
-pub table Verdict | label: Str                | is_pass: Bool {
-  agrees          | "Agrees"                  | true
-  allowed         | "Agrees, with allowances" | true
-  incomplete      | "Incomplete"              | false
-  departs         | "Departs"                 | false
-  faulty          | "Fault marked"            | false
+pub table Verdict | label: Str                               | is_pass: Bool {
+  agrees          | "Agrees"                                 | true
+  allowed         | "Agrees, with allowances"                | true
+  traces_agree    | "Agrees on traces only"                  | true
+  traces_allowed  | "Agrees on traces only, with allowances" | true
+  incomplete      | "Incomplete"                             | false
+  departs         | "Departs"                                | false
+  faulty          | "Fault marked"                           | false
 }
 
-claim every verdict: Verdict { verdict.is_pass == (verdict is :agrees | :allowed) }
+claim every verdict: Verdict {
+  verdict.is_pass == (verdict is :agrees | :allowed | :traces_agree | :traces_allowed)
+}
 
 // What was found for the channel at `index` in the review.
 pub data Outcome {
@@ -134,10 +138,19 @@ pub fn assess(review: Review, flight: Recording, simulator: Recording) -> Assess
 
   // A pass says that it had help exactly when it did.
   claim if result.verdict.is_pass {
-    (result.verdict == :agrees)
+    (result.verdict is :agrees | :traces_agree)
       == (review.shift.grant is none and every channel in review.channels {
         channel.offset.grant is none and channel.role != :left_out
       })
+  }
+
+  // It says "on traces only" exactly when no lag, overshoot, period or damping was judged.
+  claim if result.verdict.is_pass {
+    (result.verdict is :traces_agree | :traces_allowed) == every outcome in result.outcomes {
+      every it in outcome.measurements {
+        if it.metric is :lag | :overshoot | :period | :damping { it.status is none }
+      }
+    }
   }
 
   // The simulator isn't blamed for missing data, and missing data doesn't excuse it.
@@ -224,5 +237,15 @@ fn verdict_on(outcomes: [Outcome], review: Review) -> Verdict {
   if outcomes.any(outcome => outcome.status() == :gap) { return :incomplete }
   if not has_control_and_response(review) { return :incomplete }
   leaves_out = review.channels.any(channel => channel.role == :left_out)
-  if leaves_out or not review.ledger().is_empty() { :allowed } else { :agrees }
+  pass_for(
+    has_dynamics: outcomes.any(outcome => outcome.has_measurement_that(:agrees)),
+    has_allowances: leaves_out or not review.ledger().is_empty(),
+  )
+}
+
+table pass_for(has_dynamics: Bool, has_allowances: Bool) -> Verdict {
+  true  | false => :agrees
+  true  | true  => :allowed
+  false | false => :traces_agree
+  false | true  => :traces_allowed
 }

@@ -6,6 +6,13 @@ import ../examples/springs { Spring, Stroke, case_between }
 
 fn statuses(case: Case) -> List<Status> { case.assess().outcomes.map(outcome => outcome.status()) }
 
+// The results for the first response's lag, overshoot, period and damping.
+fn results(case: Case) -> List<Status?> {
+  case.assess().outcomes[1].measurements[..4].map(it => it.status)
+}
+
+fn is_judged(case: Case) -> Bool { results(case) != [none, none, none, none] }
+
 fn twins() -> Case {
   case_from(Example.phugoid.flight_csv(), Example.phugoid.flight_csv())
 }
@@ -149,12 +156,13 @@ test "an exact model agrees with a noisy flight" {
 
 test "an exact model isn't blamed for the lag or overshoot of a small, noisy response" {
   spring = Spring { damping: 0.7, gain: each(0.5, 1.0, 2.0), noise: 0.1, seed: each(0..4) }
-  expect case_between(spring, spring).assess().verdict == :agrees
+  case = case_between(spring, spring)
+  expect case.assess().verdict == if is_judged(case) { :agrees } else { :traces_agree }
 }
 
 test "nor for a sensor that flickers in a channel that hardly moves" {
   spring = Spring { damping: 0.7, gain: 0.0, noise: 0.02, rounding: 0.1, seed: each(0..4) }
-  expect case_between(spring, spring).assess().verdict == :agrees
+  expect case_between(spring, spring).assess().verdict == :traces_agree
 }
 
 test "nor for its rate of rows, where the flight ends in mid-swing" {
@@ -170,23 +178,19 @@ test "a copy of any flight passes, once its delay and its trim are allowed for" 
   delay: Slip,
   trim: Slip,
 ) {
-  expect case_from(flight.csv(), flight.csv()).assess().verdict == :agrees
+  same = case_from(flight.csv(), flight.csv())
+  expect same.assess().verdict == if is_judged(same) { :agrees } else { :traces_agree }
   var case = case_from(flight.csv(), flight.csv(delay: delay, trim: trim))
   case.review.shift.accept(-delay, "Recorder delay")
   case.review.channels[1].offset.set_limit(0.5)
   case.review.channels[1].offset.accept(-trim, "Trim")
-  expect case.assess().verdict == :allowed
-}
-
-// The results for the Speed's lag, overshoot, period and damping.
-fn speed_results(case: Case) -> List<Status?> {
-  case.assess().outcomes[1].measurements[..4].map(it => it.status)
+  expect case.assess().verdict == if is_judged(same) { :allowed } else { :traces_allowed }
 }
 
 test "a flight channel that never changes doesn't blame a simulator that moves within tolerance" {
   case = case_from(still_speed(), speed_falling_to(each(149.6, 147.0)))
-  expect speed_results(case) == [none, none, none, none]
-  expect case.assess().verdict.is_pass
+  expect results(case) == [none, none, none, none]
+  expect case.assess().verdict == :traces_agree
 }
 
 // It swings so far either side of 150 kt, every 2 s.
@@ -195,24 +199,26 @@ fn speed_swinging_by(amount: F64) -> Text {
 }
 
 test "nor one that swings within it" {
-  expect case_from(still_speed(), speed_swinging_by(0.3)).assess().outcomes[1].measurements
+  swinging = case_from(still_speed(), speed_swinging_by(0.3)).assess()
+  expect swinging.verdict == :traces_agree
+  expect swinging.outcomes[1].measurements
     == case_from(still_speed(), speed_falling_to(149.6)).assess().outcomes[1].measurements
 }
 
 test "a simulator that moves by more than the tolerance departs from a still flight" {
   case = case_from(still_speed(), each(speed_falling_to(146.9), speed_swinging_by(1.6)))
-  expect speed_results(case)[0] == :departs and case.assess().verdict == :departs
+  expect results(case)[0] == :departs and case.assess().verdict == :departs
 }
 
 test "a simulator that stays still departs from a flight that moves, however little" {
   case = case_from(speed_falling_to(149.6), still_speed())
-  expect speed_results(case)[0] == :departs and case.assess().verdict == :departs
+  expect results(case)[0] == :departs and case.assess().verdict == :departs
 }
 
 test "a still flight excuses no gap" {
   flight = speed_csv(time => if time == 5.0 { none } else { some(150.0) })
   case = case_from(flight, speed_falling_to(149.6))
-  expect speed_results(case) == [:gap, :gap, :gap, :gap] and case.assess().verdict == :incomplete
+  expect results(case) == [:gap, :gap, :gap, :gap] and case.assess().verdict == :incomplete
 
   short_run = speed_falling_to(149.6).lines()[..180].join("\n")
   expect case_from(still_speed(), short_run).assess().verdict == :incomplete
@@ -220,13 +226,51 @@ test "a still flight excuses no gap" {
 
 test "nor any reading that's out of tolerance" {
   case = case_from(still_speed(), speed_csv(time => 147.2 - 0.4 * ramp(time, 2.0, 6.0)))
-  expect speed_results(case) == [none, none, none, none] and case.assess().verdict == :departs
+  expect results(case) == [none, none, none, none] and case.assess().verdict == :departs
 }
 
 test "stillness is judged over the whole flight, and no longer" {
   longer_run = speed_falling_to(149.6) + "10.05,2,140\n"
-  expect case_from(still_speed(), longer_run).assess().verdict.is_pass
+  expect case_from(still_speed(), longer_run).assess().verdict == :traces_agree
 
   longer_flight = still_speed() + "10.05,2,149\n"
-  expect speed_results(case_from(longer_flight, speed_falling_to(149.6)))[0] == :departs
+  expect results(case_from(longer_flight, speed_falling_to(149.6)))[0] == :departs
+}
+
+test "a pass is on traces only if noise leaves every figure unjudged" {
+  flight = Spring { damping: 0.2, gain: 1.0, noise: 0.15, seed: each(0..4) }
+  expect case_between(flight, Spring { damping: 0.7, gain: 1.0 }).assess().verdict == :traces_agree
+}
+
+test "or if no channel's role asks for its dynamics" {
+  var case = case_from(speed_falling_to(140.0), speed_falling_to(140.0))
+  expect case.assess().verdict.label == "Agrees"
+  case.review.channels[1].role = :response
+  expect case.assess().verdict.label == "Agrees on traces only"
+  case.review.channels[1].offset.accept(1, "Trimmed slow")
+  expect case.assess().verdict.label == "Agrees on traces only, with allowances"
+  case.review.channels[1].role = :measured
+  expect case.assess().verdict.label == "Agrees, with allowances"
+}
+
+// It rises from 2 to 12 deg, between 2 and 6 s.
+fn add_pitch(csv: Str) -> Text {
+  var text = ""
+  for row, line in csv.lines() {
+    pitch = 2.0 + 10.0 * ramp(F64(row - 1) / 20.0, 2.0, 6.0)
+    text.add("{line},{if row == 0 { "Pitch (deg)" } else { pitch.to_fixed(3) }}\n")
+  }
+
+  text
+}
+
+test "a figure that's judged in any one channel makes it a plain pass" {
+  var case = case_from(add_pitch(still_speed()), add_pitch(speed_falling_to(149.6)))
+  case.review.channels[2].role = :measured
+  expect results(case) == [none, none, none, none]
+  expect case.assess().outcomes[2].measurements[0].status == :agrees
+  expect case.assess().verdict == :agrees
+
+  case.review.channels[2].role = :left_out
+  expect case.assess().verdict == :traces_allowed
 }

@@ -1,4 +1,5 @@
 import test_tabs { BrowserTab, css, open_tab }
+import ../examples/ramps { speed_falling_to, still_speed }
 import ../steps { accept, accept_both, load }
 
 with test_tabs
@@ -139,4 +140,15 @@ test "an allowance's amount and limit are under their own headings, with the shi
   note = "One time shift of at most ±0.5 s may apply to all the channels"
   expect tab.has_text(css(".report [aria-label=Allowances] .muted"), note)
   expect download(tab).contains(note)
+}
+
+test "a pass on traces only says so in the list, the heading and both reports" {
+  tab = open_tab("/")
+  load(tab, still_speed(), speed_falling_to(149.6))
+  label = each("Agrees on traces only", "Agrees on traces only, with allowances")
+  if label.ends_with("allowances") { accept(tab, "Offset Speed", "1", "Trimmed slow") }
+  tab.click("Report")
+  expect tab.texts(css("[aria-current=true] .verdict, main .verdict")) == [label, label, label]
+  expect tab.texts(css(".conclusion"))[0].starts_with("The simulator is within")
+  expect download(tab).contains("<p class=\"passed\">{label}</p>")
 }

@@ -4,7 +4,7 @@ import ../rules/assessment { Verdict }
 pub view VerdictBadge(verdict: Verdict) {
   <span class="verdict" data-verdict={verdict}>
     match verdict {
-      :agrees | :allowed => <Icon name={icons.circle_check}/>
+      :agrees | :allowed | :traces_agree | :traces_allowed => <Icon name={icons.circle_check}/>
       :incomplete => <Icon name={icons.circle_dashed}/>
       :departs => <Icon name={icons.triangle_alert}/>
       :faulty => <Icon name={icons.flag}/>
