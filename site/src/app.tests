@@ -1,5 +1,6 @@
 import json
 import test_tabs { css, open_tab, role }
+import ./examples/ramps { speed_falling_to, still_speed }
 import ./examples/springs { Spring }
 import ./examples/toy_airplane { Mode, Move, Output, Run }
 import ./maneuver { Maneuver, Source }
@@ -61,6 +62,21 @@ test "each view fits a phone" {
   for button in ["Shift time", "Setup", "Report", "Load a maneuver"] {
     tab.click(button)
     expect not tab.overflows_horizontally(css("html"))
+  }
+}
+
+test "the longest verdict shows whole, on a phone and in print too" {
+  set_time_limit(120s)
+  tab = open_tab("/")
+  load(tab, still_speed(), speed_falling_to(149.6))
+  accept(tab, "Offset Speed", "1", "Trimmed slow")
+  tab.click("Report")
+  for (width, is_printing) in [(320, false), (390, false), (1024, false), (700, true)] {
+    tab.resize(width, 800)
+    tab.set_printing(is_printing)
+    expect tab.texts(css(".report .verdict")) == ["Agrees on traces only, with allowances"]
+    expect not tab.overflows_horizontally(css(".report > header, .verdict, :has(> .verdict)"))
+    expect is_printing or not tab.overflows_horizontally(css("html"))
   }
 }
 
