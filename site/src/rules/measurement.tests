@@ -1,3 +1,4 @@
+import ../examples/cases { Case, case_from }
 import ../examples/springs { Spring, Stroke, case_between, pitch_figure }
 
 test "a figure may be as far off as its tolerance, and no further" {
@@ -101,9 +102,12 @@ fn Flight.spring(self) -> Spring {
   }
 }
 
+fn departing_in(case: Case) -> List<Metric> {
+  case.assess().outcomes[1].measurements.filter(it => it.status == :departs).map(it => it.metric)
+}
+
 fn departing(flight: Spring, simulator: Spring) -> List<Metric> {
-  found = case_between(flight, simulator).assess().outcomes[1].measurements
-  found.filter(it => it.status == :departs).map(it => it.metric)
+  departing_in(case_between(flight, simulator))
 }
 
 type FewSeconds = Int where 5 <= it <= 30
@@ -231,4 +235,19 @@ test "a flicker at the end doesn't turn a pulse into a step" {
   }
 
   expect departing(spring, spring) == []
+}
+
+// Both files have the same rows, and only the flight has noise.
+fn on_same_rows(flight: Spring, simulator: Spring) -> Case {
+  case_from(flight.flight_csv(), Spring { ..simulator, noise: 0.0 }.flight_csv())
+}
+
+test "noise of 0.15 deg on a step of 10 deg doesn't excuse a damping of 0.25 for 0.2" {
+  flight = Spring { damping: 0.2, noise: 0.15, seed: each(0..12) }
+  expect departing_in(on_same_rows(flight, Spring { ..flight, damping: 0.25 })) == [:damping]
+}
+
+test "noise of 0.1 deg on a step of 2 deg doesn't excuse a response that's 0.6 s late" {
+  flight = Spring { damping: 0.8, gain: 2.0, noise: 0.1, seed: each(0..12) }
+  expect departing_in(on_same_rows(flight, Spring { ..flight, sluggishness: 0.6 })) == [:lag]
 }
