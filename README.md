@@ -92,10 +92,13 @@ measured figure has to lie within its own range for noise.
   hold before that, and the longer is tried first. They're read from a curve that's smoothed over a
   fifth of a period, and the swings end at the first that's too faint or takes twice as long as the
   one before. Nothing is measured across a gap.
-- **Lag and overshoot are "Not judged"** unless the control moves in both recordings, and one response
-  moves by over 15 times the noise and three times the rounding of the worse recording. If only one
-  has them then, that's a departure. Noise is taken to move a crossing by up to three times itself,
-  and a peak by five, and a figure that it leaves in doubt isn't judged, as below.
+- **Lag and overshoot are "Not judged"** unless the control moves in both recordings, by over ten times
+  its noise, and one response moves by over 15 times the noise and three times the rounding of the
+  worse recording. If only one has them then, that's a departure. Noise is taken to move a crossing by
+  up to three times itself, and a peak by five. Rounding moves a crossing, a peak and the level that a
+  response settles at by one step, which is never more than the channel's tolerance. Unless it
+  oscillates, that level may also be out by its last row's change. A figure that's left in doubt isn't
+  judged, as below.
 - **A swing is too faint** unless it's over 1% of the response's travel, and ten times the noise that's
   left after smoothing. The noisier recording sets the limit for both, and a reading's rounding counts
   as noise. Without two such swings in a row, period and damping are "Not judged", which neither

@@ -150,3 +150,132 @@ test "swings that grow from nothing are an oscillation that the airplane lacks" 
   unstable = curve(time => spring(time - 2.0, 0.9) + 0.002 * spring(time - 2.0, -0.1))
   expect both(flight, unstable) is (none, some(_))
 }
+
+// The tests from here on hold noise to just what README.md says that it excuses.
+
+// The readings zigzag until 20 s. That sets the curve's noise exactly, and leaves the maneuver that
+// follows clean, so its figures can be worked out by hand.
+fn with_noise(take points: List<Point>, noise: F64) -> List<Point> {
+  for i in 25..1000 {
+    points[i].value += noise * if i % 2 == 0 { 0.375 } else { -0.375 }
+  }
+
+  points
+}
+
+expect signal.noise(with_noise(rise(1.0), 0.2)).is_near(0.2, 0.000001)
+
+// It takes 2 s to reach its peak, from 22 s, and then 1 s to fall back by `overshoot` of the step.
+fn rise(step: F64, overshoot: F64 = 0.0) -> List<Point> {
+  curve(time => {
+    step * (
+      (1.0 + overshoot) * ((time - 22.0) / 2.0).clamp(0.0, 1.0)
+        - overshoot * (time - 24.0).clamp(0.0, 1.0)
+    )
+  })
+}
+
+fn rounded(points: [Point], step: F64) -> List<Point> {
+  points.map(it => Point { ..it, value: (it.value / step).round() * step })
+}
+
+// The control steps at 21 s.
+fn answers(
+  flight: List<Point>,
+  simulator: List<Point>,
+  tolerance: F64 = 0.0,
+) -> (Dynamics, Dynamics) {
+  control = step_at(21.0)
+  measure(Curves { control, response: flight }, Curves { control, response: simulator }, tolerance)
+}
+
+// Whether a range reaches just so far to each side of its figure.
+fn is_give_or_take(estimate: Estimate?, doubt: F64) -> Bool {
+  found = estimate else return false
+  (least, most) = found.range()
+  (found.value - least).is_near(doubt, doubt / 100.0)
+    and (most - found.value).is_near(doubt, doubt / 100.0)
+}
+
+type Thousandths = Int where 1 <= it <= 500
+type Percent = Int where 0 <= it <= 200
+
+test "lag and overshoot are measured once either response moves by over 15 times the worse noise" (
+  thousandths: Thousandths,
+) {
+  noise = F64(thousandths) / 1000.0
+  for times in [-15.1, -14.9, 14.9, 15.1] {
+    (moving, still) = (rise(times * noise), rise(0.0))
+    for (one, other) in [
+      (with_noise(moving, noise), with_noise(moving, noise)),
+      (with_noise(moving, noise), still),
+      (moving, with_noise(still, noise)),
+    ] {
+      for found in [answers(one, other).0, answers(other, one).1] {
+        expect (found.lag is not none) == (times.abs() > 15.0)
+        expect (found.overshoot is not none) == (times.abs() > 15.0)
+      }
+    }
+  }
+}
+
+test "and by over three times the rounding, which is never taken to be more than the tolerance" {
+  var flickering = rise(0.0)
+  flickering[100].value = 0.5
+  (step, tolerance, is_measured) = each((1.49, 0.5, false), (1.51, 0.5, true), (1.49, 0.49, true))
+  expect (answers(flickering, rise(step), tolerance: tolerance).1.lag is not none) == is_measured
+}
+
+test "a control moves if it goes over ten times its noise" {
+  times = each(9.9, 10.1)
+  expect (alone(with_noise(rise(times), 1.0), rise(1.0)).lag is not none) == (times > 10.0)
+}
+
+test "noise moves a crossing by three times itself, in the response and in the control" (
+  of_response: Thousandths,
+  of_control: Thousandths,
+) {
+  (noise, control_noise) = (F64(of_response) / 1000.0, F64(of_control) / 1000.0)
+  response = with_noise(rise(10.0), noise)
+
+  // The response changes by 5 a second, and the control by 4.
+  (slip, control_slip) = (3.0 * noise / 5.0, 3.0 * control_noise / 4.0)
+  expect is_give_or_take(alone(rise(-8.0), response).lag, slip)
+  expect is_give_or_take(
+    alone(with_noise(rise(-8.0), control_noise), response).lag,
+    slip.hypot(control_slip),
+  )
+}
+
+test "noise moves a peak by five times itself" (thousandths: Thousandths, percent: Percent) {
+  (noise, overshoot) = (F64(thousandths) / 1000.0, F64(percent) / 100.0)
+  response = with_noise(rise(10.0, overshoot: overshoot), noise)
+
+  // Past 100%, it changes the share more by moving the step.
+  expect is_give_or_take(
+    alone(step_at(21.0), response).overshoot,
+    100.0 * 5.0 * noise / 10.0 * max(1.0, overshoot),
+  )
+}
+
+test "rounding moves a crossing by one step, and an overshoot by two" {
+  // It rises by 5 a second, so that every stair is five rows long.
+  response = rounded(rise(8.0, overshoot: 0.25), 0.5)
+  found = answers(response, response, tolerance: 1.0).0
+  expect is_give_or_take(found.lag, 0.5 / 5.0)
+  expect is_give_or_take(found.overshoot, 100.0 * 1.0 / 8.0)
+}
+
+test "a response that's still moving may settle one row's change and one rounding away" {
+  var response = rounded(rise(10.0, overshoot: 0.25), 0.5)
+  response[1500].value += 1.0
+  found = answers(response, response, tolerance: 1.0).0
+
+  // That would change both the swing past the level and the step to it.
+  expect is_give_or_take(found.overshoot, 100.0 * 1.5 * 1.25 / 10.0)
+}
+
+test "one that oscillates settles at the middle of its swings, however it ends" {
+  found = alone(step_at(2.0), curve(time => spring(time - 2.0, 0.03)))
+  expect is_about(found.overshoot?.doubt, 0.0, 0.01)
+}
