@@ -85,13 +85,14 @@ measured figure has to lie within its own range for noise.
   before it moves. The model is blamed only if every control is paired, has no dropout and matches
   with that one shift, and the response still departs with both applied, or its dynamics then differ.
   The engineer may accept any other amount that's within its limit.
-- **Lag** is from the control to the response, each at a quarter of its travel. **Overshoot** is a
-  share of the step, or if the response returns to trim, its swing to one side as a share of its swing
-  to the other. **Period and damping** take three turning points while the control is still, over the
-  same part of the maneuver in both recordings. That's after it has come to rest, or in its longest
-  hold before that, and the longer is tried first. They're read from a curve that's smoothed over a
-  fifth of a period, and the swings end at the first that's too faint or takes twice as long as the
-  one before. Nothing is measured across a gap.
+- **Lag** is from the control to the response, each at a quarter of its travel, and an earlier blip of
+  under 7.5 times the noise is passed over. **Overshoot** is a share of the step, or if the response
+  returns to trim, its swing to one side as a share of its swing to the other. **Period and damping**
+  take three turning points while the control is still, over the same part of the maneuver in both
+  recordings. That's after it has come to rest, or in its longest hold before that, and the longer is
+  tried first. They're read from a curve that's smoothed over a fifth of a period, and the swings end
+  at the first that's too faint or takes twice as long as the one before. Nothing is measured across a
+  gap.
 - **Lag and overshoot are "Not judged"** unless the control moves in both recordings, by over ten times
   its noise, and one response moves by over 15 times the noise and three times the rounding of the
   worse recording. If only one has them then, that's a departure. Noise is taken to move a crossing by
@@ -100,12 +101,14 @@ measured figure has to lie within its own range for noise.
   oscillates, that level may also be out by its last row's change. A figure that's left in doubt isn't
   judged, as below.
 - **A swing is too faint** unless it's over 1% of the response's travel, and ten times the noise that's
-  left after smoothing. The noisier recording sets the limit for both, and a reading's rounding counts
-  as noise. Without two such swings in a row, period and damping are "Not judged", which neither
-  departs nor stops a pass. The page and the report say why. Near the limit:
-  - Noise is taken to change a swing by up to five times itself. If that could move a figure by more
-    than its tolerance, or is all that puts it outside, the figure is "Not judged" too. One that's
-    further out than noise could put it departs.
+  left after smoothing, and twice the readings' rounding. The noisier recording sets the limit for
+  both. In one of them, the largest swing also has to be over seven times the noise before smoothing.
+  Without two such swings in a row, period and damping are "Not judged", which neither departs nor
+  stops a pass. The page and the report say why. Near the limit:
+  - Noise is taken to change a swing by up to five times itself, or rounding by one step, and a peak
+    may fall half a row from a reading. If that could move a figure by more than its tolerance, or is
+    all that puts it outside, the figure is "Not judged" too. One that's further out than noise could
+    put it departs.
   - One recording plainly oscillates and the other plainly doesn't, which departs, if it alone has two
     swings of 1.5 times the limit, and the other follows them by less than a third.
   - Noise is what changes faster than the swings. A disturbance as slow as they are, such as

@@ -231,6 +231,17 @@ test "a control moves if it goes over ten times its noise" {
   expect (alone(with_noise(rise(times), 1.0), rise(1.0)).lag is not none) == (times > 10.0)
 }
 
+test "a blip is passed over only if it's under 7.5 times the noise" {
+  times = each(7.4, 7.6)
+  var response = with_noise(rise(20.0), 1.0)
+  response[1075].value = times
+  expect is_about(
+    alone(step_at(21.0), response).lag?.value,
+    if times > 7.5 { 0.5 } else { 1.5 },
+    0.02,
+  )
+}
+
 test "noise moves a crossing by three times itself, in the response and in the control" (
   of_response: Thousandths,
   of_control: Thousandths,
@@ -278,4 +289,68 @@ test "a response that's still moving may settle one row's change and one roundin
 test "one that oscillates settles at the middle of its swings, however it ends" {
   found = alone(step_at(2.0), curve(time => spring(time - 2.0, 0.03)))
   expect is_about(found.overshoot?.doubt, 0.0, 0.01)
+}
+
+// Swings of these sizes, which each go in a straight line for 2 s.
+fn zigzag(sizes: [F64], blur: F64 = 0.0, rows_a_swing: Int = 1000) -> Oscillation {
+  var points: List<Point> = [Point { time: 0.0, value: 0.0 }], turns = copy points
+  for i, size in sizes {
+    from = turns[i]
+    for row in 1..=rows_a_swing {
+      share = F64(row) / F64(rows_a_swing)
+      change = size * if i % 2 == 0 { share } else { -share }
+      points.push(Point { time: from.time + 2.0 * share, value: from.value + change })
+    }
+
+    turns.push(points[points.size - 1])
+  }
+
+  oscillation_of(Swings { curve: points, blur, turns })
+}
+
+fn is_range(found: (F64, F64), least: F64, most: F64) -> Bool {
+  found.0.is_near(least, 0.0001) and found.1.is_near(most, 0.0001)
+}
+
+type Tenths = Int where 20 <= it <= 150
+
+test "damping is in doubt by just what a swing's blur could change it by" (
+  thousandths: Thousandths,
+  tenths: Tenths,
+) {
+  (blur, second) = (F64(thousandths) / 1000.0, F64(tenths) / 10.0)
+  expect is_range(
+    zigzag([10.0, second], blur: blur).damping_range(),
+    zigzag([10.0, second + blur]).damping_ratio(),
+    zigzag([10.0, second - blur]).damping_ratio(),
+  )
+}
+
+test "over more swings, the blur is a share of the first, or of the last but one if they grow" {
+  fading = zigzag([10.0, 5.0, 2.5, 1.25], blur: 0.5)
+  expect is_range(fading.damping_range(), damping_for(0.55), damping_for(0.45))
+  growing = zigzag([2.5, 5.0, 10.0, 20.0], blur: 0.5)
+  expect is_range(growing.damping_range(), damping_for(2.05), damping_for(1.95))
+}
+
+test "a peak may be missed by what a sine falls in half a row" {
+  // A row is a third of a swing, or 60 degrees.
+  missed = 1.0 - (30.0).to_radians().cos()
+  expect is_range(
+    zigzag([10.0, 5.0], rows_a_swing: 3).damping_range(),
+    damping_for(0.5 * (1.0 + missed)),
+    damping_for(0.5 * (1.0 - missed)),
+  )
+}
+
+test "a period is in doubt by just how far the blur could move its first and last swings' middles" {
+  // Each middle moves by 0.24, which takes 0.06 s and 0.08 s. Together those make 0.1 s.
+  expect is_range(zigzag([8.0, 6.0], blur: 0.48).period_range(), 3.8, 4.2)
+  expect is_range(zigzag([8.0, 7.0, 6.0], blur: 0.48).period_range(), 3.9, 4.1)
+}
+
+test "swings of three roundings are measured, whether or not a control moves" {
+  response = rounded(curve(time => 0.75 + 0.75 * (pi * time / 2.0).cos()), 0.5)
+  curves = Curves { control: each(step_at(2.0), []), response }
+  expect is_about(measure(curves, curves, 1.0).0.oscillation?.period, 4.0, 0.05)
 }

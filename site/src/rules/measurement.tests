@@ -59,6 +59,27 @@ test "a figure isn't judged if noise could have put it outside its tolerance" {
   expect damping_result(sharp, each(0.169, 0.241)) == (0.2, :departs, none)
 }
 
+test "a figure's range is the one that was measured, and no wider" {
+  found = Dynamics {
+    lag: dynamics.Estimate { value: 1.0, doubt: 0.25 },
+    overshoot: dynamics.Estimate { value: 30.0, doubt: 4.0 },
+    oscillation: dynamics.Oscillation {
+      period: 3.0,
+      period_doubt: 0.1,
+      decay: 0.5,
+      decay_doubt: 0.1,
+      turns: [],
+    },
+  }
+
+  expect figure(found, :lag) == Figure { value: 1, least: 0.75, most: 1.25 }
+  expect figure(found, :overshoot) == Figure { value: 30, least: 26, most: 34 }
+  expect figure(found, :period) == Figure { value: 3, least: 2.9, most: 3.1 }
+
+  // The textbook's ratios for swings that are 0.5, 0.6 and 0.4 of the one before.
+  expect figure(found, :damping) == Figure { value: 0.215, least: 0.16, most: 0.28 }
+}
+
 test "a figure that's vaguer than its tolerance isn't given, unless it plainly departs" {
   vague = Figure { value: 0.4, least: 0.38, most: 0.421 }
   expect damping_result(vague, 0.4) == (none, none, :in_doubt)
