@@ -35,10 +35,11 @@ and clears the allowances and the faults.
 | One time shift applies to all channels, and time is never stretched | Each channel that isn't left out is compared with the column that it names. Every simulator sample is moved by the maneuver's one shift and its channel's offset, and by nothing else. The flight isn't moved. A new maneuver has every channel of the flight, with none left out. | Reading the files, and guessing which columns to pair |
 | A gap never counts as agreement | A maneuver passes only if, in each compared channel, both recordings cover every moment of the flight. A gap is exactly the time beside a blank, beyond a file's ends, or in a step of over 1.5 s or over 1.5 times the file's median. So one missing row is a gap, if at least half of the steps keep to the file's rate. | How long the gaps are said to last in all |
 | A pass means that the traces agree | It passes only with the traces within tolerance wherever either has a sample, the flight's last included. Between samples, a trace is read on the straight line that joins them, and the two are within tolerance there too, give or take a millionth for rounding. | Reading each number to the nearest millionth |
-| A pass means that the dynamics agree | In a channel whose role asks for them, a lag, overshoot, period or damping that departs or is "Not measured" stops a pass. Nothing is measured across a gap in the channel or its control. Each figure is held to its own tolerance, and one that only one recording has departs. One that neither has isn't judged. | Measuring the figures, which includes whether a recording has one at all, and which control they're timed by |
-| Noise doesn't make a lag, overshoot, period or damping depart | Given each recording's figure and the range that noise leaves it, the two depart exactly when no values in those ranges would be within tolerance. They agree exactly when the figures are within it, and noise couldn't move either by more than it. The verdict uses just those results. | Finding the figures and their ranges. A range that was too wide would leave a wrong figure "Not judged", and the proof would still hold. |
-| A good maneuver passes, and no other | A maneuver passes exactly when it has a control and a response, no fault is marked, each compared channel is covered and within tolerance, and no figure departs. It's a plain "Agrees" exactly when it also had no allowance and left no channel out. | That a right model's figures come out alike |
-| A pass doesn't overstate what was judged | Its wording is a plain "every tolerance" exactly when some channel has dynamics, and every lag, overshoot, period and damping was judged. | Putting those words in the findings and the report, and saying why a figure wasn't judged |
+| A pass means that the dynamics agree | In a channel whose role asks for them, a lag, overshoot, period or damping that departs or is "Not measured" stops a pass. Nothing is measured across a gap in the channel or its control. Apart from a still flight channel's, each figure is held to its own tolerance, and one that only one recording has departs. One that neither has isn't judged. | Measuring the figures, which includes whether a recording has one at all, and which control they're timed by |
+| Noise doesn't make a lag, overshoot, period or damping depart | Given each recording's figure and the range that noise leaves it, the two depart exactly when no values in those ranges would be within tolerance. They agree exactly when the figures are within it, and noise couldn't move either by more than it. The verdict uses just those results, apart from a still flight channel's. | Finding the figures and their ranges. A range that was too wide would leave a wrong figure "Not judged", and the proof would still hold. So tests hold each range and limit to the numbers that are given below. |
+| A still sensor doesn't blame the model, and excuses nothing else | If a flight channel has one reading throughout, and the simulator's readings in that time differ by no more than the tolerance, none of its figures agrees or departs. No other channel's are put down to a still flight. A gap or a reading that's out of tolerance still stops a pass. | Saying so on the page and in the report |
+| A good maneuver passes, and no other | A maneuver passes exactly when it has a control and a response, no fault is marked, each compared channel is covered and within tolerance, and no figure departs. A pass is one "with allowances" exactly when it had an allowance or left a channel out. | That a right model's figures come out alike, and printing those words |
+| A pass doesn't overstate what was judged | Its verdict says "on traces only" exactly when no lag, overshoot, period or damping was judged in any channel. Its conclusion is a plain "every tolerance" exactly when some channel has dynamics, and every lag, overshoot, period and damping was judged. | Showing those words whole on the page and in the report, and saying why a figure wasn't judged |
 | A departure is shown, and a gap isn't blamed | "Departs" takes a figure that departs, or two readings that are out of tolerance. Such a figure, or readings outside any gap that are out by more than rounding, always gives "Departs", unless a fault is marked. A channel's list of departures and gaps leaves none out, and its worst error is the largest that was found. A trace gives a chart's readout the reading that the verdict goes by. | Printing and drawing them, and which moment is read out. The report prints the first 100. |
 | Every allowance stays within its limit | No code can make an allowance that's beyond its limit. One is accepted exactly when it's within the limit and has a reason, and a limit can't be lowered under it. A new run clears the allowances and the faults, and keeps the tolerances and the limits. Pairing a channel with another column clears its offset. | That the page's controls make those calls |
 | Every allowance appears in the report | The report's first table has one row for each accepted allowance, and no others. The row gives its name and reason, and its amount and limit to the last digit, with their signs and unit. | Laying that table out on the page and in the file, and the rest of the report |

@@ -20,6 +20,10 @@ claim every verdict: Verdict {
   verdict.is_pass == (verdict is :agrees | :allowed | :traces_agree | :traces_allowed)
 }
 
+claim every verdict: Verdict {
+  verdict.label.contains("on traces only") == (verdict is :traces_agree | :traces_allowed)
+}
+
 // What was found for the channel at `index` in the review.
 pub data Outcome {
   key index: Size,
@@ -30,6 +34,11 @@ pub data Outcome {
 
 pub fn Outcome.has_measurement_that(self, status: Status) -> Bool {
   @measurements.any(measurement => measurement.status == status)
+}
+
+// The time to half follows from the other figures, and is never judged itself.
+fn Outcome.has_figure_that_agrees(self) -> Bool {
+  @measurements.any(it => it.metric != :time_to_half and it.status == :agrees)
 }
 
 // Some figure departs, or at some moment both traces have a reading and they're out of tolerance.
@@ -238,7 +247,7 @@ fn verdict_on(outcomes: [Outcome], review: Review) -> Verdict {
   if not has_control_and_response(review) { return :incomplete }
   leaves_out = review.channels.any(channel => channel.role == :left_out)
   pass_for(
-    has_dynamics: outcomes.any(outcome => outcome.has_measurement_that(:agrees)),
+    has_dynamics: outcomes.any(outcome => outcome.has_figure_that_agrees()),
     has_allowances: leaves_out or not review.ledger().is_empty(),
   )
 }
