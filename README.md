@@ -26,7 +26,40 @@ a dropout.
 4. In **Report**, print the result, or download it as one HTML file.
 
 Once the model has been mended, load its new run from the maneuver's menu. That keeps the tolerances,
-and clears the allowances and the faults.
+the zero and the window, and clears the allowances and the faults.
+
+## Part of a longer flight
+
+A maneuver has two more settings, in **Compare**. Each is previewed, takes a reason, and can be changed
+or removed. A pass with either is one "with allowances", and the report gives both, with their reasons,
+in a table that follows the allowances.
+
+**The run's zero** is the flight's time at which the simulator's clock reads 0. It moves all channels
+alike. The time shift is added to it, and only the shift counts against its limit.
+
+- **The page can't check the zero.** You type it, and a wrong one can hide a delay of any length.
+- One of under 2 s, either way, is refused. That's a delay, and takes a time shift.
+- Setting, changing or removing it withdraws the time shift, and keeps the offsets. Rewording its
+  reason withdraws nothing.
+- If the files share no time, with any zero and shift applied, the finding is that their clocks
+  differ. It suggests no zero and no shift.
+
+**The window** is the part of the flight that's judged, on the flight's clock, ends included. Type it,
+or take it from the zoomed charts. One that's under 2 s long, or reaches beyond the flight, is refused.
+
+- Departures, gaps, worst errors, dynamics, findings, suggestions and the rule for a still channel go
+  by the window. So where this file speaks of the flight, it means the window if there is one. A file's
+  rate is still that of the whole file, no tolerance changes, and a marked fault counts wherever it is.
+- An end that falls between rows is read on the line that joins them. Noise and rounding are still
+  taken from the rows themselves. A gap that reaches into the window counts, and one that only touches
+  an end doesn't.
+- Each departure and gap outside the window, in the time that both files span, is listed under
+  "Outside the window", on the page and in the report, however many there are. One that crosses an end
+  is split there. They don't stop a pass.
+- If the run covers at least 2 s of the flight, but misses an end of what's judged, the finding offers
+  a window. That's all of the flight that the run covers, even where it's outside the present window.
+- The charts open on the window, and "Show all" shows the rest, dimmed. The report's charts show the
+  window, and its conclusion says how many of the flight's seconds were judged.
 
 ## The rules that it keeps
 
@@ -74,9 +107,10 @@ measured figure has to lie within its own range for noise.
 
 ## What the brief left open
 
-- **The whole flight recording is judged.** If the simulator's run doesn't reach one end of it, even
-  because of the shift, that's a gap and the verdict is "Incomplete". So record the simulator for a
-  little longer at each end. Each file keeps its own clock, since zeroing them would be a hidden shift.
+- **The whole flight recording is judged, unless there's a window.** If the simulator's run doesn't
+  reach one end of it, even because of the shift, that's a gap and the verdict is "Incomplete". So record
+  the simulator for a little longer at each end. Each file keeps its own clock until you set the run's
+  zero, since zeroing them would be a hidden shift.
 - **A gap** is a blank cell, a NaN, or a step over 1.5 times the file's median. It runs from the last
   reading before it to the first after. So a file needs a steady rate, of at least one row a second,
   though the two files' rates may differ. Numbers are read to the nearest millionth.
