@@ -1,5 +1,6 @@
-// Compares one channel of the flight with the simulator's, over the whole of the flight recording.
+// Compares one channel of the flight with the simulator's, over a window or else the whole flight.
 import ./number { Number }
+import ./span { Span }
 import ./trace { Line, Trace }
 
 part proofs/lines
@@ -13,8 +14,9 @@ pub type Status = agrees | gap | departs
 // The simulator's reading less the flight's, at each end of a piece.
 pub data Errors { first: Number, last: Number }
 
-// The time from one sample of either trace to the next sample of either. Both traces are straight
-// there, so the error is greatest at one of the ends. A piece has no errors if it's in a gap.
+// The time from one sample of either trace to the next sample of either, cut short at an end of the
+// window. Both traces are straight there, so the error is greatest at one of the ends. A piece has
+// no errors if it's in a gap.
 pub data Piece { from: Number, to: Number, errors: Errors? } where from < to
 
 pub fn Piece.status(self, tolerance: Number) -> Status {
@@ -26,7 +28,13 @@ pub fn Piece.status(self, tolerance: Number) -> Status {
   }
 }
 
-spec fn Piece.is_true_to(self, flight: Trace, simulator: Trace) -> Bool {
+spec fn Piece.is_true_to(
+  self,
+  flight: Trace,
+  simulator: Trace,
+  start: Number,
+  end: Number,
+) -> Bool {
   is_gap_exactly = every moment: Number {
     if @from <= moment < @to {
       (@errors is not none) == (flight.has_record_of(moment) and simulator.has_record_of(moment))
@@ -38,8 +46,8 @@ spec fn Piece.is_true_to(self, flight: Trace, simulator: Trace) -> Bool {
 
   is_gap_exactly
     and skips_no_sample
-    and (flight.has_row_at(@from) or simulator.has_row_at(@from))
-    and (flight.has_row_at(@to) or simulator.has_row_at(@to))
+    and (@from == start or flight.has_row_at(@from) or simulator.has_row_at(@from))
+    and (@to == end or flight.has_row_at(@to) or simulator.has_row_at(@to))
     and if @errors is some(errors) {
       errors.first == error_at(flight, simulator, @from)
         and errors.last == error_at(flight, simulator, @to)
@@ -62,13 +70,15 @@ pub spec fn error_at(flight: Trace, simulator: Trace, moment: Number) -> Number?
   (try simulator.reading_at(moment)) - (try flight.reading_at(moment))
 }
 
-fn piece_from(from: Number, flight: Trace, simulator: Trace) -> Piece {
-  proved require flight.start() <= from < flight.end()
-    and (flight.has_row_at(from) or simulator.has_row_at(from))
-  claim result.from == from and result.to <= flight.end() and result.is_true_to(flight, simulator)
+fn piece_from(from: Number, flight: Trace, simulator: Trace, start: Number, end: Number) -> Piece {
+  proved require start <= from < end
+    and (from == start or flight.has_row_at(from) or simulator.has_row_at(from))
+  claim result.from == from
+    and result.to <= end
+    and result.is_true_to(flight, simulator, start, end)
 
   (flown, simulated) = (flight.step_at(from), simulator.step_at(from))
-  to = min(flown.until else flight.end(), simulated.until else flight.end())
+  to = min(end, min(flown.until else end, simulated.until else end))
   (some(actual), some(model)) = (flown.line, simulated.line)
     else return Piece { from, to, errors: none }
 
@@ -99,33 +109,47 @@ spec fn fill(pieces: [Piece], start: Number, end: Number) -> Bool {
     }
 }
 
+// What's judged is from `start` to `end`. The traces are whole, whatever the window.
 pub type Comparison {
   pub readonly flight: Trace,
   pub readonly simulator: Trace,
   pub readonly tolerance: Number,
+  pub readonly window: Span?,
+  pub readonly start: Number,
+  pub readonly end: Number,
   pub readonly pieces: List<Piece>,
 }
-  claim fill(@pieces, @flight.start(), @flight.end())
-  claim every piece in @pieces { piece.is_true_to(@flight, @simulator) }
+  claim @start == (@window?.from else @flight.start()) and @end == (@window?.to else @flight.end())
+  claim fill(@pieces, @start, @end)
+  claim every piece in @pieces { piece.is_true_to(@flight, @simulator, @start, @end) }
 
-pub fn compare(take flight: Trace, take simulator: Trace, tolerance: Number) -> Comparison {
+pub fn compare(
+  take flight: Trace,
+  take simulator: Trace,
+  tolerance: Number,
+  window: Span? = none,
+) -> Comparison {
   claim result.flight == flight and result.simulator == simulator and result.tolerance == tolerance
+  claim result.window == window
 
-  var pieces = List<Piece>(), now = flight.start()
-  while now < flight.end() {
-    piece = piece_from(now, flight, simulator)
+  (start, end) = (window?.from else flight.start(), window?.to else flight.end())
+  var pieces = List<Piece>(), now = start
+  while now < end {
+    piece = piece_from(now, flight, simulator, start, end)
     now = piece.to
     pieces.push(piece)
   }
 
-  Comparison { flight, simulator, tolerance, pieces }
+  Comparison { flight, simulator, tolerance, window, start, end, pieces }
 }
 
-// What agreement has to mean to whoever relies on it. Both recordings cover every moment of the
-// flight, and wherever either took a sample, the flight's last included, they're within tolerance.
+// What agreement has to mean to whoever relies on it. Both recordings cover every moment that's
+// judged, and at each end and wherever either took a sample, they're within tolerance.
 pub spec fn Comparison.is_faithful(self) -> Bool {
-  @flight.start() < @flight.end()
-    and @is_on_record(@flight.start(), @flight.end())
+  @start < @end
+    and @is_on_record(@start, @end)
+    and @is_close_at(@start)
+    and @is_close_at(@end)
     and (every sample in @flight.samples { @is_close_at(sample.time) })
     and (every sample in @simulator.samples { @is_close_at(sample.time) })
 }
@@ -133,26 +157,25 @@ pub spec fn Comparison.is_faithful(self) -> Bool {
 // The same from the side of whoever trains in the simulator, who knows nothing of samples.
 pub spec fn Comparison.is_close_throughout(self) -> Bool {
   every moment: Number {
-    if @flight.start() <= moment <= @flight.end() {
+    if @start <= moment <= @end {
       error_at(@flight, @simulator, moment) is some(error)
         and -@tolerance - rounding <= error <= @tolerance + rounding
     }
   }
 }
 
-// Whether both recordings cover as much of this time as the flight lasted.
+// Whether both recordings cover as much of this time as is judged.
 pub spec fn Comparison.is_on_record(self, from: Number, to: Number) -> Bool {
   every moment: Number {
-    if from <= moment < to and @flight.start() <= moment < @flight.end() {
+    if from <= moment < to and @start <= moment < @end {
       @flight.has_record_of(moment) and @simulator.has_record_of(moment)
     }
   }
 }
 
-// Whether both have a reading at this moment of the flight, and they're further apart than
-// `margin`.
+// Whether this moment is judged, and both have readings that are further apart than `margin`.
 pub spec fn Comparison.is_apart_at(self, moment: Number, margin: Number) -> Bool {
-  @flight.start() <= moment <= @flight.end()
+  @start <= moment <= @end
     and error_at(@flight, @simulator, moment) is some(error)
     and not (-margin <= error <= margin)
 }
@@ -167,7 +190,7 @@ pub spec fn Comparison.plainly_departs(self) -> Bool {
 }
 
 spec fn Comparison.is_close_at(self, moment: Number) -> Bool {
-  if @flight.start() <= moment <= @flight.end() {
+  if @start <= moment <= @end {
     error_at(@flight, @simulator, moment) is some(error) and -@tolerance <= error <= @tolerance
   } else {
     true
@@ -203,26 +226,26 @@ pub fn Comparison.status(self) -> Status {
     }
   }
 
-  prove if @has(:gap) { not @is_on_record(@flight.start(), @flight.end()) }
-  prove if @flight.start() < @flight.end() {
-    any piece in @pieces { piece.from <= @flight.start() < piece.to }
+  prove if @has(:gap) { not @is_on_record(@start, @end) }
+  prove if @start < @end {
+    any piece in @pieces { piece.from <= @start < piece.to }
   }
 
   if @has(:gap) or @pieces.is_empty() { return :gap }
 
   // A piece skips no sample, so each sample is at an end of one, where the error was checked.
   prove every piece in @pieces { @is_close_at(piece.from) and @is_close_at(piece.to) }
-  spec just_before_end = @flight.end() - 0.000001
+  spec just_before_end = @end - 0.000001
   prove any piece in @pieces { piece.from <= just_before_end < piece.to }
-  prove @is_close_at(@flight.end())
+  prove @is_close_at(@end)
   prove every sample in @flight.samples {
-    if sample.time < @flight.end() {
+    if @start <= sample.time < @end {
       any piece in @pieces { piece.from == sample.time }
     }
   }
 
   prove every sample in @simulator.samples {
-    if @flight.start() <= sample.time < @flight.end() {
+    if @start <= sample.time < @end {
       any piece in @pieces { piece.from == sample.time }
     }
   }
@@ -234,15 +257,19 @@ pub fn Comparison.has(self, status: Status) -> Bool {
   @pieces.any(piece => piece.status(@tolerance) == status)
 }
 
-// From when both recordings have begun until the first of them ends.
+// The part of what's judged in which both recordings have begun, and neither has ended.
 pub fn Comparison.overlap(self) -> (Number, Number) {
   claim every moment: Number {
     (result.0 <= moment <= result.1)
-      == (@flight.start() <= moment <= @flight.end()
+      == (@start <= moment <= @end
+        and @flight.start() <= moment <= @flight.end()
         and @simulator.start() <= moment <= @simulator.end())
   }
 
-  (max(@flight.start(), @simulator.start()), min(@flight.end(), @simulator.end()))
+  (
+    max(@start, max(@flight.start(), @simulator.start())),
+    min(@end, min(@flight.end(), @simulator.end())),
+  )
 }
 
 pub fn Comparison.has_gap_between(self, from: Number, to: Number) -> Bool {
@@ -291,7 +318,7 @@ pub data Stretch { from: Number, to: Number, status: Status, worst_error: Number
 // Whether a stretch is a gap all through, or else is on record all through and is out of tolerance.
 spec fn Stretch.is_true_to(self, compared: Comparison) -> Bool {
   tolerance = compared.tolerance
-  compared.flight.start() <= @from < @to <= compared.flight.end()
+  compared.start <= @from < @to <= compared.end
     and (@status == :gap
       or @status == :departs
         and @worst_error is some(worst)
@@ -320,7 +347,7 @@ pub fn Comparison.stretches(self) -> List<Stretch> {
 
   // Whatever isn't in a stretch can be taken to agree.
   claim every moment: Number {
-    if @flight.start() <= moment < @flight.end() {
+    if @start <= moment < @end {
       (any stretch in result { stretch.from <= moment < stretch.to })
         or @flight.has_record_of(moment)
           and @simulator.has_record_of(moment)

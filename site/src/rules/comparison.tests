@@ -56,6 +56,30 @@ test "neighboring departures are one stretch, which has the worst of their error
   ]
 }
 
+test "a window's ends are judged, on the line between their rows" {
+  (flight, simulator) = (each_second([0, 0, 0, 0, 0]), each_second([-4, 0, 0, 0, 4]))
+  expect compare(flight, simulator, 1, window: Span { from: 0.75, to: 3.25 }).status() == :agrees
+  expect compare(flight, simulator, 1, window: Span { from: 0.7, to: 3.5 }).stretches() == [
+    Stretch { from: 0.7, to: 1, status: :departs, worst_error: -1.2 },
+    Stretch { from: 3, to: 3.5, status: :departs, worst_error: 2 },
+  ]
+}
+
+test "a gap that reaches into a window counts, and one that only touches an end doesn't" {
+  (whole, holed) = (each_second([1, 1, 1, 1, 1, 1, 1]), each_second([1, none, 1, 1, 1, none, 1]))
+  (flight, simulator) = each((whole, holed), (holed, whole))
+  expect compare(flight, simulator, 0, window: Span { from: 2, to: 4 }).status() == :agrees
+  for window in [Span { from: 1.999999, to: 4 }, Span { from: 2, to: 4.000001 }] {
+    expect compare(flight, simulator, 0, window: window).time_that(:gap) == 0.000001
+  }
+}
+
+test "whatever a window has beyond the flight is a gap" {
+  compared =
+    compare(each_second([1, 1]), each_second([1, 1, 1]), 1, window: Span { from: 0, to: 2 })
+  expect compared.stretches().map(it => (it.from, it.to, it.status)) == [(1, 2, :gap)]
+}
+
 type Reading = Int where -4 <= it <= 4
 type Tenths = Int where -15 <= it <= 15
 
