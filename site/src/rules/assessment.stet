@@ -71,7 +71,7 @@ pub fn Outcome.status(self) -> Status {
 pub data Assessment { outcomes: List<Outcome>, verdict: Verdict }
 
 // Whether an outcome compares a channel's own traces, with nothing done to the simulator's but the
-// review's one shift and that channel's offset.
+// review's zero, its one shift and that channel's offset.
 spec fn Outcome.follows(self, review: Review, flight: Recording, simulator: Recording) -> Bool {
   review.channels.get(@index) == @channel
     and @channel.role != :left_out
@@ -79,7 +79,7 @@ spec fn Outcome.follows(self, review: Review, flight: Recording, simulator: Reco
     and @comparison.flight == flight.trace(@channel.name)
     and @comparison.simulator.is_moved_from(
       simulator.trace(@channel.source),
-      review.shift.amount(),
+      review.zero_time() + review.shift.amount(),
       @channel.offset.amount(),
     )
 }
@@ -148,7 +148,7 @@ pub fn assess(review: Review, flight: Recording, simulator: Recording) -> Assess
   // A pass says that it had help exactly when it did.
   claim if result.verdict.is_pass {
     (result.verdict is :agrees | :traces_agree)
-      == (review.shift.grant is none and every channel in review.channels {
+      == (review.zero is none and review.shift.grant is none and every channel in review.channels {
         channel.offset.grant is none and channel.role != :left_out
       })
   }
@@ -206,7 +206,8 @@ fn compare_as_allowed(
   flight: Recording,
   simulator: Recording,
 ) -> Comparison {
-  moved = simulator.trace(channel.source).moved(review.shift.amount(), channel.offset.amount())
+  shift = review.zero_time() + review.shift.amount()
+  moved = simulator.trace(channel.source).moved(shift, channel.offset.amount())
   comparison.compare(flight.trace(channel.name), moved, channel.tolerance)
 }
 
@@ -248,7 +249,7 @@ fn verdict_on(outcomes: [Outcome], review: Review) -> Verdict {
   leaves_out = review.channels.any(channel => channel.role == :left_out)
   pass_for(
     has_dynamics: outcomes.any(outcome => outcome.has_figure_that_agrees()),
-    has_allowances: leaves_out or not review.ledger().is_empty(),
+    has_allowances: leaves_out or review.zero is not none or not review.ledger().is_empty(),
   )
 }
 

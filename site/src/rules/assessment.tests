@@ -2,6 +2,7 @@ import ../examples/cases { Case, case_from, case_of }
 import ../examples/examples { Example }
 import ../examples/oddities { Oddity }
 import ../examples/ramps { ramp, speed_csv, speed_falling_to, still_speed }
+import ../examples/sorties { run_csv, sortie_csv, zeroed }
 import ../examples/springs { Spring, Stroke, case_between }
 
 fn statuses(case: Case) -> List<Status> { case.assess().outcomes.map(outcome => outcome.status()) }
@@ -273,4 +274,18 @@ test "a figure that's judged in any one channel makes it a plain pass" {
 
   case.review.channels[2].role = :left_out
   expect case.assess().verdict == :traces_allowed
+}
+
+test "the zero puts the run on the flight's clock, and only the shift counts against its limit" {
+  expect case_from(sortie_csv(), run_csv()).assess().verdict == :incomplete
+  var case = zeroed(sortie_csv(), run_csv())
+  expect case.assess().verdict == :departs
+  case.review.shift.accept(-0.5, "Late")
+  expect case.assess().outcomes.map(it => it.comparison.simulator.start()) == [52308.5, 52308.5]
+}
+
+test "a pass with a zero is one with allowances" {
+  var case = case_from(run_csv(from: 5, to: 15, delay: 5.0), run_csv())
+  case.review.set_zero(5, "Event marker")
+  expect case.assess().verdict == :allowed
 }

@@ -73,7 +73,7 @@ fn doubt_about_controls(
     if cause == :model { return :input }
 
     // A run that's merely short leaves no doubt, since nothing is compared beyond its ends.
-    compared = trial(control, simulator, timing.shift, 0)
+    compared = trial(control, review, simulator, timing.shift, 0)
     (from, to) = compared.overlap()
     if cause == :undecided or compared.has_gap_between(from, to) { doubt = :unknown_input }
   }
@@ -83,7 +83,8 @@ fn doubt_about_controls(
 
 fn timing_of(review: Review, flight: Recording, simulator: Recording) -> Timing? {
   control = try assessment.lead_control(review, flight)
-  (flown, simulated) = (flight.trace(control.name), simulator.trace(control.source))
+  flown = flight.trace(control.name)
+  simulated = simulator.trace(control.source).moved(review.zero_time(), 0)
   shift = try alignment.shift_between(flown, simulated)
   Timing {
     input: try alignment.input_of(flown),
@@ -97,17 +98,17 @@ fn explain(outcome: Outcome, timing: Timing, review: Review, simulator: Recordin
   index = outcome.index
   differences = differences_once_aligned(outcome, timing, review, simulator)
   if not differences.is_empty() { return Finding { index, cause: :model, differences } }
-  if clears(outcome, simulator, timing.shift, outcome.channel.offset.amount()) {
+  if clears(outcome, review, simulator, timing.shift, outcome.channel.offset.amount()) {
     return Finding { index, cause: :delay }
   }
 
-  offset = starting_offset(outcome, timing, simulator)
+  offset = starting_offset(outcome, timing, review, simulator)
     else return Finding { index, cause: :undecided }
-  if not clears(outcome, simulator, timing.shift, offset) {
+  if not clears(outcome, review, simulator, timing.shift, offset) {
     return Finding { index, cause: :model }
   }
 
-  cause = if clears(outcome, simulator, review.shift.amount(), offset) {
+  cause = if clears(outcome, review, simulator, review.shift.amount(), offset) {
     Cause.start
   } else {
     Cause.delay_and_start
@@ -125,25 +126,42 @@ fn differences_once_aligned(
   simulator: Recording,
 ) -> List<Measurement> {
   if outcome.channel.role != :measured { return [] }
-  response = trial(outcome, simulator, timing.shift, 0)
+  response = trial(outcome, review, simulator, timing.shift, 0)
   measurement.measure(timing.control, response, review.dynamics).filter(it => it.status == :departs)
 }
 
 // It's rounded to about a thirtieth of the tolerance, since more digits would only be noise.
-fn starting_offset(outcome: Outcome, timing: Timing, simulator: Recording) -> Number? {
-  shifted = simulator.trace(outcome.channel.source).moved(timing.shift, 0)
+fn starting_offset(
+  outcome: Outcome,
+  timing: Timing,
+  review: Review,
+  simulator: Recording,
+) -> Number? {
+  shifted = simulator.trace(outcome.channel.source).moved(review.zero_time() + timing.shift, 0)
   offset = try alignment.starting_offset(outcome.comparison.flight, shifted, timing.input)
   tolerance = F64(outcome.channel.tolerance)
   number.rounded(offset, if tolerance == 0.0 { 6 } else { number.places_for(tolerance, 2) })
 }
 
 // Whether this shift and offset would leave no departure, other than by leaving nothing to compare.
-fn clears(outcome: Outcome, simulator: Recording, shift: Number, offset: Number) -> Bool {
-  compared = trial(outcome, simulator, shift, offset)
+fn clears(
+  outcome: Outcome,
+  review: Review,
+  simulator: Recording,
+  shift: Number,
+  offset: Number,
+) -> Bool {
+  compared = trial(outcome, review, simulator, shift, offset)
   compared.has(:agrees) and not compared.has(:departs)
 }
 
-fn trial(outcome: Outcome, simulator: Recording, shift: Number, offset: Number) -> Comparison {
-  moved = simulator.trace(outcome.channel.source).moved(shift, offset)
+fn trial(
+  outcome: Outcome,
+  review: Review,
+  simulator: Recording,
+  shift: Number,
+  offset: Number,
+) -> Comparison {
+  moved = simulator.trace(outcome.channel.source).moved(review.zero_time() + shift, offset)
   comparison.compare(outcome.comparison.flight, moved, outcome.channel.tolerance)
 }

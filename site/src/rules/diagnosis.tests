@@ -215,3 +215,10 @@ test "a delay never changes whether the model is blamed, wherever the flight end
   wrong = case_between(flight, Spring { ..late, period: 6.0 })
   expect causes(wrong).has(:model) or wrong.assess().outcomes[1].status() == :gap
 }
+
+test "the suggested shift is what's needed beyond the zero" {
+  flight = Spring { damping: 0.2, delay: 43_200.0 }
+  var case = case_between(flight, Spring { damping: 0.2, delay: 0.3 })
+  case.review.set_zero(43_200, "Event marker")
+  expect diagnosis_of(case).shift == -0.3 and causes(case) == [:delay, :delay]
+}

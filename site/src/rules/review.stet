@@ -1,4 +1,5 @@
-// All that the engineer decides about one maneuver: its tolerances, its allowances and its faults.
+// All that the engineer decides about one maneuver: its tolerances, its settings, its
+// allowances and its faults.
 import json { Json }
 import ./allowance { Allowance, Margin, Reason }
 import ./number { Number }
@@ -32,15 +33,58 @@ pub data DynamicTolerances {
 // The times are on the flight's clock.
 pub data Fault { channel: Text, from: Number, to: Number, note: Reason } where from < to
 
+// In seconds. Clocks that are closer than this differ by a delay, which takes a time shift.
+pub const least_zero: Number = 2
+
+// The flight's time at which the simulator's clock reads 0.
+pub data Zero { time: Number, reason: Reason } where time <= -least_zero or least_zero <= time
+
 // There's one shift for the maneuver, and nowhere to keep one for a channel, or a change of rate.
 pub data Review {
   channels: List<Channel>,
   shift: Allowance,
   dynamics: DynamicTolerances = DynamicTolerances {},
   faults: List<Fault> = [],
+  zero: Zero? = none,
 }
 
 pub Review is Json
+
+pub type Refusal = only_a_delay | no_reason
+
+// What puts the simulator's times on the flight's clock, before any shift.
+pub fn Review.zero_time(self) -> Number {
+  claim if @zero is some(zero) { result == zero.time } else { result == 0 }
+
+  @zero?.time else 0
+}
+
+// A shift was justified from one zero, so it doesn't carry over to another.
+pub fn Review.set_zero(edit self, time: Number, reason: Str) {
+  claim succeeds == (not (-2 < time < 2) and not reason.is_blank())
+  claim if fails { self == old self }
+  claim if succeeds {
+    @zero is some(zero) and zero.time == time and zero.reason == reason
+  }
+
+  claim self == Review { ..old self, zero: @zero, shift: @shift }
+    and @shift.limit == old @shift.limit
+  claim @shift.grant == if @zero?.time == old @zero?.time { old @shift.grant } else { none }
+
+  if time.abs() < least_zero { fail Refusal.only_a_delay }
+  if reason.is_blank() { fail Refusal.no_reason }
+  if @zero?.time != time { @shift.withdraw() }
+  @zero = Zero { time, reason }
+}
+
+pub fn Review.remove_zero(edit self) {
+  claim self == Review { ..old self, zero: none, shift: @shift }
+    and @shift.limit == old @shift.limit
+  claim @shift.grant == if old @zero is none { old @shift.grant } else { none }
+
+  if @zero is not none { @shift.withdraw() }
+  @zero = none
+}
 
 // What an allowance is for. A channel is known by its place in the review, which never changes.
 pub type Subject = shift | offset(channel: Size)
