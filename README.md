@@ -100,6 +100,9 @@ measured figure has to lie within its own range for noise.
   are outside their tolerance.
 - **Slow noise may be taken for the airplane's motion,** since swings within the trace's tolerance are
   still judged. A wander of 0.15 deg on a well-damped step of 10 deg can make an exact model depart.
+- **A window should open while the airplane is steady,** as a whole flight should. Lag and overshoot are
+  measured from the readings at its start, so if it opens in mid-maneuver they can make an exact model
+  depart.
 - **A file's rate is taken from its median step.** So a recorder that stutters through most of its
   steps passes for a slower one, and up to 1.5 s is bridged.
 - **There's no undo.** Removing a fault, withdrawing an allowance, pairing a channel with another

@@ -1,6 +1,7 @@
 // The examples, read and ready to assess.
 import ../rules/assessment { Assessment }
 import ../rules/first_review
+import ../rules/number { Number }
 import ../rules/recording { Recording }
 import ../rules/review { Review }
 import ./examples { Example }
@@ -17,3 +18,7 @@ pub fn case_of(example: Example) -> Case {
 }
 
 pub fn Case.assess(self) -> Assessment { assessment.assess(@review, @flight, @simulator) }
+
+pub fn Case.set_window(edit self, from: Number, to: Number) {
+  @review.set_window(from, to, "The pull alone", @flight)
+}

@@ -1,5 +1,6 @@
 // A flight that's stamped with the time of day, and a run of the maneuver that's in the middle of it.
 // Both have 20 rows a second.
+import ../rules/number { Number }
 import ./cases { Case, case_from }
 import ./ramps { ramp }
 
@@ -36,3 +37,12 @@ pub fn zeroed(flight: Str, run: Str) -> Case {
   case.review.set_zero(52310, "Event marker")
   case
 }
+
+pub fn windowed(from: Number, to: Number, flight: Text = sortie_csv(), run: Text = run_csv()) -> Case {
+  var case = zeroed(flight, run)
+  case.set_window(from, to)
+  case
+}
+
+// The Speed is blank at 52320 s.
+pub fn with_blank(csv: Str) -> Text { csv.replace("52320.00,2.0000,140.0000", "52320.00,2.0000,") }

@@ -1,12 +1,14 @@
 // Estimates the two innocent differences between recordings: a delay, and a starting condition.
 import ./number { Number }
 import ./signal { Input }
+import ./span { Span }
 import ./trace { Sample, Trace }
 
 // More samples than this would slow the search without improving it.
 const most_samples = 1000
 
-pub fn input_of(control: Trace) -> Input? {
+pub fn input_of(control: Trace, window: Span? = none) -> Input? {
+  if window is some(part) { return signal.input(signal.points_in(control, part)) }
   signal.input(signal.points(control, control.start(), control.end()))
 }
 

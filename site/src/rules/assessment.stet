@@ -70,12 +70,14 @@ pub fn Outcome.status(self) -> Status {
 // There's an outcome for each channel that isn't left out.
 pub data Assessment { outcomes: List<Outcome>, verdict: Verdict }
 
-// Whether an outcome compares a channel's own traces, with nothing done to the simulator's but the
-// review's zero, its one shift and that channel's offset.
+// Whether an outcome compares a channel's own traces over the review's window, with nothing done to
+// the simulator's but the review's zero, its one shift and that channel's offset.
 spec fn Outcome.follows(self, review: Review, flight: Recording, simulator: Recording) -> Bool {
   review.channels.get(@index) == @channel
     and @channel.role != :left_out
     and @comparison.tolerance == @channel.tolerance
+    and @comparison.window?.from == review.window?.from
+    and @comparison.window?.to == review.window?.to
     and @comparison.flight == flight.trace(@channel.name)
     and @comparison.simulator.is_moved_from(
       simulator.trace(@channel.source),
@@ -148,9 +150,12 @@ pub fn assess(review: Review, flight: Recording, simulator: Recording) -> Assess
   // A pass says that it had help exactly when it did.
   claim if result.verdict.is_pass {
     (result.verdict is :agrees | :traces_agree)
-      == (review.zero is none and review.shift.grant is none and every channel in review.channels {
-        channel.offset.grant is none and channel.role != :left_out
-      })
+      == (review.zero is none
+        and review.window is none
+        and review.shift.grant is none
+        and every channel in review.channels {
+          channel.offset.grant is none and channel.role != :left_out
+        })
   }
 
   // It says "on traces only" exactly when no lag, overshoot, period or damping was judged.
@@ -208,7 +213,12 @@ fn compare_as_allowed(
 ) -> Comparison {
   shift = review.zero_time() + review.shift.amount()
   moved = simulator.trace(channel.source).moved(shift, channel.offset.amount())
-  comparison.compare(flight.trace(channel.name), moved, channel.tolerance)
+  comparison.compare(
+    flight.trace(channel.name),
+    moved,
+    channel.tolerance,
+    window: review.window_span(),
+  )
 }
 
 fn measurements_of(
@@ -227,11 +237,13 @@ pub fn lead_control(review: Review, flight: Recording) -> Channel? {
   claim (result is not none) == has_role(review, :control)
   claim if result is some(channel) { channel.role == :control and review.channels.has(channel) }
 
+  window = review.window_span()
   controls = review.channels.filter(channel => channel.role == :control)
   controls.min_by(control => {
     flown = flight.trace(control.name)
-    input = alignment.input_of(flown)
-    (input is none or flown.travel() <= control.tolerance, input?.onset else F64.infinity())
+    input = alignment.input_of(flown, window: window)
+    travel = window.map(it => flown.travel_in(it)) else flown.travel()
+    (input is none or travel <= control.tolerance, input?.onset else F64.infinity())
   })
 }
 
@@ -249,7 +261,7 @@ fn verdict_on(outcomes: [Outcome], review: Review) -> Verdict {
   leaves_out = review.channels.any(channel => channel.role == :left_out)
   pass_for(
     has_dynamics: outcomes.any(outcome => outcome.has_figure_that_agrees()),
-    has_allowances: leaves_out or review.zero is not none or not review.ledger().is_empty(),
+    has_allowances: leaves_out or review.has_setting() or not review.ledger().is_empty(),
   )
 }
 

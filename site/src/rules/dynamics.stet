@@ -175,8 +175,8 @@ fn Response.overshoot(self, shape: Shape) -> Estimate? {
 
 // If it's still moving at the end, its closing level is only known to within a row's worth of that.
 fn Response.drift(self) -> F64 {
-  [before, last] = @curve.last_items(2) else return 0.0
-  if @oscillation is none { (last.value - before.value).abs() + @rounded_by } else { 0.0 }
+  last = signal.changes(@curve.last_items(2)).first() else return 0.0
+  if @oscillation is none { last.abs() + @rounded_by } else { 0.0 }
 }
 
 fn oscillation_of(found: Swings) -> Oscillation {

@@ -24,7 +24,7 @@ pub fn for_recordings(flight: Recording, simulator: Recording) -> Review {
   // No channel of the flight is dropped or left out, and nothing is allowed, unless the engineer
   // says.
   claim result.shift.grant is none and result.faults.is_empty()
-  claim result.zero is none
+  claim result.zero is none and result.window is none
   claim result.channels.size == flight.columns.size and every i, channel in result.channels {
     channel.name == flight.columns[i].name
       and channel.unit == flight.columns[i].unit
@@ -44,6 +44,7 @@ pub fn for_recordings(flight: Recording, simulator: Recording) -> Review {
 pub spec fn has_same_setup(review: Review, previous: Review) -> Bool {
   review.shift.limit == previous.shift.limit
     and review.zero == previous.zero
+    and review.window == previous.window
     and review.dynamics == previous.dynamics
     and review.channels.size == previous.channels.size
     and every i, before in previous.channels {
@@ -53,8 +54,8 @@ pub spec fn has_same_setup(review: Review, previous: Review) -> Bool {
     }
 }
 
-// A new simulator run keeps the tolerances, the limits and the settings. The allowances and the faults go, since
-// they were judgments about the old run.
+// A new simulator run keeps the tolerances, the limits and the settings. The allowances and the
+// faults go, since they were judgments about the old run.
 pub fn for_new_run(take previous: Review, simulator: Recording) -> Review {
   claim result.shift.grant is none and result.faults.is_empty()
   claim every channel in result.channels { channel.offset.grant is none }

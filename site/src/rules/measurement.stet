@@ -5,6 +5,7 @@ import ./dynamics { Curves, Dynamics }
 import ./number { Number }
 import ./review { DynamicTolerances }
 import ./signal
+import ./span { Span }
 import ./trace { Trace }
 
 pub table Metric | label: Str      | unit: Str | places: Int {
@@ -53,8 +54,8 @@ pub spec fn are_true_to(
   }
 
   (flown, simulated) = dynamics.measure(
-    curves(control.flight, response.flight, from, to),
-    curves(control.simulator, response.simulator, from, to),
+    curves(control.flight, response.flight, from, to, response.window),
+    curves(control.simulator, response.simulator, from, to, response.window),
     F64(response.tolerance),
   )
 
@@ -63,12 +64,17 @@ pub spec fn are_true_to(
   }
 }
 
-// Whether the flight has the same reading throughout, and no two of the simulator's readings in
-// that time differ by more than the tolerance.
+// Whether the flight has the same reading throughout what's judged, and no two of the simulator's
+// readings in that time differ by more than the tolerance.
 pub spec fn is_too_still(response: Comparison) -> Bool {
   opaque
 
   (flight, simulator) = (response.flight, response.simulator)
+  if response.window is some(window) {
+    return trace.are_within(flight.samples_in(window), 0)
+      and trace.are_within(simulator.samples_in(window), response.tolerance)
+  }
+
   flight.stays_within(0, flight.start(), flight.end())
     and simulator.stays_within(response.tolerance, flight.start(), flight.end())
 }
@@ -141,9 +147,12 @@ pub fn measure(
 
   (from, to) = response.overlap()
 
-  // A simulator that's on record at the flight's start overlaps it.
-  spec start = response.flight.start()
-  prove if response.is_faithful() { response.simulator.has_record_of(start) }
+  // A simulator that's on record at the start of what's judged overlaps it.
+  prove if response.is_faithful() {
+    response.flight.has_record_of(response.start)
+      and response.simulator.has_record_of(response.start)
+  }
+
   if from >= to or control.has_gap_between(from, to) or response.has_gap_between(from, to) {
     return unmeasured()
   }
@@ -158,8 +167,8 @@ pub fn measure(
   }
 
   (flown, simulated) = dynamics.measure(
-    curves(control.flight, response.flight, from, to),
-    curves(control.simulator, response.simulator, from, to),
+    curves(control.flight, response.flight, from, to, response.window),
+    curves(control.simulator, response.simulator, from, to, response.window),
     F64(response.tolerance),
   )
 
@@ -182,6 +191,11 @@ fn may_have_missed_motion(response: Comparison) -> Bool {
   claim result == is_too_still(response)
 
   flight = response.flight
+  if response.window is some(window) {
+    return flight.travel_in(window) == 0
+      and response.simulator.travel_in(window) <= response.tolerance
+  }
+
   flight.travel() == 0
     and response.simulator.travel_between(flight.start(), flight.end()) <= response.tolerance
 }
@@ -199,7 +213,15 @@ fn measure_one(
   compare(metric, flight, simulator, tolerance_for(metric, tolerances, flight?.value))
 }
 
-fn curves(control: Trace, response: Trace, from: Number, to: Number) -> Curves {
+fn curves(control: Trace, response: Trace, from: Number, to: Number, window: Span?) -> Curves {
+  if window is not none {
+    part = Span { from, to }
+    return Curves {
+      control: signal.points_in(control, part),
+      response: signal.points_in(response, part),
+    }
+  }
+
   Curves { control: signal.points(control, from, to), response: signal.points(response, from, to) }
 }
 

@@ -3,6 +3,8 @@
 import json { Json }
 import ./allowance { Allowance, Margin, Reason }
 import ./number { Number }
+import ./recording { Recording }
+import ./span { Span }
 
 pub table Role | label: Str {
   control      | "Control input"
@@ -39,6 +41,11 @@ pub const least_zero: Number = 2
 // The flight's time at which the simulator's clock reads 0.
 pub data Zero { time: Number, reason: Reason } where time <= -least_zero or least_zero <= time
 
+pub const shortest_window: Number = 2  // In seconds.
+
+// The part of the flight that's judged, on its clock.
+pub data TimeWindow { from: Number, to: Number, reason: Reason } where to - from >= shortest_window
+
 // There's one shift for the maneuver, and nowhere to keep one for a channel, or a change of rate.
 pub data Review {
   channels: List<Channel>,
@@ -46,11 +53,12 @@ pub data Review {
   dynamics: DynamicTolerances = DynamicTolerances {},
   faults: List<Fault> = [],
   zero: Zero? = none,
+  window: TimeWindow? = none,
 }
 
 pub Review is Json
 
-pub type Refusal = only_a_delay | no_reason
+pub type Refusal = only_a_delay | too_short | beyond_flight | no_reason
 
 // What puts the simulator's times on the flight's clock, before any shift.
 pub fn Review.zero_time(self) -> Number {
@@ -85,6 +93,31 @@ pub fn Review.remove_zero(edit self) {
   if @zero is not none { @shift.withdraw() }
   @zero = none
 }
+
+// It's none if the whole flight is judged.
+pub fn Review.window_span(self) -> Span? {
+  claim result?.from == @window?.from and result?.to == @window?.to
+
+  @window.map(it => Span { from: it.from, to: it.to })
+}
+
+pub fn Review.set_window(edit self, from: Number, to: Number, reason: Str, flight: Recording) {
+  claim succeeds
+    == (to - from >= 2 and flight.start <= from and to <= flight.end and not reason.is_blank())
+  claim if fails { self == old self }
+  claim if succeeds {
+    @window is some(window) and window.from == from and window.to == to and window.reason == reason
+  }
+
+  claim self == Review { ..old self, window: @window }
+
+  if to - from < shortest_window { fail Refusal.too_short }
+  if from < flight.start or to > flight.end { fail Refusal.beyond_flight }
+  if reason.is_blank() { fail Refusal.no_reason }
+  @window = TimeWindow { from, to, reason }
+}
+
+pub fn Review.has_setting(self) -> Bool { @zero is not none or @window is not none }
 
 // What an allowance is for. A channel is known by its place in the review, which never changes.
 pub type Subject = shift | offset(channel: Size)

@@ -1,6 +1,6 @@
 import json
 import ../examples/cases { case_from }
-import ../examples/sorties { run_csv, sortie_csv }
+import ../examples/sorties { run_csv, sortie_csv, windowed }
 
 fn first() -> Review { case_from(sortie_csv(), run_csv()).review }
 
@@ -38,4 +38,19 @@ test "a zero that was edited to be a delay, or to have no reason, isn't loaded" 
   expect json.try_decode<Review>(saved) == review
   expect json.try_decode<Review>(each(saved.replace("52310", "1"), saved.replace("Marker", "")))
     is none
+}
+
+test "a window that's too short, beyond the flight or without a reason changes nothing" {
+  var case = windowed(52310, 52320)
+  before = case.review
+  expect case.set_window(52299.9, 52320) fails Refusal.beyond_flight
+  expect case.set_window(52310, 52340.1) fails Refusal.beyond_flight
+  expect case.set_window(52310, 52311.9) fails Refusal.too_short
+  expect case.set_window(52320, 52310) fails Refusal.too_short
+  expect case.review.set_window(52310, 52315, " ", case.flight) fails Refusal.no_reason
+  expect case.review == before
+
+  case.set_window(52300, 52302)
+  case.set_window(52338, 52340)
+  expect case.review.window_span() == Span { from: 52338, to: 52340 }
 }

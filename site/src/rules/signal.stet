@@ -1,14 +1,37 @@
 // The features of a noisy curve. Measurements are estimates, so they're worked out in floats.
 import ./number { Number }
+import ./span { Span }
 import ./trace { Trace }
 
-pub data Point { time: F64, value: F64 }
+// A window's end that falls between two rows has the change from one to the other as `row_change`.
+// It's no reading of the sensor's, so it says nothing of how noisy or how coarse that is.
+pub data Point { time: F64, value: F64, row_change: F64? = none }
 
 // The readings from one time to another, without the blanks.
 pub fn points(trace: Trace, from: Number, to: Number) -> List<Point> {
   trace.samples.filter_map(sample => {
     if not (from <= sample.time <= to) { return none }
     Point { time: F64(sample.time), value: F64(try sample.value) }
+  })
+}
+
+// The same over a window, whose ends are read even if they fall between rows.
+pub fn points_in(trace: Trace, window: Span) -> List<Point> {
+  trace.samples_in(window).filter_map(sample => {
+    is_end = sample.time == window.from or sample.time == window.to
+    change = if is_end { trace.change_across(sample.time) } else { none }
+    Point {
+      time: F64(sample.time),
+      value: F64(try sample.value),
+      row_change: change.map(it => F64(it)),
+    }
+  })
+}
+
+// The change from each row to the next.
+pub fn changes(curve: [Point]) -> List<F64> {
+  List.filled_by(max(0, curve.size - 1), i => {
+    curve[i].row_change else curve[i + 1].row_change else (curve[i + 1].value - curve[i].value)
   })
 }
 
@@ -29,8 +52,9 @@ pub fn level(curve: [Point]) -> F64? { median(curve.map(point => point.value)) }
 // An estimate of the noise's standard deviation. A smooth curve has almost no third difference,
 // where noise has one whose median size is about three deviations.
 pub fn noise(curve: [Point]) -> F64 {
-  roughness = List.filled_by(max(0, curve.size - 3), i => {
-    (curve[i + 3].value - curve[i].value - 3.0 * (curve[i + 2].value - curve[i + 1].value)).abs()
+  rows = curve.filter(point => point.row_change is none)
+  roughness = List.filled_by(max(0, rows.size - 3), i => {
+    (rows[i + 3].value - rows[i].value - 3.0 * (rows[i + 2].value - rows[i + 1].value)).abs()
   })
 
   (median(roughness) else 0.0) / 3.0
@@ -52,7 +76,7 @@ pub fn slow_noise(curve: [Point], seconds: F64) -> F64 {
 
 // The smallest change from one reading to the next, which shows how coarsely they were rounded.
 pub fn resolution(curve: [Point]) -> F64 {
-  steps = List.filled_by(max(0, curve.size - 1), i => (curve[i + 1].value - curve[i].value).abs())
+  steps = changes(curve).map(step => step.abs())
   steps.filter(step => step > 0.0).min_by(step => step.ordered_bits()) else 0.0
 }
 
@@ -60,7 +84,7 @@ pub fn resolution(curve: [Point]) -> F64 {
 // too, but that says nothing of its sensor. A change of over `most` is taken to be real.
 pub fn rounding(curve: [Point], most: F64) -> F64 {
   smallest = resolution(curve)
-  steps = List.filled_by(max(0, curve.size - 1), i => curve[i + 1].value - curve[i].value)
+  steps = changes(curve)
   for i, step in steps {
     (before, after) = (steps.get(i - 1) else 0.0, steps.get(i + 1) else 0.0)
     jolt = (step - step.clamp(min(before, after), max(before, after))).abs()

@@ -1,5 +1,6 @@
 // One channel of one recording, and what it does and doesn't say about each moment.
 import ./number { Number }
+import ./span { Span }
 
 // However slowly a recorder runs, no longer silence than this is bridged.
 pub const longest_bridge: Number = 1.5
@@ -120,8 +121,50 @@ pub fn Trace.travel(self) -> Number { @travel_between(@start(), @end()) }
 pub fn Trace.travel_between(self, from: Number, to: Number) -> Number {
   claim every margin: Number { (result <= margin) == @stays_within(margin, from, to) }
 
-  values = @samples.filter_map(it => if from <= it.time <= to { it.value } else { none })
-  (values.max() else 0) - (values.min() else 0)
+  spread(@samples.filter_map(it => if from <= it.time <= to { it.value } else { none }))
+}
+
+// The same over a window, whose ends are read even if they fall between rows.
+pub fn Trace.travel_in(self, window: Span) -> Number {
+  claim every margin: Number {
+    (result <= margin) == are_within(@samples_in(window), margin)
+  }
+
+  spread(@samples_in(window).filter_map(it => it.value))
+}
+
+fn spread(values: [Number]) -> Number { (values.max() else 0) - (values.min() else 0) }
+
+pub spec fn are_within(samples: [Sample], margin: Number) -> Bool {
+  margin >= 0 and every one in samples {
+    every other in samples {
+      if (one.value, other.value) is (some(high), some(low)) { high - low <= margin }
+    }
+  }
+}
+
+// The reading at each end of a window, and the rows between them.
+pub fn Trace.samples_in(self, window: Span) -> List<Sample> {
+  claim result.has(Sample { time: window.from, value: @reading_at(window.from) })
+  claim result.has(Sample { time: window.to, value: @reading_at(window.to) })
+  claim every row in @samples {
+    if window.from < row.time < window.to { result.has(row) }
+  }
+
+  claim every it in result {
+    window.from <= it.time <= window.to and it.value == @reading_at(it.time)
+  }
+
+  var samples = @samples.filter(it => window.from < it.time < window.to)
+  samples.insert(0, Sample { time: window.from, value: @reading(window.from) })
+  samples.push(Sample { time: window.to, value: @reading(window.to) })
+  samples
+}
+
+// How much the reading changes between the rows on either side of a moment. It's none at a row.
+pub fn Trace.change_across(self, time: Number) -> Number? {
+  line = try @step_at(time).line
+  if line.from == time { none } else { line.last - line.first }
 }
 
 // Whether no two readings from one time to another differ by more than `margin`.
