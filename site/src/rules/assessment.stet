@@ -1,10 +1,12 @@
 // Applies a review to a pair of recordings, and reaches the verdict.
 import ./alignment
-import ./comparison { Comparison, Status }
+import ./comparison { Comparison, Status, Stretch }
 import ./measurement { Measurement }
 import ./number { Number }
+import ./outside
 import ./recording { Recording }
 import ./review { Channel, Review, Role }
+import ./span { Span }
 
 pub table Verdict | label: Str                               | is_pass: Bool {
   agrees          | "Agrees"                                 | true
@@ -24,12 +26,14 @@ claim every verdict: Verdict {
   verdict.label.contains("on traces only") == (verdict is :traces_agree | :traces_allowed)
 }
 
-// What was found for the channel at `index` in the review.
+// What was found for the channel at `index` in the review. What's `outside` the window has no say in
+// the verdict.
 pub data Outcome {
   key index: Size,
   channel: Channel,
   comparison: Comparison,
   measurements: List<Measurement> = [],
+  outside: List<Stretch> = [],
 }
 
 pub fn Outcome.has_measurement_that(self, status: Status) -> Bool {
@@ -124,6 +128,11 @@ pub fn assess(review: Review, flight: Recording, simulator: Recording) -> Assess
     channel.role == :left_out or any outcome in result.outcomes { outcome.index == i }
   }
 
+  // A window hides nothing.
+  claim every outcome in result.outcomes {
+    outside.is_listed(outcome.outside, outcome.comparison, shared_time(review, flight, simulator))
+  }
+
   // No maneuver passes over a gap, a departure or a fault, or because nothing was compared.
   claim if result.verdict.is_pass {
     review.faults.is_empty()
@@ -188,6 +197,7 @@ pub fn assess(review: Review, flight: Recording, simulator: Recording) -> Assess
   control =
     lead_control(review, flight).map(it => compare_as_allowed(it, review, flight, simulator))
   spec lead = lead_control(review, flight)
+  shared = shared_time(review, flight, simulator)
   for index, channel in review.channels {
     invariant every outcome in outcomes { outcome.is_measured_against(control, review) }
     invariant if lead is some(leader) and review.channels[..index].has(leader) {
@@ -199,10 +209,23 @@ pub fn assess(review: Review, flight: Recording, simulator: Recording) -> Assess
     if channel.role == :left_out { continue }
     compared = compare_as_allowed(channel, review, flight, simulator)
     measurements = measurements_of(channel, compared, control, review)
-    outcomes.push(Outcome { index, channel, comparison: compared, measurements })
+    unjudged = outside.stretches(compared, shared)
+    outcomes.push(Outcome { index, channel, comparison: compared, measurements, outside: unjudged })
   }
 
   Assessment { verdict: verdict_on(outcomes, review), outcomes }
+}
+
+// The time that both files span, with the zero and the shift applied.
+pub fn shared_time(review: Review, flight: Recording, simulator: Recording) -> Span? {
+  claim every moment: Number {
+    (result is some(both) and both.from <= moment < both.to)
+      == (flight.start <= moment < flight.end
+        and simulator.start <= moment - review.zero_time() - review.shift.amount() < simulator.end)
+  }
+
+  shift = review.zero_time() + review.shift.amount()
+  span.between(max(flight.start, simulator.start + shift), min(flight.end, simulator.end + shift))
 }
 
 fn compare_as_allowed(

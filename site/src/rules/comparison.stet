@@ -316,19 +316,32 @@ fn further_from_zero(a: Number, b: Number) -> Number {
 pub data Stretch { from: Number, to: Number, status: Status, worst_error: Number? }
 
 // Whether a stretch is a gap all through, or else is on record all through and is out of tolerance.
-spec fn Stretch.is_true_to(self, compared: Comparison) -> Bool {
-  tolerance = compared.tolerance
-  compared.start <= @from < @to <= compared.end
+pub spec fn Stretch.is_true_to(self, flight: Trace, simulator: Trace, tolerance: Number) -> Bool {
+  @from < @to
     and (@status == :gap
       or @status == :departs
         and @worst_error is some(worst)
         and not (-tolerance <= worst <= tolerance))
     and every moment: Number {
       if @from <= moment < @to {
-        (@status == :departs)
-          == (compared.flight.has_record_of(moment) and compared.simulator.has_record_of(moment))
+        (@status == :departs) == (flight.has_record_of(moment) and simulator.has_record_of(moment))
       }
     }
+}
+
+// Whether a moment is in one of the stretches, or else is on record in both traces and they agree.
+pub spec fn account_for(
+  stretches: [Stretch],
+  flight: Trace,
+  simulator: Trace,
+  tolerance: Number,
+  moment: Number,
+) -> Bool {
+  (any stretch in stretches { stretch.from <= moment < stretch.to })
+    or flight.has_record_of(moment)
+      and simulator.has_record_of(moment)
+      and error_at(flight, simulator, moment) is some(error)
+      and -tolerance - rounding <= error <= tolerance + rounding
 }
 
 spec fn shows(stretches: [Stretch], piece: Piece, tolerance: Number) -> Bool {
@@ -341,23 +354,27 @@ spec fn shows(stretches: [Stretch], piece: Piece, tolerance: Number) -> Bool {
 
 // Everything that doesn't agree, in order of time.
 pub fn Comparison.stretches(self) -> List<Stretch> {
-  claim every stretch in result { stretch.is_true_to(self) }
+  claim every stretch in result {
+    @start <= stretch.from
+      and stretch.to <= @end
+      and stretch.is_true_to(@flight, @simulator, @tolerance)
+  }
 
   claim every piece in @pieces { shows(result, piece, @tolerance) }
 
   // Whatever isn't in a stretch can be taken to agree.
   claim every moment: Number {
-    if @start <= moment < @end {
-      (any stretch in result { stretch.from <= moment < stretch.to })
-        or @flight.has_record_of(moment)
-          and @simulator.has_record_of(moment)
-          and not @is_apart_at(moment, @tolerance + rounding)
-    }
+    if @start <= moment < @end { account_for(result, @flight, @simulator, @tolerance, moment) }
   }
 
   var stretches = List<Stretch>()
   for at, piece in @pieces {
-    invariant every stretch in stretches { stretch.is_true_to(self) }
+    invariant every stretch in stretches {
+      @start <= stretch.from
+        and stretch.to <= @end
+        and stretch.is_true_to(@flight, @simulator, @tolerance)
+    }
+
     invariant every done in @pieces[..at] { shows(stretches, done, @tolerance) }
 
     (status, worst_error) = (piece.status(@tolerance), piece.worst_error())

@@ -1,7 +1,7 @@
 // What's judged when a maneuver has a window.
 import ../examples/cases { Case, case_from }
 import ../examples/ramps { ramp, speed_csv, speed_falling_to, still_speed }
-import ../examples/sorties { sortie_csv, windowed, with_blank }
+import ../examples/sorties { run_csv, sortie_csv, windowed, with_blank, zeroed }
 import ../examples/springs { Spring, Stroke, case_between, pitch_figure }
 import ./assessment
 import ./comparison { Status, Stretch }
@@ -11,6 +11,8 @@ import ./review { Fault }
 fn judged(case: Case) -> List<List<Stretch>> {
   case.assess().outcomes.map(it => it.comparison.stretches())
 }
+
+fn unjudged(case: Case) -> List<List<Stretch>> { case.assess().outcomes.map(it => it.outside) }
 
 fn departure(from: Number, to: Number, worst_error: Number) -> Stretch {
   Stretch { from, to, status: :departs, worst_error }
@@ -24,6 +26,7 @@ test "the pull agrees, once the recovery is left out" {
   case = windowed(52310, 52320)
   expect case.assess().verdict == :allowed
   expect (pitch_figure(case, :lag).flight, pitch_figure(case, :lag).simulator) == (0.95, 0.95)
+  expect unjudged(case) == [[departure(52325, 52331, 3)], [departure(52326.2, 52331, -10)]]
 }
 
 test "an end between two rows is judged on the line that joins them" {
@@ -31,12 +34,15 @@ test "an end between two rows is judged on the line that joins them" {
   case = windowed(52310, 52325.03)
   expect case.assess().verdict == :departs
   expect judged(case) == [[departure(52325, 52325.03, 0.45)], []]
+  expect unjudged(case)[0] == [departure(52325.03, 52331, 3)]
 }
 
 test "a blank just beyond the window stops a pass if its gap reaches in" {
   flight = with_blank(sortie_csv())
   expect windowed(52310, 52319.96, flight: flight).assess().verdict == :incomplete
-  expect windowed(52310, 52319.95, flight: flight).assess().verdict == :allowed
+  touching = windowed(52310, 52319.95, flight: flight)
+  expect touching.assess().verdict == :allowed
+  expect unjudged(touching)[1] == [gap(52319.95, 52320.05), departure(52326.2, 52331, -10)]
 }
 
 test "a file's rate is that of the whole file" {
@@ -50,7 +56,63 @@ test "a file's rate is that of the whole file" {
 }
 
 test "a window in which nothing moves agrees on traces only" {
-  expect windowed(52309.5, 52311.5).assess().verdict == :traces_allowed
+  case = windowed(52309.5, 52311.5)
+  expect case.assess().verdict == :traces_allowed
+  expect unjudged(case) == unjudged(windowed(52310, 52320))
+}
+
+test "a window that the run covers passes a shifted run, with nothing outside it" {
+  var case = case_from(run_csv(from: 0, to: 10), run_csv(from: 0, to: 10, delay: 0.2))
+  case.review.shift.accept(-0.2, "Late")
+  expect case.assess().verdict == :incomplete
+  case.set_window(0, 9.8)
+  expect case.assess().verdict == :allowed and unjudged(case) == [[], []]
+}
+
+test "a channel with no partner is a gap outside the window too, for as long as both files last" {
+  var case = windowed(52310, 52320)
+  case.review.channels[1].pair_with(none)
+  expect unjudged(case)[1] == [gap(52309, 52310), gap(52320, 52331)]
+}
+
+test "nothing is outside a window that isn't there" {
+  expect unjudged(zeroed(sortie_csv(), run_csv())) == [[], []]
+}
+
+type Reading = Int where -4 <= it <= 4
+type Twentieths = Int where 0 <= it <= 400
+
+fn lift_csv(readings: [Reading?]) -> Text {
+  rows = List.filled_by(readings.size, t => "{t},{readings[t].map(it => "{it}") else ""}")
+  "t,Lift (deg/s)\n-3,0\n-2,0\n-1,0\n{rows.join("\n")}"
+}
+
+// This looks at every twentieth of a second, and knows nothing of pieces.
+test "a moment that's in a gap or out of tolerance is listed once, on its own side of the window" (
+  flown: List<Reading?>,
+  simulated: List<Reading?>,
+  start: Twentieths,
+  length: Twentieths,
+) {
+  var case = case_from(lift_csv(flown), lift_csv(simulated))
+  case.review.shift.accept(0.3, "Early")
+  room = 20 * flown.size
+  (first, extra) = (start % (room + 1), length % (room + 1 - start % (room + 1)))
+  (from, to) = (Number.units(first * 50_000) - 3, Number.units((first + extra) * 50_000) - 1)
+  case.set_window(from, to)
+  (inside, outside) = (judged(case)[0], unjudged(case)[0])
+  for tick in 6..min(room + 40, 20 * simulated.size + 46) {
+    moment = Number.units(tick * 50_000) - 3
+    (own, other) = if from <= moment < to { (inside, outside) } else { (outside, inside) }
+    expect not other.any(it => it.from <= moment < it.to)
+    statuses = own.filter(it => it.from <= moment < it.to).map(it => it.status)
+    if case.flight.trace("Lift").value_at(moment) is some(actual)
+        and case.simulator.trace("Lift").value_at(moment - 0.3) is some(model) {
+      expect statuses == [:departs] or statuses == [] and (model - actual).abs() <= 2
+    } else {
+      expect statuses == [:gap]
+    }
+  }
 }
 
 test "a fault counts outside the window" {
