@@ -1,5 +1,6 @@
 // Estimates the two innocent differences between recordings: a delay, and a starting condition.
 import ./number { Number }
+import ./review
 import ./signal { Input }
 import ./span { Span }
 import ./trace { Sample, Trace }
@@ -14,16 +15,43 @@ pub fn input_of(control: Trace, window: Span? = none) -> Input? {
 
 // What to add to the simulator's clock to line its control input up with the flight's, to the
 // nearest millisecond. No response has a say, or a slow model could pass for a late recorder.
-pub fn shift_between(flight: Trace, simulator: Trace) -> Number? {
-  (flown, simulated) = (try input_of(flight), try input_of(simulator))
-  samples = samples_around(flown, flight)
-  rough = number.rounded(flown.onset - simulated.onset, 3)
+pub fn shift_between(flight: Trace, simulator: Trace, window: Span? = none) -> Number? {
+  flown = try input_of(flight, window: window)
+  samples = samples_around(flown, judged_samples(flight, window))
+  part = window else return shift_onto(flown, try input_of(simulator), samples, simulator)
+
+  // The run may have a lead-in of its own, or a delay may take its move out of the window. So its
+  // move is looked for in the window, then within a delay of it, and then anywhere.
+  nearby = Span { from: part.from - review.least_zero, to: part.to + review.least_zero }
+  fits = [some(part), some(nearby), none].filter_map(searched => {
+    shift = shift_onto(flown, try input_of(simulator, window: searched), samples, simulator)
+    (shift, try misfit(samples, simulator, shift))
+  })
+
+  // A further one has to fit better than noise, or a hundredth of the travel, could explain.
+  least = (try fits.min_by(fit => fit.1.ordered_bits())).1
+  slack = F64(flight.travel_in(part)) / 100.0
+  (nearest, _) = try fits.first_where(fit => fit.1 <= 2.0 * least + slack * slack)
+
+  // A move that the window cut short may have left the first search just out of reach of the best.
+  refined(nearest, samples, simulator)
+}
+
+fn shift_onto(flown: Input, simulated: Input, samples: [Sample], simulator: Trace) -> Number {
+  refined(number.rounded(flown.onset - simulated.onset, 3), samples, simulator)
+}
+
+fn refined(rough: Number, samples: [Sample], simulator: Trace) -> Number {
   closer = best_shift_near(rough, 0.01, samples, simulator)
   best_shift_near(closer, 0.001, samples, simulator)
 }
 
-fn samples_around(input: Input, control: Trace) -> List<Sample> {
-  near = control.samples.filter(it => input.onset - 2.0 <= F64(it.time) <= input.rest + 2.0)
+fn judged_samples(flight: Trace, window: Span?) -> List<Sample> {
+  window.map(part => flight.samples_in(part)) else flight.samples
+}
+
+fn samples_around(input: Input, control: [Sample]) -> List<Sample> {
+  near = control.filter(it => input.onset - 2.0 <= F64(it.time) <= input.rest + 2.0)
   near.chunks(near.size / most_samples + 1).map(chunk => chunk[0])
 }
 
@@ -50,8 +78,13 @@ fn misfit(samples: [Sample], simulator: Trace, shift: Number) -> F64? {
 
 // What to add to a simulator channel so that it starts where the flight's does. Only the time
 // before the input counts, since a difference that comes after it may be the model's.
-pub fn starting_offset(flight: Trace, shifted_simulator: Trace, input: Input) -> F64? {
-  signal.median(flight.samples.filter_map(sample => {
+pub fn starting_offset(
+  flight: Trace,
+  shifted_simulator: Trace,
+  input: Input,
+  window: Span? = none,
+) -> F64? {
+  signal.median(judged_samples(flight, window).filter_map(sample => {
     if F64(sample.time) >= input.onset { return none }
     F64((try sample.value) - (try shifted_simulator.value_at(sample.time)))
   }))

@@ -33,3 +33,26 @@ test "a step in the first second of a long recording is lined up" {
   (flight, simulator) = (sampled(300, 20, t => ramp(t, 0.5)), sampled(300, 20, t => ramp(t, 0.9)))
   expect shift_between(flight, simulator) == -0.4
 }
+
+test "a window's move is lined up with its own, though both recordings have a lead-in" (
+  delay: Milliseconds,
+) {
+  flight = sampled(30, 20, time => doublet(time) + doublet(time - 12.0))
+  late = F64(delay) / 1000.0
+  simulator = sampled(30, 60, time => doublet(time - late - 0.5) + doublet(time - late - 12.0))
+  shift = shift_between(flight, simulator, window: Span { from: 14.5, to: 20 })
+    else panic("both controls move")
+  expect (shift + Number.units(delay * 1000)).abs() <= 0.001
+}
+
+test "a move that's far outside the window is found, if the run has none in it" {
+  (flight, simulator) = (sampled(30, 20, t => doublet(t)), sampled(30, 20, t => doublet(t - 12.0)))
+  expect shift_between(flight, simulator, window: Span { from: 1, to: 8 }) == -12
+  expect shift_between(flight, simulator, window: Span { from: 8, to: 30 }) is none
+}
+
+test "the starting offset takes no notice of what happens before the window" {
+  flight = sampled(20, 10, time => 120.0 + 20.0 * ramp(time, 9.0))
+  (simulator, input) = (sampled(20, 10, _ => 143.0), Input { onset: 12.0, rest: 12.0 })
+  expect starting_offset(flight, simulator, input, window: Span { from: 10, to: 20 }) == -3.0
+}

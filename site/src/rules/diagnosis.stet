@@ -85,11 +85,17 @@ fn timing_of(review: Review, flight: Recording, simulator: Recording) -> Timing?
   control = try assessment.lead_control(review, flight)
   flown = flight.trace(control.name)
   simulated = simulator.trace(control.source).moved(review.zero_time(), 0)
-  shift = try alignment.shift_between(flown, simulated)
+  window = review.window_span()
+  shift = try alignment.shift_between(flown, simulated, window: window)
   Timing {
-    input: try alignment.input_of(flown),
+    input: try alignment.input_of(flown, window: window),
     shift,
-    control: comparison.compare(flown, simulated.moved(shift, 0), control.tolerance),
+    control: comparison.compare(
+      flown,
+      simulated.moved(shift, 0),
+      control.tolerance,
+      window: window,
+    ),
   }
 }
 
@@ -138,7 +144,8 @@ fn starting_offset(
   simulator: Recording,
 ) -> Number? {
   shifted = simulator.trace(outcome.channel.source).moved(review.zero_time() + timing.shift, 0)
-  offset = try alignment.starting_offset(outcome.comparison.flight, shifted, timing.input)
+  (flown, window) = (outcome.comparison.flight, review.window_span())
+  offset = try alignment.starting_offset(flown, shifted, timing.input, window: window)
   tolerance = F64(outcome.channel.tolerance)
   number.rounded(offset, if tolerance == 0.0 { 6 } else { number.places_for(tolerance, 2) })
 }
@@ -163,5 +170,6 @@ fn trial(
   offset: Number,
 ) -> Comparison {
   moved = simulator.trace(outcome.channel.source).moved(review.zero_time() + shift, offset)
-  comparison.compare(outcome.comparison.flight, moved, outcome.channel.tolerance)
+  (flown, window) = (outcome.comparison.flight, review.window_span())
+  comparison.compare(flown, moved, outcome.channel.tolerance, window: window)
 }

@@ -1,4 +1,5 @@
 import ../examples/cases { Case, case_from, case_of }
+import ../examples/sorties { run_csv, sortie_csv, windowed }
 import ../examples/springs { Spring, Stroke, case_between, wide_case }
 
 fn diagnosis_of(case: Case) -> Diagnosis {
@@ -221,4 +222,11 @@ test "the suggested shift is what's needed beyond the zero" {
   var case = case_between(flight, Spring { damping: 0.2, delay: 0.3 })
   case.review.set_zero(43_200, "Event marker")
   expect diagnosis_of(case).shift == -0.3 and causes(case) == [:delay, :delay]
+}
+
+test "a lead-in and a recovery that are outside the window blame neither the model nor the input" {
+  (flight, late_run) = (sortie_csv(has_early_pull: true), run_csv(delay: 0.2, speed_trim: 4.0))
+  found = diagnosis_of(windowed(52310, 52320, flight: flight, run: late_run))
+  expect found.shift == -0.2
+  expect found.findings.map(it => (it.cause, it.offset)) == [(:delay, none), (:start, -4)]
 }
