@@ -39,10 +39,15 @@ pub fn advise(assessed: Assessment, diagnosed: Diagnosis, review: Review) -> Lis
 }
 
 fn on_agreement(assessed: Assessment, review: Review) -> Point {
+  within = "the simulator stays within {wording.tolerances_met(assessed.outcomes)}"
   Point {
     topic: :agreement,
     title: "{assessed.outcomes.size} of {review.channels.size} channels compared, and all agree",
-    detail: "Both recordings cover the whole flight, and the simulator stays within {wording.tolerances_met(assessed.outcomes)}.",
+    detail: if review.window is none {
+      "Both recordings cover the whole flight, and {within}."
+    } else {
+      "Both recordings cover the window, and {within}. {wording.outside(assessed.outcomes)}"
+    },
   }
 }
 

@@ -1,9 +1,10 @@
 // The rows of the tables that the page and the report both show.
 import fields
 import ./rules/assessment { Outcome }
-import ./rules/comparison { Status }
+import ./rules/comparison { Status, Stretch }
 import ./rules/measurement { Measurement }
 import ./rules/number { Number }
+import ./rules/review { Channel }
 import ./wording
 
 pub data DynamicsRow {
@@ -62,16 +63,36 @@ pub data StretchRow {
 
 pub StretchRow is fields.Fields
 
-// Every departure and gap, in order of time.
+// Every departure and gap that's judged, in order of time.
 pub fn stretches(outcomes: [Outcome]) -> List<StretchRow> {
-  found = outcomes.flat_map(outcome => outcome.comparison.stretches().map(stretch => StretchRow {
-    channel: outcome.channel.name,
+  outcomes
+    .flat_map(outcome => outcome.comparison.stretches().map(it => stretch_row(outcome.channel, it)))
+    .sorted_by(row => row.from)
+}
+
+// The same for those that are outside the window.
+pub fn outside(outcomes: [Outcome]) -> List<StretchRow> {
+  claim result.size == outcomes.sum(outcome => outcome.outside.size)
+  claim every outcome in outcomes {
+    every stretch in outcome.outside {
+      any row in result {
+        row.channel == outcome.channel.name and row.from == stretch.from and row.to == stretch.to and row.status == stretch.status
+      }
+    }
+  }
+
+  outcomes
+    .flat_map(outcome => outcome.outside.map(it => stretch_row(outcome.channel, it)))
+    .sorted_by(row => row.from)
+}
+
+fn stretch_row(channel: Channel, stretch: Stretch) -> StretchRow {
+  StretchRow {
+    channel: channel.name,
     kind: if stretch.status == :gap { "Gap" } else { "Departure" },
     from: stretch.from,
     to: stretch.to,
-    worst_error: stretch.worst_error.map(it => wording.error(it, outcome.channel.unit)) else "–",
+    worst_error: stretch.worst_error.map(it => wording.error(it, channel.unit)) else "–",
     status: stretch.status,
-  }))
-
-  found.sorted_by(row => row.from)
+  }
 }

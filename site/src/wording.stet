@@ -6,7 +6,11 @@ import ./rules/recording { Recording }
 
 pub fn time(seconds: Number) -> Text { "{number.fixed(F64(seconds), 3)} s" }
 
-pub fn span(from: Number, to: Number) -> Text { "{number.plain(from)} to {number.plain(to)} s" }
+pub fn span(from: Number, to: Number) -> Text {
+  claim number.states_span(result, from, to)
+
+  "{number.plain(from)} to {number.plain(to)} s"
+}
 
 // A short time is rounded up, so that nothing is said to last for "0 s".
 pub fn duration(seconds: Number) -> Text { "{number.plain(seconds.round(2, :up) else seconds)} s" }
@@ -66,7 +70,8 @@ fn why_not_judged(outcome: Outcome, metrics: [Metric]) -> Text? {
   faint = outcome.measurements.filter(it => it.faintness is not none and metrics.has(it.metric))
   first = try faint.first()
   names = listed(faint.map(it => it.metric.label.lower_ascii()))
-  "{outcome.channel.name} is not judged on {names}. {explanation(first.metric, try first.faintness)}"
+  place = if outcome.comparison.window is none { "" } else { " in the window" }
+  "{outcome.channel.name} is not judged on {names}{place}. {explanation(first.metric, try first.faintness)}"
 }
 
 // What a pass has shown the simulator to be within.
@@ -88,6 +93,17 @@ pub fn tolerances_met(outcomes: [Outcome]) -> Text {
 
   if is_any_unjudged { "every tolerance that could be judged" } else { "every tolerance" }
 }
+
+// What a window leaves unjudged, as in "Outside it, and not judged, are 2 departures and 1 gap."
+pub fn outside(outcomes: [Outcome]) -> Text {
+  found = outcomes.flat_map(outcome => outcome.outside)
+  if found.is_empty() { return "No departure or gap is outside it." }
+  departures = found.count(it => it.status == :departs).with_noun("departure", "departures")
+  gaps = found.count(it => it.status == :gap).with_noun("gap", "gaps")
+  "Outside it, and not judged, are {departures} and {gaps}."
+}
+
+pub const outside_note = "This goes by the time that both files span, with the zero and the allowances applied. Nothing here stops a pass."
 
 // Joins names as in "Elevator, Pitch and Airspeed".
 pub fn listed(names: [Text]) -> Text {

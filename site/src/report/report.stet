@@ -1,7 +1,7 @@
 // What the comparison report says. The page and the downloaded file both just lay these tables out.
 import ../advice { Point }
 import ../maneuver { Maneuver }
-import ../rows
+import ../rows { StretchRow }
 import ../rules/allowance { Allowance }
 import ../rules/assessment { Assessment, Outcome, Verdict }
 import ../rules/number
@@ -60,28 +60,77 @@ spec fn Table.lists_allowances_of(self, review: Review) -> Bool {
         + Int(review.shift.grant is not none)
 }
 
+// Whether a table gives the zero and the window that are in force, each to its last digit and with
+// its reason, and nothing else.
+spec fn Table.lists_settings_of(self, review: Review) -> Bool {
+  @title == "Zero and window"
+    and @rows.size == Int(review.zero is not none) + Int(review.window is not none)
+    and (if review.zero is some(zero) {
+      any row in @rows {
+        row.size == 3
+          and row[0] == "Run's zero"
+          and number.states(row[1], "", zero.time, "s")
+          and row[2] == zero.reason
+      }
+    } else {
+      true
+    })
+    and if review.window is some(window) {
+      any row in @rows {
+        row.size == 3
+          and row[0] == "Window"
+          and number.states_span(row[1], window.from, window.to)
+          and row[2] == window.reason
+      }
+    } else {
+      true
+    }
+}
+
 pub fn compile(maneuver: Maneuver, evidence: Evidence) -> Report {
   claim result.tables.first() is some(first) and first.lists_allowances_of(maneuver.review)
+  claim if maneuver.review.zero is not none or maneuver.review.window is not none {
+    result.tables.get(1) is some(second) and second.lists_settings_of(maneuver.review)
+  }
+
+  // However many departures and gaps a window leaves out, none is cut from the list.
+  claim if maneuver.review.window is not none {
+    any table in result.tables {
+      table.title == "Outside the window"
+        and table.rows.size == evidence.assessed.outcomes.sum(it => it.outside.size)
+    }
+  }
+
   claim result.verdict == evidence.assessed.verdict
 
   (review, outcomes, verdict) =
     (maneuver.review, evidence.assessed.outcomes, evidence.assessed.verdict)
-  tables: List<Table> = [
-    allowances(review),
+  var tables: List<Table> = [allowances(review)]
+  if review.has_setting() { tables.push(settings(review)) }
+  tables += [
     faults(review),
     findings(evidence.points),
     channels(review, outcomes),
     dynamics(outcomes),
     stretches(outcomes),
-    recordings(maneuver, evidence),
   ]
+  if review.window is not none { tables.push(outside(outcomes)) }
+  tables.push(recordings(maneuver, evidence))
 
-  Report { name: maneuver.name, verdict, conclusion: conclusion(evidence.assessed, review), tables }
+  Report { name: maneuver.name, verdict, conclusion: conclusion(evidence, review), tables }
 }
 
-fn conclusion(assessed: Assessment, review: Review) -> Text {
+fn conclusion(evidence: Evidence, review: Review) -> Text {
+  assessed = evidence.assessed
+  extent = if review.window is none {
+    "for the whole of the flight"
+  } else {
+    "throughout the window"
+  }
+
   result = match assessed.verdict {
-    :agrees | :allowed | :traces_agree | :traces_allowed => "The simulator is within {wording.tolerances_met(assessed.outcomes)}, for the whole of the flight."
+    :agrees | :allowed | :traces_agree | :traces_allowed =>
+      "The simulator is within {wording.tolerances_met(assessed.outcomes)}, {extent}."
     :incomplete => "Nothing departs, but there isn't enough data to show agreement."
     :departs => "The simulator is outside its tolerances."
     :faulty => "An engineer has marked a fault in the simulator."
@@ -95,7 +144,22 @@ fn conclusion(assessed: Assessment, review: Review) -> Text {
     " The comparison leaves out {wording.listed(left_out)}."
   }
 
-  "{result} {made} made.{omission}"
+  besides = besides_settings(review.zero is not none, review.window is not none)
+  "{result}{on_window(evidence, review)} {made} made{besides}.{omission}"
+}
+
+table besides_settings(has_zero: Bool, has_window: Bool) -> Str {
+  false | false => ""
+  true  | false => ", besides the run's zero"
+  false | true  => ", besides the window"
+  true  | true  => ", besides the run's zero and the window"
+}
+
+fn on_window(evidence: Evidence, review: Review) -> Text {
+  window = review.window else return ""
+  judged = number.plain(window.to - window.from)
+  flown = number.plain(evidence.flight.end - evidence.flight.start)
+  " {judged} s of the flight's {flown} were judged, in the window from {wording.span(window.from, window.to)}. {wording.outside(evidence.assessed.outcomes)}"
 }
 
 fn allowances(review: Review) -> Table {
@@ -117,6 +181,30 @@ fn allowance_row(entry: Entry, review: Review) -> List<Text> {
     number.either_way(entry.limit, unit),
     entry.reason,
   ]
+}
+
+fn settings(review: Review) -> Table {
+  claim result.lists_settings_of(review)
+
+  var given = List<List<Text>>(), notes = List<Text>()
+  if review.zero is some(zero) {
+    given.push(["Run's zero", number.clock_time(zero.time), zero.reason])
+    notes.push(
+      "The zero is the flight's time at which the simulator's clock reads 0. The engineer typed it, and it hasn't been checked. Any time shift is added to it."
+    )
+  }
+
+  if review.window is some(window) {
+    given.push(["Window", wording.span(window.from, window.to), window.reason])
+    notes.push("The window is the part of the flight that's judged, ends included.")
+  }
+
+  Table {
+    title: "Zero and window",
+    headings: ["Setting", "Flight's time", "Justification"],
+    rows: given,
+    note: notes.join(" "),
+  }
 }
 
 fn faults(review: Review) -> Table {
@@ -168,19 +256,33 @@ fn dynamics(outcomes: [Outcome]) -> Table {
   }
 }
 
+const stretch_headings: List<Text> = ["Channel", "Kind", "From", "To", "Worst error"]
+
+fn stretch_cells(row: StretchRow) -> List<Text> {
+  [row.channel, row.kind, wording.time(row.from), wording.time(row.to), row.worst_error]
+}
+
 fn stretches(outcomes: [Outcome]) -> Table {
   found = rows.stretches(outcomes)
   Table {
     title: "Departures and gaps",
-    headings: ["Channel", "Kind", "From", "To", "Worst error"],
-    rows: found.first_items(most_stretches).map(it => {
-      [it.channel, it.kind, wording.time(it.from), wording.time(it.to), it.worst_error]
-    }),
+    headings: stretch_headings,
+    rows: found.first_items(most_stretches).map(it => stretch_cells(it)),
     note: if found.size > most_stretches {
       "These are the first {most_stretches} of {found.size.with_commas()}."
     } else {
       ""
     },
+  }
+}
+
+// No total counts these, so the list is never cut short.
+fn outside(outcomes: [Outcome]) -> Table {
+  Table {
+    title: "Outside the window",
+    headings: stretch_headings,
+    rows: rows.outside(outcomes).map(it => stretch_cells(it)),
+    note: wording.outside_note,
   }
 }
 

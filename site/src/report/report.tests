@@ -2,6 +2,7 @@ import ../advice
 import ../examples/cases { case_from }
 import ../examples/examples { Example }
 import ../examples/oddities { Oddity }
+import ../examples/sorties { run_csv, sortie_csv, windowed }
 import ../examples/springs { Spring }
 import ../maneuver { Source }
 import ../rules/assessment
@@ -96,4 +97,73 @@ test "a pass says so if no channel's dynamics were measured" {
   maneuver.review.channels[1].role = :response
   expect report_on(maneuver).conclusion
     .starts_with("The simulator is within its traces' tolerances, with no dynamics measured,")
+}
+
+fn sortie() -> Maneuver {
+  Maneuver { ..maneuver_of(sortie_csv(), run_csv()), review: windowed(52310, 52320).review }
+}
+
+fn rows_of(found: Report, title: Str) -> List<List<Text>>? {
+  found.tables.first_where(it => it.title == title)?.rows
+}
+
+test "the zero and the window are given in full, beside the allowances and not among them" {
+  var maneuver = sortie()
+  maneuver.review.set_zero(52310.000001, "Event marker")
+  maneuver.review.set_window(52309.999999, 52320.25, "The pull", maneuver.flight.recording())
+  found = report_on(maneuver)
+  expect found.tables[0].rows == []
+  expect found.tables[1].rows == [
+    ["Run's zero", "52310.000001 s", "Event marker"],
+    ["Window", "52309.999999 to 52320.25 s", "The pull"],
+  ]
+}
+
+test "the report says how much was judged, and what's outside the window" {
+  found = report_on(sortie())
+  expect found.conclusion
+    == "The simulator is within every tolerance that could be judged, throughout the window. 10 s of the flight's 40 were judged, in the window from 52310 to 52320 s. Outside it, and not judged, are 2 departures and 0 gaps. 0 allowances were made, besides the run's zero and the window."
+  expect rows_of(found, "Departures and gaps") == some([])
+  expect rows_of(found, "Outside the window") == some([
+    ["Elevator", "Departure", "52325.000 s", "52331.000 s", "+3 deg"],
+    ["Speed", "Departure", "52326.200 s", "52331.000 s", "−10 kt"],
+  ])
+  expect not downloaded(sortie()).contains("whole")
+}
+
+test "a zero alone has no window in its report" {
+  var maneuver = sortie()
+  maneuver.review.window = none
+  found = report_on(maneuver)
+  expect rows_of(found, "Zero and window")?.size == 1
+    and rows_of(found, "Outside the window") is none
+  expect found.conclusion
+    == "The simulator is outside its tolerances. 0 allowances were made, besides the run's zero."
+}
+
+test "a long list of what's outside the window isn't cut short" {
+  var maneuver = maneuver_of(run(0), run(9))
+  maneuver.review.set_window(2, 4, "Calm", maneuver.flight.recording())
+  expect rows_of(report_on(maneuver), "Outside the window")?.size == 120
+}
+
+test "any two files get a report with a zero and a window, too" (
+  flight: Oddity,
+  simulator: Oddity,
+) {
+  var maneuver = maneuver_of(flight.csv(), simulator.csv())
+  flown = maneuver.flight.recording()
+  if (flown.start - simulator.clock.start).abs() >= 2 {
+    maneuver.review.set_zero(flown.start - simulator.clock.start, "Marker")
+  }
+
+  // It's beyond some of these flights, as one that was saved by hand could be.
+  maneuver.review.window = review.TimeWindow {
+    from: flown.start + 0.000013,
+    to: flown.start + 2.5,
+    reason: "The start",
+  }
+
+  html = downloaded(maneuver)
+  expect not html.contains("NaN") and not html.contains("inf")
 }

@@ -40,6 +40,15 @@ pub spec fn states_signed(text: [u8], number: Number, unit: [u8]) -> Bool {
   }
 }
 
+// Whether `text` gives one time and then another, as in "2 to 4.5 s".
+pub spec fn states_span(text: [u8], from: Number, to: Number) -> Bool {
+  opaque
+
+  any cut in 0..=text.size {
+    spells(text[..cut], from) and states(text[cut..], " to ", to, "s")
+  }
+}
+
 // Writes a number in full, with no zeros at the end, as in "-1.5".
 pub fn plain(number: Number) -> Text {
   claim spells(result, number)
@@ -63,6 +72,13 @@ pub fn signed(number: Number, unit: Str) -> Text {
 
   sign = if number > 0 { "+" } else if number < 0 { "−" } else { "" }
   with_unit("{sign}{plain(number.abs())}", unit)
+}
+
+// Writes a time on a recorder's clock in full, as in "52310.25 s".
+pub fn clock_time(time: Number) -> Text {
+  claim states(result, "", time, "s")
+
+  with_unit(plain(time), "s")
 }
 
 // Writes a tolerance or a limit, as in "±1.5 kt".
