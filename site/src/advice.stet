@@ -61,6 +61,10 @@ fn on_setup(review: Review) -> Point? {
   }
 }
 
+fn what_is_judged(review: Review) -> Str {
+  if review.window is none { "the flight" } else { "the window" }
+}
+
 fn channels_with(causes: [Cause], diagnosed: Diagnosis, review: Review) -> Text? {
   found = diagnosed.findings.filter(finding => causes.has(finding.cause))
   if found.is_empty() { return none }
@@ -70,7 +74,7 @@ fn channels_with(causes: [Cause], diagnosed: Diagnosis, review: Review) -> Text?
 fn on_delay(assessed: Assessment, diagnosed: Diagnosis, review: Review) -> Point? {
   names = channels_with([:delay, :delay_and_start], diagnosed, review)
   if names is none and not is_run_misplaced(assessed, diagnosed, review) { return none }
-  need = names else "the run to cover the flight"
+  need = names else "the run to cover {what_is_judged(review)}"
   shift = try diagnosed.shift
   behind = review.shift.amount() - shift
   subject = if review.shift.grant is none { "The simulator" } else { "As shifted, the simulator" }
@@ -154,7 +158,10 @@ fn on_unknown(diagnosed: Diagnosis, review: Review) -> Point? {
 }
 
 fn on_lost_flight(assessed: Assessment) -> Point? {
-  if not assessed.outcomes.any(outcome => outcome.comparison.pieces.is_empty()) { return none }
+  if not assessed.outcomes.any(outcome => outcome.comparison.flight.samples.is_empty()) {
+    return none
+  }
+
   Point {
     topic: :gap,
     title: "The saved flight recording can't be read",
@@ -162,13 +169,13 @@ fn on_lost_flight(assessed: Assessment) -> Point? {
   }
 }
 
-// How much of the flight the simulator's run would miss, if it were moved by so much more. All its
-// columns share their rows, so any one of them shows how long it ran.
+// How much of what's judged the simulator's run would miss, if it were moved by so much more. All
+// its columns share their rows, so any one of them shows how long it ran.
 fn time_missed(assessed: Assessment, moved_by: Number) -> Number {
   paired = assessed.outcomes.first_where(it => it.channel.source is not none) else return 0
-  (flight, run) = (paired.comparison.flight, paired.comparison.simulator)
-  covered = min(flight.end(), run.end() + moved_by) - max(flight.start(), run.start() + moved_by)
-  flight.end() - flight.start() - max(0, covered)
+  (judged, run) = (paired.comparison, paired.comparison.simulator)
+  covered = min(judged.end, run.end() + moved_by) - max(judged.start, run.start() + moved_by)
+  judged.end - judged.start - max(0, covered)
 }
 
 // Whether lining the controls up would make up most of what the run misses.
@@ -182,7 +189,7 @@ fn on_short_run(assessed: Assessment, diagnosed: Diagnosis, review: Review) -> P
   if uncovered == 0 or is_run_misplaced(assessed, diagnosed, review) { return none }
   Point {
     topic: :gap,
-    title: "The simulator's run misses {wording.duration(uncovered)} of the flight",
+    title: "The simulator's run misses {wording.duration(uncovered)} of {what_is_judged(review)}",
     detail: "It starts late or stops early, and that time can't count as agreement. Record a little extra at each end, to leave room for a shift.",
   }
 }

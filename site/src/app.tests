@@ -39,6 +39,19 @@ test "a saved maneuver that was edited to break a limit isn't shown, and the pag
   expect not tab.is_visible("Open Forged") and tab.count(role(:alert)) == 1
 }
 
+test "a maneuver that was saved before there were zeros and windows opens with neither" {
+  source = Source { file_name: "a.csv", text: speed_falling_to(140.0) }
+  saved = json.encode(Maneuver("Old", 9, source, source))
+    .replace(`,"zero":null`, "")
+    .replace(`,"window":null`, "")
+  expect not saved.contains("zero") and not saved.contains("window")
+  tab = open_tab("/")
+  tab.store_file("maneuvers/old", saved.bytes)
+  tab.reload()
+  tab.click("Open Old")
+  expect verdict(tab) == "Agrees" and tab.count(css(".entry")) == 0
+}
+
 test "a saved file that can no longer be read is one long gap" {
   source = Source { file_name: "a.csv", text: "t,Stick,Speed\n0,0,1\n1,0,1" }
   (whole, spoiled) = (Maneuver("Old", 9, source, source), Source { ..source, text: "t" })

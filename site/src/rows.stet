@@ -76,7 +76,10 @@ pub fn outside(outcomes: [Outcome]) -> List<StretchRow> {
   claim every outcome in outcomes {
     every stretch in outcome.outside {
       any row in result {
-        row.channel == outcome.channel.name and row.from == stretch.from and row.to == stretch.to and row.status == stretch.status
+        row.channel == outcome.channel.name
+          and row.from == stretch.from
+          and row.to == stretch.to
+          and row.status == stretch.status
       }
     }
   }

@@ -1,5 +1,6 @@
 // What an engineer does on the page, for the page tests to share.
 import test_tabs { BrowserTab, css }
+import ./examples/sorties { run_csv, sortie_csv }
 
 pub fn verdict(tab: BrowserTab) -> Text { tab.texts(css(".masthead .verdict")).join("") }
 
@@ -31,4 +32,28 @@ pub fn load(tab: BrowserTab, flight: Str, simulator: Str) {
   choose_file(tab, "Flight recording", "climb.csv", flight)
   choose_file(tab, "Simulator run", "run-1.csv", simulator)
   tab.click("Compare them")
+}
+
+pub fn set_zero(tab: BrowserTab, time: Str, reason: Str = "Event marker") {
+  tab.click(
+    if tab.is_visible("Change the zero") { "Change the zero" } else { "Set the run's zero" }
+  )
+  tab.type("Zero (s)", time)
+  tab.type("Why it's justified", reason)
+  tab.click("Accept zero")
+}
+
+pub fn set_window(tab: BrowserTab, from: Str, to: Str, reason: Str = "The pull alone") {
+  tab.click(if tab.is_visible("Change the window") { "Change the window" } else { "Set a window" })
+  tab.type("Start (s)", from)
+  tab.type("End (s)", to)
+  tab.type("Why it's justified", reason)
+  tab.click("Accept window")
+}
+
+// Loads a longer flight and its run, with the zero and the window that they need.
+pub fn load_sortie(tab: BrowserTab, flight: Text = sortie_csv(), run: Text = run_csv()) {
+  load(tab, flight, run)
+  set_zero(tab, "52310")
+  set_window(tab, "52310", "52320")
 }

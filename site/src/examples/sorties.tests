@@ -1,5 +1,5 @@
-// A flight that's stamped with the time of day, and a run of the maneuver that's in the middle of it.
-// Both have 20 rows a second.
+// A flight that's stamped with the time of day, and a run of the maneuver that's in the middle of
+// it. Both have 20 rows a second.
 import ../rules/number { Number }
 import ./cases { Case, case_from }
 import ./ramps { ramp }
@@ -38,7 +38,12 @@ pub fn zeroed(flight: Str, run: Str) -> Case {
   case
 }
 
-pub fn windowed(from: Number, to: Number, flight: Text = sortie_csv(), run: Text = run_csv()) -> Case {
+pub fn windowed(
+  from: Number,
+  to: Number,
+  flight: Text = sortie_csv(),
+  run: Text = run_csv(),
+) -> Case {
   var case = zeroed(flight, run)
   case.set_window(from, to)
   case

@@ -26,8 +26,8 @@ claim every verdict: Verdict {
   verdict.label.contains("on traces only") == (verdict is :traces_agree | :traces_allowed)
 }
 
-// What was found for the channel at `index` in the review. What's `outside` the window has no say in
-// the verdict.
+// What was found for the channel at `index` in the review. What's `outside` the window has no say
+// in the verdict.
 pub data Outcome {
   key index: Size,
   channel: Channel,

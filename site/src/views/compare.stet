@@ -1,16 +1,17 @@
 // The charts, beside what the page makes of them and what the engineer has decided.
 import ../advice { Point, Remedy }
-import ../draft { Draft }
+import ../draft { AllowanceDraft, Draft, WindowDraft, ZeroDraft }
 import ../drawing/axis { Axis }
 import ../library
 import ../rules/assessment
 import ../rules/number { Number }
 import ../rules/review { Subject }
-import ./allowance_editor { AllowanceEditor }
+import ../rules/span { Span }
 import ./charts { Charts }
+import ./editors { AllowanceEditor, WindowEditor, ZeroEditor }
 import ./faults { FaultDialog, Faults }
 import ./findings { Findings }
-import ./ledger { Ledger }
+import ./ledger { Ledger, Settings }
 import ./tables { DynamicsTable, StretchTable }
 import ./timeline
 
@@ -26,16 +27,28 @@ pub view Compare(
   var suspect: Size? = none
 
   live times = timeline.timeline(analysis.flight)
-  live trial = @draft?.preview(analysis.review)
+  live trial = @draft?.preview(analysis.review, analysis.flight)
   live preview = @trial.map(it => assessment.assess(it, analysis.flight, analysis.simulator))
   live outcomes = @preview?.outcomes else analysis.assessed.outcomes
 
   fn try_allowance(subject: Subject, suggested: Number?) {
-    if @draft is some(open) and open.subject == subject {
-      if suggested is some(amount) { @draft = Draft { ..open, amount: number.plain(amount) } }
+    if edit @draft is some(:allowance(open)) and open.subject == subject {
+      if suggested is some(amount) { open.amount = number.plain(amount) }
     } else {
-      @draft = Draft(analysis.review, subject, suggested)
+      @draft = :allowance(AllowanceDraft(analysis.review, subject, suggested))
     }
+  }
+
+  fn try_zero() {
+    if @draft is not some(:zero(_)) { @draft = :zero(ZeroDraft(analysis.review)) }
+  }
+
+  fn try_window(suggested: Span?) {
+    if @draft is not some(:window(_)) {
+      @draft = :window(WindowDraft(analysis.review, analysis.flight))
+    }
+
+    if edit @draft is some(:window(open)) and suggested is some(part) { open.cover(part) }
   }
 
   fn zoom_to(stretch: Axis) {
@@ -53,7 +66,7 @@ pub view Compare(
 
   <div class="compare">
     <aside tabindex="-1">
-      if @draft is some(open) {
+      if @draft is some(:allowance(open)) {
         <AllowanceEditor
           key={open.subject}
           id={id}
@@ -63,8 +76,15 @@ pub view Compare(
           on.close={@draft = none}
         />
       }
+      if @draft is some(:zero(open)) {
+        <ZeroEditor id={id} analysis={analysis} draft={edit open} on.close={@draft = none}/>
+      }
+      if @draft is some(:window(open)) {
+        <WindowEditor id={id} flight={analysis.flight} draft={edit open} on.close={@draft = none}/>
+      }
       <Findings points={points} on.choose={apply(value)}/>
       <Ledger id={id} review={analysis.review} on.change_one={try_allowance(value, none)}/>
+      <Settings id={id} review={analysis.review} on.zero={try_zero()} on.window={try_window(none)}/>
       <Faults id={id} faults={analysis.review.faults}/>
     </aside>
     <div class="evidence">

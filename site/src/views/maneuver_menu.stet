@@ -86,6 +86,11 @@ view NewRunDialog(review: Review, on.choose: Source, on.close) {
       <p class="muted">
         "It takes the old run's place, and is held to the same tolerances and limits."
       </p>
+      if review.has_setting() {
+        <p class="muted">
+          "Any zero or window stays in force, so check that it suits the new run."
+        </p>
+      }
       <FileSlot label="Simulator run" chosen={edit @simulator}/>
       if not (review.ledger().is_empty() and review.faults.is_empty()) {
         <p class="alert warning">

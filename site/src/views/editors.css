@@ -4,3 +4,4 @@
 .slider { display: flex; align-items: center; gap: 0.5rem; color: var(--muted-foreground) }
 .slider input { flex: 1; min-width: 0 }
 .link { justify-self: start; font-size: 0.86rem }
+.ends { display: grid; grid-template-columns: repeat(2, minmax(0, 1fr)); gap: 0.6rem }
