@@ -3,9 +3,11 @@ import ./rules/assessment { Assessment, Outcome }
 import ./rules/diagnosis { Cause, Diagnosis, Finding }
 import ./rules/number { Number }
 import ./rules/review { Review, Subject }
+import ./rules/span { Span }
 import ./wording
 
 pub table Topic | label: Str {
+  clock         | "Clocks"
   delay         | "Delay"
   start         | "Starting condition"
   model         | "Aircraft model"
@@ -15,13 +17,22 @@ pub table Topic | label: Str {
   agreement     | "Agreement"
 }
 
-pub type Remedy = allow(subject: Subject, amount: Number) | mark_fault(channel: Size) | set_up
+pub type Remedy =
+  | allow(subject: Subject, amount: Number)
+  | set_zero
+  | set_window(Span)
+  | mark_fault(channel: Size)
+  | set_up
 
 pub data Point { topic: Topic, title: Text, detail: Text, remedy: Remedy? = none }
 
 pub fn advise(assessed: Assessment, diagnosed: Diagnosis, review: Review) -> List<Point> {
   if assessed.verdict.is_pass { return [on_agreement(assessed, review)] }
-  var points = [on_setup(review), on_delay(assessed, diagnosed, review)].filter_map(point => point)
+  var points = [
+    on_clocks(diagnosed, review),
+    on_setup(review),
+    on_delay(assessed, diagnosed, review),
+  ].filter_map(point => point)
   for outcome in assessed.outcomes {
     finding = diagnosed.finding_for(outcome.index) else continue
     if finding.offset is some(offset) { points.push(on_start(outcome, offset)) }
@@ -48,6 +59,22 @@ fn on_agreement(assessed: Assessment, review: Review) -> Point {
     } else {
       "Both recordings cover the window, and {within}. {wording.outside(assessed.outcomes)}"
     },
+  }
+}
+
+fn on_clocks(diagnosed: Diagnosis, review: Review) -> Point? {
+  if not diagnosed.do_clocks_differ { return none }
+  (files, verb) = if review.zero is none {
+    ("They", "Set")
+  } else {
+    ("Even with the zero, they", "Check")
+  }
+
+  Point {
+    topic: :clock,
+    title: "The two files' clocks differ",
+    detail: "{files} share no time, so nothing can be compared. {verb} the run's zero, which is the flight's time at which the simulator's clock reads 0.",
+    remedy: :set_zero,
   }
 }
 
@@ -186,12 +213,31 @@ fn is_run_misplaced(assessed: Assessment, diagnosed: Diagnosis, review: Review) 
 
 fn on_short_run(assessed: Assessment, diagnosed: Diagnosis, review: Review) -> Point? {
   uncovered = time_missed(assessed, 0)
-  if uncovered == 0 or is_run_misplaced(assessed, diagnosed, review) { return none }
+  if uncovered == 0 or diagnosed.do_clocks_differ { return none }
+  offer = window_on_offer(diagnosed)
+  is_misplaced = is_run_misplaced(assessed, diagnosed, review)
+  if is_misplaced and offer is none { return none }
+  advice = if is_misplaced {
+    "Lining the controls up would make up most of it."
+  } else {
+    "Record a little extra at each end, to leave room for a shift."
+  }
+
+  alternative = offer.map(it => {
+    " Or judge just the part of the flight that it covers, with a window of {wording.span(it.from, it.to)}."
+  })
+
   Point {
     topic: :gap,
     title: "The simulator's run misses {wording.duration(uncovered)} of {what_is_judged(review)}",
-    detail: "It starts late or stops early, and that time can't count as agreement. Record a little extra at each end, to leave room for a shift.",
+    detail: "It starts late or stops early, and that time can't count as agreement. {advice}{alternative else ""}",
+    remedy: offer.map(it => Remedy.set_window(it)),
   }
+}
+
+fn window_on_offer(diagnosed: Diagnosis) -> Span? {
+  shared = try diagnosed.shared
+  if shared.to - shared.from >= review.shortest_window { shared } else { none }
 }
 
 fn on_gaps(outcome: Outcome) -> Point? {

@@ -1,4 +1,5 @@
 import ./examples/cases { Case, case_from, case_of }
+import ./examples/sorties { run_csv, sortie_csv, windowed, zeroed }
 import ./examples/springs { Spring, Stroke, case_between }
 
 fn points_on(case: Case) -> List<Point> {
@@ -95,12 +96,46 @@ test "a departure isn't offered as a fault while a control has a gap" {
   expect points[0].detail.starts_with("Part of a control's record is missing")
 }
 
-test "a clock that's hours out is a delay, and not a run that's too short" {
+test "files that share no time have clocks that differ, and no delay or short run is named" {
   flight = Spring { damping: 0.2, delay: 43_200.0 }
-  points = points_on(case_between(flight, Spring { damping: 0.2 }))
-  expect points.map(it => it.title) == ["The simulator is 43200 s early"]
-  expect points[0].detail
-    == "A shift of +43200 s lines the controls up, and is needed for the run to cover the flight. That's beyond the limit of ±0.5 s, so it can't be accepted."
+  var case = case_between(flight, Spring { damping: 0.2 })
+  expect points_on(case).map(it => (it.title, it.remedy))
+    == [("The two files' clocks differ", :set_zero)]
+  expect not points_on(case)[0].detail.contains("43")
+
+  // With this zero, the run ends just as the flight begins.
+  case.review.set_zero(43_184, "A slip")
+  expect titles(case) == ["The two files' clocks differ"]
+  expect points_on(case)[0].detail.starts_with("Even with the zero, they share no time")
+}
+
+test "a run that barely overlaps the flight is a delay, and not a run that's too short" {
+  points = points_on(case_between(Spring { damping: 0.2, delay: 15.0 }, Spring { damping: 0.2 }))
+  expect points[0].title == "The simulator is 15 s early"
+  expect points.all(it => it.topic != :gap)
+  expect points[0].detail.ends_with("That's beyond the limit of ±0.5 s, so it can't be accepted.")
+}
+
+fn offers(case: Case) -> List<(Text, Number, Number)> {
+  points_on(case).filter_map(it => {
+    if it.remedy is some(:set_window(part)) { some((it.title, part.from, part.to)) } else { none }
+  })
+}
+
+test "the part of the flight that the run covers is offered as the window" {
+  expect offers(zeroed(sortie_csv(), run_csv()))
+    == [("The simulator's run misses 18 s of the flight", 52309, 52331)]
+  expect offers(windowed(52305, 52320))
+    == [("The simulator's run misses 4 s of the window", 52309, 52331)]
+  expect offers(windowed(52309, 52331)) == []
+}
+
+test "it's offered only if it's at least 2 s long" {
+  var case = case_from(sortie_csv(), run_csv())
+  case.review.set_zero(52281, "A slip")
+  expect offers(case).map(it => (it.1, it.2)) == [(52300, 52302)]
+  case.review.shift.accept(-0.001, "Late")
+  expect offers(case) == []
 }
 
 type Seconds = Int where -30 <= it <= 30
@@ -115,6 +150,7 @@ test "following the findings passes a right model, however far out its clock is"
   case.review.shift.set_limit(31)
   for point in points_on(case) {
     if point.remedy is some(:allow(:shift, amount)) { case.review.shift.accept(amount, "Clock") }
+    if point.remedy == :set_zero { case.review.set_zero(Number(-delay), "Clock") }
   }
 
   expect case.assess().verdict.is_pass

@@ -8,6 +8,7 @@ import ./number { Number }
 import ./recording { Recording }
 import ./review { Review }
 import ./signal { Input }
+import ./span { Span }
 
 // With `input`, the controls themselves don't match, so nothing can be said about the model. With
 // `unknown_input`, too much of one is missing to tell whether they do.
@@ -22,8 +23,14 @@ pub data Finding {
   differences: List<Measurement> = [],
 }
 
-// `shift` lines the controls up. There's a finding for each channel that departs.
-pub data Diagnosis { shift: Number?, findings: List<Finding> }
+// `shift` lines the controls up. There's a finding for each channel that departs. `shared` is the
+// time that both files span.
+pub data Diagnosis {
+  shift: Number?,
+  findings: List<Finding>,
+  shared: Span?,
+  do_clocks_differ: Bool = false,
+}
 
 pub fn Diagnosis.finding_for(self, index: Size) -> read Finding? {
   @findings.first_where(finding => finding.index == index)
@@ -39,10 +46,16 @@ pub fn diagnose(
   flight: Recording,
   simulator: Recording,
 ) -> Diagnosis {
+  // Only the engineer can say how two clocks are related, so no shift is suggested across them.
+  shared = assessment.shared_time(review, flight, simulator)
+  if shared is none and flight.rows > 0 and simulator.rows > 0 {
+    return Diagnosis { shift: none, findings: [], shared, do_clocks_differ: true }
+  }
+
   departing = assessed.outcomes.filter(outcome => outcome.status() == :departs)
   timing = timing_of(review, flight, simulator) else {
     undecided = departing.map(outcome => Finding { index: outcome.index, cause: :undecided })
-    return Diagnosis { shift: none, findings: undecided }
+    return Diagnosis { shift: none, findings: undecided, shared }
   }
 
   var findings = departing.map(outcome => explain(outcome, timing, review, simulator))
@@ -55,7 +68,7 @@ pub fn diagnose(
     }
   }
 
-  Diagnosis { shift: timing.shift, findings }
+  Diagnosis { shift: timing.shift, findings, shared }
 }
 
 // It's none if every control is shown to match with the one shift, even those that agree without

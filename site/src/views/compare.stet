@@ -59,6 +59,8 @@ pub view Compare(
   fn apply(remedy: Remedy) {
     match remedy {
       :allow(subject, amount) => try_allowance(subject, amount)
+      :set_zero => try_zero()
+      :set_window(part) => try_window(part)
       :mark_fault(channel) => @suspect = channel
       :set_up => on.set_up()
     }

@@ -1,6 +1,6 @@
 article { --tone: var(--gap); padding: 0.7rem 0; border-top: 1px solid var(--border); overflow-wrap: anywhere }
 article:last-child { padding-bottom: 0 }
-article[data-topic="delay"], article[data-topic="start"] { --tone: var(--primary-text) }
+article[data-topic="clock"], article[data-topic="delay"], article[data-topic="start"] { --tone: var(--primary-text) }
 article[data-topic="model"] { --tone: var(--departs) }
 article[data-topic="agreement"] { --tone: var(--agrees) }
 

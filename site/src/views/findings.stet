@@ -30,12 +30,15 @@ pub view Findings(points: [Point], on.choose: Remedy) {
 table label_for(remedy: Remedy) -> Str {
   :allow(:shift, _) => "Try this shift"
   :allow(_, _)      => "Try this offset"
+  :set_zero         => "Set the zero"
+  :set_window(_)    => "Try this window"
   :mark_fault(_)    => "Mark a fault"
   :set_up           => "Open the setup"
 }
 
 view TopicIcon(topic: Topic) {
   match topic {
+    :clock => <Icon name={icons.clock}/>
     :delay => <Icon name={icons.move_horizontal}/>
     :start => <Icon name={icons.move_vertical}/>
     :model => <Icon name={icons.plane}/>
