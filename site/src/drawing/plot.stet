@@ -1,5 +1,5 @@
 // Works out the shapes of one channel's chart, for both the page and the report.
-import ../rules/comparison { Comparison, Status }
+import ../rules/comparison { Comparison, Piece, Status, Stretch }
 import ../rules/signal { Point }
 import ../rules/trace { Trace }
 import ./axis { Axis, Tick }
@@ -16,7 +16,8 @@ pub table Mode | label: Str {
 // A stretch of time that departs or is in a gap.
 pub data Shade { x: F64, width: F64, status: Status }
 
-// The texts are SVG paths. `recorded` is the simulator's trace before any allowance.
+// The texts are SVG paths. `recorded` is the simulator's trace before any allowance, on the
+// flight's clock.
 pub data Plot {
   band: Text,
   flight: Text,
@@ -29,11 +30,18 @@ pub data Plot {
 // Points with no gap among them. A line is never drawn from one run to the next.
 type Run = List<Point>
 
-pub fn whole_flight(compared: Comparison) -> Axis {
-  Axis { low: F64(compared.flight.start()), high: F64(compared.flight.end()) }
+pub fn judged_time(compared: Comparison) -> Axis {
+  Axis { low: F64(compared.start), high: F64(compared.end) }
 }
 
-pub fn draw(compared: Comparison, recorded: Trace, times: Axis, mode: Mode) -> Plot {
+// `outside` has the departures and gaps that are outside the window.
+pub fn draw(
+  compared: Comparison,
+  recorded: Trace,
+  times: Axis,
+  mode: Mode,
+  outside: [Stretch] = [],
+) -> Plot {
   var flight = runs_of(compared.flight, times)
   if mode == :difference {
     for edit run in flight {
@@ -55,7 +63,7 @@ pub fn draw(compared: Comparison, recorded: Trace, times: Axis, mode: Mode) -> P
     flight: frame.lines(flight),
     simulator: frame.lines(simulator),
     recorded: if before == simulator { "" } else { frame.lines(before) },
-    shades: shades(compared, times),
+    shades: shades((compared.stretches() + outside).sorted_by(it => it.from), times),
     ticks: frame.values.ticks(6),
   }
 }
@@ -75,9 +83,16 @@ fn runs_of(trace: Trace, times: Axis) -> List<Run> {
   runs.map(run => thinned(run, times))
 }
 
+// The difference is drawn beyond the window too.
 fn error_runs(compared: Comparison, times: Axis) -> List<Run> {
+  if compared.window is none { return runs_along(compared.pieces, times) }
+  whole = comparison.compare(compared.flight, compared.simulator, compared.tolerance)
+  runs_along(whole.pieces, times)
+}
+
+fn runs_along(pieces: [Piece], times: Axis) -> List<Run> {
   var runs = List<Run>(), is_joined = false
-  for piece in compared.pieces {
+  for piece in pieces {
     if piece.errors is some(errors) and F64(piece.to) > times.low and F64(piece.from) < times.high {
       if not is_joined {
         runs.push([Point { time: F64(piece.from), value: F64(errors.first) }])
@@ -108,9 +123,9 @@ fn thinned(run: [Point], times: Axis) -> Run {
 }
 
 // However brief a stretch is, it's drawn wide enough to see.
-fn shades(compared: Comparison, times: Axis) -> List<Shade> {
+fn shades(stretches: [Stretch], times: Axis) -> List<Shade> {
   var found = List<Shade>()
-  for stretch in compared.stretches() {
+  for stretch in stretches {
     left = max(0.0, times.share(F64(stretch.from))) * F64(width)
     right = min(1.0, times.share(F64(stretch.to))) * F64(width)
     if right <= left { continue }

@@ -50,9 +50,9 @@ fn cell_html(cell: Str) -> Html { "<td>{cell}</td>" }
 fn row_html(row: [Text]) -> Html { "<tr>{row.map(cell => cell_html(cell))}</tr>\n" }
 
 fn chart_html(outcome: Outcome, evidence: Evidence) -> Html {
-  times = plot.whole_flight(outcome.comparison)
-  shapes =
-    plot.draw(outcome.comparison, evidence.simulator.trace(outcome.channel.source), times, :traces)
+  times = plot.judged_time(outcome.comparison)
+  recorded = evidence.simulator.trace(outcome.channel.source).moved(evidence.zero, 0)
+  shapes = plot.draw(outcome.comparison, recorded, times, :traces)
   grid = shapes.ticks.map(tick => value_tick_html(tick))
     + times.ticks(8).map(tick => time_tick_html(tick))
   """

@@ -41,6 +41,7 @@ path { fill: none; stroke-linecap: round; stroke-linejoin: round; vector-effect:
 .shade { inset-block: 0 }
 .shade[data-status="departs"] { border-top: 2px solid var(--departs); background: var(--departs-wash) }
 .shade[data-status="gap"] { background: var(--hatching) }
+.dimmed { inset-block: 0; background: var(--dimming) }
 
 .value-tick { inset-inline: 0; border-top: 1px solid var(--grid) }
 .time-tick { inset-block: 0; border-left: 1px solid var(--grid) }

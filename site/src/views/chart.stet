@@ -4,15 +4,17 @@ import ../drawing/axis { Axis }
 import ../drawing/plot { Mode, Plot }
 import ../rules/assessment { Outcome }
 import ../rules/comparison { Comparison }
-import ../rules/number
+import ../rules/number { Number }
 import ../rules/recording { Recording }
 import ../rules/review { Fault }
+import ../rules/span { Span }
 import ../wording
 import ./timeline
 
 pub view Chart(
   outcome: Outcome,
   simulator: Recording,
+  zero: Number,
   times: timeline.timeline,
   mode: Mode,
   faults: [Fault],
@@ -20,7 +22,9 @@ pub view Chart(
   on.fault,
 ) {
   live channel = outcome.channel
-  live shapes = plot.draw(outcome.comparison, simulator.trace(@channel.source), times.shown, mode)
+  live source = @channel.source
+  live recorded = simulator.trace(@source).moved(zero, 0)
+  live shapes = plot.draw(outcome.comparison, @recorded, times.shown, mode, outside: outcome.outside)
 
   <figure class="chart">
     <figcaption>
@@ -54,11 +58,11 @@ pub view Chart(
   </figure>
 }
 
-// The whole flight, with nothing to press or point at.
-pub view StillChart(outcome: Outcome, simulator: Recording, faults: [Fault]) {
-  live times = plot.whole_flight(outcome.comparison)
-  live shapes =
-    plot.draw(outcome.comparison, simulator.trace(outcome.channel.source), @times, :traces)
+// All that's judged, with nothing to press or point at.
+pub view StillChart(outcome: Outcome, simulator: Recording, zero: Number, faults: [Fault]) {
+  live times = plot.judged_time(outcome.comparison)
+  live recorded = simulator.trace(outcome.channel.source).moved(zero, 0)
+  live shapes = plot.draw(outcome.comparison, @recorded, @times, :traces)
 
   <figure class="chart">
     <figcaption><Heading outcome={outcome}/></figcaption>
@@ -91,6 +95,7 @@ view Figures(outcome: Outcome) {
 
 view Drawing(outcome: Outcome, shapes: Plot, times: Axis, faults: [Fault]) {
   <Shapes shapes={shapes} label="Chart of {outcome.channel.name}"/>
+  if outcome.comparison.window is some(window) { <Dimming window={window} times={times}/> }
   <TimeTicks times={times}/>
   for i, fault in faults key i {
     if fault.channel == outcome.channel.name { <FaultBar fault={fault} times={times}/> }
@@ -120,6 +125,14 @@ view Shapes(shapes: Plot, label: Str) {
     <path class="simulator" d={shapes.simulator}/>
     <path class="flight" d={shapes.flight}/>
   </svg>
+}
+
+view Dimming(window: Span, times: Axis) {
+  before = min(1.0, times.share(F64(window.from)))
+  after = min(1.0, 1.0 - times.share(F64(window.to)))
+
+  if before > 0.0 { <div class="dimmed" style.left="0" style.width="{100.0 * before}%"></div> }
+  if after > 0.0 { <div class="dimmed" style.right="0" style.width="{100.0 * after}%"></div> }
 }
 
 view TimeTicks(times: Axis) {

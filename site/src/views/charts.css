@@ -22,3 +22,4 @@
 .key-band { height: 0.7rem; background: var(--band) }
 .key-departs { height: 0.7rem; border-top: 2px solid var(--departs); background: var(--departs-wash) }
 .key-gap { height: 0.7rem; background: var(--hatching) }
+.key-dimmed { height: 0.7rem; box-shadow: 0 0 0 1px var(--border); background: var(--dimming) }

@@ -2,6 +2,7 @@
 import icons { Icon }
 import ../drawing/plot { Mode }
 import ../rules/assessment { Outcome }
+import ../rules/number { Number }
 import ../rules/recording { Recording }
 import ../rules/review { Fault, Subject }
 import ./chart { Chart }
@@ -11,6 +12,7 @@ pub view Charts(
   outcomes: [Outcome],
   times: timeline.timeline,
   simulator: Recording,
+  zero: Number,
   faults: [Fault],
   is_preview: Bool,
   on.adjust: Subject,
@@ -32,6 +34,9 @@ pub view Charts(
           <span class="wide-only">"Drag to zoom, or use ← → + −."</span>
         }
       </p>
+      if times.is_off_window {
+        <button class="small" on.click={times.show_judged()}>"Show the window"</button>
+      }
       if times.is_zoomed {
         <button class="small" on.click={times.show_all()}>
           <Icon name={icons.zoom_out}/>"Show all"
@@ -49,6 +54,7 @@ pub view Charts(
       <Chart
         outcome={outcome}
         simulator={simulator}
+        zero={zero}
         times={times}
         mode={@mode}
         faults={faults}
@@ -56,11 +62,11 @@ pub view Charts(
         on.offset={on.adjust(:offset(outcome.index))}
       />
     }
-    <Legend/>
+    <Legend has_dimming={times.is_off_window}/>
   </section>
 }
 
-pub view Legend() {
+pub view Legend(has_dimming: Bool = false) {
   <ul class="legend">
     <li><i class="key-flight"></i>"Flight"</li>
     <li><i class="key-simulator"></i>"Simulator"</li>
@@ -68,5 +74,6 @@ pub view Legend() {
     <li><i class="key-band"></i>"Tolerance"</li>
     <li><i class="key-departs"></i>"Departure"</li>
     <li><i class="key-gap"></i>"Gap"</li>
+    if has_dimming { <li><i class="key-dimmed"></i>"Not in the window"</li> }
   </ul>
 }

@@ -1,5 +1,6 @@
 import test_tabs { BrowserTab, css, open_tab }
-import ../steps { load }
+import ../examples/sorties { run_csv, sortie_csv }
+import ../steps { accept, load, load_sortie, set_zero }
 
 with test_tabs
 
@@ -112,4 +113,74 @@ test "a drag zooms in, though another chart had the focus" {
   point_at(tab, 0.4)
   tab.pointer_up()
   expect tab.is_visible("Show all")
+}
+
+fn outer_labels(tab: BrowserTab) -> List<Text> {
+  labels = tab.texts(css("{first_chart} .time-tick"))
+  [labels[0], labels[labels.size - 1]]
+}
+
+test "the charts open on the window, and the rest of the flight can be seen, dimmed" {
+  set_time_limit(120s)
+  tab = open_tab("/")
+  load_sortie(tab)
+  expect outer_labels(tab) == ["52310 s", "52320 s"]
+  expect tab.count(css(".dimmed, .shade, .recorded[d^='M']")) == 0
+
+  tab.click("Show all")
+  expect outer_labels(tab) == ["52300 s", "52340 s"]
+  expect [
+    tab.attribute(css("{first_chart} .dimmed[style*=left]"), "style"),
+    tab.attribute(css("{first_chart} .dimmed[style*=right]"), "style"),
+    tab.attribute(css("{first_chart} .shade"), "style"),
+  ] == ["left: 0px; width: 25%;", "right: 0px; width: 50%;", "left: 62.5%; width: 15%;"]
+  tab.click("Fault Speed")
+  expect (tab.value("From (s)"), tab.value("To (s)")) == ("52326.2", "52331")
+  tab.click("Cancel")
+  tab.click("Difference")
+  expect tab.texts(css(".chart:nth-of-type(2) .value-tick"))[0] == "−10"
+
+  tab.click("Show the window")
+  expect outer_labels(tab) == ["52310 s", "52320 s"] and not tab.is_visible("Show the window")
+}
+
+test "the run before its allowances is drawn with the zero, here and in the report" {
+  set_time_limit(120s)
+  tab = open_tab("/")
+  load_sortie(tab)
+  unshifted = tab.attribute(css("{first_chart} .simulator"), "d") else panic("it's drawn")
+  accept(tab, "Shift time", "0.1", "A guess")
+  expect tab.attribute(css("{first_chart} .recorded"), "d") == unshifted
+  tab.click("Show all")
+  tab.click("Report")
+  expect outer_labels(tab) == ["52310 s", "52320 s"]
+  expect tab.attribute(css("{first_chart} .recorded"), "d") == unshifted
+  tab.click("Download as HTML")
+  html = tab.downloads()[0].text()
+  expect html.contains("<path class=\"recorded\" d=\"{unshifted}\"/>")
+  expect html.contains(">52320 s</text>") and not html.contains(">52330 s</text>")
+}
+
+fn drag(tab: BrowserTab, from: F64, to: F64) {
+  point_at(tab, from)
+  tab.pointer_down()
+  point_at(tab, to)
+  tab.pointer_up()
+}
+
+test "a window can be taken from the zoomed charts" {
+  set_time_limit(120s)
+  tab = open_tab("/")
+  load(tab, sortie_csv(), run_csv())
+  set_zero(tab, "52310")
+  drag(tab, 0.25, 0.75)
+  tab.click("Set a window")
+  expect (tab.value("Start (s)"), tab.value("End (s)")) == ("52310", "52330")
+  drag(tab, 0.05, 0.6)
+  tab.click("Use the zoomed charts, 52311 to 52322 s")
+  tab.type("Why it's justified", "The pull alone")
+  tab.click("Show all")
+  tab.click("Accept window")
+  expect tab.texts(css(".settings h3"))[1] == "Window 52311 to 52322 s"
+  expect outer_labels(tab) == ["52312 s", "52322 s"]
 }

@@ -26,10 +26,18 @@ pub view Compare(
   // The channel that a fault is being marked in.
   var suspect: Size? = none
 
-  live times = timeline.timeline(analysis.flight)
   live trial = @draft?.preview(analysis.review, analysis.flight)
   live preview = @trial.map(it => assessment.assess(it, analysis.flight, analysis.simulator))
   live outcomes = @preview?.outcomes else analysis.assessed.outcomes
+  live drawn = @trial else analysis.review
+  live times = timeline.timeline(analysis.flight, @drawn.window_span())
+  live window = analysis.review.window_span()
+
+  task open_on_window {
+    restart on @window
+
+    @times.show_judged()
+  }
 
   fn try_allowance(subject: Subject, suggested: Number?) {
     if edit @draft is some(:allowance(open)) and open.subject == subject {
@@ -82,11 +90,11 @@ pub view Compare(
         <ZeroEditor id={id} analysis={analysis} draft={edit open} on.close={@draft = none}/>
       }
       if @draft is some(:window(open)) {
-        <WindowEditor id={id} flight={analysis.flight} draft={edit open} on.close={@draft = none}/>
+        <WindowEditor id={id} flight={analysis.flight} zoomed={@times.zoomed_part} draft={edit open} on.close={@draft = none}/>
       }
       <Findings points={points} on.choose={apply(value)}/>
       <Ledger id={id} review={analysis.review} on.change_one={try_allowance(value, none)}/>
-      <Settings id={id} review={analysis.review} on.zero={try_zero()} on.window={try_window(none)}/>
+      <Settings id={id} review={analysis.review} on.zero={try_zero()} on.window={try_window(if @window is none { @times.zoomed_part } else { none })}/>
       <Faults id={id} faults={analysis.review.faults}/>
     </aside>
     <div class="evidence">
@@ -94,6 +102,7 @@ pub view Compare(
         outcomes={@outcomes}
         times={@times}
         simulator={analysis.simulator}
+        zero={@drawn.zero_time()}
         faults={analysis.review.faults}
         is_preview={@preview is not none}
         on.adjust={try_allowance(value, none)}

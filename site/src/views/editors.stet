@@ -4,6 +4,7 @@ import ../library
 import ../rules/number { Number }
 import ../rules/recording { Recording }
 import ../rules/review { Review }
+import ../rules/span { Span }
 import ../wording
 
 // `aligned` is the shift that lines the control inputs up, if they can be.
@@ -115,7 +116,14 @@ pub view ZeroEditor(id: Str, analysis: library.analysis, edit draft: ZeroDraft, 
   </Editor>
 }
 
-pub view WindowEditor(id: Str, flight: Recording, edit draft: WindowDraft, on.close) {
+// `zoomed` is what the charts have been zoomed to.
+pub view WindowEditor(
+  id: Str,
+  flight: Recording,
+  zoomed: Span?,
+  edit draft: WindowDraft,
+  on.close,
+) {
   live problem = @draft.problem(flight)
 
   fn accept() {
@@ -136,6 +144,13 @@ pub view WindowEditor(id: Str, flight: Recording, edit draft: WindowDraft, on.cl
     <p class="muted">
       "It's the part of the flight that's judged, on the flight's clock. Start it while the airplane is steady, before the control moves."
     </p>
+    if zoomed is some(part) {
+      <button type="button" class="link" on.click={@draft.cover(part)}>
+        "Use the zoomed charts, {wording.span(part.from, part.to)}"
+      </button>
+    } else {
+      <p class="muted">"Type it, or drag across a chart to zoom to it."</p>
+    }
     <div class="ends">
       <label>
         "Start (s)" <input aria-invalid={@problem is not none} value={edit @draft.from}/>

@@ -32,7 +32,8 @@ pub view Faults(id: Str, faults: [Fault]) {
 // A fault starts out covering the departures that are in view, or else all that's in view.
 fn likely_span(outcome: Outcome, shown: Axis) -> (Number, Number) {
   (low, high) = (number.rounded(shown.low, 3), number.rounded(shown.high, 3))
-  seen = outcome.comparison.stretches()
+  seen = (outcome.comparison.stretches() + outcome.outside)
+    .sorted_by(it => it.from)
     .filter(it => it.status == :departs and it.to > low and it.from < high)
   (
     max(seen.first()?.from else low, outcome.comparison.flight.start()),

@@ -19,6 +19,7 @@ pub view ReportSheet(maneuver: Maneuver, analysis: library.analysis, points: Lis
     points,
     flight: analysis.flight,
     simulator: analysis.simulator,
+    zero: analysis.review.zero_time(),
   }
 
   live contents = report.compile(maneuver, @evidence)
@@ -50,6 +51,7 @@ pub view ReportSheet(maneuver: Maneuver, analysis: library.analysis, points: Lis
         <StillChart
           outcome={outcome}
           simulator={analysis.simulator}
+          zero={@evidence.zero}
           faults={maneuver.review.faults}
         />
       }

@@ -1,6 +1,8 @@
 // The part of the flight that the charts show, and where the cursor is in it.
 import ../drawing/axis { Axis }
+import ../rules/number
 import ../rules/recording { Recording }
+import ../rules/span { Span }
 
 // In seconds. No recorder that's worth comparing has anything to show within less.
 const narrowest = 0.02
@@ -8,7 +10,8 @@ const narrowest = 0.02
 // A drag across less of the chart than this is taken for a click.
 const shortest_drag = 0.01
 
-pub helper timeline(flight: Recording) {
+pub helper timeline(flight: Recording, window: Span?) {
+  // Without one, the charts show what's judged.
   var zoom: Axis? = none
   var drag_start: F64? = none
 
@@ -16,8 +19,21 @@ pub helper timeline(flight: Recording) {
   pub var cursor: F64? = none
 
   live whole = Axis { low: F64(flight.start), high: F64(flight.end) }
-  pub live shown = @zoom else @whole
+  live judged = window.map(it => Axis { low: F64(it.from), high: F64(it.to) }) else @whole
+  pub live shown = @zoom else @judged
   pub live is_zoomed = @shown != @whole
+  pub live is_off_window = window is not none and @shown != @judged
+
+  // What the engineer has zoomed to, to as many places as a chart reads out.
+  pub live zoomed_part = if @is_zoomed and @shown != @judged {
+    places = number.places_for(@shown.size(), 3)
+    span.between(
+      max(flight.start, number.rounded(@shown.low, places)),
+      min(flight.end, number.rounded(@shown.high, places)),
+    )
+  } else {
+    none
+  }
 
   pub live selection = if @drag_start is some(start) and @cursor is some(end) {
     some(Axis { low: min(start, end), high: max(start, end) })
@@ -25,7 +41,8 @@ pub helper timeline(flight: Recording) {
     none
   }
 
-  pub fn show_all() { @zoom = none }
+  pub fn show_all() { @zoom = @whole }
+  pub fn show_judged() { @zoom = none }
 
   // `room` is how many times the length of the stretch to show.
   pub fn show(stretch: Axis, room: F64) {
@@ -66,8 +83,8 @@ pub helper timeline(flight: Recording) {
     match event.key {
       "ArrowLeft" => move_to(now - stride)
       "ArrowRight" => move_to(now + stride)
-      "Home" => move_to(@whole.low)
-      "End" => move_to(@whole.high)
+      "Home" => move_to(@judged.low)
+      "End" => move_to(@judged.high)
       "+" | "=" => center_on(now, size / 2.0)
       "-" => center_on(now, size * 2.0)
       else => return
