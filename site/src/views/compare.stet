@@ -12,7 +12,7 @@ import ./editors { AllowanceEditor, WindowEditor, ZeroEditor }
 import ./faults { FaultDialog, Faults }
 import ./findings { Findings }
 import ./ledger { Ledger, Settings }
-import ./tables { DynamicsTable, StretchTable }
+import ./tables { DynamicsTable, StretchTables }
 import ./timeline
 
 pub view Compare(
@@ -109,7 +109,7 @@ pub view Compare(
         on.fault={@suspect = value}
       />
       <DynamicsTable outcomes={@outcomes}/>
-      <StretchTable outcomes={@outcomes} on.show={zoom_to(value)}/>
+      <StretchTables outcomes={@outcomes} has_window={@drawn.window is not none} on.show={zoom_to(value)}/>
     </div>
   </div>
   if analysis.assessed.outcomes.first_where(it => it.index == @suspect) is some(outcome) {

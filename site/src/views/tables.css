@@ -4,3 +4,6 @@
   section :global(td.card-top) { white-space: normal }
   section :global(td.wrap) { min-width: 5rem; overflow-wrap: anywhere }
 }
+
+.no-rows { display: flex; flex-wrap: wrap; align-items: baseline; gap: 0 0.6rem }
+.panel.no-rows > :is(h2, p.muted) { margin: 0 }

@@ -2,7 +2,7 @@
 import icons { Icon }
 import extra/data_table { column }
 import ../drawing/axis { Axis }
-import ../rows
+import ../rows { StretchRow }
 import ../rules/assessment { Outcome }
 import ../wording
 
@@ -19,13 +19,14 @@ pub view DynamicsTable(outcomes: [Outcome]) {
   live table =
     data_table.table(rows.dynamics(outcomes), row => "{row.channel}/{row.measure}", @columns)
 
+  if @table.records.is_empty() {
+    <EmptyTable title="Dynamics" kind="dynamics" why="No channel has that role."/>
+    return
+  }
+
   <section class="panel dynamics">
     <h2>"Dynamics"</h2>
-    <data_table.Table
-      table={@table}
-      label="Dynamics"
-      empty="To measure a response's dynamics, give it that role in the setup."
-    >
+    <data_table.Table table={@table} label="Dynamics">
       view cell(row, field) {
         if field == "result" {
           <span class="toned" data-status={row.status}>{row.result}</span>
@@ -37,12 +38,36 @@ pub view DynamicsTable(outcomes: [Outcome]) {
     if @table.page_count > 1 { <data_table.Footer table={@table}/> }
     for i, reason in wording.too_faint(outcomes) key i { <p class="muted too-faint">{reason}</p> }
     <p class="muted">
-      "Each recording is measured against its own control input and its own trim. A late recorder can still change a figure if the flight ends in mid-motion, so line the controls up first."
+      "Each recording is measured against its own control input and its own trim. A late recorder can still change a figure if what's judged ends in mid-motion, so line the controls up first."
     </p>
   </section>
 }
 
-pub view StretchTable(outcomes: [Outcome], on.show: Axis) {
+pub view StretchTables(outcomes: [Outcome], has_window: Bool, on.show: Axis) {
+  <StretchTable
+    title="Departures and gaps"
+    kind="stretches"
+    found={rows.stretches(outcomes)}
+    on.show={on.show(value)}
+  />
+  if has_window {
+    <StretchTable
+      title="Outside the window"
+      kind="outside"
+      found={rows.outside(outcomes)}
+      note={wording.outside_note}
+      on.show={on.show(value)}
+    />
+  }
+}
+
+view StretchTable(
+  title: Str,
+  kind: Literal,
+  found: List<StretchRow>,
+  note: Str = "",
+  on.show: Axis,
+) {
   live columns = [
     column("channel", "Channel", cell_class: "wrap"),
     column("kind", "Kind"),
@@ -51,12 +76,16 @@ pub view StretchTable(outcomes: [Outcome], on.show: Axis) {
     column("worst_error", "Worst error", sortable: false, numeric: true),
     data_table.actions_column("Zoom"),
   ]
-  live table =
-    data_table.table(rows.stretches(outcomes), row => "{row.channel}/{row.from}", @columns)
+  live table = data_table.table(found, row => "{row.channel}/{row.from}", @columns)
 
-  <section class="panel stretches">
-    <h2>"Departures and gaps"</h2>
-    <data_table.Table table={@table} label="Departures and gaps" empty="There are none.">
+  if found.is_empty() {
+    <EmptyTable title={title} kind={kind} why="There are none."/>
+    return
+  }
+
+  <section class="panel {kind}">
+    <h2>{title}</h2>
+    <data_table.Table table={@table} label={title}>
       view cell(row, field) {
         match field {
           "channel" | "worst_error" => "{@table.cell_text(row, field)}"
@@ -75,5 +104,10 @@ pub view StretchTable(outcomes: [Outcome], on.show: Axis) {
       }
     </data_table.Table>
     if @table.page_count > 1 { <data_table.Footer table={@table}/> }
+    if not note.is_empty() { <p class="muted">{note}</p> }
   </section>
+}
+
+view EmptyTable(title: Str, kind: Literal, why: Str) {
+  <section class="panel no-rows {kind}"><h2>{title}</h2><p class="muted">{why}</p></section>
 }

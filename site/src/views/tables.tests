@@ -1,7 +1,7 @@
 import test_tabs { BrowserTab, css, open_tab }
 import ../examples/ramps { speed_falling_to, still_speed }
 import ../examples/springs { Spring }
-import ../steps { accept_both, load, verdict }
+import ../steps { accept_both, load, load_sortie, verdict }
 
 with test_tabs
 
@@ -121,4 +121,45 @@ test "the first screen shows the results whole, in a window 1280 pixels wide" {
   expect tab.texts(css(".dynamics .toned"))
     == ["Agrees", "Agrees", "Agrees", "Agrees", "Not judged"]
   expect not tab.overflows_horizontally(css(".dynamics .data-table"))
+}
+
+test "what's outside the window is listed on the page and in both reports, and can be zoomed to" {
+  set_time_limit(120s)
+  tab = open_tab("/")
+  expect not tab.is_visible("Outside the window")
+  load_sortie(tab)
+  expect tab.texts(css(".outside h2, .stretches p")) == ["There are none.", "Outside the window"]
+  listed = [
+    "Elevator|Departure|52325.000 s|52331.000 s|+3 deg|",
+    "Speed|Departure|52326.200 s|52331.000 s|−10 kt|",
+  ]
+  expect [row(tab, "outside", 0), row(tab, "outside", 1)] == listed
+  tab.click("Zoom to Elevator at 52325.000 s")
+  expect tab.count(css(".shade[data-status=departs]")) == 2
+
+  tab.click("Report")
+  cells = tab.texts(css(".report [aria-label='Outside the window'] td"))
+  expect "{cells.join("|")}|" == listed.join("")
+  settings = tab.texts(css(".report [aria-label='Zero and window'] td"))
+  expect settings
+    == ["Run's zero", "52310 s", "Event marker", "Window", "52310 to 52320 s", "The pull alone"]
+  tab.click("Download as HTML")
+  html = tab.downloads()[0].text().replace("&#39;", "'")
+  for cell in cells + settings { expect html.contains("<td>{cell}</td>") }
+}
+
+test "an empty table takes one line, with nothing to sort by" {
+  set_time_limit(120s)
+  tab = open_tab("/")
+  tab.resize(360, 740)
+  expect tab.has_text(css(".stretches"), "Sort by")
+  load(tab, still_speed(), still_speed())
+  tab.click("Setup")
+  tab.type("Role of Speed", "Response")
+  tab.click("Compare")
+  expect not tab.screen().contains("Sort by") and tab.count(css("table")) == 0
+  for table in [".dynamics", ".stretches"] {
+    (title, why) = (tab.bounding_box(css("{table} h2")), tab.bounding_box(css("{table} p")))
+    expect why.y < title.y + title.height and tab.bounding_box(css(table)).height < 55.0
+  }
 }
