@@ -33,6 +33,36 @@ pub fn Axis.ticks(self, most: Int) -> List<Tick> {
   })
 }
 
+// A time's label is its figure and " s". Its width, like the `room` that the whole axis has, is
+// counted in digits.
+fn Tick.label_width(self) -> F64 { F64(@label.char_count()) + 1.5 }
+
+// The middle of a time's label is at its tick, unless the label would then stick out past an end.
+pub fn Tick.label_middle(self, room: F64) -> F64 {
+  half = @label_width() / 2.0
+  max(half, min(room * @percent / 100.0, room - half))
+}
+
+// The times that get a label. They're evenly spaced, and as many as can be a digit apart.
+pub fn labeled(times: [Tick], room: F64) -> List<Tick> {
+  for stride in 1..times.size {
+    chosen = times.chunks(stride).map(chunk => chunk[0])
+    if are_apart(chosen, room) { return chosen }
+  }
+
+  times.first_items(1)
+}
+
+fn are_apart(times: [Tick], room: F64) -> Bool {
+  for i in 1..times.size {
+    (left, right) = (times[i - 1], times[i])
+    needed = (left.label_width() + right.label_width()) / 2.0 + 1.0
+    if right.label_middle(room) - left.label_middle(room) < needed { return false }
+  }
+
+  true
+}
+
 // A range of this size about a middle, slid or shrunk to lie within this one.
 pub fn Axis.part(self, middle: F64, size: F64) -> Axis {
   if size >= @size() { return self }

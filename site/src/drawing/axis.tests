@@ -17,3 +17,11 @@ test "a part stays within the whole" {
   expect whole.part(-3.0, 4.0) == Axis { low: 0.0, high: 4.0 }
   expect whole.part(2.0, 40.0) == whole
 }
+
+test "long labels are thinned evenly until they're apart, and kept within the ends" {
+  ticks = Axis { low: 52312.0, high: 52316.0 }.ticks(8)
+  expect ticks.size == 9 and labeled(ticks, 118.0) == ticks
+  expect labeled(ticks, 48.0).map(it => it.label) == ["52312.0", "52313.5", "52315.0"]
+  expect labeled(ticks, 12.0).map(it => it.label) == ["52312.0"] and labeled([], 12.0) == []
+  expect (ticks[0].label_middle(48.0), ticks[8].label_middle(48.0)) == (4.25, 43.75)
+}

@@ -8,6 +8,9 @@ import ./report { Evidence, Report, Table }
 
 const style: Html = embed "style.html"
 
+// How many digits fit along a chart, in the widest of the usual fonts.
+const label_room = 118.0
+
 pub fn write(contents: Report, evidence: Evidence, dateline: Str) -> Html {
   tables = contents.tables.map(table => table_html(table))
   charts = evidence.assessed.outcomes.map(outcome => chart_html(outcome, evidence))
@@ -53,8 +56,10 @@ fn chart_html(outcome: Outcome, evidence: Evidence) -> Html {
   times = plot.judged_time(outcome.comparison)
   recorded = evidence.simulator.trace(outcome.channel.source).moved(evidence.zero, 0)
   shapes = plot.draw(outcome.comparison, recorded, times, :traces)
+  ticks = times.ticks(8)
   grid = shapes.ticks.map(tick => value_tick_html(tick))
-    + times.ticks(8).map(tick => time_tick_html(tick))
+    + ticks.map(tick => time_tick_html(tick))
+    + axis.labeled(ticks, label_room).map(tick => time_label_html(tick))
   """
     <figure>
     <figcaption><b>{outcome.channel.name}</b> {outcome.channel.unit} <span>· {wording.summary(outcome)}</span></figcaption>
@@ -85,5 +90,10 @@ fn value_tick_html(tick: Tick) -> Html {
 
 fn time_tick_html(tick: Tick) -> Html {
   x = (F64(plot.width) * tick.percent / 100.0).to_fixed(1)
-  "<line x1='{x}' x2='{x}' y2='{plot.height}'/><text x='{x}' y='{plot.height + 17}' text-anchor='middle'>{tick.label} s</text>"
+  "<line x1='{x}' x2='{x}' y2='{plot.height}'/>"
+}
+
+fn time_label_html(tick: Tick) -> Html {
+  x = (F64(plot.width) * tick.label_middle(label_room) / label_room).to_fixed(1)
+  "<text x='{x}' y='{plot.height + 17}' text-anchor='middle'>{tick.label} s</text>"
 }

@@ -18,6 +18,7 @@ h2 small { color: var(--muted-foreground); font-weight: 400 }
 
 .area {
   position: relative;
+  container-type: inline-size;
   height: clamp(6.5rem, 11.5vh, 11rem);
   margin: 0 0.6rem 1.15rem 2.9rem;
   box-shadow: 0 0 0 1px var(--border);
@@ -44,10 +45,23 @@ path { fill: none; stroke-linecap: round; stroke-linejoin: round; vector-effect:
 .dimmed { inset-block: 0; background: var(--dimming) }
 
 .value-tick { inset-inline: 0; border-top: 1px solid var(--grid) }
-.time-tick { inset-block: 0; border-left: 1px solid var(--grid) }
+.time-tick { inset-block: 0; left: calc(var(--percent) * 1%); border-left: 1px solid var(--grid) }
 .value-tick span, .time-tick span { position: absolute; color: var(--muted-foreground); white-space: nowrap }
 .value-tick span { right: calc(100% + 0.4rem); translate: 0 -50% }
-.time-tick span { top: calc(100% + 0.1rem); translate: -50% 0 }
+
+/* A label is under its tick, unless it would then stick out past an end of the chart. */
+.time-tick span {
+  top: calc(100% + 0.1rem);
+  left: -1px;
+  translate: clamp(var(--percent) * -1cqw, -50%, (100 - var(--percent)) * 1cqw - 100%) 0;
+}
+
+/* These widths are those of ChartSize, in chart.stet. */
+@container (width < 34ch) { [data-crowded~="tiny"] { display: none } }
+@container (34ch <= width < 48ch) { [data-crowded~="small"] { display: none } }
+@container (48ch <= width < 68ch) { [data-crowded~="medium"] { display: none } }
+@container (68ch <= width < 96ch) { [data-crowded~="large"] { display: none } }
+@container (96ch <= width) { [data-crowded~="wide"] { display: none } }
 
 .fault {
   bottom: 0;

@@ -135,9 +135,24 @@ view Dimming(window: Span, times: Axis) {
   if after > 0.0 { <div class="dimmed" style.right="0" style.width="{100.0 * after}%"></div> }
 }
 
+// The least width of a chart of each size, in digits. The style sheet tells which size a chart is,
+// since a page isn't drawn again when it's printed.
+table ChartSize | room: F64 {
+  tiny | 22.0
+  small | 34.0
+  medium | 48.0
+  large | 68.0
+  wide | 96.0
+}
+
 view TimeTicks(times: Axis) {
-  for tick in times.ticks(8) {
-    <span class="time-tick" style.left="{tick.percent}%"><span>"{tick.label} s"</span></span>
+  live ticks = times.ticks(8)
+
+  for tick in @ticks {
+    crowded = ChartSize.all.filter(size => not axis.labeled(@ticks, size.room).has(tick))
+    <span class="time-tick" style.--percent="{tick.percent}">
+      <span data-crowded={crowded.map(size => size.name).join(" ")}>"{tick.label} s"</span>
+    </span>
   }
 }
 

@@ -1,6 +1,6 @@
 import test_tabs { BrowserTab, css, open_tab }
 import ../examples/sorties { run_csv, sortie_csv }
-import ../steps { accept, load, load_sortie, set_zero }
+import ../steps { accept, load, load_sortie, set_window, set_zero }
 
 with test_tabs
 
@@ -183,4 +183,37 @@ test "a window can be taken from the zoomed charts" {
   tab.click("Accept window")
   expect tab.texts(css(".settings h3"))[1] == "Window 52311 to 52322 s"
   expect outer_labels(tab) == ["52312 s", "52322 s"]
+}
+
+fn expect_tidy_labels(tab: BrowserTab) {
+  area = tab.bounding_box(css("{first_chart} .area"))
+  labels = tab.texts(css("{first_chart} .time-tick span")).filter(it => not it.is_empty())
+  expect labels.size >= 2
+  var free_from = area.x - 0.5
+  for label in labels {
+    box = tab.bounding_box(css("{first_chart} .time-tick span", text: label))
+    expect box.x >= free_from and box.x + box.width <= area.x + area.width + 0.5
+    free_from = box.x + box.width + 4.0
+  }
+}
+
+test "time labels stay apart and inside the chart, on a phone and in print" {
+  set_time_limit(120s)
+  tab = open_tab("/")
+  load_sortie(tab)
+  set_window(tab, "52311", "52313")
+  tab.press_in(css("{first_chart} .area"), "=")
+  for _ in 0..2 { tab.press("=") }
+  expect time_labels(tab).contains("52312.05 s")
+  for width in [320, 390, 600, 900, 1280, 1920] {
+    tab.resize(width, 800)
+    expect_tidy_labels(tab)
+  }
+
+  tab.click("Report")
+  for (width, is_printing) in [(320, false), (390, false), (520, true), (700, true)] {
+    tab.resize(width, 800)
+    tab.set_printing(is_printing)
+    expect_tidy_labels(tab)
+  }
 }
