@@ -13,8 +13,8 @@ It's written in Stet, whose pages are experimental. It has been tried only in Ch
 
 ## Using it
 
-It opens with four invented examples: a delay with a trim error, wrong damping, a slow response, and
-a dropout.
+A first visit opens with five invented examples: a delay with a trim error, wrong damping, a slow
+response, a dropout, and part of a longer flight.
 
 1. **Load a maneuver** from two CSV files. The first column is the time in seconds, and the others
    have headings such as `Pitch (deg)`. Channels are paired by name and unit.

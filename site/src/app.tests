@@ -10,8 +10,10 @@ with test_tabs
 
 test "the first visit shows the examples, each with its verdict" {
   tab = open_tab("/")
-  expect tab.texts(css("nav strong")) == ["Elevator step", "Phugoid", "Roll response", "Dutch roll"]
-  expect tab.texts(css("nav .verdict")) == ["Departs", "Departs", "Departs", "Incomplete"]
+  expect tab.texts(css("nav strong"))
+    == ["Elevator step", "Phugoid", "Roll response", "Dutch roll", "Part of a longer flight"]
+  expect tab.texts(css("nav .verdict"))
+    == ["Departs", "Departs", "Departs", "Incomplete", "Agrees, with allowances"]
   expect tab.texts(css(".chart h2"))
     == ["Elevator deg", "Pitch rate deg/s", "Pitch deg", "Airspeed kt"]
 }
@@ -73,6 +75,17 @@ test "each view fits a phone" {
   tab.resize(360, 740)
   accept_both(tab)
   for button in ["Shift time", "Setup", "Report", "Load a maneuver"] {
+    tab.click(button)
+    expect not tab.overflows_horizontally(css("html"))
+  }
+}
+
+test "each view of a longer flight fits a phone" {
+  set_time_limit(120s)
+  tab = open_tab("/")
+  tab.resize(320, 740)
+  tab.click("Open Part of a longer flight")
+  for button in ["Change the zero", "Change the window", "Show all", "Report"] {
     tab.click(button)
     expect not tab.overflows_horizontally(css("html"))
   }

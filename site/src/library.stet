@@ -57,12 +57,7 @@ pub fn is_example(id: Str) -> Bool { id.starts_with(example_prefix) }
 
 pub fn add_examples() {
   for example in Example.all {
-    flight = Source { file_name: "{example.file_stem}-flight.csv", text: example.flight_csv() }
-    simulator = Source { file_name: "{example.file_stem}-sim.csv", text: example.simulator_csv() }
-    @saved.set(
-      example_prefix + example.name,
-      Maneuver(example.title, Int(example), flight, simulator),
-    )
+    @saved.set(example_prefix + example.name, example.maneuver())
   }
 }
 

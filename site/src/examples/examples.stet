@@ -1,11 +1,38 @@
-// Four invented maneuvers, each of which shows a different reason for traces to disagree.
+// Invented maneuvers. Four each show a different reason for traces to disagree, and the last is
+// part of a longer flight.
+import ../maneuver { Maneuver, Source }
 import ./toy_airplane { Mode, Move, Output, Run }
 
-pub table Example | title: Str      | file_stem: Str {
-  elevator_step   | "Elevator step" | "elevator-step"
-  phugoid         | "Phugoid"       | "phugoid"
-  roll_response   | "Roll response" | "roll-response"
-  dutch_roll      | "Dutch roll"    | "dutch-roll"
+pub table Example | title: Str                | file_stem: Str {
+  elevator_step   | "Elevator step"           | "elevator-step"
+  phugoid         | "Phugoid"                 | "phugoid"
+  roll_response   | "Roll response"           | "roll-response"
+  dutch_roll      | "Dutch roll"              | "dutch-roll"
+  longer_flight   | "Part of a longer flight" | "longer-flight"
+}
+
+// When the longer flight's test began, in seconds since midnight.
+const event_marker = 52_310.0
+
+pub fn Example.maneuver(self) -> Maneuver {
+  flight = Source { file_name: "{@file_stem}-flight.csv", text: @flight_csv() }
+  simulator = Source { file_name: "{@file_stem}-sim.csv", text: @simulator_csv() }
+  var made = Maneuver(@title, Int(self), flight, simulator)
+  if self == :longer_flight {
+    {
+      made.review.set_zero(52_310, "The pilot pressed the event marker at 14:31:50")
+      made.review.set_window(
+        52_310,
+        52_322,
+        "The step alone, without the lead-in and the recovery",
+        flight.recording(),
+      )
+    } catch _ {
+      panic("the example's settings suit its files")
+    }
+  }
+
+  made
 }
 
 pub fn Example.flight_csv(self) -> Text { @flight().csv() }
@@ -27,6 +54,12 @@ pub fn Example.simulator_csv(self) -> Text {
 
     // Nothing is wrong with the simulator, but the flight's recorder dropped out.
     :dutch_roll => run.mode.damping += 0.005
+
+    // The run has its own clock, and only the step.
+    :longer_flight => {
+      (run.seconds, run.clock_delay) = (22, 0.0)
+      run.moves = [run.moves[2]]
+    }
   }
 
   run.csv()
@@ -38,6 +71,7 @@ fn Example.flight(self) -> Run {
     :phugoid => phugoid()
     :roll_response => roll_response()
     :dutch_roll => dutch_roll()
+    :longer_flight => longer_flight()
   }
 }
 
@@ -104,5 +138,27 @@ fn dutch_roll() -> Run {
     ],
     seconds: 20,
     rows_a_second: 20,
+  }
+}
+
+// The pilot nudges the elevator beforehand, makes the step, and then recovers.
+fn longer_flight() -> Run {
+  Run {
+    mode: Mode { period: 2.4, damping: 0.22 },
+    moves: [
+      Move { time: -9.0, amount: 0.3 },
+      Move { time: -8.0, amount: -0.3 },
+      Move { time: 2.0, amount: 1.0 },
+      Move { time: 15.0, amount: -1.0, ramp: 2.0 },
+    ],
+    outputs: [
+      Output { heading: "Elevator (deg)", trim: -1.0, control: -3.0, noise: 0.03 },
+      Output { heading: "Angle of attack (deg)", trim: 3.5, position: 5.0, noise: 0.05 },
+      Output { heading: "Load factor (g)", trim: 1.0, position: 0.8, noise: 0.01 },
+    ],
+    start: event_marker - 10.0,
+    seconds: 40,
+    rows_a_second: 20,
+    clock_delay: event_marker,
   }
 }

@@ -24,7 +24,8 @@ pub view Chart(
   live channel = outcome.channel
   live source = @channel.source
   live recorded = simulator.trace(@source).moved(zero, 0)
-  live shapes = plot.draw(outcome.comparison, @recorded, times.shown, mode, outside: outcome.outside)
+  live shapes =
+    plot.draw(outcome.comparison, @recorded, times.shown, mode, outside: outcome.outside)
 
   <figure class="chart">
     <figcaption>
@@ -131,18 +132,22 @@ view Dimming(window: Span, times: Axis) {
   before = min(1.0, times.share(F64(window.from)))
   after = min(1.0, 1.0 - times.share(F64(window.to)))
 
-  if before > 0.0 { <div class="dimmed" style.left="0" style.width="{100.0 * before}%"></div> }
-  if after > 0.0 { <div class="dimmed" style.right="0" style.width="{100.0 * after}%"></div> }
+  if before > 0.0 {
+    <div class="dimmed" style.left="0" style.width="{100.0 * before}%"></div>
+  }
+  if after > 0.0 {
+    <div class="dimmed" style.right="0" style.width="{100.0 * after}%"></div>
+  }
 }
 
 // The least width of a chart of each size, in digits. The style sheet tells which size a chart is,
 // since a page isn't drawn again when it's printed.
 table ChartSize | room: F64 {
-  tiny | 22.0
-  small | 34.0
-  medium | 48.0
-  large | 68.0
-  wide | 96.0
+  tiny          | 22.0
+  small         | 34.0
+  medium        | 48.0
+  large         | 68.0
+  wide          | 96.0
 }
 
 view TimeTicks(times: Axis) {

@@ -90,11 +90,22 @@ pub view Compare(
         <ZeroEditor id={id} analysis={analysis} draft={edit open} on.close={@draft = none}/>
       }
       if @draft is some(:window(open)) {
-        <WindowEditor id={id} flight={analysis.flight} zoomed={@times.zoomed_part} draft={edit open} on.close={@draft = none}/>
+        <WindowEditor
+          id={id}
+          flight={analysis.flight}
+          zoomed={@times.zoomed_part}
+          draft={edit open}
+          on.close={@draft = none}
+        />
       }
       <Findings points={points} on.choose={apply(value)}/>
       <Ledger id={id} review={analysis.review} on.change_one={try_allowance(value, none)}/>
-      <Settings id={id} review={analysis.review} on.zero={try_zero()} on.window={try_window(if @window is none { @times.zoomed_part } else { none })}/>
+      <Settings
+        id={id}
+        review={analysis.review}
+        on.zero={try_zero()}
+        on.window={try_window(if @window is none { @times.zoomed_part } else { none })}
+      />
       <Faults id={id} faults={analysis.review.faults}/>
     </aside>
     <div class="evidence">
@@ -109,7 +120,11 @@ pub view Compare(
         on.fault={@suspect = value}
       />
       <DynamicsTable outcomes={@outcomes}/>
-      <StretchTables outcomes={@outcomes} has_window={@drawn.window is not none} on.show={zoom_to(value)}/>
+      <StretchTables
+        outcomes={@outcomes}
+        has_window={@drawn.window is not none}
+        on.show={zoom_to(value)}
+      />
     </div>
   </div>
   if analysis.assessed.outcomes.first_where(it => it.index == @suspect) is some(outcome) {

@@ -48,5 +48,5 @@ test "a canceled load adds nothing, and leaves nothing behind" {
   tab.click("Cancel")
   tab.click("Load a maneuver")
   expect tab.texts(css(".slot p")) == ["Drop a CSV file here.", "Drop a CSV file here."]
-  expect tab.count(css("nav button")) == 4
+  expect tab.count(css("nav button")) == 5
 }

@@ -52,7 +52,13 @@ test "deleting asks first, and the examples stay gone until they're asked for" {
   tab = open_tab("/")
   pick(tab, "Delete this maneuver")
   tab.click("Cancel")
-  for name in ["Elevator step", "Phugoid", "Roll response", "Dutch roll"] {
+  for name in [
+    "Elevator step",
+    "Phugoid",
+    "Roll response",
+    "Dutch roll",
+    "Part of a longer flight",
+  ] {
     expect tab.texts(css("h1")) == [name]
     pick(tab, "Delete this maneuver")
     tab.click("Delete")
@@ -61,5 +67,5 @@ test "deleting asks first, and the examples stay gone until they're asked for" {
   tab.reload()
   expect tab.texts(css("h1")) == ["Does the simulator fly like the airplane?"]
   tab.click("Bring back the examples")
-  expect tab.count(css("nav button")) == 4
+  expect tab.count(css("nav button")) == 5
 }
