@@ -6,11 +6,7 @@ import ./rules/recording { Recording }
 
 pub fn time(seconds: Number) -> Text { "{number.fixed(F64(seconds), 3)} s" }
 
-pub fn span(from: Number, to: Number) -> Text {
-  claim number.states_span(result, from, to)
-
-  "{number.plain(from)} to {number.plain(to)} s"
-}
+pub fn span(from: Number, to: Number) -> Text { number.clock_span(from, to) }
 
 // A short time is rounded up, so that nothing is said to last for "0 s".
 pub fn duration(seconds: Number) -> Text { "{number.plain(seconds.round(2, :up) else seconds)} s" }

@@ -149,6 +149,22 @@ pub fn assess(review: Review, flight: Recording, simulator: Recording) -> Assess
     }
   }
 
+  // With a window, that's so of every moment that the engineer put in it, the ends included.
+  claim if result.verdict.is_pass and review.window is some(window) {
+    every outcome in result.outcomes {
+      (flown, simulated) = (outcome.comparison.flight, outcome.comparison.simulator)
+      margin = outcome.channel.tolerance + comparison.rounding
+      every moment: Number {
+        if window.from <= moment <= window.to {
+          comparison.error_at(flown, simulated, moment) is some(error)
+            and -margin <= error <= margin
+            and (moment == window.to
+              or flown.has_record_of(moment) and simulated.has_record_of(moment))
+        }
+      }
+    }
+  }
+
   // A good maneuver does pass.
   claim if could_pass(review) and every outcome in result.outcomes {
     outcome.comparison.is_faithful() and every it in outcome.measurements { it.status != :departs }

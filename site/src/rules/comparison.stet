@@ -180,10 +180,12 @@ pub spec fn Comparison.is_apart_at(self, moment: Number, margin: Number) -> Bool
     and not (-margin <= error <= margin)
 }
 
-// Whether they're out of tolerance, by more than rounding, at some moment that's in no gap.
+// Whether they're out of tolerance, by more than rounding, at some moment that's in no gap. A gap
+// may run right up to the last moment, and what follows that isn't judged.
 pub spec fn Comparison.plainly_departs(self) -> Bool {
   any moment: Number {
-    @flight.has_record_of(moment)
+    moment < @end
+      and @flight.has_record_of(moment)
       and @simulator.has_record_of(moment)
       and @is_apart_at(moment, @tolerance + rounding)
   }

@@ -74,6 +74,12 @@ test "a gap that reaches into a window counts, and one that only touches an end 
   }
 }
 
+test "a window that ends as a gap does is like a flight that ends there" {
+  (whole, holed) = (each_second([0, 0, 0, 0, 0]), each_second([0, 0, none, 9, 9]))
+  expect compare(whole, holed, 1, window: Span { from: 0, to: 3 }).status() == :gap
+  expect compare(each_second([0, 0, 0, 0]), holed, 1).status() == :gap
+}
+
 test "whatever a window has beyond the flight is a gap" {
   compared =
     compare(each_second([1, 1]), each_second([1, 1, 1]), 1, window: Span { from: 0, to: 2 })

@@ -81,6 +81,16 @@ pub fn clock_time(time: Number) -> Text {
   with_unit(plain(time), "s")
 }
 
+pub fn clock_span(from: Number, to: Number) -> Text {
+  claim states_span(result, from, to)
+
+  (first, rest) = (plain(from), with_unit(" to {plain(to)}", "s"))
+  prove states(rest, " to ", to, "s")
+  text = "{first}{rest}"
+  prove text.bytes[..first.size] == first.bytes and text.bytes[first.size..] == rest.bytes
+  text
+}
+
 // Writes a tolerance or a limit, as in "±1.5 kt".
 pub fn either_way(number: Number, unit: Str) -> Text {
   claim states(result, "±", number, unit)
