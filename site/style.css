@@ -17,7 +17,7 @@
   --departs-wash: light-dark(#e5484d1c, #ff6b6026);
   --agrees: light-dark(#14753f, #62d493);
   --gap: light-dark(#8a5a00, #f2bd54);
-  --dimming: light-dark(#e3e7eeb0, #05080db0);
+  --dimming: light-dark(#d9dee88c, #05080d99);
   --hatching: repeating-linear-gradient(135deg, #e0a020a0 0 1.5px, #e0a02018 1.5px 6px);
 }
 

@@ -4,7 +4,7 @@ import ./examples/ramps { speed_falling_to, still_speed }
 import ./examples/springs { Spring }
 import ./examples/toy_airplane { Mode, Move, Output, Run }
 import ./maneuver { Maneuver, Source }
-import ./steps { accept, accept_both, load, verdict }
+import ./steps { accept, accept_both, load, set_window, set_zero, verdict }
 
 with test_tabs
 
@@ -136,17 +136,17 @@ test "pressing and typing at random breaks nothing" {
 }
 
 // Five minutes of eight channels, at 100 rows a second.
-fn long_run(delay: F64, noise: F64) -> Text {
+fn long_run(delay: F64, noise: F64, zero: F64 = 0.0) -> Text {
   responses =
     List.filled_by(7, i => Output { heading: "Speed {i} (kt)", trim: 150.0, position: 20.0, noise })
   Run {
     mode: Mode { period: 40.0, damping: 0.05 },
     moves: [Move { time: 5.0, amount: 1.0 }],
     outputs: [Output { heading: "Elevator (deg)", control: 2.0 }] + responses,
-    start: -delay,
+    start: zero - delay,
     seconds: 300 + (2.0 * delay).ceil().to_int_clamped(),
     rows_a_second: 100,
-    clock_delay: delay,
+    clock_delay: zero + delay,
   }.csv()
 }
 
@@ -154,6 +154,17 @@ test "a long recording is loaded, lined up and passed" {
   set_time_limit(120s)
   tab = open_tab("/")
   load(tab, long_run(0.0, 0.3), long_run(0.3, 0.0))
+  expect tab.texts(css(".findings h3")) == ["The simulator is 0.3 s late"]
+  accept(tab, "Shift time", "-0.3", "Recorder started late")
+  expect verdict(tab) == "Agrees, with allowances"
+}
+
+test "part of a long recording is judged on its own clock" {
+  set_time_limit(240s)
+  tab = open_tab("/")
+  load(tab, long_run(0.0, 0.3, zero: 52_300.0), long_run(0.3, 0.0))
+  set_zero(tab, "52300")
+  set_window(tab, "52301.005", "52500.005")
   expect tab.texts(css(".findings h3")) == ["The simulator is 0.3 s late"]
   accept(tab, "Shift time", "-0.3", "Recorder started late")
   expect verdict(tab) == "Agrees, with allowances"

@@ -20,6 +20,9 @@ pub view Charts(
 ) {
   var mode = Mode.traces
 
+  // A hint fits beside one of the buttons that zoom out, and not both.
+  live has_room = not (times.is_off_window and times.is_zoomed)
+
   <section id="charts" class="charts panel" aria-label="Charts">
     <header>
       <button class="small" on.click={on.adjust(:shift)}>
@@ -28,9 +31,9 @@ pub view Charts(
       <p class="hint">
         if is_preview {
           <span class="badge primary">"Preview, not yet accepted"</span>
-        } else if @mode == :difference {
+        } else if @has_room and @mode == :difference {
           <span class="wide-only">"This is the simulator's reading less the flight's."</span>
-        } else {
+        } else if @has_room {
           <span class="wide-only">"Drag to zoom, or use ← → + −."</span>
         }
       </p>

@@ -80,14 +80,16 @@ pub view Settings(id: Str, review: Review, on.zero, on.window) {
         />
       </div>
     }
-    <div class="row">
-      if review.zero is none {
-        <button class="small" on.click={on.zero()}>"Set the run's zero"</button>
-      }
-      if review.window is none {
-        <button class="small" on.click={on.window()}>"Set a window"</button>
-      }
-    </div>
+    if review.zero is none or review.window is none {
+      <div class="row">
+        if review.zero is none {
+          <button class="small" on.click={on.zero()}>"Set the run's zero"</button>
+        }
+        if review.window is none {
+          <button class="small" on.click={on.window()}>"Set a window"</button>
+        }
+      </div>
+    }
   </section>
 }
 
