@@ -52,7 +52,8 @@ pub fn level(curve: [Point]) -> F64? { median(curve.map(point => point.value)) }
 // An estimate of the noise's standard deviation. A smooth curve has almost no third difference,
 // where noise has one whose median size is about three deviations.
 pub fn noise(curve: [Point]) -> F64 {
-  rows = curve.filter(point => point.row_change is none)
+  first = curve.find_where(point => point.row_change is none) else return 0.0
+  rows = curve[first..curve.size - Int(curve.last()?.row_change is not none)]
   roughness = List.filled_by(max(0, rows.size - 3), i => {
     (rows[i + 3].value - rows[i].value - 3.0 * (rows[i + 2].value - rows[i + 1].value)).abs()
   })

@@ -1,4 +1,5 @@
 import random
+import ./testing
 
 fn each_second(values: [F64]) -> List<Point> {
   List.filled_by(values.size, i => Point { time: F64(i), value: values[i] })
@@ -63,4 +64,14 @@ test "a blip of noise isn't the onset of a move that comes later" {
 test "the longest hold is found between a control's moves" {
   control = each_second([0.0, 0.0, 0.0, 4.0, 4.0] + List.filled(9, -4.0) + List.filled(20, 0.0))
   expect longest_hold(control, Input { onset: 2.25, rest: 13.0 }) == Hold { from: 2.75, to: 10.75 }
+}
+
+test "a window's ends are read between rows, and change neither the noise nor the rounding" {
+  stairs = testing.each_second([0, 1, 1, 2, 2, 3, 3, 4])
+  curve = points_in(stairs, Span { from: 0.75, to: 6.5 })
+  expect curve.map(it => it.value) == [0.75, 1.0, 1.0, 2.0, 2.0, 3.0, 3.0, 3.5]
+  expect resolution(curve) == 1.0 and rounding(curve, 1.0) == 1.0
+  expect noise(points_in(stairs, Span { from: 0.75, to: 3.5 })) == 0.0
+  expect noise(points_in(stairs, Span { from: 1.25, to: 1.75 })) == 0.0
+  expect points_in(stairs, Span { from: 1, to: 6 }) == points(stairs, 1, 6)
 }

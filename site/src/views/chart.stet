@@ -23,7 +23,8 @@ pub view Chart(
 ) {
   live channel = outcome.channel
   live source = @channel.source
-  live recorded = simulator.trace(@source).moved(zero, 0)
+  live column = simulator.trace(@source)
+  live recorded = if zero == 0 { @column } else { @column.moved(zero, 0) }
   live shapes =
     plot.draw(outcome.comparison, @recorded, times.shown, mode, outside: outcome.outside)
 
