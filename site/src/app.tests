@@ -1,5 +1,6 @@
 import json
 import test_tabs { css, open_tab, role }
+import ./examples/examples { Example }
 import ./examples/ramps { speed_falling_to, still_speed }
 import ./examples/springs { Spring }
 import ./examples/toy_airplane { Mode, Move, Output, Run }
@@ -64,6 +65,19 @@ test "a saved file that can no longer be read is one long gap" {
   tab.click("Open Old")
   expect verdict(tab) == "Incomplete"
   expect not tab.is_visible("The traces agree. Only the faults below stand.")
+  expect tab.texts(css(".findings .topic")) == ["Missing data"]
+  tab.click("Report")
+  expect tab.texts(css(".report .verdict")) == ["Incomplete"]
+}
+
+test "so is one that has a zero and a window, and its clock isn't blamed" {
+  whole = Example.longer_flight.maneuver()
+  spoiled = Source { file_name: "a.csv", text: "t" }
+  saved = each(Maneuver { ..whole, flight: spoiled }, Maneuver { ..whole, simulator: spoiled })
+  tab = open_tab("/")
+  tab.store_file("maneuvers/old", json.encode(Maneuver { ..saved, name: "Old" }).bytes)
+  tab.reload()
+  tab.click("Open Old")
   expect tab.texts(css(".findings .topic")) == ["Missing data"]
   tab.click("Report")
   expect tab.texts(css(".report .verdict")) == ["Incomplete"]
