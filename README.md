@@ -65,20 +65,22 @@ or take it from the zoomed charts. One that's under 2 s long, or reaches beyond 
 
 | Rule | Proved | Only tested |
 |-|-|-|
-| One time shift applies to all channels, and time is never stretched | Each channel that isn't left out is compared with the column that it names. Every simulator sample is moved by the maneuver's one shift and its channel's offset, and by nothing else. The flight isn't moved. A new maneuver has every channel of the flight, with none left out. | Reading the files, and guessing which columns to pair |
-| A gap never counts as agreement | A maneuver passes only if, in each compared channel, both recordings cover every moment of the flight. A gap is exactly the time beside a blank, beyond a file's ends, or in a step of over 1.5 s or over 1.5 times the file's median. So one missing row is a gap, if at least half of the steps keep to the file's rate. | How long the gaps are said to last in all |
-| A pass means that the traces agree | It passes only with the traces within tolerance wherever either has a sample, the flight's last included. Between samples, a trace is read on the straight line that joins them, and the two are within tolerance there too, give or take a millionth for rounding. | Reading each number to the nearest millionth |
+| One time shift applies to all channels, and time is never stretched | Each channel that isn't left out is compared with the column that it names. Every simulator sample is moved by the maneuver's zero, its one shift and its channel's offset, and by nothing else. The flight isn't moved. A new maneuver has every channel of the flight, with none left out. | Reading the files, and guessing which columns to pair |
+| A gap never counts as agreement | A maneuver passes only if, in each compared channel, both recordings cover every moment of the window, or of the flight if there's none. A gap is exactly the time beside a blank, beyond a file's ends, or in a step of over 1.5 s or over 1.5 times the file's median. So one missing row is a gap, if at least half of the steps keep to the file's rate. | How long the gaps are said to last in all |
+| A pass means that the traces agree | It passes only with the traces within tolerance at each end of what's judged, and wherever either has a sample in it. Between samples, a trace is read on the straight line that joins them, and the two are within tolerance there too, give or take a millionth for rounding. | Reading each number to the nearest millionth |
 | A pass means that the dynamics agree | In a channel whose role asks for them, a lag, overshoot, period or damping that departs or is "Not measured" stops a pass. Nothing is measured across a gap in the channel or its control. Apart from a still flight channel's, each figure is held to its own tolerance, and one that only one recording has departs. One that neither has isn't judged. | Measuring the figures, which includes whether a recording has one at all, and which control they're timed by |
 | Noise doesn't make a lag, overshoot, period or damping depart | Given each recording's figure and the range that noise leaves it, the two depart exactly when no values in those ranges would be within tolerance. They agree exactly when the figures are within it, and noise couldn't move either by more than it. The verdict uses just those results, apart from a still flight channel's. | Finding the figures and their ranges. A range that was too wide would leave a wrong figure "Not judged", and the proof would still hold. So tests hold each range and limit to the numbers that are given below. |
-| A still sensor doesn't blame the model, and excuses nothing else | If a flight channel has one reading throughout, and the simulator's readings in that time differ by no more than the tolerance, none of its figures agrees or departs. No other channel's are put down to a still flight. A gap or a reading that's out of tolerance still stops a pass. | Saying so on the page and in the report |
-| A good maneuver passes, and no other | A maneuver passes exactly when it has a control and a response, no fault is marked, each compared channel is covered and within tolerance, and no figure departs. A pass is one "with allowances" exactly when it had an allowance or left a channel out. | That a right model's figures come out alike, and printing those words |
+| A still sensor doesn't blame the model, and excuses nothing else | If a flight channel has one reading throughout what's judged, a window's ends included, and the simulator's readings in that time differ by no more than the tolerance, none of its figures agrees or departs. No other channel's are put down to a still flight. A gap or a reading that's out of tolerance still stops a pass. | Saying so on the page and in the report |
+| A good maneuver passes, and no other | A maneuver passes exactly when it has a control and a response, no fault is marked, each compared channel is covered and within tolerance, and no figure departs. A pass is one "with allowances" exactly when it had an allowance, a zero or a window, or left a channel out. | That a right model's figures come out alike, and printing those words |
 | A pass doesn't overstate what was judged | Its verdict says "on traces only" exactly when no lag, overshoot, period or damping was judged in any channel. Its conclusion is a plain "every tolerance" exactly when some channel has dynamics, and every lag, overshoot, period and damping was judged. | Showing those words whole on the page and in the report, and saying why a figure wasn't judged |
-| A departure is shown, and a gap isn't blamed | "Departs" takes a figure that departs, or two readings that are out of tolerance. Such a figure, or readings outside any gap that are out by more than rounding, always gives "Departs", unless a fault is marked. A channel's list of departures and gaps leaves none out, and its worst error is the largest that was found. A trace gives a chart's readout the reading that the verdict goes by. | Printing and drawing them, and which moment is read out. The report prints the first 100. |
-| Every allowance stays within its limit | No code can make an allowance that's beyond its limit. One is accepted exactly when it's within the limit and has a reason, and a limit can't be lowered under it. A new run clears the allowances and the faults, and keeps the tolerances and the limits. Pairing a channel with another column clears its offset. | That the page's controls make those calls |
+| A departure is shown, and a gap isn't blamed | "Departs" takes a figure that departs, or two readings that are out of tolerance. Such a figure, or readings outside any gap that are out by more than rounding before the last moment that's judged, always gives "Departs", unless a fault is marked. A channel's list of departures and gaps leaves none out, and its worst error is the largest that was found. A trace gives a chart's readout the reading that the verdict goes by. | Printing and drawing them, and which moment is read out. The report prints the first 100 of those that are judged. |
+| Every allowance stays within its limit | No code can make an allowance that's beyond its limit. One is accepted exactly when it's within the limit and has a reason, and a limit can't be lowered under it. A new run clears the allowances and the faults, and keeps the tolerances, the limits, the zero and the window. Pairing a channel with another column clears its offset. | That the page's controls make those calls |
 | Every allowance appears in the report | The report's first table has one row for each accepted allowance, and no others. The row gives its name and reason, and its amount and limit to the last digit, with their signs and unit. | Laying that table out on the page and in the file, and the rest of the report |
+| A window hides nothing | In each compared channel, every moment that both files span is in the window, or in a listed departure or gap outside it, or else is on record in both and within tolerance, give or take a millionth. Nothing that's listed as outside is in the window. The report's table has as many rows as that list, however long it is. | Each one's worst error, the words in its row, and the page's table |
+| A zero or a window is in force only with its reason | No code can make either without a reason, or a zero of under 2 s, or a window that's under 2 s long. One is accepted exactly when it meets those rules and a window is within the flight, and a refusal changes nothing. A new zero, or removing it, withdraws the shift and nothing else. The report's second table has just those that are in force, each to the last digit and with its reason. | That the page's controls make those calls, laying that table out, and the conclusion's count of seconds. Nothing checks that the zero is right. |
 
 The proofs start from the recordings as they've been read, and end at the verdict and the report's
-table. They take the measured figures as given, and say nothing of a call that panics. Tests cover
+tables. They take the measured figures as given, and say nothing of a call that panics. Tests cover
 those places with generated files: every reading is kept, a delayed copy of any flight passes once
 that's allowed for, and any two files get a report.
 
@@ -87,8 +89,8 @@ tested. So no proof says that a delay or a starting condition is told from a wro
 measurements are tested against the textbook's formulas for a damped spring, and on generated flights
 with delays, noise, coarse sensors and stray moves of the controls.
 
-Two things are checked as the page runs. A saved maneuver that breaks a limit isn't loaded, and each
-measured figure has to lie within its own range for noise.
+Two things are checked as the page runs. A saved maneuver that breaks a limit, or lacks a reason, isn't
+loaded, and each measured figure has to lie within its own range for noise.
 
 ## Limits
 
@@ -105,8 +107,8 @@ measured figure has to lie within its own range for noise.
   depart.
 - **A file's rate is taken from its median step.** So a recorder that stutters through most of its
   steps passes for a slower one, and up to 1.5 s is bridged.
-- **There's no undo.** Removing a fault, withdrawing an allowance, pairing a channel with another
-  column and leaving an allowance half written each discard its words at once.
+- **There's no undo.** Removing a fault, a zero or a window, withdrawing an allowance, pairing a
+  channel with another column and leaving a reason half written each discard its words at once.
 
 ## What the brief left open
 
@@ -122,7 +124,8 @@ measured figure has to lie within its own range for noise.
 - **The suggested shift** comes from that control alone, and **a suggested offset** from the time
   before it moves. The model is blamed only if every control is paired, has no dropout and matches
   with that one shift, and the response still departs with both applied, or its dynamics then differ.
-  The engineer may accept any other amount that's within its limit.
+  The engineer may accept any other amount that's within its limit. With a window, the run's move is
+  looked for in it, then within 2 s of it, and then anywhere.
 - **Lag** is from the control to the response, each at a quarter of its travel, and an earlier blip of
   under 7.5 times the noise is passed over. **Overshoot** is a share of the step, or if the response
   returns to trim, its swing to one side as a share of its swing to the other. **Period and damping**
@@ -160,7 +163,7 @@ measured figure has to lie within its own range for noise.
   history. If two tabs change one maneuver at the same instant, the later save wins.
 
 Five minutes of eight channels at 100 rows a second took about two seconds to open, and up to a second
-for each change.
+for each change. With a window and 10,000 departures outside it, the report took about a second.
 
 ## The code
 
