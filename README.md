@@ -19,7 +19,7 @@ response, a dropout, and part of a longer flight.
 1. **Load a maneuver** from two CSV files. The first column is the time in seconds, and the others
    have headings such as `Pitch (deg)`. Channels are paired by name and unit.
 2. In **Setup**, check each channel's role, and set the tolerances and the limits on allowances. The
-   first values are guesses, and aren't those of any regulation.
+   first values are guesses, and aren't those of any regulation. Or copy another maneuver's setup.
 3. In **Compare**, read the findings. Preview a time shift or an offset and accept it with a reason,
    or mark a fault. Point at a chart to read it, and drag across it to zoom. From the keyboard, the
    arrow keys, Home and End read the chart that has the focus, and + and − zoom.
@@ -27,6 +27,23 @@ response, a dropout, and part of a longer flight.
 
 Once the model has been mended, load its new run from the maneuver's menu. That keeps the tolerances,
 the zero and the window, and clears the allowances and the faults.
+
+## Copying a setup
+
+In **Setup**, choose any other maneuver in this browser, and confirm, to copy its setup into the open
+one. The other maneuver isn't changed, and later changes to either don't reach the other.
+
+- Each flight channel takes the role, the tolerance and the offset limit of the other's channel with the
+  same name and unit. Case is ignored in both, and `_` in a name is a space. A channel with no unit
+  matches only one with none. One with no match keeps what it has, and each keeps its simulator column.
+- The limit on the time shift and the four tolerances for dynamics are copied, even if no channel matches.
+- The open maneuver keeps its own allowances, faults, zero and window, and gets none of the other's.
+- **A limit isn't copied if an allowance that's been accepted here would be beyond it,** just as it
+  couldn't be typed. That limit and its allowance stay as they are, and all the rest is copied. To hold
+  the maneuver to that limit too, change or withdraw the allowance, and copy again.
+- The page says what's copied, and names each channel with no match and each limit that stays, both
+  before you confirm and afterwards. That note lasts until you leave Setup, and isn't in the report.
+- Maneuvers that share a name are offered with their places in the list, as in "climb (no. 6)".
 
 ## Part of a longer flight
 
