@@ -27,10 +27,11 @@ pub fn choose_file(tab: BrowserTab, slot: Str, name: Str, text: Str) {
   tab.drop_files(css("[aria-label='{slot}']"), [name])
 }
 
-pub fn load(tab: BrowserTab, flight: Str, simulator: Str) {
+pub fn load(tab: BrowserTab, flight: Str, simulator: Str, name: Str = "") {
   tab.click("Load a maneuver")
   choose_file(tab, "Flight recording", "climb.csv", flight)
   choose_file(tab, "Simulator run", "run-1.csv", simulator)
+  if not name.is_empty() { tab.type("Name", name) }
   tab.click("Compare them")
 }
 

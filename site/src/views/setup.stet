@@ -8,9 +8,11 @@ import ../rules/first_review
 import ../rules/number
 import ../rules/recording { Recording }
 import ../rules/review { Review, Role, Subject }
+import ./copy_setup { CopySetup }
 
 pub view Setup(id: Str, review: Review, simulator: Recording) {
   <div class="setup">
+    <CopySetup id={id} review={review}/>
     <Channels id={id} review={review} simulator={simulator}/>
     <section class="panel">
       <h2>"Time"</h2>
