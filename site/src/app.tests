@@ -5,7 +5,7 @@ import ./examples/ramps { speed_falling_to, still_speed }
 import ./examples/springs { Spring }
 import ./examples/toy_airplane { Mode, Move, Output, Run }
 import ./maneuver { Maneuver, Source }
-import ./steps { accept, accept_both, load, set_window, set_zero, verdict }
+import ./steps { accept, accept_both, enter, load, set_window, set_zero, verdict }
 
 with test_tabs
 
@@ -171,6 +171,21 @@ test "a long recording is loaded, lined up and passed" {
   expect tab.texts(css(".findings h3")) == ["The simulator is 0.3 s late"]
   accept(tab, "Shift time", "-0.3", "Recorder started late")
   expect verdict(tab) == "Agrees, with allowances"
+}
+
+test "a long recording's setup is copied into another" {
+  set_time_limit(240s)
+  tab = open_tab("/")
+  load(tab, long_run(0.0, 0.3), long_run(0.0, 0.0), name: "Strict")
+  tab.click("Setup")
+  enter(tab, "Tolerance for Speed 6", "0.1")
+  load(tab, long_run(0.0, 0.3), long_run(0.0, 0.0))
+  expect verdict(tab) == "Agrees"
+  tab.click("Setup")
+  tab.click("Copy another maneuver's setup")
+  tab.type("Copy from", "Strict")
+  tab.click("Copy the setup")
+  expect verdict(tab) == "Departs" and tab.value("Tolerance for Speed 6") == "0.1"
 }
 
 test "part of a long recording is judged on its own clock" {

@@ -81,7 +81,12 @@ view CopyDialog(id: Str, review: Review, choices: [Choice], on.copied: Copied, o
       </p>
       <label>
         "Copy from"
-        <select aria-label="Copy from" autofocus value={edit @chosen_id}>
+        <select
+          aria-label="Copy from"
+          autofocus
+          value={@chosen?.id else ""}
+          on.change={@chosen_id = value}
+        >
           <option value="">"Choose a maneuver"</option>
           for choice in choices { <option value={choice.id}>{choice.label}</option> }
         </select>
