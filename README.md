@@ -95,6 +95,7 @@ or take it from the zoomed charts. One that's under 2 s long, or reaches beyond 
 | Every allowance appears in the report | The report's first table has one row for each accepted allowance, and no others. The row gives its name and reason, and its amount and limit to the last digit, with their signs and unit. | Laying that table out on the page and in the file, and the rest of the report |
 | A window hides nothing | In each compared channel, every moment that both files span is in the window, or in a listed departure or gap outside it, or else is on record in both and within tolerance, give or take a millionth. Nothing that's listed as outside is in the window. The report's table has as many rows as that list, however long it is. | Each one's worst error, the words in its row, and the page's table |
 | A zero or a window is in force only with its reason | No code can make either without a reason, or a zero of under 2 s, or a window that's under 2 s long. One is accepted exactly when it meets those rules and a window is within the flight, and a refusal changes nothing. A new zero, or removing it, withdraws the shift and nothing else. The report's second table has just those that are in force, each to the last digit and with its reason. | That the page's controls make those calls, laying that table out, and the conclusion's count of seconds. Nothing checks that the zero is right. |
+| A copied setup goes only to channels of the same name and unit | Each channel takes its role, tolerance and offset limit from one channel of the same name and unit, if the other maneuver has one, and is otherwise unchanged. It keeps its column. The limit on the shift and the tolerances for dynamics are copied too. A limit stays exactly when an accepted allowance would be beyond the new one. No allowance, fault, zero or window is gained, lost or changed. The copy's record lists just the channels that had no match as such, and leaves out no limit that stayed. | That the page copies from the chosen maneuver into the open one, only once that's confirmed, and leaves the two independent. Putting the copy's record into words. |
 
 The proofs start from the recordings as they've been read, and end at the verdict and the report's
 tables. They take the measured figures as given, and say nothing of a call that panics. Tests cover
@@ -125,7 +126,8 @@ loaded, and each measured figure has to lie within its own range for noise.
 - **A file's rate is taken from its median step.** So a recorder that stutters through most of its
   steps passes for a slower one, and up to 1.5 s is bridged.
 - **There's no undo.** Removing a fault, a zero or a window, withdrawing an allowance, pairing a
-  channel with another column and leaving a reason half written each discard its words at once.
+  channel with another column and leaving a reason half written each discard its words at once. A
+  copied setup replaces the values that were there.
 
 ## What the brief left open
 
@@ -195,4 +197,6 @@ parts were left:
 - extra/data_table, in the report alone, whose tables have to print whole and match the downloaded file.
 - extra/zoomable, which magnifies a picture. A chart zooms only in time, and redraws its axes.
 - extra/panes, since the page scrolls as one and its columns stack on a phone.
+- widgets/combobox, since the maneuver to copy from is one of those in the sidebar. A plain select
+  offers them with no typing, and opens a phone's own picker.
 - widgets/shortcuts, since the only keys belong to the chart that has the focus.
