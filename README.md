@@ -80,32 +80,44 @@ or take it from the zoomed charts. One that's under 2 s long, or reaches beyond 
 
 ## The rules that it keeps
 
-| Rule | Proved | Only tested |
-|-|-|-|
-| One time shift applies to all channels, and time is never stretched | Each channel that isn't left out is compared with the column that it names. Every simulator sample is moved by the maneuver's zero, its one shift and its channel's offset, and by nothing else. The flight isn't moved. A new maneuver has every channel of the flight, with none left out. | Reading the files, and guessing which columns to pair |
-| A gap never counts as agreement | A maneuver passes only if, in each compared channel, both recordings cover every moment of the window, or of the flight if there's none. A gap is exactly the time beside a blank, beyond a file's ends, or in a step of over 1.5 s or over 1.5 times the file's median. So one missing row is a gap, if at least half of the steps keep to the file's rate. | How long the gaps are said to last in all |
-| A pass means that the traces agree | It passes only with the traces within tolerance at each end of what's judged, and wherever either has a sample in it. Between samples, a trace is read on the straight line that joins them, and the two are within tolerance there too, give or take a millionth for rounding. | Reading each number to the nearest millionth |
-| A pass means that the dynamics agree | In a channel whose role asks for them, a lag, overshoot, period or damping that departs or is "Not measured" stops a pass. Nothing is measured across a gap in the channel or its control. Apart from a still flight channel's, each figure is held to its own tolerance, and one that only one recording has departs. One that neither has isn't judged. | Measuring the figures, which includes whether a recording has one at all, and which control they're timed by |
-| Noise doesn't make a lag, overshoot, period or damping depart | Given each recording's figure and the range that noise leaves it, the two depart exactly when no values in those ranges would be within tolerance. They agree exactly when the figures are within it, and noise couldn't move either by more than it. The verdict uses just those results, apart from a still flight channel's. | Finding the figures and their ranges. A range that was too wide would leave a wrong figure "Not judged", and the proof would still hold. So tests hold each range and limit to the numbers that are given below. |
-| A still sensor doesn't blame the model, and excuses nothing else | If a flight channel has one reading throughout what's judged, a window's ends included, and the simulator's readings in that time differ by no more than the tolerance, none of its figures agrees or departs. No other channel's are put down to a still flight. A gap or a reading that's out of tolerance still stops a pass. | Saying so on the page and in the report |
-| A good maneuver passes, and no other | A maneuver passes exactly when it has a control and a response, no fault is marked, each compared channel is covered and within tolerance, and no figure departs. A pass is one "with allowances" exactly when it had an allowance, a zero or a window, or left a channel out. | That a right model's figures come out alike, and printing those words |
-| A pass doesn't overstate what was judged | Its verdict says "on traces only" exactly when no lag, overshoot, period or damping was judged in any channel. Its conclusion is a plain "every tolerance" exactly when some channel has dynamics, and every lag, overshoot, period and damping was judged. | Showing those words whole on the page and in the report, and saying why a figure wasn't judged |
-| A departure is shown, and a gap isn't blamed | "Departs" takes a figure that departs, or two readings that are out of tolerance. Such a figure, or readings outside any gap that are out by more than rounding before the last moment that's judged, always gives "Departs", unless a fault is marked. A channel's list of departures and gaps leaves none out, and its worst error is the largest that was found. A trace gives a chart's readout the reading that the verdict goes by. | Printing and drawing them, and which moment is read out. The report prints the first 100 of those that are judged. |
-| Every allowance stays within its limit | No code can make an allowance that's beyond its limit. One is accepted exactly when it's within the limit and has a reason, and a limit can't be lowered under it. A new run clears the allowances and the faults, and keeps the tolerances, the limits, the zero and the window. Pairing a channel with another column clears its offset. | That the page's controls make those calls |
-| Every allowance appears in the report | The report's first table has one row for each accepted allowance, and no others. The row gives its name and reason, and its amount and limit to the last digit, with their signs and unit. | Laying that table out on the page and in the file, and the rest of the report |
-| A window hides nothing | In each compared channel, every moment that both files span is in the window, or in a listed departure or gap outside it, or else is on record in both and within tolerance, give or take a millionth. Nothing that's listed as outside is in the window. The report's table has as many rows as that list, however long it is. | Each one's worst error, the words in its row, and the page's table |
-| A zero or a window is in force only with its reason | No code can make either without a reason, or a zero of under 2 s, or a window that's under 2 s long. One is accepted exactly when it meets those rules and a window is within the flight, and a refusal changes nothing. A new zero, or removing it, withdraws the shift and nothing else. The report's second table has just those that are in force, each to the last digit and with its reason. | That the page's controls make those calls, laying that table out, and the conclusion's count of seconds. Nothing checks that the zero is right. |
-| A copied setup goes only to channels of the same name and unit | Each channel takes its role, tolerance and offset limit from one channel of the same name and unit, if the other maneuver has one, and is otherwise unchanged. It keeps its column. The limit on the shift and the tolerances for dynamics are copied too. A limit stays exactly when an accepted allowance would be beyond the new one. No allowance, fault, zero or window is gained, lost or changed. The copy's record lists just the channels that had no match as such, and leaves out no limit that stayed. | That the page copies from the chosen maneuver into the open one, only once that's confirmed, and leaves the two independent. Putting the copy's record into words. |
-
 The proofs start from the recordings as they've been read, and end at the verdict and the report's
-tables. They take the measured figures as given, and say nothing of a call that panics. Tests cover
-those places with generated files: every reading is kept, a delayed copy of any flight passes once
-that's allowed for, and any two files get a report.
+tables of allowances and settings. They say nothing of a call that panics. For every rule below, these
+jobs are only tested:
 
-The alignment, the measurements, the findings, the charts and all that the page draws are only
-tested. So no proof says that a delay or a starting condition is told from a wrong model. The
-measurements are tested against the textbook's formulas for a damped spring, and on generated flights
-with delays, noise, coarse sensors and stray moves of the controls.
+- **Reading the files,** with each number to the nearest millionth, and guessing which columns to pair.
+- **Measuring the figures,** which are a channel's lag, overshoot, period and damping. That includes
+  whether a recording has a figure, how far noise could have moved it, and which control it's timed by.
+  The proofs take all that as given, so a wrong measurement can pass a wrong model or fail a right one.
+- **The findings,** and the shift and offsets that they suggest. No proof says that a delay or a starting
+  condition is told from a wrong model.
+- **The page:** that its controls make the changes that they name, and all that it draws, prints or
+  downloads, including the words of the verdict and the conclusion.
+
+REVIEWS.md has cases in which the lag and the findings were wrong.
+
+In this table, "the judged time" is the window, ends included, or the whole flight if there's none.
+
+| Rule | Proved | Not covered |
+|-|-|-|
+| One time shift applies to all channels, and time is never stretched | Each channel that isn't left out is compared with the simulator column that it's paired with. Every simulator sample is moved by the maneuver's zero, its one shift and its channel's offset, and by nothing else. The flight isn't moved. A new maneuver has every channel of the flight, with none left out. | |
+| A gap never counts as agreement | A maneuver passes only if both recordings cover all of the judged time, in each compared channel. A gap is exactly the time beside a blank, beyond a file's ends, or in a step of over 1.5 s or over 1.5 times the file's median step. So one missing row is a gap, if at least half of the steps keep to the file's rate. | The gaps' total length is only tested. |
+| A pass means that the traces agree | The traces are within tolerance at each end of the judged time, and at every sample of either in it. Between samples, each is read on a straight line, and they're within tolerance there too, give or take a millionth. | |
+| A pass means that the dynamics agree, where they're judged | In a channel whose role asks for dynamics, a figure that departs or is "Not measured" stops a pass. Nothing is measured across a gap in the channel or its control. Each figure is held to its own tolerance, and one that only one recording has departs, unless the sensor was still, as below. | A figure that's "Not judged" doesn't stop a pass, even if it's outside its tolerance. |
+| Noise doesn't make a figure depart | Each figure comes with a range for its noise. The flight's and the simulator's depart exactly when no values in those ranges are within tolerance. They agree exactly when they're within tolerance, and noise couldn't move either by more than the tolerance. Otherwise they're "Not judged". | A range that's too wide would excuse a wrong model, and one that's too narrow would blame a right one. Tests hold the ranges to the numbers that are given further down. |
+| A still sensor doesn't blame the model, and excuses nothing else | A sensor is still if the flight's reading never changes in the judged time, and the simulator's readings differ by no more than the tolerance. That channel's figures are then "Not judged", and no other channel gets that excuse. A gap or a reading that's out of tolerance still stops a pass. | |
+| A good maneuver passes, and no other | A maneuver passes exactly when it has a control and a response, no fault is marked, each compared channel has no gap and is within tolerance, and no figure departs. A pass is "with allowances" exactly when it has an allowance, a zero or a window, or leaves a channel out. | |
+| A pass doesn't overstate what was judged | Its verdict says "on traces only" exactly when no figure was judged in any channel. It's said to be within "every tolerance", with no reservation, exactly when some channel has dynamics and all four figures were judged in each that does. | The reason that's given for a figure's being "Not judged" is only tested. |
+| A departure is shown, and a gap isn't blamed | The verdict is "Departs" only if a figure departs, or the traces are out of tolerance. Unless a fault is marked, it's always "Departs" if a figure departs, or if the traces are out by over a millionth more than the tolerance, outside any gap and before the judged time's last instant. A channel's list of departures and gaps leaves none out, and the channel's worst error is the largest of those compared. | A reading with a gap on each side isn't compared, however far out it is. Each departure's own worst error is only tested. The report prints the first 100 departures and gaps of the judged time. |
+| Every allowance stays within its limit | No code can make an allowance that's beyond its limit. One is accepted exactly when it's within the limit and has a reason, and a limit can't be lowered under it. A new run clears the allowances and the faults, and keeps the tolerances, the limits, the zero and the window. Pairing a channel with another column clears its offset. | The engineer can raise a limit at any time. |
+| Every allowance appears in the report | The report's first table has one row for each accepted allowance, and no others. The row gives its name and reason, and its amount and limit to the last digit, with their signs and unit. | |
+| A window hides no departure or gap in the time that both files span | In each compared channel, every gap outside the window is listed, as is every moment there that's out by over a millionth more than the tolerance. Nothing in that list is inside the window. The report's table has as many rows as the list, however long it is. | Flight that the run doesn't reach isn't listed, and no figures are measured outside the window. What each row says is only tested. |
+| A zero or a window is in force only with its reason | No code can make either without a reason, or a zero of under 2 s, or a window that's under 2 s long. Each is accepted exactly when it meets those rules and, for a window, is within the flight. A refusal changes nothing. Setting, changing or removing the zero withdraws the shift and nothing else. The report's second table has just the zero and the window that are in force, to the last digit and with their reasons. | Nothing checks that the zero is right. The conclusion's count of seconds is only tested. |
+| A copied setup goes only to channels of the same name and unit | Each channel takes its role, tolerance and offset limit from a channel of the same name and unit, and is unchanged if there's none. It keeps its simulator column. The limit on the shift and the tolerances for dynamics are copied too. A limit isn't copied if an accepted allowance would be beyond it, and otherwise is. No allowance, fault, zero or window is gained, lost or changed. The copy reports just which channels had no match, and every limit that it couldn't copy. | It's only tested that nothing changes until you confirm, and that the two maneuvers stay independent. |
+
+Tests use generated files to check that every reading is kept, that a delayed copy of a flight passes
+once that's allowed for, and that any two files get a report. The figures are tested against the
+textbook's formulas for a damped spring, and on generated flights with delays, noise, coarse sensors
+and stray moves of the controls.
 
 Two things are checked as the page runs. A saved maneuver that breaks a limit, or lacks a reason, isn't
 loaded, and each measured figure has to lie within its own range for noise.
