@@ -96,3 +96,110 @@ These look deliberate, or SPEC.md leaves them open, but each could mislead a use
   until it's left.
 - **A zero can excuse a delay.** A run that's 2.5 s late passes "with allowances" once that's its zero.
 - **A still sensor excuses an oscillation** of ±1.4 kt in the run, which "Agrees on traces only".
+
+## 2027-01-09, second review, at 3d46653
+
+I tried the built page in Chromium where the first review didn't, and found seven more bugs. The code
+hasn't changed since that review, so its five are still open.
+
+These held up:
+- Growing and undamped oscillations, a noisy frequency sweep that's late, and runs that begin or end in
+  the middle of a doublet.
+- Changing a zero under accepted allowances, and opening the report while an offset is only previewed.
+- Entries in Setup that are refused, or left by a click elsewhere. Going Back to the page after another
+  tab has changed it.
+- Sorting and paging the departures, the second page of 60 channels, and zooming from the keyboard.
+- Decimal commas, a byte order mark, and rows with too few or too many cells.
+
+### Bugs, worst first
+
+The files, the setup and **the step** are as in the first review, and a run is 1 s longer at each end
+than its flight, unless a case says otherwise.
+
+**1. With enough maneuvers the page crashes as it opens, and none of the saved work can be reached.**
+
+- Input: load one maneuver after another in one tab. Each is five minutes of eight channels at 100 rows
+  a second, the size that README.md times, which is 1.8 MB a file.
+- Right: the page opens in a few seconds, or refuses a maneuver that it couldn't open again. The ticket
+  says "We hold many maneuvers", and README.md gives no limit.
+- Seen: 81 were accepted with no warning, and the tab crashed on the 82nd. After that **each new tab
+  crashed as it opened,** three times out of three, after about 70 s. So no maneuver could be read,
+  downloaded or deleted. The machine had 24 GB, and Chromium allowed the page's heap 4.4 GB.
+- It's slow long before that. Opening took 9 s with 10 of them, 27 s with 30 and 59 s with 60, when the
+  heap was 3.5 GB. With 100 maneuvers of two minutes at 60 rows a second, it took 41 s.
+
+**2. A steady drift makes the damping wrong, so a wrong model passes and a good one is blamed.**
+
+- Input: a flight of 20 s, like a Dutch roll with a wing slowly dropping. Rudder (deg) rises from 0 to 5
+  between 2 and 2.1 s, and returns between 2.5 and 2.6 s. Bank (deg) is 0 until 2 s, and u seconds later
+  is `3·exp(−z·w·u/√(1−z²))·sin(w·u) + d·u`, with w = 2π/3. The drift d is −1 in both files. The damping
+  ratio z is 0.10 in flight, and 0.07 in the run.
+- Right: 0.100 against 0.070, and "Departs", since the tolerance is 0.02. That's what the page gives with
+  d = 0, and a drift doesn't change how quickly the swings fade.
+- Seen: 0.081 against 0.062, and **"Agrees"**.
+- With d = +1 and a run whose z is 0.11, it should agree. It "Departs", under "Aircraft model": "Damping
+  ratio is 0.511, against **0.473** in flight".
+- Swings that grow are reported as fading. With z = −0.02, a size of 2 in place of 3, d = +1 and a flight
+  of 11 s, it gives a damping ratio of +0.048 and a time to half of 6.8 s.
+
+**3. A dropout in the control invents a delay, which is offered as the excuse for a slow model.**
+
+- Input: the step, but with Speed falling to 110. In the run, Speed is 0.4 s late, and Elevator is on time
+  but blank after 1.9 s and before 4 s.
+- Right: "Cause unknown", and no shift. Nothing shows when the run's control moved, and every reading that
+  it has matches with no shift. README.md says "Nothing is measured across a gap". Without the blanks, the
+  finding is "Aircraft model".
+- Seen, beside the finding of a gap: **"Delay. The simulator is 0.375 s late.** A shift of −0.375 s lines
+  the controls up, and is needed for Speed". Accepting it clears Speed's departure, and "Departs" becomes
+  "Incomplete". The same blanks in the flight make a model that's 0.4 s quick "0.375 s early".
+
+**4. If a slow control moves first, a plain delay is called a run that was flown differently.**
+
+- Input: a flight of 20 s, in which Throttle (%) rises from 60 to 65 between 2 and 7 s, and is recorded
+  rounded down to 0.1. Elevator and Speed are the step's, 6 s later. The run is exact and unrounded, and
+  all of it is 0.2 s late.
+- Right: "Delay". Typing a shift of −0.2 s gives "Agrees, with allowances". README.md takes the suggestion
+  from the first control alone, but the page goes on to say that no shift would do.
+- Seen: **"The simulator wasn't flown the same way. No shift makes the controls match** … Run it again
+  with the flight's inputs". The editor offers −0.175 s. Noise of 0.1 on Throttle, in place of the
+  rounding, did the same in two tries of four.
+
+**5. A slower sensor whose readings are repeated in each row can blame an exact model.**
+
+- Input: a flight of 20 s at 50 rows a second, with the step's Elevator. Pitch (deg) rises from 2 to 12
+  between 2 and 6 s. It's read ten times a second, and each reading fills five rows. Each reading has its
+  own noise, from Python's `random.gauss(0, 0.05)` after `random.seed(2)`. The run is exact, at 50 rows.
+- Right: "Agrees", as the same readings get in a file of ten rows a second. This isn't the slow noise that
+  README.md warns of, since it changes at every reading.
+- Seen: **"Aircraft model.** Period is none, against 1.78 s in flight". Two of the seeds 0 to 19 did that,
+  and none did at ten rows a second.
+
+**6. A long link in one reason cuts the other reasons off the printed report.**
+
+- Input: the step, with a run that's 0.2 s late and 4 kt high. Accept the shift, with a link as its reason,
+  whose query is 173 characters with no space or hyphen. Accept the offset, with a sentence of 211
+  characters. Print the report, or the downloaded file, to an A4 PDF.
+- Right: both reasons in full. README.md says that the report's tables "have to print whole".
+- Seen: both run off the paper. The sentence stops at "has agreed to this offset for the f", and loses
+  the rest of "first evaluation only, and NOT for the final qualification".
+
+**7. Minor: an underscore before the unit stops a match.**
+
+- Input: copy the setup from a maneuver with `Roll rate (deg/s)` to one with `Roll_rate_(deg/s)`.
+- Right: they match, since the ticket takes `_` for a space.
+- Seen: "No match, so unchanged: Roll_rate_ (deg/s)". A flight and a run so headed aren't paired either.
+
+### For the owner to decide
+
+- **Only one oscillation in a channel is judged, yet the pass says "within every tolerance".** With a
+  phugoid of 4 deg and a short period of 2 deg in Pitch, a run with half the short period's damping
+  "Agrees". So does a run that begins a lasting wobble of ±1.2 deg after the flight's swings have died.
+- **A starting condition is recognized only as a constant offset.** A run that starts 5 kt fast and settles
+  onto the flight's trace is put down to "Aircraft model". If it starts climbing 3 ft/s too fast, that
+  channel is a "Starting condition", but the altitude that it gains is "Aircraft model".
+- **A control that only the run has is ignored.** If the run's Throttle falls from 60 to 20, and the flight
+  has no such column, the speed that's lost is "Aircraft model". No finding mentions the throttle.
+- **A flight that opens in mid-motion is said to have data missing.** With a sine on the control from the
+  first row, and a run that's 0.2 s late, a finding reads "Part of a control's record is missing". None is.
+- **Loading the wrong run forgets a pairing that was made by hand,** if it lacks that column. Loading the
+  right run again leaves the channel with "nothing to compare with".
