@@ -1,4 +1,5 @@
 import ./examples/cases { Case, case_from, case_of }
+import ./examples/ramps { step_csv }
 import ./examples/sorties { run_csv, sortie_csv, windowed, zeroed }
 import ./examples/springs { Spring, Stroke, case_between }
 
@@ -154,4 +155,31 @@ test "following the findings passes a right model, however far out its clock is"
   }
 
   expect case.assess().verdict.is_pass
+}
+
+const zero_hint = "If the clocks differ, the run's zero is what to set."
+
+test "a run that only needs its zero is told of it" {
+  var case = case_from(step_csv(0, 200, at: 102.0), step_csv(-1, 11))
+  if each(false, true) { case.set_window(100, 110) }
+  delay = points_on(case)[0]
+  expect delay.title == "The simulator is 100 s early" and delay.remedy == :set_up
+  expect delay.detail.ends_with("so it can't be accepted. {zero_hint}")
+
+  case.set_window(100, 110)
+  case.review.set_zero(100, "Event marker")
+  expect case.assess().verdict == :allowed
+}
+
+const no_shift_found = Point {
+  topic: :input,
+  title: "No shift was found that matches the controls",
+  detail: "So the departure in Elevator isn't put down to the model. The run may have had other inputs, its zero may be wrong or missing, or a file's rows may be too far apart for a quick move.",
+}
+
+test "an exact run isn't said to have been flown differently from a flight of few rows" {
+  case = case_from(step_csv(0, 10, rows_a_second: 8), step_csv(-1, 11))
+  expect case.assess().verdict == :departs
+  expect case.assess().outcomes[0].comparison.worst_error() == 0.45
+  expect points_on(case) == [no_shift_found]
 }

@@ -1,4 +1,5 @@
-// Files of 20 rows a second for 10 s, in which the Elevator steps at 2 s and the Speed may follow.
+// Files in which each change is steady. The first few have 20 rows a second for 10 s, and in them
+// the Elevator steps at 2 s and the Speed may follow.
 
 // It's 0 until `from`, and rises steadily to 1 at `to`.
 pub fn ramp(time: F64, from: F64, to: F64) -> F64 { ((time - from) / (to - from)).clamp(0.0, 1.0) }
@@ -21,4 +22,28 @@ pub fn still_speed() -> Text { speed_csv(_ => 150.0) }
 // It falls from 150 kt, between 2 and 6 s.
 pub fn speed_falling_to(last: F64) -> Text {
   speed_csv(time => 150.0 + (last - 150.0) * ramp(time, 2.0, 6.0))
+}
+
+// The files from here on have any length and rate. `readings` gives a row's cells after the time.
+pub fn csv_from(
+  headings: Str,
+  from: Int,
+  to: Int,
+  rows_a_second: Int,
+  readings: fn(F64) -> List<F64>,
+) -> Text {
+  var text = "Time (s),{headings}\n"
+  for row in from * rows_a_second..=to * rows_a_second {
+    time = F64(row) / F64(rows_a_second)
+    text.add("{time.to_fixed(6)},{readings(time).map(it => it.to_fixed(6)).join(",")}\n")
+  }
+
+  text
+}
+
+// The Elevator steps by 3 deg at `at`, and the Speed falls by 10 kt in the next 4 s.
+pub fn step_csv(from: Int, to: Int, at: F64 = 2.0, rows_a_second: Int = 20) -> Text {
+  csv_from("Elevator (deg),Speed (kt)", from, to, rows_a_second, time => {
+    [3.0 * ramp(time, at, at + 0.2) - 1.0, 150.0 - 10.0 * ramp(time, at, at + 4.0)]
+  })
 }
