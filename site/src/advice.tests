@@ -183,3 +183,33 @@ test "an exact run isn't said to have been flown differently from a flight of fe
   expect case.assess().outcomes[0].comparison.worst_error() == 0.45
   expect points_on(case) == [no_shift_found]
 }
+
+type Hundredths = Int where 10 <= it <= 500  // Of a second.
+
+test "a delay mentions the zero just if a zero would be accepted for it, and a shift wouldn't" (
+  drawn: Hundredths,
+  limit: Hundredths,
+  is_late: Bool,
+) {
+  set_time_limit(120s)
+  for hundredths in [drawn, 199, 200] {
+    delay = F64(if is_late { hundredths } else { -hundredths }) / 100.0
+    var case = case_from(
+      step_csv(0, 12, at: 6.0, rows_a_second: 100),
+      step_csv(-6, 18, at: 6.0 + delay, rows_a_second: 100),
+    )
+    case.review.shift.set_limit(Number.units(limit * 10_000))
+    point = points_on(case)[0]
+    expect point.topic == :delay and point.remedy != :set_zero
+    expect point.detail.ends_with(zero_hint) == (hundredths >= 200 and hundredths > limit)
+  }
+}
+
+type Rate = Int where 1 <= it <= 30
+
+test "whatever the flight's rate, a control that an exact run can't match claims no cause" (
+  rows_a_second: Rate,
+) {
+  points = points_on(case_from(step_csv(0, 10, rows_a_second: rows_a_second), step_csv(-1, 11)))
+  expect points.all(it => it.topic != :input or it == no_shift_found)
+}
