@@ -60,6 +60,8 @@ alike. The time shift is added to it, and only the shift counts against its limi
   reason withdraws nothing.
 - If the files share no time, with any zero and shift applied, the finding is that their clocks
   differ. It suggests no zero and no shift.
+- A delay of 2 s or more that's beyond its limit adds that, if the clocks differ, the zero is what to
+  set. It fills in no zero.
 
 **The window** is the part of the flight that's judged, on the flight's clock, ends included. Type it,
 or take it from the zoomed charts. One that's under 2 s long, or reaches beyond the flight, is refused.
@@ -135,6 +137,10 @@ loaded, and each measured figure has to lie within its own range for noise.
 - **A window should open while the airplane is steady,** as a whole flight should. Lag and overshoot are
   measured from the readings at its start, so if it opens in mid-maneuver they can make an exact model
   depart.
+- **Rows that are too far apart for a quick move make an exact run depart,** since a file is read on
+  straight lines between its rows. A control that moves in 0.2 s, recorded eight times a second, is out
+  by 15% of its travel. The files can't tell that from other inputs, or from a wrong or missing zero, so
+  the finding says only that no shift was found that matches the controls, and names all three.
 - **A file's rate is taken from its median step.** So a recorder that stutters through most of its
   steps passes for a slower one, and up to 1.5 s is bridged.
 - **There's no undo.** Removing a fault, a zero or a window, withdrawing an allowance, pairing a

@@ -2,7 +2,7 @@
 import ./rules/assessment { Assessment, Outcome }
 import ./rules/diagnosis { Cause, Diagnosis, Finding }
 import ./rules/number { Number }
-import ./rules/review { Review, Subject }
+import ./rules/review { Review, Subject, least_zero }
 import ./rules/span { Span }
 import ./wording
 
@@ -106,10 +106,14 @@ fn on_delay(assessed: Assessment, diagnosed: Diagnosis, review: Review) -> Point
   behind = review.shift.amount() - shift
   subject = if review.shift.grant is none { "The simulator" } else { "As shifted, the simulator" }
   effect = "A shift of {number.signed(shift, "s")} lines the controls up, and is needed for {need}."
+
+  // The files can't tell a long delay from clocks that differ.
+  could_be_zero = not review.shift.permits(shift) and shift.abs() >= least_zero
+  hint = if could_be_zero { " If the clocks differ, the run's zero is what to set." } else { "" }
   Point {
     topic: :delay,
     title: "{subject} is {number.plain(behind.abs())} s {if behind > 0 { "late" } else { "early" }}",
-    detail: effect + warning(review.shift.limit, shift, "s"),
+    detail: effect + warning(review.shift.limit, shift, "s") + hint,
     remedy: if review.shift.permits(shift) { Remedy.allow(:shift, shift) } else { Remedy.set_up },
   }
 }
@@ -160,8 +164,8 @@ fn on_input(diagnosed: Diagnosis, review: Review) -> Point? {
   names = try channels_with([:input], diagnosed, review)
   Point {
     topic: :input,
-    title: "The simulator wasn't flown the same way",
-    detail: "No shift makes the controls match, so the model can't be blamed for {names}. Run it again with the flight's inputs.",
+    title: "No shift was found that matches the controls",
+    detail: "So the departure in {names} isn't put down to the model. The run may have had other inputs, its zero may be wrong or missing, or a file's rows may be too far apart for a quick move.",
   }
 }
 

@@ -114,7 +114,9 @@ test "a run that barely overlaps the flight is a delay, and not a run that's too
   points = points_on(case_between(Spring { damping: 0.2, delay: 15.0 }, Spring { damping: 0.2 }))
   expect points[0].title == "The simulator is 15 s early"
   expect points.all(it => it.topic != :gap)
-  expect points[0].detail.ends_with("That's beyond the limit of ±0.5 s, so it can't be accepted.")
+  expect points[0].detail.ends_with(
+    "That's beyond the limit of ±0.5 s, so it can't be accepted. {zero_hint}"
+  )
 }
 
 fn offers(case: Case) -> List<(Text, Number, Number)> {
