@@ -63,5 +63,24 @@ def a_long_link_cuts_off_no_reason(browser):
     expect_whole_on_paper(tab, [LINK, SENTENCE])
 
 
+def words_of_any_length_print_whole_wherever_they_are_typed(browser, length):
+    name, channel, spare, unit, file, shift, offset, zero, window, fault = words = [
+        (letter + "W" * length)[:length] for letter in "ABCDEFGHIJ"]
+    headings = f"Elevator (deg),{channel} ({unit}),{spare}"
+    tab = Tab(browser)
+    tab.load(name, browser.file(f"{file}.csv", headings, 100, 110, 20, lambda t: [*step(t - 100), 0]),
+             browser.file("run.csv", headings, -1, 11, 20, lambda t: [*step(t - 0.2, trim=4), t]))
+    give_reason(tab, "Set the run's zero", {"Zero (s)": "100"}, zero, "Accept zero")
+    give_reason(tab, "Set a window", {"End (s)": "109"}, window, "Accept window")
+    give_reason(tab, "Shift time", {"Amount": "-0.2"}, shift, "Accept allowance")
+    give_reason(tab, f"Offset {channel}", {"Amount": "-1"}, offset, "Accept allowance")
+    tab.click(f"Fault {channel}")
+    tab.type("What's wrong", fault)
+    tab.click("Mark the fault")
+    expect_whole_on_paper(tab, words)
+
+
 with Browser(os.environ["SITE"]) as chromium:
     a_long_link_cuts_off_no_reason(chromium)
+    for letters in [12, 25, 60, 173]:
+        words_of_any_length_print_whole_wherever_they_are_typed(chromium, letters)
