@@ -23,7 +23,8 @@ response, a dropout, and part of a longer flight.
 3. In **Compare**, read the findings. Preview a time shift or an offset and accept it with a reason,
    or mark a fault. Point at a chart to read it, and drag across it to zoom. From the keyboard, the
    arrow keys, Home and End read the chart that has the focus, and + and − zoom.
-4. In **Report**, print the result, or download it as one HTML file.
+4. In **Report**, print the result, or download it as one HTML file. Either prints whole on A4, since a
+   word that's too long for its place is broken.
 
 Once the model has been mended, load its new run from the maneuver's menu. That keeps the tolerances,
 the zero and the window, and clears the allowances and the faults.

@@ -1,5 +1,5 @@
 <style>
-  body { max-width: 56rem; margin: 2.5rem auto; padding: 0 1rem; color: #16233a; font: 14px/1.45 system-ui, sans-serif }
+  body { max-width: 56rem; margin: 2.5rem auto; padding: 0 1rem; color: #16233a; font: 14px/1.45 system-ui, sans-serif; overflow-wrap: anywhere }
   h1, header p { margin: 0.2rem 0 }
   h2 { margin: 1.8rem 0 0.3rem; font-size: 1.15rem; break-after: avoid }
   .note, th, figcaption span { color: #56627a }
@@ -9,6 +9,7 @@
 
   table { width: 100%; border-collapse: collapse }
   th, td { padding: 0.3rem 0.9rem 0.3rem 0; border-bottom: 1px solid #d9dee7; text-align: left; vertical-align: top }
+  td { box-sizing: border-box; min-width: 6rem }
 
   figure { margin: 1rem 0; break-inside: avoid }
   text { fill: #56627a; font-size: 13px }
