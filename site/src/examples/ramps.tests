@@ -47,3 +47,17 @@ pub fn step_csv(from: Int, to: Int, at: F64 = 2.0, rows_a_second: Int = 20) -> T
     [3.0 * ramp(time, at, at + 0.2) - 1.0, 150.0 - 10.0 * ramp(time, at, at + 4.0)]
   })
 }
+
+// From 2 to 42 s, the Elevator rises by 8 deg and the Speed falls from `first` to `last`.
+pub fn slow_pull_csv(
+  from: Int,
+  to: Int,
+  late_by: F64 = 0.0,
+  first: F64 = 150.0,
+  last: F64 = 110.0,
+  rows_a_second: Int = 20,
+) -> Text {
+  csv_from("Elevator (deg),Speed (kt)", from, to, rows_a_second, time => {
+    [8.0 * ramp(time, 2.0, 42.0) - 1.0, first + (last - first) * ramp(time - late_by, 2.0, 42.0)]
+  })
+}
