@@ -159,8 +159,13 @@ loaded, and each measured figure has to lie within its own range for noise.
   though the two files' rates may differ. Numbers are read to the nearest millionth.
 - **A departure** runs from the last sample that's in tolerance to the next one that is.
 - **The maneuver is timed by** the first control that moves by more than its tolerance.
-- **The suggested shift** comes from that control alone, and **a suggested offset** from the time
-  before it moves. The model is blamed only if every control is paired, has no dropout and matches
+- **Steady flight** lasts until two readings in a row are over three times the noise from the first few,
+  and ends at the last one before that which is still at their level. A channel's travel and lag are
+  measured from its own steady flight, however slowly it then moves.
+- **The suggested shift** comes from that control alone, and **a suggested offset** from the time in
+  which that control, and each that moves by more than its tolerance, is still steady. A control may
+  wander by 1% of its travel in that time, and a difference that noise could explain counts as none.
+  The model is blamed only if every control is paired, has no dropout and matches
   with that one shift, and the response still departs with both applied, or its dynamics then differ.
   The engineer may accept any other amount that's within its limit. With a window, the run's move is
   looked for in it, then within 2 s of it, and then anywhere.

@@ -1,7 +1,7 @@
 // Estimates the two innocent differences between recordings: a delay, and a starting condition.
 import ./number { Number }
 import ./review
-import ./signal { Input }
+import ./signal { Input, Point }
 import ./span { Span }
 import ./trace { Sample, Trace }
 
@@ -9,8 +9,21 @@ import ./trace { Sample, Trace }
 const most_samples = 1000
 
 pub fn input_of(control: Trace, window: Span? = none) -> Input? {
-  if window is some(part) { return signal.input(signal.points_in(control, part)) }
-  signal.input(signal.points(control, control.start(), control.end()))
+  signal.input(judged_points(control, window))
+}
+
+// When a control is last where it began, or none if it never moves. A wander of under a hundredth
+// of its travel isn't a move.
+pub fn steady_until(control: Trace, window: Span? = none) -> F64? {
+  curve = judged_points(control, window)
+  input = try signal.input(curve)
+  wander = signal.reach(curve, curve[0].value) / 100.0
+  min(input.onset, (try signal.steady_start(curve, least: wander).last()).time)
+}
+
+fn judged_points(trace: Trace, window: Span?) -> List<Point> {
+  if window is some(part) { return signal.points_in(trace, part) }
+  signal.points(trace, trace.start(), trace.end())
 }
 
 // What to add to the simulator's clock to line its control input up with the flight's, to the
@@ -77,15 +90,22 @@ fn misfit(samples: [Sample], simulator: Trace, shift: Number) -> F64? {
 }
 
 // What to add to a simulator channel so that it starts where the flight's does. Only the time
-// before the input counts, since a difference that comes after it may be the model's.
+// until a control moves counts, since a difference that comes after it may be the model's.
 pub fn starting_offset(
   flight: Trace,
   shifted_simulator: Trace,
-  input: Input,
+  until: F64,
   window: Span? = none,
 ) -> F64? {
-  signal.median(judged_samples(flight, window).filter_map(sample => {
-    if F64(sample.time) >= input.onset { return none }
+  differences = judged_samples(flight, window).filter_map(sample => {
+    if F64(sample.time) > until { return none }
     F64((try sample.value) - (try shifted_simulator.value_at(sample.time)))
-  }))
+  })
+
+  // What noise alone could leave in their median is no difference. A few readings may happen to be
+  // alike, so their scatter is taken to be no less than the flight's noise.
+  (offset, count) = (try signal.median(differences), F64(differences.size))
+  scatter = (differences.sum(it => (it - offset) * (it - offset)) / count).sqrt()
+  noise = max(scatter, signal.noise(judged_points(flight, window)))
+  if offset.abs() > signal.blur(noise, 0.0) / count.sqrt() { offset } else { 0.0 }
 }

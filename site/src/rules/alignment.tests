@@ -25,8 +25,8 @@ test "there's nothing to line up unless both controls move" {
 test "the starting offset takes no notice of what happens after the input" {
   flight = sampled(10, 10, _ => 140.0)
   simulator = sampled(10, 10, time => 143.0 + 20.0 * ramp(time, 2.0))
-  expect starting_offset(flight, simulator, Input { onset: 2.0, rest: 2.0 }) == -3.0
-  expect starting_offset(flight, simulator.moved(3, 0), Input { onset: 2.0, rest: 2.0 }) is none
+  expect starting_offset(flight, simulator, 2.0) == -3.0
+  expect starting_offset(flight, simulator.moved(3, 0), 2.0) is none
 }
 
 test "a step in the first second of a long recording is lined up" {
@@ -53,6 +53,6 @@ test "a move that's far outside the window is found, if the run has none in it" 
 
 test "the starting offset takes no notice of what happens before the window" {
   flight = sampled(20, 10, time => 120.0 + 20.0 * ramp(time, 9.0))
-  (simulator, input) = (sampled(20, 10, _ => 143.0), Input { onset: 12.0, rest: 12.0 })
-  expect starting_offset(flight, simulator, input, window: Span { from: 10, to: 20 }) == -3.0
+  simulator = sampled(20, 10, _ => 143.0)
+  expect starting_offset(flight, simulator, 12.0, window: Span { from: 10, to: 20 }) == -3.0
 }

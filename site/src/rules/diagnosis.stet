@@ -6,8 +6,7 @@ import ./comparison { Comparison }
 import ./measurement { Measurement }
 import ./number { Number }
 import ./recording { Recording }
-import ./review { Review }
-import ./signal { Input }
+import ./review { Channel, Review }
 import ./span { Span }
 
 // With `input`, the controls themselves don't match, so nothing can be said about the model. With
@@ -36,9 +35,9 @@ pub fn Diagnosis.finding_for(self, index: Size) -> read Finding? {
   @findings.first_where(finding => finding.index == index)
 }
 
-// When the pilot moved the control, and the shift that makes the simulator do so at the same time.
-// `control` is how that control compares with the shift applied.
-data Timing { input: Input, shift: Number, control: Comparison }
+// Until when the pilot left the controls alone, and the shift that makes the simulator move the
+// leading one at the same time. `control` is how that one compares with the shift applied.
+data Timing { steady_until: F64, shift: Number, control: Comparison }
 
 pub fn diagnose(
   assessed: Assessment,
@@ -101,7 +100,7 @@ fn timing_of(review: Review, flight: Recording, simulator: Recording) -> Timing?
   window = review.window_span()
   shift = try alignment.shift_between(flown, simulated, window: window)
   Timing {
-    input: try alignment.input_of(flown, window: window),
+    steady_until: try steady_until(control, review, flight),
     shift,
     control: comparison.compare(
       flown,
@@ -110,6 +109,20 @@ fn timing_of(review: Review, flight: Recording, simulator: Recording) -> Timing?
       window: window,
     ),
   }
+}
+
+// A slow control may set off before the leading one, though it takes longer to get anywhere.
+fn steady_until(lead: Channel, review: Review, flight: Recording) -> F64? {
+  window = review.window_span()
+  times = review.channels.filter_map(channel => {
+    if channel.role != :control { return none }
+    flown = flight.trace(channel.name)
+    travel = window.map(it => flown.travel_in(it)) else flown.travel()
+    if channel != lead and travel <= channel.tolerance { return none }
+    alignment.steady_until(flown, window: window)
+  })
+
+  times.min_by(time => time.ordered_bits()).map(time => time)
 }
 
 // The explanations are tried in order of how little they ask for.
@@ -158,7 +171,7 @@ fn starting_offset(
 ) -> Number? {
   shifted = simulator.trace(outcome.channel.source).moved(review.zero_time() + timing.shift, 0)
   (flown, window) = (outcome.comparison.flight, review.window_span())
-  offset = try alignment.starting_offset(flown, shifted, timing.input, window: window)
+  offset = try alignment.starting_offset(flown, shifted, timing.steady_until, window: window)
   tolerance = F64(outcome.channel.tolerance)
   number.rounded(offset, if tolerance == 0.0 { 6 } else { number.places_for(tolerance, 2) })
 }

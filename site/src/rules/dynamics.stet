@@ -103,8 +103,9 @@ fn Response.new(curves: Curves, tolerance: F64) -> Response {
   (curve, input) = (curves.response, signal.input(curves.control))
   rounded_by = signal.rounding(curve, tolerance)
   blur = signal.blur(signal.noise(curve), rounded_by)
-  before = curve.filter(point => input is some(moved) and point.time < moved.onset)
-  trim = signal.level(before) else signal.opening_level(curve) else 0.0
+  steady = signal.steady_start(curve, least: rounded_by)
+  before = steady.filter(point => input is some(moved) and point.time < moved.onset)
+  trim = signal.level(before) else signal.level(steady) else 0.0
   Response { control: curves.control, curve, input, rounded_by, blur, trim }
 }
 

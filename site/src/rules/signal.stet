@@ -39,11 +39,26 @@ pub fn median(values: [F64]) -> F64? {
   values.sorted_by(value => value.ordered_bits()).get(values.size / 2).map(value => value)
 }
 
-// The value that a curve starts from, and the one that it ends at. The start is taken from only a
-// few readings, since the input may come early in a long recording.
-pub fn opening_level(curve: [Point]) -> F64? {
-  level(curve.first_items(min(curve.size / 50 + 1, 9)))
+// The readings before a curve first moves, however slowly it does. It has moved once two in a row
+// are over three times its noise, and over `least`, from where it began. It set off when it was
+// last at that level.
+pub fn steady_start(curve: [Point], least: F64 = 0.0) -> [Point] {
+  first = level(curve.first_items(3)) else return curve
+  clear = max(least, 3.0 * noise(curve))
+  for away in 1..curve.size - 1 {
+    if curve[away..=away + 1].any(it => (it.value - first).abs() <= clear) { continue }
+    opening = level(curve[..min(away, 9)]) else panic("there's a reading before it")
+    direction = (curve[away].value - opening).sign()
+    last = curve[..away].find_last_where(it => (it.value - opening) * direction <= 0.0)
+      else panic("the median is one of them")
+    return curve[..=last]
+  }
+
+  curve
 }
+
+// The value that a curve starts from, and the one that it ends at.
+pub fn opening_level(curve: [Point]) -> F64? { level(steady_start(curve)) }
 
 pub fn closing_level(curve: [Point]) -> F64? { level(curve.last_items(curve.size / 50 + 1)) }
 
