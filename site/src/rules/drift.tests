@@ -1,21 +1,31 @@
 // A drift under the swings, as when a wing slowly drops in a Dutch roll.
+import random
 import ../examples/cases { Case, case_from }
 import ../examples/ramps { csv_from, ramp }
 import ./measurement { Metric }
 import ./number { Number }
 
 // The drift is in degrees a second, and the period is the one that's seen.
-data Roll { damping: F64, drift: F64, size: F64 = 3.0, period: F64 = 3.0, seconds: Int = 20 }
+data Roll {
+  damping: F64,
+  drift: F64,
+  size: F64 = 3.0,
+  period: F64 = 3.0,
+  seconds: Int = 20,
+  noise: F64 = 0.0,
+  rounding: F64 = 0.000001,
+  seed: Int = 0,
+}
 
 fn Roll.csv(self, extra_seconds: Int) -> Text {
   frequency = (360.0).to_radians() / @period
   fading = @damping * frequency / (1.0 - @damping * @damping).sqrt()
+  var dice = random.new(@seed)
   csv_from("Rudder (deg),Bank (deg)", -extra_seconds, @seconds + extra_seconds, 20, time => {
     since = max(0.0, time - 2.0)
-    [
-      5.0 * (ramp(time, 2.0, 2.1) - ramp(time, 2.5, 2.6)),
-      @size * (-fading * since).exp() * (frequency * since).sin() + @drift * since,
-    ]
+    swing = @size * (-fading * since).exp() * (frequency * since).sin()
+    bank = swing + @drift * since + @noise * dice.normal()
+    [5.0 * (ramp(time, 2.0, 2.1) - ramp(time, 2.5, 2.6)), (bank / @rounding).round() * @rounding]
   })
 }
 
@@ -47,4 +57,60 @@ test "nor make swings that grow seem to fade" {
   case = case_between(flight, flight)
   expect figures(case, :damping) == (-0.02, -0.02) and figures(case, :period) == (3, 3)
   expect figures(case, :time_to_half) == (none, none)
+}
+
+type Damping = Int where -30 <= it <= 300  // In thousandths.
+type Drift = Int where -200 <= it <= 200   // In tenths of a degree a second.
+type Period = Int where 30 <= it <= 80     // In tenths of a second.
+type Cycles = Int where 3 <= it <= 10
+type Noise = Int where 0 <= it <= 100  // In thousandths of a degree.
+
+data Flight { damping: Damping, drift: Drift, period: Period, cycles: Cycles }
+
+fn Flight.roll(self) -> Roll {
+  Roll {
+    damping: F64(@damping) / 1000.0,
+    drift: F64(@drift) / 10.0,
+    period: F64(@period) / 10.0,
+    seconds: 2 + @cycles * @period / 10,
+  }
+}
+
+test "a drift at any steady rate changes neither period nor damping, in either file" (
+  flight: Flight,
+  other_drift: Drift,
+) {
+  set_time_limit(120s)
+  roll = flight.roll()
+  for drift in [roll.drift, F64(other_drift) / 10.0] {
+    case = case_between(roll, Roll { ..roll, drift })
+    for (metric, right, slack) in [
+      (Metric.damping, roll.damping, 0.005),
+      (Metric.period, roll.period, 0.05),
+    ] {
+      expect figures(case, metric) is (some(flown), some(simulated))
+        and F64(flown).is_near(right, slack)
+        and F64(simulated).is_near(right, slack)
+    }
+  }
+}
+
+test "nor does it make an exact model's depart, with noise, rounding or no swings at all" (
+  flight: Flight,
+  noise: Noise,
+  seed: u16,
+) {
+  set_time_limit(120s)
+  for (size, rounding) in [(3.0, 0.001), (3.0, 0.1), (0.3, 0.001), (0.0, 0.001), (0.0, 0.1)] {
+    exact = Roll { ..flight.roll(), size, drift: F64(flight.drift) / 9.9 }
+    case = case_between(Roll { ..exact, noise: F64(noise) / 1000.0, rounding, seed }, exact)
+    expect case.assess().outcomes[1].measurements[2..4].all(it => it.status != :departs)
+  }
+}
+
+test "nor excuse damping that's plainly wrong, in a noisy flight" (flight: Flight, seed: u16) {
+  set_time_limit(120s)
+  flown = Roll { ..flight.roll(), damping: F64(flight.damping) / 2000.0, noise: 0.03, seed }
+  case = case_between(flown, Roll { ..flown, damping: flown.damping + 0.08, noise: 0.0 })
+  expect case.assess().outcomes[1].measurements[Int(Metric.damping)].status == :departs
 }
