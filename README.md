@@ -133,6 +133,11 @@ loaded, and each measured figure has to lie within its own range for noise.
   or a reading that's out of tolerance still counts, as does a still simulator where the flight moves.
 - **Lag and overshoot are "Not judged" where noise could explain the difference,** even if the figures
   are outside their tolerance.
+- **A drift is taken to be straight.** Period and damping are measured once the straight line that best
+  fits under each recording's swings is taken out, so one at a steady rate changes neither. Whatever
+  curves is left in, and can pass a wrong model or blame a good one. Under swings of 3 deg, a drift
+  whose rate grows by 0.1 deg/s each second turned a damping of 0.10 into 0.09, or 0.14 the other way.
+  Lag, overshoot and the traces keep their drift.
 - **Slow noise may be taken for the airplane's motion,** since swings within the trace's tolerance are
   still judged. A wander of 0.15 deg on a well-damped step of 10 deg can make an exact model depart.
 - **A window should open while the airplane is steady,** as a whole flight should. Lag and overshoot are
@@ -185,7 +190,8 @@ loaded, and each measured figure has to lie within its own range for noise.
   oscillates, that level may also be out by its last row's change. A figure that's left in doubt isn't
   judged, as below.
 - **A swing is too faint** unless it's over 1% of the response's travel, and ten times the noise that's
-  left after smoothing, and twice the readings' rounding. The noisier recording sets the limit for
+  left after smoothing, and twice the readings' rounding. That travel leaves out the drift, unless only
+  one recording has swings. The noisier recording sets the limit for
   both. In one of them, the largest swing also has to be over seven times the noise before smoothing.
   Without two such swings in a row, period and damping are "Not judged", which neither departs nor
   stops a pass. The page and the report say why. Near the limit:

@@ -38,24 +38,35 @@ fn figures(case: Case, metric: Metric) -> (Number?, Number?) {
   (found.flight, found.simulator)
 }
 
+fn is_about(found: (Number?, Number?), right: (F64, F64), slack: F64) -> Bool {
+  found is (some(flown), some(simulated))
+    and F64(flown).is_near(right.0, slack)
+    and F64(simulated).is_near(right.1, slack)
+}
+
+fn expect_figures(case: Case, damping: (F64, F64), period: F64) {
+  expect is_about(figures(case, :damping), damping, 0.005)
+  expect is_about(figures(case, :period), (period, period), 0.05)
+}
+
 test "a drift doesn't pass wrong damping" {
   flight = Roll { damping: 0.1, drift: -1.0 }
   case = case_between(flight, Roll { ..flight, damping: 0.07 })
-  expect figures(case, :damping) == (0.1, 0.07) and figures(case, :period) == (3, 3)
+  expect_figures(case, (0.1, 0.07), 3.0)
   expect case.assess().verdict == :departs
 }
 
 test "nor blame damping that's within its tolerance" {
   flight = Roll { damping: 0.1, drift: 1.0 }
   case = case_between(flight, Roll { ..flight, damping: 0.11 })
-  expect figures(case, :damping) == (0.1, 0.11) and figures(case, :period) == (3, 3)
+  expect_figures(case, (0.1, 0.11), 3.0)
   expect case.assess().verdict == :agrees
 }
 
 test "nor make swings that grow seem to fade" {
   flight = Roll { damping: -0.02, drift: 1.0, size: 2.0, seconds: 11 }
   case = case_between(flight, flight)
-  expect figures(case, :damping) == (-0.02, -0.02) and figures(case, :period) == (3, 3)
+  expect_figures(case, (-0.02, -0.02), 3.0)
   expect figures(case, :time_to_half) == (none, none)
 }
 
@@ -84,14 +95,7 @@ test "a drift at any steady rate changes neither period nor damping, in either f
   roll = flight.roll()
   for drift in [roll.drift, F64(other_drift) / 10.0] {
     case = case_between(roll, Roll { ..roll, drift })
-    for (metric, right, slack) in [
-      (Metric.damping, roll.damping, 0.005),
-      (Metric.period, roll.period, 0.05),
-    ] {
-      expect figures(case, metric) is (some(flown), some(simulated))
-        and F64(flown).is_near(right, slack)
-        and F64(simulated).is_near(right, slack)
-    }
+    expect_figures(case, (roll.damping, roll.damping), roll.period)
   }
 }
 

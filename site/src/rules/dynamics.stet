@@ -61,8 +61,10 @@ type Shape = step | pulse
 pub fn measure(flight: Curves, simulator: Curves, tolerance: F64) -> (Dynamics, Dynamics) {
   var flown = Response(flight, tolerance), simulated = Response(simulator, tolerance)
   found = find_swings(flown, simulated)
-  flown.oscillation = found.0.map(it => oscillation_of(it))
-  simulated.oscillation = found.1.map(it => oscillation_of(it))
+  flown.oscillation = found.without_drift.0.map(it => oscillation_of(it))
+  simulated.oscillation = found.without_drift.1.map(it => oscillation_of(it))
+  flown.center = found.as_recorded.0.map(it => oscillation_of(it).center())
+  simulated.center = found.as_recorded.1.map(it => oscillation_of(it).center())
 
   // As with swings, a response that's near the limit could count in just one of them by chance.
   is_plain = max(flown.travel(), simulated.travel()) > 3.0 * max(flown.blur, simulated.blur)
@@ -71,22 +73,32 @@ pub fn measure(flight: Curves, simulator: Curves, tolerance: F64) -> (Dynamics, 
   (flown.dynamics(shape), simulated.dynamics(shape))
 }
 
+// Each pair is the flight's and the simulator's. Period and damping leave the drift out, but it's
+// part of an overshoot.
+data Found { as_recorded: (Swings?, Swings?), without_drift: (Swings?, Swings?) }
+
+fn swings_in(flight: Motion, simulator: Motion) -> Found {
+  as_recorded = swings.find(flight, simulator)
+  Found { without_drift: swings.find_without_drift(flight, simulator, as_recorded), as_recorded }
+}
+
 // Both are searched over the same part of the maneuver, or one could have more time to swing.
 // That's once both controls are at rest or while they're held before that, and the longer is tried
 // first.
-fn find_swings(flown: Response, simulated: Response) -> (Swings?, Swings?) {
+fn find_swings(flown: Response, simulated: Response) -> Found {
   lead = if flown.control_noise() <= simulated.control_noise() { flown } else { simulated }
-  input = lead.input else return swings.find(flown.whole_motion(), simulated.whole_motion())
+  input = lead.input else return swings_in(flown.whole_motion(), simulated.whole_motion())
   rest = max(flown.time_to_rest(), simulated.time_to_rest())
   at_rest = Hold { from: rest, to: F64.infinity() }
   held = signal.longest_hold(lead.control, Input { ..input, rest: input.onset + rest })
   is_held_longer = lead.curve.all(point => point.time < input.onset + rest + held.seconds())
-  for hold in if is_held_longer { [held, at_rest] } else { [at_rest, held] } {
-    found = swings.find(flown.motion(hold, input), simulated.motion(hold, input))
-    if found is not (none, none) { return found }
+  (first, second) = if is_held_longer { (held, at_rest) } else { (at_rest, held) }
+  found = swings_in(flown.motion(first, input), simulated.motion(first, input))
+  if found.as_recorded is not (none, none) or found.without_drift is not (none, none) {
+    return found
   }
 
-  (none, none)
+  swings_in(flown.motion(second, input), simulated.motion(second, input))
 }
 
 type Response {
@@ -97,6 +109,7 @@ type Response {
   blur: F64,
   trim: F64,
   oscillation: Oscillation? = none,
+  center: F64? = none,  // The level that it swings about, if it does.
 }
 
 fn Response.new(curves: Curves, tolerance: F64) -> Response {
@@ -126,9 +139,7 @@ fn Response.whole_motion(self) -> Motion {
   Motion(@curve, @curve.first()?.time else 0.0, F64.infinity(), @rounded_by)
 }
 
-fn Response.settled(self) -> F64 {
-  @oscillation?.center() else signal.closing_level(@curve) else 0.0
-}
+fn Response.settled(self) -> F64 { @center else signal.closing_level(@curve) else 0.0 }
 
 fn Response.travel(self) -> F64 { signal.reach(@curve, @trim) }
 
@@ -170,14 +181,14 @@ fn Response.overshoot(self, shape: Shape) -> Estimate? {
   // The level that it settles at is rounded too, and an error there changes both the swing and what
   // that's a share of.
   share = past / distance
-  error = max((@blur + @rounded_by) * max(1.0, share), @drift() * (1.0 + share))
+  error = max((@blur + @rounded_by) * max(1.0, share), @creep() * (1.0 + share))
   Estimate { value: 100.0 * share, doubt: 100.0 * error / distance }
 }
 
 // If it's still moving at the end, its closing level is only known to within a row's worth of that.
-fn Response.drift(self) -> F64 {
+fn Response.creep(self) -> F64 {
   last = signal.changes(@curve.last_items(2)).first() else return 0.0
-  if @oscillation is none { last.abs() + @rounded_by } else { 0.0 }
+  if @center is none { last.abs() + @rounded_by } else { 0.0 }
 }
 
 fn oscillation_of(found: Swings) -> Oscillation {

@@ -96,8 +96,22 @@ pub fn resolution(curve: [Point]) -> F64 {
   steps.filter(step => step > 0.0).min_by(step => step.ordered_bits()) else 0.0
 }
 
-// The same, if the curve ever jolts, as a rounded one does. A straight ramp has a smallest change
-// too, but that says nothing of its sensor. A change of over `most` is taken to be real.
+// A steep drift makes every change large, but rounding still shows in how one differs from the
+// next.
+pub fn resolution_despite_drift(curve: [Point]) -> F64 {
+  steps = changes(curve)
+  var least = resolution(curve)
+  for i in 1..steps.size {
+    // Readings are whole millionths, so anything finer is the floats' own error.
+    difference = (steps[i] - steps[i - 1]).abs()
+    if difference > 0.0000005 { least = min(least, difference) }
+  }
+
+  least
+}
+
+// The resolution, if the curve ever jolts, as a rounded one does. A straight ramp has a smallest
+// change too, but that says nothing of its sensor. A change of over `most` is taken to be real.
 pub fn rounding(curve: [Point], most: F64) -> F64 {
   smallest = resolution(curve)
   steps = changes(curve)

@@ -1,4 +1,5 @@
 // Finds the swings that follow the control's input, and leaves out those that are too faint to use.
+import ./drift
 import ./signal { Point }
 
 // A swing is too faint unless it's over this many times the noise that's left after smoothing, and
@@ -51,6 +52,55 @@ pub fn find(flight: Motion, simulator: Motion) -> (Swings?, Swings?) {
   }
 
   (flown, simulated)
+}
+
+// The same once each recording's drift is taken out, given what `find` found with it left in. The
+// drift is fitted to the swings, and they're then found again, twice over.
+pub fn find_without_drift(
+  flight: Motion,
+  simulator: Motion,
+  as_recorded: (Swings?, Swings?),
+) -> (Swings?, Swings?) {
+  var rates = (0.0, 0.0), found = copy as_recorded
+
+  // A drift that's steeper than the swings leaves no turn to start from.
+  if count(found) < 2 {
+    trends = (drift.trend(flight.curve), drift.trend(simulator.curve))
+    uncovered = find(flight.without_drift(trends.0), simulator.without_drift(trends.1))
+    if count(uncovered) > count(found) { (rates, found) = (trends, uncovered) }
+  }
+
+  for _ in 0..2 {
+    if count(found) == 0 { break }
+    rates = (flight.drift_under(found.0) else rates.0, simulator.drift_under(found.1) else rates.1)
+    found = find(flight.without_drift(rates.0), simulator.without_drift(rates.1))
+  }
+
+  // Swings that only one has must stand out from all of its travel, or any wander in a long climb
+  // would count against the model.
+  if count(found) != 1 { return found }
+  find(
+    Motion { ..flight.without_drift(rates.0), travel: flight.travel },
+    Motion { ..simulator.without_drift(rates.1), travel: simulator.travel },
+  )
+}
+
+fn count(found: (Swings?, Swings?)) -> Int { Int(found.0 is not none) + Int(found.1 is not none) }
+
+fn Motion.drift_under(self, found: Swings?) -> F64? {
+  drift.under_swings(@curve, (try found).turns)
+}
+
+fn Motion.without_drift(self, rate: F64) -> Motion {
+  curve = drift.taken_out(@curve, rate)
+  start = curve.first()?.value else 0.0
+  (before, after) = (signal.reach(@curve, start), signal.reach(curve, start))
+  Motion {
+    curve,
+    noise: @noise,
+    rounded_by: max(@rounded_by, signal.resolution_despite_drift(@curve)),
+    travel: min(@travel, after + max(0.0, @travel - before)),
+  }
 }
 
 // Roughly how long a swing takes. It's the quicker of the two, so that neither is smoothed away,
