@@ -47,3 +47,84 @@ test "an altitude that jumps by 360 still departs" {
   assessed = case_from(flight, run).assess()
   expect assessed.verdict == :departs and assessed.outcomes[1].comparison.worst_error() == 360
 }
+
+type Bearing = Int where 0 <= it < 360
+type Degrees = Int where -700 <= it <= 700
+type Tenths = Int where -30 <= it <= 30
+type Second = Int where 1 <= it <= 17
+
+table Compass | lowest: F64 {
+  from_north  | 0.0
+  signed      | -180.0
+}
+
+// The Heading turns by `by` in 10 s. It's lost from one time to another.
+data Turn {
+  by: Degrees,
+  ahead_by: Tenths,
+  late_by: Tenths,
+  lost: (Second, Second)?,
+  compass: Compass,
+}
+
+// The bearing is added to both channels, so that a control wraps too. With none, they're in a unit
+// that doesn't wrap.
+fn Turn.csv(self, extra_seconds: Int, rows_a_second: Int, bearing: Bearing?) -> Text {
+  unit = if bearing is none { "units" } else { "deg" }
+  text = csv_from(
+    "Aileron ({unit}),Heading ({unit})",
+    -extra_seconds,
+    18 + extra_seconds,
+    rows_a_second,
+    time => {
+      since = time - F64(@late_by) / 50.0
+      heading = F64(@ahead_by) / 10.0 + F64(@by) * ramp(since, 2.0, 12.0)
+      is_lost = @lost is some((from, to)) and F64(from) < time < F64(to)
+      [control, shown] = [aileron(since), heading].map(angle => {
+        bearing.map(it => wrapped(angle + F64(it), lowest: @compass.lowest)) else angle
+      })[..] else panic("there are two")
+
+      [control, if is_lost { 9999.0 } else { shown }]
+    },
+  )
+
+  text.replace("9999.000000", "")
+}
+
+fn case_on(bearing: Bearing?, flown: Turn, simulated: Turn) -> Case {
+  var case = case_from(flown.csv(0, 20, bearing), simulated.csv(1, 25, bearing))
+  case.review.channels[1].tolerance = 1.5
+  case
+}
+
+test "a turn is judged the same on any bearing, and as it would be if it didn't wrap" (
+  bearing: Bearing,
+  flown: Turn,
+  simulated: Turn,
+  error: Tenths,
+) {
+  set_time_limit(120s)
+  run = Turn { ..simulated, by: (flown.by + error).clamp(-700, 700) }
+  (plain, wrapping) = (case_on(none, flown, run), case_on(bearing, flown, run))
+  (right, found) = (plain.assess(), wrapping.assess())
+  expect wrapping.review.channels[0].tolerance == plain.review.channels[0].tolerance
+  expect found.verdict == right.verdict and findings(wrapping) == findings(plain)
+  for i, outcome in found.outcomes {
+    expect outcome.comparison.stretches() == right.outcomes[i].comparison.stretches()
+    expect outcome.measurements == right.outcomes[i].measurements
+  }
+}
+
+test "a run that doesn't turn at all is out by the whole of the flight's turn" (bearing: Bearing) {
+  flown = Turn { by: 360, ahead_by: 0, late_by: 0, lost: none, compass: :from_north }
+  heading = case_on(bearing, flown, Turn { ..flown, by: 0 }).assess().outcomes[1]
+  expect heading.comparison.worst_error() == -360
+}
+
+test "a turn before the window counts for nothing in it" (bearing: Bearing, by: Degrees) {
+  flown = Turn { by, ahead_by: 0, late_by: 0, lost: none, compass: :from_north }
+  last = Bearing.of((bearing + by).floor_mod(360))
+  var case = case_from(flown.csv(0, 20, bearing), Turn { ..flown, by: 0 }.csv(1, 25, last))
+  case.set_window(13, 18)
+  expect case.assess().outcomes[1].comparison.worst_error() == 0
+}
