@@ -81,6 +81,22 @@ or take it from the zoomed charts. One that's under 2 s long, or reaches beyond 
 - The charts open on the window, and "Show all" shows the rest, dimmed. The report's charts show the
   window, and its conclusion says how many of the flight's seconds were judged.
 
+## Angles that wrap
+
+**A channel whose unit is deg, degs, degree, degrees or ° is taken for an angle,** whatever its name. In
+each file, it's taken to go the short way round from one reading to the next. So a turn from 350 to 10
+is compared, measured and drawn as one from 350 to 370. The run is put on the turn that's nearest the
+flight's at the start of what's judged, and again after a gap in either. One file may read 0 to 360, and
+the other −180 to 180.
+
+Wherever that changes a reading, the channel's result says "Wraps at a full turn", and the report names
+the channel and the first such time, under its table of channels.
+
+- An error of a whole number of turns isn't seen in such a channel, if it's there from the start or comes
+  in one row or one gap. That's so even if it's no angle, as with a temperature in "deg".
+- A real change of over 180 deg in one row is read as a smaller one the other way.
+- An angle in radians, or with no unit in the flight's file, doesn't wrap. It departs where it jumps.
+
 ## The rules that it keeps
 
 The proofs start from the recordings as they've been read, and end at the verdict and the report's
@@ -102,7 +118,7 @@ In this table, "the judged time" is the window, ends included, or the whole flig
 
 | Rule | Proved | Not covered |
 |-|-|-|
-| One time shift applies to all channels, and time is never stretched | Each channel that isn't left out is compared with the simulator column that it's paired with. Every simulator sample is moved by the maneuver's zero, its one shift and its channel's offset, and by nothing else. The flight isn't moved. A new maneuver has every channel of the flight, with none left out. | |
+| One time shift applies to all channels, and time is never stretched | Each channel that isn't left out is compared with the simulator column that it's paired with. Every simulator sample is moved by the maneuver's zero, its one shift and its channel's offset, and by nothing else. The flight isn't moved. The one exception is that readings in degrees may have whole turns added, and the channel is then marked as one that wraps. A new maneuver has every channel of the flight, with none left out. | How many turns are added, and the report's words about it, are only tested. The rows below speak of the readings with those turns. |
 | A gap never counts as agreement | A maneuver passes only if both recordings cover all of the judged time, in each compared channel. A gap is exactly the time beside a blank, beyond a file's ends, or in a step of over 1.5 s or over 1.5 times the file's median step. So one missing row is a gap, if at least half of the steps keep to the file's rate. | The gaps' total length is only tested. |
 | A pass means that the traces agree | The traces are within tolerance at each end of the judged time, and at every sample of either in it. Between samples, each is read on a straight line, and they're within tolerance there too, give or take a millionth. | |
 | A pass means that the dynamics agree, where they're judged | In a channel whose role asks for dynamics, a figure that departs or is "Not measured" stops a pass. Nothing is measured across a gap in the channel or its control. Each figure is held to its own tolerance, and one that only one recording has departs, unless the sensor was still, as below. | A figure that's "Not judged" doesn't stop a pass, even if it's outside its tolerance. |

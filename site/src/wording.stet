@@ -32,6 +32,7 @@ pub fn summary(outcome: Outcome) -> Text {
   if compared.status() == :agrees { parts.push("Within {tolerance}") }
   if outcome.has_measurement_that(:departs) { parts.push("Dynamics differ") }
   if outcome.has_measurement_that(:gap) { parts.push("Dynamics not measured") }
+  if outcome.wraps_from is not none { parts.push("Wraps at a full turn") }
   parts.join(" · ")
 }
 
@@ -68,6 +69,14 @@ fn why_not_judged(outcome: Outcome, metrics: [Metric]) -> Text? {
   names = listed(faint.map(it => it.metric.label.lower_ascii()))
   place = if outcome.comparison.window is none { "" } else { " in the window" }
   "{outcome.channel.name} is not judged on {names}{place}. {explanation(first.metric, try first.faintness)}"
+}
+
+// Says where readings had whole turns added, if any did.
+pub fn wraps(outcomes: [Outcome]) -> Text {
+  places =
+    outcomes.filter_map(it => "{it.channel.name} from {number.clock_time(try it.wraps_from)}")
+  if places.is_empty() { return "" }
+  "An angle that wraps is compared and drawn with whole turns of 360 deg added or taken away. That was done in {listed(places)}."
 }
 
 // What a pass has shown the simulator to be within.

@@ -61,3 +61,17 @@ pub fn slow_pull_csv(
     [8.0 * ramp(time, 2.0, 42.0) - 1.0, first + (last - first) * ramp(time - late_by, 2.0, 42.0)]
   })
 }
+
+// It reads at least `lowest`, and under 360 more.
+pub fn wrapped(angle: F64, lowest: F64 = 0.0) -> F64 {
+  angle - 360.0 * ((angle - lowest + 0.0000001) / 360.0).floor()
+}
+
+pub fn aileron(time: F64) -> F64 { 3.0 * ramp(time, 2.0, 2.2) - 1.0 }
+
+// The Heading turns right from 350 to 10 deg.
+pub fn through_north(from: Int, to: Int, ahead_by: F64) -> Text {
+  csv_from("Aileron (deg),Heading (deg)", from, to, 20, time => {
+    [aileron(time), wrapped(350.0 + ahead_by + 20.0 * ramp(time, 2.0, 6.0))]
+  })
+}

@@ -54,7 +54,7 @@ fn row_html(row: [Text]) -> Html { "<tr>{row.map(cell => cell_html(cell))}</tr>\
 
 fn chart_html(outcome: Outcome, evidence: Evidence) -> Html {
   times = plot.judged_time(outcome.comparison)
-  recorded = evidence.simulator.trace(outcome.channel.source).moved(evidence.zero, 0)
+  recorded = outcome.run.moved(evidence.zero, 0)
   shapes = plot.draw(outcome.comparison, recorded, times, :traces)
   ticks = times.ticks(8)
   grid = shapes.ticks.map(tick => value_tick_html(tick))

@@ -243,6 +243,7 @@ fn channels(review: Review, outcomes: [Outcome]) -> Table {
         outcome.map(it => wording.summary(it)) else "Not compared",
       ]
     }),
+    note: wording.wraps(outcomes),
   }
 }
 

@@ -1,5 +1,6 @@
 // Applies a review to a pair of recordings, and reaches the verdict.
 import ./alignment
+import ./angles
 import ./comparison { Comparison, Status, Stretch }
 import ./measurement { Measurement }
 import ./number { Number }
@@ -7,6 +8,7 @@ import ./outside
 import ./recording { Recording }
 import ./review { Channel, Review, Role }
 import ./span { Span }
+import ./trace { Trace }
 
 pub table Verdict | label: Str                               | is_pass: Bool {
   agrees          | "Agrees"                                 | true
@@ -27,11 +29,15 @@ claim every verdict: Verdict {
 }
 
 // What was found for the channel at `index` in the review. What's `outside` the window has no say
-// in the verdict.
+// in the verdict. `run` is the simulator's column before the zero and the allowances. If the
+// channel is an angle that wraps, `wraps_from` is the flight's time at which a turn was first
+// added.
 pub data Outcome {
   key index: Size,
   channel: Channel,
   comparison: Comparison,
+  run: Trace,
+  wraps_from: Number? = none,
   measurements: List<Measurement> = [],
   outside: List<Stretch> = [],
 }
@@ -75,16 +81,21 @@ pub fn Outcome.status(self) -> Status {
 pub data Assessment { outcomes: List<Outcome>, verdict: Verdict }
 
 // Whether an outcome compares a channel's own traces over the review's window, with nothing done to
-// the simulator's but the review's zero, its one shift and that channel's offset.
+// the simulator's but the review's zero, its one shift and that channel's offset. Either may have
+// had whole turns added, if it's in degrees and the outcome says that it wraps.
 spec fn Outcome.follows(self, review: Review, flight: Recording, simulator: Recording) -> Bool {
   review.channels.get(@index) == @channel
     and @channel.role != :left_out
     and @comparison.tolerance == @channel.tolerance
     and @comparison.window?.from == review.window?.from
     and @comparison.window?.to == review.window?.to
-    and @comparison.flight == flight.trace(@channel.name)
+    and angles.stands_for(@comparison.flight, flight.trace(@channel.name), @channel.unit)
+    and angles.stands_for(@run, simulator.trace(@channel.source), @channel.unit)
+    and (@wraps_from is not none
+      or @comparison.flight.samples == flight.trace(@channel.name).samples
+        and @run.samples == simulator.trace(@channel.source).samples)
     and @comparison.simulator.is_moved_from(
-      simulator.trace(@channel.source),
+      @run,
       review.zero_time() + review.shift.amount(),
       @channel.offset.amount(),
     )
@@ -211,7 +222,7 @@ pub fn assess(review: Review, flight: Recording, simulator: Recording) -> Assess
 
   var outcomes = List<Outcome>()
   control =
-    lead_control(review, flight).map(it => compare_as_allowed(it, review, flight, simulator))
+    lead_control(review, flight).map(it => compare_as_allowed(it, review, flight, simulator).0)
   spec lead = lead_control(review, flight)
   shared = shared_time(review, flight, simulator)
   for index, channel in review.channels {
@@ -223,10 +234,18 @@ pub fn assess(review: Review, flight: Recording, simulator: Recording) -> Assess
     }
 
     if channel.role == :left_out { continue }
-    compared = compare_as_allowed(channel, review, flight, simulator)
+    (compared, run) = compare_as_allowed(channel, review, flight, simulator)
     measurements = measurements_of(channel, compared, control, review)
     unjudged = outside.stretches(compared, shared)
-    outcomes.push(Outcome { index, channel, comparison: compared, measurements, outside: unjudged })
+    outcomes.push(Outcome {
+      index,
+      channel,
+      comparison: compared,
+      run,
+      wraps_from: first_wrap(channel, compared, run, review, flight, simulator),
+      measurements,
+      outside: unjudged,
+    })
   }
 
   Assessment { verdict: verdict_on(outcomes, review), outcomes }
@@ -244,20 +263,55 @@ pub fn shared_time(review: Review, flight: Recording, simulator: Recording) -> S
   span.between(max(flight.start, simulator.start + shift), min(flight.end, simulator.end + shift))
 }
 
+// A channel of the flight, as it's compared.
+pub fn flight_trace(channel: Channel, flight: Recording) -> Trace {
+  angles.unwrapped(flight.trace(channel.name), channel.unit)
+}
+
+// The run's column for it, as that's compared with this time shift. It's still on its own clock.
+pub fn run_beside(
+  flown: Trace,
+  channel: Channel,
+  review: Review,
+  simulator: Recording,
+  shift: Number,
+) -> Trace {
+  start = review.window?.from else flown.start()
+  angles.unwrapped_beside(
+    simulator.trace(channel.source),
+    channel.unit,
+    flown,
+    review.zero_time() + shift,
+    start,
+  )
+}
+
 fn compare_as_allowed(
   channel: Channel,
   review: Review,
   flight: Recording,
   simulator: Recording,
-) -> Comparison {
-  shift = review.zero_time() + review.shift.amount()
-  moved = simulator.trace(channel.source).moved(shift, channel.offset.amount())
-  comparison.compare(
-    flight.trace(channel.name),
-    moved,
-    channel.tolerance,
-    window: review.window_span(),
-  )
+) -> (Comparison, Trace) {
+  flown = flight_trace(channel, flight)
+  run = run_beside(flown, channel, review, simulator, review.shift.amount())
+  moved = run.moved(review.zero_time() + review.shift.amount(), channel.offset.amount())
+  (comparison.compare(flown, moved, channel.tolerance, window: review.window_span()), run)
+}
+
+fn first_wrap(
+  channel: Channel,
+  compared: Comparison,
+  run: Trace,
+  review: Review,
+  flight: Recording,
+  simulator: Recording,
+) -> Number? {
+  if not angles.is_in_degrees(channel.unit) { return none }
+  in_flight = angles.first_turned(compared.flight, flight.trace(channel.name))
+  in_run = angles.first_turned(run, simulator.trace(channel.source))
+  [in_flight, in_run.map(time => time + review.zero_time() + review.shift.amount())]
+    .filter_map(it => it)
+    .min()
 }
 
 fn measurements_of(
@@ -279,7 +333,7 @@ pub fn lead_control(review: Review, flight: Recording) -> Channel? {
   window = review.window_span()
   controls = review.channels.filter(channel => channel.role == :control)
   controls.min_by(control => {
-    flown = flight.trace(control.name)
+    flown = flight_trace(control, flight)
     input = alignment.input_of(flown, window: window)
     travel = window.map(it => flown.travel_in(it)) else flown.travel()
     (input is none or travel <= control.tolerance, input?.onset else F64.infinity())

@@ -1,6 +1,7 @@
 // Says why a channel departs, by trying the innocent explanations before blaming the model. This
 // only advises. Nothing here changes a verdict until the engineer accepts it as an allowance.
 import ./alignment
+import ./angles
 import ./assessment { Assessment, Outcome }
 import ./comparison { Comparison }
 import ./measurement { Measurement }
@@ -8,6 +9,7 @@ import ./number { Number }
 import ./recording { Recording }
 import ./review { Channel, Review }
 import ./span { Span }
+import ./trace { Trace }
 
 // With `input`, the controls themselves don't match, so nothing can be said about the model. With
 // `unknown_input`, too much of one is missing to tell whether they do.
@@ -95,16 +97,16 @@ fn doubt_about_controls(
 
 fn timing_of(review: Review, flight: Recording, simulator: Recording) -> Timing? {
   control = try assessment.lead_control(review, flight)
-  flown = flight.trace(control.name)
-  simulated = simulator.trace(control.source).moved(review.zero_time(), 0)
+  flown = assessment.flight_trace(control, flight)
+  simulated = angles.unwrapped(simulator.trace(control.source), control.unit)
   window = review.window_span()
-  shift = try alignment.shift_between(flown, simulated, window: window)
+  shift = try alignment.shift_between(flown, simulated.moved(review.zero_time(), 0), window: window)
   Timing {
     steady_until: try steady_until(control, review, flight),
     shift,
     control: comparison.compare(
       flown,
-      simulated.moved(shift, 0),
+      moved_run(flown, control, review, simulator, shift, 0),
       control.tolerance,
       window: window,
     ),
@@ -116,7 +118,7 @@ fn steady_until(lead: Channel, review: Review, flight: Recording) -> F64? {
   window = review.window_span()
   times = review.channels.filter_map(channel => {
     if channel.role != :control { return none }
-    flown = flight.trace(channel.name)
+    flown = assessment.flight_trace(channel, flight)
     travel = window.map(it => flown.travel_in(it)) else flown.travel()
     if channel != lead and travel <= channel.tolerance { return none }
     alignment.steady_until(flown, window: window)
@@ -169,8 +171,8 @@ fn starting_offset(
   review: Review,
   simulator: Recording,
 ) -> Number? {
-  shifted = simulator.trace(outcome.channel.source).moved(review.zero_time() + timing.shift, 0)
   (flown, window) = (outcome.comparison.flight, review.window_span())
+  shifted = moved_run(flown, outcome.channel, review, simulator, timing.shift, 0)
   offset = try alignment.starting_offset(flown, shifted, timing.steady_until, window: window)
   tolerance = F64(outcome.channel.tolerance)
   number.rounded(offset, if tolerance == 0.0 { 6 } else { number.places_for(tolerance, 2) })
@@ -195,7 +197,19 @@ fn trial(
   shift: Number,
   offset: Number,
 ) -> Comparison {
-  moved = simulator.trace(outcome.channel.source).moved(review.zero_time() + shift, offset)
   (flown, window) = (outcome.comparison.flight, review.window_span())
+  moved = moved_run(flown, outcome.channel, review, simulator, shift, offset)
   comparison.compare(flown, moved, outcome.channel.tolerance, window: window)
+}
+
+fn moved_run(
+  flown: Trace,
+  channel: Channel,
+  review: Review,
+  simulator: Recording,
+  shift: Number,
+  offset: Number,
+) -> Trace {
+  assessment.run_beside(flown, channel, review, simulator, shift)
+    .moved(review.zero_time() + shift, offset)
 }

@@ -1,5 +1,6 @@
 // Makes a first guess at a review, for the engineer to correct.
 import ./allowance { Allowance, Margin }
+import ./angles
 import ./number { Number }
 import ./recording { Column, Recording }
 import ./review { Channel, Review, Role }
@@ -99,6 +100,6 @@ fn first_channel(column: Column, simulator: Recording) -> Channel {
 
 // This is rounded to one digit, so that it looks like the guess that it is.
 fn tenth_of_travel(column: Column) -> Margin {
-  tenth = F64(column.trace.travel()) / 10.0
+  tenth = F64(angles.unwrapped(column.trace, column.unit).travel()) / 10.0
   number.rounded(tenth, number.places_for(tenth, 1))
 }

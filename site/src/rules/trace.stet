@@ -303,3 +303,22 @@ pub fn Trace.moved(self, shift: Number, offset: Number) -> Trace {
     @samples.map(it => Sample { time: it.time + shift, value: it.value.map(v => v + offset) })
   Trace { samples, longest_step: @longest_step }
 }
+
+// Each reading is raised by its own amount, and keeps its time.
+pub fn Trace.raised(self, amounts: [Number]) -> Trace {
+  require amounts.size == @samples.size
+  claim result.longest_step == @longest_step and result.samples.size == @samples.size
+  claim every i, sample in @samples {
+    result.samples[i].time == sample.time and match sample.value {
+      some(value) => result.samples[i].value is some(raised) and raised == value + amounts[i]
+      none => result.samples[i].value is none
+    }
+  }
+
+  samples = List.filled_by(@samples.size, i => Sample {
+    time: @samples[i].time,
+    value: @samples[i].value.map(value => value + amounts[i]),
+  })
+
+  Trace { samples, longest_step: @longest_step }
+}

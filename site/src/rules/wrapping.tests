@@ -1,22 +1,8 @@
 // Angles that wrap, as a heading does at north.
 import ../examples/cases { Case, case_from }
-import ../examples/ramps { csv_from, ramp }
+import ../examples/ramps { aileron, csv_from, ramp, through_north, wrapped }
 import ./diagnosis { Cause }
 import ./number { Number }
-
-// It reads at least `lowest`, and under 360 more.
-fn wrapped(angle: F64, lowest: F64 = 0.0) -> F64 {
-  angle - 360.0 * ((angle - lowest + 0.0000001) / 360.0).floor()
-}
-
-fn aileron(time: F64) -> F64 { 3.0 * ramp(time, 2.0, 2.2) - 1.0 }
-
-// The Heading turns right from 350 to 10 deg.
-fn through_north(from: Int, to: Int, ahead_by: F64) -> Text {
-  csv_from("Aileron (deg),Heading (deg)", from, to, 20, time => {
-    [aileron(time), wrapped(350.0 + ahead_by + 20.0 * ramp(time, 2.0, 6.0))]
-  })
-}
 
 fn findings(case: Case) -> List<(Cause, Number?)> {
   diagnosed = diagnosis.diagnose(case.assess(), case.review, case.flight, case.simulator)

@@ -5,7 +5,6 @@ import ../drawing/plot { Mode, Plot }
 import ../rules/assessment { Outcome }
 import ../rules/comparison { Comparison }
 import ../rules/number { Number }
-import ../rules/recording { Recording }
 import ../rules/review { Fault }
 import ../rules/span { Span }
 import ../wording
@@ -13,7 +12,6 @@ import ./timeline
 
 pub view Chart(
   outcome: Outcome,
-  simulator: Recording,
   zero: Number,
   times: timeline.timeline,
   mode: Mode,
@@ -22,8 +20,7 @@ pub view Chart(
   on.fault,
 ) {
   live channel = outcome.channel
-  live source = @channel.source
-  live column = simulator.trace(@source)
+  live column = outcome.run
   live recorded = if zero == 0 { @column } else { @column.moved(zero, 0) }
   live shapes =
     plot.draw(outcome.comparison, @recorded, times.shown, mode, outside: outcome.outside)
@@ -61,9 +58,9 @@ pub view Chart(
 }
 
 // All that's judged, with nothing to press or point at.
-pub view StillChart(outcome: Outcome, simulator: Recording, zero: Number, faults: [Fault]) {
+pub view StillChart(outcome: Outcome, zero: Number, faults: [Fault]) {
   live times = plot.judged_time(outcome.comparison)
-  live recorded = simulator.trace(outcome.channel.source).moved(zero, 0)
+  live recorded = outcome.run.moved(zero, 0)
   live shapes = plot.draw(outcome.comparison, @recorded, @times, :traces)
 
   <figure class="chart">

@@ -3,7 +3,6 @@ import icons { Icon }
 import ../drawing/plot { Mode }
 import ../rules/assessment { Outcome }
 import ../rules/number { Number }
-import ../rules/recording { Recording }
 import ../rules/review { Fault, Subject }
 import ./chart { Chart }
 import ./timeline
@@ -11,7 +10,6 @@ import ./timeline
 pub view Charts(
   outcomes: [Outcome],
   times: timeline.timeline,
-  simulator: Recording,
   zero: Number,
   faults: [Fault],
   is_preview: Bool,
@@ -56,7 +54,6 @@ pub view Charts(
     for outcome in outcomes {
       <Chart
         outcome={outcome}
-        simulator={simulator}
         zero={zero}
         times={times}
         mode={@mode}

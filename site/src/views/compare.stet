@@ -112,7 +112,6 @@ pub view Compare(
       <Charts
         outcomes={@outcomes}
         times={@times}
-        simulator={analysis.simulator}
         zero={@drawn.zero_time()}
         faults={analysis.review.faults}
         is_preview={@preview is not none}

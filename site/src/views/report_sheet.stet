@@ -48,12 +48,7 @@ pub view ReportSheet(maneuver: Maneuver, analysis: library.analysis, points: Lis
       <h3>"Traces"</h3>
       <Legend/>
       for outcome in analysis.assessed.outcomes {
-        <StillChart
-          outcome={outcome}
-          simulator={analysis.simulator}
-          zero={@evidence.zero}
-          faults={maneuver.review.faults}
-        />
+        <StillChart outcome={outcome} zero={@evidence.zero} faults={maneuver.review.faults}/>
       }
     </section>
   </article>

@@ -1,5 +1,5 @@
 import test_tabs { BrowserTab, css, open_tab }
-import ../examples/ramps { speed_falling_to, still_speed }
+import ../examples/ramps { speed_falling_to, still_speed, through_north }
 import ../steps { accept, accept_both, load }
 
 with test_tabs
@@ -151,4 +151,19 @@ test "a pass on traces only says so in the list, the heading and both reports" {
   expect tab.texts(css("[aria-current=true] .verdict, main .verdict")) == [label, label, label]
   expect tab.texts(css(".conclusion"))[0].starts_with("The simulator is within")
   expect download(tab).contains("<p class=\"passed\">{label}</p>")
+}
+
+test "both reports say where an angle wrapped, and only if one did" {
+  tab = open_tab("/")
+  tab.click("Report")
+  expect not download(tab).lower_ascii().contains("wraps")
+  load(tab, through_north(0, 10, 0.0), through_north(-1, 11, 0.3))
+  expect tab.texts(css(".chart .finding"))
+    == ["Within ±0.3 deg", "Within ±1.5 deg · Wraps at a full turn"]
+  expect tab.attribute(css(".chart:nth-of-type(2) .recorded"), "d") == ""
+  tab.click("Report")
+  note = "An angle that wraps is compared and drawn with whole turns of 360 deg added or taken away. That was done in Heading from 3.95 s."
+  expect cells(tab, "Channels")[12] == "+0.3 deg"
+  expect tab.texts(css(".report [aria-label=Channels] .muted")) == [note]
+  expect download(tab).contains(note)
 }
