@@ -1,0 +1,139 @@
+import random
+import test_tabs { BrowserTab, becomes_true, css, open_blank_tab, open_tab }
+import ./examples/ramps { speed_falling_to, step_csv }
+import ./steps { choose_file, enter, load, verdict }
+
+with test_tabs
+
+// A browser that has no examples.
+fn empty_tab() -> BrowserTab {
+  tab = open_blank_tab()
+  tab.store(:local, "has-visited", "true")
+  tab.visit("/")
+  tab
+}
+
+fn pick(tab: BrowserTab, item: Str) {
+  tab.click("More for this maneuver")
+  tab.click(item)
+}
+
+fn lists(tab: BrowserTab, verdicts: [Text]) -> Bool {
+  becomes_true(5s, () => tab.texts(css("nav .verdict")) == verdicts)
+}
+
+test "a maneuver that isn't open takes none of the memory that its recordings would" {
+  set_time_limit(240s)
+  (tab, long) = (empty_tab(), step_csv(0, 300))
+  var held = List<Int>()
+  for count in [2, 4] {
+    for _ in 0..count { load(tab, long, long) }
+    tab.reload()
+    expect lists(tab, List.filled(tab.count(css("nav button")), "Agrees"))
+    held.push(tab.memory())
+  }
+
+  // Four more maneuvers add less than one of their eight files.
+  expect held[1] - held[0] < long.size
+}
+
+type Change = open(place: Int) | tighten | loosen | new_run(is_exact: Bool) | delete | reload
+data Turn { change: Change, is_second_tab: Bool }
+
+// Each tab makes every kind of change once, in an order that the seed decides.
+fn shuffled_turns(seed: Int) -> List<Turn> {
+  changes: List<Change> = [
+    :open(1), :open(2), :tighten, :loosen, :new_run(true), :new_run(false), :delete, :reload,
+  ]
+  var turns = changes.flat_map(change => [
+    Turn { change, is_second_tab: false },
+    Turn { change, is_second_tab: true },
+  ])
+  var dice = random.new(seed)
+  dice.shuffle(edit turns)
+  turns
+}
+
+// A run is exact or ends 2 kt out, and the tolerance is 3 kt or 1 kt.
+data Expected { name: Text, is_exact: Bool = false, is_strict: Bool = false }
+
+fn Expected.verdict(self) -> Text {
+  if @is_strict and not @is_exact { "Departs" } else { "Agrees" }
+}
+
+test "no verdict is out of date, whatever two tabs do" {
+  set_time_limit(240s)
+  first = empty_tab()
+  var expected: List<Expected> = ["A", "B", "C"].map(name => Expected { name })
+  for it in expected {
+    load(first, speed_falling_to(140.0), speed_falling_to(138.0), name: it.name)
+  }
+
+  second = open_tab("/")
+  for turn in shuffled_turns(each(0..4)) {
+    tab = if turn.is_second_tab { second } else { first }
+    open = expected.find_where(it => tab.texts(css("h1")) == [it.name]) else panic("one is open")
+    match turn.change {
+      :open(place) => tab.click("Open {expected[place % expected.size].name}")
+      :tighten | :loosen => {
+        expected[open].is_strict = turn.change == :tighten
+        tab.click("Setup")
+        enter(tab, "Tolerance for Speed", if turn.change == :tighten { "1" } else { "3" })
+      }
+      :new_run(is_exact) => {
+        expected[open].is_exact = is_exact
+        pick(tab, "Load a new simulator run")
+        choose_file(
+          tab,
+          "Simulator run",
+          "run-1.csv",
+          speed_falling_to(if is_exact { 140.0 } else { 138.0 }),
+        )
+        tab.click("Replace the run")
+      }
+      :delete => {
+        expected.remove(open)
+        pick(tab, "Delete this maneuver")
+        tab.click("Delete")
+      }
+      :reload => tab.reload()
+    }
+
+    for watcher in [first, second] {
+      // A verdict may take a moment, but the old one doesn't stand in for it.
+      for i, it in expected {
+        expect watcher.texts(css("nav button:nth-child({i + 1}) .verdict"))
+          .all(shown => shown == it.verdict())
+        if watcher.texts(css("h1")) == [it.name] { expect verdict(watcher) == it.verdict() }
+      }
+    }
+
+    // After the first tab's change, the next one comes before the list has caught up.
+    if turn.is_second_tab { expect lists(first, expected.map(it => it.verdict())) }
+  }
+
+  for tab in [first, second] { expect lists(tab, expected.map(it => it.verdict())) }
+}
+
+test "a maneuver that the browser has no room for is refused, and the rest stay within reach" {
+  tab = empty_tab()
+  load(tab, speed_falling_to(140.0), speed_falling_to(140.0), name: "Kept")
+  tab.set_storage_full(true)
+  load(tab, speed_falling_to(140.0), speed_falling_to(130.0), name: "Refused")
+  expect tab.texts(css("dialog [role=alert]")) == [no_room]
+  tab.click("Cancel")
+  expect tab.texts(css("nav strong")) == ["Kept"]
+
+  pick(tab, "Load a new simulator run")
+  choose_file(tab, "Simulator run", "run-2.csv", speed_falling_to(130.0))
+  tab.click("Replace the run")
+  expect tab.texts(css("dialog [role=alert]")) == [no_room]
+  tab.reload()
+  expect tab.texts(css("nav strong")) == ["Kept"] and verdict(tab) == "Agrees"
+  pick(tab, "Delete this maneuver")
+  tab.click("Delete")
+  tab.reload()
+  expect tab.count(css("nav button")) == 0
+}
+
+const no_room = "This browser has no room for it, or won't let the page save. Delete a maneuver or free some disk space, and try again."
