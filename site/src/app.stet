@@ -19,9 +19,13 @@ view Page() {
           "Some of what's saved in this browser couldn't be read, so a maneuver may be missing from the list."
         </p>
       }
-      if library.open_id is some(id) and library.find(id) is some(maneuver) {
-        <Workspace key={id} id={id} maneuver={maneuver}/>
-      } else if not library.is_loading {
+      if library.open_id is some(id)
+          and library.find(id) is some(card)
+          and library.whole(card) is some(maneuver) {
+        <Workspace key={id} id={id} sources={card.sources} maneuver={maneuver}/>
+      } else if library.is_loading or library.open_id is not none {
+        <p class="muted" role="status">"Opening…"</p>
+      } else {
         <Welcome on.load={@is_loading_files = true}/>
       }
     </main>
@@ -41,7 +45,7 @@ view Welcome(on.load) {
     </p>
     <div class="row">
       <button class="primary" on.click={on.load()}>"Load two recordings"</button>
-      <button on.click={library.add_examples()}>"Bring back the examples"</button>
+      <button on.click={await library.add_examples()}>"Bring back the examples"</button>
     </div>
   </div>
 }

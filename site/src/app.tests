@@ -1,5 +1,5 @@
 import json
-import test_tabs { css, open_tab, role }
+import test_tabs { css, open_tab, role, wait }
 import ./examples/examples { Example }
 import ./examples/ramps { speed_falling_to, still_speed }
 import ./examples/springs { Spring }
@@ -13,6 +13,7 @@ test "the first visit shows the examples, each with its verdict" {
   tab = open_tab("/")
   expect tab.texts(css("nav strong"))
     == ["Elevator step", "Phugoid", "Roll response", "Dutch roll", "Part of a longer flight"]
+  wait(1s)
   expect tab.texts(css("nav .verdict"))
     == ["Departs", "Departs", "Departs", "Incomplete", "Agrees, with allowances"]
   expect tab.texts(css(".chart h2"))
@@ -33,11 +34,16 @@ test "a saved maneuver that was edited to break a limit isn't shown, and the pag
   source = Source { file_name: "a.csv", text: "t,Stick,Speed\n0,0,1\n1,0,1" }
   var forged = Maneuver("Forged", 9, source, source)
   forged.review.shift.accept(0.25, "Late")
+  (key, saved) = each(
+    ("cards/forged", json.encode(forged.card("lost"))),
+    ("maneuvers/forged", json.encode(forged)),
+  )
   tab = open_tab("/")
-  tab.store_file("maneuvers/forged", json.encode(forged).bytes)
+  tab.store_file(key, saved.bytes)
   tab.reload()
   expect tab.is_visible("Open Forged") and tab.count(role(:alert)) == 0
-  tab.store_file("maneuvers/forged", json.encode(forged).replace("0.25", "0.75").bytes)
+  tab.store_file("cards/forged", none)
+  tab.store_file(key, saved.replace("0.25", "0.75").bytes)
   tab.reload()
   expect not tab.is_visible("Open Forged") and tab.count(role(:alert)) == 1
 }

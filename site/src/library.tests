@@ -25,16 +25,19 @@ fn lists(tab: BrowserTab, verdicts: [Text]) -> Bool {
 test "a maneuver that isn't open takes none of the memory that its recordings would" {
   set_time_limit(240s)
   (tab, long) = (empty_tab(), step_csv(0, 300))
-  var held = List<Int>()
-  for count in [2, 4] {
+  var memory = List<Int>()
+
+  // The second reading is higher than the first however many are added, so the first round is only
+  // to warm up.
+  for count in [2, 1, 4] {
     for _ in 0..count { load(tab, long, long) }
     tab.reload()
     expect lists(tab, List.filled(tab.count(css("nav button")), "Agrees"))
-    held.push(tab.memory())
+    memory.push(tab.memory())
   }
 
   // Four more maneuvers add less than one of their eight files.
-  expect held[1] - held[0] < long.size
+  expect memory[2] - memory[1] < long.size
 }
 
 type Change = open(place: Int) | tighten | loosen | new_run(is_exact: Bool) | delete | reload
@@ -120,14 +123,14 @@ test "a maneuver that the browser has no room for is refused, and the rest stay 
   load(tab, speed_falling_to(140.0), speed_falling_to(140.0), name: "Kept")
   tab.set_storage_full(true)
   load(tab, speed_falling_to(140.0), speed_falling_to(130.0), name: "Refused")
-  expect tab.texts(css("dialog [role=alert]")) == [no_room]
+  expect tab.texts(css("dialog [role=alert]")) == [no_room.reason]
   tab.click("Cancel")
   expect tab.texts(css("nav strong")) == ["Kept"]
 
   pick(tab, "Load a new simulator run")
   choose_file(tab, "Simulator run", "run-2.csv", speed_falling_to(130.0))
   tab.click("Replace the run")
-  expect tab.texts(css("dialog [role=alert]")) == [no_room]
+  expect tab.texts(css("dialog [role=alert]")) == [no_room.reason]
   tab.reload()
   expect tab.texts(css("nav strong")) == ["Kept"] and verdict(tab) == "Agrees"
   pick(tab, "Delete this maneuver")
@@ -136,4 +139,58 @@ test "a maneuver that the browser has no room for is refused, and the rest stay 
   expect tab.count(css("nav button")) == 0
 }
 
-const no_room = "This browser has no room for it, or won't let the page save. Delete a maneuver or free some disk space, and try again."
+// A maneuver just as an earlier version of the page saved it, with an offset of 4 kt accepted.
+const saved_whole = `{"name":"Old","place":5,"flight":{"file_name":"a.csv","text":"t,Stick,Speed (kt)\n0,0,100\n1,0,100"},"simulator":{"file_name":"b.csv","text":"t,Stick,Speed (kt)\n0,0,96\n1,0,96"},"review":{"channels":[{"name":"Stick","unit":"","source":"Stick","role":"control","tolerance":0.000000,"offset":{"limit":0.000000}},{"name":"Speed","unit":"kt","source":"Speed","role":"measured","tolerance":3.000000,"offset":{"limit":6.000000,"grant":{"amount":4.000000,"reason":"Trimmed slow"}}}],"shift":{"limit":0.500000},"dynamics":{"lag":0.150000,"overshoot":10.000000,"period":10.000000,"damping":0.020000},"faults":[]}}`
+
+fn with_saved_whole() -> BrowserTab {
+  tab = empty_tab()
+  tab.store_file("maneuvers/old", saved_whole.bytes)
+  tab
+}
+
+test "a maneuver that was saved whole opens with its allowance, even if the browser is full" {
+  tab = with_saved_whole()
+  tab.set_storage_full(each(false, true))
+  tab.reload()
+  expect verdict(tab) == "Agrees on traces only, with allowances"
+  tab.click("Report")
+  expect tab.texts(css(".report [aria-label=Allowances] td"))
+    == ["Speed offset", "+4 kt", "±6 kt", "Trimmed slow"]
+  tab.set_storage_full(false)
+  tab.reload()
+  expect verdict(tab) == "Agrees on traces only, with allowances"
+}
+
+test "it keeps its later changes, and stays gone once it's deleted" {
+  tab = with_saved_whole()
+  tab.reload()
+  expect tab.stored_file("maneuvers/old") is none and tab.stored_file("sources/old") is not none
+  tab.click("Withdraw Speed offset")
+  tab.reload()
+  expect verdict(tab) == "Departs"
+  if each(false, true) {
+    pick(tab, "Load a new simulator run")
+    choose_file(tab, "Simulator run", "c.csv", "t,Stick,Speed (kt)\n0,0,100\n1,0,100")
+    tab.click("Replace the run")
+    tab.reload()
+    expect verdict(tab) == "Agrees on traces only" and tab.is_visible("c.csv against a.csv")
+    expect tab.stored_file("sources/old") is none
+  }
+
+  pick(tab, "Delete this maneuver")
+  tab.click("Delete")
+  tab.reload()
+  expect tab.count(css("nav button")) == 0 and tab.stored_file("sources/old") is none
+}
+
+test "a maneuver whose files are lost can still be opened and deleted" {
+  tab = with_saved_whole()
+  tab.reload()
+  tab.store_file("sources/old", none)
+  tab.reload()
+  expect verdict(tab) == "Incomplete"
+  expect tab.texts(css(".findings h3"))[0] == "The saved flight recording can't be read"
+  pick(tab, "Delete this maneuver")
+  tab.click("Delete")
+  expect tab.count(css("nav button")) == 0
+}

@@ -1,4 +1,5 @@
-// A maneuver as it's saved: its two files, just as they were loaded, and the engineer's review.
+// A maneuver: its two files, just as they were loaded, and the engineer's review. It's saved in two
+// parts, so that the page can list every maneuver without holding any of their files.
 import json { Json }
 import ./rules/first_review
 import ./rules/recording { Recording }
@@ -6,9 +7,17 @@ import ./rules/review { Review }
 
 pub data Source { file_name: Text, text: Text }
 
-// `place` orders the list of maneuvers.
+// `place` orders the list of maneuvers. Earlier versions of the page saved each one whole.
 pub data Maneuver { name: Text, place: Int, flight: Source, simulator: Source, review: Review }
-pub Maneuver is Json
+pub Maneuver is Json { is_saved = true }
+
+// The large part. A maneuver that was saved whole can be read as this too.
+pub data Sources { flight: Source, simulator: Source }
+pub Sources is Json { is_saved = true }
+
+// The small part. `sources` is the key of the large one, which is never saved over.
+pub data Card { name: Text, place: Int, sources: Text, review: Review }
+pub Card is Json
 
 // A file was read once before it was saved. If it no longer can be, it's one long gap.
 pub fn Source.recording(self) -> Recording {
@@ -20,13 +29,41 @@ pub fn Maneuver.new(name: Str, place: Int, flight: Source, simulator: Source) ->
   Maneuver { name, place, flight, simulator, review }
 }
 
-pub fn Maneuver.replace_run(edit self, simulator: Source) {
+pub fn Maneuver.sources(self) -> Sources { Sources { flight: @flight, simulator: @simulator } }
+
+pub fn Maneuver.card(self, sources: Str) -> Card {
+  Card { name: @name, place: @place, sources, review: @review }
+}
+
+pub fn Card.maneuver(self, sources: Sources) -> Maneuver {
+  Maneuver {
+    name: @name,
+    place: @place,
+    flight: sources.flight,
+    simulator: sources.simulator,
+    review: @review,
+  }
+}
+
+// Nothing of a maneuver is lost by saving it in two parts.
+pub proof fn parts_make_the_whole(maneuver: Maneuver, key: Str) {
+  claim maneuver.card(key).maneuver(maneuver.sources()) == maneuver
+}
+
+pub fn Sources.with_run(self, simulator: Source) -> Sources {
+  claim result.simulator == simulator and result.flight == @flight
+
+  Sources { flight: @flight, simulator }
+}
+
+// `sources` is the key of the flight with its new run.
+pub fn Card.replace_run(edit self, sources: Str, run: Recording) {
   // No allowance or fault outlives the run that it was a judgment about.
-  claim @simulator == simulator and @flight == old @flight
+  claim @sources == sources
   claim @review.shift.grant is none and @review.faults.is_empty()
   claim every channel in @review.channels { channel.offset.grant is none }
   claim first_review.has_same_setup(@review, old @review)
 
-  @review = first_review.for_new_run(@review, simulator.recording())
-  @simulator = simulator
+  @review = first_review.for_new_run(@review, run)
+  @sources = sources
 }

@@ -2,7 +2,6 @@
 import icons { Icon }
 import widgets/dialog
 import ../library
-import ../maneuver { Maneuver }
 import ../rules/copying { Clash, Receipt }
 import ../rules/number
 import ../rules/review { Channel, Review }

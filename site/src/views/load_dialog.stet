@@ -14,18 +14,28 @@ pub view LoadDialog(on.close) {
   var name = ""
   var flight: Source? = none
   var simulator: Source? = none
+  var problem: Text? = none
 
   live usual_name = @flight?.file_name.cut_last('.').0 else ""
 
   fn load() {
     (some(flown), some(simulated)) = (@flight, @simulator) else return
     typed = @name.trim()
-    library.add(if typed.is_empty() { @usual_name } else { typed }, flown, simulated)
+    @problem = none
+    await library.add(
+      if typed.is_empty() { @usual_name } else { typed },
+      flown,
+      simulated,
+    ) catch refusal {
+      @problem = refusal.reason
+      return
+    }
+
     on.close()
   }
 
   <dialog.AlertDialog class="roomy" aria-label="Load a maneuver" on.close={on.close()}>
-    <form on.submit={load()}>
+    <form on.submit={await load()}>
       <h2>"Load a maneuver"</h2>
       <div class="columns" style.--column-width="13rem">
         <FileSlot label="Flight recording" chosen={edit @flight}/>
@@ -39,6 +49,7 @@ pub view LoadDialog(on.close) {
       <p class="muted">
         "The time comes first, in seconds. Channels are paired by name and unit, and the two files can have different rates. A blank cell, a NaN or a missing row is a gap."
       </p>
+      if @problem is some(message) { <p class="danger" role="alert">{message}</p> }
       <footer>
         <button type="button" on.click={on.close()}>"Cancel"</button>
         <button class="primary" disabled={@flight is none or @simulator is none}>

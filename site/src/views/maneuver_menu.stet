@@ -23,12 +23,11 @@ pub view ManeuverMenu(id: Str, maneuver: Maneuver, on.new_run) {
       accept: "Delete",
       is_destructive: true,
     ) {
-      library.remove(id)
+      await library.remove(id)
     }
   }
 
-  fn replace_run(simulator: Source) {
-    library.replace_run(id, simulator)
+  fn finish_new_run() {
     @chore = none
     on.new_run()
   }
@@ -49,7 +48,12 @@ pub view ManeuverMenu(id: Str, maneuver: Maneuver, on.new_run) {
     <RenameDialog id={id} old_name={maneuver.name} on.close={@chore = none}/>
   }
   if @chore == :new_run {
-    <NewRunDialog review={maneuver.review} on.choose={replace_run(value)} on.close={@chore = none}/>
+    <NewRunDialog
+      id={id}
+      review={maneuver.review}
+      on.replaced={finish_new_run()}
+      on.close={@chore = none}
+    />
   }
 }
 
@@ -74,14 +78,26 @@ view RenameDialog(id: Str, old_name: Str, on.close) {
   </dialog.Dialog>
 }
 
-view NewRunDialog(review: Review, on.choose: Source, on.close) {
+view NewRunDialog(id: Str, review: Review, on.replaced, on.close) {
   var simulator: Source? = none
+  var problem: Text? = none
 
   live allowances = review.ledger().size.with_noun("allowance", "allowances")
   live faults = review.faults.size.with_noun("fault", "faults")
 
+  fn replace_run() {
+    source = @simulator else return
+    @problem = none
+    await library.replace_run(id, source) catch refusal {
+      @problem = refusal.reason
+      return
+    }
+
+    on.replaced()
+  }
+
   <dialog.AlertDialog aria-label="New simulator run" on.close={on.close()}>
-    <form on.submit={if @simulator is some(source) { on.choose(source) }}>
+    <form on.submit={await replace_run()}>
       <h2>"Load a new simulator run"</h2>
       <p class="muted">
         "It takes the old run's place, and is held to the same tolerances and limits."
@@ -97,6 +113,7 @@ view NewRunDialog(review: Review, on.choose: Source, on.close) {
           "This clears {@allowances} and {@faults}, which were judgments of the old run."
         </p>
       }
+      if @problem is some(message) { <p class="danger" role="alert">{message}</p> }
       <footer>
         <button type="button" on.click={on.close()}>"Cancel"</button>
         <button class="primary" disabled={@simulator is none}>"Replace the run"</button>

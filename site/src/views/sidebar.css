@@ -37,6 +37,8 @@ nav button {
   overflow-wrap: anywhere;
 }
 
+.pending { color: #a5b6cc; font-size: 0.82rem }
+
 nav button:hover { background: #182a43 }
 nav button[aria-current="true"] { background: #20375a }
 

@@ -1,6 +1,7 @@
 import icons { Icon }
 import ../library
-import ../maneuver { Maneuver }
+import ../maneuver { Card }
+import ../verdicts
 import ./verdict { VerdictBadge }
 
 pub view Sidebar(on.load) {
@@ -10,7 +11,7 @@ pub view Sidebar(on.load) {
     </p>
     <nav aria-label="Maneuvers">
       for id in library.ids {
-        if library.find(id) is some(maneuver) { <ManeuverButton id={id} maneuver={maneuver}/> }
+        if library.find(id) is some(card) { <ManeuverButton id={id} card={card}/> }
       }
     </nav>
     <button class="load" on.click={on.load()}><Icon name={icons.plus}/>"Load a maneuver"</button>
@@ -18,16 +19,28 @@ pub view Sidebar(on.load) {
   </aside>
 }
 
-view ManeuverButton(id: Str, maneuver: Maneuver) {
-  live analysis = library.analysis(maneuver)
+view ManeuverButton(id: Str, card: Card) {
+  live verdict = verdicts.find(id, card)
+
+  // The open maneuver's comes from the workspace.
+  task ask_for_verdict {
+    run while @verdict is none and library.open_id is some(open) and open != id
+    restart on card
+
+    verdicts.work_out(id)
+  }
 
   <button
     class="plain"
-    aria-label="Open {maneuver.name}"
+    aria-label="Open {card.name}"
     aria-current={library.open_id == id}
     on.click={library.open(id)}
   >
-    <strong>{maneuver.name}</strong>
-    <VerdictBadge verdict={@analysis.assessed.verdict}/>
+    <strong>{card.name}</strong>
+    if @verdict is some(known) {
+      <VerdictBadge verdict={known}/>
+    } else {
+      <span class="pending">"Checking…"</span>
+    }
   </button>
 }

@@ -5,6 +5,7 @@ import ../draft { Draft }
 import ../library
 import ../maneuver { Maneuver }
 import ../rules/diagnosis
+import ../verdicts { Judgment }
 import ./compare { Compare }
 import ./maneuver_menu { ManeuverMenu }
 import ./report_sheet { ReportSheet }
@@ -17,7 +18,8 @@ table Tab | label: Str {
   report  | "Report"
 }
 
-pub view Workspace(id: Str, maneuver: Maneuver) {
+// `sources` is the key of the maneuver's files.
+pub view Workspace(id: Str, sources: Str, maneuver: Maneuver) {
   var tab = Tab.compare
 
   // It's kept here so that it outlasts a look at the setup.
@@ -27,6 +29,17 @@ pub view Workspace(id: Str, maneuver: Maneuver) {
   live diagnosed =
     diagnosis.diagnose(@analysis.assessed, @analysis.review, @analysis.flight, @analysis.simulator)
   live points = advice.advise(@analysis.assessed, @diagnosed, @analysis.review)
+  live judgment = Judgment {
+    sources,
+    review: @analysis.review,
+    verdict: @analysis.assessed.verdict,
+  }
+
+  task tell_the_list {
+    restart on @judgment
+
+    verdicts.note(id, @judgment)
+  }
 
   <header class="masthead">
     <hgroup>
