@@ -29,6 +29,24 @@ response, a dropout, and part of a longer flight.
 Once the model has been mended, load its new run from the maneuver's menu. That keeps the tolerances,
 the zero and the window, and clears the allowances and the faults.
 
+## How much it holds
+
+- **There's no limit on the number of maneuvers but the room that the browser gives the site.** Each
+  takes about the size of its two files. One is accepted only once it's on disk. If there's no room, or
+  the browser won't let the page save, the maneuver or the new run is refused, and nothing else changes.
+- **A file may have up to 50 MB, 400,000 rows, 1,000 channels and 1,500,000 readings,** which are its rows
+  times its channels. A larger one is refused as it's chosen, since it could crash the page.
+- **Only the open maneuver's files are in memory.** The list's other verdicts are worked out afresh in
+  each tab, one at a time, and say "Checking…" until then. None is saved, and one shows only while the
+  files and the review that it came from are in force.
+- **Maneuvers that an earlier version of the page saved** are moved over the first time that this one
+  opens, with their allowances. That took 10 s for 80 large ones. An earlier version can't see them after.
+
+Five minutes of eight channels at 100 rows a second took about three seconds to open, even with 100 such
+maneuvers saved, and up to a second for each change. Each one's verdict in the list took 1.5 s. A maneuver
+at the limits took about 20 s to open, and as long to preview. With a window and 10,000 departures
+outside it, the report took about a second, and with very noisy files at the limits, half a minute.
+
 ## Copying a setup
 
 In **Setup**, choose any other maneuver in this browser, and confirm, to copy its setup into the open
@@ -226,9 +244,6 @@ loaded, and each measured figure has to lie within its own range for noise.
   still flight channel or a change of role can each lead to that.
 - **Tolerances and limits can be changed at any time.** The report gives those in force, and not their
   history. If two tabs change one maneuver at the same instant, the later save wins.
-
-Five minutes of eight channels at 100 rows a second took about two seconds to open, and up to a second
-for each change. With a window and 10,000 departures outside it, the report took about a second.
 
 ## The code
 

@@ -25,17 +25,21 @@ pub fn Recording.trace(self, name: Str?) -> Trace {
 // Why a file can't be used, in a sentence for the person who chose it.
 pub data Unreadable { reason: Text }
 
-pub fn read(text: Str) -> Recording fails Unreadable {
+// The most that a file may have. Its readings are its rows times its channels.
+pub data Limits { channels: Int, rows: Int, readings: Int }
+
+pub fn read(text: Str, limits: Limits? = none) -> Recording fails Unreadable {
   separator = csv.guess_separator(text)
   repaired = csv.repair(text, separator)
-  read_rows(repaired, separator) catch csv.ParseError(problem) {
+  read_rows(repaired, separator, limits) catch csv.ParseError(problem) {
     fail Unreadable { reason: "This isn't a CSV file: {problem}." }
   }
 }
 
-fn read_rows(text: Str, separator: csv.Separator) -> Recording {
+fn read_rows(text: Str, separator: csv.Separator, limits: Limits?) -> Recording {
   var reader = csv.reader(text, separator)
   if not reader.next() { refuse("The file is empty.") }
+  check_size(reader.row.size - 1, 0, limits)
   headings = read_headings(reader.row)
   var samples = List.filled(headings.size - 1, List<Sample>())
   while reader.next() {
@@ -48,9 +52,25 @@ fn read_rows(text: Str, separator: csv.Separator) -> Recording {
     // Where cells are separated by semicolons, a comma is a decimal mark.
     cells = reader.row.map(cell => if separator == ';' { cell.replace(",", ".") } else { cell })
     add_row(edit samples, cells, reader.line)
+    check_size(samples.size, samples[0].size, limits)
   }
 
   assemble(headings[1..], samples)
+}
+
+fn check_size(channels: Int, rows: Int, limits: Limits?) {
+  most = limits else return
+  excess = if channels > most.channels {
+    "{most.channels.with_commas()} channels"
+  } else if rows > most.rows {
+    "{most.rows.with_commas()} rows"
+  } else if rows * channels > most.readings {
+    "{most.readings.with_commas()} readings, counting every channel's"
+  } else {
+    return
+  }
+
+  refuse("It has over {excess}, which is more than this page can hold.")
 }
 
 data Heading { name: Text, unit: Text }

@@ -78,3 +78,16 @@ test "every time and reading of a file is kept, in its own column" (
   recording = read(lines.join("\n"))
   expect recording.columns.map(it => (it.name, it.trace.samples)) == [("a", a), ("b", b)]
 }
+
+test "a file is read just if it's within each limit on its size" {
+  (channels, rows) = (each(1..=5), each(2..=8))
+  cells = ",0".repeat(channels)
+  text = "t{List.filled_by(channels, i => ",c{i}").join("")}\n{List.filled_by(rows, row => "{row}{cells}\n\n").join("")}"
+  limits = Limits { channels: 4, rows: 7, readings: 12 }
+  expect read(text).rows == rows
+  if channels <= 4 and rows <= 7 and channels * rows <= 12 {
+    expect read(text, limits: limits) == read(text)
+  } else {
+    expect read(text, limits: limits) fails Unreadable { .. }
+  }
+}

@@ -5,6 +5,11 @@ import ../maneuver { Source }
 import ../rules/recording
 import ../wording
 
+// Chromium gives a page about 4 GB. That holds a maneuver of two such files, with a preview of it,
+// while the list works out another's verdict.
+const limits = recording.Limits { channels: 1000, rows: 400_000, readings: 1_500_000 }
+const most_megabytes = 50
+
 pub view FileSlot(label: Str, edit chosen: Source?) {
   var contents = ""
   var problem: Text? = none
@@ -19,12 +24,17 @@ pub view FileSlot(label: Str, edit chosen: Source?) {
     }
 
     file_name = Files.name(file)
+    if Files.size(file) > most_megabytes * 1_000_000 {
+      @problem = "{file_name}: It's over {most_megabytes} MB, which is more than this page can hold."
+      return
+    }
+
     text = await Files.read_text(file) else {
       @problem = "{file_name}: This isn't text. Save it as CSV, in UTF-8."
       return
     }
 
-    @contents = wording.contents(recording.read(text)) catch refusal {
+    @contents = wording.contents(recording.read(text, limits: limits)) catch refusal {
       @problem = "{file_name}: {refusal.reason}"
       return
     }

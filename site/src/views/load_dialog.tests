@@ -50,3 +50,27 @@ test "a canceled load adds nothing, and leaves nothing behind" {
   expect tab.texts(css(".slot p")) == ["Drop a CSV file here.", "Drop a CSV file here."]
   expect tab.count(css("nav button")) == 5
 }
+
+fn rows_of(channels: Int, rows: Int) -> Text {
+  headings = List.filled_by(channels, i => ",c{i}").join("")
+  cells = ",0".repeat(channels)
+  "t{headings}\n{List.filled_by(rows, row => "{row}{cells}").join("\n")}"
+}
+
+test "a file that's too large to open again is refused, and says why" {
+  set_time_limit(240s)
+  tab = open_tab("/")
+  tab.click("Load a maneuver")
+  for (text, reason) in [
+    (rows_of(1001, 2), "It has over 1,000 channels"),
+    (rows_of(1000, 1501), "It has over 1,500,000 readings, counting every channel's"),
+    (rows_of(1, 400_001), "It has over 400,000 rows"),
+    ("t".repeat(50_000_001), "It's over 50 MB"),
+  ] {
+    choose_file(tab, "Flight recording", "a.csv", text)
+    expect tab.texts(role(:alert)) == ["a.csv: {reason}, which is more than this page can hold."]
+  }
+
+  choose_file(tab, "Flight recording", "a.csv", rows_of(1000, 2))
+  expect tab.is_visible("1,000 channels, 2 rows, 0 to 1 s")
+}
