@@ -36,7 +36,9 @@ pub fn changes(curve: [Point]) -> List<F64> {
 }
 
 pub fn median(values: [F64]) -> F64? {
-  values.sorted_by(value => value.ordered_bits()).get(values.size / 2).map(value => value)
+  var sorted: List<F64> = copy values
+  sorted.sort_with((a, b) => a < b)
+  sorted.get(values.size / 2).map(value => value)
 }
 
 // The readings before a curve first moves, however slowly it does. It has moved once two in a row

@@ -25,7 +25,8 @@ pub view FileSlot(label: Str, edit chosen: Source?) {
 
     file_name = Files.name(file)
     if Files.size(file) > most_megabytes * 1_000_000 {
-      @problem = "{file_name}: It's over {most_megabytes} MB, which is more than this page can hold."
+      @problem =
+        "{file_name}: It's over {most_megabytes} MB, which is more than this page can hold."
       return
     }
 
