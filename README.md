@@ -7,7 +7,7 @@ that lists every allowance made. It has no server, and keeps your recordings in 
 It's written in Stet, whose pages are experimental. It has been tried only in Chromium.
 
     stet run --watch    # serves it at http://127.0.0.1:8080
-    stet test
+    stet test --scripts
     stet prove
     stet release        # writes the site to site/dist
 
@@ -53,7 +53,7 @@ In **Setup**, choose any other maneuver in this browser, and confirm, to copy it
 one. The other maneuver isn't changed, and later changes to either don't reach the other.
 
 - Each flight channel takes the role, the tolerance and the offset limit of the other's channel with the
-  same name and unit. Case is ignored in both, and `_` in a name is a space. A channel with no unit
+  same name and unit. Case is ignored in both, and `_` within a name is a space. A channel with no unit
   matches only one with none. One with no match keeps what it has, and each keeps its simulator column.
 - The limit on the time shift and the four tolerances for dynamics are copied, even if no channel matches.
 - The open maneuver keeps its own allowances, faults, zero and window, and gets none of the other's.
@@ -127,10 +127,11 @@ jobs are only tested:
   The proofs take all that as given, so a wrong measurement can pass a wrong model or fail a right one.
 - **The findings,** and the shift and offsets that they suggest. No proof says that a delay or a starting
   condition is told from a wrong model.
-- **The page:** that its controls make the changes that they name, and all that it draws, prints or
-  downloads, including the words of the verdict and the conclusion.
+- **The page:** that its controls make the changes that they name, that what it accepts is saved and can be
+  opened again, that no verdict is out of date, and all that it draws, prints or downloads, including
+  the words of the verdict and the conclusion.
 
-REVIEWS.md has cases in which the lag and the findings were wrong.
+Limits, below, has the cases in which the figures and the findings are known to mislead.
 
 In this table, "the judged time" is the window, ends included, or the whole flight if there's none.
 
@@ -139,7 +140,7 @@ In this table, "the judged time" is the window, ends included, or the whole flig
 | One time shift applies to all channels, and time is never stretched | Each channel that isn't left out is compared with the simulator column that it's paired with. Every simulator sample is moved by the maneuver's zero, its one shift and its channel's offset, and by nothing else. The flight isn't moved. The one exception is that readings in degrees may have whole turns added, and the channel is then marked as one that wraps. A new maneuver has every channel of the flight, with none left out. | How many turns are added, and the report's words about it, are only tested. The rows below speak of the readings with those turns. |
 | A gap never counts as agreement | A maneuver passes only if both recordings cover all of the judged time, in each compared channel. A gap is exactly the time beside a blank, beyond a file's ends, or in a step of over 1.5 s or over 1.5 times the file's median step. So one missing row is a gap, if at least half of the steps keep to the file's rate. | The gaps' total length is only tested. |
 | A pass means that the traces agree | The traces are within tolerance at each end of the judged time, and at every sample of either in it. Between samples, each is read on a straight line, and they're within tolerance there too, give or take a millionth. | |
-| A pass means that the dynamics agree, where they're judged | In a channel whose role asks for dynamics, a figure that departs or is "Not measured" stops a pass. Nothing is measured across a gap in the channel or its control. Each figure is held to its own tolerance, and one that only one recording has departs, unless the sensor was still, as below. | A figure that's "Not judged" doesn't stop a pass, even if it's outside its tolerance. |
+| A pass means that the dynamics agree, where they're judged | In a channel whose role asks for dynamics, a figure that departs or is "Not measured" stops a pass. No figure is measured across a gap in the channel or its control. Each figure is held to its own tolerance, and one that only one recording has departs, unless the sensor was still, as below. | A figure that's "Not judged" doesn't stop a pass, even if it's outside its tolerance. |
 | Noise doesn't make a figure depart | Each figure comes with a range for its noise. The flight's and the simulator's depart exactly when no values in those ranges are within tolerance. They agree exactly when they're within tolerance, and noise couldn't move either by more than the tolerance. Otherwise they're "Not judged". | A range that's too wide would excuse a wrong model, and one that's too narrow would blame a right one. Tests hold the ranges to the numbers that are given further down. |
 | A still sensor doesn't blame the model, and excuses nothing else | A sensor is still if the flight's reading never changes in the judged time, and the simulator's readings differ by no more than the tolerance. That channel's figures are then "Not judged", and no other channel gets that excuse. A gap or a reading that's out of tolerance still stops a pass. | |
 | A good maneuver passes, and no other | A maneuver passes exactly when it has a control and a response, no fault is marked, each compared channel has no gap and is within tolerance, and no figure departs. A pass is "with allowances" exactly when it has an allowance, a zero or a window, or leaves a channel out. | |
@@ -154,7 +155,10 @@ In this table, "the judged time" is the window, ends included, or the whole flig
 Tests use generated files to check that every reading is kept, that a delayed copy of a flight passes
 once that's allowed for, and that any two files get a report. The figures are tested against the
 textbook's formulas for a damped spring, and on generated flights with delays, noise, coarse sensors
-and stray moves of the controls.
+and stray moves of the controls. Generated flights also check that more steady flight changes no lag,
+that a suggested offset is only what differs before a control moves, that a steady drift changes neither
+period nor damping, and that a turn is judged alike on any bearing. test/printing.py checks both reports
+at the width of A4, and slow/many_maneuvers.py loads a hundred large maneuvers.
 
 Two things are checked as the page runs. A saved maneuver that breaks a limit, or lacks a reason, isn't
 loaded, and each measured figure has to lie within its own range for noise.
@@ -176,7 +180,11 @@ loaded, and each measured figure has to lie within its own range for noise.
   still judged. A wander of 0.15 deg on a well-damped step of 10 deg can make an exact model depart.
 - **A window should open while the airplane is steady,** as a whole flight should. Lag and overshoot are
   measured from the readings at its start, so if it opens in mid-maneuver they can make an exact model
-  depart.
+  depart. The suggested shift may then be wrong too, and a finding may say that part of a control's
+  record is missing when none is.
+- **With two moves, a lag may run from one to the other,** if the first is over a quarter of the control's
+  travel and not of the response's, or the other way round. It can then be many seconds, or negative. A
+  window around one move gives that move's lag.
 - **Rows that are too far apart for a quick move make an exact run depart,** since a file is read on
   straight lines between its rows. A control that moves in 0.2 s, recorded eight times a second, is out
   by 15% of its travel. The files can't tell that from other inputs, or from a wrong or missing zero, so
@@ -186,6 +194,36 @@ loaded, and each measured figure has to lie within its own range for noise.
 - **There's no undo.** Removing a fault, a zero or a window, withdrawing an allowance, pairing a
   channel with another column and leaving a reason half written each discard its words at once. A
   copied setup replaces the values that were there.
+
+A pass can miss these:
+
+- **A response in the wrong direction,** if it's within the trace's tolerance. Lag and overshoot don't
+  go by direction.
+- **A second oscillation in a channel.** Only one is judged, even in a pass that's "within every
+  tolerance". So a short period under a phugoid, or a wobble after the swings have died, may be wrong.
+- **A control that only the run has,** which is ignored. Whatever it does is put down to the model.
+
+The findings can mislead in these cases, which REVIEWS.md has in full:
+
+- **A control that's set differently throughout** is called a starting condition, and the model may be
+  blamed for what follows from it, even if the difference is far beyond its limit.
+- **A starting condition is recognized only as a constant offset.** One that settles, or that builds up
+  in another channel, is put down to the model.
+- **One stray reading can make an exact model depart,** by its lag, though it's within tolerance. So can a
+  file that's cut off inside its last number, which is read without warning.
+- **A slow sensor whose readings are repeated in each row** can too, since its noise passes for swings.
+  Record it at its own rate.
+- **A dropout while the control moves** can invent a delay, and offer it as the excuse for a slow model.
+- **A shift that would match the controls may not be found,** if the run's control moves before the
+  flight begins, or a slow control moves first. Typing the shift still works.
+
+Headings and pairing have these:
+
+- **A unit with parentheses of its own is misread,** as in `Accel (m/(s^2))`.
+- **An underscore before the unit stays in the name.** So `Roll_rate_(deg/s)` isn't paired with
+  `Roll rate (deg/s)`, and doesn't take its setup.
+- **A pairing that was made by hand is forgotten** if a new run lacks that column, even once the right
+  run is loaded again.
 
 ## What the brief left open
 
@@ -197,25 +235,26 @@ loaded, and each measured figure has to lie within its own range for noise.
   reading before it to the first after. So a file needs a steady rate, of at least one row a second,
   though the two files' rates may differ. Numbers are read to the nearest millionth.
 - **A departure** runs from the last sample that's in tolerance to the next one that is.
-- **The maneuver is timed by** the first control that moves by more than its tolerance.
+- **The maneuver is timed by** the first control to go a quarter of its travel, of those that move by more
+  than their tolerance.
 - **Steady flight** lasts until two readings in a row are over three times the noise from the first few,
   and ends at the last one before that which is still at their level. A channel's travel and lag are
   measured from its own steady flight, however slowly it then moves.
 - **The suggested shift** comes from that control alone, and **a suggested offset** from the time in
   which that control, and each that moves by more than its tolerance, is still steady. A control may
-  wander by 1% of its travel in that time, and a difference that noise could explain counts as none.
-  The model is blamed only if every control is paired, has no dropout and matches
-  with that one shift, and the response still departs with both applied, or its dynamics then differ.
-  The engineer may accept any other amount that's within its limit. With a window, the run's move is
-  looked for in it, then within 2 s of it, and then anywhere.
+  wander by 1% of its travel in that time, and a difference that noise could explain counts as none. The
+  model is blamed only if each of the flight's controls is paired, has no dropout and matches with that
+  one shift, give or take a constant difference, and the response still departs with both applied, or
+  its dynamics then differ. The engineer may accept any other amount that's within its limit. With a
+  window, the run's move is looked for in it, then within 2 s of it, and then anywhere.
 - **Lag** is from the control to the response, each at a quarter of its travel, and an earlier blip of
   under 7.5 times the noise is passed over. **Overshoot** is a share of the step, or if the response
   returns to trim, its swing to one side as a share of its swing to the other. **Period and damping**
   take three turning points while the control is still, over the same part of the maneuver in both
   recordings. That's after it has come to rest, or in its longest hold before that, and the longer is
   tried first. They're read from a curve that's smoothed over a fifth of a period, and the swings end
-  at the first that's too faint or takes twice as long as the one before. Nothing is measured across a
-  gap.
+  at the first that's too faint or takes twice as long as the one before. No figure is measured across
+  a gap.
 - **Lag and overshoot are "Not judged"** unless the control moves in both recordings, by over ten times
   its noise, and one response moves by over 15 times the noise and three times the rounding of the
   worse recording. If only one has them then, that's a departure. Noise is taken to move a crossing by
@@ -225,10 +264,10 @@ loaded, and each measured figure has to lie within its own range for noise.
   judged, as below.
 - **A swing is too faint** unless it's over 1% of the response's travel, and ten times the noise that's
   left after smoothing, and twice the readings' rounding. That travel leaves out the drift, unless only
-  one recording has swings. The noisier recording sets the limit for
-  both. In one of them, the largest swing also has to be over seven times the noise before smoothing.
-  Without two such swings in a row, period and damping are "Not judged", which neither departs nor
-  stops a pass. The page and the report say why. Near the limit:
+  one recording has swings. The noisier recording sets the limit for both. In one of them, the largest
+  swing also has to be over seven times the noise before smoothing. Without two such swings in a row,
+  period and damping are "Not judged", which neither departs nor stops a pass. The page and the report
+  say why. Near the limit:
   - Noise is taken to change a swing by up to five times itself, or rounding by one step, and a peak
     may fall half a row from a reading. If that could move a figure by more than its tolerance, or is
     all that puts it outside, the figure is "Not judged" too. One that's further out than noise could
@@ -250,7 +289,8 @@ loaded, and each measured figure has to lie within its own range for noise.
 site/src/rules has the rules and their claims, with no page in them. Start with trace.stet,
 comparison.stet and assessment.stet. Its proofs/ has the lemmas about straight lines. Beside it,
 drawing/ works out the charts, report/ the report and examples/ the examples. library.stet has what's
-saved, and views/ has the page.
+saved, verdicts.stet the list's verdicts, and views/ the page. The scripts in test/ and slow/ drive
+Chromium from Python.
 
 It uses Stet's look, data tables, dialogs, menus, tabs, toasts, tooltips, uploads and icons. These
 parts were left:
