@@ -162,7 +162,7 @@ test "following the findings passes a right model, however far out its clock is"
 const zero_hint = "If the clocks differ, the run's zero is what to set."
 
 test "a run that only needs its zero is told of it" {
-  var case = case_from(step_csv(0, 200, at: 102.0), step_csv(-1, 11))
+  var case = case_from(step_csv(0, 200, late_by: 100.0), step_csv(-1, 11))
   if each(false, true) { case.set_window(100, 110) }
   delay = points_on(case)[0]
   expect delay.title == "The simulator is 100 s early" and delay.remedy == :set_up
@@ -197,8 +197,8 @@ test "a delay mentions the zero just if a zero would be accepted for it, and a s
   for hundredths in [drawn, 199, 200] {
     delay = F64(if is_late { hundredths } else { -hundredths }) / 100.0
     var case = case_from(
-      step_csv(0, 12, at: 6.0, rows_a_second: 100),
-      step_csv(-6, 18, at: 6.0 + delay, rows_a_second: 100),
+      step_csv(0, 12, late_by: 4.0, rows_a_second: 100),
+      step_csv(-6, 18, late_by: 4.0 + delay, rows_a_second: 100),
     )
     case.review.shift.set_limit(Number.units(limit * 10_000))
     point = points_on(case)[0]

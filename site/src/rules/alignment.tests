@@ -1,6 +1,7 @@
-import ./testing { ramp, sampled }
+import ../examples/ramps { ramp }
+import ./testing { sampled }
 
-fn doublet(time: F64) -> F64 { ramp(time, 3.0) - 2.0 * ramp(time, 4.0) + ramp(time, 5.0) }
+fn doublet(time: F64) -> F64 { ramp(time, 3.0, 3.4) - 2.0 * ramp(time, 4.0, 4.4) + ramp(time, 5.0, 5.4) }
 
 type Milliseconds = Int where -2000 <= it <= 2000
 
@@ -24,13 +25,13 @@ test "there's nothing to line up unless both controls move" {
 
 test "the starting offset takes no notice of what happens after the input" {
   flight = sampled(10, 10, _ => 140.0)
-  simulator = sampled(10, 10, time => 143.0 + 20.0 * ramp(time, 2.0))
+  simulator = sampled(10, 10, time => 143.0 + 20.0 * ramp(time, 2.0, 2.4))
   expect starting_offset(flight, simulator, 2.0) == -3.0
   expect starting_offset(flight, simulator.moved(3, 0), 2.0) is none
 }
 
 test "a step in the first second of a long recording is lined up" {
-  (flight, simulator) = (sampled(300, 20, t => ramp(t, 0.5)), sampled(300, 20, t => ramp(t, 0.9)))
+  (flight, simulator) = (sampled(300, 20, t => ramp(t, 0.5, 0.9)), sampled(300, 20, t => ramp(t, 0.9, 1.3)))
   expect shift_between(flight, simulator) == -0.4
 }
 
@@ -52,7 +53,7 @@ test "a move that's far outside the window is found, if the run has none in it" 
 }
 
 test "the starting offset takes no notice of what happens before the window" {
-  flight = sampled(20, 10, time => 120.0 + 20.0 * ramp(time, 9.0))
+  flight = sampled(20, 10, time => 120.0 + 20.0 * ramp(time, 9.0, 9.4))
   simulator = sampled(20, 10, _ => 143.0)
   expect starting_offset(flight, simulator, 12.0, window: Span { from: 10, to: 20 }) == -3.0
 }

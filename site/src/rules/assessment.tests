@@ -1,7 +1,7 @@
 import ../examples/cases { Case, case_from, case_of }
 import ../examples/examples { Example }
 import ../examples/oddities { Oddity }
-import ../examples/ramps { ramp, speed_csv, speed_falling_to, still_speed }
+import ../examples/ramps { ramp, speed_csv, speed_falling_to, step_csv, still_speed }
 import ../examples/sorties { run_csv, sortie_csv, zeroed }
 import ../examples/springs { Spring, Stroke, case_between }
 
@@ -285,7 +285,7 @@ test "the zero puts the run on the flight's clock, and only the shift counts aga
 }
 
 test "a pass with a zero is one with allowances" {
-  var case = case_from(run_csv(from: 5, to: 15, delay: 5.0), run_csv())
+  var case = case_from(step_csv(5, 15, late_by: 5.0), run_csv())
   case.review.set_zero(5, "Event marker")
   expect case.assess().verdict == :allowed
 }

@@ -1,5 +1,6 @@
 import ../examples/cases { Case, case_from, case_of }
-import ../examples/sorties { run_csv, sortie_csv, windowed }
+import ../examples/ramps { step_csv }
+import ../examples/sorties { sortie_csv, windowed }
 import ../examples/springs { Spring, Stroke, case_between, wide_case }
 
 fn diagnosis_of(case: Case) -> Diagnosis {
@@ -225,7 +226,7 @@ test "the suggested shift is what's needed beyond the zero" {
 }
 
 test "a lead-in and a recovery that are outside the window blame neither the model nor the input" {
-  (flight, late_run) = (sortie_csv(has_early_pull: true), run_csv(delay: 0.2, speed_trim: 4.0))
+  (flight, late_run) = (sortie_csv(has_early_pull: true), step_csv(-1, 21, late_by: 0.2, speed_trim: 4.0))
   found = diagnosis_of(windowed(52310, 52320, flight: flight, run: late_run))
   expect found.shift == -0.2
   expect found.findings.map(it => (it.cause, it.offset)) == [(:delay, none), (:start, -4)]

@@ -2,7 +2,7 @@
 // it there is.
 import random
 import ../examples/cases { Case, case_from }
-import ../examples/ramps { csv_from, ramp, slow_pull_csv }
+import ../examples/ramps { csv_from, ramp, slow_pull_csv, step_headings }
 import ./diagnosis { Cause }
 import ./dynamics
 import ./number { Number }
@@ -32,7 +32,7 @@ test "an exact model agrees with a slow pull of one row a second" {
 }
 
 fn two_moves_csv(from: Int, to: Int, late_by: F64) -> Text {
-  csv_from("Elevator (deg),Speed (kt)", from, to, 20, time => {
+  csv_from(step_headings, from, to, 20, time => {
     since = time - late_by
     [
       ramp(time, 2.0, 2.2) + 4.0 * ramp(time, 12.0, 12.2) - 1.0,
@@ -90,7 +90,7 @@ fn Pull.end(self) -> Int {
 // The noise is the same in each row from 0 s on, wherever the file starts.
 fn Pull.csv(self, from: Int, noise: F64 = 0.0, trim: F64 = 0.0) -> Text {
   var lead_in = random.new(1), dice = random.new(2)
-  csv_from("Elevator (deg),Speed (kt)", from, @end(), @rate.rows_a_second, time => {
+  csv_from(step_headings, from, @end(), @rate.rows_a_second, time => {
     edit source = if time < 0.0 { lead_in } else { dice }
     (elevator, speed) = @readings(time)
     [elevator + noise / 5.0 * source.normal(), speed + trim + noise * source.normal()]
@@ -157,7 +157,7 @@ test "nor is it the noise in a few readings" (seed: u8) {
   var dice = random.new(seed)
 
   // The noise stops short of the end, where the model is out by just more than the tolerance.
-  flight = csv_from("Elevator (deg),Speed (kt)", 0, 50, 20, time => {
+  flight = csv_from(step_headings, 0, 50, 20, time => {
     noise = if time < 35.0 { 0.15 * dice.normal() } else { 0.0 }
     [8.0 * ramp(time, 2.0, 42.0) - 1.0, 150.0 - 40.0 * ramp(time, 2.0, 42.0) + noise]
   })

@@ -19,6 +19,3 @@ pub fn sampled(seconds: Int, rows_a_second: Int, formula: fn(F64) -> F64?) -> Tr
     (number.rounded(time, 6), formula(time).map(value => number.rounded(value, 6)))
   }))
 }
-
-// Rises in a straight line from 0 to 1, in the 0.4 s after `start`.
-pub fn ramp(time: F64, start: F64) -> F64 { ((time - start) / 0.4).clamp(0.0, 1.0) }

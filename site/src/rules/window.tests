@@ -1,6 +1,6 @@
 // What's judged when a maneuver has a window.
 import ../examples/cases { Case, case_from }
-import ../examples/ramps { ramp, speed_csv, speed_falling_to, still_speed }
+import ../examples/ramps { ramp, speed_csv, speed_falling_to, step_csv, still_speed }
 import ../examples/sorties { run_csv, sortie_csv, windowed, with_blank, zeroed }
 import ../examples/springs { Spring, Stroke, case_between, pitch_figure }
 import ./assessment
@@ -47,7 +47,8 @@ test "a blank just beyond the window stops a pass if its gap reaches in" {
 
 test "a file's rate is that of the whole file" {
   lines = sortie_csv().lines().filter(line => {
-    not line.starts_with("5231") or line.contains(".00,") or line.contains(".50,")
+    time = line.cut(',').0
+    not time.starts_with("5231") or time.ends_with(".000000") or time.ends_with(".500000")
   })
 
   case = windowed(52310, 52320, flight: lines.join("\n"))
@@ -62,7 +63,7 @@ test "a window in which nothing moves agrees on traces only" {
 }
 
 test "a window that the run covers passes a shifted run, with nothing outside it" {
-  var case = case_from(run_csv(from: 0, to: 10), run_csv(from: 0, to: 10, delay: 0.2))
+  var case = case_from(step_csv(0, 10), step_csv(0, 10, late_by: 0.2))
   case.review.shift.accept(-0.2, "Late")
   expect case.assess().verdict == :incomplete
   case.set_window(0, 9.8)

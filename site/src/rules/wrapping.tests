@@ -1,6 +1,6 @@
 // Angles that wrap, as a heading does at north.
 import ../examples/cases { Case, case_from }
-import ../examples/ramps { aileron, csv_from, ramp, through_north, wrapped }
+import ../examples/ramps { csv_from, ramp, step_control, through_north, wrapped }
 import ./diagnosis { Cause }
 import ./number { Number }
 
@@ -25,9 +25,9 @@ test "one that's further ahead is a starting condition" {
 
 test "an altitude that jumps by 360 still departs" {
   headings = "Aileron (deg),Altitude (ft)"
-  flight = csv_from(headings, 0, 10, 20, time => [aileron(time), 5000.0])
+  flight = csv_from(headings, 0, 10, 20, time => [step_control(time), 5000.0])
   run = csv_from(headings, -1, 11, 20, time => [
-    aileron(time),
+    step_control(time),
     5000.0 + 360.0 * ramp(time, 4.0, 4.05),
   ])
   assessed = case_from(flight, run).assess()
@@ -57,7 +57,7 @@ data Turn {
 // that doesn't wrap.
 fn Turn.csv(self, extra_seconds: Int, rows_a_second: Int, bearing: Bearing?) -> Text {
   unit = if bearing is none { "units" } else { "deg" }
-  text = csv_from(
+  csv_from(
     "Aileron ({unit}),Heading ({unit})",
     -extra_seconds,
     18 + extra_seconds,
@@ -66,15 +66,13 @@ fn Turn.csv(self, extra_seconds: Int, rows_a_second: Int, bearing: Bearing?) -> 
       since = time - F64(@late_by) / 50.0
       heading = F64(@ahead_by) / 10.0 + F64(@by) * ramp(since, 2.0, 12.0)
       is_lost = @lost is some((from, to)) and F64(from) < time < F64(to)
-      [control, shown] = [aileron(since), heading].map(angle => {
+      [control, shown] = [step_control(since), heading].map(angle => {
         bearing.map(it => wrapped(angle + F64(it), lowest: @compass.lowest)) else angle
       })[..] else panic("there are two")
 
-      [control, if is_lost { 9999.0 } else { shown }]
+      [control, if is_lost { none } else { some(shown) }]
     },
   )
-
-  text.replace("9999.000000", "")
 }
 
 fn case_on(bearing: Bearing?, flown: Turn, simulated: Turn) -> Case {

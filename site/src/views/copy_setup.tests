@@ -1,5 +1,5 @@
 import test_tabs { BrowserTab, css, open_blank_tab, open_tab }
-import ../examples/ramps { ramp }
+import ../examples/ramps { csv_from, step_control, step_speed }
 import ../steps { accept, enter, load, set_window, verdict }
 
 with test_tabs
@@ -11,23 +11,12 @@ data Headings {
 }
 
 fn csv(headings: Headings, from: Int, to: Int, speed_trim: F64) -> Text {
-  var rows: List<(Text, Text, Text)> = [("Time (s)", headings.control, headings.speed)]
-  for row in from * 20..=to * 20 {
-    time = F64(row) / 20.0
-    elevator = 3.0 * ramp(time, 2.0, 2.2) - 1.0
-    speed = 150.0 + speed_trim - 10.0 * ramp(time, 2.0, 6.0)
-    rows.push((time.to_fixed(2), elevator.to_fixed(4), speed.to_fixed(4)))
-  }
-
-  rows
-    .map(((time, elevator, speed)) => {
-      if headings.is_speed_first {
-        "{time},{speed},{elevator}"
-      } else {
-        "{time},{elevator},{speed}"
-      }
-    })
-    .join("\n")
+  names = [headings.control, headings.speed]
+  order = if headings.is_speed_first { [1, 0] } else { [0, 1] }
+  csv_from(order.map(i => names[i]).join(","), from, to, 20, time => {
+    readings = [step_control(time), step_speed(time) + speed_trim]
+    order.map(i => some(readings[i]))
+  })
 }
 
 // The run is the same as the flight, but for a Speed that's 2 kt higher.

@@ -1,4 +1,5 @@
 import test_tabs { css, open_tab, role }
+import ../examples/ramps { step_csv }
 import ../examples/sorties { run_csv, sortie_csv }
 import ../steps { accept, choose_file, load, load_sortie, set_window, set_zero, verdict }
 
@@ -70,7 +71,7 @@ test "a delay and a trim are allowed for within a window, until the zero is chan
   load_sortie(
     tab,
     flight: sortie_csv(has_early_pull: true),
-    run: run_csv(delay: 0.2, speed_trim: 4.0),
+    run: step_csv(-1, 21, late_by: 0.2, speed_trim: 4.0),
   )
   expect tab.texts(css(".findings h3")) == ["The simulator is 0.2 s late", "Speed starts 4 kt high"]
   accept(tab, "Shift time", "-0.6", "Very late")

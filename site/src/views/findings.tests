@@ -1,4 +1,5 @@
 import test_tabs { css, open_tab }
+import ../examples/ramps { step_csv }
 import ../examples/sorties { run_csv, sortie_csv }
 import ../steps { accept, load, verdict }
 
@@ -39,7 +40,7 @@ test "clocks that differ lead to the zero, and then a short run leads to a windo
 
 test "the end that a shift uncovers can be left out by the window on offer" {
   tab = open_tab("/")
-  load(tab, run_csv(from: 0, to: 10), run_csv(from: 0, to: 10, delay: 0.2))
+  load(tab, step_csv(0, 10), step_csv(0, 10, late_by: 0.2))
   accept(tab, "Shift time", "-0.2", "Recorder started late")
   expect verdict(tab) == "Incomplete"
   tab.click("Try this window: The simulator's run misses 0.2 s of the flight")
