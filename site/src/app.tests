@@ -5,7 +5,7 @@ import ./examples/ramps { speed_falling_to, still_speed }
 import ./examples/springs { Spring }
 import ./examples/toy_airplane { Mode, Move, Output, Run }
 import ./maneuver { Maneuver, Source }
-import ./steps { accept, accept_both, enter, load, set_window, set_zero, verdict }
+import ./steps { accept, accept_both, enter, load, mark_fault, set_window, set_zero, verdict }
 
 with test_tabs
 
@@ -211,9 +211,7 @@ test "no double click takes away more than the one entry that it was aimed at" {
   tab.click("Open Dutch roll")
   for channel in ["Yaw rate", "Sideslip", "Bank"] {
     accept(tab, "Offset {channel}", "0.01", "Trim")
-    tab.click("Fault {channel}")
-    tab.type("What's wrong", "It sags")
-    tab.click("Mark the fault")
+    mark_fault(tab, channel, "It sags")
   }
 
   tab.resize(1280, 900)

@@ -1,22 +1,9 @@
 import random
-import test_tabs { BrowserTab, becomes_true, css, open_blank_tab, open_tab }
+import test_tabs { BrowserTab, becomes_true, css, open_tab }
 import ./examples/ramps { speed_falling_to, step_csv }
-import ./steps { choose_file, enter, load, verdict }
+import ./steps { choose_file, empty_tab, enter, load, pick, verdict }
 
 with test_tabs
-
-// A browser that has no examples.
-fn empty_tab() -> BrowserTab {
-  tab = open_blank_tab()
-  tab.store(:local, "has-visited", "true")
-  tab.visit("/")
-  tab
-}
-
-fn pick(tab: BrowserTab, item: Str) {
-  tab.click("More for this maneuver")
-  tab.click(item)
-}
 
 fn lists(tab: BrowserTab, verdicts: [Text]) -> Bool {
   becomes_true(5s, () => tab.texts(css("nav .verdict")) == verdicts)

@@ -1,6 +1,14 @@
 // What an engineer does on the page, for the page tests to share.
-import test_tabs { BrowserTab, css }
+import test_tabs { BrowserTab, css, open_blank_tab }
 import ./examples/sorties { run_csv, sortie_csv }
+
+// A browser that has no examples.
+pub fn empty_tab() -> BrowserTab {
+  tab = open_blank_tab()
+  tab.store(:local, "has-visited", "true")
+  tab.visit("/")
+  tab
+}
 
 pub fn verdict(tab: BrowserTab) -> Text { tab.texts(css(".masthead .verdict")).join("") }
 
@@ -15,6 +23,29 @@ pub fn accept(tab: BrowserTab, button: Str, amount: Str, reason: Str) {
 pub fn accept_both(tab: BrowserTab) {
   accept(tab, "Shift time", "-0.24", "Recorder started late")
   accept(tab, "Offset Airspeed", "-4.2", "Trimmed fast")
+}
+
+pub fn mark_fault(tab: BrowserTab, channel: Str, note: Str) {
+  tab.click("Fault {channel}")
+  tab.type("What's wrong", note)
+  tab.click("Mark the fault")
+}
+
+// Chooses from the open maneuver's menu.
+pub fn pick(tab: BrowserTab, item: Str) {
+  tab.click("More for this maneuver")
+  tab.click(item)
+}
+
+// Opens the report, and reads one of its tables.
+pub fn cells(tab: BrowserTab, title: Str) -> List<Text> {
+  tab.click("Report")
+  tab.texts(css(".report [aria-label='{title}'] td"))
+}
+
+pub fn download_report(tab: BrowserTab) -> Text {
+  tab.click("Download as HTML")
+  tab.downloads().last()?.text() else panic("there should be a download")
 }
 
 pub fn enter(tab: BrowserTab, field: Str, text: Str) {

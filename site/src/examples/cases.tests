@@ -1,6 +1,8 @@
 // The examples, read and ready to assess.
 import ../rules/assessment { Assessment }
+import ../rules/diagnosis { Cause, Diagnosis }
 import ../rules/first_review
+import ../rules/measurement { Measurement, Metric }
 import ../rules/number { Number }
 import ../rules/recording { Recording }
 import ../rules/review { Review }
@@ -18,6 +20,26 @@ pub fn case_of(example: Example) -> Case {
 }
 
 pub fn Case.assess(self) -> Assessment { assessment.assess(@review, @flight, @simulator) }
+
+pub fn Case.diagnose(self) -> Diagnosis {
+  diagnosis.diagnose(@assess(), @review, @flight, @simulator)
+}
+
+// Why each channel departs, and the offset that's suggested for it.
+pub fn Case.causes_and_offsets(self) -> List<(Cause, Number?)> {
+  @diagnose().findings.map(it => (it.cause, it.offset))
+}
+
+// This is of the second channel, which is the response in most of these files.
+pub fn Case.measured(self, metric: Metric) -> Measurement {
+  @assess().outcomes[1].measurements[Int(metric)]
+}
+
+// The flight's and the simulator's.
+pub fn Case.figures(self, metric: Metric) -> (Number?, Number?) {
+  found = @measured(metric)
+  (found.flight, found.simulator)
+}
 
 pub fn Case.set_window(edit self, from: Number, to: Number) {
   @review.set_window(from, to, "The pull alone", @flight)

@@ -1,6 +1,5 @@
 // A damped spring whose motion is known exactly, written as the files of a flight and of its run.
 import random
-import ../rules/measurement { Measurement, Metric }
 import ./cases { Case, case_from }
 
 pub type Stroke = step | doublet
@@ -42,10 +41,6 @@ pub fn Spring.simulator_csv(self) -> Text {
 
 pub fn case_between(flight: Spring, simulator: Spring) -> Case {
   case_from(flight.flight_csv(), simulator.simulator_csv())
-}
-
-pub fn pitch_figure(case: Case, metric: Metric) -> Measurement {
-  case.assess().outcomes[1].measurements[Int(metric)]
 }
 
 fn Spring.csv(self, extra_seconds: Int) -> Text {

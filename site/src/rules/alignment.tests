@@ -1,7 +1,9 @@
 import ../examples/ramps { ramp }
 import ./testing { sampled }
 
-fn doublet(time: F64) -> F64 { ramp(time, 3.0, 3.4) - 2.0 * ramp(time, 4.0, 4.4) + ramp(time, 5.0, 5.4) }
+fn doublet(time: F64) -> F64 {
+  ramp(time, 3.0, 3.4) - 2.0 * ramp(time, 4.0, 4.4) + ramp(time, 5.0, 5.4)
+}
 
 type Milliseconds = Int where -2000 <= it <= 2000
 
@@ -31,7 +33,8 @@ test "the starting offset takes no notice of what happens after the input" {
 }
 
 test "a step in the first second of a long recording is lined up" {
-  (flight, simulator) = (sampled(300, 20, t => ramp(t, 0.5, 0.9)), sampled(300, 20, t => ramp(t, 0.9, 1.3)))
+  (flight, simulator) =
+    (sampled(300, 20, t => ramp(t, 0.5, 0.9)), sampled(300, 20, t => ramp(t, 0.9, 1.3)))
   expect shift_between(flight, simulator) == -0.4
 }
 

@@ -3,11 +3,7 @@ import ../examples/ramps { step_csv }
 import ../examples/sorties { sortie_csv, windowed }
 import ../examples/springs { Spring, Stroke, case_between, wide_case }
 
-fn diagnosis_of(case: Case) -> Diagnosis {
-  diagnose(case.assess(), case.review, case.flight, case.simulator)
-}
-
-fn causes(case: Case) -> List<Cause> { diagnosis_of(case).findings.map(finding => finding.cause) }
+fn causes(case: Case) -> List<Cause> { case.diagnose().findings.map(finding => finding.cause) }
 
 // The stick moves by `pull` and the speed by `gain`, both just after `at` seconds.
 fn run(at: Int = 5, pull: Int = 10, trim: Int = 100, gain: Int = 20) -> Text {
@@ -16,14 +12,14 @@ fn run(at: Int = 5, pull: Int = 10, trim: Int = 100, gain: Int = 20) -> Text {
 }
 
 test "a late recorder and a fast trim are told apart, and measured" {
-  found = diagnosis_of(case_of(:elevator_step))
+  found = case_of(:elevator_step).diagnose()
   expect found.shift == -0.24
   expect found.findings.map(it => (it.index, it.cause, it.offset))
     == [(0, :delay, none), (1, :delay, none), (2, :delay, none), (3, :start, -4.2)]
 }
 
 test "a response that's late when the control isn't is the model's fault" {
-  expect diagnosis_of(case_of(:roll_response)).shift == 0
+  expect case_of(:roll_response).diagnose().shift == 0
   expect causes(case_of(:roll_response)) == [:model, :model]
 }
 
@@ -35,7 +31,7 @@ test "wrong damping is the model's fault, and a gap is nobody's" {
 test "a channel can need both a shift and an offset" {
   case = case_from(run(), run(at: 7, trim: 95))
   expect causes(case) == [:delay, :delay_and_start]
-  expect (diagnosis_of(case).shift, diagnosis_of(case).findings[1].offset) == (-2, 5)
+  expect (case.diagnose().shift, case.diagnose().findings[1].offset) == (-2, 5)
 }
 
 test "an error that only appears after the input isn't a starting condition" {
@@ -104,13 +100,13 @@ test "a delay doesn't explain a departure by shifting it into a gap" {
 test "with no tolerance at all, the suggested offset is exact" {
   var case = case_from(run(gain: 0), run(gain: 0).replace(",100", ",100.000123"))
   case.review.channels[1].tolerance = 0
-  expect diagnosis_of(case).findings == [Finding { index: 1, cause: :start, offset: -0.000123 }]
+  expect case.diagnose().findings == [Finding { index: 1, cause: :start, offset: -0.000123 }]
 }
 
 test "a wrong allowance is found out" {
   var case = case_from(run(), run())
   case.review.channels[1].offset.accept(5, "A guess")
-  expect diagnosis_of(case).findings == [Finding { index: 1, cause: :start, offset: 0 }]
+  expect case.diagnose().findings == [Finding { index: 1, cause: :start, offset: 0 }]
 }
 
 test "damping that's 0.05 out is the model's fault, though the traces are within tolerance" {
@@ -222,12 +218,13 @@ test "the suggested shift is what's needed beyond the zero" {
   flight = Spring { damping: 0.2, delay: 43_200.0 }
   var case = case_between(flight, Spring { damping: 0.2, delay: 0.3 })
   case.review.set_zero(43_200, "Event marker")
-  expect diagnosis_of(case).shift == -0.3 and causes(case) == [:delay, :delay]
+  expect case.diagnose().shift == -0.3 and causes(case) == [:delay, :delay]
 }
 
 test "a lead-in and a recovery that are outside the window blame neither the model nor the input" {
-  (flight, late_run) = (sortie_csv(has_early_pull: true), step_csv(-1, 21, late_by: 0.2, speed_trim: 4.0))
-  found = diagnosis_of(windowed(52310, 52320, flight: flight, run: late_run))
-  expect found.shift == -0.2
-  expect found.findings.map(it => (it.cause, it.offset)) == [(:delay, none), (:start, -4)]
+  (flight, late_run) =
+    (sortie_csv(has_early_pull: true), step_csv(-1, 21, late_by: 0.2, speed_trim: 4.0))
+  case = windowed(52310, 52320, flight: flight, run: late_run)
+  expect case.diagnose().shift == -0.2
+  expect case.causes_and_offsets() == [(:delay, none), (:start, -4)]
 }

@@ -2,7 +2,6 @@
 import random
 import ../examples/cases { Case, case_from }
 import ../examples/ramps { csv_from, ramp }
-import ./measurement { Metric }
 import ./number { Number }
 
 // The drift is in degrees a second, and the period is the one that's seen.
@@ -33,11 +32,6 @@ fn case_between(flight: Roll, simulator: Roll) -> Case {
   case_from(flight.csv(0), simulator.csv(1))
 }
 
-fn figures(case: Case, metric: Metric) -> (Number?, Number?) {
-  found = case.assess().outcomes[1].measurements[Int(metric)]
-  (found.flight, found.simulator)
-}
-
 fn is_about(found: (Number?, Number?), right: (F64, F64), slack: F64) -> Bool {
   found is (some(flown), some(simulated))
     and F64(flown).is_near(right.0, slack)
@@ -45,8 +39,8 @@ fn is_about(found: (Number?, Number?), right: (F64, F64), slack: F64) -> Bool {
 }
 
 fn expect_figures(case: Case, damping: (F64, F64), period: F64) {
-  expect is_about(figures(case, :damping), damping, 0.005)
-  expect is_about(figures(case, :period), (period, period), 0.05)
+  expect is_about(case.figures(:damping), damping, 0.005)
+  expect is_about(case.figures(:period), (period, period), 0.05)
 }
 
 test "a drift doesn't pass wrong damping" {
@@ -67,7 +61,7 @@ test "nor make swings that grow seem to fade" {
   flight = Roll { damping: -0.02, drift: 1.0, size: 2.0, seconds: 11 }
   case = case_between(flight, flight)
   expect_figures(case, (-0.02, -0.02), 3.0)
-  expect figures(case, :time_to_half) == (none, none)
+  expect case.figures(:time_to_half) == (none, none)
 }
 
 type Damping = Int where -30 <= it <= 300  // In thousandths.
@@ -116,5 +110,5 @@ test "nor excuse damping that's plainly wrong, in a noisy flight" (flight: Fligh
   set_time_limit(120s)
   flown = Roll { ..flight.roll(), damping: F64(flight.damping) / 2000.0, noise: 0.03, seed }
   case = case_between(flown, Roll { ..flown, damping: flown.damping + 0.08, noise: 0.0 })
-  expect case.assess().outcomes[1].measurements[Int(Metric.damping)].status == :departs
+  expect case.measured(:damping).status == :departs
 }

@@ -1,5 +1,5 @@
 import ../examples/cases { Case, case_from }
-import ../examples/springs { Spring, Stroke, case_between, pitch_figure }
+import ../examples/springs { Spring, Stroke, case_between }
 
 test "a figure may be as far off as its tolerance, and no further" {
   expect judge(1, each(0.85, 1.15), 0.15) == :agrees
@@ -23,8 +23,8 @@ test "a tolerance that's too wide to hold doesn't make equal periods depart" {
 test "five minutes at 100 rows a second are measured correctly" {
   spring = Spring { damping: 0.2, noise: 0.05, seconds: 300, rows_a_second: 100, seed: each(0..3) }
   case = case_between(spring, spring)
-  expect pitch_figure(case, :period).flight is some(period) and (period - 3.06).abs() <= 0.1
-  expect pitch_figure(case, :damping).flight is some(damping) and (damping - 0.2).abs() <= 0.02
+  expect case.measured(:period).flight is some(period) and (period - 3.06).abs() <= 0.1
+  expect case.measured(:damping).flight is some(damping) and (damping - 0.2).abs() <= 0.02
   expect case.assess().verdict == :agrees
 }
 
@@ -41,9 +41,9 @@ test "a spring's figures are the textbook's, however long the recorder runs on" 
   damping = F64(hundredths) / 100.0
   spring = Spring { damping, stroke, seconds, noise: 0.05, seed }
   case = case_between(spring, spring)
-  expect pitch_figure(case, :period).flight is some(period)
+  expect case.measured(:period).flight is some(period)
     and F64(period).is_near(3.0 / (1.0 - damping * damping).sqrt(), 0.15)
-  expect pitch_figure(case, :damping).flight is some(ratio) and F64(ratio).is_near(damping, 0.015)
+  expect case.measured(:damping).flight is some(ratio) and F64(ratio).is_near(damping, 0.015)
 }
 
 fn damping_result(flight: Figure, simulator: Number) -> (Number?, Status?, Faintness?) {
@@ -90,14 +90,14 @@ test "a figure that's vaguer than its tolerance isn't given, unless it plainly d
 test "without noise, a swing counts if it's over 1% of the travel" {
   (damping, status) = each((0.55, some(Status.agrees)), (0.6, none))
   case = case_between(Spring { damping }, Spring { damping })
-  expect pitch_figure(case, each(Metric.period, Metric.damping)).status == status
+  expect case.measured(each(Metric.period, Metric.damping)).status == status
 }
 
 test "rows that are far apart don't hide a plain error, or make one up" {
   flight = Spring { damping: 0.1, period: 2.7, rows_a_second: each(2, 3) }
-  expect pitch_figure(case_between(flight, flight), :damping).status != :departs
+  expect case_between(flight, flight).measured(:damping).status != :departs
   wrong = Spring { ..flight, damping: 0.25 }
-  expect pitch_figure(case_between(flight, wrong), :damping).status == :departs
+  expect case_between(flight, wrong).measured(:damping).status == :departs
 }
 
 // These are in thousandths, of a damping ratio or of a degree.

@@ -1,34 +1,23 @@
 // Lag and a starting condition both go by the steady flight before the maneuver, however little of
 // it there is.
 import random
-import ../examples/cases { Case, case_from }
+import ../examples/cases { case_from }
 import ../examples/ramps { csv_from, ramp, slow_pull_csv, step_headings }
-import ./diagnosis { Cause }
 import ./dynamics
 import ./number { Number }
 import ./recording
 import ./signal
 
-fn lags(case: Case) -> (Number?, Number?) {
-  lag = case.assess().outcomes[1].measurements[0]
-  (lag.flight, lag.simulator)
-}
-
-fn findings(case: Case) -> List<(Cause, Number?)> {
-  diagnosed = diagnosis.diagnose(case.assess(), case.review, case.flight, case.simulator)
-  diagnosed.findings.map(it => (it.cause, it.offset))
-}
-
 test "a slow model departs in a slow pull" {
   from = each(0, -15)
   case = case_from(slow_pull_csv(from, 50), slow_pull_csv(from - 1, 51, late_by: 0.5))
-  expect lags(case) == (0, 0.5)
-  expect case.assess().verdict == :departs and findings(case) == [(:model, none)]
+  expect case.figures(:lag) == (0, 0.5)
+  expect case.assess().verdict == :departs and case.causes_and_offsets() == [(:model, none)]
 }
 
 test "an exact model agrees with a slow pull of one row a second" {
   case = case_from(slow_pull_csv(0, 50, rows_a_second: 1), slow_pull_csv(-1, 51))
-  expect lags(case) == (0, 0) and case.assess().verdict == :agrees
+  expect case.figures(:lag) == (0, 0) and case.assess().verdict == :agrees
 }
 
 fn two_moves_csv(from: Int, to: Int, late_by: F64) -> Text {
@@ -43,17 +32,17 @@ fn two_moves_csv(from: Int, to: Int, late_by: F64) -> Text {
 
 test "a small move before a large one doesn't hide a slow model" {
   case = case_from(two_moves_csv(0, 20, 0.0), two_moves_csv(-1, 21, 0.5))
-  expect lags(case) == (0.09, 0.59) and case.assess().verdict == :departs
+  expect case.figures(:lag) == (0.09, 0.59) and case.assess().verdict == :departs
 }
 
 test "a wrong model isn't a starting condition in a slow pull" {
   case = case_from(slow_pull_csv(0, 50), slow_pull_csv(-1, 51, last: 106.8))
-  expect case.assess().verdict == :departs and findings(case) == [(:model, none)]
+  expect case.assess().verdict == :departs and case.causes_and_offsets() == [(:model, none)]
 }
 
 test "a run that's high throughout a slow pull still is" {
   case = case_from(slow_pull_csv(0, 50), slow_pull_csv(-1, 51, first: 154.0, last: 114.0))
-  expect findings(case) == [(:start, -4)]
+  expect case.causes_and_offsets() == [(:start, -4)]
 }
 
 type Amount = Int where -40 <= it <= 40
@@ -136,7 +125,7 @@ test "an offset that's suggested is the difference before the control moves, wha
     var simulated = copy flown
     (simulated.first.gain, simulated.second.gain) = (first, second)
     for difference in [0, trim] {
-      found = findings(case_from(flown.csv(0), simulated.csv(-1, trim: F64(difference))))
+      found = case_from(flown.csv(0), simulated.csv(-1, trim: F64(difference))).causes_and_offsets()
       expect found.all(it => it.1 is none or it.1 == Number(-difference))
     }
   }
@@ -149,7 +138,7 @@ test "nor is it what another control has done by then" {
     [3.0 * ramp(time, 11.0, 11.2), 150.0 + gain * opening, 60.0 + 20.0 * opening]
   }))[..] else panic("there are two")
 
-  expect findings(case_from(flight, run)) == [(:model, none)]
+  expect case_from(flight, run).causes_and_offsets() == [(:model, none)]
 }
 
 test "nor is it the noise in a few readings" (seed: u8) {
@@ -162,5 +151,6 @@ test "nor is it the noise in a few readings" (seed: u8) {
     [8.0 * ramp(time, 2.0, 42.0) - 1.0, 150.0 - 40.0 * ramp(time, 2.0, 42.0) + noise]
   })
 
-  expect findings(case_from(flight, slow_pull_csv(-1, 51, last: 106.95))) == [(:model, none)]
+  expect case_from(flight, slow_pull_csv(-1, 51, last: 106.95)).causes_and_offsets()
+    == [(:model, none)]
 }

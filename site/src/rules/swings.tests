@@ -1,10 +1,7 @@
 import random
+import ./testing { curve_of }
 
-fn each_second(values: [F64]) -> List<Point> {
-  List.filled_by(values.size, i => Point { time: F64(i), value: values[i] })
-}
-
-fn turn_times(values: [F64]) -> List<F64> { turns_of(each_second(values), 1.0).map(it => it.time) }
+fn turn_times(values: [F64]) -> List<F64> { turns_of(curve_of(values), 1.0).map(it => it.time) }
 
 test "the swings end at one that's faint, one that's late, or the end of the curve" {
   expect turn_times([0.0, 8.0, -4.0, 2.0, 1.5, 1.6, 9.0, 0.0]) == [1.0, 2.0, 3.0]
@@ -49,7 +46,7 @@ test "a swing is blurred by five times the noise that's left after smoothing" {
   radius = each(0.5, 9.0)
   var dice = random.new(1), total = 0.0
   for _ in 0..8 {
-    hiss = each_second(List.filled_by(20_000, _ => noise * dice.normal()))
+    hiss = curve_of(List.filled_by(20_000, _ => noise * dice.normal()))
     found = Motion(hiss, 0.0, F64.infinity(), 0.0).smoothed(radius)
     total += found.blur / size_of(found.curve.map(it => it.value))
   }
@@ -58,7 +55,7 @@ test "a swing is blurred by five times the noise that's left after smoothing" {
 }
 
 test "without noise, it's blurred by the least change in its readings" {
-  motion = Motion(each_second(List.filled(100, 7.0) + [7.5, 9.0]), 0.0, F64.infinity(), 0.0)
+  motion = Motion(curve_of(List.filled(100, 7.0) + [7.5, 9.0]), 0.0, F64.infinity(), 0.0)
   expect motion.smoothed(2.0).blur == 0.5 and motion.travel == 2.0
 }
 

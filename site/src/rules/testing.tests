@@ -1,5 +1,6 @@
-// Ways to write traces briefly in tests.
+// Ways to write traces and curves briefly in tests.
 import ./number { Number }
+import ./signal { Point }
 import ./trace { Sample, Trace }
 
 pub fn trace_of(samples: [(Number, Number?)]) -> Trace {
@@ -18,4 +19,9 @@ pub fn sampled(seconds: Int, rows_a_second: Int, formula: fn(F64) -> F64?) -> Tr
     time = F64(row) / F64(rows_a_second)
     (number.rounded(time, 6), formula(time).map(value => number.rounded(value, 6)))
   }))
+}
+
+// A curve with a reading each second, from time 0.
+pub fn curve_of(values: [F64]) -> List<Point> {
+  List.filled_by(values.size, i => Point { time: F64(i), value: values[i] })
 }

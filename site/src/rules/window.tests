@@ -2,7 +2,7 @@
 import ../examples/cases { Case, case_from }
 import ../examples/ramps { ramp, speed_csv, speed_falling_to, step_csv, still_speed }
 import ../examples/sorties { run_csv, sortie_csv, windowed, with_blank, zeroed }
-import ../examples/springs { Spring, Stroke, case_between, pitch_figure }
+import ../examples/springs { Spring, Stroke, case_between }
 import ./assessment
 import ./comparison { Status, Stretch }
 import ./number { Number }
@@ -25,7 +25,7 @@ fn gap(from: Number, to: Number) -> Stretch {
 test "the pull agrees, once the recovery is left out" {
   case = windowed(52310, 52320)
   expect case.assess().verdict == :allowed
-  expect (pitch_figure(case, :lag).flight, pitch_figure(case, :lag).simulator) == (0.95, 0.95)
+  expect case.figures(:lag) == (0.95, 0.95)
   expect unjudged(case) == [[departure(52325, 52331, 3)], [departure(52326.2, 52331, -10)]]
 }
 
@@ -125,7 +125,7 @@ test "a fault counts outside the window" {
 fn lag_until(end: Number, flight: Str, run: Str) -> (Status?, Bool) {
   var case = case_from(flight, run)
   case.set_window(0, end)
-  lag = pitch_figure(case, :lag)
+  lag = case.measured(:lag)
   (lag.status, lag.faintness == :still_flight)
 }
 
@@ -153,7 +153,7 @@ test "a wrong damping departs in a window, whatever the pilot does after it" {
   flight = Spring { damping: 0.2, recovery: 15.0, seconds: 25 }
   var case = case_between(flight, Spring { damping: 0.25, seconds: 25 })
   case.set_window(0.51, 14.97)
-  damping = pitch_figure(case, :damping)
+  damping = case.measured(:damping)
   expect (damping.flight, damping.simulator, damping.status) == (0.2, 0.25, :departs)
 }
 

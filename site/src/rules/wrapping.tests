@@ -1,13 +1,6 @@
 // Angles that wrap, as a heading does at north.
 import ../examples/cases { Case, case_from }
 import ../examples/ramps { csv_from, ramp, step_control, through_north, wrapped }
-import ./diagnosis { Cause }
-import ./number { Number }
-
-fn findings(case: Case) -> List<(Cause, Number?)> {
-  diagnosed = diagnosis.diagnose(case.assess(), case.review, case.flight, case.simulator)
-  diagnosed.findings.map(it => (it.cause, it.offset))
-}
 
 test "a heading that's a little ahead agrees through north" {
   assessed = case_from(through_north(0, 10, 0.0), through_north(-1, 11, 0.3)).assess()
@@ -18,7 +11,7 @@ test "a heading that's a little ahead agrees through north" {
 
 test "one that's further ahead is a starting condition" {
   var case = case_from(through_north(0, 10, 0.0), through_north(-1, 11, 2.0))
-  expect findings(case) == [(:start, -2)]
+  expect case.causes_and_offsets() == [(:start, -2)]
   case.review.channels[1].offset.accept(-2, "Lined up wrong")
   expect case.assess().verdict == :allowed
 }
@@ -92,7 +85,8 @@ test "a turn is judged the same on any bearing, and as it would be if it didn't 
   (plain, wrapping) = (case_on(none, flown, run), case_on(bearing, flown, run))
   (right, found) = (plain.assess(), wrapping.assess())
   expect wrapping.review.channels[0].tolerance == plain.review.channels[0].tolerance
-  expect found.verdict == right.verdict and findings(wrapping) == findings(plain)
+  expect found.verdict == right.verdict
+    and wrapping.causes_and_offsets() == plain.causes_and_offsets()
   for i, outcome in found.outcomes {
     expect outcome.comparison.stretches() == right.outcomes[i].comparison.stretches()
     expect outcome.measurements == right.outcomes[i].measurements

@@ -1,6 +1,6 @@
 import test_tabs { BrowserTab, css, open_tab }
 import ../examples/sorties { run_csv, sortie_csv }
-import ../steps { accept, load, load_sortie, set_window, set_zero }
+import ../steps { accept, download_report, load, load_sortie, set_window, set_zero }
 
 with test_tabs
 
@@ -155,8 +155,7 @@ test "the run before its allowances is drawn with the zero, here and in the repo
   tab.click("Report")
   expect outer_labels(tab) == ["52310 s", "52320 s"]
   expect tab.attribute(css("{first_chart} .recorded"), "d") == unshifted
-  tab.click("Download as HTML")
-  html = tab.downloads()[0].text()
+  html = download_report(tab)
   expect html.contains("<path class=\"recorded\" d=\"{unshifted}\"/>")
   expect html.contains(">52320 s</text>") and not html.contains(">52330 s</text>")
 }

@@ -1,6 +1,6 @@
-import test_tabs { BrowserTab, css, open_blank_tab, open_tab }
+import test_tabs { BrowserTab, css, open_tab }
 import ../examples/ramps { csv_from, step_control, step_speed }
-import ../steps { accept, enter, load, set_window, verdict }
+import ../steps { accept, cells, empty_tab, enter, load, mark_fault, pick, set_window, verdict }
 
 with test_tabs
 
@@ -42,9 +42,7 @@ fn numbers(tab: BrowserTab, control: Str = "Elevator", speed: Str = "Speed") -> 
 
 // A browser that has no examples, and just the maneuver A, whose setup is open.
 fn with_a(speed: Str = "Speed", unit: Str = "kt") -> BrowserTab {
-  tab = open_blank_tab()
-  tab.store(:local, "has-visited", "true")
-  tab.visit("/")
+  tab = empty_tab()
   load_fast_run(tab, "A", headings: Headings { speed: "{speed} ({unit})" })
   tab.click("Setup")
   values = numbers_of_a.words().list()
@@ -65,17 +63,11 @@ fn copy_from(tab: BrowserTab, name: Str) {
 
 fn delete(tab: BrowserTab, name: Str) {
   tab.click("Open {name}")
-  tab.click("More for this maneuver")
-  tab.click("Delete this maneuver")
+  pick(tab, "Delete this maneuver")
   tab.click("Delete")
 }
 
 fn said(tab: BrowserTab) -> List<Text> { tab.texts(css(".copy-setup .summary :is(h3, li, p)")) }
-
-fn cells(tab: BrowserTab, title: Str) -> List<Text> {
-  tab.click("Report")
-  tab.texts(css(".report [aria-label='{title}'] td"))
-}
 
 const shift_line = "The limit on the time shift"
 const dynamics_line = "The tolerances for lag, overshoot, period and damping"
@@ -153,9 +145,7 @@ test "the other's judgments stay with it, and later changes to either don't reac
   tab.click("Compare")
   accept(tab, "Offset Speed", "-2", "Trimmed fast")
   set_window(tab, "1", "9")
-  tab.click("Fault Speed")
-  tab.type("What's wrong", "It sags")
-  tab.click("Mark the fault")
+  mark_fault(tab, "Speed", "It sags")
   tab.click("Report")
   report_of_a = tab.texts(css(".report :is(td, .verdict, .conclusion)"))
 

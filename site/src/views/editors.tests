@@ -1,7 +1,7 @@
 import test_tabs { css, open_tab, role }
 import ../examples/ramps { step_csv }
 import ../examples/sorties { run_csv, sortie_csv }
-import ../steps { accept, choose_file, load, load_sortie, set_window, set_zero, verdict }
+import ../steps { accept, choose_file, load, load_sortie, pick, set_window, set_zero, verdict }
 
 with test_tabs
 
@@ -110,8 +110,7 @@ test "both outlast a new run and a reload, and removing them puts everything bac
   tab.click("Mark the fault")
   expect verdict(tab) == "Fault marked"
 
-  tab.click("More for this maneuver")
-  tab.click("Load a new simulator run")
+  pick(tab, "Load a new simulator run")
   choose_file(tab, "Simulator run", "run-1.csv", run_csv())
   tab.click("Replace the run")
   expect verdict(tab) == "Agrees, with allowances" and tab.texts(css("main")) == passed

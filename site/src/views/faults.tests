@@ -1,5 +1,5 @@
 import test_tabs { css, open_tab, role }
-import ../steps { accept_both, verdict }
+import ../steps { accept_both, mark_fault, verdict }
 
 with test_tabs
 
@@ -18,9 +18,7 @@ test "a fault starts out covering the departure, and is listed and drawn" {
 
 test "no allowance passes a maneuver until its fault is removed" {
   tab = open_tab("/")
-  tab.click("Fault Pitch")
-  tab.type("What's wrong", "The pilot says that it feels heavy")
-  tab.click("Mark the fault")
+  mark_fault(tab, "Pitch", "The pilot says that it feels heavy")
   accept_both(tab)
   expect verdict(tab) == "Fault marked"
   tab.click("Remove fault 1")
@@ -46,11 +44,7 @@ test "a fault needs a note and a span within the flight, and Cancel marks nothin
 
 test "a double click removes one fault, and not the next as well" {
   tab = open_tab("/")
-  for note in ["It sags", "It hunts"] {
-    tab.click("Fault Pitch")
-    tab.type("What's wrong", note)
-    tab.click("Mark the fault")
-  }
+  for note in ["It sags", "It hunts"] { mark_fault(tab, "Pitch", note) }
 
   tab.resize(1280, 900)
   tab.double_click("Remove fault 1")

@@ -1,13 +1,8 @@
-import test_tabs { BrowserTab, css, open_tab }
+import test_tabs { css, open_tab }
 import ../examples/examples { Example }
-import ../steps { accept_both, choose_file, enter, verdict }
+import ../steps { accept_both, choose_file, enter, pick, verdict }
 
 with test_tabs
-
-fn pick(tab: BrowserTab, item: Str) {
-  tab.click("More for this maneuver")
-  tab.click(item)
-}
 
 test "a new run keeps the tolerances, and none of the old run's allowances" {
   set_time_limit(120s)

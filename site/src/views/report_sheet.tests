@@ -1,12 +1,8 @@
-import test_tabs { BrowserTab, css, open_tab }
+import test_tabs { css, open_tab }
 import ../examples/ramps { speed_falling_to, still_speed, through_north }
-import ../steps { accept, accept_both, load }
+import ../steps { accept, accept_both, cells, download_report, load, mark_fault }
 
 with test_tabs
-
-fn cells(tab: BrowserTab, title: Str) -> List<Text> {
-  tab.texts(css(".report [aria-label='{title}'] td"))
-}
 
 test "the report lists every allowance, even for a channel that was then left out" {
   tab = open_tab("/")
@@ -45,9 +41,7 @@ test "the report gives the faults, the departures, the gaps and the files" {
     "t,Stick (in),Speed (kt)\n0,0,100\n1,0,100\n2,0,100\n3,0,100\n4,0,100",
     "t,Stick (in),IAS (kt),Speed (kt)\n0,0,0,100\n1,0,0,96\n2,0,0,100\n3,0,0,100",
   )
-  tab.click("Fault Speed")
-  tab.type("What's wrong", "It sags")
-  tab.click("Mark the fault")
+  mark_fault(tab, "Speed", "It sags")
   tab.click("Report")
   expect cells(tab, "Faults") == ["Speed", "0 to 2 s", "It sags"]
   expect cells(tab, "Channels")[7..] == [
@@ -103,11 +97,6 @@ test "the downloaded report has every cell of the page's, and shows markup as te
   }
 }
 
-fn download(tab: BrowserTab) -> Text {
-  tab.click("Download as HTML")
-  tab.downloads().last()?.text() else panic("there should be a download")
-}
-
 // The words of each element that has this tag, in order.
 fn texts_in(html: Str, tag: Str) -> List<Text> {
   html.split_text("<{tag}>").list()[1..].map(it => it.cut_text("</{tag}>").0.replace("&#39;", "'"))
@@ -121,7 +110,7 @@ test "the downloaded report says what the page's does, word for word" {
   ] {
     tab.click("Open {name}")
     tab.click("Report")
-    html = download(tab)
+    html = download_report(tab)
     expect texts_in(html, "th") == tab.texts(css(".report th"))
     expect texts_in(html, "td") == tab.texts(css(".report td"))
     expect texts_in(html, "p")[0] == tab.texts(css(".conclusion"))[0]
@@ -139,7 +128,7 @@ test "an allowance's amount and limit are under their own headings, with the shi
     == ["Allowance", "Amount", "Limit", "Justification"]
   note = "One time shift of at most ±0.5 s may apply to all the channels"
   expect tab.has_text(css(".report [aria-label=Allowances] .muted"), note)
-  expect download(tab).contains(note)
+  expect download_report(tab).contains(note)
 }
 
 test "a pass on traces only says so in the list, the heading and both reports" {
@@ -150,13 +139,13 @@ test "a pass on traces only says so in the list, the heading and both reports" {
   tab.click("Report")
   expect tab.texts(css("[aria-current=true] .verdict, main .verdict")) == [label, label, label]
   expect tab.texts(css(".conclusion"))[0].starts_with("The simulator is within")
-  expect download(tab).contains("<p class=\"passed\">{label}</p>")
+  expect download_report(tab).contains("<p class=\"passed\">{label}</p>")
 }
 
 test "both reports say where an angle wrapped, and only if one did" {
   tab = open_tab("/")
   tab.click("Report")
-  expect not download(tab).lower_ascii().contains("wraps")
+  expect not download_report(tab).lower_ascii().contains("wraps")
   load(tab, through_north(0, 10, 0.0), through_north(-1, 11, 0.3))
   expect tab.texts(css(".chart .finding"))
     == ["Within ±0.3 deg", "Within ±1.5 deg · Wraps at a full turn"]
@@ -165,5 +154,5 @@ test "both reports say where an angle wrapped, and only if one did" {
   note = "An angle that wraps is compared and drawn with whole turns of 360 deg added or taken away. That was done in Heading from 3.95 s."
   expect cells(tab, "Channels")[12] == "+0.3 deg"
   expect tab.texts(css(".report [aria-label=Channels] .muted")) == [note]
-  expect download(tab).contains(note)
+  expect download_report(tab).contains(note)
 }

@@ -1,7 +1,7 @@
 import test_tabs { BrowserTab, css, open_tab }
 import ../examples/ramps { speed_falling_to, still_speed }
 import ../examples/springs { Spring }
-import ../steps { accept_both, load, load_sortie, verdict }
+import ../steps { accept_both, download_report, load, load_sortie, verdict }
 
 with test_tabs
 
@@ -48,8 +48,7 @@ test "swings that are too faint aren't judged, and the page and the reports say 
   tab.click("Report")
   expect tab.texts(css(".report [aria-label='Dynamics'] p")) == [why]
   expect tab.texts(css(".conclusion"))[0].contains("every tolerance that could be judged")
-  tab.click("Download as HTML")
-  expect tab.downloads()[0].text().contains(why)
+  expect download_report(tab).contains(why)
 }
 
 test "a figure that noise leaves in doubt isn't guessed at" {
@@ -82,8 +81,7 @@ test "a flight whose reading never changes isn't judged, and the page and the re
 
   tab.click("Report")
   expect tab.texts(css(".report [aria-label='Dynamics'] p")) == [why]
-  tab.click("Download as HTML")
-  expect tab.downloads()[0].text().replace("&#39;", "'").contains(why)
+  expect download_report(tab).replace("&#39;", "'").contains(why)
 }
 
 test "a blank leaves the dynamics unmeasured, which isn't the same as too faint" {
@@ -143,8 +141,7 @@ test "what's outside the window is listed on the page and in both reports, and c
   settings = tab.texts(css(".report [aria-label='Zero and window'] td"))
   expect settings
     == ["Run's zero", "52310 s", "Event marker", "Window", "52310 to 52320 s", "The pull alone"]
-  tab.click("Download as HTML")
-  html = tab.downloads()[0].text().replace("&#39;", "'")
+  html = download_report(tab).replace("&#39;", "'")
   for cell in cells + settings { expect html.contains("<td>{cell}</td>") }
 }
 
