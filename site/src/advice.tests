@@ -133,7 +133,7 @@ test "the part of the flight that the run covers is offered as the window" {
   expect offers(windowed(52309, 52331)) == []
 }
 
-test "it's offered only if it's at least 2 s long" {
+test "a window is offered only if it's at least 2 s long" {
   var case = case_from(sortie_csv(), run_csv())
   case.review.set_zero(52281, "A slip")
   expect offers(case).map(it => (it.1, it.2)) == [(52300, 52302)]

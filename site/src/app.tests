@@ -76,7 +76,7 @@ test "a saved file that can no longer be read is one long gap" {
   expect tab.texts(css(".report .verdict")) == ["Incomplete"]
 }
 
-test "so is one that has a zero and a window, and its clock isn't blamed" {
+test "an unreadable file is one long gap under a zero and a window, and its clock isn't blamed" {
   whole = Example.longer_flight.maneuver()
   spoiled = Source { file_name: "a.csv", text: "t" }
   saved = each(Maneuver { ..whole, flight: spoiled }, Maneuver { ..whole, simulator: spoiled })

@@ -148,7 +148,7 @@ test "a maneuver that was saved whole opens with its allowance, even if the brow
   expect verdict(tab) == "Agrees on traces only, with allowances"
 }
 
-test "it keeps its later changes, and stays gone once it's deleted" {
+test "a maneuver in the earlier format keeps its later changes, and stays gone once it's deleted" {
   tab = with_saved_whole()
   tab.reload()
   expect tab.stored_file("maneuvers/old") is none and tab.stored_file("sources/old") is not none

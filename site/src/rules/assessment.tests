@@ -161,12 +161,12 @@ test "an exact model isn't blamed for the lag or overshoot of a small, noisy res
   expect case.assess().verdict == if is_judged(case) { :agrees } else { :traces_agree }
 }
 
-test "nor for a sensor that flickers in a channel that hardly moves" {
+test "an exact model isn't blamed for a sensor that flickers in a channel that hardly moves" {
   spring = Spring { damping: 0.7, gain: 0.0, noise: 0.02, rounding: 0.1, seed: each(0..4) }
   expect case_between(spring, spring).assess().verdict == :traces_agree
 }
 
-test "nor for its rate of rows, where the flight ends in mid-swing" {
+test "an exact model isn't blamed for its rate of rows, where the flight ends in mid-swing" {
   spring = Spring { damping: 0.051, stroke: :doublet, seconds: 8 }
   expect case_between(spring, spring).assess().verdict == :agrees
 }
@@ -199,7 +199,7 @@ fn speed_swinging_by(amount: F64) -> Text {
   speed_csv(time => 150.0 + amount * (max(0.0, time - 2.2) * (180.0).to_radians()).sin())
 }
 
-test "nor one that swings within it" {
+test "a flight channel that never changes doesn't blame a simulator that swings within tolerance" {
   swinging = case_from(still_speed(), speed_swinging_by(0.3)).assess()
   expect swinging.verdict == :traces_agree
   expect swinging.outcomes[1].measurements
@@ -225,7 +225,7 @@ test "a still flight excuses no gap" {
   expect case_from(still_speed(), short_run).assess().verdict == :incomplete
 }
 
-test "nor any reading that's out of tolerance" {
+test "a still flight excuses no reading that's out of tolerance" {
   case = case_from(still_speed(), speed_csv(time => 147.2 - 0.4 * ramp(time, 2.0, 6.0)))
   expect results(case) == [none, none, none, none] and case.assess().verdict == :departs
 }
@@ -243,7 +243,7 @@ test "a pass is on traces only if noise leaves every figure unjudged" {
   expect case_between(flight, Spring { damping: 0.7, gain: 1.0 }).assess().verdict == :traces_agree
 }
 
-test "or if no channel's role asks for its dynamics" {
+test "a pass is on traces only if no channel's role asks for its dynamics" {
   var case = case_from(speed_falling_to(140.0), speed_falling_to(140.0))
   expect case.assess().verdict.label == "Agrees"
   case.review.channels[1].role = :response

@@ -70,7 +70,7 @@ test "the model isn't blamed for what a control may have done in a gap, or with 
   expect not causes(case_from(pushed.csv(), steady.csv().replace("Throttle", "Fuel"))).has(:model)
 }
 
-test "nor if the shift that lines one control up would pull another out of line" {
+test "the model isn't blamed if lining one control up would pull another out of line" {
   flight = Flying { ..steady, push: 1 }
   expect causes(case_from(flight.csv(), Flying { ..flight, stick_at: 7 }.csv())) == [:delay, :input]
 }

@@ -50,14 +50,14 @@ test "a drift doesn't pass wrong damping" {
   expect case.assess().verdict == :departs
 }
 
-test "nor blame damping that's within its tolerance" {
+test "a drift doesn't blame damping that's within its tolerance" {
   flight = Roll { damping: 0.1, drift: 1.0 }
   case = case_between(flight, Roll { ..flight, damping: 0.11 })
   expect_figures(case, (0.1, 0.11), 3.0)
   expect case.assess().verdict == :agrees
 }
 
-test "nor make swings that grow seem to fade" {
+test "a drift doesn't make swings that grow seem to fade" {
   flight = Roll { damping: -0.02, drift: 1.0, size: 2.0, seconds: 11 }
   case = case_between(flight, flight)
   expect_figures(case, (-0.02, -0.02), 3.0)
@@ -93,7 +93,7 @@ test "a drift at any steady rate changes neither period nor damping, in either f
   }
 }
 
-test "nor does it make an exact model's depart, with noise, rounding or no swings at all" (
+test "a drift doesn't blame an exact model's period or damping, with noise, rounding or no swings" (
   flight: Flight,
   noise: Noise,
   seed: u16,
@@ -106,7 +106,10 @@ test "nor does it make an exact model's depart, with noise, rounding or no swing
   }
 }
 
-test "nor excuse damping that's plainly wrong, in a noisy flight" (flight: Flight, seed: u16) {
+test "a drift doesn't excuse damping that's plainly wrong, in a noisy flight" (
+  flight: Flight,
+  seed: u16,
+) {
   set_time_limit(120s)
   flown = Roll { ..flight.roll(), damping: F64(flight.damping) / 2000.0, noise: 0.03, seed }
   case = case_between(flown, Roll { ..flown, damping: flown.damping + 0.08, noise: 0.0 })

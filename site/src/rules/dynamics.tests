@@ -219,7 +219,7 @@ test "lag and overshoot are measured once either response moves by over 15 times
   }
 }
 
-test "and by over three times the rounding, which is never taken to be more than the tolerance" {
+test "lag takes a move of over three times the rounding, which is never more than the tolerance" {
   var flickering = rise(0.0)
   flickering[100].value = 0.5
   (step, tolerance, is_measured) = each((1.49, 0.5, false), (1.51, 0.5, true), (1.49, 0.49, true))
@@ -286,7 +286,7 @@ test "a response that's still moving may settle one row's change and one roundin
   expect is_give_or_take(found.overshoot, 100.0 * 1.5 * 1.25 / 10.0)
 }
 
-test "one that oscillates settles at the middle of its swings, however it ends" {
+test "a response that oscillates settles at the middle of its swings, however it ends" {
   found = alone(step_at(2.0), curve(time => spring(time - 2.0, 0.03)))
   expect is_about(found.overshoot?.doubt, 0.0, 0.01)
 }

@@ -40,7 +40,7 @@ test "a wrong model isn't a starting condition in a slow pull" {
   expect case.assess().verdict == :departs and case.causes_and_offsets() == [(:model, none)]
 }
 
-test "a run that's high throughout a slow pull still is" {
+test "a run that's high throughout a slow pull is a starting condition" {
   case = case_from(slow_pull_csv(0, 50), slow_pull_csv(-1, 51, first: 154.0, last: 114.0))
   expect case.causes_and_offsets() == [(:start, -4)]
 }
@@ -131,7 +131,7 @@ test "an offset that's suggested is the difference before the control moves, wha
   }
 }
 
-test "nor is it what another control has done by then" {
+test "a suggested offset isn't what a slower control has done before the leading one moves" {
   headings = "Elevator (deg),Speed (kt),Throttle (%)"
   [flight, run] = [40.0, 43.2].map(gain => csv_from(headings, 0, 50, 20, time => {
     opening = ramp(time, 2.0, 42.0)
@@ -141,7 +141,7 @@ test "nor is it what another control has done by then" {
   expect case_from(flight, run).causes_and_offsets() == [(:model, none)]
 }
 
-test "nor is it the noise in a few readings" (seed: u8) {
+test "a suggested offset isn't the noise in a few readings" (seed: u8) {
   set_time_limit(120s)
   var dice = random.new(seed)
 

@@ -9,7 +9,7 @@ test "a heading that's a little ahead agrees through north" {
   expect (heading.measurements[0].flight, heading.measurements[0].simulator) == (0.95, 0.95)
 }
 
-test "one that's further ahead is a starting condition" {
+test "a heading that's 2 deg ahead through north is a starting condition" {
   var case = case_from(through_north(0, 10, 0.0), through_north(-1, 11, 2.0))
   expect case.causes_and_offsets() == [(:start, -2)]
   case.review.channels[1].offset.accept(-2, "Lined up wrong")
