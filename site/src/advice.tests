@@ -3,16 +3,7 @@ import ./examples/ramps { step_csv }
 import ./examples/sorties { run_csv, sortie_csv, windowed, zeroed }
 import ./examples/springs { Spring, Stroke, case_between }
 
-fn points_on(case: Case) -> List<Point> {
-  assessed = case.assess()
-  advise(
-    assessed,
-    diagnosis.diagnose(assessed, case.review, case.flight, case.simulator),
-    case.review,
-  )
-}
-
-fn titles(case: Case) -> List<Text> { points_on(case).map(point => point.title) }
+fn titles(case: Case) -> List<Text> { case.findings().map(point => point.title) }
 
 test "what's left to explain takes account of what has been allowed" {
   var case = case_of(:elevator_step)
@@ -20,7 +11,7 @@ test "what's left to explain takes account of what has been allowed" {
   case.review.channels[3].offset.accept(-1, "Too little")
   expect titles(case)
     == ["As shifted, the simulator is 0.16 s early", "As offset, Airspeed starts 3.2 kt high"]
-  expect points_on(case).map(it => it.remedy) == [:allow(:shift, -0.24), :allow(:offset(3), -4.2)]
+  expect case.findings().map(it => it.remedy) == [:allow(:shift, -0.24), :allow(:offset(3), -4.2)]
 }
 
 test "an offset that goes too far is said to start the channel low" {
@@ -34,14 +25,14 @@ test "an offset that goes too far is said to start the channel low" {
 test "a fault that has been marked isn't offered again" {
   var case = case_of(:roll_response)
   case.review.faults.push(review.Fault { channel: "Roll rate", from: 1, to: 2, note: "Slow" })
-  expect points_on(case).map(it => it.remedy) == [none, :mark_fault(2)]
+  expect case.findings().map(it => it.remedy) == [none, :mark_fault(2)]
 }
 
 test "an amount that's beyond its limit isn't offered" {
   var case = case_of(:elevator_step)
   case.review.shift.set_limit(0.2)
   case.review.channels[3].offset.set_limit(4)
-  points = points_on(case)
+  points = case.findings()
   expect points.map(it => it.remedy) == [:set_up, :set_up]
   expect points[0].detail.ends_with("That's beyond the limit of ±0.2 s, so it can't be accepted.")
   expect points[1].detail.ends_with("That's beyond the limit of ±4 kt, so it can't be accepted.")
@@ -49,7 +40,7 @@ test "an amount that's beyond its limit isn't offered" {
 
 test "each kind of missing data is named" {
   flight = "t,Stick,Speed,Height\n0,0,1,1\n1,0,1,1\n2,0,1,1\n3,0,1,1\n4,0,1,1"
-  points = points_on(case_from(flight, "t,Stick,Speed\n0.5,0,1\n1.5,0,1\n2.5,0,\n3,0,1"))
+  points = case_from(flight, "t,Stick,Speed\n0.5,0,1\n1.5,0,1\n2.5,0,\n3,0,1").findings()
   expect points.map(it => it.title) == [
     "The simulator's run misses 1.5 s of the flight",
     "Speed has a gap",
@@ -77,21 +68,21 @@ test "whatever the recordings, there's something to say" (
   flight: List<(Reading?, Reading?)>,
   simulator: List<(Reading?, Reading?)>,
 ) {
-  expect not points_on(case_from(csv_of(flight), csv_of(simulator))).is_empty()
+  expect not case_from(csv_of(flight), csv_of(simulator)).findings().is_empty()
 }
 
 test "a wrong model's figures are given as they are with the controls lined up" {
   flight = Spring { damping: 0.2, seconds: 5 }
-  [on_time] = points_on(case_between(flight, Spring { ..flight, damping: 0.5 }))[..]
+  [on_time] = case_between(flight, Spring { ..flight, damping: 0.5 }).findings()[..]
     else panic("only the model is wrong")
-  late = points_on(case_between(flight, Spring { ..flight, damping: 0.5, delay: 0.3 }))
+  late = case_between(flight, Spring { ..flight, damping: 0.5, delay: 0.3 }).findings()
   expect late.map(it => it.topic) == [:delay, :model]
   expect late[1].detail == "{on_time.detail} That's with the controls lined up."
 }
 
 test "a departure isn't offered as a fault while a control has a gap" {
   flight = Spring { damping: 0.2 }.flight_csv().replace("\n6.000,2.000,", "\n6.000,,")
-  points = points_on(case_from(flight, Spring { damping: 0.7 }.simulator_csv()))
+  points = case_from(flight, Spring { damping: 0.7 }.simulator_csv()).findings()
   expect points.map(it => (it.title, it.remedy))
     == [("There's a departure in Pitch", none), ("Elevator has a gap", none)]
   expect points[0].detail.starts_with("Part of a control's record is missing")
@@ -100,18 +91,18 @@ test "a departure isn't offered as a fault while a control has a gap" {
 test "files that share no time have clocks that differ, and no delay or short run is named" {
   flight = Spring { damping: 0.2, delay: 43_200.0 }
   var case = case_between(flight, Spring { damping: 0.2 })
-  expect points_on(case).map(it => (it.title, it.remedy))
+  expect case.findings().map(it => (it.title, it.remedy))
     == [("The two files' clocks differ", :set_zero)]
-  expect not points_on(case)[0].detail.contains("43")
+  expect not case.findings()[0].detail.contains("43")
 
   // With this zero, the run ends just as the flight begins.
   case.review.set_zero(43_184, "A slip")
   expect titles(case) == ["The two files' clocks differ"]
-  expect points_on(case)[0].detail.starts_with("Even with the zero, they share no time")
+  expect case.findings()[0].detail.starts_with("Even with the zero, they share no time")
 }
 
 test "a run that barely overlaps the flight is a delay, and not a run that's too short" {
-  points = points_on(case_between(Spring { damping: 0.2, delay: 15.0 }, Spring { damping: 0.2 }))
+  points = case_between(Spring { damping: 0.2, delay: 15.0 }, Spring { damping: 0.2 }).findings()
   expect points[0].title == "The simulator is 15 s early"
   expect points.all(it => it.topic != :gap)
   expect points[0].detail.ends_with(
@@ -120,7 +111,7 @@ test "a run that barely overlaps the flight is a delay, and not a run that's too
 }
 
 fn offers(case: Case) -> List<(Text, Number, Number)> {
-  points_on(case).filter_map(it => {
+  case.findings().filter_map(it => {
     if it.remedy is some(:set_window(part)) { some((it.title, part.from, part.to)) } else { none }
   })
 }
@@ -151,7 +142,7 @@ test "following the findings passes a right model, however far out its clock is"
   flight = Spring { damping: 0.2, stroke }
   var case = case_between(flight, Spring { ..flight, delay: F64(delay) })
   case.review.shift.set_limit(31)
-  for point in points_on(case) {
+  for point in case.findings() {
     if point.remedy is some(:allow(:shift, amount)) { case.review.shift.accept(amount, "Clock") }
     if point.remedy == :set_zero { case.review.set_zero(Number(-delay), "Clock") }
   }
@@ -164,7 +155,7 @@ const zero_hint = "If the clocks differ, the run's zero is what to set."
 test "a run that only needs its zero is told of it" {
   var case = case_from(step_csv(0, 200, late_by: 100.0), step_csv(-1, 11))
   if each(false, true) { case.set_window(100, 110) }
-  delay = points_on(case)[0]
+  delay = case.findings()[0]
   expect delay.title == "The simulator is 100 s early" and delay.remedy == :set_up
   expect delay.detail.ends_with("so it can't be accepted. {zero_hint}")
 
@@ -183,7 +174,7 @@ test "an exact run isn't said to have been flown differently from a flight of fe
   case = case_from(step_csv(0, 10, rows_a_second: 8), step_csv(-1, 11))
   expect case.assess().verdict == :departs
   expect case.assess().outcomes[0].comparison.worst_error() == 0.45
-  expect points_on(case) == [no_shift_found]
+  expect case.findings() == [no_shift_found]
 }
 
 type Hundredths = Int where 10 <= it <= 500  // Of a second.
@@ -201,7 +192,7 @@ test "a delay mentions the zero just if a zero would be accepted for it, and a s
       step_csv(-6, 18, late_by: 4.0 + delay, rows_a_second: 100),
     )
     case.review.shift.set_limit(Number.units(limit * 10_000))
-    point = points_on(case)[0]
+    point = case.findings()[0]
     expect point.topic == :delay and point.remedy != :set_zero
     expect point.detail.ends_with(zero_hint) == (hundredths >= 200 and hundredths > limit)
   }
@@ -212,6 +203,6 @@ type Rate = Int where 1 <= it <= 30
 test "whatever the flight's rate, a control that an exact run can't match claims no cause" (
   rows_a_second: Rate,
 ) {
-  points = points_on(case_from(step_csv(0, 10, rows_a_second: rows_a_second), step_csv(-1, 11)))
+  points = case_from(step_csv(0, 10, rows_a_second: rows_a_second), step_csv(-1, 11)).findings()
   expect points.all(it => it.topic != :input or it == no_shift_found)
 }

@@ -1,7 +1,7 @@
 import random
 import test_tabs { BrowserTab, becomes_true, css, open_tab }
 import ./examples/ramps { speed_falling_to, step_csv }
-import ./steps { choose_file, empty_tab, enter, load, pick, verdict }
+import ./steps { choose_file, empty_tab, enter, load, mark_fault, pick, verdict }
 
 with test_tabs
 
@@ -103,6 +103,53 @@ test "no verdict is out of date, whatever two tabs do" {
   }
 
   for tab in [first, second] { expect lists(tab, expected.map(it => it.verdict())) }
+}
+
+test "the list follows a closed maneuver's fault across a reload, and its removal" {
+  tab = empty_tab()
+  for name in ["Step", "Other"] { load(tab, step_csv(0, 10), step_csv(-1, 11), name: name) }
+  tab.click("Open Step")
+  mark_fault(tab, "Speed", "It sags")
+  tab.click("Open Other")
+  tab.reload()
+  expect lists(tab, ["Fault marked", "Agrees"]) and tab.texts(css("h1")) == ["Other"]
+
+  tab.click("Open Step")
+  tab.click("Remove fault 1")
+  tab.click("Open Other")
+  tab.reload()
+  expect lists(tab, ["Agrees", "Agrees"]) and tab.texts(css("h1")) == ["Other"]
+}
+
+// A maneuver's two parts, just as they're in people's browsers.
+const saved_card = `{"name":"Pull-up","place":1,"sources":"sources/1","review":{"channels":[{"name":"Elevator","unit":"deg","source":"Elevator","role":"control","tolerance":0.300000,"offset":{"limit":0.600000}},{"name":"Speed","unit":"kt","source":"Speed","role":"measured","tolerance":3.000000,"offset":{"limit":6.000000,"grant":{"amount":-4.000000,"reason":"Fast"}}}],"shift":{"limit":0.500000,"grant":{"amount":-0.200000,"reason":"Late"}},"dynamics":{"lag":0.150000,"overshoot":10.000000,"period":10.000000,"damping":0.020000},"faults":[]}}`
+const saved_sources = `{"flight":{"file_name":"flight.csv","text":"Time (s),Elevator (deg),Speed (kt)\n0,-1,150\n1,-1,150\n2,-1,150\n3,2,145\n4,2,140\n5,2,140\n6,2,140\n7,2,140\n8,2,140\n9,2,140\n10,2,140\n11,2,140"},"simulator":{"file_name":"run.csv","text":"Time (s),Elevator (deg),Speed (kt)\n-0.8,-1,154\n0.2,-1,154\n1.2,-1,154\n2.2,-1,154\n3.2,2,149\n4.2,2,144\n5.2,2,144\n6.2,2,144\n7.2,2,144\n8.2,2,144\n9.2,2,144\n10.2,2,144\n11.2,2,144"}}`
+
+test "a saved maneuver with a shift and an offset opens with its verdict and its report" {
+  tab = empty_tab()
+  tab.store_file("cards/1", saved_card.bytes)
+  tab.store_file("sources/1", saved_sources.bytes)
+  tab.reload()
+  tab.click("Report")
+  expect tab.texts(css(".report :is(.verdict, .conclusion)")) == [
+    "Agrees, with allowances",
+    "The simulator is within every tolerance that could be judged, for the whole of the flight. 2 allowances were made.",
+  ]
+  expect tab.texts(css(".report td")).join("|")
+    == [
+      "Time shift|−0.2 s|±0.5 s|Late",
+      "Speed offset|−4 kt|±6 kt|Fast",
+      "Agreement|2 of 2 channels compared, and all agree. Both recordings cover the whole flight, and the simulator stays within every tolerance that could be judged.",
+      "Elevator|Elevator|Control input|±0.3 deg|±0.6 deg|0 deg|Within ±0.3 deg",
+      "Speed|Speed|Response, with dynamics|±3 kt|±6 kt|0 kt|Within ±3 kt",
+      "Speed|Lag|0.25 s|0.25 s|0 s|±0.15 s|Agrees",
+      "Speed|Overshoot|0.0 %|0.0 %|0 points|±10 points|Agrees",
+      "Speed|Period|none|none|–|–|Not judged",
+      "Speed|Damping ratio|none|none|–|±0.02|Not judged",
+      "Speed|Time to half|none|none|–|–|Not judged",
+      "Flight|flight.csv|2 channels, 12 rows, 0 to 11 s",
+      "Simulator|run.csv|2 channels, 13 rows, -0.8 to 11.2 s",
+    ].join("|")
 }
 
 test "a maneuver that the browser has no room for is refused, and the rest stay within reach" {

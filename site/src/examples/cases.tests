@@ -1,4 +1,5 @@
 // The examples, read and ready to assess.
+import ../advice { Point }
 import ../rules/assessment { Assessment }
 import ../rules/diagnosis { Cause, Diagnosis }
 import ../rules/first_review
@@ -23,6 +24,11 @@ pub fn Case.assess(self) -> Assessment { assessment.assess(@review, @flight, @si
 
 pub fn Case.diagnose(self) -> Diagnosis {
   diagnosis.diagnose(@assess(), @review, @flight, @simulator)
+}
+
+pub fn Case.findings(self) -> List<Point> {
+  assessed = @assess()
+  advice.advise(assessed, diagnosis.diagnose(assessed, @review, @flight, @simulator), @review)
 }
 
 // Why each channel departs, and the offset that's suggested for it.

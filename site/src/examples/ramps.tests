@@ -70,9 +70,10 @@ pub fn wrapped(angle: F64, lowest: F64 = 0.0) -> F64 {
   angle - 360.0 * ((angle - lowest + 0.0000001) / 360.0).floor()
 }
 
-// The Heading turns right from 350 to 10 deg.
-pub fn through_north(from: Int, to: Int, ahead_by: F64) -> Text {
+// The Heading turns right from 350 to 10 deg, in the time that the step's Speed takes to fall.
+pub fn through_north(from: Int, to: Int, ahead_by: F64, late_by: F64 = 0.0) -> Text {
   csv_from("Aileron (deg),Heading (deg)", from, to, 20, time => {
-    [step_control(time), wrapped(350.0 + ahead_by + 20.0 * ramp(time, 2.0, 6.0))]
+    since = time - late_by
+    [step_control(since), wrapped(350.0 + ahead_by + 20.0 * ramp(since, 2.0, 6.0))]
   })
 }

@@ -64,6 +64,16 @@ test "a drift doesn't make swings that grow seem to fade" {
   expect case.figures(:time_to_half) == (none, none)
 }
 
+test "period and damping leave a drift out, and lag and overshoot keep it" {
+  (drift, lag, slack, overshoot): (F64, F64, F64, Number) =
+    each((0.0, 0.08, 0.0001, 72.9), (-1.0, 4.475, 0.01, 33.5))
+  roll = Roll { damping: 0.1, drift }
+  case = case_between(roll, roll)
+  expect case.figures(:period) == (3, 3) and case.figures(:damping) == (0.1, 0.1)
+  expect is_about(case.figures(:lag), (lag, lag), slack)
+  expect case.figures(:overshoot) == (overshoot, overshoot)
+}
+
 type Damping = Int where -30 <= it <= 300  // In thousandths.
 type Drift = Int where -200 <= it <= 200   // In tenths of a degree a second.
 type Period = Int where 30 <= it <= 80     // In tenths of a second.

@@ -1,6 +1,9 @@
 // What's judged when a maneuver has a window.
 import ../examples/cases { Case, case_from }
-import ../examples/ramps { ramp, speed_csv, speed_falling_to, step_csv, still_speed }
+import ../examples/ramps {
+  csv_from, ramp, speed_csv, speed_falling_to, step_control, step_csv, step_headings, step_speed,
+  still_speed,
+}
 import ../examples/sorties { run_csv, sortie_csv, windowed, with_blank, zeroed }
 import ../examples/springs { Spring, Stroke, case_between }
 import ./assessment
@@ -20,6 +23,39 @@ fn departure(from: Number, to: Number, worst_error: Number) -> Stretch {
 
 fn gap(from: Number, to: Number) -> Stretch {
   Stretch { from, to, status: :gap, worst_error: none }
+}
+
+test "a late, fast run is judged the same with no window as with one of the whole flight" {
+  var case = case_from(step_csv(0, 10), step_csv(-1, 11, late_by: 0.2, speed_trim: 4.0))
+  if each(false, true) { case.set_window(0, 10) }
+  expect case.assess().verdict == :departs and case.figures(:lag) == (0.95, 0.95)
+  expect case.findings().map(it => (it.topic, it.remedy))
+    == [(:delay, :allow(:shift, -0.2)), (:start, :allow(:offset(1), -4))]
+  expect judged(case) == [[departure(2, 2.4, -3)], [departure(0, 10, 4.5)]]
+}
+
+test "a move that the run makes before the flight begins is passed over only with a window" {
+  run = csv_from(step_headings, -3, 13, 20, time => {
+    [if -2.0 <= time <= -1.5 { 0.0 } else { step_control(time - 0.2) }, step_speed(time - 0.2)]
+  })
+
+  var case = case_from(step_csv(0, 10), run)
+  expect case.findings().map(it => it.title) == ["No shift was found that matches the controls"]
+  case.set_window(0, 10)
+  expect case.findings().map(it => it.title) == ["The simulator is 0.2 s late"]
+}
+
+test "the run is read between its rows at a window's ends, and not at the whole flight's" {
+  // Its last row in the flight has moved by 0.4 kt, and it has moved by 5.4 kt at the flight's end.
+  run = csv_from(step_headings, -1, 11, 20, time => {
+    [step_control(time), 150.0 - 0.4 * ramp(time, 2.0, 6.0) - 10.0 * ramp(time, 10.0, 10.05)]
+  })
+
+  var case = case_from(still_speed(), run)
+  case.review.shift.accept(-0.025, "Late")
+  expect case.measured(:lag).faintness == :still_flight
+  case.set_window(0, 10)
+  expect case.measured(:lag).status == :departs
 }
 
 test "the pull agrees, once the recovery is left out" {

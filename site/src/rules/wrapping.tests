@@ -1,6 +1,7 @@
 // Angles that wrap, as a heading does at north.
 import ../examples/cases { Case, case_from }
 import ../examples/ramps { csv_from, ramp, step_control, through_north, wrapped }
+import ../wording
 
 test "a heading that's a little ahead agrees through north" {
   assessed = case_from(through_north(0, 10, 0.0), through_north(-1, 11, 0.3)).assess()
@@ -14,6 +15,39 @@ test "a heading that's 2 deg ahead through north is a starting condition" {
   expect case.causes_and_offsets() == [(:start, -2)]
   case.review.channels[1].offset.accept(-2, "Lined up wrong")
   expect case.assess().verdict == :allowed
+}
+
+test "a wrap is timed on the flight's clock, with the zero and the shift" {
+  var case = case_from(
+    through_north(100, 110, 0.0, late_by: 100.0),
+    through_north(-1, 11, 0.3, late_by: 0.2),
+  )
+  case.review.set_zero(100, "Event marker")
+  case.review.shift.accept(-0.2, "Late")
+  assessed = case.assess()
+  expect assessed.verdict == :allowed and assessed.outcomes[1].comparison.worst_error() == 0.3
+  expect wording.wraps(assessed.outcomes).ends_with("That was done in Heading from 103.95 s.")
+}
+
+fn turn_headed(heading: Str) -> Case {
+  case_from(
+    through_north(0, 10, 0.0).replace("Heading (deg)", heading),
+    through_north(-1, 11, 0.3).replace("Heading (deg)", heading),
+  )
+}
+
+test "a heading in “degrees” wraps, and its first tolerance is a tenth of its travel" {
+  case = turn_headed("Heading (degrees)")
+  expect case.review.channels[1].tolerance == 2 and case.assess().verdict == :agrees
+  expect case.assess().outcomes[1].wraps_from == 3.95
+}
+
+test "a heading with no unit doesn't wrap, and departs where it jumps" {
+  case = turn_headed("Heading")
+  heading = case.assess().outcomes[1]
+  expect case.review.channels[1].tolerance == 36 and case.assess().verdict == :departs
+  expect heading.wraps_from is none
+  expect heading.comparison.stretches().map(it => (it.from, it.to)) == [(3.9, 4)]
 }
 
 test "an altitude that jumps by 360 still departs" {
