@@ -3,7 +3,7 @@ import ./examples/ramps { step_csv }
 import ./examples/sorties { run_csv, sortie_csv, windowed, zeroed }
 import ./examples/springs { Spring, Stroke, case_between }
 
-fn titles(case: Case) -> List<Text> { case.findings().map(point => point.title) }
+fn titles(case: Case) -> List<Text> { case.findings().map(it => it.title) }
 
 test "what's left to explain takes account of what has been allowed" {
   var case = case_of(:elevator_step)
@@ -32,21 +32,21 @@ test "an amount that's beyond its limit isn't offered" {
   var case = case_of(:elevator_step)
   case.review.shift.set_limit(0.2)
   case.review.channels[3].offset.set_limit(4)
-  points = case.findings()
-  expect points.map(it => it.remedy) == [:set_up, :set_up]
-  expect points[0].detail.ends_with("That's beyond the limit of ±0.2 s, so it can't be accepted.")
-  expect points[1].detail.ends_with("That's beyond the limit of ±4 kt, so it can't be accepted.")
+  findings = case.findings()
+  expect findings.map(it => it.remedy) == [:set_up, :set_up]
+  expect findings[0].detail.ends_with("That's beyond the limit of ±0.2 s, so it can't be accepted.")
+  expect findings[1].detail.ends_with("That's beyond the limit of ±4 kt, so it can't be accepted.")
 }
 
 test "each kind of missing data is named" {
   flight = "t,Stick,Speed,Height\n0,0,1,1\n1,0,1,1\n2,0,1,1\n3,0,1,1\n4,0,1,1"
-  points = case_from(flight, "t,Stick,Speed\n0.5,0,1\n1.5,0,1\n2.5,0,\n3,0,1").findings()
-  expect points.map(it => it.title) == [
+  findings = case_from(flight, "t,Stick,Speed\n0.5,0,1\n1.5,0,1\n2.5,0,\n3,0,1").findings()
+  expect findings.map(it => it.title) == [
     "The simulator's run misses 1.5 s of the flight",
     "Speed has a gap",
     "Height has nothing to compare with",
   ]
-  expect points[1].detail.starts_with("The simulator recording drops out at 1.5 s.")
+  expect findings[1].detail.starts_with("The simulator recording drops out at 1.5 s.")
 }
 
 test "a maneuver with no control asks for one" {
@@ -82,10 +82,10 @@ test "a wrong model's figures are given as they are with the controls lined up" 
 
 test "a departure isn't offered as a fault while a control has a gap" {
   flight = Spring { damping: 0.2 }.flight_csv().replace("\n6.000,2.000,", "\n6.000,,")
-  points = case_from(flight, Spring { damping: 0.7 }.simulator_csv()).findings()
-  expect points.map(it => (it.title, it.remedy))
+  findings = case_from(flight, Spring { damping: 0.7 }.simulator_csv()).findings()
+  expect findings.map(it => (it.title, it.remedy))
     == [("There's a departure in Pitch", none), ("Elevator has a gap", none)]
-  expect points[0].detail.starts_with("Part of a control's record is missing")
+  expect findings[0].detail.starts_with("Part of a control's record is missing")
 }
 
 test "files that share no time have clocks that differ, and no delay or short run is named" {
@@ -102,10 +102,10 @@ test "files that share no time have clocks that differ, and no delay or short ru
 }
 
 test "a run that barely overlaps the flight is a delay, and not a run that's too short" {
-  points = case_between(Spring { damping: 0.2, delay: 15.0 }, Spring { damping: 0.2 }).findings()
-  expect points[0].title == "The simulator is 15 s early"
-  expect points.all(it => it.topic != :gap)
-  expect points[0].detail.ends_with(
+  findings = case_between(Spring { damping: 0.2, delay: 15.0 }, Spring { damping: 0.2 }).findings()
+  expect findings[0].title == "The simulator is 15 s early"
+  expect findings.all(it => it.topic != :gap)
+  expect findings[0].detail.ends_with(
     "That's beyond the limit of ±0.5 s, so it can't be accepted. {zero_hint}"
   )
 }
@@ -142,9 +142,9 @@ test "following the findings passes a right model, however far out its clock is"
   flight = Spring { damping: 0.2, stroke }
   var case = case_between(flight, Spring { ..flight, delay: F64(delay) })
   case.review.shift.set_limit(31)
-  for point in case.findings() {
-    if point.remedy is some(:allow(:shift, amount)) { case.review.shift.accept(amount, "Clock") }
-    if point.remedy == :set_zero { case.review.set_zero(Number(-delay), "Clock") }
+  for finding in case.findings() {
+    if finding.remedy is some(:allow(:shift, amount)) { case.review.shift.accept(amount, "Clock") }
+    if finding.remedy == :set_zero { case.review.set_zero(Number(-delay), "Clock") }
   }
 
   expect case.assess().verdict.is_pass
@@ -164,7 +164,7 @@ test "a run that only needs its zero is told of it" {
   expect case.assess().verdict == :allowed
 }
 
-const no_shift_found = Point {
+const no_shift_found = Finding {
   topic: :input,
   title: "No shift was found that matches the controls",
   detail: "So the departure in Elevator isn't put down to the model. The run may have had other inputs, its zero may be wrong or missing, or a file's rows may be too far apart for a quick move.",
@@ -192,9 +192,9 @@ test "a delay mentions the zero just if a zero would be accepted for it, and a s
       step_csv(-6, 18, late_by: 4.0 + delay, rows_a_second: 100),
     )
     case.review.shift.set_limit(Number.units(limit * 10_000))
-    point = case.findings()[0]
-    expect point.topic == :delay and point.remedy != :set_zero
-    expect point.detail.ends_with(zero_hint) == (hundredths >= 200 and hundredths > limit)
+    finding = case.findings()[0]
+    expect finding.topic == :delay and finding.remedy != :set_zero
+    expect finding.detail.ends_with(zero_hint) == (hundredths >= 200 and hundredths > limit)
   }
 }
 
@@ -203,6 +203,6 @@ type Rate = Int where 1 <= it <= 30
 test "whatever the flight's rate, a control that an exact run can't match claims no cause" (
   rows_a_second: Rate,
 ) {
-  points = case_from(step_csv(0, 10, rows_a_second: rows_a_second), step_csv(-1, 11)).findings()
-  expect points.all(it => it.topic != :input or it == no_shift_found)
+  findings = case_from(step_csv(0, 10, rows_a_second: rows_a_second), step_csv(-1, 11)).findings()
+  expect findings.all(it => it.topic != :input or it == no_shift_found)
 }

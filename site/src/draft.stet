@@ -85,5 +85,5 @@ pub fn WindowDraft.problem(self, flight: Recording) -> Text? {
   }
 
   if flight.start <= from and to <= flight.end { return none }
-  "That reaches beyond the flight's {wording.span(flight.start, flight.end)}."
+  "That reaches beyond the flight's {number.clock_span(flight.start, flight.end)}."
 }

@@ -48,7 +48,7 @@ fn dynamics_row(channel: Str, measured: Measurement) -> DynamicsRow {
 
 // "None" would be untrue of a figure that's there, but isn't known.
 fn figure_cell(value: Number?, measured: Measurement) -> Text {
-  is_unknown = measured.status == :gap or measured.faintness is some(:in_doubt | :still_flight)
+  is_unknown = measured.status == :gap or measured.why_not_judged is some(:in_doubt | :still_flight)
   if is_unknown and value is none { "–" } else { wording.figure(value, measured.metric) }
 }
 

@@ -1,12 +1,10 @@
 // Figures and findings as the page and the report both put them.
 import ./rules/assessment { Outcome }
-import ./rules/measurement { Faintness, Metric }
+import ./rules/measurement { WhyNotJudged, Metric }
 import ./rules/number { Number }
 import ./rules/recording { Recording }
 
 pub fn time(seconds: Number) -> Text { "{number.fixed(F64(seconds), 3)} s" }
-
-pub fn span(from: Number, to: Number) -> Text { number.clock_span(from, to) }
 
 // A short time is rounded up, so that nothing is said to last for "0 s".
 pub fn duration(seconds: Number) -> Text { "{number.plain(seconds.round(2, :up) else seconds)} s" }
@@ -41,7 +39,7 @@ pub fn figure(value: Number?, metric: Metric) -> Text {
   number.with_unit(number.fixed(F64(value else return "none"), metric.places), metric.unit)
 }
 
-table explanation(metric: Metric, faintness: Faintness) -> Str {
+table explanation(metric: Metric, why: WhyNotJudged) -> Str {
   _                  | :still_flight => "The flight's reading never changes, and its sensor may be too coarse to show a motion that's within the tolerance."
   :lag or :overshoot | :too_small    => "They take a control and a response that both move, well clear of their noise."
   :lag or :overshoot | :in_doubt     => "Its readings are too noisy or too coarse to tell whether the simulator is within tolerance."
@@ -50,25 +48,26 @@ table explanation(metric: Metric, faintness: Faintness) -> Str {
 }
 
 // Says which of each channel's figures aren't judged, and why.
-pub fn too_faint(outcomes: [Outcome]) -> List<Text> {
+pub fn why_not_judged(outcomes: [Outcome]) -> List<Text> {
   outcomes.flat_map(outcome => {
-    is_still = outcome.measurements.any(it => it.faintness == :still_flight)
+    is_still = outcome.measurements.any(it => it.why_not_judged == :still_flight)
     groups: List<List<Metric>> = if is_still {
       [[:lag, :overshoot, :period, :damping]]
     } else {
       [[:lag, :overshoot], [:period, :damping]]
     }
 
-    groups.filter_map(metrics => why_not_judged(outcome, metrics))
+    groups.filter_map(metrics => reason_for(outcome, metrics))
   })
 }
 
-fn why_not_judged(outcome: Outcome, metrics: [Metric]) -> Text? {
-  faint = outcome.measurements.filter(it => it.faintness is not none and metrics.has(it.metric))
-  first = try faint.first()
-  names = listed(faint.map(it => it.metric.label.lower_ascii()))
+fn reason_for(outcome: Outcome, metrics: [Metric]) -> Text? {
+  unjudged =
+    outcome.measurements.filter(it => it.why_not_judged is not none and metrics.has(it.metric))
+  first = try unjudged.first()
+  names = listed(unjudged.map(it => it.metric.label.lower_ascii()))
   place = if outcome.comparison.window is none { "" } else { " in the window" }
-  "{outcome.channel.name} is not judged on {names}{place}. {explanation(first.metric, try first.faintness)}"
+  "{outcome.channel.name} is not judged on {names}{place}. {explanation(first.metric, try first.why_not_judged)}"
 }
 
 // Says where readings had whole turns added, if any did.
@@ -125,5 +124,5 @@ pub fn reading(value: Number?, tolerance: Number) -> Text {
 // What's in a file, as in "4 channels, 176 rows, 0 to 7 s".
 pub fn contents(recording: Recording) -> Text {
   channels = recording.columns.size.with_noun("channel", "channels")
-  "{channels}, {recording.rows.with_commas()} rows, {span(recording.start, recording.end)}"
+  "{channels}, {recording.rows.with_commas()} rows, {number.clock_span(recording.start, recording.end)}"
 }

@@ -1,6 +1,6 @@
 // Works out the shapes of one channel's chart, for both the page and the report.
 import ../rules/comparison { Comparison, Piece, Status, Stretch }
-import ../rules/signal { Point }
+import ../rules/signal { Reading }
 import ../rules/trace { Trace }
 import ./axis { Axis, Tick }
 
@@ -27,8 +27,8 @@ pub data Plot {
   ticks: List<Tick>,
 }
 
-// Points with no gap among them. A line is never drawn from one run to the next.
-type Run = List<Point>
+// Readings with no gap among them. A line is never drawn from one run to the next.
+type Run = List<Reading>
 
 pub fn judged_time(compared: Comparison) -> Axis {
   Axis { low: F64(compared.start), high: F64(compared.end) }
@@ -45,7 +45,7 @@ pub fn draw(
   var flight = runs_of(compared.flight, times)
   if mode == :difference {
     for edit run in flight {
-      for edit point in run { point.value = 0.0 }
+      for edit reading in run { reading.value = 0.0 }
     }
   }
 
@@ -55,8 +55,8 @@ pub fn draw(
   }
 
   tolerance = F64(compared.tolerance)
-  edges = flight.flatten().flat_map(point => [point.value - tolerance, point.value + tolerance])
-  others = (simulator + before).flatten().map(point => point.value)
+  edges = flight.flatten().flat_map(it => [it.value - tolerance, it.value + tolerance])
+  others = (simulator + before).flatten().map(it => it.value)
   frame = Frame { times, values: axis.around(edges + others) }
   Plot {
     band: flight.map(run => frame.band(run, tolerance)).join(""),
@@ -77,7 +77,7 @@ fn runs_of(trace: Trace, times: Axis) -> List<Run> {
     sample = trace.samples[i]
     value = sample.value else continue
     if runs.is_empty() or trace.line_to(i) is none { runs.push([]) }
-    runs[runs.size - 1].push(Point { time: F64(sample.time), value: F64(value) })
+    runs[runs.size - 1].push(Reading { time: F64(sample.time), value: F64(value) })
   }
 
   runs.map(run => thinned(run, times))
@@ -95,10 +95,10 @@ fn runs_along(pieces: [Piece], times: Axis) -> List<Run> {
   for piece in pieces {
     if piece.errors is some(errors) and F64(piece.to) > times.low and F64(piece.from) < times.high {
       if not is_joined {
-        runs.push([Point { time: F64(piece.from), value: F64(errors.first) }])
+        runs.push([Reading { time: F64(piece.from), value: F64(errors.first) }])
       }
 
-      runs[runs.size - 1].push(Point { time: F64(piece.to), value: F64(errors.last) })
+      runs[runs.size - 1].push(Reading { time: F64(piece.to), value: F64(errors.last) })
       is_joined = true
     } else {
       is_joined = false
@@ -108,13 +108,13 @@ fn runs_along(pieces: [Piece], times: Axis) -> List<Run> {
   runs.map(run => thinned(run, times))
 }
 
-// Of the points that share a column of the chart, this keeps the lowest and the highest, so that a
-// long recording is quick to draw and still shows every spike.
-fn thinned(run: [Point], times: Axis) -> Run {
+// Of the readings that share a column of the chart, this keeps the lowest and the highest, so that
+// a long recording is quick to draw and still shows every spike.
+fn thinned(run: [Reading], times: Axis) -> Run {
   var kept = Run()
-  for column in run.chunks_by(point => (times.share(point.time) * F64(width)).to_int_clamped()) {
-    lowest = column.find_min_by(point => point.value.ordered_bits()) else continue
-    highest = column.find_max_by(point => point.value.ordered_bits()) else continue
+  for column in run.chunks_by(it => (times.share(it.time) * F64(width)).to_int_clamped()) {
+    lowest = column.find_min_by(it => it.value.ordered_bits()) else continue
+    highest = column.find_max_by(it => it.value.ordered_bits()) else continue
     kept.push(column[min(lowest, highest)])
     if lowest != highest { kept.push(column[max(lowest, highest)]) }
   }
@@ -144,19 +144,19 @@ fn shades(stretches: [Stretch], times: Axis) -> List<Shade> {
 
 data Frame { times: Axis, values: Axis }
 
-fn Frame.place(self, point: Point, raised_by: F64) -> Text {
-  x = @times.share(point.time) * F64(width)
-  y = (1.0 - @values.share(point.value + raised_by)) * F64(height)
+fn Frame.place(self, reading: Reading, raised_by: F64) -> Text {
+  x = @times.share(reading.time) * F64(width)
+  y = (1.0 - @values.share(reading.value + raised_by)) * F64(height)
   "{x.to_fixed(1)} {y.to_fixed(1)}"
 }
 
 // A lone reading is a line of no length, which round ends turn into a dot.
 fn Frame.lines(self, runs: [Run]) -> Text {
-  runs.map(run => "M{run.map(point => @place(point, 0.0)).join("L")}h0").join("")
+  runs.map(run => "M{run.map(it => @place(it, 0.0)).join("L")}h0").join("")
 }
 
-fn Frame.band(self, run: [Point], tolerance: F64) -> Text {
-  top = run.map(point => @place(point, tolerance))
-  bottom = run.reversed().map(point => @place(point, -tolerance))
+fn Frame.band(self, run: [Reading], tolerance: F64) -> Text {
+  top = run.map(it => @place(it, tolerance))
+  bottom = run.reversed().map(it => @place(it, -tolerance))
   "M{(top + bottom).join("L")}Z"
 }

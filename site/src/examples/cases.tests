@@ -1,5 +1,5 @@
 // The examples, read and ready to assess.
-import ../advice { Point }
+import ../advice { Finding }
 import ../rules/assessment { Assessment }
 import ../rules/diagnosis { Cause, Diagnosis }
 import ../rules/first_review
@@ -26,14 +26,14 @@ pub fn Case.diagnose(self) -> Diagnosis {
   diagnosis.diagnose(@assess(), @review, @flight, @simulator)
 }
 
-pub fn Case.findings(self) -> List<Point> {
+pub fn Case.findings(self) -> List<Finding> {
   assessed = @assess()
   advice.advise(assessed, diagnosis.diagnose(assessed, @review, @flight, @simulator), @review)
 }
 
 // Why each channel departs, and the offset that's suggested for it.
 pub fn Case.causes_and_offsets(self) -> List<(Cause, Number?)> {
-  @diagnose().findings.map(it => (it.cause, it.offset))
+  @diagnose().explanations.map(it => (it.cause, it.offset))
 }
 
 // This is of the second channel, which is the response in most of these files.

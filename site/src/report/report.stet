@@ -1,5 +1,5 @@
 // What the comparison report says. The page and the downloaded file both just lay these tables out.
-import ../advice { Point }
+import ../advice { Finding }
 import ../maneuver { Maneuver }
 import ../rows { StretchRow }
 import ../rules/allowance { Allowance }
@@ -19,7 +19,7 @@ pub data Report { name: Text, verdict: Verdict, conclusion: Text, tables: List<T
 
 pub data Evidence {
   assessed: Assessment,
-  points: List<Point>,
+  findings: List<Finding>,
   flight: Recording,
   simulator: Recording,
   zero: Number,
@@ -110,7 +110,7 @@ pub fn compile(maneuver: Maneuver, evidence: Evidence) -> Report {
   if review.has_setting() { tables.push(settings(review)) }
   tables += [
     faults(review),
-    findings(evidence.points),
+    findings(evidence.findings),
     channels(review, outcomes),
     dynamics(outcomes),
     stretches(outcomes),
@@ -160,7 +160,7 @@ fn on_window(evidence: Evidence, review: Review) -> Text {
   window = review.window else return ""
   judged = number.plain(window.to - window.from)
   flown = number.plain(evidence.flight.end - evidence.flight.start)
-  " {judged} s of the flight's {flown} were judged, in the window from {wording.span(window.from, window.to)}. {wording.outside(evidence.assessed.outcomes)}"
+  " {judged} s of the flight's {flown} were judged, in the window from {number.clock_span(window.from, window.to)}. {wording.outside(evidence.assessed.outcomes)}"
 }
 
 fn allowances(review: Review) -> Table {
@@ -196,7 +196,7 @@ fn settings(review: Review) -> Table {
   }
 
   if review.window is some(window) {
-    given.push(["Window", wording.span(window.from, window.to), window.reason])
+    given.push(["Window", number.clock_span(window.from, window.to), window.reason])
     notes.push("The window is the part of the flight that's judged, ends included.")
   }
 
@@ -212,15 +212,15 @@ fn faults(review: Review) -> Table {
   Table {
     title: "Faults",
     headings: ["Channel", "Time", "What's wrong"],
-    rows: review.faults.map(it => [it.channel, wording.span(it.from, it.to), it.note]),
+    rows: review.faults.map(it => [it.channel, number.clock_span(it.from, it.to), it.note]),
   }
 }
 
-fn findings(points: [Point]) -> Table {
+fn findings(found: [Finding]) -> Table {
   Table {
     title: "Findings",
     headings: ["Topic", "Finding"],
-    rows: points.map(point => [point.topic.label, "{point.title}. {point.detail}"]),
+    rows: found.map(it => [it.topic.label, "{it.title}. {it.detail}"]),
   }
 }
 
@@ -254,7 +254,7 @@ fn dynamics(outcomes: [Outcome]) -> Table {
     rows: rows.dynamics(outcomes).map(it => {
       [it.channel, it.measure, it.flight, it.simulator, it.difference, it.tolerance, it.result]
     }),
-    note: wording.too_faint(outcomes).join(" "),
+    note: wording.why_not_judged(outcomes).join(" "),
   }
 }
 

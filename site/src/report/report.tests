@@ -25,8 +25,8 @@ fn evidence_for(maneuver: Maneuver) -> Evidence {
   (flight, simulator) = (maneuver.flight.recording(), maneuver.simulator.recording())
   assessed = assessment.assess(maneuver.review, flight, simulator)
   diagnosed = diagnosis.diagnose(assessed, maneuver.review, flight, simulator)
-  points = advice.advise(assessed, diagnosed, maneuver.review)
-  Evidence { assessed, points, flight, simulator, zero: maneuver.review.zero_time() }
+  findings = advice.advise(assessed, diagnosed, maneuver.review)
+  Evidence { assessed, findings, flight, simulator, zero: maneuver.review.zero_time() }
 }
 
 fn report_on(maneuver: Maneuver) -> Report { compile(maneuver, evidence_for(maneuver)) }

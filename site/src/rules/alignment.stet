@@ -1,7 +1,7 @@
 // Estimates the two innocent differences between recordings: a delay, and a starting condition.
 import ./number { Number }
 import ./review
-import ./signal { Input, Point }
+import ./signal { Input, Reading }
 import ./span { Span }
 import ./trace { Sample, Trace }
 
@@ -21,7 +21,7 @@ pub fn steady_until(control: Trace, window: Span? = none) -> F64? {
   min(input.onset, (try signal.steady_start(curve, least: wander).last()).time)
 }
 
-fn judged_points(trace: Trace, window: Span?) -> List<Point> {
+fn judged_points(trace: Trace, window: Span?) -> List<Reading> {
   if window is some(part) { return signal.points_in(trace, part) }
   signal.points(trace, trace.start(), trace.end())
 }

@@ -45,7 +45,7 @@ test "damping that's wrong is a departure, even if the traces stay within tolera
   // More damping lowers the first peak, which also brings the lag in by 0.16 s. That's only 0.01 s
   // over its tolerance, which is far less than the noise could move it. The textbook gives these
   // overshoots for damping ratios of 0.05 and 0.11.
-  expect measurements[0].faintness == :in_doubt
+  expect measurements[0].why_not_judged == :in_doubt
   expect measurements.map(it => it.status) == [none, :departs, :agrees, :departs, none]
   expect (measurements[1].flight, measurements[1].simulator) == (85.4, 70.6)
   expect (measurements[3].flight, measurements[3].simulator) == (0.05, 0.11)

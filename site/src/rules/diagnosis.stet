@@ -17,24 +17,24 @@ pub type Cause = delay | start | delay_and_start | input | unknown_input | model
 
 // `offset` is the one that would bring the channel into tolerance, if it needs a new one.
 // `differences` are the figures that depart once the controls line up.
-pub data Finding {
+pub data Explanation {
   key index: Size,
   cause: Cause,
   offset: Number? = none,
   differences: List<Measurement> = [],
 }
 
-// `shift` lines the controls up. There's a finding for each channel that departs. `shared` is the
-// time that both files span.
+// `shift` lines the controls up. There's an explanation for each channel that departs. `shared` is
+// the time that both files span.
 pub data Diagnosis {
   shift: Number?,
-  findings: List<Finding>,
+  explanations: List<Explanation>,
   shared: Span?,
   do_clocks_differ: Bool = false,
 }
 
-pub fn Diagnosis.finding_for(self, index: Size) -> read Finding? {
-  @findings.first_where(finding => finding.index == index)
+pub fn Diagnosis.explanation_for(self, index: Size) -> read Explanation? {
+  @explanations.first_where(it => it.index == index)
 }
 
 // Until when the pilot left the controls alone, and the shift that makes the simulator move the
@@ -50,26 +50,26 @@ pub fn diagnose(
   // Only the engineer can say how two clocks are related, so no shift is suggested across them.
   shared = assessment.shared_time(review, flight, simulator)
   if shared is none and flight.rows > 0 and simulator.rows > 0 {
-    return Diagnosis { shift: none, findings: [], shared, do_clocks_differ: true }
+    return Diagnosis { shift: none, explanations: [], shared, do_clocks_differ: true }
   }
 
   departing = assessed.outcomes.filter(outcome => outcome.status() == :departs)
   timing = timing_of(review, flight, simulator) else {
-    undecided = departing.map(outcome => Finding { index: outcome.index, cause: :undecided })
-    return Diagnosis { shift: none, findings: undecided, shared }
+    undecided = departing.map(outcome => Explanation { index: outcome.index, cause: :undecided })
+    return Diagnosis { shift: none, explanations: undecided, shared }
   }
 
-  var findings = departing.map(outcome => explain(outcome, timing, review, simulator))
+  var explanations = departing.map(outcome => explain(outcome, timing, review, simulator))
 
   // A simulator that was flown differently would respond differently, even with a perfect model.
-  if findings.any(finding => finding.cause == :model)
+  if explanations.any(it => it.cause == :model)
       and doubt_about_controls(assessed, timing, review, simulator) is some(doubt) {
-    for edit finding in findings {
-      if finding.cause == :model { finding.cause = doubt }
+    for edit explanation in explanations {
+      if explanation.cause == :model { explanation.cause = doubt }
     }
   }
 
-  Diagnosis { shift: timing.shift, findings, shared }
+  Diagnosis { shift: timing.shift, explanations, shared }
 }
 
 // It's none if every control is shown to match with the one shift, even those that agree without
@@ -128,18 +128,18 @@ fn steady_until(lead: Channel, review: Review, flight: Recording) -> F64? {
 }
 
 // The explanations are tried in order of how little they ask for.
-fn explain(outcome: Outcome, timing: Timing, review: Review, simulator: Recording) -> Finding {
+fn explain(outcome: Outcome, timing: Timing, review: Review, simulator: Recording) -> Explanation {
   index = outcome.index
   differences = differences_once_aligned(outcome, timing, review, simulator)
-  if not differences.is_empty() { return Finding { index, cause: :model, differences } }
+  if not differences.is_empty() { return Explanation { index, cause: :model, differences } }
   if clears(outcome, review, simulator, timing.shift, outcome.channel.offset.amount()) {
-    return Finding { index, cause: :delay }
+    return Explanation { index, cause: :delay }
   }
 
   offset = starting_offset(outcome, timing, review, simulator)
-    else return Finding { index, cause: :undecided }
+    else return Explanation { index, cause: :undecided }
   if not clears(outcome, review, simulator, timing.shift, offset) {
-    return Finding { index, cause: :model }
+    return Explanation { index, cause: :model }
   }
 
   cause = if clears(outcome, review, simulator, review.shift.amount(), offset) {
@@ -148,7 +148,7 @@ fn explain(outcome: Outcome, timing: Timing, review: Review, simulator: Recordin
     Cause.delay_and_start
   }
 
-  Finding { index, cause, offset }
+  Explanation { index, cause, offset }
 }
 
 // Until the controls line up, the flight's last moment comes at a different point of each maneuver,

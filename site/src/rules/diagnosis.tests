@@ -3,7 +3,7 @@ import ../examples/ramps { step_csv }
 import ../examples/sorties { sortie_csv, windowed }
 import ../examples/springs { Spring, Stroke, case_between, wide_case }
 
-fn causes(case: Case) -> List<Cause> { case.diagnose().findings.map(finding => finding.cause) }
+fn causes(case: Case) -> List<Cause> { case.diagnose().explanations.map(it => it.cause) }
 
 // The stick moves by `pull` and the speed by `gain`, both just after `at` seconds.
 fn run(at: Int = 5, pull: Int = 10, trim: Int = 100, gain: Int = 20) -> Text {
@@ -14,7 +14,7 @@ fn run(at: Int = 5, pull: Int = 10, trim: Int = 100, gain: Int = 20) -> Text {
 test "a late recorder and a fast trim are told apart, and measured" {
   found = case_of(:elevator_step).diagnose()
   expect found.shift == -0.24
-  expect found.findings.map(it => (it.index, it.cause, it.offset))
+  expect found.explanations.map(it => (it.index, it.cause, it.offset))
     == [(0, :delay, none), (1, :delay, none), (2, :delay, none), (3, :start, -4.2)]
 }
 
@@ -31,7 +31,7 @@ test "wrong damping is the model's fault, and a gap is nobody's" {
 test "a channel can need both a shift and an offset" {
   case = case_from(run(), run(at: 7, trim: 95))
   expect causes(case) == [:delay, :delay_and_start]
-  expect (case.diagnose().shift, case.diagnose().findings[1].offset) == (-2, 5)
+  expect (case.diagnose().shift, case.diagnose().explanations[1].offset) == (-2, 5)
 }
 
 test "an error that only appears after the input isn't a starting condition" {
@@ -100,13 +100,14 @@ test "a delay doesn't explain a departure by shifting it into a gap" {
 test "with no tolerance at all, the suggested offset is exact" {
   var case = case_from(run(gain: 0), run(gain: 0).replace(",100", ",100.000123"))
   case.review.channels[1].tolerance = 0
-  expect case.diagnose().findings == [Finding { index: 1, cause: :start, offset: -0.000123 }]
+  expect case.diagnose().explanations
+    == [Explanation { index: 1, cause: :start, offset: -0.000123 }]
 }
 
 test "a wrong allowance is found out" {
   var case = case_from(run(), run())
   case.review.channels[1].offset.accept(5, "A guess")
-  expect case.diagnose().findings == [Finding { index: 1, cause: :start, offset: 0 }]
+  expect case.diagnose().explanations == [Explanation { index: 1, cause: :start, offset: 0 }]
 }
 
 test "damping that's 0.05 out is the model's fault, though the traces are within tolerance" {

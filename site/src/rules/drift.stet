@@ -1,9 +1,9 @@
 // Works out the steady drift of a curve, as a change a second.
-import ./signal { Point }
+import ./signal { Reading }
 
 // The slope of the straight line that's nearest to a curve. It's only a first guess at the drift,
 // since swings tilt it.
-pub fn trend(curve: [Point]) -> F64 {
+pub fn trend(curve: [Reading]) -> F64 {
   times = centered(curve.map(it => it.time))
   spread = dot(times, times)
   if spread > 0.0 { dot(times, centered(curve.map(it => it.value))) / spread } else { 0.0 }
@@ -12,7 +12,7 @@ pub fn trend(curve: [Point]) -> F64 {
 // The drift under the swings that have these turns. However they fade or grow, each of their
 // readings is the same mix of the two that are one and two strides before it. So the mix that fits
 // best cancels them, and the slope that's left is the drift's.
-pub fn under_swings(curve: [Point], turns: [Point]) -> F64? {
+pub fn under_swings(curve: [Reading], turns: [Reading]) -> F64? {
   (first, last) = (turns[0].time, turns[turns.size - 1].time)
   swing_time = (last - first) / F64(turns.size - 1)
   rows = curve.filter(it => first - swing_time / 5.0 <= it.time <= last + swing_time)
@@ -34,25 +34,25 @@ pub fn under_swings(curve: [Point], turns: [Point]) -> F64? {
   (trend(late) - a * trend(early) - b * trend(middle)) / kept
 }
 
-pub fn taken_out(curve: [Point], rate: F64) -> List<Point> {
-  curve.map(it => Point { ..it, value: it.value - rate * it.time })
+pub fn taken_out(curve: [Reading], rate: F64) -> List<Reading> {
+  curve.map(it => Reading { ..it, value: it.value - rate * it.time })
 }
 
 // The mean of each run of so many rows. Those within so many seconds would vary in number, which
 // the fit would take for noise.
-fn means(curve: [Point], rows: Int) -> List<Point> {
-  var found = List<Point>(), time = 0.0, value = 0.0
-  for i, point in curve {
-    (time, value) = (time + point.time, value + point.value)
+fn means(curve: [Reading], rows: Int) -> List<Reading> {
+  var found = List<Reading>(), time = 0.0, value = 0.0
+  for i, reading in curve {
+    (time, value) = (time + reading.time, value + reading.value)
     if i + 1 < rows { continue }
-    found.push(Point { time: time / F64(rows), value: value / F64(rows) })
+    found.push(Reading { time: time / F64(rows), value: value / F64(rows) })
     (time, value) = (time - curve[i + 1 - rows].time, value - curve[i + 1 - rows].value)
   }
 
   found
 }
 
-fn without_trend(curve: [Point]) -> List<F64> {
+fn without_trend(curve: [Reading]) -> List<F64> {
   centered(taken_out(curve, trend(curve)).map(it => it.value))
 }
 

@@ -1,6 +1,6 @@
 // Measures how a channel answers the control. Each recording is measured against its own control
 // input and its own trim, so a delay or a different start isn't counted as part of a figure.
-import ./signal { Hold, Input, Point }
+import ./signal { Hold, Input, Reading }
 import ./swings { Motion, Swings }
 
 // `decay` is the size of each swing as a share of the one before, and is over 1 if they grow.
@@ -10,7 +10,7 @@ pub data Oscillation {
   period_doubt: F64,
   decay: F64,
   decay_doubt: F64,
-  turns: List<Point>,
+  turns: List<Reading>,
 }
 
 const pi = 3.141592653589793
@@ -50,7 +50,7 @@ pub fn Estimate.range(self) -> (F64, F64) { (@value - @doubt, @value + @doubt) }
 // A figure is none where there's no such thing to measure. The overshoot is in percent.
 pub data Dynamics { lag: Estimate?, overshoot: Estimate?, oscillation: Oscillation? }
 
-pub data Curves { control: List<Point>, response: List<Point> }
+pub data Curves { control: List<Reading>, response: List<Reading> }
 
 // Whether a response settles at a new level, or comes back to its trim.
 type Shape = step | pulse
@@ -91,7 +91,7 @@ fn find_swings(flown: Response, simulated: Response) -> Found {
   rest = max(flown.time_to_rest(), simulated.time_to_rest())
   at_rest = Hold { from: rest, to: F64.infinity() }
   held = signal.longest_hold(lead.control, Input { ..input, rest: input.onset + rest })
-  is_held_longer = lead.curve.all(point => point.time < input.onset + rest + held.seconds())
+  is_held_longer = lead.curve.all(it => it.time < input.onset + rest + held.seconds())
   (first, second) = if is_held_longer { (held, at_rest) } else { (at_rest, held) }
   found = swings_in(flown.motion(first, input), simulated.motion(first, input))
   if found.as_recorded is not (none, none) or found.without_drift is not (none, none) {
@@ -102,8 +102,8 @@ fn find_swings(flown: Response, simulated: Response) -> Found {
 }
 
 type Response {
-  control: List<Point>,
-  curve: List<Point>,
+  control: List<Reading>,
+  curve: List<Reading>,
   input: Input?,
   rounded_by: F64,
   blur: F64,
@@ -117,7 +117,7 @@ fn Response.new(curves: Curves, tolerance: F64) -> Response {
   rounded_by = signal.rounding(curve, tolerance)
   blur = signal.blur(signal.noise(curve), rounded_by)
   steady = signal.steady_start(curve, least: rounded_by)
-  before = steady.filter(point => input is some(moved) and point.time < moved.onset)
+  before = steady.filter(it => input is some(moved) and it.time < moved.onset)
   trim = signal.level(before) else signal.level(steady) else 0.0
   Response { control: curves.control, curve, input, rounded_by, blur, trim }
 }
@@ -166,8 +166,8 @@ fn Response.lag(self) -> Estimate? {
 fn Response.overshoot(self, shape: Shape) -> Estimate? {
   settled = @settled()
   var above = 0.0, below = 0.0
-  for point in @curve {
-    (above, below) = (max(above, point.value - settled), max(below, settled - point.value))
+  for reading in @curve {
+    (above, below) = (max(above, reading.value - settled), max(below, settled - reading.value))
   }
 
   (past, distance) = match shape {
@@ -215,8 +215,8 @@ fn oscillation_of(found: Swings) -> Oscillation {
   }
 }
 
-fn middle_of_swing(curve: [Point], from: Point, to: Point) -> F64 {
-  rest = curve[curve.partition_point(point => point.time < from.time)..]
+fn middle_of_swing(curve: [Reading], from: Reading, to: Reading) -> F64 {
+  rest = curve[curve.partition_point(it => it.time < from.time)..]
   signal.time_to_leave(rest, from.value, (to.value - from.value).abs() / 2.0)
     else panic("a swing passes its middle")
 }

@@ -1,10 +1,10 @@
 import random
 
-fn curve(formula: fn(F64) -> F64) -> List<Point> {
-  List.filled_by(1501, i => Point { time: F64(i) / 50.0, value: formula(F64(i) / 50.0) })
+fn curve(formula: fn(F64) -> F64) -> List<Reading> {
+  List.filled_by(1501, i => Reading { time: F64(i) / 50.0, value: formula(F64(i) / 50.0) })
 }
 
-fn step_at(start: F64) -> List<Point> {
+fn step_at(start: F64) -> List<Reading> {
   curve(time => if time > start { 1.0 } else { 0.0 })
 }
 
@@ -15,7 +15,7 @@ fn spring(time: F64, damping: F64) -> F64 {
   1.0 - (-damping * natural * time).exp() * (natural * root * time + damping.acos()).sin() / root
 }
 
-fn alone(control: List<Point>, response: List<Point>) -> Dynamics {
+fn alone(control: List<Reading>, response: List<Reading>) -> Dynamics {
   measure(Curves { control, response }, Curves { control, response }, 0.0).0
 }
 
@@ -98,7 +98,7 @@ test "a simulator that all but misses the airplane's step has no overshoot" {
   expect measure(falls_back_to(0.5), falls_back_to(0.005), 0.0).1.overshoot is none
 }
 
-fn both(flight: List<Point>, simulator: List<Point>) -> (Oscillation?, Oscillation?) {
+fn both(flight: List<Reading>, simulator: List<Reading>) -> (Oscillation?, Oscillation?) {
   control = step_at(2.0)
   (flown, simulated) =
     measure(Curves { control, response: flight }, Curves { control, response: simulator }, 0.0)
@@ -106,7 +106,7 @@ fn both(flight: List<Point>, simulator: List<Point>) -> (Oscillation?, Oscillati
 }
 
 // Whether neither oscillates, or the flight's doubt covers its difference from the simulator's.
-fn is_alike(flight: List<Point>, simulator: List<Point>) -> Bool {
+fn is_alike(flight: List<Reading>, simulator: List<Reading>) -> Bool {
   match both(flight, simulator) {
     (some(flown), some(simulated)) => {
       (least, most) = flown.damping_range()
@@ -119,7 +119,7 @@ fn is_alike(flight: List<Point>, simulator: List<Point>) -> Bool {
 test "a sensor's filter, its rounding or a drift doesn't make like responses differ" {
   (damping, seed) = (each(0.2, 0.3, 0.4, 0.45, 0.5, 0.6), each(0..5))
   exact = curve(time => 10.0 * spring(time - 2.0, damping))
-  drifting = exact.map(it => Point { ..it, value: it.value - 0.05 * it.time })
+  drifting = exact.map(it => Reading { ..it, value: it.value - 0.05 * it.time })
   var dice = random.new(seed), hiss = 0.0, filtered = copy exact, noisy = copy drifting
   for i in 0..exact.size {
     hiss = 0.8 * hiss + 0.06 * dice.normal()
@@ -129,7 +129,7 @@ test "a sensor's filter, its rounding or a drift doesn't make like responses dif
 
   expect is_alike(filtered, exact)
   expect is_alike(noisy, drifting)
-  expect is_alike(exact.map(it => Point { ..it, value: (it.value * 3.0).round() / 3.0 }), exact)
+  expect is_alike(exact.map(it => Reading { ..it, value: (it.value * 3.0).round() / 3.0 }), exact)
 }
 
 test "a recording that ends before its third turn isn't said not to oscillate" {
@@ -155,18 +155,18 @@ test "swings that grow from nothing are an oscillation that the airplane lacks" 
 
 // The readings zigzag until 20 s. That sets the curve's noise exactly, and leaves the maneuver that
 // follows clean, so its figures can be worked out by hand.
-fn with_noise(take points: List<Point>, noise: F64) -> List<Point> {
+fn with_noise(take readings: List<Reading>, noise: F64) -> List<Reading> {
   for i in 25..1000 {
-    points[i].value += noise * if i % 2 == 0 { 0.375 } else { -0.375 }
+    readings[i].value += noise * if i % 2 == 0 { 0.375 } else { -0.375 }
   }
 
-  points
+  readings
 }
 
 expect signal.noise(with_noise(rise(1.0), 0.2)).is_near(0.2, 0.000001)
 
 // It takes 2 s to reach its peak, from 22 s, and then 1 s to fall back by `overshoot` of the step.
-fn rise(step: F64, overshoot: F64 = 0.0) -> List<Point> {
+fn rise(step: F64, overshoot: F64 = 0.0) -> List<Reading> {
   curve(time => {
     step * (
       (1.0 + overshoot) * ((time - 22.0) / 2.0).clamp(0.0, 1.0)
@@ -175,14 +175,14 @@ fn rise(step: F64, overshoot: F64 = 0.0) -> List<Point> {
   })
 }
 
-fn rounded(points: [Point], step: F64) -> List<Point> {
-  points.map(it => Point { ..it, value: (it.value / step).round() * step })
+fn rounded(readings: [Reading], step: F64) -> List<Reading> {
+  readings.map(it => Reading { ..it, value: (it.value / step).round() * step })
 }
 
 // The control steps at 21 s.
 fn answers(
-  flight: List<Point>,
-  simulator: List<Point>,
+  flight: List<Reading>,
+  simulator: List<Reading>,
   tolerance: F64 = 0.0,
 ) -> (Dynamics, Dynamics) {
   control = step_at(21.0)
@@ -293,19 +293,19 @@ test "a response that oscillates settles at the middle of its swings, however it
 
 // Swings of these sizes, which each go in a straight line for 2 s.
 fn zigzag(sizes: [F64], blur: F64 = 0.0, rows_a_swing: Int = 1000) -> Oscillation {
-  var points: List<Point> = [Point { time: 0.0, value: 0.0 }], turns = copy points
+  var readings: List<Reading> = [Reading { time: 0.0, value: 0.0 }], turns = copy readings
   for i, size in sizes {
     from = turns[i]
     for row in 1..=rows_a_swing {
       share = F64(row) / F64(rows_a_swing)
       change = size * if i % 2 == 0 { share } else { -share }
-      points.push(Point { time: from.time + 2.0 * share, value: from.value + change })
+      readings.push(Reading { time: from.time + 2.0 * share, value: from.value + change })
     }
 
-    turns.push(points[points.size - 1])
+    turns.push(readings[readings.size - 1])
   }
 
-  oscillation_of(Swings { curve: points, blur, turns })
+  oscillation_of(Swings { curve: readings, blur, turns })
 }
 
 fn is_range(found: (F64, F64), least: F64, most: F64) -> Bool {

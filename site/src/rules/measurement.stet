@@ -16,9 +16,9 @@ pub table Metric | label: Str      | unit: Str | places: Int {
   time_to_half   | "Time to half"  | "s"       | 1
 }
 
-// How a motion is too faint to judge by. There may be too little of it to measure, or noise may
-// leave what was measured in doubt, or the flight's sensor may not have shown it at all.
-pub type Faintness = too_small | in_doubt | still_flight
+// There may be too little motion to measure, or noise may leave what was measured in doubt, or the
+// flight's sensor may not have shown it at all.
+pub type WhyNotJudged = too_small | in_doubt | still_flight
 
 // The figures are rounded before they're judged, so anyone can check a result from what's shown.
 // The tolerance is in the metric's own unit. There's no status where there's nothing to judge.
@@ -28,7 +28,7 @@ pub data Measurement {
   simulator: Number? = none,
   tolerance: Number? = none,
   status: Status?,
-  faintness: Faintness? = none,
+  why_not_judged: WhyNotJudged? = none,
 }
 
 pub fn Measurement.difference(self) -> Number? { (try @simulator) - (try @flight) }
@@ -50,7 +50,7 @@ pub spec fn are_true_to(
 
   if is_too_still(response) {
     return has_each_metric(measurements)
-      and every it in measurements { it.status is none and it.faintness == :still_flight }
+      and every it in measurements { it.status is none and it.why_not_judged == :still_flight }
   }
 
   (flown, simulated) = dynamics.measure(
@@ -99,7 +99,10 @@ spec fn Measurement.is_fair_to(
   opaque
 
   if @metric == :time_to_half { return @status is none }
-  if flight is none and simulator is none { return @status is none and @faintness == :too_small }
+  if flight is none and simulator is none {
+    return @status is none and @why_not_judged == :too_small
+  }
+
   if @status is not none and (@flight != flight?.value or @simulator != simulator?.value) {
     return false
   }
@@ -114,7 +117,7 @@ spec fn Measurement.is_fair_to(
     } else if is_within and actual.is_sharp(margin) and model.is_sharp(margin) {
       @status == :agrees
     } else {
-      @status is none and @faintness == :in_doubt
+      @status is none and @why_not_judged == :in_doubt
     }
 }
 
@@ -143,7 +146,7 @@ pub fn measure(
   }
 
   // A flight that moves is never said to be still.
-  claim every it in result { it.faintness != :still_flight or is_too_still(response) }
+  claim every it in result { it.why_not_judged != :still_flight or is_too_still(response) }
 
   (from, to) = response.overlap()
 
@@ -162,7 +165,7 @@ pub fn measure(
       metric,
       tolerance: tolerance_for(metric, tolerances, none),
       status: none,
-      faintness: :still_flight,
+      why_not_judged: :still_flight,
     })
   }
 
@@ -175,11 +178,11 @@ pub fn measure(
   var measurements = Metric.all.map(metric => measure_one(metric, flown, simulated, tolerances))
 
   // A time to half that came from a doubtful figure would be as much of a guess.
-  if measurements.any(it => it.metric is :period | :damping and it.faintness == :in_doubt) {
+  if measurements.any(it => it.metric is :period | :damping and it.why_not_judged == :in_doubt) {
     measurements[Int(Metric.time_to_half)] = Measurement {
       metric: :time_to_half,
       status: none,
-      faintness: :in_doubt,
+      why_not_judged: :in_doubt,
     }
   }
 
@@ -287,7 +290,7 @@ fn compare(metric: Metric, flight: Figure?, simulator: Figure?, tolerance: Numbe
     result.status == :departs
   }
 
-  claim if result.faintness is not none { result.status is none }
+  claim if result.why_not_judged is not none { result.status is none }
   claim if result.status == :agrees {
     (flight, simulator, tolerance) is (some(a), some(b), some(margin))
       and -margin <= b.value - a.value <= margin
@@ -306,12 +309,12 @@ fn compare(metric: Metric, flight: Figure?, simulator: Figure?, tolerance: Numbe
     is_plainly_out = max(model.least - actual.most, actual.least - model.most) > margin
     (flown, simulated) = (actual.settled(margin), model.settled(margin))
     if not is_plainly_out and judge(flown, simulated, margin) != :agrees {
-      return Measurement { ..found, flight: flown, simulator: simulated, faintness: :in_doubt }
+      return Measurement { ..found, flight: flown, simulator: simulated, why_not_judged: :in_doubt }
     }
   }
 
   found.status = judge(found.flight, found.simulator, tolerance)
-  if found.status is none { found.faintness = :too_small }
+  if found.status is none { found.why_not_judged = :too_small }
   found
 }
 

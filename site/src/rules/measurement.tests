@@ -46,10 +46,10 @@ test "a spring's figures are the textbook's, however long the recorder runs on" 
   expect case.measured(:damping).flight is some(ratio) and F64(ratio).is_near(damping, 0.015)
 }
 
-fn damping_result(flight: Figure, simulator: Number) -> (Number?, Status?, Faintness?) {
+fn damping_result(flight: Figure, simulator: Number) -> (Number?, Status?, WhyNotJudged?) {
   exact = Figure { value: simulator, least: simulator, most: simulator }
   found = compare(:damping, flight, exact, 0.02)
-  (found.flight, found.status, found.faintness)
+  (found.flight, found.status, found.why_not_judged)
 }
 
 test "a figure isn't judged if noise could have put it outside its tolerance" {

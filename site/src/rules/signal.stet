@@ -5,22 +5,22 @@ import ./trace { Trace }
 
 // A window's end that falls between two rows has the change from one to the other as `row_change`.
 // It's no reading of the sensor's, so it says nothing of how noisy or how coarse that is.
-pub data Point { time: F64, value: F64, row_change: F64? = none }
+pub data Reading { time: F64, value: F64, row_change: F64? = none }
 
 // The readings from one time to another, without the blanks.
-pub fn points(trace: Trace, from: Number, to: Number) -> List<Point> {
+pub fn points(trace: Trace, from: Number, to: Number) -> List<Reading> {
   trace.samples.filter_map(sample => {
     if not (from <= sample.time <= to) { return none }
-    Point { time: F64(sample.time), value: F64(try sample.value) }
+    Reading { time: F64(sample.time), value: F64(try sample.value) }
   })
 }
 
 // The same over a window, whose ends are read even if they fall between rows.
-pub fn points_in(trace: Trace, window: Span) -> List<Point> {
+pub fn points_in(trace: Trace, window: Span) -> List<Reading> {
   trace.samples_in(window).filter_map(sample => {
     is_end = sample.time == window.from or sample.time == window.to
     change = if is_end { trace.change_across(sample.time) } else { none }
-    Point {
+    Reading {
       time: F64(sample.time),
       value: F64(try sample.value),
       row_change: change.map(it => F64(it)),
@@ -29,7 +29,7 @@ pub fn points_in(trace: Trace, window: Span) -> List<Point> {
 }
 
 // The change from each row to the next.
-pub fn changes(curve: [Point]) -> List<F64> {
+pub fn changes(curve: [Reading]) -> List<F64> {
   List.filled_by(max(0, curve.size - 1), i => {
     curve[i].row_change else curve[i + 1].row_change else (curve[i + 1].value - curve[i].value)
   })
@@ -44,7 +44,7 @@ pub fn median(values: [F64]) -> F64? {
 // The readings before a curve first moves, however slowly it does. It has moved once two in a row
 // are over three times its noise, and over `least`, from where it began. It set off when it was
 // last at that level.
-pub fn steady_start(curve: [Point], least: F64 = 0.0) -> [Point] {
+pub fn steady_start(curve: [Reading], least: F64 = 0.0) -> [Reading] {
   first = level(curve.first_items(3)) else return curve
   clear = max(least, 3.0 * noise(curve))
   for away in 1..curve.size - 1 {
@@ -60,16 +60,16 @@ pub fn steady_start(curve: [Point], least: F64 = 0.0) -> [Point] {
 }
 
 // The value that a curve starts from, and the one that it ends at.
-pub fn opening_level(curve: [Point]) -> F64? { level(steady_start(curve)) }
+pub fn opening_level(curve: [Reading]) -> F64? { level(steady_start(curve)) }
 
-pub fn closing_level(curve: [Point]) -> F64? { level(curve.last_items(curve.size / 50 + 1)) }
+pub fn closing_level(curve: [Reading]) -> F64? { level(curve.last_items(curve.size / 50 + 1)) }
 
-pub fn level(curve: [Point]) -> F64? { median(curve.map(point => point.value)) }
+pub fn level(curve: [Reading]) -> F64? { median(curve.map(it => it.value)) }
 
 // An estimate of the noise's standard deviation. A smooth curve has almost no third difference,
 // where noise has one whose median size is about three deviations.
-pub fn noise(curve: [Point]) -> F64 {
-  first = curve.find_where(point => point.row_change is none) else return 0.0
+pub fn noise(curve: [Reading]) -> F64 {
+  first = curve.find_where(it => it.row_change is none) else return 0.0
   rows = curve[first..curve.size - Int(curve.last()?.row_change is not none)]
   roughness = List.filled_by(max(0, rows.size - 3), i => {
     (rows[i + 3].value - rows[i].value - 3.0 * (rows[i + 2].value - rows[i + 1].value)).abs()
@@ -81,10 +81,10 @@ pub fn noise(curve: [Point]) -> F64 {
 // The same for the noise that's left in means over so many seconds. A filtered sensor's noise is
 // smooth from row to row, and only shows here. The curve itself isn't so smooth at this spacing, so
 // it takes a sixth difference, whose median size is about twenty deviations.
-pub fn slow_noise(curve: [Point], seconds: F64) -> F64 {
+pub fn slow_noise(curve: [Reading], seconds: F64) -> F64 {
   start = curve.first() else return 0.0
-  stride = max(1, curve.count(point => start.time < point.time <= start.time + seconds))
-  var values = smoothed(curve, seconds / 2.0).map(point => point.value)
+  stride = max(1, curve.count(it => start.time < it.time <= start.time + seconds))
+  var values = smoothed(curve, seconds / 2.0).map(it => it.value)
   for _ in 0..6 {
     values = List.filled_by(max(0, values.size - stride), i => values[i + stride] - values[i])
   }
@@ -93,14 +93,14 @@ pub fn slow_noise(curve: [Point], seconds: F64) -> F64 {
 }
 
 // The smallest change from one reading to the next, which shows how coarsely they were rounded.
-pub fn resolution(curve: [Point]) -> F64 {
+pub fn resolution(curve: [Reading]) -> F64 {
   steps = changes(curve).map(step => step.abs())
   steps.filter(step => step > 0.0).min_by(step => step.ordered_bits()) else 0.0
 }
 
 // A steep drift makes every change large, but rounding still shows in how one differs from the
 // next.
-pub fn resolution_despite_drift(curve: [Point]) -> F64 {
+pub fn resolution_despite_drift(curve: [Reading]) -> F64 {
   steps = changes(curve)
   var least = resolution(curve)
   for i in 1..steps.size {
@@ -114,7 +114,7 @@ pub fn resolution_despite_drift(curve: [Point]) -> F64 {
 
 // The resolution, if the curve ever jolts, as a rounded one does. A straight ramp has a smallest
 // change too, but that says nothing of its sensor. A change of over `most` is taken to be real.
-pub fn rounding(curve: [Point], most: F64) -> F64 {
+pub fn rounding(curve: [Reading], most: F64) -> F64 {
   smallest = resolution(curve)
   steps = changes(curve)
   for i, step in steps {
@@ -127,15 +127,15 @@ pub fn rounding(curve: [Point], most: F64) -> F64 {
 }
 
 // How far a curve gets from a level, in either direction.
-pub fn reach(curve: [Point], level: F64) -> F64 {
+pub fn reach(curve: [Reading], level: F64) -> F64 {
   var furthest = 0.0
-  for point in curve { furthest = max(furthest, (point.value - level).abs()) }
+  for reading in curve { furthest = max(furthest, (reading.value - level).abs()) }
   furthest
 }
 
 // When a curve first gets so far from a level, in either direction.
-pub fn time_to_leave(curve: [Point], level: F64, distance: F64) -> F64? {
-  i = try curve.find_where(point => (point.value - level).abs() >= distance)
+pub fn time_to_leave(curve: [Reading], level: F64, distance: F64) -> F64? {
+  i = try curve.find_where(it => (it.value - level).abs() >= distance)
   if i == 0 { return curve[0].time }
   (before, after) = (curve[i - 1], curve[i])
   edge = level + distance.copysign(after.value - level)
@@ -144,39 +144,39 @@ pub fn time_to_leave(curve: [Point], level: F64, distance: F64) -> F64? {
 
 // The peaks and troughs in turn. One counts only if the curve comes to it and leaves it by more
 // than `ripple`, so neither end of the curve does.
-pub fn turning_points(curve: [Point], ripple: F64) -> List<Point> {
+pub fn turning_points(curve: [Reading], ripple: F64) -> List<Reading> {
   start = curve.first() else return []
   first_move = curve.find_where(it => (it.value - start.value).abs() > ripple) else return []
-  var turns = List<Point>(), extreme = curve[first_move]
+  var turns = List<Reading>(), extreme = curve[first_move]
   var direction = (extreme.value - start.value).sign()
-  for point in curve[first_move..] {
-    progress = (point.value - extreme.value) * direction
+  for reading in curve[first_move..] {
+    progress = (reading.value - extreme.value) * direction
     if progress < -ripple {
       turns.push(extreme)
       direction = -direction
     }
 
-    if progress > 0.0 or progress < -ripple { extreme = point }
+    if progress > 0.0 or progress < -ripple { extreme = reading }
   }
 
   turns
 }
 
-// Each point becomes the mean of those within `radius` seconds of it.
-pub fn smoothed(curve: [Point], radius: F64) -> List<Point> {
-  var means = List<Point>(), from = 0, to = 0, total = 0.0
-  for point in curve {
-    while to < curve.size and curve[to].time <= point.time + radius {
+// Each reading becomes the mean of those within `radius` seconds of it.
+pub fn smoothed(curve: [Reading], radius: F64) -> List<Reading> {
+  var means = List<Reading>(), from = 0, to = 0, total = 0.0
+  for reading in curve {
+    while to < curve.size and curve[to].time <= reading.time + radius {
       total += curve[to].value
       to += 1
     }
 
-    while curve[from].time < point.time - radius {
+    while curve[from].time < reading.time - radius {
       total -= curve[from].value
       from += 1
     }
 
-    means.push(Point { time: point.time, value: total / F64(to - from) })
+    means.push(Reading { time: reading.time, value: total / F64(to - from) })
   }
 
   means
@@ -190,7 +190,7 @@ pub data Onset { time: F64, doubt: F64 }
 
 // When a curve begins to move from a level, or none if it moves no more than its noise and the
 // rounding of its readings could make it.
-pub fn onset(curve: [Point], level: F64, rounded_by: F64) -> Onset? {
+pub fn onset(curve: [Reading], level: F64, rounded_by: F64) -> Onset? {
   (travel, hiss) = (reach(curve, level), noise(curve))
   clear = 1.5 * blur(hiss, rounded_by)
   if travel <= 2.0 * blur(hiss, rounded_by) { return none }
@@ -205,7 +205,7 @@ pub fn onset(curve: [Point], level: F64, rounded_by: F64) -> Onset? {
 pub fn blur(hiss: F64, rounded_by: F64) -> F64 { max(5.0 * hiss, rounded_by) }
 
 // When a curve gets so far from a level, on its way to being `clear` of it, which no blip is.
-fn time_to_set_off(curve: [Point], level: F64, distance: F64, clear: F64) -> F64 {
+fn time_to_set_off(curve: [Reading], level: F64, distance: F64, clear: F64) -> F64 {
   away = curve.find_where(it => (it.value - level).abs() >= max(distance, clear))
     else panic("its travel is further")
   from = curve[..away].find_last_where(it => (it.value - level).abs() < distance) else 0
@@ -215,11 +215,11 @@ fn time_to_set_off(curve: [Point], level: F64, distance: F64, clear: F64) -> F64
 // When a control begins to move, and when it has come to rest.
 pub data Input { onset: F64, onset_doubt: F64 = 0.0, rest: F64 }
 
-pub fn input(control: [Point]) -> Input? {
+pub fn input(control: [Reading]) -> Input? {
   (opening, closing) = (try opening_level(control), try closing_level(control))
   began = try onset(control, opening, 0.0)
   slack = slack_in(control)
-  last_away = control.last_where(point => (point.value - closing).abs() > slack)
+  last_away = control.last_where(it => (it.value - closing).abs() > slack)
   Input {
     onset: began.time,
     onset_doubt: began.doubt,
@@ -228,7 +228,7 @@ pub fn input(control: [Point]) -> Input? {
 }
 
 // How far a control may stray and still count as held.
-fn slack_in(control: [Point]) -> F64 {
+fn slack_in(control: [Reading]) -> F64 {
   max(reach(control, opening_level(control) else 0.0) / 10.0, blur(noise(control), 0.0))
 }
 
@@ -238,20 +238,20 @@ pub data Hold { from: F64, to: F64 }
 pub fn Hold.seconds(self) -> F64 { @to - @from }
 
 // The longest of them between a control's onset and its coming to rest.
-pub fn longest_hold(control: [Point], input: Input) -> Hold {
+pub fn longest_hold(control: [Reading], input: Input) -> Hold {
   slack = slack_in(control)
-  during = control.filter(point => input.onset <= point.time <= input.rest)
+  during = control.filter(it => input.onset <= it.time <= input.rest)
   var longest = Hold { from: 0.0, to: 0.0 }, start = during.first() else return longest
-  for point in during {
-    if (point.value - start.value).abs() > slack { start = point }
-    hold = Hold { from: start.time - input.onset, to: point.time - input.onset }
+  for reading in during {
+    if (reading.value - start.value).abs() > slack { start = reading }
+    hold = Hold { from: start.time - input.onset, to: reading.time - input.onset }
     if hold.seconds() > longest.seconds() { longest = hold }
   }
 
   longest
 }
 
-// The first point from a time on, or the last of all if the curve has ended by then.
-pub fn point_from(curve: [Point], time: F64) -> Point? {
-  curve.first_where(point => point.time >= time) else curve.last()
+// The first reading from a time on, or the last of all if the curve has ended by then.
+pub fn reading_from(curve: [Reading], time: F64) -> Reading? {
+  curve.first_where(it => it.time >= time) else curve.last()
 }

@@ -1,6 +1,6 @@
 // Finds the swings that follow the control's input, and leaves out those that are too faint to use.
 import ./drift
-import ./signal { Point }
+import ./signal { Reading }
 
 // A swing is too faint unless it's over this many times the noise that's left after smoothing, and
 // over this share of the response's travel.
@@ -8,13 +8,13 @@ const least_noises = 10.0
 const least_share = 0.01
 
 // A response while the control is held still, which it is from time 0.
-pub type Motion { curve: List<Point>, noise: F64, rounded_by: F64 = 0.0, travel: F64 }
+pub type Motion { curve: List<Reading>, noise: F64, rounded_by: F64 = 0.0, travel: F64 }
 
-pub fn Motion.new(response: [Point], from: F64, to: F64, rounded_by: F64) -> Motion {
+pub fn Motion.new(response: [Reading], from: F64, to: F64, rounded_by: F64) -> Motion {
   Motion {
     curve: response
       .filter(it => from <= it.time <= to)
-      .map(it => Point { ..it, time: it.time - from }),
+      .map(it => Reading { ..it, time: it.time - from }),
     noise: signal.noise(response),
     rounded_by,
     travel: signal.reach(response, signal.opening_level(response) else 0.0),
@@ -23,10 +23,10 @@ pub fn Motion.new(response: [Point], from: F64, to: F64, rounded_by: F64) -> Mot
 
 // The turns are on the curve, which is smoothed. Noise may have changed a swing by up to `blur`,
 // which is half of the least that a swing has to be.
-pub data Swings { curve: List<Point>, blur: F64, turns: List<Point> = [] }
+pub data Swings { curve: List<Reading>, blur: F64, turns: List<Reading> = [] }
 
 // The size of the swing from each turn to the next.
-pub fn sizes(turns: [Point]) -> List<F64> {
+pub fn sizes(turns: [Reading]) -> List<F64> {
   List.filled_by(max(0, turns.size - 1), i => (turns[i + 1].value - turns[i].value).abs())
 }
 
@@ -129,7 +129,7 @@ fn Motion.swing_time(self, margin: F64) -> F64? {
 // swings alike, except near the ends of the curve, so those are left off.
 fn Motion.smoothed(self, radius: F64) -> Swings {
   end = @curve.last()?.time else 0.0
-  rows = max(1, 2 * @curve.count(point => point.time <= radius) - 1)
+  rows = max(1, 2 * @curve.count(it => it.time <= radius) - 1)
   slow = signal.slow_noise(@curve, radius)
 
   // Where rows are too far apart to smooth, the swings themselves would pass for noise.
@@ -142,7 +142,7 @@ fn Motion.smoothed(self, radius: F64) -> Swings {
 
 // The swings end at the first that's no larger than `limit`, or is late. Whatever comes after that
 // is something else, such as the noise in a long, quiet recording.
-fn turns_of(curve: [Point], limit: F64) -> List<Point> {
+fn turns_of(curve: [Reading], limit: F64) -> List<Reading> {
   var turns = signal.turning_points(curve, limit)
   turns.truncate(2)
   if turns[..] is [first, second] and not is_one_swing(curve, first, second) { return [] }
@@ -156,21 +156,21 @@ fn turns_of(curve: [Point], limit: F64) -> List<Point> {
 
 // It's several if the curve turns back by half as much on the way, though that's too faint to
 // count.
-fn is_one_swing(curve: [Point], from: Point, to: Point) -> Bool {
-  way = curve.filter(point => from.time <= point.time <= to.time)
+fn is_one_swing(curve: [Reading], from: Reading, to: Reading) -> Bool {
+  way = curve.filter(it => from.time <= it.time <= to.time)
   signal.turning_points(way, (to.value - from.value).abs() / 2.0).is_empty()
 }
 
 // The furthest that the curve swings back, given twice as long as the swing before took. The swing
 // after it may be far too faint to count, but the curve does have to turn, and not just level off.
-fn next_turn(curve: [Point], before: Point, last: Point, limit: F64) -> Point? {
+fn next_turn(curve: [Reading], before: Reading, last: Reading, limit: F64) -> Reading? {
   deadline = last.time + 2.0 * (last.time - before.time)
-  from = curve.partition_point(point => point.time < last.time)
-  stretch = curve[from..curve.partition_point(point => point.time <= deadline)]
+  from = curve.partition_point(it => it.time < last.time)
+  stretch = curve[from..curve.partition_point(it => it.time <= deadline)]
   direction = (before.value - last.value).sign()
   var furthest = last
-  for point in stretch {
-    if (point.value - furthest.value) * direction >= 0.0 { furthest = point }
+  for reading in stretch {
+    if (reading.value - furthest.value) * direction >= 0.0 { furthest = reading }
   }
 
   has_turned = stretch.any(
@@ -183,12 +183,12 @@ fn next_turn(curve: [Point], before: Point, last: Point, limit: F64) -> Point? {
 // ending too soon, but then it follows the other's as far as it goes.
 fn swings_alone(one: Swings, other: Swings, limit: F64) -> Bool {
   turns = one.plain_turns(limit) else return false
-  beside = turns.filter_map(turn => signal.point_from(other.curve, turn.time))
+  beside = turns.filter_map(turn => signal.reading_from(other.curve, turn.time))
   other.plain_turns(limit) is none and beside.size == 3 and dip(beside) / dip(turns) < 1.0 / 3.0
 }
 
 // The first three turns in a row whose swings are well over the limit.
-fn Swings.plain_turns(self, limit: F64) -> List<Point>? {
+fn Swings.plain_turns(self, limit: F64) -> List<Reading>? {
   for i in 3..=@turns.size {
     if dip(@turns[i - 3..i]).abs() >= 1.5 * limit { return @turns[i - 3..i] }
   }
@@ -196,8 +196,9 @@ fn Swings.plain_turns(self, limit: F64) -> List<Point>? {
   none
 }
 
-// How far the middle of three points is below both of the others. It's negative if it's above both.
-fn dip(points: [Point]) -> F64 {
-  (first, middle, last) = (points[0].value, points[1].value, points[2].value)
+// How far the middle of three readings is below both of the others. It's negative if it's above
+// both.
+fn dip(readings: [Reading]) -> F64 {
+  (first, middle, last) = (readings[0].value, readings[1].value, readings[2].value)
   middle.clamp(min(first, last), max(first, last)) - middle
 }

@@ -17,7 +17,7 @@ test "a curve that levels off hasn't turned" {
 // It has one swing of size 10, which takes `seconds`.
 fn one_swing(seconds: F64, noise: F64) -> Motion {
   values = [0.0, 10.0, 0.0, 10.0]
-  curve = List.filled_by(4, i => Point { time: F64(i) * seconds, value: values[i] })
+  curve = List.filled_by(4, i => Reading { time: F64(i) * seconds, value: values[i] })
   Motion { curve, noise, travel: 10.0 }
 }
 
@@ -64,7 +64,7 @@ test "without noise, it's blurred by the least change in its readings" {
 // It also drops the first 20 rows, so the first peak is put there.
 fn sine(size: F64) -> Motion {
   curve = List.filled_by(1001, i => {
-    Point {
+    Reading {
       time: F64(i) / 100.0,
       value: size / 0.932 / 2.0 * (F64(i - 20) * 1.8).to_radians().cos(),
     }

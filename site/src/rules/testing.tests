@@ -1,6 +1,6 @@
 // Ways to write traces and curves briefly in tests.
 import ./number { Number }
-import ./signal { Point }
+import ./signal { Reading }
 import ./trace { Sample, Trace }
 
 pub fn trace_of(samples: [(Number, Number?)]) -> Trace {
@@ -22,6 +22,6 @@ pub fn sampled(seconds: Int, rows_a_second: Int, formula: fn(F64) -> F64?) -> Tr
 }
 
 // A curve with a reading each second, from time 0.
-pub fn curve_of(values: [F64]) -> List<Point> {
-  List.filled_by(values.size, i => Point { time: F64(i), value: values[i] })
+pub fn curve_of(values: [F64]) -> List<Reading> {
+  List.filled_by(values.size, i => Reading { time: F64(i), value: values[i] })
 }

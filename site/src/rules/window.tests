@@ -53,7 +53,7 @@ test "the run is read between its rows at a window's ends, and not at the whole 
 
   var case = case_from(still_speed(), run)
   case.review.shift.accept(-0.025, "Late")
-  expect case.measured(:lag).faintness == :still_flight
+  expect case.measured(:lag).why_not_judged == :still_flight
   case.set_window(0, 10)
   expect case.measured(:lag).status == :departs
 }
@@ -162,7 +162,7 @@ fn lag_until(end: Number, flight: Str, run: Str) -> (Status?, Bool) {
   var case = case_from(flight, run)
   case.set_window(0, end)
   lag = case.measured(:lag)
-  (lag.status, lag.faintness == :still_flight)
+  (lag.status, lag.why_not_judged == :still_flight)
 }
 
 test "stillness goes by the window, as far as the readings at its ends" {

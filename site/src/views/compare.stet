@@ -1,5 +1,5 @@
 // The charts, beside what the page makes of them and what the engineer has decided.
-import ../advice { Point, Remedy }
+import ../advice { Finding, Remedy }
 import ../draft { AllowanceDraft, Draft, WindowDraft, ZeroDraft }
 import ../drawing/axis { Axis }
 import ../library
@@ -18,7 +18,7 @@ import ./timeline
 pub view Compare(
   id: Str,
   analysis: library.analysis,
-  points: [Point],
+  findings: [Finding],
   aligned: Number?,
   edit draft: Draft?,
   on.set_up,
@@ -98,7 +98,7 @@ pub view Compare(
           on.close={@draft = none}
         />
       }
-      <Findings points={points} on.choose={apply(value)}/>
+      <Findings findings={findings} on.choose={apply(value)}/>
       <Ledger id={id} review={analysis.review} on.change_one={try_allowance(value, none)}/>
       <Settings
         id={id}

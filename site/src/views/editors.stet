@@ -101,8 +101,8 @@ pub view ZeroEditor(id: Str, analysis: library.analysis, edit draft: ZeroDraft, 
     <h2>"Run's zero"</h2>
     <p class="muted">
       "It's the flight's time at which the simulator's clock reads 0, and the page can't check it. "
-      "The flight is from {wording.span(analysis.flight.start, analysis.flight.end)}, "
-      "and the run from {wording.span(analysis.simulator.start, analysis.simulator.end)}."
+      "The flight is from {number.clock_span(analysis.flight.start, analysis.flight.end)}, "
+      "and the run from {number.clock_span(analysis.simulator.start, analysis.simulator.end)}."
     </p>
     <label>
       "Zero (s)"
@@ -146,7 +146,7 @@ pub view WindowEditor(
     </p>
     if zoomed is some(part) {
       <button type="button" class="link" on.click={@draft.cover(part)}>
-        "Use the zoomed charts, {wording.span(part.from, part.to)}"
+        "Use the zoomed charts, {number.clock_span(part.from, part.to)}"
       </button>
     } else {
       <p class="muted">"Type it, or drag across a chart to zoom to it."</p>

@@ -15,7 +15,7 @@ pub view Faults(id: Str, faults: [Fault]) {
     for i, fault in faults key i {
       <div class="entry">
         <div>
-          <h3>"{fault.channel}, {wording.span(fault.from, fault.to)}"</h3>
+          <h3>"{fault.channel}, {number.clock_span(fault.from, fault.to)}"</h3>
           <p class="muted">{fault.note}</p>
         </div>
         <RemoveButton
@@ -61,7 +61,7 @@ pub view FaultDialog(id: Str, outcome: Outcome, shown: Axis, on.close) {
       library.change_review(id, it => it.faults.push(fault))
       on.close()
     } else {
-      @problem = "Give two times in order, within the flight's {wording.span(start, end)}."
+      @problem = "Give two times in order, within the flight's {number.clock_span(start, end)}."
     }
   }
 

@@ -1,19 +1,19 @@
 // The page's reading of why the traces differ.
 import icons { Icon }
-import ../advice { Point, Remedy, Topic }
+import ../advice { Finding, Remedy, Topic }
 
-pub view Findings(points: [Point], on.choose: Remedy) {
+pub view Findings(findings: [Finding], on.choose: Remedy) {
   <section class="panel findings" aria-label="Findings">
     <h2>"Findings"</h2>
-    for i, point in points key i {
-      <article data-topic={point.topic}>
-        <p class="topic"><TopicIcon topic={point.topic}/>{point.topic.label}</p>
-        <h3>{point.title}</h3>
-        <p class="detail">{point.detail}</p>
-        if point.remedy is some(remedy) {
+    for i, finding in findings key i {
+      <article data-topic={finding.topic}>
+        <p class="topic"><TopicIcon topic={finding.topic}/>{finding.topic.label}</p>
+        <h3>{finding.title}</h3>
+        <p class="detail">{finding.detail}</p>
+        if finding.remedy is some(remedy) {
           <button
             class="small"
-            aria-label="{label_for(remedy)}: {point.title}"
+            aria-label="{label_for(remedy)}: {finding.title}"
             on.click={on.choose(remedy)}
           >
             {label_for(remedy)}
@@ -21,7 +21,7 @@ pub view Findings(points: [Point], on.choose: Remedy) {
         }
       </article>
     }
-    if points.is_empty() {
+    if findings.is_empty() {
       <p class="detail">"The traces agree. Only the faults below stand."</p>
     }
   </section>

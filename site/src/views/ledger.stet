@@ -69,7 +69,7 @@ pub view Settings(id: Str, review: Review, on.zero, on.window) {
     if review.window is some(window) {
       <div class="entry">
         <div>
-          <h3>"Window {wording.span(window.from, window.to)}"</h3>
+          <h3>"Window {number.clock_span(window.from, window.to)}"</h3>
           <p class="muted">{window.reason}</p>
         </div>
         <ChangeButton label="Change the window" on.press={on.window()}/>

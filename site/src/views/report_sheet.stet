@@ -2,7 +2,7 @@
 import browser
 import icons { Icon }
 import locale
-import ../advice { Point }
+import ../advice { Finding }
 import ../library
 import ../maneuver { Maneuver }
 import ../report/document
@@ -11,12 +11,12 @@ import ./chart { StillChart }
 import ./charts { Legend }
 import ./verdict { VerdictBadge }
 
-pub view ReportSheet(maneuver: Maneuver, analysis: library.analysis, points: List<Point>) {
+pub view ReportSheet(maneuver: Maneuver, analysis: library.analysis, findings: List<Finding>) {
   var today = locale.local_date(Clock.now())
 
   live evidence = Evidence {
     assessed: analysis.assessed,
-    points,
+    findings,
     flight: analysis.flight,
     simulator: analysis.simulator,
     zero: analysis.review.zero_time(),

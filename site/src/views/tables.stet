@@ -36,7 +36,9 @@ pub view DynamicsTable(outcomes: [Outcome]) {
       }
     </data_table.Table>
     if @table.page_count > 1 { <data_table.Footer table={@table}/> }
-    for i, reason in wording.too_faint(outcomes) key i { <p class="muted too-faint">{reason}</p> }
+    for i, reason in wording.why_not_judged(outcomes) key i {
+      <p class="muted not-judged">{reason}</p>
+    }
     <p class="muted">
       "Each recording is measured against its own control input and its own trim. A late recorder can still change a figure if what's judged ends in mid-motion, so line the controls up first."
     </p>

@@ -34,12 +34,12 @@ test "a response that doesn't oscillate has a lag, and no period" {
 test "swings that are too faint aren't judged, and the page and the reports say why" {
   spring = Spring { damping: 0.7, noise: 0.15 }
   tab = open_tab("/")
-  expect tab.count(css(".too-faint")) == 0
+  expect tab.count(css(".not-judged")) == 0
   load(tab, spring.flight_csv(), spring.simulator_csv())
   expect verdict(tab) == "Agrees"
   expect row(tab, "dynamics", 2) == "Pitch|Period|none|none|–|–|Not judged"
   expect row(tab, "dynamics", 3) == "Pitch|Damping ratio|none|none|–|±0.02|Not judged"
-  [why] = tab.texts(css(".too-faint"))[..] else panic("there should be one reason")
+  [why] = tab.texts(css(".not-judged"))[..] else panic("there should be one reason")
   expect why.starts_with(
     "Pitch is not judged on period and damping ratio. Its swings are too faint or too few to measure."
   )
@@ -58,7 +58,7 @@ test "a figure that noise leaves in doubt isn't guessed at" {
   expect verdict(tab) == "Agrees" and row(tab, "dynamics", 2).ends_with("|Agrees")
   expect row(tab, "dynamics", 3) == "Pitch|Damping ratio|–|0.300|–|±0.02|Not judged"
   expect row(tab, "dynamics", 4) == "Pitch|Time to half|–|–|–|–|Not judged"
-  expect tab.texts(css(".too-faint")) == [
+  expect tab.texts(css(".not-judged")) == [
     "Pitch is not judged on damping ratio. Its swings are too faint, beside the noise, to tell whether the simulator is within tolerance.",
   ]
 }
@@ -74,7 +74,7 @@ test "a flight whose reading never changes isn't judged, and the page and the re
     "Speed|Time to half|–|–|–|–|Not judged",
   ]
   expect tab.texts(css(".findings .topic")) == ["Agreement"]
-  [why] = tab.texts(css(".too-faint"))[..] else panic("there should be one reason")
+  [why] = tab.texts(css(".not-judged"))[..] else panic("there should be one reason")
   expect why.starts_with(
     "Speed is not judged on lag, overshoot, period and damping ratio. The flight's reading never changes,"
   )
@@ -89,7 +89,7 @@ test "a blank leaves the dynamics unmeasured, which isn't the same as too faint"
   flight = lines.map(line => if line.starts_with("6.000,") { "6.000,2.000," } else { line })
   tab = open_tab("/")
   load(tab, flight.join("\n"), Spring { damping: 0.385 }.simulator_csv())
-  expect verdict(tab) == "Incomplete" and tab.count(css(".too-faint")) == 0
+  expect verdict(tab) == "Incomplete" and tab.count(css(".not-judged")) == 0
   expect tab.texts(css(".dynamics .toned")) == List.filled(5, "Not measured")
 }
 

@@ -28,7 +28,7 @@ pub view Workspace(id: Str, sources: Str, maneuver: Maneuver) {
   live analysis = library.analysis(maneuver)
   live diagnosed =
     diagnosis.diagnose(@analysis.assessed, @analysis.review, @analysis.flight, @analysis.simulator)
-  live points = advice.advise(@analysis.assessed, @diagnosed, @analysis.review)
+  live findings = advice.advise(@analysis.assessed, @diagnosed, @analysis.review)
   live judgment = Judgment {
     sources,
     review: @analysis.review,
@@ -65,13 +65,13 @@ pub view Workspace(id: Str, sources: Str, maneuver: Maneuver) {
       :compare => <Compare
         id={id}
         analysis={@analysis}
-        points={@points}
+        findings={@findings}
         aligned={@diagnosed.shift}
         draft={edit @draft}
         on.set_up={@tab = :setup}
       />
       :setup => <Setup id={id} review={@analysis.review} simulator={@analysis.simulator}/>
-      :report => <ReportSheet maneuver={maneuver} analysis={@analysis} points={@points}/>
+      :report => <ReportSheet maneuver={maneuver} analysis={@analysis} findings={@findings}/>
     }
   </tabs.Panel>
 }
