@@ -204,9 +204,9 @@ fn on_lost_flight(assessed: Assessment) -> Finding? {
 // its columns share their rows, so any one of them shows how long it ran.
 fn time_missed(assessed: Assessment, moved_by: Number) -> Number {
   paired = assessed.outcomes.first_where(it => it.channel.source is not none) else return 0
-  (judged, run) = (paired.comparison, paired.comparison.simulator)
-  covered = min(judged.end, run.end() + moved_by) - max(judged.start, run.start() + moved_by)
-  judged.end - judged.start - max(0, covered)
+  (judged, run) = (paired.comparison.judged, paired.comparison.simulator)
+  covered = min(judged.to, run.end() + moved_by) - max(judged.from, run.start() + moved_by)
+  judged.to - judged.from - max(0, covered)
 }
 
 // Whether lining the controls up would make up most of what the run misses.

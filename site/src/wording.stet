@@ -66,7 +66,7 @@ fn reason_for(outcome: Outcome, metrics: [Metric]) -> Text? {
     outcome.measurements.filter(it => it.why_not_judged is not none and metrics.has(it.metric))
   first = try unjudged.first()
   names = listed(unjudged.map(it => it.metric.label.lower_ascii()))
-  place = if outcome.comparison.window is none { "" } else { " in the window" }
+  place = if outcome.comparison.judged.is_window { " in the window" } else { "" }
   "{outcome.channel.name} is not judged on {names}{place}. {explanation(first.metric, try first.why_not_judged)}"
 }
 

@@ -31,7 +31,7 @@ pub data Plot {
 type Run = List<Reading>
 
 pub fn judged_time(compared: Comparison) -> Axis {
-  Axis { low: F64(compared.start), high: F64(compared.end) }
+  Axis { low: F64(compared.judged.from), high: F64(compared.judged.to) }
 }
 
 // `outside` has the departures and gaps that are outside the window.
@@ -85,7 +85,7 @@ fn runs_of(trace: Trace, times: Axis) -> List<Run> {
 
 // The difference is drawn beyond the window too.
 fn error_runs(compared: Comparison, times: Axis) -> List<Run> {
-  if compared.window is none { return runs_along(compared.pieces, times) }
+  if not compared.judged.is_window { return runs_along(compared.pieces, times) }
   whole = comparison.compare(compared.flight, compared.simulator, compared.tolerance)
   runs_along(whole.pieces, times)
 }

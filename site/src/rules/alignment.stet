@@ -1,49 +1,49 @@
 // Estimates the two innocent differences between recordings: a delay, and a starting condition.
+import ./judged_time { JudgedTime }
 import ./number { Number }
-import ./review
-import ./signal { Input, Reading }
-import ./span { Span }
+import ./review { least_zero }
+import ./signal { Input }
 import ./trace { Sample, Trace }
 
 // More samples than this would slow the search without improving it.
 const most_samples = 1000
 
-pub fn input_of(control: Trace, window: Span? = none) -> Input? {
-  signal.input(judged_points(control, window))
+pub fn input_of(control: Trace, judged: JudgedTime) -> Input? {
+  signal.input(signal.curve_in(control, judged))
 }
 
 // When a control is last where it began, or none if it never moves. A wander of under a hundredth
 // of its travel isn't a move.
-pub fn steady_until(control: Trace, window: Span? = none) -> F64? {
-  curve = judged_points(control, window)
+pub fn steady_until(control: Trace, judged: JudgedTime) -> F64? {
+  curve = signal.curve_in(control, judged)
   input = try signal.input(curve)
   wander = signal.reach(curve, curve[0].value) / 100.0
   min(input.onset, (try signal.steady_start(curve, least: wander).last()).time)
 }
 
-fn judged_points(trace: Trace, window: Span?) -> List<Reading> {
-  if window is some(part) { return signal.points_in(trace, part) }
-  signal.points(trace, trace.start(), trace.end())
-}
-
 // What to add to the simulator's clock to line its control input up with the flight's, to the
 // nearest millisecond. No response has a say, or a slow model could pass for a late recorder.
-pub fn shift_between(flight: Trace, simulator: Trace, window: Span? = none) -> Number? {
-  flown = try input_of(flight, window: window)
-  samples = samples_around(flown, judged_samples(flight, window))
-  part = window else return shift_onto(flown, try input_of(simulator), samples, simulator)
+pub fn shift_between(flight: Trace, simulator: Trace, judged: JudgedTime) -> Number? {
+  flown = try input_of(flight, judged)
+  samples = samples_around(flown, judged.samples(flight))
+
+  // With no window, the run's first move is taken for the flight's, however early it comes.
+  whole_run = JudgedTime(simulator)
+  if not judged.is_window {
+    return shift_onto(flown, try input_of(simulator, whole_run), samples, simulator)
+  }
 
   // The run may have a lead-in of its own, or a delay may take its move out of the window. So its
   // move is looked for in the window, then within a delay of it, and then anywhere.
-  nearby = Span { from: part.from - review.least_zero, to: part.to + review.least_zero }
-  fits = [some(part), some(nearby), none].filter_map(searched => {
-    shift = shift_onto(flown, try input_of(simulator, window: searched), samples, simulator)
+  nearby = JudgedTime { ..judged, from: judged.from - least_zero, to: judged.to + least_zero }
+  fits = [judged, nearby, whole_run].filter_map(searched => {
+    shift = shift_onto(flown, try input_of(simulator, searched), samples, simulator)
     (shift, try misfit(samples, simulator, shift))
   })
 
   // A further one has to fit better than noise, or a hundredth of the travel, could explain.
   least = (try fits.min_by(fit => fit.1.ordered_bits())).1
-  slack = F64(flight.travel_in(part)) / 100.0
+  slack = F64(judged.travel(flight)) / 100.0
   (nearest, _) = try fits.first_where(fit => fit.1 <= 2.0 * least + slack * slack)
 
   // A move that the window cut short may have left the first search just out of reach of the best.
@@ -57,10 +57,6 @@ fn shift_onto(flown: Input, simulated: Input, samples: [Sample], simulator: Trac
 fn refined(rough: Number, samples: [Sample], simulator: Trace) -> Number {
   closer = best_shift_near(rough, 0.01, samples, simulator)
   best_shift_near(closer, 0.001, samples, simulator)
-}
-
-fn judged_samples(flight: Trace, window: Span?) -> List<Sample> {
-  window.map(part => flight.samples_in(part)) else flight.samples
 }
 
 fn samples_around(input: Input, control: [Sample]) -> List<Sample> {
@@ -95,9 +91,9 @@ pub fn starting_offset(
   flight: Trace,
   shifted_simulator: Trace,
   until: F64,
-  window: Span? = none,
+  judged: JudgedTime,
 ) -> F64? {
-  differences = judged_samples(flight, window).filter_map(sample => {
+  differences = judged.samples(flight).filter_map(sample => {
     if F64(sample.time) > until { return none }
     F64((try sample.value) - (try shifted_simulator.value_at(sample.time)))
   })
@@ -106,6 +102,6 @@ pub fn starting_offset(
   // alike, so their scatter is taken to be no less than the flight's noise.
   (offset, count) = (try signal.median(differences), F64(differences.size))
   scatter = (differences.sum(it => (it - offset) * (it - offset)) / count).sqrt()
-  noise = max(scatter, signal.noise(judged_points(flight, window)))
+  noise = max(scatter, signal.noise(signal.curve_in(flight, judged)))
   if offset.abs() > signal.blur(noise, 0.0) / count.sqrt() { offset } else { 0.0 }
 }

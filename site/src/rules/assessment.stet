@@ -2,6 +2,7 @@
 import ./alignment
 import ./angles
 import ./comparison { Comparison, Status, Stretch }
+import ./judged_time { JudgedTime }
 import ./measurement { Measurement }
 import ./number { Number }
 import ./outside
@@ -87,8 +88,9 @@ spec fn Outcome.follows(self, review: Review, flight: Recording, simulator: Reco
   review.channels.get(@index) == @channel
     and @channel.role != :left_out
     and @comparison.tolerance == @channel.tolerance
-    and @comparison.window?.from == review.window?.from
-    and @comparison.window?.to == review.window?.to
+    and @comparison.judged.is_window == (review.window is not none)
+    and @comparison.judged.from == (review.window?.from else @comparison.flight.start())
+    and @comparison.judged.to == (review.window?.to else @comparison.flight.end())
     and angles.stands_for(@comparison.flight, flight.trace(@channel.name), @channel.unit)
     and angles.stands_for(@run, simulator.trace(@channel.source), @channel.unit)
     and (@wraps_from is not none
@@ -276,13 +278,12 @@ pub fn run_beside(
   simulator: Recording,
   shift: Number,
 ) -> Trace {
-  start = review.window?.from else flown.start()
   angles.unwrapped_beside(
     simulator.trace(channel.source),
     channel.unit,
     flown,
     review.zero_time() + shift,
-    start,
+    JudgedTime(flown, window: review.window_span()).from,
   )
 }
 
@@ -334,8 +335,8 @@ pub fn lead_control(review: Review, flight: Recording) -> Channel? {
   controls = review.channels.filter(channel => channel.role == :control)
   controls.min_by(control => {
     flown = flight_trace(control, flight)
-    input = alignment.input_of(flown, window: window)
-    travel = window.map(it => flown.travel_in(it)) else flown.travel()
+    judged = JudgedTime(flown, window: window)
+    (input, travel) = (alignment.input_of(flown, judged), judged.travel(flown))
     (input is none or travel <= control.tolerance, input?.onset else F64.infinity())
   })
 }

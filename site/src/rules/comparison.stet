@@ -1,4 +1,5 @@
 // Compares one channel of the flight with the simulator's, over a window or else the whole flight.
+import ./judged_time { JudgedTime }
 import ./number { Number }
 import ./span { Span }
 import ./trace { Line, Trace }
@@ -109,19 +110,19 @@ spec fn fill(pieces: [Piece], start: Number, end: Number) -> Bool {
     }
 }
 
-// What's judged is from `start` to `end`. The traces are whole, whatever the window.
+// The traces are whole, whatever is judged.
 pub type Comparison {
   pub readonly flight: Trace,
   pub readonly simulator: Trace,
   pub readonly tolerance: Number,
-  pub readonly window: Span?,
-  pub readonly start: Number,
-  pub readonly end: Number,
+  pub readonly judged: JudgedTime,
   pub readonly pieces: List<Piece>,
 }
-  claim @start == (@window?.from else @flight.start()) and @end == (@window?.to else @flight.end())
-  claim fill(@pieces, @start, @end)
-  claim every piece in @pieces { piece.is_true_to(@flight, @simulator, @start, @end) }
+  claim @judged.is_window or @judged.is_for(@flight, none)
+  claim fill(@pieces, @judged.from, @judged.to)
+  claim every piece in @pieces {
+    piece.is_true_to(@flight, @simulator, @judged.from, @judged.to)
+  }
 
 pub fn compare(
   take flight: Trace,
@@ -130,26 +131,26 @@ pub fn compare(
   window: Span? = none,
 ) -> Comparison {
   claim result.flight == flight and result.simulator == simulator and result.tolerance == tolerance
-  claim result.window == window
+  claim result.judged.is_for(flight, window)
 
-  (start, end) = (window?.from else flight.start(), window?.to else flight.end())
-  var pieces = List<Piece>(), now = start
-  while now < end {
-    piece = piece_from(now, flight, simulator, start, end)
+  judged = JudgedTime(flight, window: window)
+  var pieces = List<Piece>(), now = judged.from
+  while now < judged.to {
+    piece = piece_from(now, flight, simulator, judged.from, judged.to)
     now = piece.to
     pieces.push(piece)
   }
 
-  Comparison { flight, simulator, tolerance, window, start, end, pieces }
+  Comparison { flight, simulator, tolerance, judged, pieces }
 }
 
 // What agreement has to mean to whoever relies on it. Both recordings cover every moment that's
 // judged, and at each end and wherever either took a sample, they're within tolerance.
 pub spec fn Comparison.is_faithful(self) -> Bool {
-  @start < @end
-    and @is_on_record(@start, @end)
-    and @is_close_at(@start)
-    and @is_close_at(@end)
+  @judged.from < @judged.to
+    and @is_on_record(@judged.from, @judged.to)
+    and @is_close_at(@judged.from)
+    and @is_close_at(@judged.to)
     and (every sample in @flight.samples { @is_close_at(sample.time) })
     and (every sample in @simulator.samples { @is_close_at(sample.time) })
 }
@@ -157,7 +158,7 @@ pub spec fn Comparison.is_faithful(self) -> Bool {
 // The same from the side of whoever trains in the simulator, who knows nothing of samples.
 pub spec fn Comparison.is_close_throughout(self) -> Bool {
   every moment: Number {
-    if @start <= moment <= @end {
+    if @judged.from <= moment <= @judged.to {
       error_at(@flight, @simulator, moment) is some(error)
         and -@tolerance - rounding <= error <= @tolerance + rounding
     }
@@ -167,7 +168,7 @@ pub spec fn Comparison.is_close_throughout(self) -> Bool {
 // Whether both recordings cover as much of this time as is judged.
 pub spec fn Comparison.is_on_record(self, from: Number, to: Number) -> Bool {
   every moment: Number {
-    if from <= moment < to and @start <= moment < @end {
+    if from <= moment < to and @judged.from <= moment < @judged.to {
       @flight.has_record_of(moment) and @simulator.has_record_of(moment)
     }
   }
@@ -175,7 +176,7 @@ pub spec fn Comparison.is_on_record(self, from: Number, to: Number) -> Bool {
 
 // Whether this moment is judged, and both have readings that are further apart than `margin`.
 pub spec fn Comparison.is_apart_at(self, moment: Number, margin: Number) -> Bool {
-  @start <= moment <= @end
+  @judged.from <= moment <= @judged.to
     and error_at(@flight, @simulator, moment) is some(error)
     and not (-margin <= error <= margin)
 }
@@ -184,7 +185,7 @@ pub spec fn Comparison.is_apart_at(self, moment: Number, margin: Number) -> Bool
 // may run right up to the last moment, and what follows that isn't judged.
 pub spec fn Comparison.plainly_departs(self) -> Bool {
   any moment: Number {
-    moment < @end
+    moment < @judged.to
       and @flight.has_record_of(moment)
       and @simulator.has_record_of(moment)
       and @is_apart_at(moment, @tolerance + rounding)
@@ -192,7 +193,7 @@ pub spec fn Comparison.plainly_departs(self) -> Bool {
 }
 
 spec fn Comparison.is_close_at(self, moment: Number) -> Bool {
-  if @start <= moment <= @end {
+  if @judged.from <= moment <= @judged.to {
     error_at(@flight, @simulator, moment) is some(error) and -@tolerance <= error <= @tolerance
   } else {
     true
@@ -228,26 +229,26 @@ pub fn Comparison.status(self) -> Status {
     }
   }
 
-  prove if @has(:gap) { not @is_on_record(@start, @end) }
-  prove if @start < @end {
-    any piece in @pieces { piece.from <= @start < piece.to }
+  prove if @has(:gap) { not @is_on_record(@judged.from, @judged.to) }
+  prove if @judged.from < @judged.to {
+    any piece in @pieces { piece.from <= @judged.from < piece.to }
   }
 
   if @has(:gap) or @pieces.is_empty() { return :gap }
 
   // A piece skips no sample, so each sample is at an end of one, where the error was checked.
   prove every piece in @pieces { @is_close_at(piece.from) and @is_close_at(piece.to) }
-  spec just_before_end = @end - 0.000001
+  spec just_before_end = @judged.to - 0.000001
   prove any piece in @pieces { piece.from <= just_before_end < piece.to }
-  prove @is_close_at(@end)
+  prove @is_close_at(@judged.to)
   prove every sample in @flight.samples {
-    if @start <= sample.time < @end {
+    if @judged.from <= sample.time < @judged.to {
       any piece in @pieces { piece.from == sample.time }
     }
   }
 
   prove every sample in @simulator.samples {
-    if @start <= sample.time < @end {
+    if @judged.from <= sample.time < @judged.to {
       any piece in @pieces { piece.from == sample.time }
     }
   }
@@ -263,14 +264,14 @@ pub fn Comparison.has(self, status: Status) -> Bool {
 pub fn Comparison.overlap(self) -> (Number, Number) {
   claim every moment: Number {
     (result.0 <= moment <= result.1)
-      == (@start <= moment <= @end
+      == (@judged.from <= moment <= @judged.to
         and @flight.start() <= moment <= @flight.end()
         and @simulator.start() <= moment <= @simulator.end())
   }
 
   (
-    max(@start, max(@flight.start(), @simulator.start())),
-    min(@end, min(@flight.end(), @simulator.end())),
+    max(@judged.from, max(@flight.start(), @simulator.start())),
+    min(@judged.to, min(@flight.end(), @simulator.end())),
   )
 }
 
@@ -357,8 +358,8 @@ spec fn shows(stretches: [Stretch], piece: Piece, tolerance: Number) -> Bool {
 // Everything that doesn't agree, in order of time.
 pub fn Comparison.stretches(self) -> List<Stretch> {
   claim every stretch in result {
-    @start <= stretch.from
-      and stretch.to <= @end
+    @judged.from <= stretch.from
+      and stretch.to <= @judged.to
       and stretch.is_true_to(@flight, @simulator, @tolerance)
   }
 
@@ -366,14 +367,16 @@ pub fn Comparison.stretches(self) -> List<Stretch> {
 
   // Whatever isn't in a stretch can be taken to agree.
   claim every moment: Number {
-    if @start <= moment < @end { account_for(result, @flight, @simulator, @tolerance, moment) }
+    if @judged.from <= moment < @judged.to {
+      account_for(result, @flight, @simulator, @tolerance, moment)
+    }
   }
 
   var stretches = List<Stretch>()
   for at, piece in @pieces {
     invariant every stretch in stretches {
-      @start <= stretch.from
-        and stretch.to <= @end
+      @judged.from <= stretch.from
+        and stretch.to <= @judged.to
         and stretch.is_true_to(@flight, @simulator, @tolerance)
     }
 

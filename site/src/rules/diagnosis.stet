@@ -4,6 +4,7 @@ import ./alignment
 import ./angles
 import ./assessment { Assessment, Outcome }
 import ./comparison { Comparison }
+import ./judged_time { JudgedTime }
 import ./measurement { Measurement }
 import ./number { Number }
 import ./recording { Recording }
@@ -100,7 +101,11 @@ fn timing_of(review: Review, flight: Recording, simulator: Recording) -> Timing?
   flown = assessment.flight_trace(control, flight)
   simulated = angles.unwrapped(simulator.trace(control.source), control.unit)
   window = review.window_span()
-  shift = try alignment.shift_between(flown, simulated.moved(review.zero_time(), 0), window: window)
+  shift = try alignment.shift_between(
+    flown,
+    simulated.moved(review.zero_time(), 0),
+    JudgedTime(flown, window: window),
+  )
   Timing {
     steady_until: try steady_until(control, review, flight),
     shift,
@@ -119,9 +124,9 @@ fn steady_until(lead: Channel, review: Review, flight: Recording) -> F64? {
   times = review.channels.filter_map(channel => {
     if channel.role != :control { return none }
     flown = assessment.flight_trace(channel, flight)
-    travel = window.map(it => flown.travel_in(it)) else flown.travel()
-    if channel != lead and travel <= channel.tolerance { return none }
-    alignment.steady_until(flown, window: window)
+    judged = JudgedTime(flown, window: window)
+    if channel != lead and judged.travel(flown) <= channel.tolerance { return none }
+    alignment.steady_until(flown, judged)
   })
 
   times.min_by(time => time.ordered_bits()).map(time => time)
@@ -171,9 +176,9 @@ fn starting_offset(
   review: Review,
   simulator: Recording,
 ) -> Number? {
-  (flown, window) = (outcome.comparison.flight, review.window_span())
+  (flown, judged) = (outcome.comparison.flight, outcome.comparison.judged)
   shifted = moved_run(flown, outcome.channel, review, simulator, timing.shift, 0)
-  offset = try alignment.starting_offset(flown, shifted, timing.steady_until, window: window)
+  offset = try alignment.starting_offset(flown, shifted, timing.steady_until, judged)
   tolerance = F64(outcome.channel.tolerance)
   number.rounded(offset, if tolerance == 0.0 { 6 } else { number.places_for(tolerance, 2) })
 }

@@ -1,6 +1,7 @@
 // Makes a first guess at a review, for the engineer to correct.
 import ./allowance { Allowance, Margin }
 import ./angles
+import ./judged_time { JudgedTime }
 import ./number { Number }
 import ./recording { Column, Recording }
 import ./review { Channel, Review, Role }
@@ -100,6 +101,7 @@ fn first_channel(column: Column, simulator: Recording) -> Channel {
 
 // This is rounded to one digit, so that it looks like the guess that it is.
 fn tenth_of_travel(column: Column) -> Margin {
-  tenth = F64(angles.unwrapped(column.trace, column.unit).travel()) / 10.0
+  flown = angles.unwrapped(column.trace, column.unit)
+  tenth = F64(JudgedTime(flown).travel(flown)) / 10.0
   number.rounded(tenth, number.places_for(tenth, 1))
 }

@@ -2,10 +2,10 @@
 import ./allowance { Margin }
 import ./comparison { Comparison, Status }
 import ./dynamics { Curves, Dynamics }
+import ./judged_time { JudgedTime }
 import ./number { Number }
 import ./review { DynamicTolerances }
 import ./signal
-import ./span { Span }
 import ./trace { Trace }
 
 pub table Metric | label: Str      | unit: Str | places: Int {
@@ -53,9 +53,10 @@ pub spec fn are_true_to(
       and every it in measurements { it.status is none and it.why_not_judged == :still_flight }
   }
 
+  shared = JudgedTime { ..response.judged, from, to }
   (flown, simulated) = dynamics.measure(
-    curves(control.flight, response.flight, from, to, response.window),
-    curves(control.simulator, response.simulator, from, to, response.window),
+    curves(control.flight, response.flight, shared),
+    curves(control.simulator, response.simulator, shared),
     F64(response.tolerance),
   )
 
@@ -69,14 +70,8 @@ pub spec fn are_true_to(
 pub spec fn is_too_still(response: Comparison) -> Bool {
   opaque
 
-  (flight, simulator) = (response.flight, response.simulator)
-  if response.window is some(window) {
-    return trace.are_within(flight.samples_in(window), 0)
-      and trace.are_within(simulator.samples_in(window), response.tolerance)
-  }
-
-  flight.stays_within(0, flight.start(), flight.end())
-    and simulator.stays_within(response.tolerance, flight.start(), flight.end())
+  response.judged.stays_within(response.flight, 0)
+    and response.judged.stays_within(response.simulator, response.tolerance)
 }
 
 pub spec fn are_unmeasured(measurements: [Measurement]) -> Bool {
@@ -152,8 +147,8 @@ pub fn measure(
 
   // A simulator that's on record at the start of what's judged overlaps it.
   prove if response.is_faithful() {
-    response.flight.has_record_of(response.start)
-      and response.simulator.has_record_of(response.start)
+    response.flight.has_record_of(response.judged.from)
+      and response.simulator.has_record_of(response.judged.from)
   }
 
   if from >= to or control.has_gap_between(from, to) or response.has_gap_between(from, to) {
@@ -169,9 +164,10 @@ pub fn measure(
     })
   }
 
+  shared = JudgedTime { ..response.judged, from, to }
   (flown, simulated) = dynamics.measure(
-    curves(control.flight, response.flight, from, to, response.window),
-    curves(control.simulator, response.simulator, from, to, response.window),
+    curves(control.flight, response.flight, shared),
+    curves(control.simulator, response.simulator, shared),
     F64(response.tolerance),
   )
 
@@ -193,14 +189,8 @@ pub fn measure(
 fn may_have_missed_motion(response: Comparison) -> Bool {
   claim result == is_too_still(response)
 
-  flight = response.flight
-  if response.window is some(window) {
-    return flight.travel_in(window) == 0
-      and response.simulator.travel_in(window) <= response.tolerance
-  }
-
-  flight.travel() == 0
-    and response.simulator.travel_between(flight.start(), flight.end()) <= response.tolerance
+  response.judged.travel(response.flight) == 0
+    and response.judged.travel(response.simulator) <= response.tolerance
 }
 
 fn measure_one(
@@ -216,16 +206,8 @@ fn measure_one(
   compare(metric, flight, simulator, tolerance_for(metric, tolerances, flight?.value))
 }
 
-fn curves(control: Trace, response: Trace, from: Number, to: Number, window: Span?) -> Curves {
-  if window is not none {
-    part = Span { from, to }
-    return Curves {
-      control: signal.points_in(control, part),
-      response: signal.points_in(response, part),
-    }
-  }
-
-  Curves { control: signal.points(control, from, to), response: signal.points(response, from, to) }
+fn curves(control: Trace, response: Trace, judged: JudgedTime) -> Curves {
+  Curves { control: signal.curve_in(control, judged), response: signal.curve_in(response, judged) }
 }
 
 pub fn unmeasured() -> List<Measurement> {

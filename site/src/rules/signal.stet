@@ -1,24 +1,15 @@
 // The features of a noisy curve. Measurements are estimates, so they're worked out in floats.
-import ./number { Number }
-import ./span { Span }
+import ./judged_time { JudgedTime }
 import ./trace { Trace }
 
 // A window's end that falls between two rows has the change from one to the other as `row_change`.
 // It's no reading of the sensor's, so it says nothing of how noisy or how coarse that is.
 pub data Reading { time: F64, value: F64, row_change: F64? = none }
 
-// The readings from one time to another, without the blanks.
-pub fn points(trace: Trace, from: Number, to: Number) -> List<Reading> {
-  trace.samples.filter_map(sample => {
-    if not (from <= sample.time <= to) { return none }
-    Reading { time: F64(sample.time), value: F64(try sample.value) }
-  })
-}
-
-// The same over a window, whose ends are read even if they fall between rows.
-pub fn points_in(trace: Trace, window: Span) -> List<Reading> {
-  trace.samples_in(window).filter_map(sample => {
-    is_end = sample.time == window.from or sample.time == window.to
+// A trace's readings in the judged time, without the blanks.
+pub fn curve_in(trace: Trace, judged: JudgedTime) -> List<Reading> {
+  judged.samples(trace).filter_map(sample => {
+    is_end = sample.time == judged.from or sample.time == judged.to
     change = if is_end { trace.change_across(sample.time) } else { none }
     Reading {
       time: F64(sample.time),

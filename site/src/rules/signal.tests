@@ -1,5 +1,5 @@
 import random
-import ./testing { curve_of, each_second }
+import ./testing { curve_of, each_second, window }
 
 test "ripples and the ends of a curve aren't turning points" {
   curve = curve_of([0.0, 3.0, 2.5, 5.0, 1.0, -2.0, -1.5, -1.8, 1.0, 2.0])
@@ -64,10 +64,11 @@ test "the longest hold is found between a control's moves" {
 
 test "a window's ends are read between rows, and change neither the noise nor the rounding" {
   stairs = each_second([0, 1, 1, 2, 2, 3, 3, 4])
-  curve = points_in(stairs, Span { from: 0.75, to: 6.5 })
+  curve = curve_in(stairs, window(0.75, 6.5))
   expect curve.map(it => it.value) == [0.75, 1.0, 1.0, 2.0, 2.0, 3.0, 3.0, 3.5]
   expect resolution(curve) == 1.0 and rounding(curve, 1.0) == 1.0
-  expect noise(points_in(stairs, Span { from: 0.75, to: 3.5 })) == 0.0
-  expect noise(points_in(stairs, Span { from: 1.25, to: 1.75 })) == 0.0
-  expect points_in(stairs, Span { from: 1, to: 6 }) == points(stairs, 1, 6)
+  expect noise(curve_in(stairs, window(0.75, 3.5))) == 0.0
+  expect noise(curve_in(stairs, window(1.25, 1.75))) == 0.0
+  expect curve_in(stairs, window(1, 6))
+    == curve_in(stairs, JudgedTime { from: 1, to: 6, is_window: false })
 }

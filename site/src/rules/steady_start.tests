@@ -4,6 +4,7 @@ import random
 import ../examples/cases { case_from }
 import ../examples/ramps { csv_from, ramp, slow_pull_csv, step_headings }
 import ./dynamics
+import ./judged_time { JudgedTime }
 import ./number { Number }
 import ./recording
 import ./signal
@@ -88,9 +89,10 @@ fn Pull.csv(self, from: Int, noise: F64 = 0.0, trim: F64 = 0.0) -> Text {
 
 fn Pull.lag(self, from: Int, noise: F64) -> dynamics.Estimate? {
   flight = recording.read(@csv(from, noise: noise))
+  whole = JudgedTime(flight.trace("Speed"))
   curves = dynamics.Curves {
-    control: signal.points(flight.trace("Elevator"), flight.start, flight.end),
-    response: signal.points(flight.trace("Speed"), flight.start, flight.end),
+    control: signal.curve_in(flight.trace("Elevator"), whole),
+    response: signal.curve_in(flight.trace("Speed"), whole),
   }
 
   dynamics.measure(curves, curves, 0.0).0.lag

@@ -1,4 +1,5 @@
 // Ways to write traces and curves briefly in tests.
+import ./judged_time { JudgedTime }
 import ./number { Number }
 import ./signal { Reading }
 import ./trace { Sample, Trace }
@@ -25,3 +26,5 @@ pub fn sampled(seconds: Int, rows_a_second: Int, formula: fn(F64) -> F64?) -> Tr
 pub fn curve_of(values: [F64]) -> List<Reading> {
   List.filled_by(values.size, i => Reading { time: F64(i), value: values[i] })
 }
+
+pub fn window(from: Number, to: Number) -> JudgedTime { JudgedTime { from, to, is_window: true } }

@@ -115,34 +115,6 @@ pub fn Trace.end(self) -> Number {
   @samples.last()?.time else 0
 }
 
-// From the lowest reading to the highest.
-pub fn Trace.travel(self) -> Number { @travel_between(@start(), @end()) }
-
-pub fn Trace.travel_between(self, from: Number, to: Number) -> Number {
-  claim every margin: Number { (result <= margin) == @stays_within(margin, from, to) }
-
-  spread(@samples.filter_map(it => if from <= it.time <= to { it.value } else { none }))
-}
-
-// The same over a window, whose ends are read even if they fall between rows.
-pub fn Trace.travel_in(self, window: Span) -> Number {
-  claim every margin: Number {
-    (result <= margin) == are_within(@samples_in(window), margin)
-  }
-
-  spread(@samples_in(window).filter_map(it => it.value))
-}
-
-fn spread(values: [Number]) -> Number { (values.max() else 0) - (values.min() else 0) }
-
-pub spec fn are_within(samples: [Sample], margin: Number) -> Bool {
-  margin >= 0 and every one in samples {
-    every other in samples {
-      if (one.value, other.value) is (some(high), some(low)) { high - low <= margin }
-    }
-  }
-}
-
 // The reading at each end of a window, and the rows between them.
 pub fn Trace.samples_in(self, window: Span) -> List<Sample> {
   claim result.has(Sample { time: window.from, value: @reading_at(window.from) })
@@ -165,19 +137,6 @@ pub fn Trace.samples_in(self, window: Span) -> List<Sample> {
 pub fn Trace.change_across(self, time: Number) -> Number? {
   line = try @step_at(time).line
   if line.from == time { none } else { line.last - line.first }
-}
-
-// Whether no two readings from one time to another differ by more than `margin`.
-pub spec fn Trace.stays_within(self, margin: Number, from: Number, to: Number) -> Bool {
-  margin >= 0 and every one in @samples {
-    every other in @samples {
-      if from <= one.time <= to
-          and from <= other.time <= to
-          and (one.value, other.value) is (some(high), some(low)) {
-        high - low <= margin
-      }
-    }
-  }
 }
 
 pub spec fn Trace.has_row_at(self, time: Number) -> Bool {

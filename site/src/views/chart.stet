@@ -4,9 +4,9 @@ import ../drawing/axis { Axis }
 import ../drawing/plot { Mode, Plot }
 import ../rules/assessment { Outcome }
 import ../rules/comparison { Comparison }
+import ../rules/judged_time { JudgedTime }
 import ../rules/number { Number }
 import ../rules/review { Fault }
-import ../rules/span { Span }
 import ../wording
 import ./timeline
 
@@ -94,7 +94,9 @@ view Figures(outcome: Outcome) {
 
 view Drawing(outcome: Outcome, shapes: Plot, times: Axis, faults: [Fault]) {
   <Shapes shapes={shapes} label="Chart of {outcome.channel.name}"/>
-  if outcome.comparison.window is some(window) { <Dimming window={window} times={times}/> }
+  if outcome.comparison.judged.is_window {
+    <Dimming window={outcome.comparison.judged} times={times}/>
+  }
   <TimeTicks times={times}/>
   for i, fault in faults key i {
     if fault.channel == outcome.channel.name { <FaultBar fault={fault} times={times}/> }
@@ -126,7 +128,7 @@ view Shapes(shapes: Plot, label: Str) {
   </svg>
 }
 
-view Dimming(window: Span, times: Axis) {
+view Dimming(window: JudgedTime, times: Axis) {
   before = min(1.0, times.share(F64(window.from)))
   after = min(1.0, 1.0 - times.share(F64(window.to)))
 
