@@ -1,5 +1,6 @@
 // Works out the shapes of one channel's chart, for both the page and the report.
 import ../rules/comparison { Comparison, Piece, Status, Stretch }
+import ../rules/judged_time { JudgedTime }
 import ../rules/signal { Reading }
 import ../rules/trace { Trace }
 import ./axis { Axis, Tick }
@@ -86,7 +87,12 @@ fn runs_of(trace: Trace, times: Axis) -> List<Run> {
 // The difference is drawn beyond the window too.
 fn error_runs(compared: Comparison, times: Axis) -> List<Run> {
   if not compared.judged.is_window { return runs_along(compared.pieces, times) }
-  whole = comparison.compare(compared.flight, compared.simulator, compared.tolerance)
+  whole = comparison.compare(
+    compared.flight,
+    compared.simulator,
+    compared.tolerance,
+    JudgedTime(compared.flight),
+  )
   runs_along(whole.pieces, times)
 }
 

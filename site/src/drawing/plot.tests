@@ -1,11 +1,11 @@
-import ../rules/testing { each_second, sampled }
+import ../rules/testing { compare_whole, each_second, sampled }
 
 const four_seconds = Axis { low: 0.0, high: 4.0 }
 
 // The band reaches from −1 to 11, so with its room the axis is 13.92 high, and 0 is at y = 171.8.
 fn sample_plot(mode: Mode, times: Axis = four_seconds) -> Plot {
   simulator = each_second([0, 5, 5, 5, 10])
-  draw(comparison.compare(each_second([0, 10, none, 5, 10]), simulator, 1), simulator, times, mode)
+  draw(compare_whole(each_second([0, 10, none, 5, 10]), simulator, 1), simulator, times, mode)
 }
 
 test "a line is broken at a gap, and so is its band" {
@@ -31,8 +31,7 @@ test "a zoomed chart shades only what's in view" {
 test "one bad sample in a long recording is still drawn, and shaded" {
   (flight, spiked) =
     (sampled(100, 200, _ => 0.0), sampled(100, 200, t => if t == 50.035 { 9.0 } else { 0.0 }))
-  plot =
-    draw(comparison.compare(flight, spiked, 1), spiked, Axis { low: 0.0, high: 100.0 }, :traces)
+  plot = draw(compare_whole(flight, spiked, 1), spiked, Axis { low: 0.0, high: 100.0 }, :traces)
   expect plot.simulator.split('L').list().size < 1100
   expect plot.simulator.contains(" 13.8L")
   expect plot.shades.map(it => it.width) == [2.0]

@@ -13,7 +13,7 @@ const label_room = 118.0
 
 pub fn write(contents: Report, evidence: Evidence, dateline: Str) -> Html {
   tables = contents.tables.map(table => table_html(table))
-  charts = evidence.assessed.outcomes.map(outcome => chart_html(outcome, evidence))
+  charts = evidence.assessed.outcomes.map(outcome => chart_html(outcome))
   tone: Literal = if contents.verdict.is_pass { "passed" } else { "failed" }
   """
     <!doctype html>
@@ -52,10 +52,9 @@ fn heading_html(heading: Str) -> Html { "<th>{heading}</th>" }
 fn cell_html(cell: Str) -> Html { "<td>{cell}</td>" }
 fn row_html(row: [Text]) -> Html { "<tr>{row.map(cell => cell_html(cell))}</tr>\n" }
 
-fn chart_html(outcome: Outcome, evidence: Evidence) -> Html {
+fn chart_html(outcome: Outcome) -> Html {
   times = plot.judged_time(outcome.comparison)
-  recorded = outcome.run.moved(evidence.zero, 0)
-  shapes = plot.draw(outcome.comparison, recorded, times, :traces)
+  shapes = plot.draw(outcome.comparison, outcome.run, times, :traces)
   ticks = times.ticks(8)
   grid = shapes.ticks.map(tick => value_tick_html(tick))
     + ticks.map(tick => time_tick_html(tick))

@@ -4,7 +4,7 @@ import ../maneuver { Maneuver }
 import ../rows { StretchRow }
 import ../rules/allowance { Allowance }
 import ../rules/assessment { Assessment, Outcome, Verdict }
-import ../rules/number { Number }
+import ../rules/number
 import ../rules/recording { Recording }
 import ../rules/review { Channel, Entry, Review }
 import ../wording
@@ -22,7 +22,6 @@ pub data Evidence {
   findings: List<Finding>,
   flight: Recording,
   simulator: Recording,
-  zero: Number,
 }
 
 // Whether a row gives an allowance's name, and the amount, limit and reason that it was granted

@@ -26,7 +26,7 @@ fn evidence_for(maneuver: Maneuver) -> Evidence {
   assessed = assessment.assess(maneuver.review, flight, simulator)
   diagnosed = diagnosis.diagnose(assessed, maneuver.review, flight, simulator)
   findings = advice.advise(assessed, diagnosed, maneuver.review)
-  Evidence { assessed, findings, flight, simulator, zero: maneuver.review.zero_time() }
+  Evidence { assessed, findings, flight, simulator }
 }
 
 fn report_on(maneuver: Maneuver) -> Report { compile(maneuver, evidence_for(maneuver)) }

@@ -27,11 +27,22 @@ pub spec fn stands_for(trace: Trace, recorded: Trace, unit: Str) -> Bool {
       }
 }
 
-// Each reading goes the short way round from the one before it.
-pub fn unwrapped(take recorded: Trace, unit: Str) -> Trace {
-  claim stands_for(result, old recorded, unit)
+// `wraps_from` is the time of the first reading that a turn was added to.
+pub data Unwrapped { trace: Trace, wraps_from: Number? = none }
 
-  if not is_in_degrees(unit) or is_within_half_a_turn([recorded]) { return recorded }
+spec fn Unwrapped.is_true_to(self, recorded: Trace, unit: Str) -> Bool {
+  stands_for(@trace, recorded, unit)
+    and (@wraps_from is none) == (@trace.samples == recorded.samples)
+}
+
+// Each reading goes the short way round from the one before it.
+pub fn unwrapped(take recorded: Trace, unit: Str) -> Unwrapped {
+  claim result.is_true_to(old recorded, unit)
+
+  if not is_in_degrees(unit) or is_within_half_a_turn([recorded]) {
+    return Unwrapped { trace: recorded }
+  }
+
   var turns = List<Int>(), last: Number? = none
   for sample in recorded.samples {
     added = turns_toward(last, sample.value)
@@ -42,7 +53,7 @@ pub fn unwrapped(take recorded: Trace, unit: Str) -> Trace {
   with_turns(recorded, turns, unit)
 }
 
-// The same for a run, whose clock is `shift` behind that of the unwrapped `flight`. Up to the
+// The same for a run, which `shift` would line up with the unwrapped `flight`. Up to the
 // `start` of what's judged, it's put on the turn that's nearest the flight's. So it is after a gap
 // in either, since nothing shows which way round they went.
 pub fn unwrapped_beside(
@@ -51,10 +62,13 @@ pub fn unwrapped_beside(
   flight: Trace,
   shift: Number,
   start: Number,
-) -> Trace {
-  claim stands_for(result, old recorded, unit)
+) -> Unwrapped {
+  claim result.is_true_to(old recorded, unit)
 
-  if not is_in_degrees(unit) or is_within_half_a_turn([recorded, flight]) { return recorded }
+  if not is_in_degrees(unit) or is_within_half_a_turn([recorded, flight]) {
+    return Unwrapped { trace: recorded }
+  }
+
   readings = flight.samples.filter(it => it.value is not none)
   var turns = List<Int>(), last: Number? = none
   for i, sample in recorded.samples {
@@ -68,18 +82,6 @@ pub fn unwrapped_beside(
   }
 
   with_turns(recorded, turns, unit)
-}
-
-// The time of the first reading that a turn was added to.
-pub fn first_turned(trace: Trace, recorded: Trace) -> Number? {
-  require trace.samples.size == recorded.samples.size
-  claim (result is none) == (trace.samples == recorded.samples)
-
-  for i, sample in trace.samples {
-    if sample != recorded.samples[i] { return sample.time }
-  }
-
-  none
 }
 
 fn is_within_half_a_turn(traces: [Trace]) -> Bool {
@@ -114,9 +116,14 @@ fn turns_toward(target: Number?, reading: Number?) -> Int {
   if to > from { turns } else { -turns }
 }
 
-fn with_turns(recorded: Trace, turns: [Int], unit: Str) -> Trace {
+fn with_turns(recorded: Trace, turns: [Int], unit: Str) -> Unwrapped {
   require turns.size == recorded.samples.size
-  claim if is_in_degrees(unit) { stands_for(result, recorded, unit) }
+  claim if is_in_degrees(unit) { result.is_true_to(recorded, unit) }
 
-  recorded.raised(turns.map(count => turn * count))
+  trace = recorded.raised(turns.map(count => turn * count))
+  for i, sample in trace.samples {
+    if sample != recorded.samples[i] { return Unwrapped { trace, wraps_from: sample.time } }
+  }
+
+  Unwrapped { trace }
 }

@@ -2,10 +2,10 @@
 import ./alignment
 import ./angles
 import ./comparison { Comparison, Status, Stretch }
-import ./judged_time { JudgedTime }
 import ./measurement { Measurement }
 import ./number { Number }
 import ./outside
+import ./pairing { Flown, Pairing, Trial }
 import ./recording { Recording }
 import ./review { Channel, Review, Role }
 import ./span { Span }
@@ -30,8 +30,8 @@ claim every verdict: Verdict {
 }
 
 // What was found for the channel at `index` in the review. What's `outside` the window has no say
-// in the verdict. `run` is the simulator's column before the zero and the allowances. If the
-// channel is an angle that wraps, `wraps_from` is the flight's time at which a turn was first
+// in the verdict. `run` is the simulator's column on the flight's clock, before any allowance. If
+// the channel is an angle that wraps, `wraps_from` is the flight's time at which a turn was first
 // added.
 pub data Outcome {
   key index: Size,
@@ -92,15 +92,18 @@ spec fn Outcome.follows(self, review: Review, flight: Recording, simulator: Reco
     and @comparison.judged.from == (review.window?.from else @comparison.flight.start())
     and @comparison.judged.to == (review.window?.to else @comparison.flight.end())
     and angles.stands_for(@comparison.flight, flight.trace(@channel.name), @channel.unit)
-    and angles.stands_for(@run, simulator.trace(@channel.source), @channel.unit)
     and (@wraps_from is not none
-      or @comparison.flight.samples == flight.trace(@channel.name).samples
-        and @run.samples == simulator.trace(@channel.source).samples)
-    and @comparison.simulator.is_moved_from(
-      @run,
-      review.zero_time() + review.shift.amount(),
-      @channel.offset.amount(),
-    )
+      or @comparison.flight.samples == flight.trace(@channel.name).samples)
+    and @has_run_from(simulator.trace(@channel.source), review.zero_time())
+    and @comparison.simulator.is_moved_from(@run, review.shift.amount(), @channel.offset.amount())
+}
+
+spec fn Outcome.has_run_from(self, column: Trace, zero: Number) -> Bool {
+  any zeroed: Trace {
+    zeroed.is_moved_from(column, zero, 0)
+      and angles.stands_for(@run, zeroed, @channel.unit)
+      and (@wraps_from is not none or @run.samples == zeroed.samples)
+  }
 }
 
 // Whether all the dynamics are measured against one of the maneuver's controls, if it has any.
@@ -224,7 +227,7 @@ pub fn assess(review: Review, flight: Recording, simulator: Recording) -> Assess
 
   var outcomes = List<Outcome>()
   control =
-    lead_control(review, flight).map(it => compare_as_allowed(it, review, flight, simulator).0)
+    lead_control(review, flight).map(it => as_allowed(it, review, flight, simulator).comparison)
   spec lead = lead_control(review, flight)
   shared = shared_time(review, flight, simulator)
   for index, channel in review.channels {
@@ -236,7 +239,7 @@ pub fn assess(review: Review, flight: Recording, simulator: Recording) -> Assess
     }
 
     if channel.role == :left_out { continue }
-    (compared, run) = compare_as_allowed(channel, review, flight, simulator)
+    Trial { comparison: compared, run, wraps_from } = as_allowed(channel, review, flight, simulator)
     measurements = measurements_of(channel, compared, control, review)
     unjudged = outside.stretches(compared, shared)
     outcomes.push(Outcome {
@@ -244,7 +247,7 @@ pub fn assess(review: Review, flight: Recording, simulator: Recording) -> Assess
       channel,
       comparison: compared,
       run,
-      wraps_from: first_wrap(channel, compared, run, review, flight, simulator),
+      wraps_from,
       measurements,
       outside: unjudged,
     })
@@ -265,54 +268,8 @@ pub fn shared_time(review: Review, flight: Recording, simulator: Recording) -> S
   span.between(max(flight.start, simulator.start + shift), min(flight.end, simulator.end + shift))
 }
 
-// A channel of the flight, as it's compared.
-pub fn flight_trace(channel: Channel, flight: Recording) -> Trace {
-  angles.unwrapped(flight.trace(channel.name), channel.unit)
-}
-
-// The run's column for it, as that's compared with this time shift. It's still on its own clock.
-pub fn run_beside(
-  flown: Trace,
-  channel: Channel,
-  review: Review,
-  simulator: Recording,
-  shift: Number,
-) -> Trace {
-  angles.unwrapped_beside(
-    simulator.trace(channel.source),
-    channel.unit,
-    flown,
-    review.zero_time() + shift,
-    JudgedTime(flown, window: review.window_span()).from,
-  )
-}
-
-fn compare_as_allowed(
-  channel: Channel,
-  review: Review,
-  flight: Recording,
-  simulator: Recording,
-) -> (Comparison, Trace) {
-  flown = flight_trace(channel, flight)
-  run = run_beside(flown, channel, review, simulator, review.shift.amount())
-  moved = run.moved(review.zero_time() + review.shift.amount(), channel.offset.amount())
-  (comparison.compare(flown, moved, channel.tolerance, window: review.window_span()), run)
-}
-
-fn first_wrap(
-  channel: Channel,
-  compared: Comparison,
-  run: Trace,
-  review: Review,
-  flight: Recording,
-  simulator: Recording,
-) -> Number? {
-  if not angles.is_in_degrees(channel.unit) { return none }
-  in_flight = angles.first_turned(compared.flight, flight.trace(channel.name))
-  in_run = angles.first_turned(run, simulator.trace(channel.source))
-  [in_flight, in_run.map(time => time + review.zero_time() + review.shift.amount())]
-    .filter_map(it => it)
-    .min()
+fn as_allowed(channel: Channel, review: Review, flight: Recording, simulator: Recording) -> Trial {
+  Pairing(channel, review, flight, simulator).trial(review.shift.amount(), channel.offset.amount())
 }
 
 fn measurements_of(
@@ -331,13 +288,11 @@ pub fn lead_control(review: Review, flight: Recording) -> Channel? {
   claim (result is not none) == has_role(review, :control)
   claim if result is some(channel) { channel.role == :control and review.channels.has(channel) }
 
-  window = review.window_span()
   controls = review.channels.filter(channel => channel.role == :control)
   controls.min_by(control => {
-    flown = flight_trace(control, flight)
-    judged = JudgedTime(flown, window: window)
-    (input, travel) = (alignment.input_of(flown, judged), judged.travel(flown))
-    (input is none or travel <= control.tolerance, input?.onset else F64.infinity())
+    flown = Flown(control, review, flight)
+    input = alignment.input_of(flown.trace, flown.judged)
+    (input is none or not flown.moves_beyond_tolerance(), input?.onset else F64.infinity())
   })
 }
 

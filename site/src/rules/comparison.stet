@@ -1,7 +1,6 @@
-// Compares one channel of the flight with the simulator's, over a window or else the whole flight.
+// Compares one channel of the flight with the simulator's, over the time that's judged.
 import ./judged_time { JudgedTime }
 import ./number { Number }
-import ./span { Span }
 import ./trace { Line, Trace }
 
 part proofs/lines
@@ -118,7 +117,7 @@ pub type Comparison {
   pub readonly judged: JudgedTime,
   pub readonly pieces: List<Piece>,
 }
-  claim @judged.is_window or @judged.is_for(@flight, none)
+  claim @judged.suits(@flight)
   claim fill(@pieces, @judged.from, @judged.to)
   claim every piece in @pieces {
     piece.is_true_to(@flight, @simulator, @judged.from, @judged.to)
@@ -128,12 +127,12 @@ pub fn compare(
   take flight: Trace,
   take simulator: Trace,
   tolerance: Number,
-  window: Span? = none,
+  judged: JudgedTime,
 ) -> Comparison {
+  proved require judged.suits(flight)
   claim result.flight == flight and result.simulator == simulator and result.tolerance == tolerance
-  claim result.judged.is_for(flight, window)
+  claim result.judged == judged
 
-  judged = JudgedTime(flight, window: window)
   var pieces = List<Piece>(), now = judged.from
   while now < judged.to {
     piece = piece_from(now, flight, simulator, judged.from, judged.to)

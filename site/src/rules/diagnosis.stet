@@ -2,15 +2,14 @@
 // only advises. Nothing here changes a verdict until the engineer accepts it as an allowance.
 import ./alignment
 import ./angles
-import ./assessment { Assessment, Outcome }
+import ./assessment { Assessment }
 import ./comparison { Comparison }
-import ./judged_time { JudgedTime }
 import ./measurement { Measurement }
 import ./number { Number }
+import ./pairing { Flown, Pairing }
 import ./recording { Recording }
 import ./review { Channel, Review }
 import ./span { Span }
-import ./trace { Trace }
 
 // With `input`, the controls themselves don't match, so nothing can be said about the model. With
 // `unknown_input`, too much of one is missing to tell whether they do.
@@ -60,11 +59,13 @@ pub fn diagnose(
     return Diagnosis { shift: none, explanations: undecided, shared }
   }
 
-  var explanations = departing.map(outcome => explain(outcome, timing, review, simulator))
+  var explanations = departing.map(outcome => {
+    explain(outcome.index, Pairing(outcome.channel, review, flight, simulator), timing, review)
+  })
 
   // A simulator that was flown differently would respond differently, even with a perfect model.
   if explanations.any(it => it.cause == :model)
-      and doubt_about_controls(assessed, timing, review, simulator) is some(doubt) {
+      and doubt_about_controls(timing, review, flight, simulator) is some(doubt) {
     for edit explanation in explanations {
       if explanation.cause == :model { explanation.cause = doubt }
     }
@@ -76,145 +77,88 @@ pub fn diagnose(
 // It's none if every control is shown to match with the one shift, even those that agree without
 // it.
 fn doubt_about_controls(
-  assessed: Assessment,
   timing: Timing,
   review: Review,
+  flight: Recording,
   simulator: Recording,
 ) -> Cause? {
   var doubt: Cause? = none
-  for control in assessed.outcomes {
-    if control.channel.role != :control { continue }
-    cause = explain(control, timing, review, simulator).cause
+  for index, channel in review.channels {
+    if channel.role != :control { continue }
+    control = Pairing(channel, review, flight, simulator)
+    cause = explain(index, control, timing, review).cause
     if cause == :model { return :input }
 
     // A run that's merely short leaves no doubt, since nothing is compared beyond its ends.
-    compared = trial(control, review, simulator, timing.shift, 0)
-    (from, to) = compared.overlap()
-    if cause == :undecided or compared.has_gap_between(from, to) { doubt = :unknown_input }
+    aligned = control.trial(timing.shift, 0).comparison
+    (from, to) = aligned.overlap()
+    if cause == :undecided or aligned.has_gap_between(from, to) { doubt = :unknown_input }
   }
 
   doubt
 }
 
 fn timing_of(review: Review, flight: Recording, simulator: Recording) -> Timing? {
-  control = try assessment.lead_control(review, flight)
-  flown = assessment.flight_trace(control, flight)
-  simulated = angles.unwrapped(simulator.trace(control.source), control.unit)
-  window = review.window_span()
-  shift = try alignment.shift_between(
-    flown,
-    simulated.moved(review.zero_time(), 0),
-    JudgedTime(flown, window: window),
-  )
+  lead = try assessment.lead_control(review, flight)
+  control = Pairing(lead, review, flight, simulator)
+
+  // The run can't be put on the flight's turn until the shift is known.
+  run = angles.unwrapped(control.column, lead.unit).trace
+  shift = try alignment.shift_between(control.flown.trace, run, control.flown.judged)
   Timing {
-    steady_until: try steady_until(control, review, flight),
+    steady_until: try steady_until(lead, review, flight),
     shift,
-    control: comparison.compare(
-      flown,
-      moved_run(flown, control, review, simulator, shift, 0),
-      control.tolerance,
-      window: window,
-    ),
+    control: control.trial(shift, 0).comparison,
   }
 }
 
 // A slow control may set off before the leading one, though it takes longer to get anywhere.
 fn steady_until(lead: Channel, review: Review, flight: Recording) -> F64? {
-  window = review.window_span()
   times = review.channels.filter_map(channel => {
     if channel.role != :control { return none }
-    flown = assessment.flight_trace(channel, flight)
-    judged = JudgedTime(flown, window: window)
-    if channel != lead and judged.travel(flown) <= channel.tolerance { return none }
-    alignment.steady_until(flown, judged)
+    flown = Flown(channel, review, flight)
+    if channel != lead and not flown.moves_beyond_tolerance() { return none }
+    alignment.steady_until(flown.trace, flown.judged)
   })
 
   times.min_by(time => time.ordered_bits()).map(time => time)
 }
 
 // The explanations are tried in order of how little they ask for.
-fn explain(outcome: Outcome, timing: Timing, review: Review, simulator: Recording) -> Explanation {
-  index = outcome.index
-  differences = differences_once_aligned(outcome, timing, review, simulator)
-  if not differences.is_empty() { return Explanation { index, cause: :model, differences } }
-  if clears(outcome, review, simulator, timing.shift, outcome.channel.offset.amount()) {
-    return Explanation { index, cause: :delay }
+fn explain(index: Size, pair: Pairing, timing: Timing, review: Review) -> Explanation {
+  channel = pair.flown.channel
+  aligned = pair.trial(timing.shift, 0).comparison
+
+  // Until the controls line up, the flight's last moment comes at a different point of each
+  // maneuver, which can make a right model's figures depart.
+  if channel.role == :measured {
+    differences = measurement.measure(timing.control, aligned, review.dynamics)
+      .filter(it => it.status == :departs)
+    if not differences.is_empty() { return Explanation { index, cause: :model, differences } }
   }
 
-  offset = starting_offset(outcome, timing, review, simulator)
-    else return Explanation { index, cause: :undecided }
-  if not clears(outcome, review, simulator, timing.shift, offset) {
-    return Explanation { index, cause: :model }
-  }
+  allowed = channel.offset.amount()
+  is_delay = if allowed == 0 { is_clear(aligned) } else { clears(pair, timing.shift, allowed) }
+  if is_delay { return Explanation { index, cause: :delay } }
 
-  cause = if clears(outcome, review, simulator, review.shift.amount(), offset) {
-    Cause.start
-  } else {
-    Cause.delay_and_start
-  }
-
-  Explanation { index, cause, offset }
-}
-
-// Until the controls line up, the flight's last moment comes at a different point of each maneuver,
-// which can make a right model's figures depart.
-fn differences_once_aligned(
-  outcome: Outcome,
-  timing: Timing,
-  review: Review,
-  simulator: Recording,
-) -> List<Measurement> {
-  if outcome.channel.role != :measured { return [] }
-  response = trial(outcome, review, simulator, timing.shift, 0)
-  measurement.measure(timing.control, response, review.dynamics).filter(it => it.status == :departs)
+  offset = starting_offset(aligned, timing) else return Explanation { index, cause: :undecided }
+  if not clears(pair, timing.shift, offset) { return Explanation { index, cause: :model } }
+  is_start = clears(pair, review.shift.amount(), offset)
+  Explanation { index, cause: if is_start { :start } else { :delay_and_start }, offset }
 }
 
 // It's rounded to about a thirtieth of the tolerance, since more digits would only be noise.
-fn starting_offset(
-  outcome: Outcome,
-  timing: Timing,
-  review: Review,
-  simulator: Recording,
-) -> Number? {
-  (flown, judged) = (outcome.comparison.flight, outcome.comparison.judged)
-  shifted = moved_run(flown, outcome.channel, review, simulator, timing.shift, 0)
-  offset = try alignment.starting_offset(flown, shifted, timing.steady_until, judged)
-  tolerance = F64(outcome.channel.tolerance)
+fn starting_offset(aligned: Comparison, timing: Timing) -> Number? {
+  offset = try alignment.starting_offset(
+    aligned.flight, aligned.simulator, timing.steady_until, aligned.judged,
+  )
+  tolerance = F64(aligned.tolerance)
   number.rounded(offset, if tolerance == 0.0 { 6 } else { number.places_for(tolerance, 2) })
 }
 
-// Whether this shift and offset would leave no departure, other than by leaving nothing to compare.
-fn clears(
-  outcome: Outcome,
-  review: Review,
-  simulator: Recording,
-  shift: Number,
-  offset: Number,
-) -> Bool {
-  compared = trial(outcome, review, simulator, shift, offset)
-  compared.has(:agrees) and not compared.has(:departs)
+fn clears(pair: Pairing, shift: Number, offset: Number) -> Bool {
+  is_clear(pair.trial(shift, offset).comparison)
 }
 
-fn trial(
-  outcome: Outcome,
-  review: Review,
-  simulator: Recording,
-  shift: Number,
-  offset: Number,
-) -> Comparison {
-  (flown, window) = (outcome.comparison.flight, review.window_span())
-  moved = moved_run(flown, outcome.channel, review, simulator, shift, offset)
-  comparison.compare(flown, moved, outcome.channel.tolerance, window: window)
-}
-
-fn moved_run(
-  flown: Trace,
-  channel: Channel,
-  review: Review,
-  simulator: Recording,
-  shift: Number,
-  offset: Number,
-) -> Trace {
-  assessment.run_beside(flown, channel, review, simulator, shift)
-    .moved(review.zero_time() + shift, offset)
-}
+// Whether there's no departure, other than by there being nothing to compare.
+fn is_clear(compared: Comparison) -> Bool { compared.has(:agrees) and not compared.has(:departs) }

@@ -101,7 +101,7 @@ fn first_channel(column: Column, simulator: Recording) -> Channel {
 
 // This is rounded to one digit, so that it looks like the guess that it is.
 fn tenth_of_travel(column: Column) -> Margin {
-  flown = angles.unwrapped(column.trace, column.unit)
+  flown = angles.unwrapped(column.trace, column.unit).trace
   tenth = F64(JudgedTime(flown).travel(flown)) / 10.0
   number.rounded(tenth, number.places_for(tenth, 1))
 }

@@ -9,16 +9,17 @@ import ./trace { Sample, Trace }
 pub data JudgedTime { from: Number, to: Number, is_window: Bool } where from < to or not is_window
 
 pub fn JudgedTime.new(flight: Trace, window: Span? = none) -> JudgedTime {
-  claim result.is_for(flight, window)
+  claim result.is_window == (window is not none)
+  claim result.from == (window?.from else flight.start())
+  claim result.to == (window?.to else flight.end())
 
   part = window else return JudgedTime { from: flight.start(), to: flight.end(), is_window: false }
   JudgedTime { from: part.from, to: part.to, is_window: true }
 }
 
-pub spec fn JudgedTime.is_for(self, flight: Trace, window: Span?) -> Bool {
-  @is_window == (window is not none)
-    and @from == (window?.from else flight.start())
-    and @to == (window?.to else flight.end())
+// Only a window can leave any of the flight out.
+pub spec fn JudgedTime.suits(self, flight: Trace) -> Bool {
+  @is_window or @from == flight.start() and @to == flight.end()
 }
 
 // A trace's rows in this time. A window's ends are read as well, on the line between two rows if

@@ -1,5 +1,6 @@
 // Finds the departures and gaps that a window leaves unjudged, so that it hides none of them.
 import ./comparison { Comparison, Stretch }
+import ./judged_time { JudgedTime }
 import ./number { Number }
 import ./span { Span }
 
@@ -37,7 +38,7 @@ pub fn stretches(compared: Comparison, shared: Span?) -> List<Stretch> {
 }
 
 fn stretches_between(compared: Comparison, from: Number, to: Number) -> List<Stretch> {
-  part = span.between(from, to) else return []
-  comparison.compare(compared.flight, compared.simulator, compared.tolerance, window: part)
-    .stretches()
+  if from >= to { return [] }
+  part = JudgedTime { from, to, is_window: true }
+  comparison.compare(compared.flight, compared.simulator, compared.tolerance, part).stretches()
 }

@@ -1,4 +1,5 @@
 // Ways to write traces and curves briefly in tests.
+import ./comparison { Comparison }
 import ./judged_time { JudgedTime }
 import ./number { Number }
 import ./signal { Reading }
@@ -28,3 +29,7 @@ pub fn curve_of(values: [F64]) -> List<Reading> {
 }
 
 pub fn window(from: Number, to: Number) -> JudgedTime { JudgedTime { from, to, is_window: true } }
+
+pub fn compare_whole(flight: Trace, simulator: Trace, tolerance: Number) -> Comparison {
+  comparison.compare(flight, simulator, tolerance, JudgedTime(flight))
+}

@@ -258,6 +258,7 @@ pub spec fn Trace.is_moved_from(self, original: Trace, shift: Number, offset: Nu
 pub fn Trace.moved(self, shift: Number, offset: Number) -> Trace {
   claim result.is_moved_from(self, shift, offset)
 
+  if shift == 0 and offset == 0 { return self }
   samples =
     @samples.map(it => Sample { time: it.time + shift, value: it.value.map(v => v + offset) })
   Trace { samples, longest_step: @longest_step }

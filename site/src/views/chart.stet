@@ -5,14 +5,13 @@ import ../drawing/plot { Mode, Plot }
 import ../rules/assessment { Outcome }
 import ../rules/comparison { Comparison }
 import ../rules/judged_time { JudgedTime }
-import ../rules/number { Number }
+import ../rules/number
 import ../rules/review { Fault }
 import ../wording
 import ./timeline
 
 pub view Chart(
   outcome: Outcome,
-  zero: Number,
   times: timeline.timeline,
   mode: Mode,
   faults: [Fault],
@@ -20,10 +19,8 @@ pub view Chart(
   on.fault,
 ) {
   live channel = outcome.channel
-  live column = outcome.run
-  live recorded = if zero == 0 { @column } else { @column.moved(zero, 0) }
   live shapes =
-    plot.draw(outcome.comparison, @recorded, times.shown, mode, outside: outcome.outside)
+    plot.draw(outcome.comparison, outcome.run, times.shown, mode, outside: outcome.outside)
 
   <figure class="chart">
     <figcaption>
@@ -58,10 +55,9 @@ pub view Chart(
 }
 
 // All that's judged, with nothing to press or point at.
-pub view StillChart(outcome: Outcome, zero: Number, faults: [Fault]) {
+pub view StillChart(outcome: Outcome, faults: [Fault]) {
   live times = plot.judged_time(outcome.comparison)
-  live recorded = outcome.run.moved(zero, 0)
-  live shapes = plot.draw(outcome.comparison, @recorded, @times, :traces)
+  live shapes = plot.draw(outcome.comparison, outcome.run, @times, :traces)
 
   <figure class="chart">
     <figcaption><Heading outcome={outcome}/></figcaption>

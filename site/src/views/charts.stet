@@ -2,7 +2,6 @@
 import icons { Icon }
 import ../drawing/plot { Mode }
 import ../rules/assessment { Outcome }
-import ../rules/number { Number }
 import ../rules/review { Fault, Subject }
 import ./chart { Chart }
 import ./timeline
@@ -10,7 +9,6 @@ import ./timeline
 pub view Charts(
   outcomes: [Outcome],
   times: timeline.timeline,
-  zero: Number,
   faults: [Fault],
   is_preview: Bool,
   on.adjust: Subject,
@@ -54,7 +52,6 @@ pub view Charts(
     for outcome in outcomes {
       <Chart
         outcome={outcome}
-        zero={zero}
         times={times}
         mode={@mode}
         faults={faults}

@@ -112,7 +112,6 @@ pub view Compare(
       <Charts
         outcomes={@outcomes}
         times={@times}
-        zero={@drawn.zero_time()}
         faults={analysis.review.faults}
         is_preview={@preview is not none}
         on.adjust={try_allowance(value, none)}

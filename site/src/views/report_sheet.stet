@@ -19,7 +19,6 @@ pub view ReportSheet(maneuver: Maneuver, analysis: library.analysis, findings: L
     findings,
     flight: analysis.flight,
     simulator: analysis.simulator,
-    zero: analysis.review.zero_time(),
   }
 
   live contents = report.compile(maneuver, @evidence)
@@ -48,7 +47,7 @@ pub view ReportSheet(maneuver: Maneuver, analysis: library.analysis, findings: L
       <h3>"Traces"</h3>
       <Legend/>
       for outcome in analysis.assessed.outcomes {
-        <StillChart outcome={outcome} zero={@evidence.zero} faults={maneuver.review.faults}/>
+        <StillChart outcome={outcome} faults={maneuver.review.faults}/>
       }
     </section>
   </article>
