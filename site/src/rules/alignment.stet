@@ -1,24 +1,29 @@
 // Estimates the two innocent differences between recordings: a delay, and a starting condition.
+import ./inputs { Input }
 import ./judged_time { JudgedTime }
 import ./number { Number }
+import ./onsets
 import ./review { least_zero }
-import ./signal { Input }
+import ./sensor
+import ./signal
 import ./trace { Sample, Trace }
 
 // More samples than this would slow the search without improving it.
 const most_samples = 1000
 
+// A control may wander by one part in this many of its travel, and not have moved.
+const wander_parts = 100.0
+
 pub fn input_of(control: Trace, judged: JudgedTime) -> Input? {
-  signal.input(signal.curve_in(control, judged))
+  inputs.find(signal.curve_in(control, judged))
 }
 
-// When a control is last where it began, or none if it never moves. A wander of under a hundredth
-// of its travel isn't a move.
+// When a control is last where it began, or none if it never moves.
 pub fn steady_until(control: Trace, judged: JudgedTime) -> F64? {
   curve = signal.curve_in(control, judged)
-  input = try signal.input(curve)
-  wander = signal.reach(curve, curve[0].value) / 100.0
-  min(input.onset, (try signal.steady_start(curve, least: wander).last()).time)
+  input = try inputs.find(curve)
+  wander = signal.reach(curve, curve[0].value) / wander_parts
+  min(input.onset, (try onsets.steady_start(curve, least: wander).last()).time)
 }
 
 // What to add to the simulator's clock to line its control input up with the flight's, to the
@@ -41,9 +46,9 @@ pub fn shift_between(flight: Trace, simulator: Trace, judged: JudgedTime) -> Num
     (shift, try misfit(samples, simulator, shift))
   })
 
-  // A further one has to fit better than noise, or a hundredth of the travel, could explain.
+  // A further one has to fit better than noise or a wander could explain.
   least = (try fits.min_by(fit => fit.1.ordered_bits())).1
-  slack = F64(judged.travel(flight)) / 100.0
+  slack = F64(judged.travel(flight)) / wander_parts
   (nearest, _) = try fits.first_where(fit => fit.1 <= 2.0 * least + slack * slack)
 
   // A move that the window cut short may have left the first search just out of reach of the best.
@@ -102,6 +107,6 @@ pub fn starting_offset(
   // alike, so their scatter is taken to be no less than the flight's noise.
   (offset, count) = (try signal.median(differences), F64(differences.size))
   scatter = (differences.sum(it => (it - offset) * (it - offset)) / count).sqrt()
-  noise = max(scatter, signal.noise(signal.curve_in(flight, judged)))
-  if offset.abs() > signal.blur(noise, 0.0) / count.sqrt() { offset } else { 0.0 }
+  noise = max(scatter, sensor.noise(signal.curve_in(flight, judged)))
+  if offset.abs() > sensor.blur(noise, 0.0) / count.sqrt() { offset } else { 0.0 }
 }

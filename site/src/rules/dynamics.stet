@@ -1,7 +1,13 @@
 // Measures how a channel answers the control. Each recording is measured against its own control
 // input and its own trim, so a delay or a different start isn't counted as part of a figure.
-import ./signal { Hold, Input, Reading }
+import ./inputs { Hold, Input }
+import ./onsets
+import ./sensor
+import ./signal { Reading }
 import ./swings { Motion, Swings }
+
+// Lag and overshoot are measured once either response moves by over this many of the worse blur.
+const blurs_in_a_response = 3.0
 
 // `decay` is the size of each swing as a share of the one before, and is over 1 if they grow.
 // Noise may have moved it and the period, either way, by as much as their doubts.
@@ -67,7 +73,8 @@ pub fn measure(flight: Curves, simulator: Curves, tolerance: F64) -> (Dynamics, 
   simulated.center = found.as_recorded.1.map(it => oscillation_of(it).center())
 
   // As with swings, a response that's near the limit could count in just one of them by chance.
-  is_plain = max(flown.travel(), simulated.travel()) > 3.0 * max(flown.blur, simulated.blur)
+  is_plain =
+    max(flown.travel(), simulated.travel()) > blurs_in_a_response * max(flown.blur, simulated.blur)
   has_inputs = flown.input is not none and simulated.input is not none
   shape = if is_plain and has_inputs { some(flown.shape()) } else { none }
   (flown.dynamics(shape), simulated.dynamics(shape))
@@ -90,7 +97,7 @@ fn find_swings(flown: Response, simulated: Response) -> Found {
   input = lead.input else return swings_in(flown.whole_motion(), simulated.whole_motion())
   rest = max(flown.time_to_rest(), simulated.time_to_rest())
   at_rest = Hold { from: rest, to: F64.infinity() }
-  held = signal.longest_hold(lead.control, Input { ..input, rest: input.onset + rest })
+  held = inputs.longest_hold(lead.control, Input { ..input, rest: input.onset + rest })
   is_held_longer = lead.curve.all(it => it.time < input.onset + rest + held.seconds())
   (first, second) = if is_held_longer { (held, at_rest) } else { (at_rest, held) }
   found = swings_in(flown.motion(first, input), simulated.motion(first, input))
@@ -105,7 +112,7 @@ type Response {
   control: List<Reading>,
   curve: List<Reading>,
   input: Input?,
-  rounded_by: F64,
+  rounding: F64,
   blur: F64,
   trim: F64,
   oscillation: Oscillation? = none,
@@ -113,18 +120,18 @@ type Response {
 }
 
 fn Response.new(curves: Curves, tolerance: F64) -> Response {
-  (curve, input) = (curves.response, signal.input(curves.control))
-  rounded_by = signal.rounding(curve, tolerance)
-  blur = signal.blur(signal.noise(curve), rounded_by)
-  steady = signal.steady_start(curve, least: rounded_by)
+  (curve, input) = (curves.response, inputs.find(curves.control))
+  rounding = sensor.evident_rounding(curve, tolerance)
+  blur = sensor.blur(sensor.noise(curve), rounding)
+  steady = onsets.steady_start(curve, least: rounding)
   before = steady.filter(it => input is some(moved) and it.time < moved.onset)
   trim = signal.level(before) else signal.level(steady) else 0.0
-  Response { control: curves.control, curve, input, rounded_by, blur, trim }
+  Response { control: curves.control, curve, input, rounding, blur, trim }
 }
 
 // A control that shows no input is the worst to go by.
 fn Response.control_noise(self) -> F64 {
-  if @input is none { F64.infinity() } else { signal.noise(@control) }
+  if @input is none { F64.infinity() } else { sensor.noise(@control) }
 }
 
 fn Response.time_to_rest(self) -> F64 { @input.map(it => it.rest - it.onset) else 0.0 }
@@ -132,11 +139,11 @@ fn Response.time_to_rest(self) -> F64 { @input.map(it => it.rest - it.onset) els
 // It's timed by `other` if its own control shows no input.
 fn Response.motion(self, hold: Hold, other: Input) -> Motion {
   onset = (@input else other).onset
-  Motion(@curve, onset + hold.from, onset + hold.to, @rounded_by)
+  Motion(@curve, onset + hold.from, onset + hold.to, @rounding)
 }
 
 fn Response.whole_motion(self) -> Motion {
-  Motion(@curve, @curve.first()?.time else 0.0, F64.infinity(), @rounded_by)
+  Motion(@curve, @curve.first()?.time else 0.0, F64.infinity(), @rounding)
 }
 
 fn Response.settled(self) -> F64 { @center else signal.closing_level(@curve) else 0.0 }
@@ -157,7 +164,7 @@ fn Response.dynamics(self, shape: Shape?) -> Dynamics {
 }
 
 fn Response.lag(self) -> Estimate? {
-  (input, onset) = (try @input, try signal.onset(@curve, @trim, @rounded_by))
+  (input, onset) = (try @input, try onsets.find(@curve, @trim, @rounding))
   Estimate { value: onset.time - input.onset, doubt: onset.doubt.hypot(input.onset_doubt) }
 }
 
@@ -181,14 +188,14 @@ fn Response.overshoot(self, shape: Shape) -> Estimate? {
   // The level that it settles at is rounded too, and an error there changes both the swing and what
   // that's a share of.
   share = past / distance
-  error = max((@blur + @rounded_by) * max(1.0, share), @creep() * (1.0 + share))
+  error = max((@blur + @rounding) * max(1.0, share), @creep() * (1.0 + share))
   Estimate { value: 100.0 * share, doubt: 100.0 * error / distance }
 }
 
 // If it's still moving at the end, its closing level is only known to within a row's worth of that.
 fn Response.creep(self) -> F64 {
   last = signal.changes(@curve.last_items(2)).first() else return 0.0
-  if @center is none { last.abs() + @rounded_by } else { 0.0 }
+  if @center is none { last.abs() + @rounding } else { 0.0 }
 }
 
 fn oscillation_of(found: Swings) -> Oscillation {

@@ -120,10 +120,10 @@ test "a sensor's filter, its rounding or a drift doesn't make like responses dif
   (damping, seed) = (each(0.2, 0.3, 0.4, 0.45, 0.5, 0.6), each(0..5))
   exact = curve(time => 10.0 * spring(time - 2.0, damping))
   drifting = exact.map(it => Reading { ..it, value: it.value - 0.05 * it.time })
-  var dice = random.new(seed), hiss = 0.0, filtered = copy exact, noisy = copy drifting
+  var dice = random.new(seed), noise = 0.0, filtered = copy exact, noisy = copy drifting
   for i in 0..exact.size {
-    hiss = 0.8 * hiss + 0.06 * dice.normal()
-    filtered[i].value += hiss
+    noise = 0.8 * noise + 0.06 * dice.normal()
+    filtered[i].value += noise
     noisy[i].value += 0.05 * dice.normal()
   }
 
@@ -163,7 +163,7 @@ fn with_noise(take readings: List<Reading>, noise: F64) -> List<Reading> {
   readings
 }
 
-expect signal.noise(with_noise(rise(1.0), 0.2)).is_near(0.2, 0.000001)
+expect sensor.noise(with_noise(rise(1.0), 0.2)).is_near(0.2, 0.000001)
 
 // It takes 2 s to reach its peak, from 22 s, and then 1 s to fall back by `overshoot` of the step.
 fn rise(step: F64, overshoot: F64 = 0.0) -> List<Reading> {

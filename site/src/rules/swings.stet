@@ -1,23 +1,39 @@
 // Finds the swings that follow the control's input, and leaves out those that are too faint to use.
 import ./drift
+import ./onsets
+import ./sensor
 import ./signal { Reading }
 
-// A swing is too faint unless it's over this many times the noise that's left after smoothing, and
+// A swing is too faint unless it's over this many times the blur that's left after smoothing, and
 // over this share of the response's travel.
-const least_noises = 10.0
+const least_blurs = 2.0
 const least_share = 0.01
 
-// A response while the control is held still, which it is from time 0.
-pub type Motion { curve: List<Reading>, noise: F64, rounded_by: F64 = 0.0, travel: F64 }
+// Before smoothing, the largest swing has to be over this many times the noise.
+const least_noises = 7.0
 
-pub fn Motion.new(response: [Reading], from: F64, to: F64, rounded_by: F64) -> Motion {
+// Each reading is smoothed with those that are within one part in this many of a swing's time.
+const smoothing_parts = 5.0
+
+// A swing is late if it takes over this many times as long as the one before.
+const most_slowing = 2.0
+
+// One recording swings alone if it does so by this many times the limit, and the other follows it
+// by less than this share.
+const plain_limits = 1.5
+const least_following = 1.0 / 3.0
+
+// A response while the control is held still, which it is from time 0.
+pub type Motion { curve: List<Reading>, noise: F64, rounding: F64 = 0.0, travel: F64 }
+
+pub fn Motion.new(response: [Reading], from: F64, to: F64, rounding: F64) -> Motion {
   Motion {
     curve: response
       .filter(it => from <= it.time <= to)
       .map(it => Reading { ..it, time: it.time - from }),
-    noise: signal.noise(response),
-    rounded_by,
-    travel: signal.reach(response, signal.opening_level(response) else 0.0),
+    noise: sensor.noise(response),
+    rounding,
+    travel: signal.reach(response, onsets.opening_level(response) else 0.0),
   }
 }
 
@@ -34,10 +50,12 @@ pub fn sizes(turns: [Reading]) -> List<F64> {
 // them without the other only if the difference is plain, since a swing that's near the limit could
 // be just over it in one recording and just under it in the other.
 pub fn find(flight: Motion, simulator: Motion) -> (Swings?, Swings?) {
-  radius = (swing_time(flight, simulator) else return (none, none)) / 5.0
+  radius = (swing_time(flight, simulator) else return (none, none)) / smoothing_parts
   var flown = flight.smoothed(radius), simulated = simulator.smoothed(radius)
-  limit =
-    max(2.0 * max(flown.blur, simulated.blur), least_share * max(flight.travel, simulator.travel))
+  limit = max(
+    least_blurs * max(flown.blur, simulated.blur),
+    least_share * max(flight.travel, simulator.travel),
+  )
   flown.turns = turns_of(flown.curve, limit)
   simulated.turns = turns_of(simulated.curve, limit)
   if swings_alone(flown, simulated, limit) { return (flown, none) }
@@ -98,7 +116,7 @@ fn Motion.without_drift(self, rate: F64) -> Motion {
   Motion {
     curve,
     noise: @noise,
-    rounded_by: max(@rounded_by, signal.resolution_despite_drift(@curve)),
+    rounding: max(@rounding, sensor.possible_rounding_despite_drift(@curve)),
     travel: min(@travel, after + max(0.0, @travel - before)),
   }
 }
@@ -116,7 +134,7 @@ fn swing_time(flight: Motion, simulator: Motion) -> F64? {
 
 // How long the largest swing takes, if it's over `margin` times what noise alone could make.
 fn Motion.swing_time(self, margin: F64) -> F64? {
-  ripple = max(7.0 * @noise, least_share * @travel)
+  ripple = max(least_noises * @noise, least_share * @travel)
   turns = signal.turning_points(@curve, ripple)
   found = sizes(turns)
   largest = try found.max_by(size => size.ordered_bits())
@@ -130,13 +148,13 @@ fn Motion.swing_time(self, margin: F64) -> F64? {
 fn Motion.smoothed(self, radius: F64) -> Swings {
   end = @curve.last()?.time else 0.0
   rows = max(1, 2 * @curve.count(it => it.time <= radius) - 1)
-  slow = signal.slow_noise(@curve, radius)
+  slow = sensor.slow_noise(@curve, radius)
 
   // Where rows are too far apart to smooth, the swings themselves would pass for noise.
   noise = if rows == 1 { slow } else { max(@noise / F64(rows).sqrt(), slow / (2.0).sqrt()) }
   Swings {
     curve: signal.smoothed(@curve, radius).filter(it => radius <= it.time <= end - radius),
-    blur: max(least_noises / 2.0 * noise, max(signal.resolution(@curve), @rounded_by)),
+    blur: sensor.blur(noise, max(sensor.possible_rounding(@curve), @rounding)),
   }
 }
 
@@ -161,10 +179,10 @@ fn is_one_swing(curve: [Reading], from: Reading, to: Reading) -> Bool {
   signal.turning_points(way, (to.value - from.value).abs() / 2.0).is_empty()
 }
 
-// The furthest that the curve swings back, given twice as long as the swing before took. The swing
-// after it may be far too faint to count, but the curve does have to turn, and not just level off.
+// The furthest that the curve swings back before it's late. The swing after it may be far too faint
+// to count, but the curve does have to turn, and not just level off.
 fn next_turn(curve: [Reading], before: Reading, last: Reading, limit: F64) -> Reading? {
-  deadline = last.time + 2.0 * (last.time - before.time)
+  deadline = last.time + most_slowing * (last.time - before.time)
   from = curve.partition_point(it => it.time < last.time)
   stretch = curve[from..curve.partition_point(it => it.time <= deadline)]
   direction = (before.value - last.value).sign()
@@ -184,13 +202,15 @@ fn next_turn(curve: [Reading], before: Reading, last: Reading, limit: F64) -> Re
 fn swings_alone(one: Swings, other: Swings, limit: F64) -> Bool {
   turns = one.plain_turns(limit) else return false
   beside = turns.filter_map(turn => signal.reading_from(other.curve, turn.time))
-  other.plain_turns(limit) is none and beside.size == 3 and dip(beside) / dip(turns) < 1.0 / 3.0
+  other.plain_turns(limit) is none
+    and beside.size == 3
+    and dip(beside) / dip(turns) < least_following
 }
 
 // The first three turns in a row whose swings are well over the limit.
 fn Swings.plain_turns(self, limit: F64) -> List<Reading>? {
   for i in 3..=@turns.size {
-    if dip(@turns[i - 3..i]).abs() >= 1.5 * limit { return @turns[i - 3..i] }
+    if dip(@turns[i - 3..i]).abs() >= plain_limits * limit { return @turns[i - 3..i] }
   }
 
   none

@@ -46,8 +46,8 @@ test "a swing is blurred by five times the noise that's left after smoothing" {
   radius = each(0.5, 9.0)
   var dice = random.new(1), total = 0.0
   for _ in 0..8 {
-    hiss = curve_of(List.filled_by(20_000, _ => noise * dice.normal()))
-    found = Motion(hiss, 0.0, F64.infinity(), 0.0).smoothed(radius)
+    noisy = curve_of(List.filled_by(20_000, _ => noise * dice.normal()))
+    found = Motion(noisy, 0.0, F64.infinity(), 0.0).smoothed(radius)
     total += found.blur / size_of(found.curve.map(it => it.value))
   }
 
@@ -78,7 +78,7 @@ test "a swing counts once it's over ten times that noise, two roundings and 1% o
   clean = sine(size)
   worse = each(
     Motion { ..clean, noise: 0.1 * (41.0).sqrt() },
-    Motion { ..clean, rounded_by: 0.5 },
+    Motion { ..clean, rounding: 0.5 },
     Motion { ..clean, travel: 100.0 },
   )
 
@@ -88,12 +88,12 @@ test "a swing counts once it's over ten times that noise, two roundings and 1% o
 }
 
 test "the worse recording sets that limit, and the other adds nothing to it" {
-  motion = Motion { ..sine(1.04), rounded_by: 0.5, travel: 100.0 }
+  motion = Motion { ..sine(1.04), rounding: 0.5, travel: 100.0 }
   expect find(motion, motion) is (some(_), some(_))
 }
 
 test "one swings alone if it's 1.5 times the limit, and the other follows by less than a third" {
   (size, followed_by, is_alone) = each((1.56, 0.32, true), (1.44, 0.0, false), (1.56, 0.35, false))
-  (one, other) = (Motion { ..sine(size), rounded_by: 0.5 }, sine(size * followed_by))
+  (one, other) = (Motion { ..sine(size), rounding: 0.5 }, sine(size * followed_by))
   expect (find(one, other).0 is not none, find(other, one).1 is not none) == (is_alone, is_alone)
 }
