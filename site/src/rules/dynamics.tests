@@ -1,5 +1,7 @@
 import random
 
+const pi = 3.141592653589793
+
 fn curve(formula: fn(F64) -> F64) -> List<Reading> {
   List.filled_by(1501, i => Reading { time: F64(i) / 50.0, value: formula(F64(i) / 50.0) })
 }
@@ -16,7 +18,7 @@ fn spring(time: F64, damping: F64) -> F64 {
 }
 
 fn alone(control: List<Reading>, response: List<Reading>) -> Dynamics {
-  measure(Curves { control, response }, Curves { control, response }, 0.0).0
+  measure(Curves { control, response }, Curves { control, response }, 0.0).flight
 }
 
 fn is_about(figure: F64?, expected: F64, slack: F64) -> Bool {
@@ -84,30 +86,33 @@ fn falls_back_to(level: F64) -> Curves {
 }
 
 test "like responses have like overshoots, though one is nearer a pulse and one a step" {
-  (flown, simulated) = measure(falls_back_to(0.24), falls_back_to(0.26), 0.0)
-  expect is_about(flown.overshoot?.value, 100.0 * 0.24 / 0.76, 0.001)
-  expect is_about(simulated.overshoot?.value, 100.0 * 0.26 / 0.74, 0.001)
+  found = measure(falls_back_to(0.24), falls_back_to(0.26), 0.0)
+  expect is_about(found.flight.overshoot?.value, 100.0 * 0.24 / 0.76, 0.001)
+  expect is_about(found.simulator.overshoot?.value, 100.0 * 0.26 / 0.74, 0.001)
 }
 
 test "a simulator that all but misses the airplane's step has no overshoot" {
   expect is_about(
-    measure(falls_back_to(0.5), falls_back_to(0.02), 0.0).1.overshoot?.value,
+    measure(falls_back_to(0.5), falls_back_to(0.02), 0.0).simulator.overshoot?.value,
     4900.0,
     0.001,
   )
-  expect measure(falls_back_to(0.5), falls_back_to(0.005), 0.0).1.overshoot is none
+  expect measure(falls_back_to(0.5), falls_back_to(0.005), 0.0).simulator.overshoot is none
 }
 
-fn both(flight: List<Reading>, simulator: List<Reading>) -> (Oscillation?, Oscillation?) {
+fn oscillations_in(
+  flight: List<Reading>,
+  simulator: List<Reading>,
+) -> (Oscillation?, Oscillation?) {
   control = step_at(2.0)
-  (flown, simulated) =
+  found =
     measure(Curves { control, response: flight }, Curves { control, response: simulator }, 0.0)
-  (flown.oscillation, simulated.oscillation)
+  (found.flight.oscillation, found.simulator.oscillation)
 }
 
 // Whether neither oscillates, or the flight's doubt covers its difference from the simulator's.
 fn is_alike(flight: List<Reading>, simulator: List<Reading>) -> Bool {
-  match both(flight, simulator) {
+  match oscillations_in(flight, simulator) {
     (some(flown), some(simulated)) => {
       (least, most) = flown.damping_range()
       least - 0.005 <= simulated.damping_ratio() <= most + 0.005
@@ -134,21 +139,21 @@ test "a sensor's filter, its rounding or a drift doesn't make like responses dif
 
 test "a recording that ends before its third turn isn't said not to oscillate" {
   whole = curve(time => spring(time - 2.0, 0.2))
-  expect both(whole, whole).1 is not none
-  expect both(whole, whole.filter(it => it.time < 8.0)) == (none, none)
+  expect oscillations_in(whole, whole).1 is not none
+  expect oscillations_in(whole, whole.filter(it => it.time < 8.0)) == (none, none)
 }
 
 test "a simulator that goes on hunting after the airplane has settled is less damped" {
   flight = curve(time => spring(time - 2.0, 0.2))
   hunting = curve(time => spring(time - 2.0, 0.2) + 0.03 * spring(time - 2.0, 0.0))
-  (some(flown), some(simulated)) = both(flight, hunting) else panic("both oscillate")
+  (some(flown), some(simulated)) = oscillations_in(flight, hunting) else panic("both oscillate")
   expect simulated.damping_range().1 < flown.damping_range().0 - 0.02
 }
 
 test "swings that grow from nothing are an oscillation that the airplane lacks" {
   flight = curve(time => spring(time - 2.0, 0.9))
   unstable = curve(time => spring(time - 2.0, 0.9) + 0.002 * spring(time - 2.0, -0.1))
-  expect both(flight, unstable) is (none, some(_))
+  expect oscillations_in(flight, unstable) is (none, some(_))
 }
 
 // The tests from here on hold noise to just what README.md says that it excuses.
@@ -184,7 +189,7 @@ fn answers(
   flight: List<Reading>,
   simulator: List<Reading>,
   tolerance: F64 = 0.0,
-) -> (Dynamics, Dynamics) {
+) -> Both<Dynamics> {
   control = step_at(21.0)
   measure(Curves { control, response: flight }, Curves { control, response: simulator }, tolerance)
 }
@@ -211,7 +216,7 @@ test "lag and overshoot are measured once either response moves by over 15 times
       (with_noise(moving, noise), still),
       (moving, with_noise(still, noise)),
     ] {
-      for found in [answers(one, other).0, answers(other, one).1] {
+      for found in [answers(one, other).flight, answers(other, one).simulator] {
         expect (found.lag is not none) == (times.abs() > 15.0)
         expect (found.overshoot is not none) == (times.abs() > 15.0)
       }
@@ -223,7 +228,8 @@ test "lag takes a move of over three times the rounding, which is never more tha
   var flickering = rise(0.0)
   flickering[100].value = 0.5
   (step, tolerance, is_measured) = each((1.49, 0.5, false), (1.51, 0.5, true), (1.49, 0.49, true))
-  expect (answers(flickering, rise(step), tolerance: tolerance).1.lag is not none) == is_measured
+  expect (answers(flickering, rise(step), tolerance: tolerance).simulator.lag is not none)
+    == is_measured
 }
 
 test "a control moves if it goes over ten times its noise" {
@@ -272,7 +278,7 @@ test "noise moves a peak by five times itself" (thousandths: Thousandths, percen
 test "rounding moves a crossing by one step, and an overshoot by two" {
   // It rises by 5 a second, so that every stair is five rows long.
   response = rounded(rise(8.0, overshoot: 0.25), 0.5)
-  found = answers(response, response, tolerance: 1.0).0
+  found = answers(response, response, tolerance: 1.0).flight
   expect is_give_or_take(found.lag, 0.5 / 5.0)
   expect is_give_or_take(found.overshoot, 100.0 * 1.0 / 8.0)
 }
@@ -280,7 +286,7 @@ test "rounding moves a crossing by one step, and an overshoot by two" {
 test "a response that's still moving may settle one row's change and one rounding away" {
   var response = rounded(rise(10.0, overshoot: 0.25), 0.5)
   response[1500].value += 1.0
-  found = answers(response, response, tolerance: 1.0).0
+  found = answers(response, response, tolerance: 1.0).flight
 
   // That would change both the swing past the level and the step to it.
   expect is_give_or_take(found.overshoot, 100.0 * 1.5 * 1.25 / 10.0)
@@ -291,66 +297,8 @@ test "a response that oscillates settles at the middle of its swings, however it
   expect is_about(found.overshoot?.doubt, 0.0, 0.01)
 }
 
-// Swings of these sizes, which each go in a straight line for 2 s.
-fn zigzag(sizes: [F64], blur: F64 = 0.0, rows_a_swing: Int = 1000) -> Oscillation {
-  var readings: List<Reading> = [Reading { time: 0.0, value: 0.0 }], turns = copy readings
-  for i, size in sizes {
-    from = turns[i]
-    for row in 1..=rows_a_swing {
-      share = F64(row) / F64(rows_a_swing)
-      change = size * if i % 2 == 0 { share } else { -share }
-      readings.push(Reading { time: from.time + 2.0 * share, value: from.value + change })
-    }
-
-    turns.push(readings[readings.size - 1])
-  }
-
-  oscillation_of(Swings { curve: readings, blur, turns })
-}
-
-fn is_range(found: (F64, F64), least: F64, most: F64) -> Bool {
-  found.0.is_near(least, 0.0001) and found.1.is_near(most, 0.0001)
-}
-
-type Tenths = Int where 20 <= it <= 150
-
-test "damping is in doubt by just what a swing's blur could change it by" (
-  thousandths: Thousandths,
-  tenths: Tenths,
-) {
-  (blur, second) = (F64(thousandths) / 1000.0, F64(tenths) / 10.0)
-  expect is_range(
-    zigzag([10.0, second], blur: blur).damping_range(),
-    zigzag([10.0, second + blur]).damping_ratio(),
-    zigzag([10.0, second - blur]).damping_ratio(),
-  )
-}
-
-test "over more swings, the blur is a share of the first, or of the last but one if they grow" {
-  fading = zigzag([10.0, 5.0, 2.5, 1.25], blur: 0.5)
-  expect is_range(fading.damping_range(), damping_for(0.55), damping_for(0.45))
-  growing = zigzag([2.5, 5.0, 10.0, 20.0], blur: 0.5)
-  expect is_range(growing.damping_range(), damping_for(2.05), damping_for(1.95))
-}
-
-test "a peak may be missed by what a sine falls in half a row" {
-  // A row is a third of a swing, or 60 degrees.
-  missed = 1.0 - (30.0).to_radians().cos()
-  expect is_range(
-    zigzag([10.0, 5.0], rows_a_swing: 3).damping_range(),
-    damping_for(0.5 * (1.0 + missed)),
-    damping_for(0.5 * (1.0 - missed)),
-  )
-}
-
-test "a period is in doubt by just how far the blur could move its first and last swings' middles" {
-  // Each middle moves by 0.24, which takes 0.06 s and 0.08 s. Together those make 0.1 s.
-  expect is_range(zigzag([8.0, 6.0], blur: 0.48).period_range(), 3.8, 4.2)
-  expect is_range(zigzag([8.0, 7.0, 6.0], blur: 0.48).period_range(), 3.9, 4.1)
-}
-
 test "swings of three roundings are measured, whether or not a control moves" {
   response = rounded(curve(time => 0.75 + 0.75 * (pi * time / 2.0).cos()), 0.5)
   curves = Curves { control: each(step_at(2.0), []), response }
-  expect is_about(measure(curves, curves, 1.0).0.oscillation?.period, 4.0, 0.05)
+  expect is_about(measure(curves, curves, 1.0).flight.oscillation?.period, 4.0, 0.05)
 }

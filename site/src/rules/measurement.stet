@@ -54,14 +54,14 @@ pub spec fn are_true_to(
   }
 
   shared = JudgedTime { ..response.judged, from, to }
-  (flown, simulated) = dynamics.measure(
+  found = dynamics.measure(
     curves(control.flight, response.flight, shared),
     curves(control.simulator, response.simulator, shared),
     F64(response.tolerance),
   )
 
   has_each_metric(measurements) and every it in measurements {
-    it.is_fair_to(figure(flown, it.metric), figure(simulated, it.metric), tolerances)
+    it.is_fair_to(figure(found.flight, it.metric), figure(found.simulator, it.metric), tolerances)
   }
 }
 
@@ -165,13 +165,14 @@ pub fn measure(
   }
 
   shared = JudgedTime { ..response.judged, from, to }
-  (flown, simulated) = dynamics.measure(
+  found = dynamics.measure(
     curves(control.flight, response.flight, shared),
     curves(control.simulator, response.simulator, shared),
     F64(response.tolerance),
   )
 
-  var measurements = Metric.all.map(metric => measure_one(metric, flown, simulated, tolerances))
+  var measurements =
+    Metric.all.map(metric => measure_one(metric, found.flight, found.simulator, tolerances))
 
   // A time to half that came from a doubtful figure would be as much of a guess.
   if measurements.any(it => it.metric is :period | :damping and it.why_not_judged == :in_doubt) {

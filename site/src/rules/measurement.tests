@@ -1,5 +1,6 @@
 import ../examples/cases { Case, case_from }
 import ../examples/springs { Spring, Stroke, case_between }
+import ./oscillations { Oscillation }
 
 test "a figure may be as far off as its tolerance, and no further" {
   expect judge(1, each(0.85, 1.15), 0.15) == :agrees
@@ -63,7 +64,7 @@ test "a figure's range is the one that was measured, and no wider" {
   found = Dynamics {
     lag: dynamics.Estimate { value: 1.0, doubt: 0.25 },
     overshoot: dynamics.Estimate { value: 30.0, doubt: 4.0 },
-    oscillation: dynamics.Oscillation {
+    oscillation: Oscillation {
       period: 3.0,
       period_doubt: 0.1,
       decay: 0.5,

@@ -95,7 +95,7 @@ fn Pull.lag(self, from: Int, noise: F64) -> dynamics.Estimate? {
     response: signal.curve_in(flight.trace("Speed"), whole),
   }
 
-  dynamics.measure(curves, curves, 0.0).0.lag
+  dynamics.measure(curves, curves, 0.0).flight.lag
 }
 
 test "more steady flight at the start changes no lag beyond its noise" (

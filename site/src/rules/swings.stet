@@ -1,4 +1,5 @@
 // Finds the swings that follow the control's input, and leaves out those that are too faint to use.
+import ./both { Both }
 import ./drift
 import ./onsets
 import ./sensor
@@ -23,7 +24,8 @@ const most_slowing = 2.0
 const plain_limits = 1.5
 const least_following = 1.0 / 3.0
 
-// A response while the control is held still, which it is from time 0.
+// A response while the control is held still, which it is from time 0. Its noise, its rounding and
+// its travel are those of the whole response.
 pub type Motion { curve: List<Reading>, noise: F64, rounding: F64 = 0.0, travel: F64 }
 
 pub fn Motion.new(response: [Reading], from: F64, to: F64, rounding: F64) -> Motion {
@@ -46,11 +48,13 @@ pub fn sizes(turns: [Reading]) -> List<F64> {
   List.filled_by(max(0, turns.size - 1), i => (turns[i + 1].value - turns[i].value).abs())
 }
 
+const neither: Both<Swings?> = Both { flight: none, simulator: none }
+
 // Whatever is found has at least two swings, which it takes to tell a period and a decay. One has
 // them without the other only if the difference is plain, since a swing that's near the limit could
 // be just over it in one recording and just under it in the other.
-pub fn find(flight: Motion, simulator: Motion) -> (Swings?, Swings?) {
-  radius = (swing_time(flight, simulator) else return (none, none)) / smoothing_parts
+pub fn find(flight: Motion, simulator: Motion) -> Both<Swings?> {
+  radius = (swing_time(flight, simulator) else return neither) / smoothing_parts
   var flown = flight.smoothed(radius), simulated = simulator.smoothed(radius)
   limit = max(
     least_blurs * max(flown.blur, simulated.blur),
@@ -58,10 +62,10 @@ pub fn find(flight: Motion, simulator: Motion) -> (Swings?, Swings?) {
   )
   flown.turns = turns_of(flown.curve, limit)
   simulated.turns = turns_of(simulated.curve, limit)
-  if swings_alone(flown, simulated, limit) { return (flown, none) }
-  if swings_alone(simulated, flown, limit) { return (none, simulated) }
+  if swings_alone(flown, simulated, limit) { return Both { ..neither, flight: flown } }
+  if swings_alone(simulated, flown, limit) { return Both { ..neither, simulator: simulated } }
   shared = min(flown.turns.size, simulated.turns.size)
-  if shared < 3 { return (none, none) }
+  if shared < 3 { return neither }
 
   // A last swing or two may count in only one of them by chance, which would skew a drifting curve.
   if max(flown.turns.size, simulated.turns.size) <= shared + 2 {
@@ -69,41 +73,66 @@ pub fn find(flight: Motion, simulator: Motion) -> (Swings?, Swings?) {
     simulated.turns.truncate(shared)
   }
 
-  (flown, simulated)
+  Both { flight: flown, simulator: simulated }
 }
 
-// The same once each recording's drift is taken out, given what `find` found with it left in. The
-// drift is fitted to the swings, and they're then found again, twice over.
+// The same once each recording's drift is taken out, given what `find` found with it left in. It
+// takes the swings to fit the drift, and the drift to place the swings, so each is done in turn.
 pub fn find_without_drift(
   flight: Motion,
   simulator: Motion,
-  as_recorded: (Swings?, Swings?),
-) -> (Swings?, Swings?) {
-  var rates = (0.0, 0.0), found = copy as_recorded
-
-  // A drift that's steeper than the swings leaves no turn to start from.
-  if count(found) < 2 {
-    trends = (drift.trend(flight.curve), drift.trend(simulator.curve))
-    uncovered = find(flight.without_drift(trends.0), simulator.without_drift(trends.1))
-    if count(uncovered) > count(found) { (rates, found) = (trends, uncovered) }
-  }
-
-  for _ in 0..2 {
-    if count(found) == 0 { break }
-    rates = (flight.drift_under(found.0) else rates.0, simulator.drift_under(found.1) else rates.1)
-    found = find(flight.without_drift(rates.0), simulator.without_drift(rates.1))
+  as_recorded: Both<Swings?>,
+) -> Both<Swings?> {
+  var search = first_search(flight, simulator, as_recorded)
+  for _ in 0..drift_fits {
+    if search.count() == 0 { break }
+    search = Search(flight, simulator, search.fitted_rates(flight, simulator))
   }
 
   // Swings that only one has must stand out from all of its travel, or any wander in a long climb
   // would count against the model.
-  if count(found) != 1 { return found }
+  if search.count() != 1 { return search.found }
   find(
-    Motion { ..flight.without_drift(rates.0), travel: flight.travel },
-    Motion { ..simulator.without_drift(rates.1), travel: simulator.travel },
+    Motion { ..flight.without_drift(search.rates.flight), travel: flight.travel },
+    Motion { ..simulator.without_drift(search.rates.simulator), travel: simulator.travel },
   )
 }
 
-fn count(found: (Swings?, Swings?)) -> Int { Int(found.0 is not none) + Int(found.1 is not none) }
+// The first fit goes by swings that the drift had moved, and the second puts that right.
+const drift_fits = 2
+
+// The swings that are found with these rates of drift taken out.
+data Search { rates: Both<F64>, found: Both<Swings?> }
+
+fn Search.new(flight: Motion, simulator: Motion, rates: Both<F64>) -> Search {
+  Search {
+    rates,
+    found: find(flight.without_drift(rates.flight), simulator.without_drift(rates.simulator)),
+  }
+}
+
+// How many of the two recordings have swings.
+fn Search.count(self) -> Int {
+  Int(@found.flight is not none) + Int(@found.simulator is not none)
+}
+
+// A drift that's steeper than the swings leaves no turn to start from, until its trend is taken
+// out.
+fn first_search(flight: Motion, simulator: Motion, as_recorded: Both<Swings?>) -> Search {
+  plain = Search { rates: Both { flight: 0.0, simulator: 0.0 }, found: as_recorded }
+  if plain.count() == 2 { return plain }
+  trends = Both { flight: drift.trend(flight.curve), simulator: drift.trend(simulator.curve) }
+  leveled = Search(flight, simulator, trends)
+  if leveled.count() > plain.count() { leveled } else { plain }
+}
+
+// A recording keeps its rate if it has no swings to fit one to.
+fn Search.fitted_rates(self, flight: Motion, simulator: Motion) -> Both<F64> {
+  Both {
+    flight: flight.drift_under(@found.flight) else @rates.flight,
+    simulator: simulator.drift_under(@found.simulator) else @rates.simulator,
+  }
+}
 
 fn Motion.drift_under(self, found: Swings?) -> F64? {
   drift.under_swings(@curve, (try found).turns)
@@ -112,12 +141,15 @@ fn Motion.drift_under(self, found: Swings?) -> F64? {
 fn Motion.without_drift(self, rate: F64) -> Motion {
   curve = drift.taken_out(@curve, rate)
   start = curve.first()?.value else 0.0
-  (before, after) = (signal.reach(@curve, start), signal.reach(curve, start))
+
+  // A swing has to be a share of the travel, so a long drift would make every swing too faint. The
+  // drift is only known during the hold, so whatever the response travels beyond that stays in.
+  beyond_hold = max(0.0, @travel - signal.reach(@curve, start))
   Motion {
     curve,
     noise: @noise,
     rounding: max(@rounding, sensor.possible_rounding_despite_drift(@curve)),
-    travel: min(@travel, after + max(0.0, @travel - before)),
+    travel: min(@travel, signal.reach(curve, start) + beyond_hold),
   }
 }
 

@@ -83,17 +83,18 @@ test "a swing counts once it's over ten times that noise, two roundings and 1% o
   )
 
   for found in [find(worse, clean), find(clean, worse)] {
-    expect (found.0 is not none, found.1 is not none) == (size > 1.0, size > 1.0)
+    expect (found.flight is not none, found.simulator is not none) == (size > 1.0, size > 1.0)
   }
 }
 
 test "the worse recording sets that limit, and the other adds nothing to it" {
   motion = Motion { ..sine(1.04), rounding: 0.5, travel: 100.0 }
-  expect find(motion, motion) is (some(_), some(_))
+  expect find(motion, motion) is Both { flight: some(_), simulator: some(_) }
 }
 
 test "one swings alone if it's 1.5 times the limit, and the other follows by less than a third" {
   (size, followed_by, is_alone) = each((1.56, 0.32, true), (1.44, 0.0, false), (1.56, 0.35, false))
   (one, other) = (Motion { ..sine(size), rounding: 0.5 }, sine(size * followed_by))
-  expect (find(one, other).0 is not none, find(other, one).1 is not none) == (is_alone, is_alone)
+  expect (find(one, other).flight is not none, find(other, one).simulator is not none)
+    == (is_alone, is_alone)
 }
