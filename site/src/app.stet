@@ -3,10 +3,20 @@ import icons { Icon }
 import widgets/dialog
 import widgets/toasts
 import widgets/tooltips
+import ./earlier_format
+import ./examples/in_library { add_examples, add_examples_on_first_visit }
 import ./library
 import ./views/load_dialog { LoadDialog }
 import ./views/sidebar { Sidebar }
 import ./views/workspace { Workspace }
+
+task start {
+  run while library.are_cards_read
+
+  await earlier_format.move_over()
+  await add_examples_on_first_visit()
+  library.finish_starting()
+}
 
 view Page() {
   var is_loading_files = false
@@ -14,15 +24,15 @@ view Page() {
   <div class="app">
     <Sidebar on.load={@is_loading_files = true}/>
     <main>
-      if library.is_damaged {
+      if library.is_damaged or earlier_format.has_unreadable {
         <p class="alert warning" role="alert">
           "Some of what's saved in this browser couldn't be read, so a maneuver may be missing from the list."
         </p>
       }
       if library.open_id is some(id)
           and library.find(id) is some(card)
-          and library.whole(card) is some(maneuver) {
-        <Workspace key={id} id={id} sources={card.sources} maneuver={maneuver}/>
+          and library.with_sources(card) is some(maneuver) {
+        <Workspace key={id} id={id} sources_key={card.sources_key} maneuver={maneuver}/>
       } else if library.is_loading or library.open_id is not none {
         <p class="muted" role="status">"Opening…"</p>
       } else {
@@ -45,7 +55,7 @@ view Welcome(on.load) {
     </p>
     <div class="row">
       <button class="primary" on.click={on.load()}>"Load two recordings"</button>
-      <button on.click={await library.add_examples()}>"Bring back the examples"</button>
+      <button on.click={await add_examples()}>"Bring back the examples"</button>
     </div>
   </div>
 }

@@ -63,8 +63,8 @@ test "a maneuver that was saved before there were zeros and windows opens with n
 
 test "a saved file that can no longer be read is one long gap" {
   source = Source { file_name: "a.csv", text: "t,Stick,Speed\n0,0,1\n1,0,1" }
-  (whole, spoiled) = (Maneuver("Old", 9, source, source), Source { ..source, text: "t" })
-  saved = each(Maneuver { ..whole, flight: spoiled }, Maneuver { ..whole, simulator: spoiled })
+  (intact, spoiled) = (Maneuver("Old", 9, source, source), Source { ..source, text: "t" })
+  saved = each(Maneuver { ..intact, flight: spoiled }, Maneuver { ..intact, simulator: spoiled })
   tab = open_tab("/")
   tab.store_file("maneuvers/old", json.encode(saved).bytes)
   tab.reload()
@@ -77,9 +77,9 @@ test "a saved file that can no longer be read is one long gap" {
 }
 
 test "an unreadable file is one long gap under a zero and a window, and its clock isn't blamed" {
-  whole = Example.longer_flight.maneuver()
+  intact = Example.longer_flight.maneuver()
   spoiled = Source { file_name: "a.csv", text: "t" }
-  saved = each(Maneuver { ..whole, flight: spoiled }, Maneuver { ..whole, simulator: spoiled })
+  saved = each(Maneuver { ..intact, flight: spoiled }, Maneuver { ..intact, simulator: spoiled })
   tab = open_tab("/")
   tab.store_file("maneuvers/old", json.encode(Maneuver { ..saved, name: "Old" }).bytes)
   tab.reload()

@@ -123,12 +123,12 @@ test "the list follows a closed maneuver's fault across a reload, and its remova
 
 // A maneuver's two parts, just as they're in people's browsers.
 const saved_card = `{"name":"Pull-up","place":1,"sources":"sources/1","review":{"channels":[{"name":"Elevator","unit":"deg","source":"Elevator","role":"control","tolerance":0.300000,"offset":{"limit":0.600000}},{"name":"Speed","unit":"kt","source":"Speed","role":"measured","tolerance":3.000000,"offset":{"limit":6.000000,"grant":{"amount":-4.000000,"reason":"Fast"}}}],"shift":{"limit":0.500000,"grant":{"amount":-0.200000,"reason":"Late"}},"dynamics":{"lag":0.150000,"overshoot":10.000000,"period":10.000000,"damping":0.020000},"faults":[]}}`
-const saved_sources = `{"flight":{"file_name":"flight.csv","text":"Time (s),Elevator (deg),Speed (kt)\n0,-1,150\n1,-1,150\n2,-1,150\n3,2,145\n4,2,140\n5,2,140\n6,2,140\n7,2,140\n8,2,140\n9,2,140\n10,2,140\n11,2,140"},"simulator":{"file_name":"run.csv","text":"Time (s),Elevator (deg),Speed (kt)\n-0.8,-1,154\n0.2,-1,154\n1.2,-1,154\n2.2,-1,154\n3.2,2,149\n4.2,2,144\n5.2,2,144\n6.2,2,144\n7.2,2,144\n8.2,2,144\n9.2,2,144\n10.2,2,144\n11.2,2,144"}}`
+const saved_files = `{"flight":{"file_name":"flight.csv","text":"Time (s),Elevator (deg),Speed (kt)\n0,-1,150\n1,-1,150\n2,-1,150\n3,2,145\n4,2,140\n5,2,140\n6,2,140\n7,2,140\n8,2,140\n9,2,140\n10,2,140\n11,2,140"},"simulator":{"file_name":"run.csv","text":"Time (s),Elevator (deg),Speed (kt)\n-0.8,-1,154\n0.2,-1,154\n1.2,-1,154\n2.2,-1,154\n3.2,2,149\n4.2,2,144\n5.2,2,144\n6.2,2,144\n7.2,2,144\n8.2,2,144\n9.2,2,144\n10.2,2,144\n11.2,2,144"}}`
 
 test "a saved maneuver with a shift and an offset opens with its verdict and its report" {
   tab = empty_tab()
   tab.store_file("cards/1", saved_card.bytes)
-  tab.store_file("sources/1", saved_sources.bytes)
+  tab.store_file("sources/1", saved_files.bytes)
   tab.reload()
   tab.click("Report")
   expect tab.texts(css(".report :is(.verdict, .conclusion)")) == [
@@ -170,61 +170,5 @@ test "a maneuver that the browser has no room for is refused, and the rest stay 
   pick(tab, "Delete this maneuver")
   tab.click("Delete")
   tab.reload()
-  expect tab.count(css("nav button")) == 0
-}
-
-// A maneuver just as an earlier version of the page saved it, with an offset of 4 kt accepted.
-const saved_whole = `{"name":"Old","place":5,"flight":{"file_name":"a.csv","text":"t,Stick,Speed (kt)\n0,0,100\n1,0,100"},"simulator":{"file_name":"b.csv","text":"t,Stick,Speed (kt)\n0,0,96\n1,0,96"},"review":{"channels":[{"name":"Stick","unit":"","source":"Stick","role":"control","tolerance":0.000000,"offset":{"limit":0.000000}},{"name":"Speed","unit":"kt","source":"Speed","role":"measured","tolerance":3.000000,"offset":{"limit":6.000000,"grant":{"amount":4.000000,"reason":"Trimmed slow"}}}],"shift":{"limit":0.500000},"dynamics":{"lag":0.150000,"overshoot":10.000000,"period":10.000000,"damping":0.020000},"faults":[]}}`
-
-fn with_saved_whole() -> BrowserTab {
-  tab = empty_tab()
-  tab.store_file("maneuvers/old", saved_whole.bytes)
-  tab
-}
-
-test "a maneuver that was saved whole opens with its allowance, even if the browser is full" {
-  tab = with_saved_whole()
-  tab.set_storage_full(each(false, true))
-  tab.reload()
-  expect verdict(tab) == "Agrees on traces only, with allowances"
-  tab.click("Report")
-  expect tab.texts(css(".report [aria-label=Allowances] td"))
-    == ["Speed offset", "+4 kt", "±6 kt", "Trimmed slow"]
-  tab.set_storage_full(false)
-  tab.reload()
-  expect verdict(tab) == "Agrees on traces only, with allowances"
-}
-
-test "a maneuver in the earlier format keeps its later changes, and stays gone once it's deleted" {
-  tab = with_saved_whole()
-  tab.reload()
-  expect tab.stored_file("maneuvers/old") is none and tab.stored_file("sources/old") is not none
-  tab.click("Withdraw Speed offset")
-  tab.reload()
-  expect verdict(tab) == "Departs"
-  if each(false, true) {
-    pick(tab, "Load a new simulator run")
-    choose_file(tab, "Simulator run", "c.csv", "t,Stick,Speed (kt)\n0,0,100\n1,0,100")
-    tab.click("Replace the run")
-    tab.reload()
-    expect verdict(tab) == "Agrees on traces only" and tab.is_visible("c.csv against a.csv")
-    expect tab.stored_file("sources/old") is none
-  }
-
-  pick(tab, "Delete this maneuver")
-  tab.click("Delete")
-  tab.reload()
-  expect tab.count(css("nav button")) == 0 and tab.stored_file("sources/old") is none
-}
-
-test "a maneuver whose files are lost can still be opened and deleted" {
-  tab = with_saved_whole()
-  tab.reload()
-  tab.store_file("sources/old", none)
-  tab.reload()
-  expect verdict(tab) == "Incomplete"
-  expect tab.texts(css(".findings h3"))[0] == "The saved flight recording can't be read"
-  pick(tab, "Delete this maneuver")
-  tab.click("Delete")
   expect tab.count(css("nav button")) == 0
 }

@@ -7,17 +7,17 @@ import ./rules/review { Review }
 
 pub data Source { file_name: Text, text: Text }
 
-// `place` orders the list of maneuvers. Earlier versions of the page saved each one whole.
+// `place` orders the list of maneuvers. Earlier versions of the page saved each in one file.
 pub data Maneuver { name: Text, place: Int, flight: Source, simulator: Source, review: Review }
 pub Maneuver is Json { is_saved = true }
 
-// The large part. A maneuver that was saved whole can be read as this too.
+// The large part. A maneuver in the earlier format can be read as this too.
 pub data Sources { flight: Source, simulator: Source }
 pub Sources is Json { is_saved = true }
 
-// The small part. `sources` is the key of the large one, which is never saved over.
-pub data Card { name: Text, place: Int, sources: Text, review: Review }
-pub Card is Json
+// The small part. The large one is never saved over, so its key tells whether it has changed.
+pub data Card { name: Text, place: Int, sources_key: Text, review: Review }
+pub Card is Json { sources_key as "sources" }
 
 // A file was read once before it was saved. If it no longer can be, it's one long gap.
 pub fn Source.recording(self) -> Recording {
@@ -31,8 +31,8 @@ pub fn Maneuver.new(name: Str, place: Int, flight: Source, simulator: Source) ->
 
 pub fn Maneuver.sources(self) -> Sources { Sources { flight: @flight, simulator: @simulator } }
 
-pub fn Maneuver.card(self, sources: Str) -> Card {
-  Card { name: @name, place: @place, sources, review: @review }
+pub fn Maneuver.card(self, sources_key: Str) -> Card {
+  Card { name: @name, place: @place, sources_key, review: @review }
 }
 
 pub fn Card.maneuver(self, sources: Sources) -> Maneuver {
@@ -46,7 +46,7 @@ pub fn Card.maneuver(self, sources: Sources) -> Maneuver {
 }
 
 // Nothing of a maneuver is lost by saving it in two parts.
-pub proof fn parts_make_the_whole(maneuver: Maneuver, key: Str) {
+pub proof fn parts_make_the_maneuver(maneuver: Maneuver, key: Str) {
   claim maneuver.card(key).maneuver(maneuver.sources()) == maneuver
 }
 
@@ -56,14 +56,13 @@ pub fn Sources.with_run(self, simulator: Source) -> Sources {
   Sources { flight: @flight, simulator }
 }
 
-// `sources` is the key of the flight with its new run.
-pub fn Card.replace_run(edit self, sources: Str, run: Recording) {
+pub fn Card.replace_run(edit self, sources_key: Str, run: Recording) {
   // No allowance or fault outlives the run that it was a judgment about.
-  claim @sources == sources
+  claim @sources_key == sources_key
   claim @review.shift.grant is none and @review.faults.is_empty()
   claim every channel in @review.channels { channel.offset.grant is none }
   claim first_review.has_same_setup(@review, old @review)
 
   @review = first_review.for_new_run(@review, run)
-  @sources = sources
+  @sources_key = sources_key
 }

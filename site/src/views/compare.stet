@@ -1,8 +1,8 @@
 // The charts, beside what the page makes of them and what the engineer has decided.
 import ../advice { Finding, Remedy }
+import ../derived
 import ../draft { AllowanceDraft, Draft, WindowDraft, ZeroDraft }
 import ../drawing/axis { Axis }
-import ../library
 import ../rules/assessment
 import ../rules/number { Number }
 import ../rules/review { Subject }
@@ -17,7 +17,7 @@ import ./timeline
 
 pub view Compare(
   id: Str,
-  analysis: library.analysis,
+  analysis: derived.analysis,
   findings: [Finding],
   aligned: Number?,
   edit draft: Draft?,

@@ -1,4 +1,5 @@
 // Tries out a time shift, an offset, a zero or a window, and accepts it once it has a reason.
+import ../derived
 import ../draft { AllowanceDraft, WindowDraft, ZeroDraft }
 import ../library
 import ../rules/number { Number }
@@ -77,7 +78,7 @@ pub view AllowanceEditor(
   </Editor>
 }
 
-pub view ZeroEditor(id: Str, analysis: library.analysis, edit draft: ZeroDraft, on.close) {
+pub view ZeroEditor(id: Str, analysis: derived.analysis, edit draft: ZeroDraft, on.close) {
   var has_tried = false
 
   live review = analysis.review

@@ -3,7 +3,7 @@ import browser
 import icons { Icon }
 import locale
 import ../advice { Finding }
-import ../library
+import ../derived
 import ../maneuver { Maneuver }
 import ../report/document
 import ../report/report { Evidence, Table }
@@ -11,7 +11,7 @@ import ./chart { StillChart }
 import ./charts { Legend }
 import ./verdict { VerdictBadge }
 
-pub view ReportSheet(maneuver: Maneuver, analysis: library.analysis, findings: List<Finding>) {
+pub view ReportSheet(maneuver: Maneuver, analysis: derived.analysis, findings: List<Finding>) {
   var today = locale.local_date(Clock.now())
 
   live evidence = Evidence {

@@ -1,8 +1,9 @@
 // One maneuver, with its verdict and the ways to look at it.
 import widgets/tabs
 import ../advice
+import ../derived
 import ../draft { Draft }
-import ../library
+import ../examples/in_library { is_example }
 import ../maneuver { Maneuver }
 import ../rules/diagnosis
 import ../verdicts { Judgment }
@@ -18,19 +19,18 @@ table Tab | label: Str {
   report  | "Report"
 }
 
-// `sources` is the key of the maneuver's files.
-pub view Workspace(id: Str, sources: Str, maneuver: Maneuver) {
+pub view Workspace(id: Str, sources_key: Str, maneuver: Maneuver) {
   var tab = Tab.compare
 
   // It's kept here so that it outlasts a look at the setup.
   var draft: Draft? = none
 
-  live analysis = library.analysis(maneuver)
+  live analysis = derived.analysis(maneuver)
   live diagnosed =
     diagnosis.diagnose(@analysis.assessed, @analysis.review, @analysis.flight, @analysis.simulator)
   live findings = advice.advise(@analysis.assessed, @diagnosed, @analysis.review)
   live judgment = Judgment {
-    sources,
+    sources_key,
     review: @analysis.review,
     verdict: @analysis.assessed.verdict,
   }
@@ -46,7 +46,7 @@ pub view Workspace(id: Str, sources: Str, maneuver: Maneuver) {
       <h1>{maneuver.name}</h1>
       <p>"{maneuver.simulator.file_name} against {maneuver.flight.file_name}"</p>
     </hgroup>
-    if library.is_example(id) { <span class="badge">"Example, with invented data"</span> }
+    if is_example(id) { <span class="badge">"Example, with invented data"</span> }
     <div role="status"><VerdictBadge verdict={@analysis.assessed.verdict}/></div>
     <ManeuverMenu id={id} maneuver={maneuver} on.new_run={@draft = none}/>
   </header>
