@@ -53,9 +53,9 @@ pub fn unwrapped(take recorded: Trace, unit: Str) -> Unwrapped {
   with_turns(recorded, turns, unit)
 }
 
-// The same for a run, which `shift` would line up with the unwrapped `flight`. Up to the
-// `start` of what's judged, it's put on the turn that's nearest the flight's. So it is after a gap
-// in either, since nothing shows which way round they went.
+// The same for a run, which `shift` would line up with the unwrapped `flight`. Up to the `start` of
+// what's judged, it's put on the turn that's nearest the flight's. So it is after a gap in either,
+// since nothing shows which way round they went.
 pub fn unwrapped_beside(
   take recorded: Trace,
   unit: Str,

@@ -98,6 +98,7 @@ spec fn Outcome.follows(self, review: Review, flight: Recording, simulator: Reco
     and @comparison.simulator.is_moved_from(@run, review.shift.amount(), @channel.offset.amount())
 }
 
+// Whether `run` is the column moved by the zero, and has whole turns added only if it wraps.
 spec fn Outcome.has_run_from(self, column: Trace, zero: Number) -> Bool {
   any zeroed: Trace {
     zeroed.is_moved_from(column, zero, 0)

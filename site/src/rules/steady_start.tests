@@ -104,11 +104,11 @@ test "more steady flight at the start changes no lag beyond its noise" (
   noise: Noise,
 ) {
   set_time_limit(120s)
-  for hiss in [0.0, F64(noise) / 100.0] {
-    if (pull.lag(0, hiss), pull.lag(-more, hiss)) is (some(short), some(long)) {
+  for added in [0.0, F64(noise) / 100.0] {
+    if (pull.lag(0, added), pull.lag(-more, added)) is (some(short), some(long)) {
       expect (short.value - long.value).abs() <= max(short.doubt, long.doubt) + 0.000001
     } else {
-      expect hiss > 0.0 or pull.lag(0, hiss) == pull.lag(-more, hiss)
+      expect added > 0.0 or pull.lag(0, added) == pull.lag(-more, added)
     }
   }
 }
